@@ -55,13 +55,8 @@ fn divide(dividend: Integer, divisor: Integer, rounding: Round) -> Integer {
   dividend.div_rounded(divisor, rounding) else panic("a denominator and its factors aren't zero")
 }
 
-// What a ≤ b means, for claims.
-pub spec fn at_most(a: Fraction, b: Fraction) -> Bool {
-  a.numerator.value() * b.denominator.value() <= b.numerator.value() * a.denominator.value()
-}
-
 pub fn Fraction.is_at_most(self, other: Fraction) -> Bool {
-  claim result == at_most(self, other)
+  claim result == at_most(@exact(), other.exact())
 
   @numerator.mul(other.denominator).compare(other.numerator.mul(@denominator)) <= 0
 }
@@ -75,3 +70,14 @@ pub fn Fraction.equals(self, other: Fraction) -> Bool {
 pub fn smaller(a: Fraction, b: Fraction) -> Fraction {
   if a.is_at_most(b) { a } else { b }
 }
+
+// A fraction as claims see it, in the prover's own unlimited integers.
+pub spec data Rational { top: Int, bottom: Int }
+
+pub spec fn Fraction.exact(self) -> Rational {
+  Rational { top: @numerator.value(), bottom: @denominator.value() }
+}
+
+pub spec fn at_most(a: Rational, b: Rational) -> Bool { a.top * b.bottom <= b.top * a.bottom }
+
+pub spec fn same_value(a: Rational, b: Rational) -> Bool { a.top * b.bottom == b.top * a.bottom }

@@ -1,0 +1,52 @@
+// Whether `reading` of one unit is exactly `digits` / `per` of another.
+fn is_exactly(reading: Int, from: Unit, digits: Int, to: Unit, per: Int = 1) -> Bool {
+  from.convert(ratio(reading), to).equals(ratio(digits, per))
+}
+
+test "lengths, areas and volumes follow from the inch of 25.4 mm" {
+  expect is_exactly(10, :inch, 254, :millimeter)
+  expect is_exactly(1, :inch, 1000, :thou)
+  expect is_exactly(1, :inch, 25_400, :micrometer)
+  expect is_exactly(100, :foot, 3048, :centimeter)
+  expect is_exactly(10_000, :yard, 9144, :meter)
+  expect is_exactly(1, :mile, 5280, :foot)
+  expect is_exactly(1, :kilometer, 1000, :meter)
+  expect is_exactly(100, :square_inch, 254 * 254, :square_mm)
+  expect is_exactly(1, :square_foot, 144, :square_inch)
+  expect is_exactly(1, :square_cm, 100, :square_mm)
+  expect is_exactly(1, :square_meter, 10_000, :square_cm)
+  expect is_exactly(1_000_000, :cubic_inch, 254 * 254 * 254, :milliliter)
+  expect is_exactly(1, :gallon, 231, :cubic_inch)
+  expect is_exactly(1, :gallon, 128, :fluid_ounce)
+  expect is_exactly(1, :liter, 1000, :milliliter)
+}
+
+test "masses, forces, torques and pressures follow from the pound of 0.45359237 kg" {
+  expect is_exactly(1, :pound, 45_359_237, :kilogram, per: 100_000_000)
+  expect is_exactly(1, :ounce, 28_349_523_125, :gram, per: 1_000_000_000)
+  expect is_exactly(1, :pound_force, 44_482_216_152_605, :newton, per: 10_000_000_000_000)
+  expect is_exactly(1, :kilonewton, 1000, :newton)
+  expect is_exactly(10_000_000_000_000_000, :pound_foot, 13_558_179_483_314_004, :newton_meter)
+  expect is_exactly(1, :pound_foot, 12, :pound_inch)
+  expect is_exactly(1, :psi, 8_896_443_230_521, :kilopascal, per: 1_290_320_000_000)
+  expect is_exactly(1, :bar, 100, :kilopascal)
+  expect is_exactly(1, :megapascal, 10, :bar)
+}
+
+test "temperatures are offset as well as scaled" {
+  expect is_exactly(0, :celsius, 32, :fahrenheit)
+  expect is_exactly(212, :fahrenheit, 100, :celsius)
+  expect is_exactly(-40, :celsius, -40, :fahrenheit)
+}
+
+test "each unit's usual partner is one of its partners" {
+  unit = each(Unit.all)
+  expect unit.partners().has(usual_partner(unit))
+}
+
+test "converting there and back changes nothing" (unit: Unit, thousandths: Int) {
+  reading = ratio(thousandths, 1000)
+  for partner in unit.partners() {
+    expect partner.convert(unit.convert(reading, partner), unit).equals(reading)
+  }
+}
