@@ -128,3 +128,39 @@ pub table usual_partner(unit: Unit) -> Unit {
   :celsius                           => :fahrenheit
   :fahrenheit                        => :celsius
 }
+
+// Finds a unit by its symbol, or by a spelling that any keyboard has, such as um, mm2, Nm or C.
+pub fn Unit.from_spelling(typed: Str) -> Unit? {
+  key = spelling_key(typed)
+
+  // Case is ignored, but these are other units: nm is a length, and not a torque.
+  if typed is "nm" | "Mm" | "mPa" { return none }
+  Unit.all.first_where(unit => spelling_key(unit.symbol) == key) else alias(key)
+}
+
+fn spelling_key(spelling: Str) -> Text {
+  var key = ""
+  for char in spelling.chars {
+    match char {
+      ' ' | '·' | '-' | '*' | '.' | '^' | '°' => {}
+      '\u{b5}' | '\u{3bc}' => key.push('u')
+      '²' => key.push('2')
+      '³' => key.push('3')
+      else => key.push_char(char.lower_ascii())
+    }
+  }
+
+  key
+}
+
+table alias(key: Str) -> Unit? {
+  "\"" or "inch" or "inches"  => :inch
+  "'" or "foot" or "feet"     => :foot
+  "thou"                      => :thou
+  "floz"                      => :fluid_ounce
+  "gal"                       => :gallon
+  "lbs"                       => :pound
+  "inlbf" or "inlb" or "lbin" => :pound_inch
+  "ftlbf" or "ftlb" or "lbft" => :pound_foot
+  else                        => none
+}

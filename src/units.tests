@@ -50,3 +50,21 @@ test "converting there and back changes nothing" (unit: Unit, thousandths: Int) 
     expect partner.convert(unit.convert(reading, partner), unit).equals(reading)
   }
 }
+
+test "each unit is found by its symbol" {
+  unit = each(Unit.all)
+  expect Unit.from_spelling(unit.symbol) == unit
+}
+
+test "units can be spelled on any keyboard" {
+  expect Unit.from_spelling("um") == :micrometer
+  expect Unit.from_spelling("in^2") == :square_inch
+  expect Unit.from_spelling("Nm") == :newton_meter
+  expect Unit.from_spelling("ft-lb") == :pound_foot
+  expect Unit.from_spelling("c") == :celsius
+  expect Unit.from_spelling("\"") == :inch
+}
+
+test "a unit that isn't known isn't taken for another" {
+  expect Unit.from_spelling(each("", "furlong", "Mm", "mPa", "nm")) is none
+}

@@ -1,0 +1,98 @@
+// A size, a limit or a tolerance range with its unit, as a manual prints it.
+import ./figure { Figure }
+import ./fraction { Fraction, Rational }
+import ./units { Unit }
+
+pub type Kind = nominal | minimum | maximum | range
+
+pub type Form =
+  | nominal(Figure)                                         // 25
+  | minimum(Figure)                                         // 25 min
+  | maximum(Figure)                                         // 25 max
+  | limits(low: Figure, high: Figure)                       // 24.9 to 25.1
+  | plus_minus(size: Figure, margin: Figure)                // 25 ±0.1
+  | deviations(size: Figure, upper: Figure, lower: Figure)  // 25 +0.2/-0.1
+
+// `low` and `high` are the limits that the figures state. A nominal size has neither.
+pub type Measurement {
+  pub readonly form: Form,
+  pub readonly unit: Unit,
+  pub readonly low: Fraction?,
+  pub readonly high: Fraction?,
+}
+  claim states_limits(@form, @low, @high)
+
+spec fn states_limits(form: Form, low: Fraction?, high: Fraction?) -> Bool {
+  match form {
+    :nominal(_) => low is none and high is none
+    :minimum(limit) => low == limit.value and high is none
+    :maximum(limit) => low is none and high == limit.value
+    :limits(from, to) => low == from.value and high == to.value
+    :plus_minus(size, margin) =>
+      is_offset(low, size, -1, margin) and is_offset(high, size, 1, margin)
+    :deviations(size, upper, lower) =>
+      is_offset(low, size, 1, lower) and is_offset(high, size, 1, upper)
+  }
+}
+
+spec fn is_offset(limit: Fraction?, size: Figure, sign: Int, offset: Figure) -> Bool {
+  a = size.value.exact()
+  b = offset.value.exact()
+  limit is some(value)
+    and value.exact()
+      == Rational { top: a.top * b.bottom + sign * b.top * a.bottom, bottom: a.bottom * b.bottom }
+}
+
+pub fn Measurement.new(take form: Form, unit: Unit) -> Measurement {
+  claim result.form == form and result.unit == unit
+
+  (low, high) = form.limits_stated()
+  Measurement { form, unit, low, high }
+}
+
+fn Form.limits_stated(self) -> (Fraction?, Fraction?) {
+  match self {
+    :nominal(_) => (none, none)
+    :minimum(limit) => (limit.value, none)
+    :maximum(limit) => (none, limit.value)
+    :limits(low, high) => (low.value, high.value)
+    :plus_minus(size, margin) => (size.value.minus(margin.value), size.value.plus(margin.value))
+    :deviations(size, upper, lower) => (size.value.plus(lower.value), size.value.plus(upper.value))
+  }
+}
+
+pub fn Measurement.kind(self) -> Kind {
+  match @form {
+    :nominal(_) => :nominal
+    :minimum(_) => :minimum
+    :maximum(_) => :maximum
+    :limits(_, _) | :plus_minus(_, _) | :deviations(_, _, _) => :range
+  }
+}
+
+// Whether this is a range whose ends meet or cross.
+pub fn Measurement.is_empty_range(self) -> Bool {
+  @low is some(low) and @high is some(high) and high.is_at_most(low)
+}
+
+pub Measurement is Shown {
+  fn text(self) -> Text {
+    symbol = @unit.symbol
+    match @form {
+      :nominal(size) => "{size} {symbol}"
+      :minimum(limit) => "{limit} {symbol} min"
+      :maximum(limit) => "{limit} {symbol} max"
+      :limits(low, high) => "{low} to {high} {symbol}"
+      :plus_minus(size, margin) => "{size} ±{margin} {symbol}"
+      :deviations(size, upper, lower) => "{size} {signed(upper, "+")}/{signed(lower, "-")} {symbol}"
+    }
+  }
+}
+
+fn signed(deviation: Figure, sign_of_zero: Str) -> Text {
+  match deviation.value.numerator.sign() {
+    0 => "{sign_of_zero}{deviation}"
+    1 => "+{deviation}"
+    else => "{deviation}"
+  }
+}

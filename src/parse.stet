@@ -1,0 +1,148 @@
+// Reads measurements as a writer types them.
+import big { Integer }
+import scan { Scanner }
+import system
+import unicode
+import ./figure { Figure }
+import ./fraction { Fraction }
+import ./measurement { Form, Kind, Measurement }
+import ./units { Unit }
+
+pub table Mistake | message: Str {
+  no_number       | "Expected a number, such as 12.5 or 1 3/8."
+  comma           | "Use a point for decimals, and no commas."
+  bad_fraction    | "Write a fraction as 3/8 or 1 3/8."
+  bad_range       | "Write a range as 10 to 20 mm, or as 25 +0.2/-0.1 mm."
+  no_unit         | "Add a unit after the value, such as mm or in."
+  unknown_unit    | "Expected one known unit after the value, such as mm or in."
+  range_as_limit  | "A range can't also be a minimum or a maximum."
+  empty_range     | "A range's lower limit has to be below its upper limit."
+}
+
+const digit = ascii_set("0123456789")
+
+// `implied_unit` and `implied_kind` stand in for what the text leaves out.
+pub fn parse_measurement(
+  typed: Str,
+  implied_unit: Unit? = none,
+  implied_kind: Kind = :nominal,
+) -> Measurement {
+  // "1,250" is a thousand times larger in some countries than in others.
+  if typed.contains(",") { fail Mistake.comma }
+
+  plain = unicode.words(typed.replace("−", "-")).join(" ")
+  (stated_kind, text) = strip_limit_marker(plain)
+  var scanner = scan.new(text)
+  first = read_figure(edit scanner)
+  range = read_rest_of_range(edit scanner, first)
+  if range is not none and stated_kind is not none { fail Mistake.range_as_limit }
+
+  form: Form = range else match stated_kind else implied_kind {
+    :minimum => :minimum(first)
+    :maximum => :maximum(first)
+    :nominal | :range => :nominal(first)
+  }
+
+  parsed = Measurement(form, read_unit(scanner.rest.trim(), implied_unit))
+  if parsed.is_empty_range() { fail Mistake.empty_range }
+  parsed
+}
+
+fn strip_limit_marker(text: Str) -> (Kind?, Str) {
+  for marker in Marker.all {
+    size = marker.spelling.size
+    if text.first_bytes(size).equals_no_case_ascii(marker.spelling) {
+      return (marker.kind, text[size..])
+    }
+
+    if marker.may_follow and text.last_bytes(size).equals_no_case_ascii(marker.spelling) {
+      return (marker.kind, text[..text.size - size])
+    }
+  }
+
+  (none, text)
+}
+
+// A sign can't follow the value, since "5 ≤" means the opposite of "≤ 5".
+table Marker     | spelling: Str | kind: Kind | may_follow: Bool {
+  minimum        | "minimum"     | :minimum   | true
+  min            | "min"         | :minimum   | true
+  at_least       | "≥"           | :minimum   | false
+  at_least_ascii | ">="          | :minimum   | false
+  maximum        | "maximum"     | :maximum   | true
+  max            | "max"         | :maximum   | true
+  at_most        | "≤"           | :maximum   | false
+  at_most_ascii  | "<="          | :maximum   | false
+}
+
+fn read_unit(text: Str, implied: Unit?) -> Unit {
+  if text.is_empty() { return implied else fail Mistake.no_unit }
+  Unit.from_spelling(text) else fail Mistake.unknown_unit
+}
+
+// A hyphen doesn't make a range, since it could be a minus sign or part of 1-3/8.
+fn read_rest_of_range(edit scanner: Scanner, first: Figure) -> Form? {
+  if scanner.eat_token("to") or scanner.eat_token("..") or scanner.eat_token("–") {
+    return :limits(first, read_figure(edit scanner))
+  }
+
+  if scanner.eat_token("±") or scanner.eat_token("+/-") or scanner.eat_token("+-") {
+    return :plus_minus(first, read_figure(edit scanner))
+  }
+
+  if not starts_with_sign(scanner.rest) { return none }
+  upper = read_figure(edit scanner)
+  if not scanner.eat_token("/") { fail Mistake.bad_range }
+  :deviations(first, upper, read_figure(edit scanner))
+}
+
+fn starts_with_sign(text: Str) -> Bool { text.starts_with("+") or text.starts_with("-") }
+
+fn read_figure(edit scanner: Scanner) -> Figure {
+  is_negative = not scanner.eat_token("+") and scanner.eat_token("-")
+  size = read_unsigned(edit scanner)
+  if is_negative { size.negated() } else { size }
+}
+
+fn read_unsigned(edit scanner: Scanner) -> Figure {
+  whole = scanner.eat_while(digit)
+  if eat_digits_after(edit scanner, ".") is some(decimals) {
+    return Figure.decimal(integer(whole + decimals), decimals.size)
+  }
+
+  if whole.is_empty() { fail Mistake.no_number }
+  if eat_digits_after(edit scanner, "/") is some(denominator) {
+    return fraction_figure(integer(whole), integer(denominator))
+  }
+
+  read_mixed_number(edit scanner, integer(whole)) else Figure.decimal(integer(whole), 0)
+}
+
+// Reads the " 3/8" or "-3/8" that may follow a whole number.
+fn read_mixed_number(edit scanner: Scanner, whole: Integer) -> Figure? {
+  var ahead = copy scanner
+  above = try (eat_digits_after(edit ahead, " ") else eat_digits_after(edit ahead, "-"))
+  below = try eat_digits_after(edit ahead, "/")
+  scanner = ahead
+
+  (numerator, denominator) = (integer(above), integer(below))
+  if whole.is_zero() or numerator.compare(denominator) >= 0 { fail Mistake.bad_fraction }
+  fraction_figure(whole.mul(denominator).add(numerator), denominator)
+}
+
+fn fraction_figure(numerator: Integer, denominator: Integer) -> Figure {
+  if denominator.is_zero() { fail Mistake.bad_fraction }
+  Figure.fractional(Fraction(numerator, denominator))
+}
+
+// Consumes nothing unless `separator` and a digit come next.
+fn eat_digits_after(edit scanner: Scanner, separator: Str) -> Text? {
+  after = try scanner.rest.strip_prefix(separator)
+  if not digit.has(try after.get(0)) { return none }
+  _ = scanner.eat(separator)
+  scanner.eat_while(digit)
+}
+
+fn integer(digits: Str) -> Integer {
+  Integer.parse_decimal(digits, system.no_limit) else panic("only digits were scanned")
+}

@@ -1,0 +1,62 @@
+import ./fraction { ratio }
+
+fn tidied(typed: Str) -> Text { "{parse_measurement(typed)}" }
+
+test "nominal sizes keep the digits that were typed" {
+  expect tidied(" 12.50mm ") == "12.50 mm"
+  expect tidied(".5\"") == "0.5 in"
+  expect tidied("−40\u{a0}C") == "-40 °C"
+  expect tidied("6/16 in") == "3/8 in"
+  expect tidied(each("1 3/8 in", "1-3/8in", "11/8 in")) == "1 3/8 in"
+  expect tidied("-1 1/2 in") == "-1 1/2 in"
+  expect tidied("123456789012345678901234567890.5 m") == "123456789012345678901234567890.5 m"
+}
+
+test "a limit is marked before or after its value" {
+  expect tidied(each("max 5 kg", "5 kg MAX", "<=5kg", "≤ 5 kg", "Maximum 5 kg")) == "5 kg max"
+  expect tidied(each("min 5 in", "5 in min", ">=5in", "≥ 5 in", "5 in minimum")) == "5 in min"
+}
+
+test "a range has three forms" {
+  expect tidied(each("-10 to 40 C", "-10..40C", "-10–40 °C")) == "-10 to 40 °C"
+  expect tidied(each("25±0.1mm", "25 +- 0.1 mm", "25 +/-0.1 mm")) == "25 ±0.1 mm"
+  expect tidied("25 +0.2/0 mm") == "25 +0.2/-0 mm"
+  expect tidied("1 1/2 +1/16/-1/32 in") == "1 1/2 +1/16/-1/32 in"
+}
+
+test "both deviations may be on one side of the size" {
+  shaft = parse_measurement("25 -0.02/-0.04 mm")
+  expect shaft.low is some(low) and low.equals(ratio(2496, 100))
+  expect shaft.high is some(high) and high.equals(ratio(2498, 100))
+}
+
+test "text that could be misread is refused" {
+  expect tidied(each("", "mm", "max", "- 5 mm", "5 to mm")) fails Mistake.no_number
+  expect tidied("1,250 mm") fails Mistake.comma
+  expect tidied(each("1/0 in", "1 9/8 in", "0-1/2 in")) fails Mistake.bad_fraction
+  expect tidied(each("10-20 mm", "25 +0.2 mm")) fails Mistake.bad_range
+  expect tidied(each("25", "25 min")) fails Mistake.no_unit
+  expect tidied(
+    each("5 cubits", "1 250 mm", "5 ft 3 in", "1e3 mm", "5 mm <=")
+  ) fails Mistake.unknown_unit
+  expect tidied("max 1 to 2 mm") fails Mistake.range_as_limit
+  expect tidied(each("2 to 1 mm", "1 to 1.0 mm", "5 ±0 mm", "5 ±-1 mm")) fails Mistake.empty_range
+}
+
+test "a unit and a kind are implied only where the text has none" {
+  expect "{parse_measurement("3/8", :inch, :maximum)}" == "3/8 in max"
+  expect "{parse_measurement("2 ft min", :inch, :maximum)}" == "2 ft min"
+}
+
+const pieces = [
+  "0", "1", "3", "16", "2.50", "3/8", " ", " ", "/", ".", "-", "+", "/-", "±", " to ", "max", "é",
+]
+
+test "whatever is accepted reads back the same from its printed text" (
+  choices: List<u8>,
+  unit: Unit,
+) {
+  typed = choices.first_items(8).map(choice => pieces[choice % pieces.size]).join("")
+  parsed = parse_measurement(typed, unit) catch Mistake(_) { return }
+  expect parse_measurement("{parsed}") == parsed
+}
