@@ -27,12 +27,12 @@ pub table Direction | rounding: Round {
 
 // Whether `figure` is the closest figure of this precision to `exact`, in that direction.
 pub spec fn is_rounded(
-  figure: Figure,
+  figure: Fraction,
   exact: Fraction,
   precision: Precision,
   direction: Direction,
 ) -> Bool {
-  Rational { top, bottom } = figure.value.exact()
+  Rational { top, bottom } = figure.exact()
   target = exact.exact()
   bottom == precision.steps_per_unit() and match direction {
     :down => at_most(Rational { top, bottom }, target)
@@ -45,7 +45,7 @@ pub spec fn is_rounded(
 }
 
 pub fn Figure.rounded(exact: Fraction, precision: Precision, direction: Direction) -> Figure {
-  claim is_rounded(result, exact, precision, direction)
+  claim is_rounded(result.value, exact, precision, direction)
 
   denominator = precision.denominator()
   steps = Fraction(exact.numerator.mul(denominator), exact.denominator).to_whole(direction.rounding)

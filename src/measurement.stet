@@ -1,6 +1,6 @@
 // A size, a limit or a tolerance range with its unit, as a manual prints it.
 import ./figure { Figure }
-import ./fraction { Fraction, Rational }
+import ./fraction { Fraction, Rational, at_most }
 import ./units { Unit }
 
 pub type Kind = nominal | minimum | maximum | range
@@ -73,6 +73,23 @@ pub fn Measurement.kind(self) -> Kind {
 // Whether this is a range whose ends meet or cross.
 pub fn Measurement.is_empty_range(self) -> Bool {
   @low is some(low) and @high is some(high) and high.is_at_most(low)
+}
+
+// Whether this has each limit that `source` has, at the same place or further in.
+pub spec fn Measurement.is_within(self, source: Measurement) -> Bool {
+  keeps_minimum = if source.low is some(limit) {
+    @low is some(low) and at_most(source.unit.amount(limit), @unit.amount(low))
+  } else {
+    true
+  }
+
+  keeps_maximum = if source.high is some(limit) {
+    @high is some(high) and at_most(@unit.amount(high), source.unit.amount(limit))
+  } else {
+    true
+  }
+
+  keeps_minimum and keeps_maximum
 }
 
 pub Measurement is Shown {

@@ -1,0 +1,81 @@
+// Converts a source value for its partner column.
+import ./figure { Direction, Figure, is_rounded }
+import ./fraction { Fraction, Rational, at_most, at_most_is_transitive }
+import ./measurement { Form, Measurement }
+import ./precision { Precision }
+import ./units { Unit, larger_reading_is_larger_amount }
+
+// A tolerance is converted by its two limits, since rounding its size and its margin separately
+// could widen it. The result may be an empty range.
+pub fn convert(source: Measurement, unit: Unit, precision: Precision) -> Measurement {
+  claim result.unit == unit and result.kind() == source.kind()
+
+  // **Safe direction.** A maximum never rounds upward, and a minimum never rounds downward.
+  claim result.is_within(source)
+
+  // **Closest figure.** Nothing is rounded further than it has to be.
+  claim if source.form is :nominal(size) {
+    result.form is :nominal(figure)
+      and is_rounded(figure.value, source.unit.convert(size.value, unit), precision, :nearest)
+  }
+
+  claim if source.low is some(limit) {
+    result.low is some(low) and is_rounded(low, source.unit.convert(limit, unit), precision, :up)
+  }
+
+  claim if source.high is some(limit) {
+    result.high is some(high)
+      and is_rounded(high, source.unit.convert(limit, unit), precision, :down)
+  }
+
+  conversion = Conversion { from: source.unit, to: unit, precision }
+  form: Form = match (source.low, source.high) {
+    (some(low), some(high)) => :limits(conversion.round(low, :up), conversion.round(high, :down))
+    (some(low), none) => :minimum(conversion.round(low, :up))
+    (none, some(high)) => :maximum(conversion.round(high, :down))
+    (none, none) => {
+      :nominal(size) = source.form else panic("only a nominal size has no limits")
+      :nominal(conversion.round(size.value, :nearest))
+    }
+  }
+
+  Measurement(form, unit)
+}
+
+type Conversion { from: Unit, to: Unit, precision: Precision }
+
+fn Conversion.round(self, reading: Fraction, direction: Direction) -> Figure {
+  claim is_rounded(result.value, @from.convert(reading, @to), @precision, direction)
+  claim if direction is :down { at_most(@to.amount(result.value), @from.amount(reading)) }
+  claim if direction is :up { at_most(@from.amount(reading), @to.amount(result.value)) }
+
+  exact = @from.convert(reading, @to)
+  rounded = Figure.rounded(exact, @precision, direction)
+  proof larger_reading_is_larger_amount(@to, rounded.value, exact)
+  proof larger_reading_is_larger_amount(@to, exact, rounded.value)
+  proof at_most_is_transitive(@to.amount(rounded.value), @to.amount(exact), @from.amount(reading))
+  proof at_most_is_transitive(@from.amount(reading), @to.amount(exact), @to.amount(rounded.value))
+  rounded
+}
+
+spec fn passes(actual: Rational, limits: Measurement) -> Bool {
+  is_undersize = limits.low is some(low) and not at_most(limits.unit.amount(low), actual)
+  is_oversize = limits.high is some(high) and not at_most(actual, limits.unit.amount(high))
+  not is_undersize and not is_oversize
+}
+
+// **No bad part passes.** An inspector who reads only the partner column accepts nothing that the
+// source would reject.
+pub proof fn no_bad_part_passes(actual: Fraction, partner: Measurement, source: Measurement) {
+  require partner.is_within(source), passes(actual.exact(), partner)
+
+  claim passes(actual.exact(), source)
+
+  if source.low is some(limit) and partner.low is some(low) {
+    at_most_is_transitive(source.unit.amount(limit), partner.unit.amount(low), actual.exact())
+  }
+
+  if source.high is some(limit) and partner.high is some(high) {
+    at_most_is_transitive(actual.exact(), partner.unit.amount(high), source.unit.amount(limit))
+  }
+}
