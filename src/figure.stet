@@ -60,6 +60,12 @@ fn Figure.as_printed(self) -> Fraction {
 // The precision that a reader sees: 0.01 for 12.50, and 1/8 for 1 3/8.
 pub fn Figure.step(self) -> Fraction { Fraction(Integer.from_int(1), @as_printed().denominator) }
 
+// Whether the last digit could be dropped without changing the value, as in 12.50.
+pub fn Figure.has_trailing_zero(self) -> Bool {
+  printed = "{self}"
+  printed.contains(".") and printed.ends_with("0")
+}
+
 pub Figure is Shown {
   fn text(self) -> Text {
     size = @as_printed().abs()

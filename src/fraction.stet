@@ -67,8 +67,15 @@ pub fn Fraction.equals(self, other: Fraction) -> Bool {
   @is_at_most(other) and other.is_at_most(self)
 }
 
-pub fn smaller(a: Fraction, b: Fraction) -> Fraction {
-  if a.is_at_most(b) { a } else { b }
+pub fn smallest(values: [Fraction]) -> Fraction {
+  require not values.is_empty()
+
+  var least = values[0]
+  for value in values[1..] {
+    if value.is_below(least) { least = value }
+  }
+
+  least
 }
 
 // A fraction as claims see it, in the prover's own unlimited integers.

@@ -7,7 +7,7 @@ test "a tenth and two tenths make exactly three tenths" {
 test "fractions are ordered by value" {
   expect ratio(-1, 2).is_below(ratio(-1, 3))
   expect not ratio(2, 4).is_below(ratio(1, 2))
-  expect smaller(ratio(3, 8), ratio(1, 3)) == ratio(1, 3)
+  expect smallest([ratio(3, 8), ratio(1, 3)]) == ratio(1, 3)
   expect ratio(-1, 2).distance_to(ratio(1, 4)).equals(ratio(3, 4))
 }
 

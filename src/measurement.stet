@@ -1,6 +1,6 @@
 // A size, a limit or a tolerance range with its unit, as a manual prints it.
 import ./figure { Figure }
-import ./fraction { Fraction, Rational, at_most }
+import ./fraction { Fraction, Rational, at_most, smallest }
 import ./units { Unit }
 
 pub type Kind = nominal | minimum | maximum | range
@@ -69,6 +69,25 @@ pub fn Measurement.kind(self) -> Kind {
     :limits(_, _) | :plus_minus(_, _) | :deviations(_, _, _) => :range
   }
 }
+
+pub fn Measurement.figures(self) -> List<Figure> {
+  match @form {
+    :nominal(only) | :minimum(only) | :maximum(only) => [only]
+    :limits(first, second) | :plus_minus(first, second) => [first, second]
+    :deviations(size, upper, lower) => [size, upper, lower]
+  }
+}
+
+// The nominal size, or else the limits from low to high.
+pub fn Measurement.points(self) -> List<Fraction> {
+  if @form is :nominal(size) { [size.value] } else { [@low, @high].filter_map(limit => limit) }
+}
+
+// Only a range has a width.
+pub fn Measurement.width(self) -> Fraction? { (try @high).minus(try @low) }
+
+// The step of the most precise figure.
+pub fn Measurement.step(self) -> Fraction { smallest(@figures().map(each => each.step())) }
 
 // Whether this is a range whose ends meet or cross.
 pub fn Measurement.is_empty_range(self) -> Bool {

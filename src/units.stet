@@ -79,6 +79,11 @@ pub fn Unit.convert(self, reading: Fraction, to: Unit) -> Fraction {
   to.from_base(@to_base(reading))
 }
 
+// Converts a difference between two readings, so that 5 °C comes to 9 °F.
+pub fn Unit.convert_difference(self, difference: Fraction, to: Unit) -> Fraction {
+  difference.scaled(times: @size, over: @per).scaled(times: to.per, over: to.size)
+}
+
 fn Unit.to_base(self, reading: Fraction) -> Fraction {
   claim result.exact() == @amount(reading)
 

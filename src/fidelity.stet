@@ -1,0 +1,71 @@
+// Judges whether a partner figure suggests the same precision as its source. In each function, the
+// partner is the same kind of measurement as the source.
+import ./fraction { Fraction, ratio, smallest }
+import ./measurement { Measurement }
+import ./precision { Notation, Precision }
+import ./units { Unit }
+
+// 1/2 in doesn't mean "to the nearest half", so a source fraction counts as read from a fine rule.
+const marks_on_a_fine_rule = 64
+
+// Units seldom differ by a power of ten, so a partner may need up to one more digit.
+const max_times_finer = 10
+
+// A shift within this share of the value is ordinary rounding, as when 100 mm is called 4 in.
+const tolerable_percent = 2
+
+// The smallest difference that matters to the source, in `unit`.
+fn resolution(source: Measurement, unit: Unit) -> Fraction {
+  var steps: List<Fraction> = [source.step()]
+  if source.figures().any(figure => figure.notation is :fractions) {
+    steps.push(ratio(1, marks_on_a_fine_rule))
+  }
+
+  // Rounding both ends by less than this keeps more than half of a range.
+  if source.width() is some(width) { steps.push(width.scaled(over: 4)) }
+  source.unit.convert_difference(smallest(steps), unit)
+}
+
+pub fn best_precision(source: Measurement, unit: Unit, notation: Notation) -> Precision {
+  require not source.is_empty_range()
+
+  notation.resolving(resolution(source, unit))
+}
+
+// How far a size or a limit of the partner is from the exact conversion, in the partner's unit.
+pub data Shift { exact: Fraction, distance: Fraction }
+
+pub fn shifts(source: Measurement, partner: Measurement) -> List<Shift> {
+  require partner.kind() == source.kind()
+
+  (originals, printed) = (source.points(), partner.points())
+  List.filled_by(originals.size, index => {
+    exact = source.unit.convert(originals[index], partner.unit)
+    Shift { exact, distance: exact.distance_to(printed[index]) }
+  })
+}
+
+// Whether the partner suggests much more precision than the source has. A whole number can't be
+// written more coarsely, and an exact conversion such as 2 in (50.8 mm) needs all of its digits.
+pub fn is_too_fine(source: Measurement, partner: Measurement) -> Bool {
+  is_whole = partner.step().equals(ratio(1))
+  is_exact = shifts(source, partner).all(shift => shift.distance.equals(ratio(0)))
+  is_padded = partner.figures().all(figure => figure.has_trailing_zero())
+  if is_whole or (is_exact and not is_padded) { return false }
+
+  partner.step().scaled(times: max_times_finer).is_below(resolution(source, partner.unit))
+}
+
+// Whether rounding has noticeably changed a value, or has cost a range over half of its width.
+pub fn is_too_coarse(source: Measurement, partner: Measurement) -> Bool {
+  noticeable = resolution(source, partner.unit)
+  loses_most_of_range(source, partner) or shifts(source, partner).any(shift => {
+    tolerable = shift.exact.abs().scaled(times: tolerable_percent, over: 100)
+    noticeable.is_at_most(shift.distance) and tolerable.is_below(shift.distance)
+  })
+}
+
+fn loses_most_of_range(source: Measurement, partner: Measurement) -> Bool {
+  (some(whole), some(kept)) = (source.width(), partner.width()) else return false
+  kept.scaled(times: 2).is_below(source.unit.convert_difference(whole, partner.unit))
+}
