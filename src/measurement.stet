@@ -90,7 +90,13 @@ pub fn Measurement.width(self) -> Fraction? { (try @high).minus(try @low) }
 pub fn Measurement.step(self) -> Fraction { smallest(@figures().map(each => each.step())) }
 
 // Whether this is a range whose ends meet or cross.
+pub spec fn Measurement.has_no_room(self) -> Bool {
+  @low is some(low) and @high is some(high) and at_most(high.exact(), low.exact())
+}
+
 pub fn Measurement.is_empty_range(self) -> Bool {
+  claim result == @has_no_room()
+
   @low is some(low) and @high is some(high) and high.is_at_most(low)
 }
 

@@ -1,0 +1,91 @@
+// One row of the table: what the writer entered, and what follows from it.
+import ./conversion { convert }
+import ./fidelity { best_precision, is_too_coarse, is_too_fine }
+import ./measurement { Measurement }
+import ./precision { Precision }
+import ./units { Unit, usual_partner }
+
+// What the writer chose. `unit` and `precision` are the partner column's.
+pub data Entry { name: Text, source: Measurement, unit: Unit, precision: Precision }
+  where unit.is_partner_of(source.unit)
+
+pub fn Entry.new(name: Str, source: Measurement) -> Entry {
+  unit = usual_partner(source.unit)
+  Entry { name, source, unit, precision: best_precision(source, unit, :decimals) }
+}
+
+// The writer's choices are kept for as long as they suit the source.
+pub fn Entry.revised(self, name: Str, source: Measurement) -> Entry {
+  if @unit.is_partner_of(source.unit) {
+    Entry { ..self, name, source }
+  } else {
+    Entry(name, source)
+  }
+}
+
+pub type Adjustment = next_unit | other_notation | finer | coarser | best_fit
+
+pub fn Entry.adjusted(self, adjustment: Adjustment) -> Entry {
+  // **No drift.** Nothing that's done to the partner column reaches the source.
+  claim result.source == @source
+
+  var unit = @unit, precision = @precision
+  match adjustment {
+    :next_unit => unit = next_partner(@source.unit, unit)
+    :other_notation => precision = best_precision(@source, unit, precision.notation().other())
+    :finer => precision = precision.finer() else precision
+    :coarser => precision = precision.coarser() else precision
+    :best_fit => precision = best_precision(@source, unit, precision.notation())
+  }
+
+  Entry { ..self, unit, precision }
+}
+
+fn next_partner(source: Unit, current: Unit) -> Unit {
+  partners = source.partners()
+  position = partners.find(current) else panic("an entry's unit is a partner of its source's")
+  partners[(position + 1) % partners.size]
+}
+
+// An error makes a row unfit to publish. The other flags are warnings.
+pub table Flag | label: Str             | is_error: Bool {
+  vanished     | "needs more precision" | true
+  too_coarse   | "too coarse"           | false
+  too_fine     | "false precision"      | false
+}
+
+pub type Row {
+  pub readonly entry: Entry,
+  pub readonly converted: Measurement,
+  pub readonly flag: Flag?,
+}
+  // **No drift.** The converted figures always come straight from the source.
+  claim @converted == convert(@entry.source, @entry.unit, @entry.precision)
+
+  // **Vanished ranges are flagged,** and nothing else is flagged as one.
+  claim (@flag == :vanished) == @converted.has_no_room()
+
+pub fn Row.new(take entry: Entry) -> Row {
+  claim result.entry == entry
+
+  converted = convert(entry.source, entry.unit, entry.precision)
+  flag: Flag? = if converted.is_empty_range() {
+    :vanished
+  } else {
+    precision_warning(entry.source, converted)
+  }
+
+  Row { entry, converted, flag }
+}
+
+fn precision_warning(source: Measurement, partner: Measurement) -> Flag? {
+  if is_too_coarse(source, partner) { return :too_coarse }
+  if is_too_fine(source, partner) { :too_fine } else { none }
+}
+
+// The figures for the partner column, or none if its range has vanished.
+pub fn Row.partner(self) -> Measurement? {
+  if @flag == :vanished { none } else { @converted }
+}
+
+pub fn Row.has_error(self) -> Bool { @flag is some(flag) and flag.is_error }

@@ -1,0 +1,43 @@
+import ./parse { parse_measurement }
+import ./samples { Sample }
+
+fn entry_after(source: Str, adjustments: [Adjustment]) -> Entry {
+  var entry = Entry("Width", parse_measurement(source))
+  for adjustment in adjustments { entry = entry.adjusted(adjustment) }
+  entry
+}
+
+fn shown(entry: Entry) -> (Text, Flag?) {
+  row = Row(entry)
+  (if row.partner() is some(partner) { "{partner}" } else { "" }, row.flag)
+}
+
+test "a range is flagged once its rounded ends meet or cross" {
+  expect shown(entry_after("25 ±0.1 mm", [])) == ("0.981 to 0.988 in", none)
+  expect shown(entry_after("25 ±0.1 mm", [:coarser])) == ("", :vanished)
+  expect shown(entry_after("25.4 ±0.1 mm", [:coarser])) == ("", :vanished)
+  expect shown(entry_after("25 ±0.01 mm", [:other_notation])) == ("", :vanished)
+}
+
+test "misleading precision is flagged, and the best fit clears it" {
+  expect shown(entry_after("30 mm", [:finer])) == ("1.181 in", :too_fine)
+  expect shown(entry_after("30 mm", [:coarser, :coarser, :coarser])) == ("1 in", :too_coarse)
+  expect shown(entry_after("30 mm", [:finer, :best_fit])) == ("1.18 in", none)
+}
+
+test "a revised source keeps its partner's settings, unless it needs another unit" {
+  entry = entry_after("100 mm", [:other_notation])
+  expect shown(entry.revised("Width", parse_measurement("50 mm"))) == ("1 31/32 in", none)
+  expect shown(entry.revised("Width", parse_measurement("2.00 in"))) == ("50.8 mm", none)
+}
+
+test "after any adjustments, a tour of the units ends where it began" (
+  sample: Sample,
+  adjustments: List<Adjustment>,
+) {
+  var entry = Entry("Width", sample.measurement())
+  for adjustment in adjustments { entry = entry.adjusted(adjustment) }
+  before = Row(entry)
+  for _ in entry.source.unit.partners() { entry = entry.adjusted(:next_unit) }
+  expect Row(entry) == before and entry.source == sample.measurement()
+}
