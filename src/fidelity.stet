@@ -56,6 +56,12 @@ pub fn is_too_fine(source: Measurement, partner: Measurement) -> Bool {
   partner.step().scaled(times: max_times_finer).is_below(resolution(source, partner.unit))
 }
 
+// Whether the partner is off by enough to show in the source's last digit.
+pub fn is_approximate(source: Measurement, partner: Measurement) -> Bool {
+  noticeable = resolution(source, partner.unit)
+  shifts(source, partner).any(shift => noticeable.is_at_most(shift.distance))
+}
+
 // Whether rounding has noticeably changed a value, or has cost a range over half of its width.
 pub fn is_too_coarse(source: Measurement, partner: Measurement) -> Bool {
   noticeable = resolution(source, partner.unit)

@@ -1,25 +1,33 @@
 // One row of the table: what the writer entered, and what follows from it.
 import ./conversion { convert }
-import ./fidelity { best_precision, is_too_coarse, is_too_fine }
+import ./fidelity { best_precision }
+import ./flags { Flag, check_conversion, check_override, is_error }
 import ./measurement { Measurement }
 import ./precision { Precision }
 import ./units { Unit, usual_partner }
 
-// What the writer chose. `unit` and `precision` are the partner column's.
-pub data Entry { name: Text, source: Measurement, unit: Unit, precision: Precision }
-  where unit.is_partner_of(source.unit)
+// What the writer chose. `unit` and `precision` are the partner column's, and an override is
+// printed there in place of the conversion.
+pub data Entry {
+  name: Text,
+  source: Measurement,
+  unit: Unit,
+  precision: Precision,
+  override: Measurement? = none,
+} where unit.is_partner_of(source.unit)
 
 pub fn Entry.new(name: Str, source: Measurement) -> Entry {
   unit = usual_partner(source.unit)
   Entry { name, source, unit, precision: best_precision(source, unit, :decimals) }
 }
 
-// The writer's choices are kept for as long as they suit the source.
+// The writer's choices are kept for as long as they suit the source. An override is always kept,
+// so that it's flagged if it no longer agrees.
 pub fn Entry.revised(self, name: Str, source: Measurement) -> Entry {
   if @unit.is_partner_of(source.unit) {
     Entry { ..self, name, source }
   } else {
-    Entry(name, source)
+    Entry { ..Entry(name, source), override: @override }
   }
 }
 
@@ -47,13 +55,6 @@ fn next_partner(source: Unit, current: Unit) -> Unit {
   partners[(position + 1) % partners.size]
 }
 
-// An error makes a row unfit to publish. The other flags are warnings.
-pub table Flag | label: Str             | is_error: Bool {
-  vanished     | "needs more precision" | true
-  too_coarse   | "too coarse"           | false
-  too_fine     | "false precision"      | false
-}
-
 pub type Row {
   pub readonly entry: Entry,
   pub readonly converted: Measurement,
@@ -63,29 +64,27 @@ pub type Row {
   claim @converted == convert(@entry.source, @entry.unit, @entry.precision)
 
   // **Vanished ranges are flagged,** and nothing else is flagged as one.
-  claim (@flag == :vanished) == @converted.has_no_room()
+  claim (@flag == :vanished) == (@entry.override else @converted).has_no_room()
+
+  // **Unsafe limits are errors,** whether they were converted or typed.
+  claim is_error(@flag) or (@entry.override else @converted).is_within(@entry.source)
 
 pub fn Row.new(take entry: Entry) -> Row {
   claim result.entry == entry
 
   converted = convert(entry.source, entry.unit, entry.precision)
-  flag: Flag? = if converted.is_empty_range() {
-    :vanished
+  flag = if entry.override is some(typed) {
+    check_override(entry.source, typed, converted)
   } else {
-    precision_warning(entry.source, converted)
+    check_conversion(entry.source, converted)
   }
 
   Row { entry, converted, flag }
 }
 
-fn precision_warning(source: Measurement, partner: Measurement) -> Flag? {
-  if is_too_coarse(source, partner) { return :too_coarse }
-  if is_too_fine(source, partner) { :too_fine } else { none }
-}
-
 // The figures for the partner column, or none if its range has vanished.
 pub fn Row.partner(self) -> Measurement? {
-  if @flag == :vanished { none } else { @converted }
+  if @flag == :vanished { none } else { @entry.override else @converted }
 }
 
-pub fn Row.has_error(self) -> Bool { @flag is some(flag) and flag.is_error }
+pub fn Row.has_error(self) -> Bool { is_error(@flag) }

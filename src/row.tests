@@ -41,3 +41,19 @@ test "after any adjustments, a tour of the units ends where it began" (
   for _ in entry.source.unit.partners() { entry = entry.adjusted(:next_unit) }
   expect Row(entry) == before and entry.source == sample.measurement()
 }
+
+test "an override is checked again whenever its source is revised" {
+  entry = Entry { ..entry_after("25 mm", []), override: parse_measurement("1 in") }
+  expect shown(entry) == ("1 in", none)
+  expect shown(entry.revised("Width", parse_measurement("28 mm"))) == ("1 in", :disagrees)
+  expect shown(entry.revised("Width", parse_measurement("25 kg"))) == ("1 in", :mismatched)
+}
+
+test "an override can stand in for a range that has vanished" {
+  entry = Entry {
+    ..entry_after("25 ±0.1 mm", [:coarser]),
+    override: parse_measurement("0.984 ±0.003 in"),
+  }
+
+  expect shown(entry) == ("0.984 ±0.003 in", none)
+}

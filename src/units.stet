@@ -84,7 +84,7 @@ pub fn Unit.convert_difference(self, difference: Fraction, to: Unit) -> Fraction
   difference.scaled(times: @size, over: @per).scaled(times: to.per, over: to.size)
 }
 
-fn Unit.to_base(self, reading: Fraction) -> Fraction {
+pub fn Unit.to_base(self, reading: Fraction) -> Fraction {
   claim result.exact() == @amount(reading)
 
   reading.minus(ratio(@origin())).scaled(times: @size, over: @per)

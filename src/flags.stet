@@ -1,0 +1,67 @@
+// What can be wrong with the figures in a partner column, and the checks that find it.
+import ./fidelity { is_approximate, is_too_coarse, is_too_fine, shifts }
+import ./fraction { Fraction }
+import ./measurement { Measurement }
+
+// An error makes a row unfit to publish. The other flags are warnings.
+pub table Flag | label: Str             | is_error: Bool {
+  vanished     | "needs more precision" | true
+  mismatched   | "override doesn't fit" | true
+  unsafe_limit | "override is unsafe"   | true
+  disagrees    | "override disagrees"   | true
+  approximate  | "rough override"       | false
+  too_coarse   | "too coarse"           | false
+  too_fine     | "false precision"      | false
+}
+
+pub fn is_error(flag: Flag?) -> Bool { flag is some(raised) and raised.is_error }
+
+pub fn check_conversion(source: Measurement, converted: Measurement) -> Flag? {
+  claim (result == :vanished) == converted.has_no_room()
+
+  if converted.is_empty_range() { return :vanished }
+  if is_too_coarse(source, converted) { return :too_coarse }
+  if is_too_fine(source, converted) { return :too_fine }
+  none
+}
+
+// `converted` is what the column would show without the override.
+pub fn check_override(source: Measurement, typed: Measurement, converted: Measurement) -> Flag? {
+  claim (result == :vanished) == typed.has_no_room()
+  claim is_error(result) or typed.is_within(source)
+  claim if result == :unsafe_limit { not typed.is_within(source) }
+
+  if typed.is_empty_range() { return :vanished }
+  if typed.kind() != source.kind() or not typed.unit.is_partner_of(source.unit) {
+    return :mismatched
+  }
+
+  if oversteps(source, typed) { return :unsafe_limit }
+
+  is_a_rounding = shifts(source, typed).all(shift => rounding_explains(typed, shift.distance))
+  if not is_a_rounding or is_too_coarse(source, typed) { return :disagrees }
+  if is_approximate(source, typed) and "{typed}" != "{converted}" { return :approximate }
+  if is_too_fine(source, typed) { return :too_fine }
+  none
+}
+
+fn oversteps(source: Measurement, typed: Measurement) -> Bool {
+  is_under = source.low is some(limit)
+    and typed.low is some(low)
+    and typed.unit.to_base(low).is_below(source.unit.to_base(limit))
+  is_over = source.high is some(limit)
+    and typed.high is some(high)
+    and source.unit.to_base(limit).is_below(typed.unit.to_base(high))
+  is_under or is_over
+}
+
+// Whether rounding to the precision that was typed could have moved a value this far.
+fn rounding_explains(typed: Measurement, distance: Fraction) -> Bool {
+  step = typed.step()
+  match typed.form {
+    :nominal(_) => distance.is_at_most(step.scaled(over: 2))
+    :minimum(_) | :maximum(_) | :limits(_, _) | :deviations(_, _, _) => distance.is_below(step)
+    // A margin that's the same on both sides can cost one limit another step.
+    :plus_minus(_, _) => distance.is_below(step.scaled(times: 2))
+  }
+}

@@ -1,0 +1,65 @@
+import ./conversion { convert }
+import ./fidelity { best_precision }
+import ./parse { parse_measurement }
+import ./samples { Sample }
+import ./units { usual_partner }
+
+fn best_conversion(source: Measurement) -> Measurement {
+  unit = usual_partner(source.unit)
+  convert(source, unit, best_precision(source, unit, :decimals))
+}
+
+fn verdict(source_text: Str, typed: Str) -> Flag? {
+  source = parse_measurement(source_text)
+  check_override(source, parse_measurement(typed), best_conversion(source))
+}
+
+test "an override agrees if it's the source, rightly rounded to the digits that were typed" {
+  expect verdict("25 mm", each("1 in", "1.0 in", "0.98 in", "63/64 in", "0.08 ft")) is none
+  expect verdict("100 mm max", each("3.9 in max", "3.93 in max")) is none
+  expect verdict("76.2 mm min", "3 in min") is none
+  expect verdict("25 ±0.1 mm", each("0.981 to 0.988 in", "0.984 ±0.003 in")) is none
+}
+
+test "at a tie, both neighbors agree" { expect verdict("1/4 in", each("6.3 mm", "6.4 mm")) is none }
+
+test "a typo or a figure from an earlier revision disagrees" {
+  expect verdict("100 mm", each("3.49 in", "3.93 in", "39.4 in", "-3.94 in")) == :disagrees
+  expect verdict("100 mm max", "3.92 in max") == :disagrees
+  expect verdict("76.2 mm max", "2.99 in max") == :disagrees
+  expect verdict("25 ±0.1 mm", each("0.982 to 0.988 in", "0.984 ±0.002 in")) == :disagrees
+}
+
+test "a round figure can't hide a revision" {
+  expect verdict("30 mm", "1 in") == :disagrees
+  expect verdict("14 mm", "1/2 in") == :disagrees
+  expect verdict("266.7 mm", "10 1/2 in") is none
+  expect verdict("270.0 mm", "10 1/2 in") == :approximate
+  expect verdict("100 mm", "4 in") == :approximate
+}
+
+test "an override isn't rough if the column would show the same" {
+  source = parse_measurement("270.0 mm")
+  converted = convert(source, :inch, :fractions(:halves))
+  expect check_override(source, parse_measurement("10 1/2 in"), converted) is none
+}
+
+test "an override that allows more than the source is unsafe, however slightly" {
+  expect verdict("100 mm max", each("3.94 in max", "3.9370079 in max")) == :unsafe_limit
+  expect verdict("0 F min", "-18 C min") == :unsafe_limit
+  expect verdict("25 ±0.1 mm", each("0.984 ±0.004 in", "0.981 to 0.989 in")) == :unsafe_limit
+}
+
+test "an override of another kind, quantity or system doesn't fit" {
+  expect verdict("100 mm max", each("3.93 in", "3.94 in min", "3.93 lb max", "10 cm max"))
+    == :mismatched
+}
+
+test "an override can have false precision too" {
+  expect verdict("100 mm", "3.93701 in") == :too_fine
+}
+
+test "the table's own figure agrees when it's typed by hand" (sample: Sample) {
+  source = sample.measurement()
+  expect verdict("{source}", "{best_conversion(source)}") is none
+}
