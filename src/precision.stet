@@ -78,9 +78,18 @@ pub fn Notation.resolving(self, step: Fraction) -> Precision {
   }
 }
 
+// A precision is written as its step, such as 1, 0.01 or 1/16.
 pub fn Precision.text(self) -> Text {
   match self {
-    :decimals(places) => "{places} dp"
+    :decimals(0) => "1"
+    :decimals(places) => "0." + "1".pad_start(places, '0')
     :fractions(division) => "1/{division.parts}"
   }
+}
+
+pub fn Precision.from_text(text: Str) -> Precision? {
+  (_, decimals) = text.cut('.')
+  var candidates = Division.all.map(division => Precision.fractions(division))
+  candidates.push(:decimals(decimals?.size else 0))
+  candidates.first_where(candidate => candidate.text() == text)
 }

@@ -15,3 +15,10 @@ test "a step is resolved by the coarsest precision that's at least as fine" {
   expect Notation.fractions.resolving(ratio(1, 17)) == :fractions(:thirty_seconds)
   expect Notation.fractions.resolving(ratio(1, 1000)) == :fractions(:hundred_twenty_eighths)
 }
+
+test "a precision is read from its step" {
+  expect Precision.from_text("1") == :decimals(0)
+  expect Precision.from_text("0.001") == :decimals(3)
+  expect Precision.from_text("1/16") == :fractions(:sixteenths)
+  expect Precision.from_text(each("", "0.", "0.5", "1/3", "10")) is none
+}

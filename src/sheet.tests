@@ -1,0 +1,42 @@
+import ./row { Adjustment }
+import ./samples { Sample }
+
+const saved_pump = `{"title": "Pump", "leading": "inch_based", "rows": [`
+  + `{"name": "Bore", "source": "25 mm", "unit": "in", "step": "1/16", "override": "1 in"}]}`
+
+data Recipe { name: Text, source: Sample, adjustments: List<Adjustment>, override: Sample? }
+
+test "a table is the same after it's saved and opened" (
+  title: Text,
+  leading: System,
+  recipes: List<Recipe>,
+) {
+  var sheet = Sheet { title, leading }
+  for recipe in recipes {
+    var entry = Entry(recipe.name, recipe.source.measurement())
+    for adjustment in recipe.adjustments { entry = entry.adjusted(adjustment) }
+    entry.override = recipe.override.map(sample => sample.measurement())
+    sheet.rows.push(Frozen.of(Row(entry)))
+  }
+
+  expect Sheet.from_json(sheet.to_json()) == sheet
+}
+
+test "a source that was revised in the file is checked against its override" {
+  expect Sheet.from_json(saved_pump).rows[0].flag is none
+  expect Sheet.from_json(saved_pump.replace("25 mm", "32 mm")).rows[0].flag == :disagrees
+}
+
+fn complaint(original: Str, damaged: Str) -> Text {
+  _ = Sheet.from_json(saved_pump.replace(original, damaged)) catch e { return e.reason }
+  "none"
+}
+
+test "a damaged file is refused, with the reason" {
+  expect complaint("25 mm", "25") == "row 1: source: Add a unit after the value, such as mm or in."
+  expect complaint("1 in", "1,0 in") == "row 1: override: Use a point for decimals, and no commas."
+  expect complaint(`"in"`, `"ell"`) == "row 1: its unit isn't known"
+  expect complaint(`"in"`, `"lb"`) == "row 1: lb can't be the partner of mm"
+  expect complaint("1/16", "1/3") == "row 1: its step should be like 1, 0.01 or 1/16"
+  expect complaint("override", "overide").contains(`"rows[0].*": isn't known`)
+}
