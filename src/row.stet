@@ -4,7 +4,7 @@ import ./fidelity { best_precision }
 import ./flags { Flag, check_conversion, check_override, is_error }
 import ./measurement { Measurement }
 import ./precision { Precision }
-import ./units { Unit, usual_partner }
+import ./units { System, Unit, usual_partner }
 
 // What the writer chose. `unit` and `precision` are the partner column's, and an override is
 // printed there in place of the conversion.
@@ -84,7 +84,17 @@ pub fn Row.new(take entry: Entry) -> Row {
 
 // The figures for the partner column, or none if its range has vanished.
 pub fn Row.partner(self) -> Measurement? {
+  claim if result is some(shown) { not shown.has_no_room() }
+  claim @has_error() or (result is some(shown) and shown.is_within(@entry.source))
+
   if @flag == :vanished { none } else { @entry.override else @converted }
 }
 
 pub fn Row.has_error(self) -> Bool { is_error(@flag) }
+
+pub fn Row.is_source_in(self, system: System) -> Bool { @entry.source.unit.system == system }
+
+// What stands in that system's column.
+pub fn Row.measurement_in(self, system: System) -> Measurement? {
+  if @is_source_in(system) { @entry.source } else { @partner() }
+}

@@ -13,6 +13,8 @@ pub data Sheet {
   rows: List<Frozen<Row>> = [],
 }
 
+pub fn Sheet.systems(self) -> [System; 2] { [@leading, @leading.other()] }
+
 // Converted figures and flags aren't saved, so they can't be out of date when a file is opened.
 data SavedSheet { title: Text, leading: System, rows: List<SavedRow> }
 data SavedRow { name: Text, source: Text, unit: Text, step: Text, override: Text? = none }

@@ -1,0 +1,66 @@
+import ./parse { parse_measurement }
+import ./row { Entry }
+import ./samples { Sample }
+
+fn entry(name: Str, source: Str) -> Entry { Entry(name, parse_measurement(source)) }
+
+fn sheet_of(entries: [Entry]) -> Sheet {
+  Sheet { title: "Pump", rows: entries.map(one => Frozen.of(Row(one))) }
+}
+
+test "plain text lines up its columns and its numbers" {
+  pump = sheet_of([
+    entry("Height", "1200 mm max"),
+    entry("Bore", "25 ±0.1 mm"),
+    entry("Outlet", "3/8 in"),
+    entry("Inlet", "1 3/8 in"),
+    entry("温度", "-10 to 40 C"),
+  ])
+  expect render(pump, :plain_text) == """
+    Pump
+
+    Item    Metric           Inch-based
+    ------  ---------------  ------------------
+    Height  1200 mm max *    47.24 in max
+    Bore      25 ±0.1 mm *    0.981 to 0.988 in
+    Outlet     9.5 mm           3/8 in *
+    Inlet     34.9 mm         1 3/8 in *
+    温度     -10 to 40 °C *  14 to 104 °F
+
+    * Source value. The other figure in its row is derived from it.
+
+    """
+}
+
+test "Markdown escapes names, prints overrides and follows the order of the columns" {
+  gap = Entry { ..entry("Gap\nA|B", "25 mm"), override: parse_measurement("1 in") }
+  expect render(Sheet { ..sheet_of([gap]), leading: :inch_based }, :markdown) == """
+    # Pump
+
+    | Item     | Inch-based | Metric   |
+    | -------- | ---------- | -------- |
+    | Gap A\\|B | 1 in       | 25 mm \\* |
+
+    \\* Source value. The other figure in its row is derived from it.
+
+    """
+}
+
+test "an error stops the export, but a warning doesn't" {
+  too_fine = entry("Width", "100 mm").adjusted(:finer)
+  vanished = entry("Bore", "25 ±0.1 mm").adjusted(:coarser)
+  stale = Entry { ..entry("Gap", "30 mm"), override: parse_measurement("1 in") }
+  expect render(sheet_of([too_fine]), :plain_text).contains("3.937 in")
+  expect render(sheet_of([too_fine, vanished]), :markdown) fails RowHasError { index: 1 }
+  expect render(sheet_of([stale, vanished]), :plain_text) fails RowHasError { index: 0 }
+}
+
+test "each row has one mark, which is on its source" (samples: List<Sample>, leading: System) {
+  entries = samples.map(sample => Entry("Part", sample.measurement()))
+  text = render(Sheet { ..sheet_of(entries), leading }, :plain_text)
+  lines = text.lines().filter(line => line.starts_with("Part"))
+  expect lines.size == entries.size
+  for index, line in lines {
+    expect line.count("*") == 1 and line.contains(" {entries[index].source} *")
+  }
+}
