@@ -4,14 +4,14 @@ import ./fraction { Fraction }
 import ./measurement { Measurement }
 
 // An error makes a row unfit to publish. The other flags are warnings.
-pub table Flag | label: Str             | is_error: Bool {
-  vanished     | "needs more precision" | true
-  mismatched   | "override doesn't fit" | true
-  unsafe_limit | "override is unsafe"   | true
-  disagrees    | "override disagrees"   | true
-  approximate  | "rough override"       | false
-  too_coarse   | "too coarse"           | false
-  too_fine     | "false precision"      | false
+pub table Flag | label: Str        | is_error: Bool {
+  vanished     | "needs precision" | true
+  mismatched   | "unlike source"   | true
+  unsafe_limit | "unsafe override" | true
+  disagrees    | "stale override"  | true
+  approximate  | "rough override"  | false
+  too_coarse   | "too coarse"      | false
+  too_fine     | "false precision" | false
 }
 
 pub fn is_error(flag: Flag?) -> Bool { flag is some(raised) and raised.is_error }
