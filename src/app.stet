@@ -77,3 +77,9 @@ pub fn App.swap_columns(edit self) {
   @remember()
   @sheet.leading = @sheet.leading.other()
 }
+
+pub fn App.retitle(edit self, title: Str) {
+  if title == @sheet.title { return }
+  @remember()
+  @sheet.title = title
+}

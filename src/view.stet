@@ -4,18 +4,53 @@ import extra/tui { Style }
 import ./app { App }
 import ./export { source_mark }
 import ./flags { Flag }
+import ./forms { Draft, RowDraft }
 import ./row { Row }
 import ./sheet { Sheet }
 import ./units { System }
 
-pub fn show(edit app: App) {
+pub type Dialog = row(RowDraft) | override(Draft) | title(Text)
+
+pub data Screen { app: App, dialog: Dialog? = none }
+
+pub fn show(edit screen: Screen) {
   ui.column(padding: (1, 0), () => {
-    title_bar(app.sheet)
+    title_bar(screen.app.sheet)
     ui.separator()
-    row_list(edit app)
+    row_list(edit screen.app)
   })
 
-  handle_keys(edit app)
+  handle_keys(edit screen.app)
+  if requested_dialog(screen.app) is some(dialog) { screen.dialog = dialog }
+  show_dialog(edit screen)
+}
+
+fn requested_dialog(app: App) -> Dialog? {
+  if pressed('a') { return :row(RowDraft { is_new: true }) }
+  if pressed('t') { return :title(app.sheet.title) }
+
+  row = try app.selected_row()
+  if pressed('e') or ui.is_pressed(:enter) {
+    source = Draft { text: "{row.entry.source}" }
+    return :row(RowDraft { is_new: false, name: row.entry.name, source })
+  }
+
+  if pressed('o') {
+    return :override(Draft { text: row.entry.override.map(typed => "{typed}") else "" })
+  }
+
+  none
+}
+
+fn show_dialog(edit screen: Screen) {
+  edit dialog = screen.dialog else return
+  is_done = match edit dialog {
+    :row(draft) => forms.row_form(edit screen.app, edit draft)
+    :override(draft) => forms.override_form(edit screen.app, edit draft)
+    :title(title) => forms.title_form(edit screen.app, edit title)
+  }
+
+  if is_done { screen.dialog = none }
 }
 
 fn title_bar(sheet: Sheet) {

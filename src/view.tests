@@ -3,6 +3,8 @@ import ./parse { parse_measurement }
 import ./row { Entry }
 
 const down = "\x1b[B"
+const escape = "\x1b"
+const clear_field = "\x15"
 
 fn pump() -> Sheet {
   sources = [("Height", "100 mm max"), ("Bore", "25 ±0.1 mm"), ("Outlet", "3/8 in")]
@@ -13,11 +15,11 @@ fn pump() -> Sheet {
 type Outcome { app: App, screen: Text, selected_line: Text }
 
 fn after(keys: Str, sheet: Sheet) -> Outcome {
-  var app = App(sheet), session = ui.Session.new((80, 24))
-  session.send_keys(keys)
-  frame = session.render((edit provider) => with ui.View = edit provider { show(edit app) })
+  var screen = Screen { app: App(sheet) }, session = ui.Session.new((80, 24))
+  session.send_keys(keys, uses_alt: false)
+  frame = session.render((edit provider) => with ui.View = edit provider { show(edit screen) })
   Outcome {
-    app,
+    app: screen.app,
     screen: frame.text(),
     selected_line: ui.highlighted_text(frame).words().list().join(" "),
   }
@@ -58,4 +60,39 @@ test "any keys can all be undone" (choices: List<u8>) {
   commands = ["u", "f", "+", "-", "b", "n", "[", "]", "s", "d", "z", down]
   keys = choices.map(choice => commands[choice % commands.size]).join("")
   expect after(keys + "z".repeat(choices.size), pump()).app.sheet == pump()
+}
+
+test "a row is added below the selected one" {
+  expect line_after("aAir temperature\r-10 to 40 C\r")
+    == "Air temperature * -10 to 40 °C 14 to 104 °F"
+  expect names_after("aMass\r2 kg\r") == "Height Mass Bore Outlet"
+  expect names_after("dddeoaMass\r2 kg\r") == "Mass"
+}
+
+test "a source that can't be read stays in the form, to be corrected" {
+  expect after("aMass\r2\r", pump()).screen.contains("Add a unit")
+  expect not after("aMass\r2\r k", pump()).screen.contains("Add a unit")
+  expect line_after("aMass\r2.0\r kg\r") == "Mass * 2.0 kg 4.4 lb"
+}
+
+test "a row and the title can be edited" {
+  expect line_after("e\t{clear_field}Depth\r{clear_field}50 mm min\r")
+    == "Depth * 50 mm min 1.97 in min"
+  expect after("t P-2\r", pump()).app.sheet.title == "Pump P-2"
+}
+
+test "Esc discards what was typed" {
+  outcome = after("{each("a", "e", "o", "t")}5{escape}", pump())
+  expect outcome.app.sheet == pump() and not outcome.screen.contains("Esc cancels")
+}
+
+test "an override takes its row's unit and kind, and can be cleared" {
+  expect line_after("o3.9\r") == "Height * 100 mm max 3.9 in max override agrees"
+  expect line_after("o4\r") == "Height * 100 mm max 4 in max unsafe override"
+  expect line_after("o4\ro{clear_field}\r") == line_after("")
+}
+
+test "revising a source exposes its stale override" {
+  expect line_after("o3.9\re{clear_field}110 mm max\r")
+    == "Height * 110 mm max 3.9 in max stale override"
 }

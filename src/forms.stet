@@ -1,0 +1,107 @@
+// The dialogs in which the writer types. Each returns true once it should close.
+import unicode
+import extra/term_ui as ui
+import extra/tui { Style }
+import ./app { App }
+import ./measurement { Measurement }
+import ./parse { parse_measurement }
+import ./row { Entry }
+
+// What has been typed in a field, and why it was last refused.
+pub data Draft { text: Text = "", complaint: Text = "" }
+
+pub data RowDraft { is_new: Bool, name: Text = "", source: Draft = Draft {} }
+
+// `fields` returns true once what was typed has been accepted.
+pub fn form(title: Str, hint: Str, fields: fn() -> Bool) -> Bool {
+  var is_done = false
+  ui.dialog("form", title, width: :fixed(72), () => ui.column(gap: 1, padding: (1, 0), () => {
+    ui.column(() => is_done = fields())
+    ui.text("{hint}\n\nEnter accepts, and Esc cancels.", style: Style { dim: true })
+    if ui.is_pressed(:escape) { is_done = true }
+  }))
+
+  is_done
+}
+
+// Returns true at Enter.
+fn field(label: Str, edit text: Text) -> Bool {
+  var is_entered = false
+  ui.row(() => {
+    ui.label(label, style: Style { bold: true }, width: :fixed(10))
+    is_entered = ui.text_input(label, edit text)
+  })
+
+  is_entered
+}
+
+// A complaint stays below the field until its text is changed.
+pub fn checked_field(label: Str, edit draft: Draft) -> Bool {
+  is_entered = field(label, edit draft.text)
+  if ui.has_changed(label, draft.text) { draft.complaint.clear() }
+  if not draft.complaint.is_empty() { ui.text(draft.complaint, style: ui.theme().error) }
+  is_entered
+}
+
+const source_hint = """
+  Size    25 mm         1 3/8 in
+  Limit   40 C max      2.5 bar min
+  Range   25 +-0.1 mm   25 +0.2/-0 mm   18 to 22 Nm
+  """
+
+pub fn row_form(edit app: App, edit draft: RowDraft) -> Bool {
+  form(if draft.is_new { "Add a row" } else { "Edit the row" }, source_hint, () => {
+    ui.autofocus(if draft.is_new { "Item" } else { "Source" })
+    if field("Item", edit draft.name) { ui.focus("Source") }
+    checked_field("Source", edit draft.source) and submit_row(edit app, edit draft)
+  })
+}
+
+fn submit_row(edit app: App, edit draft: RowDraft) -> Bool {
+  source = parse_measurement(draft.source.text) catch mistake {
+    draft.source.complaint = mistake.message
+    return false
+  }
+
+  name = unicode.trim(draft.name)
+  if draft.is_new {
+    app.add_below(Entry(name, source))
+  } else {
+    app.replace_selected(selected_entry(app).revised(name, source))
+  }
+
+  true
+}
+
+const override_hint = """
+  This is printed in place of the conversion, and is checked against
+  the source. Leave it empty to go back to the conversion.
+  """
+
+pub fn override_form(edit app: App, edit draft: Draft) -> Bool {
+  entry = selected_entry(app)
+  form("Override the partner of {entry.source}", override_hint, () => {
+    if not checked_field("Override", edit draft) { return false }
+    override = parse_override(draft.text, entry) catch mistake {
+      draft.complaint = mistake.message
+      return false
+    }
+
+    app.replace_selected(Entry { ..entry, override })
+    true
+  })
+}
+
+fn parse_override(typed: Str, entry: Entry) -> Measurement? {
+  if typed.is_blank() { none } else { parse_measurement(typed, entry.unit, entry.source.kind()) }
+}
+
+fn selected_entry(app: App) -> Entry { app.sheet.rows[app.selected].entry }
+
+pub fn title_form(edit app: App, edit title: Text) -> Bool {
+  form("Name the table", "The title heads each export.", () => {
+    is_entered = field("Title", edit title)
+    if is_entered { app.retitle(unicode.trim(title)) }
+    is_entered
+  })
+}
