@@ -1,7 +1,8 @@
 // The table on the screen, and the keys that act on it.
 import extra/term_ui as ui
-import extra/tui { Style }
+import extra/tui { Run, Style }
 import ./app { App }
+import ./explain
 import ./export { source_mark }
 import ./flags { Flag }
 import ./forms { Draft, RowDraft }
@@ -18,6 +19,10 @@ pub fn show(edit screen: Screen) {
     title_bar(screen.app.sheet)
     ui.separator()
     row_list(edit screen.app)
+    ui.separator()
+    ui.column(height: :fixed(5), () => details(screen.app))
+    ui.separator()
+    key_guide()
   })
 
   handle_keys(edit screen.app)
@@ -111,6 +116,57 @@ fn check_cell(row: Row) {
   ui.label(if row.entry.override is none { "" } else { "override agrees" }, style: Style {
     color: :green,
   })
+}
+
+fn details(app: App) {
+  row = app.selected_row() else return ui.text("The table is empty. Press a to add a measurement.")
+  detail("Source", "{row.entry.source}")
+  detail("Exact", explain.exact_value(row))
+  detail("Rounded", explain.rounded_value(row))
+  if row.flag is some(flag) { ui.text(explain.advice(row, flag), style: flag_style(flag)) }
+}
+
+const label_width = 9
+
+fn detail(label: Str, value: Str) {
+  ui.row(() => {
+    ui.label(label, style: Style { dim: true }, width: :fixed(label_width))
+    ui.label(value, width: :fill)
+  })
+}
+
+fn key_guide() {
+  key_line("Row", [
+    ("a", "add"),
+    ("e", "edit"),
+    ("o", "override"),
+    ("d", "delete"),
+    ("[ ]", "move"),
+    ("↑ ↓", "select"),
+  ])
+  key_line("Partner", [
+    ("u", "unit"),
+    ("f", "fractions/decimals"),
+    ("+ -", "precision"),
+    ("b", "best precision"),
+  ])
+  key_line("Table", [
+    ("n", "next flag"),
+    ("s", "swap columns"),
+    ("t", "title"),
+    ("z", "undo"),
+    ("q", "quit"),
+  ])
+}
+
+fn key_line(group: Str, keys: [(Str, Str)]) {
+  var runs: List<Run> = [Run { text: group.pad_end(label_width), style: Style { dim: true } }]
+  for (key, action) in keys {
+    runs.push(Run { text: key, style: Style { color: :cyan, bold: true } })
+    runs.push(Run { text: " {action}  " })
+  }
+
+  ui.styled_text(runs, wraps: false)
 }
 
 fn pressed(key: Char) -> Bool { ui.is_pressed(:char(key)) }

@@ -96,3 +96,23 @@ test "revising a source exposes its stale override" {
   expect line_after("o3.9\re{clear_field}110 mm max\r")
     == "Height * 110 mm max 3.9 in max stale override"
 }
+
+test "the selected row is explained below the table" {
+  expect after("", pump()).screen.contains("Exact    3.93700… in")
+  expect after("{down}-", pump()).screen.contains("needs more precision")
+  expect after("", Sheet {}).screen.contains("Press a to add")
+}
+
+test "no keys or clicks lose the selection, on a screen of any size" (
+  columns: u8,
+  rows: u8,
+  choices: List<u8>,
+) {
+  var screen = Screen { app: App(pump()) }, session = ui.Session.new((Int(columns), Int(rows)))
+  for choice in choices {
+    _ = session.render((edit provider) => with ui.View = edit provider { show(edit screen) })
+    expect (screen.app.selected_row() is none) == screen.app.sheet.rows.is_empty()
+    events = session.active_events()
+    session.send_event(events[choice % events.size])
+  }
+}

@@ -1,0 +1,60 @@
+// Tells the writer how a row was converted, and what to do about its flag.
+import ./conversion { convert }
+import ./fidelity { best_precision }
+import ./figure { Figure }
+import ./flags { Flag }
+import ./fraction { Fraction, ratio, smallest }
+import ./measurement { Kind }
+import ./precision { Notation, Precision }
+import ./row { Entry, Row }
+
+// The unrounded conversion, to three more places than the source or the column needs.
+pub fn exact_value(row: Row) -> Text {
+  Entry { source, unit, .. } = row.entry
+  best_fit = convert(source, unit, best_precision(source, unit, :decimals))
+  step = smallest([best_fit.step(), row.converted.step()]).scaled(over: 1000)
+  precision = Notation.decimals.resolving(step)
+  points = source.points().map(point => leading_digits(source.unit.convert(point, unit), precision))
+  "{points.join(" to ")} {unit.symbol}"
+}
+
+fn leading_digits(value: Fraction, precision: Precision) -> Text {
+  sign = if value.is_below(ratio(0)) { "-" } else { "" }
+  cut_off = Figure.rounded(value.abs(), precision, :down)
+  digits = "{sign}{cut_off}"
+  if cut_off.value.equals(value.abs()) { digits.without_trailing_zeros() } else { "{digits}…" }
+}
+
+pub fn rounded_value(row: Row) -> Text {
+  value = if row.converted.is_empty_range() { "nothing is left" } else { "{row.converted}" }
+  "{value} ({direction(row.converted.kind())}, in steps of {row.entry.precision.text()})"
+}
+
+table direction(kind: Kind) -> Str {
+  :nominal => "to the nearest"
+  :minimum => "upward"
+  :maximum => "downward"
+  :range   => "inward"
+}
+
+pub fn advice(row: Row, flag: Flag) -> Text {
+  retype = "Press o to retype or clear it."
+  match flag {
+    :vanished => "This range vanishes under rounding, and needs more precision. {remedy(row)}"
+    :too_coarse => "Rounding has moved this too far from the source. {remedy(row)}"
+    :too_fine => "This suggests more precision than the source has. "
+      + if row.entry.override is none { remedy(row) } else { retype }
+    :mismatched => "The override isn't the same sort of value as {row.converted}. {retype}"
+    :unsafe_limit => "The override allows values that the source doesn't. {retype}"
+    :disagrees => "The override doesn't agree with the source. {retype}"
+    :approximate => "The override agrees only roughly, so it could be hiding a revision. {retype}"
+  }
+}
+
+fn remedy(row: Row) -> Text {
+  if Row(row.entry.adjusted(:best_fit)).flag is none {
+    "Press b for the best precision."
+  } else {
+    "Press f to use decimals."
+  }
+}

@@ -1,0 +1,21 @@
+import ./parse { parse_measurement }
+
+fn entry(source: Str) -> Entry { Entry("Width", parse_measurement(source)) }
+
+test "the exact value ends in an ellipsis only if digits are left out" {
+  expect exact_value(Row(entry("25 ±0.1 mm"))) == "0.980314… to 0.988188… in"
+  expect exact_value(Row(entry("3/8 in"))) == "9.525 mm"
+  expect exact_value(Row(entry("100 in"))) == "2540 mm"
+  expect exact_value(Row(entry("0 F"))) == "-17.7777… °C"
+}
+
+test "the rounded value says which way it went" {
+  expect rounded_value(Row(entry("100 mm max"))) == "3.93 in max (downward, in steps of 0.01)"
+  expect rounded_value(Row(entry("25 ±0.1 mm").adjusted(:coarser)))
+    == "nothing is left (inward, in steps of 0.01)"
+}
+
+test "the advice for a vanished range names a key that brings it back" {
+  expect advice(Row(entry("25 ±0.1 mm").adjusted(:coarser)), :vanished).contains("Press b")
+  expect advice(Row(entry("25 ±0.01 mm").adjusted(:other_notation)), :vanished).contains("Press f")
+}
