@@ -7,6 +7,8 @@ type Checkpoint { sheet: Sheet, selected: Size }
 pub type App {
   pub readonly sheet: Sheet,
   pub readonly selected: Size = 0,
+  // This goes up at each change to the sheet, even an undo.
+  pub readonly revision: Int = 0,
   history: List<Frozen<Checkpoint>> = [],
 }
 
@@ -30,17 +32,19 @@ pub fn App.select_next_flagged(edit self) {
   }
 }
 
-fn App.remember(edit self) {
+fn App.begin_change(edit self) {
   @history.push(Frozen.of(Checkpoint { sheet: @sheet, selected: @selected }))
+  @revision += 1
 }
 
 pub fn App.undo(edit self) {
   before = @history.pop() else return
   (@sheet, @selected) = (before.sheet, before.selected)
+  @revision += 1
 }
 
 pub fn App.add_below(edit self, take entry: Entry) {
-  @remember()
+  @begin_change()
   if not @sheet.rows.is_empty() { @selected += 1 }
   @sheet.rows.insert(@selected, Frozen.of(Row(entry)))
 }
@@ -49,7 +53,7 @@ pub fn App.replace_selected(edit self, take entry: Entry) {
   require @selected < @sheet.rows.size
 
   if entry == @sheet.rows[@selected].entry { return }
-  @remember()
+  @begin_change()
   @sheet.rows[@selected] = Frozen.of(Row(entry))
 }
 
@@ -59,14 +63,14 @@ pub fn App.adjust_selected(edit self, adjustment: Adjustment) {
 
 pub fn App.delete_selected(edit self) {
   if @sheet.rows.is_empty() { return }
-  @remember()
+  @begin_change()
   @sheet.rows.remove(@selected)
   if @selected == @sheet.rows.size and @selected > 0 { @selected -= 1 }
 }
 
 pub fn App.swap_selected_with(edit self, index: Int) {
   if index < 0 or index >= @sheet.rows.size { return }
-  @remember()
+  @begin_change()
   @sheet.rows.swap(@selected, index)
   @selected = index
 }
@@ -74,12 +78,12 @@ pub fn App.swap_selected_with(edit self, index: Int) {
 pub fn App.swap_columns(edit self) {
   claim @sheet.rows == old @sheet.rows
 
-  @remember()
+  @begin_change()
   @sheet.leading = @sheet.leading.other()
 }
 
 pub fn App.retitle(edit self, title: Str) {
   if title == @sheet.title { return }
-  @remember()
+  @begin_change()
   @sheet.title = title
 }

@@ -1,26 +1,42 @@
-// dualspec
+// dualspec FILE
 //
-// Shows a screen on the terminal until the user quits.
+// Edits the table in FILE on the whole terminal, and saves it as it changes.
 import cli
 import io
 import screen_io { ScreenIo }
+import system
 import terminal
 import extra/term_ui as ui
-import ./app { App }
-import ./sheet { Sheet }
-import ./view
+import ./sheet { Unreadable }
+import ./storage { SavedState }
+import ./view { Screen }
 
-// Edits a table of measurements in metric and inch-based units.
-data Options is cli.Cli {}
+// Edits a table of measurements in metric and inch-based units. FILE is created if it's missing.
+data Options { file: cli.File }
+
+Options is cli.Cli { file as "FILE" }
 
 // How long the program has to finish after a signal such as SIGTERM.
 const time_to_stop = 5s
+const save_delay = 250ms
 
-// Takes over the terminal, runs the view until it ends, and then puts the terminal back.
-fn run_on_screen(edit state: view.Screen) -> ui.Ending {
+type State { screen: Screen, saved: SavedState }
+
+// Editing goes on after a save has failed, and the save is tried again.
+fn autosave(path: Path, edit state: State) {
+  if state.saved.is_behind(state.screen.app) and ui.every("save", save_delay) {
+    state.screen.save_failure = none
+    state.saved.catch_up(path, state.screen.app) catch e { state.screen.save_failure = "{e}" }
+  }
+}
+
+fn run_on_screen(path: Path, edit state: State) -> ui.Ending {
+  // Esc and then a quick letter are two keys, and the mouse is left free for copying figures.
+  options = ui.Options { uses_alt: false, uses_mouse: false }
   (ending, received) = terminal.full_screen(time_to_stop, screen => with ScreenIo = screen.io() {
-    ui.run(edit state, (edit draft, edit provider) => with ui.View = edit provider {
-      view.show(edit draft)
+    ui.run(edit state, options, (edit draft, edit provider) => with ui.View = edit provider {
+      view.show(edit draft.screen)
+      autosave(path, edit draft)
     })
   })
 
@@ -30,13 +46,28 @@ fn run_on_screen(edit state: view.Screen) -> ui.Ending {
 }
 
 fn main() -> u8 {
-  _ = cli.read<Options>("dualspec") catch e { return cli.report(e) }
-  var state = view.Screen { app: App(Sheet {}) }
-  ending = run_on_screen(edit state) catch e {
+  options = cli.read<Options>("dualspec") catch e { return cli.report(e) }
+  path = options.file.path()
+  (app, saved) = storage.open(path) catch e {
+    return match e {
+      io.Error(error) => io.report(1, "dualspec: {error}")
+      Unreadable(table) => io.report(
+        1,
+        "dualspec: {options.file} isn't a valid table: {system.unquoted_line(table.reason)}",
+      )
+    }
+  }
+
+  var state = State { screen: Screen { app }, saved }
+  ending = run_on_screen(path, edit state) catch e {
     return io.report(1, "dualspec: can't use the terminal: {e}")
   }
 
-  // Save the user's work however it ended, but act on what they chose only after a quit.
+  state.saved.catch_up(path, state.screen.app) catch e {
+    Console.print(state.screen.app.sheet.to_json())
+    return io.report(1, "dualspec: the table couldn't be saved, so it's printed above: {e}")
+  }
+
   match ending {
     :quit => 0
     :interrupted => 130  // as a shell reports Ctrl-C

@@ -1,38 +1,127 @@
-// These tests run the real main on a fake terminal. Time is simulated, so waiting takes no time.
-import sockets { FakeSignals }
-import system { FakeEnv, FakeLog, FakeStdin, FakeStdout }
-import unix { FakeTerminal }
+// These tests run the real main on a simulated machine, and type into its terminal.
+import extra/tui
+import server/scenarios {
+  HostProcess, becomes_true, power_loss, read_file, run_command, set_disk_fault, start_command,
+  wait, write_file,
+}
+import ./sheet { Sheet }
 
-with Env = FakeEnv.new(),
-  Log = FakeLog.new(),
-  Signals = FakeSignals.new(),
-  Stdin = FakeStdin { input: [], stays_open: true },
-  Stdout, Console = FakeStdout.new(),
-  Terminal = FakeTerminal.new()
+with scenarios
 
-test "q quits, and the terminal is put back" {
-  // If the q were lost, the program would rightly keep running.
-  run_as_written()
-  Stdin.after(1s, "+")
-  Stdin.after(2s, "q")
-  expect main() == 0 and Terminal.mode is :normal
-  expect Stdout.out.contains("Specifications")
+const pump = `{"title": "Pump", "leading": "metric", "rows": [`
+  + `{"name": "Bore", "source": "25 ±0.1 mm", "unit": "in", "step": "0.001"}]}`
+
+fn with_pump(scene: fn()) {
+  scenarios.run(main, autostart: false, files: [("pump.json", pump)], scene)
 }
 
-test "Ctrl-C isn't a success" {
-  run_as_written()
-  Stdin.after(1s, "\x03")
-  expect main() == 130
+fn screen_of(process: HostProcess) -> Text {
+  var pane = tui.Pane.new(80, 24, 0)
+  _ = pane.push(process.terminal_output().bytes)
+  pane.frame(0).text()
 }
 
-test "the terminal is put back after SIGTERM" {
-  run_as_written()  // If the signal were lost, the program would rightly keep running.
-  Signals.after(1s, :term)
-  _ = main()
-  expect Terminal.mode is :normal and Signals.exit_signal == :term
+// Types the keys, and waits for the screen to show the text.
+fn press(process: HostProcess, keys: Str, expected: Str) {
+  process.type_text(keys)
+  expect becomes_true(2s, () => screen_of(process).contains(expected))
+}
+
+fn launch(file: Str) -> HostProcess {
+  process = start_command(file, has_terminal: true)
+  press(process, "", "source value")
+  process
+}
+
+fn quit(process: HostProcess) -> Int? {
+  process.type_text("q")
+  process.wait_for_exit(1m)
+}
+
+fn saved_names(file: Str) -> Text {
+  saved = read_file(file) else return "(no file)"
+  Sheet.from_json(saved).rows.map(row => row.entry.name).join(" ")
+}
+
+test "a new table is saved once it has changed, and opens again" {
+  with_pump(() => {
+    expect quit(launch("new.json")) == 0 and read_file("new.json") is none
+
+    writer = launch("new.json")
+    press(writer, "aMass\r2.0 kg max\r", "4.4 lb max")
+    expect quit(writer) == 0
+    press(launch("new.json"), "", "4.4 lb max")
+  })
+}
+
+test "a change and its undo are each saved without quitting, and outlast a power cut" {
+  with_pump(() => {
+    writer = launch("pump.json")
+    press(writer, "aMass\r2 kg\raLoad\r9 N\r", "lbf")
+    wait(1s)
+    expect saved_names("pump.json") == "Bore Mass Load"
+
+    writer.type_text("z")
+    wait(1s)
+    power_loss()
+    expect saved_names("pump.json") == "Bore Mass"
+  })
+}
+
+test "the last change is saved at Ctrl-C" {
+  with_pump(() => {
+    writer = launch("pump.json")
+    writer.type_text("aMass\r2 kg\r\x03")
+    expect writer.wait_for_exit(1m) == 130 and saved_names("pump.json") == "Bore Mass"
+  })
+}
+
+test "the last change is saved at SIGTERM" {
+  with_pump(() => {
+    writer = launch("pump.json")
+    press(writer, "aMass\r2 kg\r", "4 lb")
+    writer.signal(:term)
+    _ = writer.wait_for_exit(1m)
+    expect saved_names("pump.json") == "Bore Mass"
+  })
+}
+
+test "a save that fails is shown, and is tried again" {
+  with_pump(() => {
+    writer = launch("pump.json")
+    set_disk_fault(:full)
+    press(writer, "aMass\r2 kg\r", "Not saved")
+    expect saved_names("pump.json") == "Bore"
+
+    set_disk_fault(:ok)
+    wait(1s)
+    expect saved_names("pump.json") == "Bore Mass" and not screen_of(writer).contains("Not saved")
+  })
+}
+
+test "of two writers with one file, the second doesn't overwrite the first, and gets a printout" {
+  with_pump(() => {
+    (first, second) = (launch("pump.json"), launch("pump.json"))
+    press(first, "aMass\r2 kg\r", "4 lb")
+    press(second, "aLoad\r9 N\r", "Not saved")
+    expect quit(first) == 0 and quit(second) == 1
+    expect saved_names("pump.json") == "Bore Mass"
+    expect second.terminal_output().contains(`"source": "9 N"`)
+  })
+}
+
+test "a file that isn't a table is left alone" {
+  with_pump(() => {
+    write_file("list.txt", "milk")
+    refused = run_command("list.txt")
+    expect refused.exit_code == 1 and refused.stderr.contains("isn't a valid table")
+    expect read_file("list.txt") == "milk"
+  })
 }
 
 test "it says so if there's no terminal" {
-  Terminal.attached = false
-  expect main() == 1 and Log.lines.any(line => line.contains("can't use the terminal"))
+  with_pump(() => {
+    refused = run_command("pump.json")
+    expect refused.exit_code == 1 and refused.stderr.contains("can't use the terminal")
+  })
 }

@@ -12,7 +12,7 @@ import ./units { System }
 
 pub type Dialog = row(RowDraft) | override(Draft) | title(Text)
 
-pub data Screen { app: App, dialog: Dialog? = none }
+pub data Screen { app: App, dialog: Dialog? = none, save_failure: Text? = none }
 
 pub fn show(edit screen: Screen) {
   ui.column(padding: (1, 0), () => {
@@ -23,6 +23,9 @@ pub fn show(edit screen: Screen) {
     ui.column(height: :fixed(5), () => details(screen.app))
     ui.separator()
     key_guide()
+    if screen.save_failure is some(reason) {
+      ui.text("Not saved: {reason}. If you quit, the table will be printed.", style: error_style)
+    }
   })
 
   handle_keys(edit screen.app)

@@ -1,0 +1,26 @@
+// Opens the table's file, and keeps it up to date.
+import file_changes { Snapshot }
+import ./app { App }
+import ./sheet { Sheet }
+
+// What the file held when it was last read or written, and which of the App's revisions that was.
+pub type SavedState { contents: Frozen<Snapshot>, revision: Int }
+
+// A missing file is a new table, which isn't written until it's changed.
+pub fn open(path: Path) -> (App, SavedState) {
+  contents = file_changes.snapshot(path)
+  app = App(if contents.bytes is some(bytes) { Sheet.from_json(bytes) } else { Sheet {} })
+  saved = SavedState { contents: Frozen.of(contents), revision: app.revision }
+  (app, saved)
+}
+
+pub fn SavedState.is_behind(self, app: App) -> Bool { @revision != app.revision }
+
+// This fails if someone else has changed the file meanwhile.
+pub fn SavedState.catch_up(edit self, path: Path, app: App) {
+  if not @is_behind(app) { return }
+  bytes = app.sheet.to_json().into_bytes()
+  @contents.replace_if_unchanged(path, bytes)
+  @contents = Frozen.of(Snapshot { bytes })
+  @revision = app.revision
+}
