@@ -6,8 +6,13 @@ import ./units { System }
 
 pub type Format = plain_text | markdown
 
-pub fn Format.for_file(name: Str) -> Format {
-  if name.lower_ascii().ends_with(".md") { :markdown } else { :plain_text }
+pub fn Format.for_file(name: Str) -> Format? {
+  (_, extension) = name.cut_last('.')
+  match (try extension).lower_ascii() {
+    "txt" => :plain_text
+    "md" => :markdown
+    else => none
+  }
 }
 
 pub const source_mark = "*"
@@ -19,7 +24,7 @@ pub fn render(sheet: Sheet, format: Format) -> Text {
   // **No error is exported,** and nothing else stops an export.
   claim succeeds == sheet.rows.all(row => not row.has_error())
 
-  if sheet.rows.find_where(row => row.has_error()) is some(index) { fail RowHasError { index } }
+  if sheet.first_error() is some(index) { fail RowHasError { index } }
   paragraphs = match format {
     :plain_text => [one_line(sheet.title), plain_table(sheet), legend]
     :markdown => [

@@ -7,9 +7,13 @@ import screen_io { ScreenIo }
 import system
 import terminal
 import extra/term_ui as ui
+import ./publish
 import ./sheet { Unreadable }
 import ./storage { SavedState }
 import ./view { Screen }
+
+// Only a save and an export write files.
+claim never uses files except [files.read, SavedState.catch_up, publish.write_export]
 
 // Edits a table of measurements in metric and inch-based units. FILE is created if it's missing.
 data Options { file: cli.File }
@@ -35,7 +39,7 @@ fn run_on_screen(path: Path, edit state: State) -> ui.Ending {
   options = ui.Options { uses_alt: false, uses_mouse: false }
   (ending, received) = terminal.full_screen(time_to_stop, screen => with ScreenIo = screen.io() {
     ui.run(edit state, options, (edit draft, edit provider) => with ui.View = edit provider {
-      view.show(edit draft.screen)
+      view.show(edit draft.screen, path)
       autosave(path, edit draft)
     })
   })

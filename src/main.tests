@@ -125,3 +125,54 @@ test "it says so if there's no terminal" {
     expect refused.exit_code == 1 and refused.stderr.contains("can't use the terminal")
   })
 }
+
+const clear_field = "\x15"
+
+fn file_has(file: Str, text: Str) -> Bool {
+  read_file(file) is some(contents) and contents.contains(text)
+}
+
+test "an export's name chooses its format" {
+  with_pump(() => {
+    writer = launch("pump.json")
+    press(writer, "x\r", "Exported to specifications.txt.")
+    press(writer, "x{clear_field}pump.md\r", "Exported to pump.md.")
+    press(writer, "x{clear_field}pump.csv\r", "End the name with")
+    press(writer, "{clear_field}../pump.md\r", "no folder")
+    expect file_has("specifications.txt", "Bore  25 ±0.1 mm *  0.981 to 0.988 in\n")
+    expect file_has("pump.md", `| Bore | 25 ±0.1 mm \* | 0.981 to 0.988 in |`)
+  })
+}
+
+test "an export replaces a file only after y, and never the table's own" {
+  with_pump(() => {
+    write_file("specifications.txt", "old")
+    write_file("table.txt", pump)
+    writer = launch("table.txt")
+    press(writer, "x\r\r", "Replace specifications.txt?")
+    press(writer, "n", "Export to")
+    expect read_file("specifications.txt") == "old"
+
+    press(writer, "\ry", "Exported")
+    press(writer, "x{clear_field}table.txt\r", "the table's own file")
+    expect file_has("specifications.txt", "Bore") and read_file("table.txt") == pump
+  })
+}
+
+test "an error stops the export, and its row is selected" {
+  with_pump(() => {
+    writer = launch("pump.json")
+    press(writer, "-aMass\r2 kg\rx", "Nothing can be exported")
+    expect screen_of(writer).contains("needs more precision")
+    expect read_file("specifications.txt") is none
+  })
+}
+
+test "an export that can't be written says so" {
+  with_pump(() => {
+    writer = launch("pump.json")
+    set_disk_fault(:full)
+    press(writer, "x\r", "full")
+    expect not screen_of(writer).contains("Exported")
+  })
+}

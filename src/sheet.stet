@@ -15,6 +15,8 @@ pub data Sheet {
 
 pub fn Sheet.systems(self) -> [System; 2] { [@leading, @leading.other()] }
 
+pub fn Sheet.first_error(self) -> Size? { @rows.find_where(row => row.has_error()) }
+
 // Converted figures and flags aren't saved, so they can't be out of date when a file is opened.
 data SavedSheet { title: Text, leading: System, rows: List<SavedRow> }
 data SavedRow { name: Text, source: Text, unit: Text, step: Text, override: Text? = none }

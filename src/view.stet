@@ -6,15 +6,25 @@ import ./explain
 import ./export { source_mark }
 import ./flags { Flag }
 import ./forms { Draft, RowDraft }
+import ./publish { ExportDraft }
 import ./row { Row }
 import ./sheet { Sheet }
 import ./units { System }
 
-pub type Dialog = row(RowDraft) | override(Draft) | title(Text)
+pub type Dialog = row(RowDraft) | override(Draft) | title(Text) | export(ExportDraft)
 
-pub data Screen { app: App, dialog: Dialog? = none, save_failure: Text? = none }
+pub data Screen {
+  app: App,
+  dialog: Dialog? = none,
+  export_name: Text = "specifications.txt",
+  notice: Text? = none,
+  save_failure: Text? = none,
+}
 
-pub fn show(edit screen: Screen) {
+const notice_time = 5s
+
+// `table_file` is where the table is saved, which an export mustn't replace.
+pub fn show(edit screen: Screen, table_file: Path) {
   ui.column(padding: (1, 0), () => {
     title_bar(screen.app.sheet)
     ui.separator()
@@ -23,14 +33,33 @@ pub fn show(edit screen: Screen) {
     ui.column(height: :fixed(5), () => details(screen.app))
     ui.separator()
     key_guide()
-    if screen.save_failure is some(reason) {
-      ui.text("Not saved: {reason}. If you quit, the table will be printed.", style: error_style)
-    }
+    status_lines(edit screen)
   })
 
   handle_keys(edit screen.app)
   if requested_dialog(screen.app) is some(dialog) { screen.dialog = dialog }
-  show_dialog(edit screen)
+  if pressed('x') { begin_export(edit screen) }
+  show_dialog(edit screen, table_file)
+}
+
+fn status_lines(edit screen: Screen) {
+  if screen.save_failure is some(reason) {
+    ui.text("Not saved: {reason}. If you quit, the table will be printed.", style: error_style)
+  }
+
+  if screen.notice is some(notice) {
+    ui.label(notice, style: Style { bold: true })
+    if ui.after(notice, notice_time) { screen.notice = none }
+  }
+}
+
+fn begin_export(edit screen: Screen) {
+  if screen.app.sheet.first_error() is some(index) {
+    screen.app.select(index)
+    screen.notice = "Nothing can be exported until the errors are fixed."
+  } else {
+    screen.dialog = :export(ExportDraft { file_name: Draft { text: screen.export_name } })
+  }
 }
 
 fn requested_dialog(app: App) -> Dialog? {
@@ -50,12 +79,21 @@ fn requested_dialog(app: App) -> Dialog? {
   none
 }
 
-fn show_dialog(edit screen: Screen) {
+fn show_dialog(edit screen: Screen, table_file: Path) {
   edit dialog = screen.dialog else return
   is_done = match edit dialog {
     :row(draft) => forms.row_form(edit screen.app, edit draft)
     :override(draft) => forms.override_form(edit screen.app, edit draft)
     :title(title) => forms.title_form(edit screen.app, edit title)
+    :export(draft) => {
+      progress = publish.export_form(screen.app.sheet, table_file, edit draft)
+      if progress is :exported {
+        screen.export_name = draft.file_name.text.trim()
+        screen.notice = "Exported to {screen.export_name}."
+      }
+
+      progress is not :open
+    }
   }
 
   if is_done { screen.dialog = none }
@@ -157,6 +195,7 @@ fn key_guide() {
     ("n", "next flag"),
     ("s", "swap columns"),
     ("t", "title"),
+    ("x", "export"),
     ("z", "undo"),
     ("q", "quit"),
   ])

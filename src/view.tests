@@ -1,6 +1,9 @@
 // A Session runs the view with no terminal.
+import system { FakeDisk }
 import ./parse { parse_measurement }
 import ./row { Entry }
+
+with Fs, Disk, FileInfo, FileControl = FakeDisk.new()
 
 const down = "\x1b[B"
 const escape = "\x1b"
@@ -17,7 +20,10 @@ type Outcome { app: App, screen: Text, selected_line: Text }
 fn after(keys: Str, sheet: Sheet) -> Outcome {
   var screen = Screen { app: App(sheet) }, session = ui.Session.new((80, 24))
   session.send_keys(keys, uses_alt: false)
-  frame = session.render((edit provider) => with ui.View = edit provider { show(edit screen) })
+  frame = session.render((edit provider) => with ui.View = edit provider {
+    show(edit screen, "pump.json")
+  })
+
   Outcome {
     app: screen.app,
     screen: frame.text(),
@@ -110,7 +116,10 @@ test "no keys or clicks lose the selection, on a screen of any size" (
 ) {
   var screen = Screen { app: App(pump()) }, session = ui.Session.new((Int(columns), Int(rows)))
   for choice in choices {
-    _ = session.render((edit provider) => with ui.View = edit provider { show(edit screen) })
+    _ = session.render((edit provider) => with ui.View = edit provider {
+      show(edit screen, "pump.json")
+    })
+
     expect (screen.app.selected_row() is none) == screen.app.sheet.rows.is_empty()
     events = session.active_events()
     session.send_event(events[choice % events.size])

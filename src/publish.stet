@@ -1,0 +1,80 @@
+// Exports the table to a file in the working folder, and asks which.
+import io
+import extra/term_ui as ui
+import ./export { Format, RowHasError }
+import ./forms { Draft }
+import ./sheet { Sheet }
+
+pub data ExportDraft { file_name: Draft, is_confirming: Bool = false }
+
+pub type Progress = open | canceled | exported
+
+pub fn export_form(sheet: Sheet, table_file: Path, edit draft: ExportDraft) -> Progress {
+  if draft.is_confirming { return confirm_replacing(sheet, table_file, edit draft) }
+
+  var is_exported = false
+  is_closed = forms.form(
+    "Export to the working folder",
+    "Use .txt for plain text, or .md for Markdown.",
+    () => {
+      is_exported = forms.checked_field("File", edit draft.file_name)
+        and submit(sheet, table_file, edit draft, may_replace: false)
+      is_exported
+    },
+  )
+  if is_exported { :exported } else if is_closed { :canceled } else { :open }
+}
+
+fn confirm_replacing(sheet: Sheet, table_file: Path, edit draft: ExportDraft) -> Progress {
+  var is_exported = false
+  ui.dialog("confirm", "Replace {draft.file_name.text.trim()}?", () => {
+    if ui.is_pressed(:char('y'), help: "replace it") {
+      draft.is_confirming = false
+      is_exported = submit(sheet, table_file, edit draft, may_replace: true)
+    }
+
+    if ui.is_pressed(:char('n'), help: "choose another name") or ui.is_pressed(:escape) {
+      draft.is_confirming = false
+    }
+
+    ui.key_help()
+  })
+
+  if is_exported { :exported } else { :open }
+}
+
+fn submit(sheet: Sheet, table_file: Path, edit draft: ExportDraft, may_replace: Bool) -> Bool {
+  write_export(sheet, table_file, draft.file_name.text.trim(), may_replace) catch e {
+    match e {
+      io.Error(error) if error.reason is :exists => draft.is_confirming = true
+      io.Error(error) => draft.file_name.complaint = "{error}"
+      BadName(bad_name) => draft.file_name.complaint = bad_name.message
+      RowHasError(row) => draft.file_name.complaint = "Row {row.index + 1} has an error."
+    }
+
+    return false
+  }
+
+  true
+}
+
+table BadName    | message: Str {
+  unknown_format | "End the name with .txt or .md."
+  has_folder     | "Give a name with no folder."
+  own_file       | "That's the table's own file."
+}
+
+pub fn write_export(sheet: Sheet, table_file: Path, name: Str, may_replace: Bool) {
+  claim if not may_replace { io.save never called }
+  claim if sheet.rows.any(row => row.has_error()) {
+    io.save never called and io.save_new never called
+  }
+
+  format = Format.for_file(name) else fail BadName.unknown_format
+  if name.contains("/") { fail BadName.has_folder }
+  path: Path = "./{name}"
+  if io.is_same_file(path, table_file) { fail BadName.own_file }
+
+  text = export.render(sheet, format)
+  if may_replace { io.save(path, text) } else { io.save_new(path, text) }
+}
