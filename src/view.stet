@@ -28,7 +28,7 @@ pub fn show(edit screen: Screen, table_file: Path) {
   ui.column(padding: (1, 0), () => {
     title_bar(screen.app.sheet)
     ui.separator()
-    row_list(edit screen.app)
+    ui.with_size((width, _) => row_list(edit screen.app, width))
     ui.separator()
     ui.column(height: :fixed(5), () => details(screen.app))
     ui.separator()
@@ -123,12 +123,13 @@ fn flag_style(flag: Flag) -> Style {
   if flag.is_error { error_style } else { warning_style }
 }
 
-fn row_list(edit app: App) {
+fn row_list(edit app: App, width: Size) {
+  value_width = width / 3
   [first, second] = app.sheet.systems()
   columns = [
-    ui.TableColumn { title: "Item", width: :weighted(3) },
-    ui.TableColumn { title: first.title, width: :weighted(4) },
-    ui.TableColumn { title: second.title, width: :weighted(4) },
+    ui.TableColumn { title: "Item", width: :fill },
+    ui.TableColumn { title: "  {first.title}", width: :at_most(value_width) },
+    ui.TableColumn { title: "  {second.title}", width: :at_most(value_width) },
     ui.TableColumn { title: "Check", width: :fixed(15) },
   ]
 

@@ -125,3 +125,7 @@ test "no keys or clicks lose the selection, on a screen of any size" (
     session.send_event(events[choice % events.size])
   }
 }
+
+test "a long name gets the room that the values don't need" {
+  expect line_after("aOperating temperature\r40 C max\r").starts_with("Operating temperature *")
+}
