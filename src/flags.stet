@@ -1,6 +1,5 @@
 // What can be wrong with the figures in a partner column, and the checks that find it.
 import ./fidelity { is_approximate, is_too_coarse, is_too_fine, shifts }
-import ./fraction { Fraction }
 import ./measurement { Measurement }
 
 // An error makes a row unfit to publish. The other flags are warnings.
@@ -38,8 +37,7 @@ pub fn check_override(source: Measurement, typed: Measurement, converted: Measur
 
   if oversteps(source, typed) { return :unsafe_limit }
 
-  is_a_rounding = shifts(source, typed).all(shift => rounding_explains(typed, shift.distance))
-  if not is_a_rounding or is_too_coarse(source, typed) { return :disagrees }
+  if not is_a_rounding(source, typed) or is_too_coarse(source, typed) { return :disagrees }
   if is_approximate(source, typed) and "{typed}" != "{converted}" { return :approximate }
   if is_too_fine(source, typed) { return :too_fine }
   none
@@ -55,13 +53,16 @@ fn oversteps(source: Measurement, typed: Measurement) -> Bool {
   is_under or is_over
 }
 
-// Whether rounding to the precision that was typed could have moved a value this far.
-fn rounding_explains(typed: Measurement, distance: Fraction) -> Bool {
+// Whether rounding the source to the precision that was typed could have given these figures.
+fn is_a_rounding(source: Measurement, typed: Measurement) -> Bool {
   step = typed.step()
+  distances = shifts(source, typed).map(shift => shift.distance)
   match typed.form {
-    :nominal(_) => distance.is_at_most(step.scaled(over: 2))
-    :minimum(_) | :maximum(_) | :limits(_, _) | :deviations(_, _, _) => distance.is_below(step)
-    // A margin that's the same on both sides can cost one limit another step.
-    :plus_minus(_, _) => distance.is_below(step.scaled(times: 2))
+    :nominal(_) => distances.all(distance => distance.is_at_most(step.scaled(over: 2)))
+    :minimum(_) | :maximum(_) | :limits(_, _) | :deviations(_, _, _) =>
+      distances.all(distance => distance.is_below(step))
+    // A margin that's the same on both sides can cost one of the limits another step.
+    :plus_minus(_, _) => distances.any(distance => distance.is_below(step))
+      and distances.all(distance => distance.is_below(step.scaled(times: 2)))
   }
 }

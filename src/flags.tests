@@ -1,7 +1,7 @@
 import ./conversion { convert }
 import ./fidelity { best_precision }
 import ./parse { parse_measurement }
-import ./samples { Sample }
+import ./samples { Digits, Sample }
 import ./units { usual_partner }
 
 fn best_conversion(source: Measurement) -> Measurement {
@@ -62,4 +62,17 @@ test "an override can have false precision too" {
 test "the table's own figure agrees when it's typed by hand" (sample: Sample) {
   source = sample.measurement()
   expect verdict("{source}", "{best_conversion(source)}") is none
+}
+
+test "a margin that could be a whole step wider disagrees" {
+  expect verdict("20 ±5 C", "68 ±9 F") is none
+  expect verdict("20 ±5 C", each("68 ±8 F", "69 ±8 F")) == :disagrees
+}
+
+type Slip = Int where -2 <= it <= 2
+
+test "any slip in a maximum's last digit is caught" (millimeters: u16, slip: Slip) {
+  hundredths = Int(millimeters) * 1000 / 254 + slip
+  expected: Flag? = if slip > 0 { :unsafe_limit } else if slip < 0 { :disagrees } else { none }
+  expect verdict("{millimeters} mm max", "{Digits.hundredths.write(hundredths)} in max") == expected
 }

@@ -8,7 +8,7 @@ pub type Digits = whole | hundredths | sixteenths
 pub type Spread = Int where 1 <= it <= 500
 pub data Sample { shape: Shape, digits: Digits, steps: i32, spread: Spread, unit: Unit }
 
-fn Digits.write(self, steps: Int) -> Text {
+pub fn Digits.write(self, steps: Int) -> Text {
   sign = if steps < 0 { "-" } else { "" }
   match self {
     :whole => "{steps}"
