@@ -1,21 +1,13 @@
-// Types into the built program, PROGRAM, on a terminal of its own, and checks what it draws.
-//
-// Keep this to starting, a key or two and quitting. Test whole screens with a ui.Session.
+// Types into the built program, PROGRAM, on a terminal of its own.
 import exec
-import net
+import io
 import settings
 import tasks
 import extra/tui
 
-// Plays the program's output on `screen`, which is a terminal emulator, until that shows `text`.
-fn wait_for(terminal: net.Conn, edit screen: tui.Pane, text: Str) {
-  while not screen.frame(0).text().contains(text) {
-    output = tasks.limit_waits(10s, () => terminal.next()) catch _ { none }
-    _ = screen.push(output else panic("it didn't show {text}, but {screen.frame(0).text()}"))
-  }
-}
+type Session { child: exec.Child, screen: tui.Pane }
 
-fn main() {
+fn Session.new() -> Session {
   program = settings.program("PROGRAM") else panic("PROGRAM isn't set")
   options = exec.Start {
     input: :terminal,
@@ -26,12 +18,60 @@ fn main() {
   }
 
   :started(child) = exec.start("{program} pump.json", options) else panic("it didn't start")
-  terminal = Exec.stream(child, :input) else panic("it has no terminal")
-  var screen = tui.Pane.new(80, 24, 0)
-  wait_for(terminal, edit screen, "Specifications")
+  var session = Session { child, screen: tui.Pane.new(80, 24, 0) }
+  session.press("", "source value")
+  session
+}
+
+// Types the keys, and waits until the screen shows the text.
+fn Session.press(edit self, keys: Str, text: Str) {
+  terminal = Exec.stream(@child, :input) else panic("it has no terminal")
+  terminal.add(keys.bytes)
+  while not @screen.frame(0).text().contains(text) {
+    output = tasks.limit_waits(30s, () => terminal.next()) catch _ { none }
+    _ = @screen.push(output else panic("it didn't show {text}, but {@screen.frame(0).text()}"))
+  }
+}
+
+fn Session.quit(edit self) {
+  terminal = Exec.stream(@child, :input) else panic("it has no terminal")
   terminal.add("q".bytes)
 
   // Read to the end, since it can't end while the terminal's buffer is full.
-  while tasks.limit_waits(10s, () => terminal.next()) is not none {}
-  if not exec.wait_for_end(child) is :exited(0) { panic("it didn't end cleanly") }
+  while tasks.limit_waits(30s, () => terminal.next()) is not none {}
+  if not exec.wait_for_end(@child) is :exited(0) { panic("it didn't end cleanly") }
+}
+
+fn write_and_reopen_a_table() {
+  var first = Session()
+  first.press("aHeight\r100 mm max\r", "3.93 in max")
+  first.press("f-", "3 7/8 in max")
+  first.quit()
+
+  var second = Session()
+  second.press("", "3 7/8 in max")
+  second.quit()
+}
+
+fn export_a_large_table() {
+  rows = List.filled_by(
+    10_000,
+    index => `{"name": "Part", "unit": "in", "step": "0.001", "source": "`
+      + "{index + 1}"
+      + ` ±0.1 mm"}`,
+  )
+  io.save("pump.json", `{"title": "Parts", "leading": "metric", "rows": [` + rows.join(",") + "]}")
+
+  var session = Session()
+  session.press("x\r", "Exported")
+  session.quit()
+  if not io.read_text("specifications.txt")
+      .contains("Part  10000 ±0.1 mm *  393.697 to 393.704 in\n") {
+    panic("the last row wasn't exported")
+  }
+}
+
+fn main() {
+  write_and_reopen_a_table()
+  export_a_large_table()
 }
