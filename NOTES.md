@@ -17,3 +17,24 @@
    flagged, and is never exported.
 6. Every exported row shows which of its figures is the source.
 7. My work isn't lost, and no file is overwritten without my say.
+
+## Other rules
+- A source's *resolution* is the step of its most precise figure. That's at most 1/64 if it has a
+  fraction, and at most a quarter of a range's width. Every digit counts, so 1200 mm is good to 1 mm.
+- A new row, `b` and `f` choose the coarsest precision that's as fine as the resolution. `u` keeps the
+  precision, and so does an edit of the source, unless it needs another partner unit.
+- A nominal size that's halfway between two figures rounds away from zero.
+- False precision is a step over ten times finer than the resolution. Whole numbers are let off, and
+  so are exact conversions that aren't padded with zeros.
+- A figure is too coarse if it has moved by at least the resolution and by over 2%, or if its range
+  has lost over half of its width.
+- An override is judged at the digits that were typed: a size within half a step, and a limit within
+  one step on the safe side. One limit of a ± may be within two. One that's too coarse is stale.
+- An override is rough if it's off by at least the resolution, and isn't what the column would show.
+- An override takes its row's unit, and its min or max, if it gives none. It keeps its own unit and
+  digits when the column's change.
+- Commas in numbers are refused, and so is a hyphen between a range's ends, since both can be misread.
+  A typed range needs some width.
+- If a save fails, the screen says so and it's tried again. A file that someone else has changed isn't
+  overwritten. A table that's still unsaved at the end is printed as JSON, and the exit code is 1.
+- Undo goes back to the start of the session.
