@@ -1,6 +1,6 @@
 // Converts a source value for its partner column.
 import ./figure { Direction, Figure, is_rounded }
-import ./fraction { Fraction, Rational, at_most, at_most_is_transitive }
+import ./fraction { Fraction, Rational, at_most }
 import ./measurement { Form, Measurement }
 import ./precision { Precision }
 import ./units { Unit, larger_reading_is_larger_amount }
@@ -53,8 +53,6 @@ fn Conversion.round(self, reading: Fraction, direction: Direction) -> Figure {
   rounded = Figure.rounded(exact, @precision, direction)
   proof larger_reading_is_larger_amount(@to, rounded.value, exact)
   proof larger_reading_is_larger_amount(@to, exact, rounded.value)
-  proof at_most_is_transitive(@to.amount(rounded.value), @to.amount(exact), @from.amount(reading))
-  proof at_most_is_transitive(@from.amount(reading), @to.amount(exact), @to.amount(rounded.value))
   rounded
 }
 
@@ -70,12 +68,4 @@ pub proof fn no_bad_part_passes(actual: Fraction, partner: Measurement, source: 
   require partner.is_within(source), passes(actual.exact(), partner)
 
   claim passes(actual.exact(), source)
-
-  if source.low is some(limit) and partner.low is some(low) {
-    at_most_is_transitive(source.unit.amount(limit), partner.unit.amount(low), actual.exact())
-  }
-
-  if source.high is some(limit) and partner.high is some(high) {
-    at_most_is_transitive(actual.exact(), partner.unit.amount(high), source.unit.amount(limit))
-  }
 }

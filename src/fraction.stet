@@ -88,13 +88,3 @@ pub spec fn Fraction.exact(self) -> Rational {
 pub spec fn at_most(a: Rational, b: Rational) -> Bool { a.top * b.bottom <= b.top * a.bottom }
 
 pub spec fn same_value(a: Rational, b: Rational) -> Bool { a.top * b.bottom == b.top * a.bottom }
-
-pub proof fn at_most_is_transitive(a: Rational, b: Rational, c: Rational) {
-  require a.bottom > 0, b.bottom > 0, c.bottom > 0
-
-  claim if at_most(a, b) and at_most(b, c) { at_most(a, c) }
-
-  scaling_keeps_order(a.top * b.bottom, b.top * a.bottom, c.bottom)
-  scaling_keeps_order(b.top * c.bottom, c.top * b.bottom, a.bottom)
-  scaling_keeps_order(a.top * c.bottom, c.top * a.bottom, b.bottom)
-}

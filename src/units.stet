@@ -70,7 +70,7 @@ pub spec fn Unit.amount(self, reading: Fraction) -> Rational {
 }
 
 pub proof fn larger_reading_is_larger_amount(unit: Unit, a: Fraction, b: Fraction) {
-  claim at_most(unit.amount(a), unit.amount(b)) == at_most(a.exact(), b.exact()) by { cases unit }
+  claim at_most(unit.amount(a), unit.amount(b)) == at_most(a.exact(), b.exact())
 }
 
 pub fn Unit.convert(self, reading: Fraction, to: Unit) -> Fraction {
@@ -91,7 +91,7 @@ pub fn Unit.to_base(self, reading: Fraction) -> Fraction {
 }
 
 fn Unit.from_base(self, base: Fraction) -> Fraction {
-  claim same_value(@amount(result), base.exact()) by { cases self }
+  claim same_value(@amount(result), base.exact())
 
   base.scaled(times: @per, over: @size).plus(ratio(@origin()))
 }
