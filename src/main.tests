@@ -54,6 +54,33 @@ test "a new table is saved once it has changed, and opens again" {
   })
 }
 
+test "both of a row's precisions outlast quitting" {
+  with_pump(() => {
+    first = launch("new.json")
+    press(first, "aWidth\r100 mm\r-", "3.9 in")
+    press(first, "f", "3 15/16 in")
+    expect quit(first) == 0
+
+    second = launch("new.json")
+    press(second, "", "3 15/16 in")
+    press(second, "f", "3.9 in")
+  })
+}
+
+test "a row that was saved with one precision opens with it, and comes back to it" {
+  with_pump(() => {
+    write_file(
+      "pump.json",
+      `{"title": "Pump", "leading": "metric", "rows": [`
+        + `{"name": "Height", "source": "412 mm max", "unit": "in", "step": "1/8"}]}`,
+    )
+    writer = launch("pump.json")
+    press(writer, "", "16 1/8 in max")
+    press(writer, "f", "16.22 in max")
+    press(writer, "f", "16 1/8 in max")
+  })
+}
+
 test "a change and its undo are each saved without quitting, and outlast a power cut" {
   with_pump(() => {
     writer = launch("pump.json")
@@ -141,6 +168,16 @@ test "an export's name chooses its format" {
     press(writer, "{clear_field}../pump.md\r", "no folder")
     expect file_has("specifications.txt", "Bore  25 ±0.1 mm *  0.981 to 0.988 in\n")
     expect file_has("pump.md", `| Bore | 25 ±0.1 mm \* | 0.981 to 0.988 in |`)
+  })
+}
+
+test "a look at fractions doesn't change the next export" {
+  with_pump(() => {
+    writer = launch("new.json")
+    press(writer, "aHeight\r412 mm max\r-", "16.2 in max")
+    press(writer, "f", "16 7/32 in max")
+    press(writer, "fx\r", "Exported")
+    expect file_has("specifications.txt", "Height  412 mm max *  16.2 in max\n")
   })
 }
 

@@ -46,6 +46,41 @@ test "single keys change the partner's precision, notation and unit" {
   expect line_after("s") == "Height 3.93 in max * 100 mm max"
 }
 
+// Adds a row to an empty table, and returns its partner after each group of keys in turn.
+fn partners_after(source: Str, key_groups: [Str]) -> List<Text> {
+  List.filled_by(key_groups.size, index => {
+    keys = "aHeight\r{source}\r" + key_groups[..index + 1].join("")
+    after(keys, Sheet {}).app.sheet.rows[0].partner().map(partner => "{partner}") else "—"
+  })
+}
+
+test "going back to a notation gives the precision that the row last had in it" {
+  expect partners_after("412 mm max", ["-", "f", "f"])
+    == ["16.2 in max", "16 7/32 in max", "16.2 in max"]
+  expect partners_after("412 mm max", ["f--", "f", "f"])
+    == ["16 1/8 in max", "16.22 in max", "16 1/8 in max"]
+}
+
+test "u keeps both precisions" {
+  expect partners_after("412 mm max", ["f--", "f", "uuuuu", "f"])
+    == ["16 1/8 in max", "16.22 in max", "16.22 in max", "16 1/8 in max"]
+}
+
+test "- and b leave the other notation's precision alone" {
+  expect partners_after("412 mm max", ["-f-", "b", "f"])
+    == ["16 3/16 in max", "16 7/32 in max", "16.2 in max"]
+}
+
+test "an edit of the source keeps both precisions" {
+  expect partners_after("412 mm max", ["-fe{clear_field}500 mm max\r", "f"])
+    == ["19 21/32 in max", "19.6 in max"]
+}
+
+test "a source that needs another unit forgets both precisions, and undo puts them back" {
+  expect partners_after("412 mm max", ["f--fe{clear_field}18.50 kg\r", "f", "zz", "f"])
+    == ["40.79 lb", "40 25/32 lb", "16.22 in max", "16 1/8 in max"]
+}
+
 test "a vanished range shows no figures, and n finds it" {
   expect line_after("{down}-{down}n") == "Bore * 25 ±0.1 mm — needs precision"
   expect after("+{down}-", pump()).screen.contains("1 error  1 warning")
