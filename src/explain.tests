@@ -1,4 +1,6 @@
 import ./parse { parse_measurement }
+import ./row { Adjustment }
+import ./samples { Sample }
 
 fn entry(source: Str) -> Entry { Entry("Width", parse_measurement(source)) }
 
@@ -18,4 +20,27 @@ test "the rounded value says which way it went" {
 test "the advice for a vanished range names a key that brings it back" {
   expect advice(Row(entry("25 ±0.1 mm").adjusted(:coarser)), :vanished).contains("Press b")
   expect advice(Row(entry("25 ±0.01 mm").adjusted(:other_notation)), :vanished).contains("Press f")
+}
+
+// Presses each key that the row's advice names, in order.
+fn after_advice(row: Row) -> Row {
+  flag = row.flag else return row
+  var followed = row.entry
+  for word in advice(row, flag).words() {
+    if word == "f" { followed = followed.adjusted(:other_notation) }
+    if word == "b" { followed = followed.adjusted(:best_fit) }
+  }
+
+  Row(followed)
+}
+
+test "after any adjustments, following the advice clears the flag" (
+  sample: Sample,
+  adjustments: List<Adjustment>,
+) {
+  var adjusted = Entry("Width", sample.measurement())
+  for adjustment in adjustments {
+    adjusted = adjusted.adjusted(adjustment)
+    expect after_advice(Row(adjusted)).flag is none
+  }
 }

@@ -34,8 +34,9 @@ pub fn Entry.revised(self, name: Str, source: Measurement) -> Entry {
 pub type Adjustment = next_unit | other_notation | finer | coarser | best_fit
 
 pub fn Entry.adjusted(self, adjustment: Adjustment) -> Entry {
-  // **No drift.** Nothing that's done to the partner column reaches the source.
-  claim result.source == @source
+  // **No drift.** Nothing that's done to the partner column reaches the source or the override.
+  claim result.source == @source and result.override == @override
+  claim (result.precision.notation() != @precision.notation()) == (adjustment == :other_notation)
 
   var unit = @unit, precision = @precision
   match adjustment {
@@ -63,6 +64,9 @@ pub type Row {
   // **No drift.** The converted figures always come straight from the source.
   claim @converted == convert(@entry.source, @entry.unit, @entry.precision)
 
+  // The flag depends on nothing but the row's figures.
+  claim @flag == flag_for(@entry.source, @entry.override, @converted)
+
   // **Vanished ranges are flagged,** and nothing else is flagged as one.
   claim (@flag == :vanished) == (@entry.override else @converted).has_no_room()
 
@@ -73,13 +77,23 @@ pub fn Row.new(take entry: Entry) -> Row {
   claim result.entry == entry
 
   converted = convert(entry.source, entry.unit, entry.precision)
-  flag = if entry.override is some(typed) {
-    check_override(entry.source, typed, converted)
-  } else {
-    check_conversion(entry.source, converted)
-  }
-
+  flag = flag_for(entry.source, entry.override, converted)
   Row { entry, converted, flag }
+}
+
+fn flag_for(source: Measurement, override: Measurement?, converted: Measurement) -> Flag? {
+  if override is some(typed) {
+    check_override(source, typed, converted)
+  } else {
+    check_conversion(source, converted)
+  }
+}
+
+// **A look changes nothing.** Switching notation and back gives the same figures and flag.
+pub proof fn switching_back_restores_the_row(before: Row, back: Row) {
+  require back.entry == before.entry.adjusted(:other_notation).adjusted(:other_notation)
+
+  claim back.partner() == before.partner() and back.flag == before.flag
 }
 
 // The figures for the partner column, or none if its range has vanished.

@@ -1,0 +1,94 @@
+// Compares the table with a plain model of what each row should remember.
+import ./fidelity { best_precision }
+import ./measurement { Measurement }
+import ./parse { parse_measurement }
+import ./precision { Notation, Precision }
+import ./units { Unit, usual_partner }
+
+// There are few, so that an edit often keeps the partner's unit.
+table Source | typed: Str {
+  height     | "412 mm max"
+  bore       | "25 ±0.01 mm"
+  reach      | "2 m"
+  outlet     | "3/8 in"
+  mass       | "18.50 kg"
+}
+
+type Step = adjust(Adjustment) | revise(Source) | select_other | undo | reopen
+
+data ModelRow {
+  source: Measurement,
+  unit: Unit,
+  notation: Notation = :decimals,
+  last_had: Map<Notation, Precision> = Map(),
+}
+
+fn ModelRow.new(source: Measurement) -> ModelRow {
+  var row = ModelRow { source, unit: usual_partner(source.unit) }
+  row.adjust(:best_fit)
+  row
+}
+
+fn ModelRow.precision_in(self, notation: Notation) -> Precision {
+  @last_had.get(notation) else best_precision(@source, @unit, notation)
+}
+
+fn ModelRow.adjust(edit self, adjustment: Adjustment) {
+  if adjustment is :other_notation { @notation = @notation.other() }
+  if adjustment is :next_unit {
+    units = @source.unit.partners()
+    @unit = units.first_where(unit => Int(unit) > Int(@unit)) else units[0]
+  }
+
+  current = @precision_in(@notation)
+  @last_had[@notation] = match adjustment {
+    :finer => current.finer() else current
+    :coarser => current.coarser() else current
+    :best_fit => best_precision(@source, @unit, @notation)
+    :next_unit | :other_notation => current
+  }
+}
+
+fn ModelRow.revise(edit self, source: Measurement) {
+  if source.unit.partners().has(@unit) { @source = source } else { self = ModelRow(source) }
+}
+
+test "after any steps, each row has the precision that it last had in each notation" (
+  steps: List<Step>,
+) {
+  height = parse_measurement(Source.height.typed)
+  var app = App(Sheet { rows: List.filled(2, Frozen.of(Row(Entry("Part", height)))) })
+  var model = List.filled(2, ModelRow(height)), history = List<List<ModelRow>>()
+  for step in steps {
+    before = model
+    match step {
+      :adjust(adjustment) => {
+        app.adjust_selected(adjustment)
+        model[app.selected].adjust(adjustment)
+      }
+      :revise(source) => {
+        revised = parse_measurement(source.typed)
+        app.replace_selected(app.sheet.rows[app.selected].entry.revised("Part", revised))
+        model[app.selected].revise(revised)
+      }
+      :select_other => app.select(1 - app.selected)
+      :undo => {
+        app.undo()
+        model = history.pop() else model
+      }
+      :reopen => {
+        app = App(Sheet.from_json(app.sheet.to_json()))
+        history.clear()
+      }
+    }
+
+    if step is not :undo and model != before { history.push(before) }
+    for index, expected in model {
+      entry = app.sheet.rows[index].entry
+      expect entry.source == expected.source and entry.unit == expected.unit
+      expect entry.precision == expected.precision_in(expected.notation)
+      expect entry.adjusted(:other_notation).precision
+        == expected.precision_in(expected.notation.other())
+    }
+  }
+}
