@@ -54,7 +54,9 @@ pub fn advice(row: Row, flag: Flag) -> Text {
 fn remedy(row: Row) -> Text {
   if Row(row.entry.adjusted(:best_fit)).flag is none {
     "Press b for the best precision."
-  } else {
+  } else if Row(row.entry.adjusted(:other_notation)).flag is none {
     "Press f to use decimals."
+  } else {
+    "Press f to use decimals, and then b for the best precision."
   }
 }

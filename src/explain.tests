@@ -22,6 +22,12 @@ test "the advice for a vanished range names a key that brings it back" {
   expect advice(Row(entry("25 ±0.01 mm").adjusted(:other_notation)), :vanished).contains("Press f")
 }
 
+test "the advice adds b if the decimals that f goes back to are flagged too" {
+  row = Row(entry("25 ±0.01 mm").adjusted(each(:coarser, :finer)).adjusted(:other_notation))
+  expect advice(row, :vanished).contains("Press f to use decimals, and then b")
+  expect after_advice(row).flag is none
+}
+
 // Presses each key that the row's advice names, in order.
 fn after_advice(row: Row) -> Row {
   flag = row.flag else return row

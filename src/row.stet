@@ -7,14 +7,16 @@ import ./precision { Precision }
 import ./units { System, Unit, usual_partner }
 
 // What the writer chose. `unit` and `precision` are the partner column's, and an override is
-// printed there in place of the conversion.
+// printed there in place of the conversion. `other_precision` is the one that the row last had in
+// the notation that isn't in use, or none if it hasn't been in that notation yet.
 pub data Entry {
   name: Text,
   source: Measurement,
   unit: Unit,
   precision: Precision,
+  other_precision: Precision? = none,
   override: Measurement? = none,
-} where unit.is_partner_of(source.unit)
+} where unit.is_partner_of(source.unit) and other_precision?.notation() != precision.notation()
 
 pub fn Entry.new(name: Str, source: Measurement) -> Entry {
   unit = usual_partner(source.unit)
@@ -38,16 +40,19 @@ pub fn Entry.adjusted(self, adjustment: Adjustment) -> Entry {
   claim result.source == @source and result.override == @override
   claim (result.precision.notation() != @precision.notation()) == (adjustment == :other_notation)
 
-  var unit = @unit, precision = @precision
+  var unit = @unit, precision = @precision, other_precision = @other_precision
   match adjustment {
     :next_unit => unit = next_partner(@source.unit, unit)
-    :other_notation => precision = best_precision(@source, unit, precision.notation().other())
+    :other_notation => {
+      precision = @other_precision else best_precision(@source, unit, precision.notation().other())
+      other_precision = @precision
+    }
     :finer => precision = precision.finer() else precision
     :coarser => precision = precision.coarser() else precision
     :best_fit => precision = best_precision(@source, unit, precision.notation())
   }
 
-  Entry { ..self, unit, precision }
+  Entry { ..self, unit, precision, other_precision }
 }
 
 fn next_partner(source: Unit, current: Unit) -> Unit {

@@ -19,7 +19,15 @@ pub fn Sheet.first_error(self) -> Size? { @rows.find_where(row => row.has_error(
 
 // Converted figures and flags aren't saved, so they can't be out of date when a file is opened.
 data SavedSheet { title: Text, leading: System, rows: List<SavedRow> }
-data SavedRow { name: Text, source: Text, unit: Text, step: Text, override: Text? = none }
+
+data SavedRow {
+  name: Text,
+  source: Text,
+  unit: Text,
+  step: Text,
+  other_step: Text? = none,
+  override: Text? = none,
+}
 
 SavedSheet is Json { is_saved = true }
 
@@ -34,6 +42,7 @@ fn saved_row(entry: Entry) -> SavedRow {
     source: "{entry.source}",
     unit: entry.unit.symbol,
     step: entry.precision.text(),
+    other_step: entry.other_precision?.text(),
     override: entry.override.map(typed => "{typed}"),
   }
 }
@@ -61,8 +70,22 @@ fn SavedRow.to_entry(self) -> Entry {
   precision = Precision.from_text(@step)
     else fail Unreadable { reason: "its step should be like 1, 0.01 or 1/16" }
   var entry = Entry { name: @name, source, unit, precision }
+  if @other_step is some(step) {
+    entry.other_precision = read_other_precision(step, precision)
+  }
+
   if @override is some(typed) { entry.override = read_measurement("override", typed) }
   entry
+}
+
+fn read_other_precision(step: Str, in_use: Precision) -> Precision {
+  other = Precision.from_text(step)
+    else fail Unreadable { reason: "its other_step should be like 1, 0.01 or 1/16" }
+  if other.notation() == in_use.notation() {
+    fail Unreadable { reason: "its step and other_step can't both be {in_use.notation().name}" }
+  }
+
+  other
 }
 
 fn read_measurement(field: Str, text: Str) -> Measurement {

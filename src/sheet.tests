@@ -38,5 +38,9 @@ test "a damaged file is refused, with the reason" {
   expect complaint(`"in"`, `"ell"`) == "row 1: its unit isn't known"
   expect complaint(`"in"`, `"lb"`) == "row 1: lb can't be the partner of mm"
   expect complaint("1/16", "1/3") == "row 1: its step should be like 1, 0.01 or 1/16"
+  expect complaint(`"step"`, `"other_step": "0.5", "step"`)
+    == "row 1: its other_step should be like 1, 0.01 or 1/16"
+  expect complaint(`"step"`, `"other_step": "1/8", "step"`)
+    == "row 1: its step and other_step can't both be fractions"
   expect complaint("override", "overide").contains(`"rows[0].*": isn't known`)
 }

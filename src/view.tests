@@ -141,6 +141,7 @@ test "revising a source exposes its stale override" {
 test "the selected row is explained below the table" {
   expect after("", pump()).screen.contains("Exact    3.93700… in")
   expect after("{down}-", pump()).screen.contains("needs more precision")
+  expect after("aPin\r25 +-0.01 mm\r-f", pump()).screen.contains("then b for the best precision.")
   expect after("", Sheet {}).screen.contains("Press a to add")
 }
 
