@@ -10,8 +10,8 @@
 1. A converted maximum is never above my maximum, and a converted minimum is never below my minimum.
    So a part that meets the converted limits meets mine.
 2. A converted figure is as close to my value as its precision and rule 1 allow.
-3. Switching units, notation or precision never changes my source value, and switching back gives
-   the figure that I had before.
+3. Switching units, notation or precision never changes my source value or my override. Switching
+   back gives the figures and the flag that I had before, even if I quit and reopen in between.
 4. A range that vanishes under rounding is flagged as needing more precision, and is never printed.
 5. A hand-typed figure that allows more than the source does, or no longer agrees with it, is
    flagged, and is never exported.
@@ -21,8 +21,15 @@
 ## Other rules
 - A source's *resolution* is the step of its most precise figure. That's at most 1/64 if it has a
   fraction, and at most a quarter of a range's width. Every digit counts, so 1200 mm is good to 1 mm.
-- A new row, `b` and `f` choose the coarsest precision that's as fine as the resolution. `u` keeps the
-  precision, and so does an edit of the source, unless it needs another partner unit.
+- The *best* precision is the coarsest that's as fine as the resolution. A new row and `b` choose it,
+  and so does `f` for a notation that the row hasn't had yet.
+- A row remembers its last precision in each notation, whoever chose it. `+`, `-` and `b` change only
+  the one in use. `u` keeps both, and undo puts both back.
+- An edit of the source keeps both precisions, unless it needs another partner unit. Then both are
+  forgotten, and the row starts again at the best decimals.
+- A saved row with no `other_step` hasn't had the other notation yet. A file is refused if a row's
+  `step` and `other_step` are in the same notation.
+- The keys that a row's advice names, pressed in order, clear a flag about the column's precision.
 - A nominal size that's halfway between two figures rounds away from zero.
 - False precision is a step over ten times finer than the resolution. Whole numbers are let off, and
   so are exact conversions that aren't padded with zeros.

@@ -52,7 +52,7 @@ Plain spellings such as `um`, `mm2`, `ft-lb` and `F` work too.
 | `[` `]` | Move the row up or down |
 | `o` | Override the partner figure by hand, or clear the override |
 | `u` | Switch to the next partner unit |
-| `f` | Switch between decimals and workshop fractions, from 1/2 to 1/128 |
+| `f` | Switch between decimals and workshop fractions, from 1/2 to 1/128. Each keeps its own precision |
 | `+` `-`, `b` | More or less precision, or the best for the source's digits |
 | `s`, `t` | Swap the two columns, or change the title |
 | `x` | Export to the working folder, as plain text (.txt) or Markdown (.md) |
@@ -80,7 +80,8 @@ Proved, for the values of the figures:
   nothing that meets the converted limits breaks the source's.
 - Each converted figure is the closest one at its precision, in its direction.
 - A row's converted figures always come straight from its source. Switching the partner's unit,
-  notation or precision leaves the source as it was.
+  notation or precision leaves the source and any override as they were.
+- Switching a row's notation and straight back gives the same figures and flag.
 - A row is flagged as needing precision exactly when the ends of its partner range meet or cross.
 - An override that allows more than its source's limits is always an error.
 - No export is written while any row has an error.
@@ -90,4 +91,6 @@ Only tested:
 - The units' sizes, which the proofs take as given.
 - Reading and printing figures, and an export's layout and source marks.
 - Finding stale or rough overrides, and misleading precision.
+- That a row keeps both precisions through other keys, edits, undo and reopening.
+- That the advice under a row clears its flag about precision.
 - The keys, undo, saving, and asking before a file is replaced.
