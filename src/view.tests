@@ -150,6 +150,7 @@ test "no keys or clicks lose the selection, on a screen of any size" (
   rows: u8,
   choices: List<u8>,
 ) {
+  set_time_limit(180s)  // A thorough run draws thousands of frames for one input.
   var screen = Screen { app: App(pump()) }, session = ui.Session.new((Int(columns), Int(rows)))
   for choice in choices {
     _ = session.render((edit provider) => with ui.View = edit provider {
