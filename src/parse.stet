@@ -52,10 +52,12 @@ fn strip_limit_marker(text: Str) -> (Kind?, Str) {
   for marker in Marker.all {
     size = marker.spelling.size
     if text.first_bytes(size).equals_no_case_ascii(marker.spelling) {
+      // The point in "max.5" could end the word, or begin the number.
+      if marker.is_word and text[size..].starts_with(".") { fail Mistake.no_number }
       return (marker.kind, text[size..])
     }
 
-    if marker.may_follow and text.last_bytes(size).equals_no_case_ascii(marker.spelling) {
+    if marker.is_word and text.last_bytes(size).equals_no_case_ascii(marker.spelling) {
       return (marker.kind, text[..text.size - size])
     }
   }
@@ -63,8 +65,8 @@ fn strip_limit_marker(text: Str) -> (Kind?, Str) {
   (none, text)
 }
 
-// A sign can't follow the value, since "5 ≤" means the opposite of "≤ 5".
-table Marker     | spelling: Str | kind: Kind | may_follow: Bool {
+// Only a word can follow the value, since "5 ≤" means the opposite of "≤ 5".
+table Marker     | spelling: Str | kind: Kind | is_word: Bool {
   minimum        | "minimum"     | :minimum   | true
   min            | "min"         | :minimum   | true
   at_least       | "≥"           | :minimum   | false
@@ -82,6 +84,8 @@ fn read_unit(text: Str, implied: Unit?) -> Unit {
 
 // A hyphen doesn't make a range, since it could be a minus sign or part of 1-3/8.
 fn read_rest_of_range(edit scanner: Scanner, first: Figure) -> Form? {
+  // The last point in "0...5" could be a decimal point.
+  if scanner.eat_token("...") { fail Mistake.bad_range }
   if scanner.eat_token("to") or scanner.eat_token("..") or scanner.eat_token("–") {
     return :limits(first, read_figure(edit scanner))
   }

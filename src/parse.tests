@@ -43,6 +43,13 @@ test "text that could be misread is refused" {
   expect tidied(each("2 to 1 mm", "1 to 1.0 mm", "5 ±0 mm", "5 ±-1 mm")) fails Mistake.empty_range
 }
 
+test "a point that may not be a decimal point is refused" {
+  expect tidied(each("0...10 bar", "-10 ...40 C", "1 ... 5 mm")) fails Mistake.bad_range
+  expect tidied(each("min.5 mm", "Max.25 kg")) fails Mistake.no_number
+  expect tidied(each("0.. .5 mm", "0 to .5 mm")) == "0 to 0.5 mm"
+  expect tidied(each("max .5 mm", "<=.5 mm")) == "0.5 mm max"
+}
+
 test "a unit and a kind are implied only where the text has none" {
   expect "{parse_measurement("3/8", :inch, :maximum)}" == "3/8 in max"
   expect "{parse_measurement("2 ft min", :inch, :maximum)}" == "2 ft min"
