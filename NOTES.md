@@ -43,6 +43,7 @@
 - Commas in numbers are refused, and so is a hyphen between a range's ends, since both can be misread.
   A typed range needs some width.
 - `0...10 bar` and `max.5 mm` are refused, since their last point may or may not be a decimal point.
+- A digit that stands apart from its unit, as in `5 ft 2`, is refused, and isn't taken as a power.
 - If a save fails, the screen says so and it's tried again. A file that someone else has changed isn't
   overwritten. A table that's still unsaved at the end is printed as JSON, and the exit code is 1.
 - Undo goes back to the start of the session.

@@ -139,8 +139,13 @@ pub fn Unit.from_spelling(typed: Str) -> Unit? {
   key = spelling_key(typed)
 
   // Case is ignored, but these are other units: nm is a length, and not a torque.
-  if typed is "nm" | "Mm" | "mPa" { return none }
+  if typed.trim_chars(".") is "nm" | "Mm" | "mPa" or has_stray_digit(typed) { return none }
   Unit.all.first_where(unit => spelling_key(unit.symbol) == key) else alias(key)
+}
+
+// The 2 in "5 ft 2" or "25 mm -.2" doesn't make an area.
+fn has_stray_digit(typed: Str) -> Bool {
+  any at in 1..typed.size { typed[at].is_digit() and typed[at - 1] is ' ' | '-' | '.' }
 }
 
 fn spelling_key(spelling: Str) -> Text {

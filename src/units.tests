@@ -67,4 +67,5 @@ test "units can be spelled on any keyboard" {
 
 test "a unit that isn't known isn't taken for another" {
   expect Unit.from_spelling(each("", "furlong", "Mm", "mPa", "nm")) is none
+  expect Unit.from_spelling(each("mPa.", "nm.", "ft 2", "mm -.2", "in-3")) is none
 }
