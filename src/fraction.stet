@@ -1,5 +1,7 @@
 // Exact fractions of any size.
-import big { Integer }
+import big { Integer, Nat }
+
+part proofs/lowest_terms
 
 // A fraction isn't kept in lowest terms, so compare values with `equals` and not with `==`.
 pub type Fraction { pub readonly numerator: Integer, pub readonly denominator: Integer }
@@ -43,8 +45,26 @@ pub fn Fraction.scaled(self, times: Int = 1, over: Int = 1) -> Fraction {
 }
 
 pub fn Fraction.in_lowest_terms(self) -> Fraction {
-  common = @numerator.magnitude.gcd(@denominator.magnitude).to_integer()
-  Fraction(divide(@numerator, common, :down), divide(@denominator, common, :down))
+  claim result.exact() == @exact().reduced()
+
+  common = common_factor(@numerator.magnitude, @denominator.magnitude).to_integer()
+  (top, bottom) = (divide(@numerator, common, :down), divide(@denominator, common, :down))
+  proof exact_quotient(top.value(), @exact().reduced().top, common.value())
+  proof exact_quotient(bottom.value(), @exact().reduced().bottom, common.value())
+  Fraction(top, bottom)
+}
+
+// `Nat.gcd` has no claim, and every printed fraction rests on this.
+fn common_factor(take a: Nat, take b: Nat) -> Nat {
+  claim result.value() == gcd(old a.value(), old b.value())
+
+  while a.div_rem(b) is some(division) {
+    invariant gcd(a.value(), b.value()) == gcd(old a.value(), old b.value())
+
+    a = replace(edit b, division.remainder)
+  }
+
+  a
 }
 
 pub fn Fraction.to_whole(self, rounding: Round) -> Integer {
@@ -88,3 +108,30 @@ pub spec fn Fraction.exact(self) -> Rational {
 pub spec fn at_most(a: Rational, b: Rational) -> Bool { a.top * b.bottom <= b.top * a.bottom }
 
 pub spec fn same_value(a: Rational, b: Rational) -> Bool { a.top * b.bottom == b.top * a.bottom }
+
+pub spec fn Rational.negated(self) -> Rational { Rational { top: -@top, bottom: @bottom } }
+
+pub spec fn Rational.is_reduced(self) -> Bool { gcd(@top.abs(), @bottom) == 1 }
+
+pub spec fn Rational.reduced(self) -> Rational {
+  opaque
+  spec common = gcd(@top.abs(), @bottom)
+  claim if @bottom > 0 {
+    result.top * common == @top and result.bottom * common == @bottom
+  }
+
+  claim if @bottom > 0 { result.bottom > 0 and (result.top < 0) == (@top < 0) }
+  claim if @bottom > 0 { same_value(result, self) and result.is_reduced() }
+  claim if @is_reduced() { result == self }
+
+  if @bottom <= 0 { return self }
+  (size, bottom) = cofactors(@top.abs(), @bottom)
+  Rational { top: if @top < 0 { -size } else { size }, bottom }
+}
+
+spec fn gcd(a: Int, b: Int) -> Int {
+  decreases max(b, 0)
+  claim if a >= 0 and b >= 0 and a + b > 0 { result > 0 }
+
+  if b <= 0 or a < 0 { a } else { gcd(b, a % b) }
+}
