@@ -1,12 +1,21 @@
 // A number as it's printed in a manual, such as 12.50 or 1 3/8.
 import big { Integer }
-import ./fraction { Fraction, Rational, at_most }
+import ./fraction { Fraction, Rational, at_most, same_value }
+import ./numeral { Magnitude, Numeral, number }
 import ./precision { Notation, Precision }
+
+part proofs/digits
 
 // A decimal's denominator is the power of ten for its places, so 12.50 is 1250/100.
 pub type Figure { pub readonly value: Fraction, pub readonly notation: Notation }
+  claim if @notation is :decimals {
+    @value.exact().bottom == big.power(10, places_of(@value.exact().bottom))
+  }
+
+spec fn places_of(denominator: Int) -> Int { signed_decimal(denominator).size - 1 }
 
 pub fn Figure.decimal(take digits: Integer, places: Size) -> Figure {
+  proof places_of_power(places)
   Figure { value: Fraction(digits, Precision.decimals(places).denominator()), notation: :decimals }
 }
 
@@ -49,16 +58,44 @@ pub fn Figure.rounded(exact: Fraction, precision: Precision, direction: Directio
 
   denominator = precision.denominator()
   steps = Fraction(exact.numerator.mul(denominator), exact.denominator).to_whole(direction.rounding)
+  proof if precision is :decimals(places) { places_of_power(places) }
   Figure { value: Fraction(steps, denominator), notation: precision.notation() }
 }
 
-// A decimal keeps its trailing zeros, but a fraction is printed in lowest terms.
+// What's printed for this figure.
+pub spec fn Figure.numeral(self) -> Numeral {
+  opaque
+
+  // **The digits have the figure's value.**
+  claim result.is_valid() and same_value(result.value(), @value.exact())
+
+  // A decimal keeps its trailing zeros, but a fraction is printed in lowest terms.
+  claim result.value()
+    == if @notation is :decimals { @value.exact() } else { @value.exact().reduced() }
+  claim result.is_fraction() == (@notation is :fractions and result.value().bottom != 1)
+  claim result.sign == if @value.exact().top < 0 { :minus } else { :unsigned }
+
+  (exact, lowest) = (@value.exact(), @value.exact().reduced())
+  magnitude = match @notation {
+    :decimals => decimal_magnitude(exact.top.abs(), places_of(exact.bottom))
+    :fractions => mixed_magnitude(lowest.top.abs(), lowest.bottom)
+  }
+
+  Numeral { sign: if exact.top < 0 { :minus } else { :unsigned }, magnitude }
+}
+
 fn Figure.as_printed(self) -> Fraction {
+  claim result.exact() == @numeral().value()
+
   if @notation is :decimals { @value } else { @value.in_lowest_terms() }
 }
 
 // The precision that a reader sees: 0.01 for 12.50, and 1/8 for 1 3/8.
-pub fn Figure.step(self) -> Fraction { Fraction(Integer.from_int(1), @as_printed().denominator) }
+pub fn Figure.step(self) -> Fraction {
+  claim result.exact() == Rational { top: 1, bottom: @numeral().value().bottom }
+
+  Fraction(Integer.from_int(1), @as_printed().denominator)
+}
 
 // Whether the last digit could be dropped without changing the value, as in 12.50.
 pub fn Figure.has_trailing_zero(self) -> Bool {
@@ -68,23 +105,44 @@ pub fn Figure.has_trailing_zero(self) -> Bool {
 
 pub Figure is Shown {
   fn text(self) -> Text {
+    claim result == @numeral().text()
+
     size = @as_printed().abs()
-    sign = if @value.numerator.negative { "-" } else { "" }
-    sign + if @notation is :decimals { decimal_text(size) } else { mixed_number_text(size) }
+    sign = if @value.numerator.sign() < 0 { "-" } else { "" }
+    digits = if @notation is :decimals { decimal_text(size) } else { mixed_number_text(size) }
+    prove digits == @numeral().magnitude.text() by { unfold @numeral() }
+    prove sign == @numeral().sign.text()
+    sign + digits
   }
 }
 
 fn decimal_text(size: Fraction) -> Text {
+  require not size.numerator.negative
+  claim result == decimal_magnitude(size.exact().top, places_of(size.exact().bottom)).text()
+
   places = size.denominator.decimal().size - 1
   digits = size.numerator.decimal().pad_start(places + 1, '0')
+  proof ascii_char_count(decimal(size.exact().top))
+  prove places == places_of(size.exact().bottom)
+  prove digits == zero_padded(size.exact().top, places + 1)
+  proof unfold decimal_magnitude(size.exact().top, places)
   point = digits.size - places
   if places == 0 { digits } else { "{digits[..point]}.{digits[point..]}" }
 }
 
 fn mixed_number_text(size: Fraction) -> Text {
+  require not size.numerator.negative
+  claim result == mixed_magnitude(size.exact().top, size.exact().bottom).text()
+
   whole = size.to_whole(:floor)
   remainder = size.numerator.sub(whole.mul(size.denominator))
-  if remainder.is_zero() { return "{whole}" }
+  proof big.division_is_unique(
+    size.exact().top,
+    size.exact().bottom,
+    whole.value(),
+    remainder.value(),
+  )
+  if size.denominator.to_int() == 1 { return "{whole}" }
   part = "{remainder}/{size.denominator}"
   if whole.is_zero() { part } else { "{whole} {part}" }
 }
