@@ -1,9 +1,10 @@
 // Converts a source value for its partner column.
 import ./figure { Direction, Figure, is_rounded }
-import ./fraction { Fraction, Rational, at_most }
+import ./fraction { Fraction, Rational, at_most, equals_compare_alike }
 import ./measurement { Form, Measurement }
 import ./precision { Precision }
-import ./units { Unit, larger_reading_is_larger_amount }
+import ./units { Unit, larger_reading_is_larger_amount, same_reading_is_same_amount }
+import ./wording { Wording }
 
 // A tolerance is converted by its two limits, since rounding its size and its margin separately
 // could widen it. The result may be an empty range.
@@ -68,4 +69,34 @@ pub proof fn no_bad_part_passes(actual: Fraction, partner: Measurement, source: 
   require partner.is_within(source), passes(actual.exact(), partner)
 
   claim passes(actual.exact(), source)
+}
+
+// **Nor by the printed digits,** which are all that a manual's reader sees.
+pub proof fn no_bad_part_passes_in_print(
+  actual: Fraction,
+  partner: Measurement,
+  source: Measurement,
+) {
+  require partner.is_within(source), partner.wording().allows(partner.unit, actual.exact())
+  claim source.wording().allows(source.unit, actual.exact())
+
+  same_limits_pass_same_parts(actual, partner, partner.wording())
+  no_bad_part_passes(actual, partner, source)
+  same_limits_pass_same_parts(actual, source, source.wording())
+}
+
+proof fn same_limits_pass_same_parts(actual: Fraction, limits: Measurement, wording: Wording) {
+  require limits.has_limits_of(wording)
+  claim wording.allows(limits.unit, actual.exact()) == passes(actual.exact(), limits)
+
+  unit = limits.unit
+  if limits.low is some(low) and wording.low() is some(written) {
+    same_reading_is_same_amount(unit, written, low.exact())
+    equals_compare_alike(unit.amount_of(written), unit.amount(low), actual.exact())
+  }
+
+  if limits.high is some(high) and wording.high() is some(written) {
+    same_reading_is_same_amount(unit, written, high.exact())
+    equals_compare_alike(unit.amount_of(written), unit.amount(high), actual.exact())
+  }
 }

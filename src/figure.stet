@@ -62,12 +62,16 @@ pub fn Figure.rounded(exact: Fraction, precision: Precision, direction: Directio
   Figure { value: Fraction(steps, denominator), notation: precision.notation() }
 }
 
+pub spec fn Figure.has_value_of(self, numeral: Numeral) -> Bool {
+  numeral.value().bottom > 0 and same_value(numeral.value(), @value.exact())
+}
+
 // What's printed for this figure.
 pub spec fn Figure.numeral(self) -> Numeral {
   opaque
 
   // **The digits have the figure's value.**
-  claim result.is_valid() and same_value(result.value(), @value.exact())
+  claim result.is_valid() and @has_value_of(result)
 
   // A decimal keeps its trailing zeros, but a fraction is printed in lowest terms.
   claim result.value()

@@ -1,7 +1,7 @@
 // Exact fractions of any size.
 import big { Integer, Nat }
 
-part proofs/lowest_terms
+part proofs/equal_values, proofs/lowest_terms
 
 // A fraction isn't kept in lowest terms, so compare values with `equals` and not with `==`.
 pub type Fraction { pub readonly numerator: Integer, pub readonly denominator: Integer }
@@ -110,6 +110,10 @@ pub spec fn at_most(a: Rational, b: Rational) -> Bool { a.top * b.bottom <= b.to
 pub spec fn same_value(a: Rational, b: Rational) -> Bool { a.top * b.bottom == b.top * a.bottom }
 
 pub spec fn Rational.negated(self) -> Rational { Rational { top: -@top, bottom: @bottom } }
+
+pub spec fn Rational.plus(self, other: Rational) -> Rational {
+  Rational { top: @top * other.bottom + other.top * @bottom, bottom: @bottom * other.bottom }
+}
 
 pub spec fn Rational.is_reduced(self) -> Bool { gcd(@top.abs(), @bottom) == 1 }
 

@@ -1,7 +1,9 @@
 // A size, a limit or a tolerance range with its unit, as a manual prints it.
 import ./figure { Figure }
-import ./fraction { Fraction, Rational, at_most, smallest }
+import ./fraction { Fraction, Rational, at_most, equal_sums, same_value, smallest }
+import ./numeral { Numeral, Sign }
 import ./units { Unit }
+import ./wording { Wording }
 
 pub type Kind = nominal | minimum | maximum | range
 
@@ -117,8 +119,76 @@ pub spec fn Measurement.is_within(self, source: Measurement) -> Bool {
   keeps_minimum and keeps_maximum
 }
 
+// What's printed for this measurement.
+pub spec fn Measurement.wording(self) -> Wording {
+  // **The printed limits are the measurement's own.**
+  claim result.is_valid() and @has_limits_of(result) by {
+    same_figures_give_same_limits(self, result)
+  }
+
+  match @form {
+    :nominal(size) => :nominal(size.numeral())
+    :minimum(limit) => :minimum(limit.numeral())
+    :maximum(limit) => :maximum(limit.numeral())
+    :limits(low, high) => :limits(low.numeral(), high.numeral())
+    :plus_minus(size, margin) => :plus_minus(size.numeral(), margin.numeral())
+    :deviations(size, upper, lower) =>
+      :deviations(size.numeral(), signed_numeral(upper, :plus), signed_numeral(lower, :minus))
+  }
+}
+
+spec fn signed_numeral(deviation: Figure, sign_of_zero: Sign) -> Numeral {
+  claim result.value() == deviation.numeral().value()
+
+  top = deviation.value.exact().top
+  sign: Sign = if top == 0 { sign_of_zero } else if top > 0 { :plus } else { :minus }
+  Numeral { sign, magnitude: deviation.numeral().magnitude }
+}
+
+pub spec fn Measurement.has_limits_of(self, wording: Wording) -> Bool {
+  is_same_limit(@low, wording.low()) and is_same_limit(@high, wording.high())
+}
+
+spec fn is_same_limit(limit: Fraction?, written: Rational?) -> Bool {
+  value = limit else return written is none
+  written is some(stated) and stated.bottom > 0 and same_value(stated, value.exact())
+}
+
+// Whether this has the wording's shape, with figures that each pass `is_match` with their numeral.
+pub spec fn Form.matches(self, wording: Wording, is_match: fn(Figure, Numeral) -> Bool) -> Bool {
+  match self {
+    :nominal(size) => wording is :nominal(a) and is_match(size, a)
+    :minimum(limit) => wording is :minimum(a) and is_match(limit, a)
+    :maximum(limit) => wording is :maximum(a) and is_match(limit, a)
+    :limits(low, high) => wording is :limits(a, b) and is_match(low, a) and is_match(high, b)
+    :plus_minus(size, margin) =>
+      wording is :plus_minus(a, b) and is_match(size, a) and is_match(margin, b)
+    :deviations(size, upper, lower) => wording is :deviations(a, b, c)
+      and is_match(size, a)
+      and is_match(upper, b)
+      and is_match(lower, c)
+  }
+}
+
+pub proof fn same_figures_give_same_limits(measurement: Measurement, wording: Wording) {
+  require measurement.form.matches(wording, (figure, numeral) => figure.has_value_of(numeral))
+  claim measurement.has_limits_of(wording)
+
+  if measurement.form is :plus_minus(size, margin) and wording is :plus_minus(a, b) {
+    equal_sums(a.value(), b.value(), size.value.exact(), margin.value.exact())
+    equal_sums(a.value(), b.value().negated(), size.value.exact(), margin.value.exact().negated())
+  }
+
+  if measurement.form is :deviations(size, upper, lower) and wording is :deviations(a, b, c) {
+    equal_sums(a.value(), b.value(), size.value.exact(), upper.value.exact())
+    equal_sums(a.value(), c.value(), size.value.exact(), lower.value.exact())
+  }
+}
+
 pub Measurement is Shown {
   fn text(self) -> Text {
+    claim result == @wording().text(@unit)
+
     symbol = @unit.symbol
     match @form {
       :nominal(size) => "{size} {symbol}"
@@ -132,6 +202,9 @@ pub Measurement is Shown {
 }
 
 fn signed(deviation: Figure, sign_of_zero: Str) -> Text {
+  claim if sign_of_zero == "+" { result == signed_numeral(deviation, :plus).text() }
+  claim if sign_of_zero == "-" { result == signed_numeral(deviation, :minus).text() }
+
   match deviation.value.numerator.sign() {
     0 => "{sign_of_zero}{deviation}"
     1 => "+{deviation}"

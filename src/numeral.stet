@@ -12,6 +12,8 @@ pub spec type Sign = unsigned | plus | minus
 pub spec data Numeral { sign: Sign, magnitude: Magnitude }
 
 pub spec fn Magnitude.text(self) -> [u8] {
+  opaque
+
   match self {
     :whole(digits) => digits
     :decimal(whole, decimals) => whole + ['.'] + decimals
@@ -22,6 +24,8 @@ pub spec fn Magnitude.text(self) -> [u8] {
 
 // The bottom is the one that's written, so 12.50 is 1250/100.
 pub spec fn Magnitude.value(self) -> Rational {
+  opaque
+
   match self {
     :whole(digits) => Rational { top: number(digits), bottom: 1 }
     :decimal(whole, decimals) => Rational {
@@ -37,6 +41,8 @@ pub spec fn Magnitude.value(self) -> Rational {
 }
 
 pub spec fn Magnitude.is_valid(self) -> Bool {
+  opaque
+
   match self {
     :whole(digits) => is_number(digits)
     :decimal(whole, decimals) => (whole.size == 0 or is_number(whole)) and is_number(decimals)

@@ -65,12 +65,22 @@ fn Unit.origin(self) -> Int {
 pub spec fn Unit.amount(self, reading: Fraction) -> Rational {
   claim result.bottom > 0
 
-  Rational { top, bottom } = reading.exact()
+  @amount_of(reading.exact())
+}
+
+pub spec fn Unit.amount_of(self, reading: Rational) -> Rational {
+  Rational { top, bottom } = reading
   Rational { top: (top - @origin() * bottom) * @size, bottom: bottom * @per }
 }
 
 pub proof fn larger_reading_is_larger_amount(unit: Unit, a: Fraction, b: Fraction) {
   claim at_most(unit.amount(a), unit.amount(b)) == at_most(a.exact(), b.exact())
+}
+
+pub proof fn same_reading_is_same_amount(unit: Unit, a: Rational, b: Rational) {
+  require same_value(a, b), a.bottom > 0
+
+  claim same_value(unit.amount_of(a), unit.amount_of(b)) and unit.amount_of(a).bottom > 0
 }
 
 pub fn Unit.convert(self, reading: Fraction, to: Unit) -> Fraction {
