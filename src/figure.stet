@@ -15,6 +15,9 @@ pub type Figure { pub readonly value: Fraction, pub readonly notation: Notation 
 spec fn places_of(denominator: Int) -> Int { signed_decimal(denominator).size - 1 }
 
 pub fn Figure.decimal(take digits: Integer, places: Size) -> Figure {
+  claim result.value.exact() == Rational { top: digits.value(), bottom: big.power(10, places) }
+  claim result.notation is :decimals
+
   proof places_of_power(places)
   Figure { value: Fraction(digits, Precision.decimals(places).denominator()), notation: :decimals }
 }
@@ -64,6 +67,16 @@ pub fn Figure.rounded(exact: Fraction, precision: Precision, direction: Directio
 
 pub spec fn Figure.has_value_of(self, numeral: Numeral) -> Bool {
   numeral.value().bottom > 0 and same_value(numeral.value(), @value.exact())
+}
+
+// A typed decimal keeps its trailing zeros, and a typed fraction is put in lowest terms.
+pub spec fn Figure.is_read_from(self, numeral: Numeral) -> Bool {
+  claim if result { @has_value_of(numeral) }
+
+  value = numeral.value()
+  value.bottom > 0
+    and @value.exact() == (if numeral.is_fraction() { value.reduced() } else { value })
+    and (@notation is :fractions) == (numeral.is_fraction() and @value.exact().bottom != 1)
 }
 
 // What's printed for this figure.

@@ -1,11 +1,13 @@
 // Reads measurements as a writer types them.
-import big { Integer }
+import big { Integer, Nat }
 import scan { Scanner }
 import system
 import unicode
 import ./figure { Figure }
 import ./fraction { Fraction }
 import ./measurement { Form, Kind, Measurement }
+import ./numeral { Numeral, is_number, number }
+import ./reader
 import ./units { Unit }
 
 pub table Mistake | message: Str {
@@ -103,13 +105,35 @@ fn read_rest_of_range(edit scanner: Scanner, first: Figure) -> Form? {
 fn starts_with_sign(text: Str) -> Bool { text.starts_with("+") or text.starts_with("-") }
 
 fn read_figure(edit scanner: Scanner) -> Figure {
-  is_negative = not scanner.eat_token("+") and scanner.eat_token("-")
+  spec found = reader.leading_numeral(old scanner.rest)
+  claim succeeds == (found is not none)
+  claim if succeeds and found is some((numeral, rest)) {
+    result.is_read_from(numeral) and scanner.rest == rest
+  }
+
+  proof unfold reader.leading_numeral(scanner.rest)
+  scanner.skip_while(" ")
+  spec signed = reader.leading_sign(scanner.rest)
+  is_negative = not scanner.eat("+") and scanner.eat("-")
+  prove scanner.rest == signed.1 and is_negative == (signed.0 is :minus)
   size = read_unsigned(edit scanner)
+  proof fraction.reducing_keeps_sign(reader.leading_magnitude(signed.1).0.value())
   if is_negative { size.negated() } else { size }
 }
 
 fn read_unsigned(edit scanner: Scanner) -> Figure {
+  spec found = reader.leading_magnitude(old scanner.rest)
+  claim succeeds == found.0.is_valid()
+  claim if succeeds {
+    result.is_read_from(Numeral { sign: :unsigned, magnitude: found.0 }) and scanner.rest == found.1
+  }
+
+  proof unfold reader.leading_magnitude(scanner.rest)
+  proof unfold found.0.is_valid()
+  proof unfold found.0.value()
   whole = scanner.eat_while(digit)
+  prove whole == reader.leading_digits(old scanner.rest)
+    and scanner.rest == (old scanner.rest).bytes[whole.size..]
   if eat_digits_after(edit scanner, ".") is some(decimals) {
     return Figure.decimal(integer(whole + decimals), decimals.size)
   }
@@ -141,6 +165,13 @@ fn fraction_figure(numerator: Integer, denominator: Integer) -> Figure {
 
 // Consumes nothing unless `separator` and a digit come next.
 fn eat_digits_after(edit scanner: Scanner, separator: Str) -> Text? {
+  claim if reader.digits_after(old scanner.rest, separator) is some((digits, rest)) {
+    result is some(eaten) and eaten == digits and scanner.rest == rest
+  } else {
+    result is none and scanner.rest == old scanner.rest
+  }
+
+  proof unfold reader.digits_after(scanner.rest, separator)
   after = try scanner.rest.strip_prefix(separator)
   if not digit.has(try after.get(0)) { return none }
   _ = scanner.eat(separator)
@@ -148,5 +179,8 @@ fn eat_digits_after(edit scanner: Scanner, separator: Str) -> Text? {
 }
 
 fn integer(digits: Str) -> Integer {
-  Integer.parse_decimal(digits, system.no_limit) else panic("only digits were scanned")
+  claim result.value() == number(digits)
+
+  size = Nat.parse_decimal(digits, system.no_limit) else panic("only digits were scanned")
+  size.to_integer()
 }
