@@ -170,7 +170,29 @@ pub spec fn Form.matches(self, wording: Wording, is_match: fn(Figure, Numeral) -
   }
 }
 
-pub proof fn same_figures_give_same_limits(measurement: Measurement, wording: Wording) {
+pub spec fn Form.is_read_from(self, wording: Wording) -> Bool {
+  @matches(wording, (figure, numeral) => figure.is_read_from(numeral))
+}
+
+pub spec fn Measurement.is_read_from(self, wording: Wording) -> Bool {
+  opaque
+
+  claim result == @form.is_read_from(wording)
+  claim if result { @has_limits_of(wording) } by { same_figures_give_same_limits(self, wording) }
+
+  @form.is_read_from(wording)
+}
+
+proof fn one_reading(a: Measurement, b: Measurement, wording: Wording) {
+  about a.is_read_from(wording), b.is_read_from(wording)
+  claim if a.is_read_from(wording) and b.is_read_from(wording) and a.unit == b.unit { a == b } by {
+    prove a.form == b.form
+    if a.low is some(low) and b.low is some(other) { fraction.same_terms_are_equal(low, other) }
+    if a.high is some(high) and b.high is some(other) { fraction.same_terms_are_equal(high, other) }
+  }
+}
+
+proof fn same_figures_give_same_limits(measurement: Measurement, wording: Wording) {
   require measurement.form.matches(wording, (figure, numeral) => figure.has_value_of(numeral))
   claim measurement.has_limits_of(wording)
 

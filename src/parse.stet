@@ -5,6 +5,7 @@ import system
 import unicode
 import ./figure { Figure }
 import ./fraction { Fraction }
+import ./marker { Joint, Marker }
 import ./measurement { Form, Kind, Measurement }
 import ./numeral { Numeral, is_number, number }
 import ./reader
@@ -29,10 +30,53 @@ pub fn parse_measurement(
   implied_unit: Unit? = none,
   implied_kind: Kind = :nominal,
 ) -> Measurement {
+  spec stated = reader.statement_in(tidy(typed), implied_kind)
+
+  // **What's typed is read as the limits that it states,** with the digits that were typed.
+  claim if succeeds {
+    stated is some((wording, unit))
+      and result.is_read_from(wording)
+      and result.has_limits_of(wording)
+      and every named: Unit {
+        if reader.names(unit, named, implied_unit) { result.unit == named }
+      }
+  }
+
+  // Nothing that's well formed is refused.
+  claim every expected: Measurement {
+    if stated is some((wording, unit))
+        and expected.is_read_from(wording)
+        and not expected.has_no_room()
+        and reader.names(unit, expected.unit, implied_unit)
+        and not typed.contains(",") {
+      succeeds and result == expected
+    }
+  }
+
+  claim if succeeds { not result.has_no_room() }
+
   // "1,250" is a thousand times larger in some countries than in others.
   if typed.contains(",") { fail Mistake.comma }
 
-  plain = unicode.words(typed.replace("−", "-")).join(" ")
+  plain = tidy(typed)
+  (form, unit) = read_statement(plain, implied_kind)
+  parsed = Measurement(form, read_unit(unit, implied_unit))
+  if parsed.is_empty_range() { fail Mistake.empty_range }
+  parsed
+}
+
+// Leaves one plain space between words, and a hyphen for each minus sign.
+fn tidy(typed: Str) -> Text { unicode.words(typed.replace("−", "-")).join(" ") }
+
+// Returns the figures, and the text of their unit.
+fn read_statement(plain: Str, implied_kind: Kind) -> (Form, Text) {
+  spec stated = reader.statement_in(plain, implied_kind)
+  claim succeeds == (stated is not none)
+  claim if succeeds and stated is some((wording, unit)) {
+    result.0.is_read_from(wording) and result.1 == unit
+  }
+
+  proof unfold reader.statement_in(plain, implied_kind)
   (stated_kind, text) = strip_limit_marker(plain)
   var scanner = scan.new(text)
   first = read_figure(edit scanner)
@@ -45,61 +89,87 @@ pub fn parse_measurement(
     :nominal | :range => :nominal(first)
   }
 
-  parsed = Measurement(form, read_unit(scanner.rest.trim(), implied_unit))
-  if parsed.is_empty_range() { fail Mistake.empty_range }
-  parsed
+  (form, scanner.rest.trim())
 }
 
 fn strip_limit_marker(text: Str) -> (Kind?, Str) {
-  for marker in Marker.all {
-    size = marker.spelling.size
-    if text.first_bytes(size).equals_no_case_ascii(marker.spelling) {
-      // The point in "max.5" could end the word, or begin the number.
-      if marker.is_word and text[size..].starts_with(".") { fail Mistake.no_number }
-      return (marker.kind, text[size..])
-    }
+  spec found = reader.without_marker(text)
+  claim succeeds == (found is not none)
+  claim if succeeds and found is some((kind, rest)) { result.0 == kind and result.1 == rest }
 
-    if marker.is_word and text.last_bytes(size).equals_no_case_ascii(marker.spelling) {
-      return (marker.kind, text[..text.size - size])
-    }
+  proof unfold reader.without_marker(text)
+  if Marker.all.first_where(each => text.bytes.starts_with_no_case_ascii(each.spelling))
+      is some(marker) {
+    rest = text[marker.spelling.size..]
+
+    // The point in "max.5" could end the word, or begin the number.
+    if marker.is_word and rest.starts_with(".") { fail Mistake.no_number }
+    return (marker.kind, rest)
   }
 
-  (none, text)
+  marker = Marker.all.first_where(each => ends_with_word(text, each)) else return (none, text)
+  (marker.kind, text[..text.size - marker.spelling.size])
 }
 
-// Only a word can follow the value, since "5 ≤" means the opposite of "≤ 5".
-table Marker     | spelling: Str | kind: Kind | is_word: Bool {
-  minimum        | "minimum"     | :minimum   | true
-  min            | "min"         | :minimum   | true
-  at_least       | "≥"           | :minimum   | false
-  at_least_ascii | ">="          | :minimum   | false
-  maximum        | "maximum"     | :maximum   | true
-  max            | "max"         | :maximum   | true
-  at_most        | "≤"           | :maximum   | false
-  at_most_ascii  | "<="          | :maximum   | false
+fn ends_with_word(text: Str, marker: Marker) -> Bool {
+  claim result == reader.ends_with_word(text, marker)
+
+  marker.is_word
+    and text.bytes.last_items(marker.spelling.size).equals_no_case_ascii(marker.spelling)
 }
 
 fn read_unit(text: Str, implied: Unit?) -> Unit {
+  claim every unit: Unit {
+    if reader.names(text, unit, implied) { succeeds and result == unit }
+  }
+
   if text.is_empty() { return implied else fail Mistake.no_unit }
   Unit.from_spelling(text) else fail Mistake.unknown_unit
 }
 
-// A hyphen doesn't make a range, since it could be a minus sign or part of 1-3/8.
 fn read_rest_of_range(edit scanner: Scanner, first: Figure) -> Form? {
+  claim every numeral: Numeral {
+    found = reader.rest_of_value(numeral, old scanner.rest)
+    if first.is_read_from(numeral) {
+      succeeds == (found is not none)
+        and if succeeds and found is some((wording, rest)) {
+          scanner.rest == rest
+            and (result is none) == (wording is :nominal(_))
+            and (result else :nominal(first)).is_read_from(wording)
+        }
+    }
+  }
+
+  scanner.skip_while(" ")
+  prove scanner.rest == reader.unspaced(old scanner.rest)
+  match read_joint(edit scanner) {
+    :absent => none
+    :unclear => fail Mistake.bad_range
+    :to => :limits(first, read_figure(edit scanner))
+    :plus_minus => :plus_minus(first, read_figure(edit scanner))
+    :sign => {
+      upper = read_figure(edit scanner)
+      spec after = scanner.rest
+      scanner.skip_while(" ")
+      prove scanner.rest == reader.unspaced(after)
+      if not scanner.eat("/") { fail Mistake.bad_range }
+      :deviations(first, upper, read_figure(edit scanner))
+    }
+  }
+}
+
+// A hyphen doesn't make a range, since it could be a minus sign or part of 1-3/8.
+fn read_joint(edit scanner: Scanner) -> Joint {
+  spec found = reader.leading_joint(old scanner.rest)
+  claim result == found.0 and scanner.rest == found.1
+
+  proof unfold reader.leading_joint(scanner.rest)
+
   // The last point in "0...5" could be a decimal point.
-  if scanner.eat_token("...") { fail Mistake.bad_range }
-  if scanner.eat_token("to") or scanner.eat_token("..") or scanner.eat_token("–") {
-    return :limits(first, read_figure(edit scanner))
-  }
-
-  if scanner.eat_token("±") or scanner.eat_token("+/-") or scanner.eat_token("+-") {
-    return :plus_minus(first, read_figure(edit scanner))
-  }
-
-  if not starts_with_sign(scanner.rest) { return none }
-  upper = read_figure(edit scanner)
-  if not scanner.eat_token("/") { fail Mistake.bad_range }
-  :deviations(first, upper, read_figure(edit scanner))
+  if scanner.rest.starts_with("...") { return :unclear }
+  if scanner.eat("to") or scanner.eat("..") or scanner.eat("–") { return :to }
+  if scanner.eat("±") or scanner.eat("+/-") or scanner.eat("+-") { return :plus_minus }
+  if starts_with_sign(scanner.rest) { :sign } else { :absent }
 }
 
 fn starts_with_sign(text: Str) -> Bool { text.starts_with("+") or text.starts_with("-") }

@@ -1,5 +1,9 @@
 // A plain reader of text, which the parser is proved to agree with. Only claims use this.
 import ./numeral { Magnitude, Numeral, Sign, is_number }
+import ./marker { Joint, Marker }
+import ./measurement { Kind }
+import ./units { Unit }
+import ./wording { Wording }
 
 part proofs/numerals
 
@@ -59,6 +63,75 @@ pub spec fn leading_numeral(text: [u8]) -> (Numeral, [u8])? {
   (sign, after) = leading_sign(unspaced(text))
   (magnitude, rest) = leading_magnitude(after)
   if magnitude.is_valid() { (Numeral { sign, magnitude }, rest) } else { none }
+}
+
+pub spec fn leading_joint(text: [u8]) -> (Joint, [u8]) {
+  opaque
+
+  if text.starts_with("...") { return (:unclear, text) }
+  if text.strip_prefix("to") is some(rest) { return (:to, rest) }
+  if text.strip_prefix("..") is some(rest) { return (:to, rest) }
+  if text.strip_prefix("–") is some(rest) { return (:to, rest) }
+  if text.strip_prefix("±") is some(rest) { return (:plus_minus, rest) }
+  if text.strip_prefix("+/-") is some(rest) { return (:plus_minus, rest) }
+  if text.strip_prefix("+-") is some(rest) { return (:plus_minus, rest) }
+  if text.starts_with("+") or text.starts_with("-") { (:sign, text) } else { (:absent, text) }
+}
+
+// Reads the range that `first` begins. If there's none, it's a nominal size.
+pub spec fn rest_of_value(first: Numeral, text: [u8]) -> (Wording, [u8])? {
+  (joint, next) = leading_joint(unspaced(text))
+  if joint is :absent { return (:nominal(first), next) }
+  if joint is :unclear { return none }
+
+  (second, after) = try leading_numeral(next)
+  if joint is :to { return (:limits(first, second), after) }
+  if joint is :plus_minus { return (:plus_minus(first, second), after) }
+  (lower, rest) = try leading_numeral(try unspaced(after).strip_prefix("/"))
+  (:deviations(first, second, lower), rest)
+}
+
+pub spec fn ends_with_word(text: [u8], marker: Marker) -> Bool {
+  size = marker.spelling.size
+  marker.is_word
+    and size <= text.size
+    and text[text.size - size..].equals_no_case_ascii(marker.spelling)
+}
+
+pub spec fn without_marker(text: [u8]) -> (Kind?, [u8])? {
+  opaque
+
+  if Marker.all.first_where(each => text.starts_with_no_case_ascii(each.spelling)) is some(marker) {
+    rest = text[marker.spelling.size..]
+    return if marker.is_word and rest.starts_with(".") { none } else { (marker.kind, rest) }
+  }
+
+  marker = Marker.all.first_where(each => ends_with_word(text, each)) else return (none, text)
+  (marker.kind, text[..text.size - marker.spelling.size])
+}
+
+pub spec fn single(value: Numeral, kind: Kind) -> Wording {
+  match kind {
+    :minimum => :minimum(value)
+    :maximum => :maximum(value)
+    :nominal | :range => :nominal(value)
+  }
+}
+
+// What the text states, and the text of its unit.
+pub spec fn statement_in(text: [u8], implied_kind: Kind) -> (Wording, [u8])? {
+  opaque
+
+  (kind, unmarked) = try without_marker(text)
+  (first, after) = try leading_numeral(unmarked)
+  (wording, unit) = try rest_of_value(first, after)
+  if wording is :nominal(_) { return (single(first, kind else implied_kind), unit.trim()) }
+  if kind is none { (wording, unit.trim()) } else { none }
+}
+
+// Other spellings of a unit are only tested.
+pub spec fn names(text: [u8], unit: Unit, implied: Unit?) -> Bool {
+  if text.size == 0 { implied == unit } else { text == unit.symbol }
 }
 
 pub spec fn is_gap(text: [u8]) -> Bool { text == "" or text == " " }

@@ -146,6 +146,11 @@ pub table usual_partner(unit: Unit) -> Unit {
 
 // Finds a unit by its symbol, or by a spelling that any keyboard has, such as um, mm2, Nm or C.
 pub fn Unit.from_spelling(typed: Str) -> Unit? {
+  claim every unit: Unit {
+    if typed == unit.symbol { result == unit }
+  }
+
+  if Unit.all.first_where(unit => unit.symbol == typed) is some(exact) { return exact }
   key = spelling_key(typed)
 
   // Case is ignored, but these are other units: nm is a length, and not a torque.

@@ -54,3 +54,10 @@ proof fn ascii_char_count(text: [u8]) {
   require every byte in text { byte < 128 }
   claim text.char_count() == text.size
 }
+
+proof fn one_reading(a: Figure, b: Figure, numeral: Numeral) {
+  about a.is_read_from(numeral), b.is_read_from(numeral)
+  claim if a.is_read_from(numeral) and b.is_read_from(numeral) { a == b }
+
+  fraction.same_terms_are_equal(a.value, b.value)
+}

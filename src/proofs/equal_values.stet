@@ -15,3 +15,10 @@ pub proof fn equals_compare_alike(a: Rational, like_a: Rational, other: Rational
   claim at_most(a, other) == at_most(like_a, other)
   claim at_most(other, a) == at_most(other, like_a)
 }
+
+pub proof fn same_terms_are_equal(a: Fraction, b: Fraction) {
+  claim (a == b) == (a.exact() == b.exact())
+
+  a.numerator.equals_by_value(b.numerator)
+  a.denominator.equals_by_value(b.denominator)
+}
