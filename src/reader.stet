@@ -5,7 +5,7 @@ import ./measurement { Kind }
 import ./units { Unit }
 import ./wording { Wording }
 
-part proofs/numerals
+part spellings, proofs/numerals, proofs/words
 
 const digit = ascii_set("0123456789")
 
