@@ -183,6 +183,20 @@ pub spec fn Measurement.is_read_from(self, wording: Wording) -> Bool {
   @form.is_read_from(wording)
 }
 
+// A conversion may not be, since its range can vanish and its fractions aren't in lowest terms.
+pub spec fn Measurement.could_be_typed(self) -> Bool {
+  opaque
+
+  @is_read_from(@wording()) and not @has_no_room()
+}
+
+proof fn what_is_read_could_be_typed(parsed: Measurement, wording: Wording) {
+  about parsed.is_read_from(wording), parsed.could_be_typed()
+  claim if parsed.is_read_from(wording) and not parsed.has_no_room() { parsed.could_be_typed() }
+
+  unfold parsed.could_be_typed()
+}
+
 proof fn one_reading(a: Measurement, b: Measurement, wording: Wording) {
   about a.is_read_from(wording), b.is_read_from(wording)
   claim if a.is_read_from(wording) and b.is_read_from(wording) and a.unit == b.unit { a == b } by {

@@ -53,7 +53,7 @@ pub fn parse_measurement(
     }
   }
 
-  claim if succeeds { not result.has_no_room() }
+  claim if succeeds { result.could_be_typed() }
 
   // "1,250" is a thousand times larger in some countries than in others.
   if typed.contains(",") { fail Mistake.comma }
@@ -66,7 +66,31 @@ pub fn parse_measurement(
 }
 
 // Leaves one plain space between words, and a hyphen for each minus sign.
-fn tidy(typed: Str) -> Text { unicode.words(typed.replace("−", "-")).join(" ") }
+fn tidy(typed: Str) -> Text {
+  claim if reader.is_tidy(typed) { result == typed }
+
+  if is_tidy(typed) { typed } else { unicode.words(typed.replace("−", "-")).join(" ") }
+}
+
+fn is_tidy(text: Str) -> Bool {
+  claim result == reader.is_tidy(text) by { unfold reader.is_tidy(text) }
+
+  text.size > 0 and every at in 0..text.size {
+    reader.is_plain(text[at])
+      and (text[at] != ' ' or (0 < at < text.size - 1 and text[at + 1] != ' '))
+  }
+}
+
+// **A measurement reads back from its printed text,** with the same digits and unit.
+pub proof fn printed_text_reads_back(printed: Measurement, text: Str) {
+  require printed.could_be_typed(), text == printed.wording().text(printed.unit)
+  claim parse_measurement(text) == printed
+
+  reader.printed_text_is_read(printed)
+  unfold printed.could_be_typed()
+  prove reader.names(printed.unit.symbol, printed.unit, none)
+  prove tidy(text) == text
+}
 
 // Returns the figures, and the text of their unit.
 fn read_statement(plain: Str, implied_kind: Kind) -> (Form, Text) {

@@ -1,4 +1,5 @@
 import ./fraction { ratio }
+import ./samples { Sample }
 
 fn tidied(typed: Str) -> Text { "{parse_measurement(typed)}" }
 
@@ -66,4 +67,12 @@ test "whatever is accepted reads back the same from its printed text" (
   typed = choices.first_items(8).map(choice => pieces[choice % pieces.size]).join("")
   parsed = parse_measurement(typed, unit) catch Mistake(_) { return }
   expect parse_measurement("{parsed}") == parsed
+}
+
+test "odd spaces and a true minus sign don't change what's read" (sample: Sample) {
+  printed = "{sample.measurement()}"
+  for space in [" ", "  ", "\t", "\u{a0}", "\u{2009}", " \u{202f}"] {
+    expect tidied(printed.replace(" ", space)) == printed
+    expect tidied("{space}{printed.replace("-", "−")}{space}") == printed
+  }
 }

@@ -1,11 +1,11 @@
 // A plain reader of text, which the parser is proved to agree with. Only claims use this.
 import ./numeral { Magnitude, Numeral, Sign, is_number }
 import ./marker { Joint, Marker }
-import ./measurement { Kind }
+import ./measurement { Kind, Measurement }
 import ./units { Unit }
 import ./wording { Wording }
 
-part spellings, proofs/numerals, proofs/words
+part spellings, proofs/numerals, proofs/printed, proofs/words
 
 const digit = ascii_set("0123456789")
 

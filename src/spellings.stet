@@ -156,3 +156,48 @@ pub proof fn deviations_are_read(
   numeral_is_read("", lower, gap + unit)
   unfold statement_in(text, implied)
 }
+
+// Printable ASCII but the comma, and the bytes of °, ±, ², ³, µ and ·.
+pub fn is_plain(byte: u8) -> Bool { byte is ' '..='~' | 0xc2 | 0xb0..=0xb7 and byte != ',' }
+
+// Plain words, with one space between each two.
+pub spec fn is_tidy(text: [u8]) -> Bool {
+  opaque
+
+  claim if result { not text.contains(",") }
+
+  text.size > 0 and every at in 0..text.size {
+    is_plain(text[at]) and (text[at] != ' ' or (0 < at < text.size - 1 and text[at + 1] != ' '))
+  }
+}
+
+// **What's printed can be read in only one way,** which is the way that it was meant.
+pub proof fn printed_text_is_read(printed: Measurement) {
+  spec wording = printed.wording()
+  spec text = wording.text(printed.unit)
+  spec symbol = printed.unit.symbol.bytes
+  claim is_tidy(text) and statement_in(text, :nominal) == (wording, symbol)
+
+  wording_is_tidy(wording, printed.unit)
+  symbol_could_be_unit(printed.unit)
+  if wording is :nominal(size) { bare_value_is_read(size, " ", symbol, :nominal) }
+  if wording is :minimum(low) {
+    limit_marked_after_is_read(low, " ", symbol, " ", :min, "min", :nominal)
+  }
+
+  if wording is :maximum(high) {
+    limit_marked_after_is_read(high, " ", symbol, " ", :max, "max", :nominal)
+  }
+
+  if wording is :limits(low, high) {
+    range_is_read(low, " ", "to", " ", high, " ", symbol, :nominal)
+  }
+
+  if wording is :plus_minus(size, margin) {
+    range_is_read(size, " ", "±", "", margin, " ", symbol, :nominal)
+  }
+
+  if wording is :deviations(size, upper, lower) {
+    deviations_are_read(size, upper, lower, " ", symbol, :nominal)
+  }
+}

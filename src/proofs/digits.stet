@@ -61,3 +61,8 @@ proof fn one_reading(a: Figure, b: Figure, numeral: Numeral) {
 
   fraction.same_terms_are_equal(a.value, b.value)
 }
+
+proof fn what_is_read_prints_alike(figure: Figure, numeral: Numeral) {
+  about figure.is_read_from(numeral), figure.numeral()
+  claim if figure.is_read_from(numeral) { figure.is_read_from(figure.numeral()) }
+}
