@@ -44,6 +44,8 @@ pub fn App.undo(edit self) {
 }
 
 pub fn App.add_below(edit self, take entry: Entry) {
+  proved require entry.could_be_typed()
+
   @begin_change()
   if not @sheet.rows.is_empty() { @selected += 1 }
   @sheet.rows.insert(@selected, Frozen.of(Row(entry)))
@@ -51,6 +53,7 @@ pub fn App.add_below(edit self, take entry: Entry) {
 
 pub fn App.replace_selected(edit self, take entry: Entry) {
   require @selected < @sheet.rows.size
+  proved require entry.could_be_typed()
 
   if entry == @sheet.rows[@selected].entry { return }
   @begin_change()

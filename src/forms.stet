@@ -79,17 +79,23 @@ const override_hint = """
   """
 
 pub fn override_form(edit app: App, edit draft: Draft) -> Bool {
-  entry = selected_entry(app)
-  form("Override the partner of {entry.source}", override_hint, () => {
-    if not checked_field("Override", edit draft) { return false }
-    override = parse_override(draft.text, entry) catch mistake {
-      draft.complaint = mistake.message
-      return false
-    }
+  title = "Override the partner of {selected_entry(app).source}"
+  form(
+    title,
+    override_hint,
+    () => checked_field("Override", edit draft) and submit_override(edit app, edit draft),
+  )
+}
 
-    app.replace_selected(Entry { ..entry, override })
-    true
-  })
+fn submit_override(edit app: App, edit draft: Draft) -> Bool {
+  entry = selected_entry(app)
+  override = parse_override(draft.text, entry) catch mistake {
+    draft.complaint = mistake.message
+    return false
+  }
+
+  app.replace_selected(Entry { ..entry, override })
+  true
 }
 
 fn parse_override(typed: Str, entry: Entry) -> Measurement? {

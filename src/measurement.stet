@@ -137,6 +137,12 @@ pub spec fn Measurement.wording(self) -> Wording {
   }
 }
 
+pub spec fn Measurement.printed(self) -> [u8] {
+  opaque
+
+  @wording().text(@unit)
+}
+
 spec fn signed_numeral(deviation: Figure, sign_of_zero: Sign) -> Numeral {
   claim result.value() == deviation.numeral().value()
 
@@ -223,7 +229,7 @@ proof fn same_figures_give_same_limits(measurement: Measurement, wording: Wordin
 
 pub Measurement is Shown {
   fn text(self) -> Text {
-    claim result == @wording().text(@unit)
+    claim result == @printed() by { unfold @printed() }
 
     symbol = @unit.symbol
     match @form {

@@ -53,7 +53,17 @@ pub fn parse_measurement(
     }
   }
 
+  // **A measurement reads back from its printed text,** with the same digits and unit.
   claim if succeeds { result.could_be_typed() }
+  claim every original: Measurement {
+    if original.could_be_typed() and typed == original.printed() and implied_kind is :nominal {
+      succeeds and result == original
+    }
+  } by {
+    reader.printed_text_is_read(original)
+    unfold original.could_be_typed()
+    prove reader.names(original.unit.symbol, original.unit, implied_unit)
+  }
 
   // "1,250" is a thousand times larger in some countries than in others.
   if typed.contains(",") { fail Mistake.comma }
@@ -79,17 +89,6 @@ fn is_tidy(text: Str) -> Bool {
     reader.is_plain(text[at])
       and (text[at] != ' ' or (0 < at < text.size - 1 and text[at + 1] != ' '))
   }
-}
-
-// **A measurement reads back from its printed text,** with the same digits and unit.
-pub proof fn printed_text_reads_back(printed: Measurement, text: Str) {
-  require printed.could_be_typed(), text == printed.wording().text(printed.unit)
-  claim parse_measurement(text) == printed
-
-  reader.printed_text_is_read(printed)
-  unfold printed.could_be_typed()
-  prove reader.names(printed.unit.symbol, printed.unit, none)
-  prove tidy(text) == text
 }
 
 // Returns the figures, and the text of their unit.

@@ -79,7 +79,19 @@ pub fn Notation.resolving(self, step: Fraction) -> Precision {
 }
 
 // A precision is written as its step, such as 1, 0.01 or 1/16.
+pub spec fn Precision.written(self) -> [u8] {
+  opaque
+
+  match self {
+    :decimals(0) => "1"
+    :decimals(places) => "0." + repeated_byte('0', places - 1) + "1"
+    :fractions(division) => "1/" + signed_decimal(division.parts)
+  }
+}
+
 pub fn Precision.text(self) -> Text {
+  claim result == @written() by { unfold @written() }
+
   match self {
     :decimals(0) => "1"
     :decimals(places) => "0." + "1".pad_start(places, '0')
@@ -88,8 +100,28 @@ pub fn Precision.text(self) -> Text {
 }
 
 pub fn Precision.from_text(text: Str) -> Precision? {
+  claim every precision: Precision {
+    if text == precision.written() { result == precision }
+  }
+
   (_, decimals) = text.cut('.')
   var candidates = Division.all.map(division => Precision.fractions(division))
   candidates.push(:decimals(decimals?.size else 0))
   candidates.first_where(candidate => candidate.text() == text)
+}
+
+proof fn places_follow_the_point(precision: Precision) {
+  about precision.written()
+  spec decimals = precision.written().cut('.').1
+  claim if precision is :decimals(places) { (decimals?.size else 0) == places }
+
+  unfold precision.written()
+}
+
+proof fn steps_are_written_differently(a: Precision, b: Precision) {
+  about a.written(), b.written()
+  claim if a.written() == b.written() { a == b }
+
+  unfold a.written()
+  unfold b.written()
 }

@@ -18,6 +18,10 @@ pub data Entry {
   override: Measurement? = none,
 } where unit.is_partner_of(source.unit) and other_precision?.notation() != precision.notation()
 
+pub spec fn Entry.could_be_typed(self) -> Bool {
+  @source.could_be_typed() and (@override else @source).could_be_typed()
+}
+
 pub fn Entry.new(name: Str, source: Measurement) -> Entry {
   unit = usual_partner(source.unit)
   Entry { name, source, unit, precision: best_precision(source, unit, :decimals) }
@@ -78,7 +82,11 @@ pub type Row {
   // **Unsafe limits are errors,** whether they were converted or typed.
   claim is_error(@flag) or (@entry.override else @converted).is_within(@entry.source)
 
+  // So every row can be saved as text, and read back.
+  claim @entry.could_be_typed()
+
 pub fn Row.new(take entry: Entry) -> Row {
+  proved require entry.could_be_typed()
   claim result.entry == entry
 
   converted = convert(entry.source, entry.unit, entry.precision)

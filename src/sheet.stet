@@ -31,12 +31,65 @@ data SavedRow {
 
 SavedSheet is Json { is_saved = true }
 
+// **A saved table reads back as the same table,** and is never refused.
+pub proof fn saved_table_reads_back(sheet: Sheet) {
+  claim Sheet.from_json(sheet.to_json()) == sheet
+}
+
+spec fn is_file_of(bytes: [u8], sheet: Sheet) -> Bool {
+  text = json.unmarked(bytes)
+  is_utf8(text)
+    and any saved: SavedSheet { json.means_as_saved(text, saved) and saved.describes(sheet) }
+}
+
+spec fn SavedSheet.describes(self, sheet: Sheet) -> Bool {
+  opaque
+
+  @title == sheet.title
+    and @leading == sheet.leading
+    and @rows.size == sheet.rows.size
+    and every index, row in @rows { row.describes(sheet.rows[index].entry) }
+}
+
+spec fn SavedRow.describes(self, entry: Entry) -> Bool {
+  opaque
+
+  has_other_step = if entry.other_precision is some(other) {
+    @other_step is some(step) and step == other.written()
+  } else {
+    @other_step is none
+  }
+
+  has_override = if entry.override is some(typed) {
+    @override is some(text) and text == typed.printed()
+  } else {
+    @override is none
+  }
+
+  @name == entry.name
+    and @source == entry.source.printed()
+    and @unit == entry.unit.symbol
+    and @step == entry.precision.written()
+    and has_other_step
+    and has_override
+}
+
 pub fn Sheet.to_json(self) -> Text {
-  rows = @rows.map(row => saved_row(row.entry))
-  json.pretty(json.encode(SavedSheet { title: @title, leading: @leading, rows })) + "\n"
+  claim is_file_of(result, self)
+
+  json.pretty(json.encode(saved_sheet(self))) + "\n"
+}
+
+fn saved_sheet(sheet: Sheet) -> SavedSheet {
+  claim result.describes(sheet) by { unfold result.describes(sheet) }
+
+  rows = sheet.rows.map(row => saved_row(row.entry))
+  SavedSheet { title: sheet.title, leading: sheet.leading, rows }
 }
 
 fn saved_row(entry: Entry) -> SavedRow {
+  claim result.describes(entry) by { unfold result.describes(entry) }
+
   SavedRow {
     name: entry.name,
     source: "{entry.source}",
@@ -50,17 +103,39 @@ fn saved_row(entry: Entry) -> SavedRow {
 pub data Unreadable { reason: Text }
 
 pub fn Sheet.from_json(bytes: [u8]) -> Sheet {
-  saved = json.decode_saved<SavedSheet>(bytes) catch e { fail Unreadable { reason: "{e}" } }
-  var sheet = Sheet { title: saved.title, leading: saved.leading }
-  for index, row in saved.rows {
-    entry = row.to_entry() catch e { fail Unreadable { reason: "row {index + 1}: {e.reason}" } }
-    sheet.rows.push(Frozen.of(Row(entry)))
+  claim every sheet: Sheet {
+    if is_file_of(bytes, sheet) { succeeds and result == sheet }
   }
 
-  sheet
+  saved = json.decode_saved<SavedSheet>(bytes) catch e { fail Unreadable { reason: "{e}" } }
+  saved.to_sheet()
+}
+
+fn SavedSheet.to_sheet(self) -> Sheet {
+  claim every sheet: Sheet {
+    if @describes(sheet) { succeeds and result == sheet }
+  }
+
+  var rows = List<Frozen<Row>>()
+  for index, row in @rows {
+    invariant every sheet: Sheet {
+      if @describes(sheet) { rows == sheet.rows[..index] }
+    }
+
+    entry = row.to_entry() catch e { fail Unreadable { reason: "row {index + 1}: {e.reason}" } }
+    rows.push(Frozen.of(Row(entry)))
+  }
+
+  Sheet { title: @title, leading: @leading, rows }
 }
 
 fn SavedRow.to_entry(self) -> Entry {
+  claim every entry: Entry {
+    if @describes(entry) and entry.could_be_typed() { succeeds and result == entry }
+  }
+
+  claim if succeeds { result.could_be_typed() }
+
   source = read_measurement("source", @source)
   unit = Unit.from_spelling(@unit) else fail Unreadable { reason: "its unit isn't known" }
   if not unit.is_partner_of(source.unit) {
@@ -89,5 +164,11 @@ fn read_other_precision(step: Str, in_use: Precision) -> Precision {
 }
 
 fn read_measurement(field: Str, text: Str) -> Measurement {
+  claim every saved: Measurement {
+    if text == saved.printed() and saved.could_be_typed() { succeeds and result == saved }
+  }
+
+  claim if succeeds { result.could_be_typed() }
+
   parse_measurement(text) catch mistake { fail Unreadable { reason: "{field}: {mistake.message}" } }
 }

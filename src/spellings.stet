@@ -172,14 +172,15 @@ pub spec fn is_tidy(text: [u8]) -> Bool {
 }
 
 // **What's printed can be read in only one way,** which is the way that it was meant.
-pub proof fn printed_text_is_read(printed: Measurement) {
-  spec wording = printed.wording()
-  spec text = wording.text(printed.unit)
-  spec symbol = printed.unit.symbol.bytes
+pub proof fn printed_text_is_read(value: Measurement) {
+  spec wording = value.wording()
+  spec text = value.printed()
+  spec symbol = value.unit.symbol.bytes
   claim is_tidy(text) and statement_in(text, :nominal) == (wording, symbol)
 
-  wording_is_tidy(wording, printed.unit)
-  symbol_could_be_unit(printed.unit)
+  unfold value.printed()
+  wording_is_tidy(wording, value.unit)
+  symbol_could_be_unit(value.unit)
   if wording is :nominal(size) { bare_value_is_read(size, " ", symbol, :nominal) }
   if wording is :minimum(low) {
     limit_marked_after_is_read(low, " ", symbol, " ", :min, "min", :nominal)
