@@ -11,6 +11,10 @@ pub type App {
   pub readonly revision: Int = 0,
   history: List<Frozen<Checkpoint>> = [],
 }
+  // **No change is hidden from the next save.**
+  claim every method {
+    @revision > old @revision or (@revision == old @revision and @sheet == old @sheet)
+  }
 
 pub fn App.new(take sheet: Sheet) -> App { App { sheet } }
 

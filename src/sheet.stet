@@ -36,7 +36,7 @@ pub proof fn saved_table_reads_back(sheet: Sheet) {
   claim Sheet.from_json(sheet.to_json()) == sheet
 }
 
-spec fn is_file_of(bytes: [u8], sheet: Sheet) -> Bool {
+pub spec fn is_file_of(bytes: [u8], sheet: Sheet) -> Bool {
   text = json.unmarked(bytes)
   is_utf8(text)
     and any saved: SavedSheet { json.means_as_saved(text, saved) and saved.describes(sheet) }

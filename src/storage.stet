@@ -1,13 +1,22 @@
 // Opens the table's file, and keeps it up to date.
 import file_changes { Snapshot }
 import ./app { App }
-import ./sheet { Sheet }
+import ./sheet { Sheet, is_file_of }
 
 // What the file held when it was last read or written, and which of the App's revisions that was.
 pub type SavedState { contents: Frozen<Snapshot>, revision: Int }
 
 // A missing file is a new table, which isn't written until it's changed.
 pub fn open(path: Path) -> (App, SavedState) {
+  // **Opening gives the table that was saved.**
+  claim every file_changes.snapshot returned found {
+    every saved: Sheet {
+      if found.bytes is some(bytes) and is_file_of(bytes, saved) {
+        succeeds and result.0.sheet == saved
+      }
+    }
+  }
+
   contents = file_changes.snapshot(path)
   app = App(if contents.bytes is some(bytes) { Sheet.from_json(bytes) } else { Sheet {} })
   saved = SavedState { contents: Frozen.of(contents), revision: app.revision }
@@ -18,6 +27,14 @@ pub fn SavedState.is_behind(self, app: App) -> Bool { @revision != app.revision 
 
 // This fails if someone else has changed the file meanwhile.
 pub fn SavedState.catch_up(edit self, path: Path, app: App) {
+  // **A save writes the table as it is now,** and counts as done only once it's written.
+  claim before Snapshot.replace_if_unchanged(_, _, written) { is_file_of(written, app.sheet) }
+  claim if (old self).is_behind(app) and not @is_behind(app) {
+    Snapshot.replace_if_unchanged returned _
+  }
+
+  claim if succeeds { not @is_behind(app) }
+
   if not @is_behind(app) { return }
   bytes = app.sheet.to_json().into_bytes()
   @contents.replace_if_unchanged(path, bytes)
