@@ -1,5 +1,6 @@
 // Judges whether a partner figure suggests the same precision as its source. In each function, the
 // partner is the same kind of measurement as the source.
+import ./agreement { Gap, gaps, has_lost_half, is_coarse, resolution_of }
 import ./fraction { Fraction, ratio, smallest }
 import ./measurement { Measurement }
 import ./precision { Notation, Precision }
@@ -16,14 +17,21 @@ const tolerable_percent = 2
 
 // The smallest difference that matters to the source, in `unit`.
 fn resolution(source: Measurement, unit: Unit) -> Fraction {
+  claim result.exact() == resolution_of(source, unit) by { unfold resolution_of(source, unit) }
+
   var steps: List<Fraction> = [source.step()]
-  if source.figures().any(figure => figure.notation is :fractions) {
-    steps.push(ratio(1, marks_on_a_fine_rule))
-  }
+  if has_fraction(source) { steps.push(ratio(1, marks_on_a_fine_rule)) }
 
   // Rounding both ends by less than this keeps more than half of a range.
   if source.width() is some(width) { steps.push(width.scaled(over: 4)) }
+  proof unfold fraction.least_of(steps) 3
   source.unit.convert_difference(smallest(steps), unit)
+}
+
+fn has_fraction(source: Measurement) -> Bool {
+  claim result == agreement.has_fraction(source)
+
+  source.figures().any(figure => figure.notation is :fractions)
 }
 
 pub fn best_precision(source: Measurement, unit: Unit, notation: Notation) -> Precision {
@@ -37,6 +45,12 @@ pub data Shift { exact: Fraction, distance: Fraction }
 
 pub fn shifts(source: Measurement, partner: Measurement) -> List<Shift> {
   require partner.kind() == source.kind()
+  spec expected = gaps(source, partner)
+  claim result.size == expected.size and every index, shift in result {
+    expected[index] == Gap { exact: shift.exact.exact(), distance: shift.distance.exact() }
+  } by {
+    unfold gaps(source, partner)
+  }
 
   (originals, printed) = (source.points(), partner.points())
   List.filled_by(originals.size, index => {
@@ -64,6 +78,8 @@ pub fn is_approximate(source: Measurement, partner: Measurement) -> Bool {
 
 // Whether rounding has noticeably changed a value, or has cost a range over half of its width.
 pub fn is_too_coarse(source: Measurement, partner: Measurement) -> Bool {
+  claim result == is_coarse(source, partner) by { unfold is_coarse(source, partner) }
+
   noticeable = resolution(source, partner.unit)
   loses_most_of_range(source, partner) or shifts(source, partner).any(shift => {
     tolerable = shift.exact.abs().scaled(times: tolerable_percent, over: 100)
@@ -72,6 +88,8 @@ pub fn is_too_coarse(source: Measurement, partner: Measurement) -> Bool {
 }
 
 fn loses_most_of_range(source: Measurement, partner: Measurement) -> Bool {
+  claim result == has_lost_half(source, partner)
+
   (some(whole), some(kept)) = (source.width(), partner.width()) else return false
   kept.scaled(times: 2).is_below(source.unit.convert_difference(whole, partner.unit))
 }

@@ -1,4 +1,5 @@
 // What can be wrong with the figures in a partner column, and the checks that find it.
+import ./agreement { agrees, is_close, is_comparable, is_stale }
 import ./fidelity { is_approximate, is_too_coarse, is_too_fine, shifts }
 import ./measurement { Measurement }
 
@@ -17,6 +18,7 @@ pub fn is_error(flag: Flag?) -> Bool { flag is some(raised) and raised.is_error 
 
 pub fn check_conversion(source: Measurement, converted: Measurement) -> Flag? {
   claim (result == :vanished) == converted.has_no_room()
+  claim is_error(result) == converted.has_no_room()
 
   if converted.is_empty_range() { return :vanished }
   if is_too_coarse(source, converted) { return :too_coarse }
@@ -29,6 +31,10 @@ pub fn check_override(source: Measurement, typed: Measurement, converted: Measur
   claim (result == :vanished) == typed.has_no_room()
   claim is_error(result) or typed.is_within(source)
   claim if result == :unsafe_limit { not typed.is_within(source) }
+
+  // **Stale overrides are flagged,** unless they have a worse error, and nothing else is.
+  claim (result == :disagrees) == is_stale(source, typed)
+  claim is_error(result) or (is_comparable(source, typed) and agrees(source, typed))
 
   if typed.is_empty_range() { return :vanished }
   if typed.kind() != source.kind() or not typed.unit.is_partner_of(source.unit) {
@@ -44,6 +50,8 @@ pub fn check_override(source: Measurement, typed: Measurement, converted: Measur
 }
 
 fn oversteps(source: Measurement, typed: Measurement) -> Bool {
+  claim if typed.kind() == source.kind() { result == not typed.is_within(source) }
+
   is_under = source.low is some(limit)
     and typed.low is some(low)
     and typed.unit.to_base(low).is_below(source.unit.to_base(limit))
@@ -55,6 +63,8 @@ fn oversteps(source: Measurement, typed: Measurement) -> Bool {
 
 // Whether rounding the source to the precision that was typed could have given these figures.
 fn is_a_rounding(source: Measurement, typed: Measurement) -> Bool {
+  claim result == is_close(source, typed) by { unfold is_close(source, typed) }
+
   step = typed.step()
   distances = shifts(source, typed).map(shift => shift.distance)
   match typed.form {

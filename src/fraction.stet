@@ -89,9 +89,12 @@ pub fn Fraction.equals(self, other: Fraction) -> Bool {
 
 pub fn smallest(values: [Fraction]) -> Fraction {
   require not values.is_empty()
+  claim result.exact() == least_of(values)
 
   var least = values[0]
-  for value in values[1..] {
+  for done, value in values[1..] {
+    invariant least.exact() == least_of(values[..done + 1])
+
     if value.is_below(least) { least = value }
   }
 
@@ -107,9 +110,28 @@ pub spec fn Fraction.exact(self) -> Rational {
 
 pub spec fn at_most(a: Rational, b: Rational) -> Bool { a.top * b.bottom <= b.top * a.bottom }
 
+pub spec fn below(a: Rational, b: Rational) -> Bool { not at_most(b, a) }
+
+pub spec fn lesser(a: Rational, b: Rational) -> Rational {
+  if below(b, a) { b } else { a }
+}
+
+pub spec fn least_of(values: [Fraction]) -> Rational {
+  require values.size > 0
+
+  last = values[values.size - 1].exact()
+  if values.size == 1 { last } else { lesser(least_of(values[..values.size - 1]), last) }
+}
+
 pub spec fn same_value(a: Rational, b: Rational) -> Bool { a.top * b.bottom == b.top * a.bottom }
 
 pub spec fn Rational.negated(self) -> Rational { Rational { top: -@top, bottom: @bottom } }
+
+pub spec fn Rational.abs(self) -> Rational { Rational { top: @top.abs(), bottom: @bottom } }
+
+pub spec fn Rational.scaled(self, times: Int, over: Int) -> Rational {
+  Rational { top: @top * times, bottom: @bottom * over }
+}
 
 pub spec fn Rational.plus(self, other: Rational) -> Rational {
   Rational { top: @top * other.bottom + other.top * @bottom, bottom: @bottom * other.bottom }

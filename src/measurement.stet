@@ -1,4 +1,5 @@
 // A size, a limit or a tolerance range with its unit, as a manual prints it.
+import ./agreement { step_of, width_of }
 import ./figure { Figure }
 import ./fraction { Fraction, Rational, at_most, equal_sums, same_value, smallest }
 import ./numeral { Numeral, Sign }
@@ -86,10 +87,18 @@ pub fn Measurement.points(self) -> List<Fraction> {
 }
 
 // Only a range has a width.
-pub fn Measurement.width(self) -> Fraction? { (try @high).minus(try @low) }
+pub fn Measurement.width(self) -> Fraction? {
+  claim result?.exact() == width_of(self)
+
+  (try @high).minus(try @low)
+}
 
 // The step of the most precise figure.
-pub fn Measurement.step(self) -> Fraction { smallest(@figures().map(each => each.step())) }
+pub fn Measurement.step(self) -> Fraction {
+  claim result.exact() == step_of(self) by { unfold step_of(self) }
+
+  smallest(@figures().map(each => each.step()))
+}
 
 // Whether this is a range whose ends meet or cross.
 pub spec fn Measurement.has_no_room(self) -> Bool {

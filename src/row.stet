@@ -1,4 +1,5 @@
 // One row of the table: what the writer entered, and what follows from it.
+import ./agreement { agrees, is_comparable, is_stale }
 import ./conversion { convert }
 import ./fidelity { best_precision }
 import ./flags { Flag, check_conversion, check_override, is_error }
@@ -30,6 +31,8 @@ pub fn Entry.new(name: Str, source: Measurement) -> Entry {
 // The writer's choices are kept for as long as they suit the source. An override is always kept,
 // so that it's flagged if it no longer agrees.
 pub fn Entry.revised(self, name: Str, source: Measurement) -> Entry {
+  claim result.name == name and result.source == source and result.override == @override
+
   if @unit.is_partner_of(source.unit) {
     Entry { ..self, name, source }
   } else {
@@ -81,6 +84,12 @@ pub type Row {
 
   // **Unsafe limits are errors,** whether they were converted or typed.
   claim is_error(@flag) or (@entry.override else @converted).is_within(@entry.source)
+
+  // **A stale override is flagged,** however its source came to change.
+  claim (@flag == :disagrees) == (@entry.override is some(typed) and is_stale(@entry.source, typed))
+  claim if @entry.override is some(typed) and not is_error(@flag) {
+    is_comparable(@entry.source, typed) and agrees(@entry.source, typed)
+  }
 
   // So every row can be saved as text, and read back.
   claim @entry.could_be_typed()

@@ -73,6 +73,11 @@ pub spec fn Unit.amount_of(self, reading: Rational) -> Rational {
   Rational { top: (top - @origin() * bottom) * @size, bottom: bottom * @per }
 }
 
+// The reading that stands for a physical amount.
+pub spec fn Unit.reading_of(self, amount: Rational) -> Rational {
+  amount.scaled(@per, @size).plus(Rational { top: @origin(), bottom: 1 })
+}
+
 pub proof fn larger_reading_is_larger_amount(unit: Unit, a: Fraction, b: Fraction) {
   claim at_most(unit.amount(a), unit.amount(b)) == at_most(a.exact(), b.exact())
 }
@@ -85,6 +90,7 @@ pub proof fn same_reading_is_same_amount(unit: Unit, a: Rational, b: Rational) {
 
 pub fn Unit.convert(self, reading: Fraction, to: Unit) -> Fraction {
   claim same_value(to.amount(result), @amount(reading))
+  claim result.exact() == to.reading_of(@amount(reading))
 
   to.from_base(@to_base(reading))
 }
@@ -102,6 +108,7 @@ pub fn Unit.to_base(self, reading: Fraction) -> Fraction {
 
 fn Unit.from_base(self, base: Fraction) -> Fraction {
   claim same_value(@amount(result), base.exact())
+  claim result.exact() == @reading_of(base.exact())
 
   base.scaled(times: @per, over: @size).plus(ratio(@origin()))
 }

@@ -1,0 +1,162 @@
+// When a hand-typed figure agrees with its source, by the rules in NOTES.md. Only claims use this.
+// The numbers are written out, so that a slip in one of the code's constants is caught.
+import ./figure { Figure, is_rounded }
+import ./fraction { Fraction, Rational, at_most, below, lesser }
+import ./measurement { Measurement }
+import ./precision { Precision }
+import ./units { Unit }
+
+pub spec fn is_comparable(source: Measurement, typed: Measurement) -> Bool {
+  typed.kind() == source.kind()
+    and typed.unit.quantity == source.unit.quantity
+    and typed.unit.system != source.unit.system
+}
+
+pub spec fn agrees(source: Measurement, typed: Measurement) -> Bool {
+  is_close(source, typed) and not is_coarse(source, typed)
+}
+
+pub spec fn is_stale(source: Measurement, typed: Measurement) -> Bool {
+  is_comparable(source, typed)
+    and typed.is_within(source)
+    and not typed.has_no_room()
+    and not agrees(source, typed)
+}
+
+// **No wrong digit passes.** A size that agrees is one that the table could have printed itself.
+pub proof fn agreeing_size_is_rightly_rounded(
+  source: Measurement,
+  typed: Measurement,
+  precision: Precision,
+) {
+  require agrees(source, typed), step_of(typed).bottom == precision.steps_per_unit()
+  claim if source.form is :nominal(size)
+      and typed.form is :nominal(figure)
+      and figure.is_read_from(figure.numeral()) {
+    is_rounded(figure.value, source.unit.convert(size.value, typed.unit), precision, :nearest)
+  }
+
+  unfold is_close(source, typed)
+  unfold gaps(source, typed)
+  unfold step_of(typed)
+  if source.form is :nominal(size)
+      and typed.form is :nominal(figure)
+      and figure.is_read_from(figure.numeral()) {
+    prove step_of(typed) == Rational { top: 1, bottom: figure.value.exact().bottom }
+    within_half_a_step(typed.unit.reading_of(source.unit.amount(size.value)), figure.value.exact())
+  }
+}
+
+proof fn within_half_a_step(exact: Rational, figure: Rational) {
+  spec step = Rational { top: 1, bottom: figure.bottom }
+
+  require figure.bottom > 0, at_most(exact.plus(figure.negated()).abs(), step.scaled(1, 2))
+
+  claim at_most(Rational { top: 2 * figure.top - 1, bottom: 2 * figure.bottom }, exact)
+  claim at_most(exact, Rational { top: 2 * figure.top + 1, bottom: 2 * figure.bottom })
+
+  prove 2 * exact.plus(figure.negated()).abs().top <= exact.bottom
+}
+
+// One step of the finest digit or division that's printed.
+pub spec fn step_of(value: Measurement) -> Rational {
+  opaque
+
+  match value.form {
+    :nominal(only) | :minimum(only) | :maximum(only) => printed_step(only)
+    :limits(first, second) | :plus_minus(first, second) =>
+      lesser(printed_step(first), printed_step(second))
+    :deviations(size, upper, lower) =>
+      lesser(lesser(printed_step(size), printed_step(upper)), printed_step(lower))
+  }
+}
+
+spec fn printed_step(figure: Figure) -> Rational {
+  Rational { top: 1, bottom: figure.numeral().value().bottom }
+}
+
+// A size or a limit: the source's exact conversion, and how far the typed one is from that.
+pub spec data Gap { exact: Rational, distance: Rational }
+
+pub spec fn gaps(source: Measurement, typed: Measurement) -> [Gap] {
+  opaque
+
+  claim if typed.kind() == source.kind() {
+    result.size == if source.kind() is :range { 2 } else { 1 }
+  }
+
+  if source.form is :nominal(size) and typed.form is :nominal(figure) {
+    return gap(size.value, source.unit, figure.value, typed.unit)
+  }
+
+  gap(source.low, source.unit, typed.low, typed.unit)
+    + gap(source.high, source.unit, typed.high, typed.unit)
+}
+
+spec fn gap(original: Fraction?, from: Unit, typed: Fraction?, to: Unit) -> [Gap] {
+  (some(reading), some(figure)) = (original, typed) else return []
+  exact = to.reading_of(from.amount(reading))
+  [Gap { exact, distance: exact.plus(figure.exact().negated()).abs() }]
+}
+
+// A size is within half a step, and a limit within one. One limit of a ± may be within two.
+pub spec fn is_close(source: Measurement, typed: Measurement) -> Bool {
+  opaque
+
+  (step, found) = (step_of(typed), gaps(source, typed))
+  if typed.form is :nominal(_) {
+    return found.all(each => at_most(each.distance, step.scaled(1, 2)))
+  }
+
+  if typed.form is :plus_minus(_, _) {
+    return found.any(each => below(each.distance, step))
+      and found.all(each => below(each.distance, step.scaled(2, 1)))
+  }
+
+  found.all(each => below(each.distance, step))
+}
+
+// It has moved by at least the resolution and by over 2%, or its range has lost over half of its
+// width.
+pub spec fn is_coarse(source: Measurement, typed: Measurement) -> Bool {
+  opaque
+
+  has_lost_half(source, typed)
+    or gaps(source, typed).any(
+      each => at_most(resolution_of(source, typed.unit), each.distance)
+        and below(each.exact.abs().scaled(2, 100), each.distance)
+    )
+}
+
+pub spec fn has_lost_half(source: Measurement, typed: Measurement) -> Bool {
+  width_of(source) is some(whole)
+    and width_of(typed) is some(kept)
+    and below(kept.scaled(2, 1), difference_in(typed.unit, whole, source.unit))
+}
+
+// The source's step, but at most 1/64 if it has a fraction, and a quarter of a range's width.
+pub spec fn resolution_of(source: Measurement, unit: Unit) -> Rational {
+  opaque
+
+  var least = step_of(source)
+  if has_fraction(source) { least = lesser(least, Rational { top: 1, bottom: 64 }) }
+  if width_of(source) is some(width) { least = lesser(least, width.scaled(1, 4)) }
+  difference_in(unit, least, source.unit)
+}
+
+pub spec fn has_fraction(value: Measurement) -> Bool {
+  match value.form {
+    :nominal(only) | :minimum(only) | :maximum(only) => only.notation is :fractions
+    :limits(a, b) | :plus_minus(a, b) => a.notation is :fractions or b.notation is :fractions
+    :deviations(a, b, c) =>
+      a.notation is :fractions or b.notation is :fractions or c.notation is :fractions
+  }
+}
+
+pub spec fn width_of(value: Measurement) -> Rational? {
+  (try value.high).exact().plus((try value.low).exact().negated())
+}
+
+spec fn difference_in(to: Unit, difference: Rational, from: Unit) -> Rational {
+  difference.scaled(from.size, from.per).scaled(to.per, to.size)
+}
