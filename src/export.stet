@@ -1,10 +1,15 @@
 // Writes the table for a manual, with its columns aligned and its source values marked.
 import unicode
+import ./cells { cell_of, is_filled_out, is_indented, is_padded, is_table_of, joined, spaces }
 import ./row { Row }
 import ./sheet { Sheet }
 import ./units { System }
 
-pub type Format = plain_text | markdown
+// `mark` is the source mark as the format spells it.
+pub table Format | mark: Str {
+  plain_text     | source_mark
+  markdown       | `\*`
+}
 
 pub fn Format.for_file(name: Str) -> Format? {
   (_, extension) = name.cut_last('.')
@@ -16,7 +21,7 @@ pub fn Format.for_file(name: Str) -> Format? {
 }
 
 pub const source_mark = "*"
-const legend = "{source_mark} Source value. The other figure in its row is derived from it."
+const legend = "Source value. The other figure in its row is derived from it."
 
 pub data RowHasError { index: Size }
 
@@ -24,52 +29,93 @@ pub fn render(sheet: Sheet, format: Format) -> Text {
   // **No error is exported,** and nothing else stops an export.
   claim succeeds == sheet.rows.all(row => not row.has_error())
 
+  // **Each row's cells are its source, marked, and its partner,** under their systems' headings.
+  claim if succeeds {
+    any lines: List<Text> {
+      is_table_of(lines, sheet, format) and result == page(sheet.title, lines, format)
+    }
+  }
+
   if sheet.first_error() is some(index) { fail RowHasError { index } }
-  paragraphs = match format {
-    :plain_text => [one_line(sheet.title), plain_table(sheet), legend]
-    :markdown => [
-      "# {escape_markdown(one_line(sheet.title))}",
-      markdown_table(sheet),
-      escape_markdown(legend),
-    ]
+  page(sheet.title, table_lines(sheet, format), format)
+}
+
+fn page(title: Str, lines: [Text], format: Format) -> Text {
+  claim result
+    == heading(title, format).bytes
+      + "\n\n"
+      + lines.join("\n")
+      + "\n\n"
+      + format.mark.bytes
+      + " "
+      + legend.bytes
+      + "\n"
+
+  "{heading(title, format)}\n\n{lines.join("\n")}\n\n{format.mark} {legend}\n"
+}
+
+fn heading(title: Str, format: Format) -> Text {
+  match format {
+    :plain_text => label(title, format)
+    :markdown => "# {label(title, format)}"
+  }
+}
+
+fn table_lines(sheet: Sheet, format: Format) -> List<Text> {
+  claim is_table_of(result, sheet, format)
+
+  [leading, trailing] = sheet.systems()
+  names = column("Item", sheet.rows.map(row => label(row.entry.name, format)))
+  first = value_column(sheet, leading, format)
+  second = value_column(sheet, trailing, format)
+  List.filled_by(names.size, line => join_cells([names[line], first[line], second[line]], format))
+}
+
+fn join_cells(cells: List<Text>, format: Format) -> Text {
+  claim result == joined(cells, format) by { unfold joined(cells, format) }
+
+  match format {
+    :plain_text => cells.join("  ").trim_end()
+    :markdown => "| {cells.join(" | ")} |"
+  }
+}
+
+fn value_column(sheet: Sheet, system: System, format: Format) -> List<Text> {
+  claim result.size == sheet.rows.size + 2 and is_padded(result[0], system.title)
+  claim every index, row in sheet.rows {
+    is_padded(result[index + 2], cell_of(row, system, format))
   }
 
-  paragraphs.join("\n\n") + "\n"
+  column(system.title, align_numbers(sheet.rows.map(row => value_cell(row, system, format))))
 }
 
-fn plain_table(sheet: Sheet) -> Text {
-  lay_out(columns_of(sheet)).map(cells => Text(cells.join("  ").trim_end())).join("\n")
-}
+// No figure or unit has a character that Markdown needs escaped.
+fn value_cell(row: Row, system: System, format: Format) -> Text {
+  claim result == cell_of(row, system, format) by { unfold cell_of(row, system, format) }
 
-fn markdown_table(sheet: Sheet) -> Text {
-  escaped = columns_of(sheet)
-    .map(column => Column { ..column, cells: column.cells.map(cell => escape_markdown(cell)) })
-  lay_out(escaped).map(cells => "| {cells.join(" | ")} |").join("\n")
-}
-
-type Column { heading: Text, cells: List<Text> }
-
-fn columns_of(sheet: Sheet) -> List<Column> {
-  var columns: List<Column> = [
-    Column { heading: "Item", cells: sheet.rows.map(row => one_line(row.entry.name)) },
-  ]
-  for system in sheet.systems() {
-    cells = align_numbers(sheet.rows.map(row => value_cell(row, system)))
-    columns.push(Column { heading: system.title, cells })
-  }
-
-  columns
-}
-
-fn value_cell(row: Row, system: System) -> Text {
   value = row.measurement_in(system) else panic("a row with no error has both of its figures")
-  if row.is_source_in(system) { "{value} {source_mark}" } else { "{value}" }
+  if row.is_source_in(system) { "{value} {format.mark}" } else { "{value}" }
 }
 
 // Indents each cell so that the ones digits of their first numbers line up.
 fn align_numbers(cells: [Text]) -> List<Text> {
+  claim result.size == cells.size
+    and every index, cell in cells { is_indented(result[index], cell) }
+
   widest = cells.map(cell => whole_part_width(cell)).max() else return []
-  cells.map(cell => " ".repeat(widest - whole_part_width(cell)) + cell)
+  cells.map(cell => indent(cell, widest - whole_part_width(cell)))
+}
+
+fn indent(cell: Str, count: Int) -> Text {
+  claim is_indented(result, cell)
+
+  blanks(count) + cell
+}
+
+fn blanks(count: Int) -> Text {
+  claim result == spaces(count)
+
+  "".pad_start(count)
 }
 
 const sign_or_digit = ascii_set("-0123456789")
@@ -80,17 +126,28 @@ fn whole_part_width(cell: Str) -> Int {
   if cell.get(width) == '/' { -1 } else { width }
 }
 
-// Returns the padded cells of each line: the headings, a rule, and then the rows.
-fn lay_out(columns: [Column]) -> List<List<Text>> {
-  padded = columns.map(column => column.padded_lines())
-  List.filled_by(padded[0].size, line => padded.map(lines => lines[line]))
+// Returns a cell for each line, all of one width: the heading, a rule, and then the rows.
+fn column(title: Str, cells: [Text]) -> List<Text> {
+  claim result.size == cells.size + 2 and is_filled_out(result[0], title)
+  claim every index, cell in cells { is_filled_out(result[index + 2], cell) }
+
+  var width = unicode.display_width(title)
+  for cell in cells { width = max(width, unicode.display_width(cell)) }
+  [fill_out(title, width), "-".repeat(width)] + cells.map(cell => fill_out(cell, width))
 }
 
-fn Column.padded_lines(self) -> List<Text> {
-  var width = unicode.display_width(@heading)
-  for cell in @cells { width = max(width, unicode.display_width(cell)) }
-  lines = [@heading, "-".repeat(width)] + @cells
-  lines.map(line => unicode.pad_end(line, width))
+fn fill_out(cell: Str, width: Int) -> Text {
+  claim is_filled_out(result, cell)
+
+  cell + blanks(width - unicode.display_width(cell))
+}
+
+// The title or an item's name.
+pub fn label(text: Str, format: Format) -> Text {
+  match format {
+    :plain_text => one_line(text)
+    :markdown => escape_markdown(one_line(text))
+  }
 }
 
 // A name in a file that was edited by hand may hold line breaks or terminal codes.

@@ -1,6 +1,7 @@
 import ./parse { parse_measurement }
 import ./row { Entry }
 import ./samples { Sample }
+import ./units { Unit }
 
 fn entry(name: Str, source: Str) -> Entry { Entry(name, parse_measurement(source)) }
 
@@ -62,5 +63,21 @@ test "each row has one mark, which is on its source" (samples: List<Sample>, lea
   expect lines.size == entries.size
   for index, line in lines {
     expect line.count("*") == 1 and line.contains(" {entries[index].source} *")
+  }
+}
+
+test "no value needs escaping in Markdown" (sample: Sample) {
+  for unit in Unit.all {
+    printed = "{Sample { ..sample, unit }.measurement()}"
+    expect escape_markdown(printed) == printed
+  }
+}
+
+test "no name or title can add a line or a cell" (title: Text, names: List<Text>) {
+  awkward = names + ["a\r\nb", "a|b", `a\|b`, `a\`]
+  sheet = Sheet { ..sheet_of(awkward.map(name => entry(name, "1 in"))), title: title + "\n" }
+  for format in Format.all { expect render(sheet, format).count("\n") == awkward.size + 6 }
+  for line in render(sheet, :markdown).lines()[2..awkward.size + 4] {
+    expect line.replace(`\\`, "").replace(`\|`, "").count("|") == 4
   }
 }

@@ -70,6 +70,11 @@ pub fn write_export(sheet: Sheet, table_file: Path, name: Str, may_replace: Bool
     io.save never called and io.save_new never called
   }
 
+  // **What's written is this table,** in the format that the name asks for.
+  claim before io.save(_, written) { is_rendering(written, sheet, name) }
+  claim before io.save_new(_, written) { is_rendering(written, sheet, name) }
+  claim if succeeds { io.save returned _ or io.save_new returned _ }
+
   format = Format.for_file(name) else fail BadName.unknown_format
   if name.contains("/") { fail BadName.has_folder }
   path: Path = "./{name}"
@@ -77,4 +82,10 @@ pub fn write_export(sheet: Sheet, table_file: Path, name: Str, may_replace: Bool
 
   text = export.render(sheet, format)
   if may_replace { io.save(path, text) } else { io.save_new(path, text) }
+}
+
+spec fn is_rendering(written: [u8], sheet: Sheet, name: Str) -> Bool {
+  any export.render(rendered, format) returned text {
+    rendered == sheet and format == Format.for_file(name) and text == written
+  }
 }

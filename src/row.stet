@@ -75,6 +75,7 @@ pub type Row {
 }
   // **No drift.** The converted figures always come straight from the source.
   claim @converted == convert(@entry.source, @entry.unit, @entry.precision)
+  claim @converted.unit == @entry.unit
 
   // The flag depends on nothing but the row's figures.
   claim @flag == flag_for(@entry.source, @entry.override, @converted)

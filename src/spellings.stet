@@ -157,14 +157,16 @@ pub proof fn deviations_are_read(
   unfold statement_in(text, implied)
 }
 
-// Printable ASCII but the comma, and the bytes of °, ±, ², ³, µ and ·.
-pub fn is_plain(byte: u8) -> Bool { byte is ' '..='~' | 0xc2 | 0xb0..=0xb7 and byte != ',' }
+// Printable ASCII but the comma and the source mark, and the bytes of °, ±, ², ³, µ and ·.
+pub fn is_plain(byte: u8) -> Bool {
+  byte is ' '..='~' | 0xc2 | 0xb0..=0xb7 and byte is not ',' | '*'
+}
 
 // Plain words, with one space between each two.
 pub spec fn is_tidy(text: [u8]) -> Bool {
   opaque
 
-  claim if result { not text.contains(",") }
+  claim if result { not text.contains(",") and not text.contains("*") }
 
   text.size > 0 and every at in 0..text.size {
     is_plain(text[at]) and (text[at] != ' ' or (0 < at < text.size - 1 and text[at + 1] != ' '))

@@ -1,0 +1,114 @@
+// What an export has to show for each row. Only claims use this.
+import ./conversion { no_bad_part_passes_in_print }
+import ./export { Format, label }
+import ./fraction { Fraction }
+import ./measurement { Measurement }
+import ./reader
+import ./row { Row }
+import ./sheet { Sheet }
+import ./units { System }
+
+// The source has the mark, and its partner has none.
+pub spec fn cell_of(row: Row, system: System, format: Format) -> [u8] {
+  opaque
+
+  source = row.entry.source
+  if source.unit.system != system { return partner_of(row).printed() }
+  match format {
+    :plain_text => source.printed() + " *"
+    :markdown => source.printed() + ` \*`
+  }
+}
+
+spec fn partner_of(row: Row) -> Measurement { row.entry.override else row.converted }
+
+// **An exported partner is safe as it's printed,** is in its own system's column, and has no mark.
+pub proof fn exported_partner_is_safe(row: Row, actual: Fraction) {
+  spec source = row.entry.source
+  spec partner = partner_of(row)
+
+  require not row.has_error()
+
+  claim if partner.wording().allows(partner.unit, actual.exact()) {
+    source.wording().allows(source.unit, actual.exact())
+  } by {
+    no_bad_part_passes_in_print(actual, partner, source)
+  }
+
+  claim partner.unit.system == source.unit.system.other()
+  claim not partner.printed().contains("*") by { reader.printed_text_is_read(partner) }
+}
+
+// After the headings and a rule, there's one line for each row, in order.
+pub spec fn is_table_of(lines: [Text], sheet: Sheet, format: Format) -> Bool {
+  (first, second) = (sheet.leading, sheet.leading.other())
+  lines.size == sheet.rows.size + 2
+    and is_line_of(lines[0], "Item", first.title, second.title, format)
+    and every index, row in sheet.rows {
+      is_line_of(
+        lines[index + 2],
+        label(row.entry.name, format),
+        cell_of(row, first, format),
+        cell_of(row, second, format),
+        format,
+      )
+    }
+}
+
+spec fn is_line_of(line: [u8], name: [u8], first: [u8], second: [u8], format: Format) -> Bool {
+  any cells: List<Text> {
+    cells.size == 3
+      and line == joined(cells, format)
+      and is_padded(cells[0], name)
+      and is_padded(cells[1], first)
+      and is_padded(cells[2], second)
+  }
+}
+
+const blank = ascii_set(" \t\n\r\x0c")
+
+pub spec fn joined(cells: [Text], format: Format) -> [u8] {
+  opaque
+
+  match format {
+    :plain_text => cells.join("  ").trim_end_chars(blank)
+    :markdown => "| " + cells.join(" | ") + " |"
+  }
+}
+
+// Whether the cell has these contents, and nothing around them but spaces.
+pub spec fn is_padded(cell: [u8], contents: [u8]) -> Bool {
+  opaque
+
+  any indent in 0..=cell.size {
+    cell == spaces(indent) + contents + spaces(cell.size - indent - contents.size)
+  }
+}
+
+pub spec fn spaces(count: Int) -> [u8] { repeated_byte(' ', count) }
+
+pub spec fn is_indented(cell: [u8], contents: [u8]) -> Bool {
+  opaque
+
+  cell == spaces(cell.size - contents.size) + contents
+}
+
+pub spec fn is_filled_out(cell: [u8], contents: [u8]) -> Bool {
+  opaque
+
+  claim if result { is_padded(cell, contents) } by {
+    prove cell == spaces(0) + contents + spaces(cell.size - contents.size)
+  }
+
+  cell == contents + spaces(cell.size - contents.size)
+}
+
+proof fn padding_on_both_sides(cell: [u8], indented: [u8], contents: [u8]) {
+  about is_filled_out(cell, indented), is_indented(indented, contents)
+  claim if is_filled_out(cell, indented) and is_indented(indented, contents) {
+    is_padded(cell, contents)
+  } by {
+    indent = indented.size - contents.size
+    prove cell == spaces(indent) + contents + spaces(cell.size - indent - contents.size)
+  }
+}
