@@ -95,6 +95,21 @@ test "a change and its undo are each saved without quitting, and outlast a power
   })
 }
 
+test "a kill, a power cut or a failing disk during a save leaves the old table or the new one" {
+  with_pump(() => {
+    writer = launch("pump.json")
+    simulate(() => {
+      writer.type_text("aMass\r2 kg\rq")
+      _ = writer.wait_for_exit(1m)
+    })
+
+    has_saved = writer.wait_for_exit(1m) == 0
+    power_loss()
+    names = saved_names("pump.json")
+    expect names == "Bore Mass" or (names == "Bore" and not has_saved)
+  })
+}
+
 test "the last change is saved at Ctrl-C" {
   with_pump(() => {
     writer = launch("pump.json")
