@@ -65,6 +65,22 @@ test "units can be spelled on any keyboard" {
   expect Unit.from_spelling("\"") == :inch
 }
 
+test "each unit is found by its symbol in capitals" {
+  unit = each(Unit.all)
+  expect Unit.from_spelling(unit.symbol.upper_ascii()) == unit
+}
+
+test "each other name is of the unit that it says" {
+  expect Unit.from_spelling(each("inch", "inches", "in.")) == :inch
+  expect Unit.from_spelling(each("'", "foot", "feet")) == :foot
+  expect ["in-lbf", "in-lb", "lb-in"].all(name => Unit.from_spelling(name) == :pound_inch)
+  expect ["ft-lbf", "ft lb", "lb·ft"].all(name => Unit.from_spelling(name) == :pound_foot)
+  expect Unit.from_spelling("thou") == :thou and Unit.from_spelling("\u{3bc}m") == :micrometer
+  expect Unit.from_spelling("fl oz") == :fluid_ounce and Unit.from_spelling("gal") == :gallon
+  expect Unit.from_spelling("lbs") == :pound and Unit.from_spelling("N*m") == :newton_meter
+  expect Unit.from_spelling("mm2") == :square_mm and Unit.from_spelling("in3") == :cubic_inch
+}
+
 test "a unit that isn't known isn't taken for another" {
   expect Unit.from_spelling(each("", "furlong", "Mm", "mPa", "nm")) is none
   expect Unit.from_spelling(each("mPa.", "nm.", "ft 2", "mm -.2", "in-3")) is none
