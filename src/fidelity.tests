@@ -28,6 +28,17 @@ test "whole numbers and exact conversions aren't too fine, unless they're padded
   expect not too_fine("3/8 in", each("9.5 mm", "9.525 mm"))
 }
 
+test "a step is too fine only if it's over ten times finer than the resolution" {
+  expect too_fine("2 m", "2.2 yd")
+  expect not too_fine("100 mm", "3 237/254 in") and too_fine("100 mm", "3 239/255 in")
+}
+
+test "a range is let off only if both ends are exact, and one of them needs its last digit" {
+  expect not too_fine("2 to 5 in", "50.8 to 127.0 mm")
+  expect too_fine("2 to 5 in", "50.80 to 127.00 mm")
+  expect too_fine("127 to 200 mm", "5.000 to 7.874 in")
+}
+
 test "a figure that rounding has moved far is too coarse" {
   expect too_coarse("30 mm", "1 in")
   expect too_coarse("1 mm max", "0.0 in max")

@@ -38,6 +38,12 @@ test "a round figure can't hide a revision" {
   expect verdict("100 mm", "4 in") == :approximate
 }
 
+test "an override is rough once either end is off by a whole step of the source" {
+  expect verdict("128 mm", "5 in") == :approximate
+  expect verdict(each("126 to 254 mm", "127 to 255 mm"), "5 to 10 in") == :approximate
+  expect verdict("127 to 254 mm", "5 to 10 in") is none
+}
+
 test "an override isn't rough if the column would show the same" {
   source = parse_measurement("270.0 mm")
   converted = convert(source, :inch, :fractions(:halves))
