@@ -37,6 +37,7 @@
   has lost over half of its width.
 - An override is judged at the digits that were typed: a size within half a step, and a limit within
   one step on the safe side. One limit of a ± may be within two. One that's too coarse is stale.
+- A typed fraction is put in lowest terms, so an override of 8/16 in is printed and judged as 1/2 in.
 - An override is rough if it's off by at least the resolution, and isn't what the column would show.
 - An override takes its row's unit, and its min or max, if it gives none. It keeps its own unit and
   digits when the column's change.

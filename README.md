@@ -74,7 +74,9 @@ NOTES.md has the thresholds.
 
 ## What's proved, and what's tested
 
-Proved, for the values of the figures:
+### Proved
+
+**Converting**
 
 - A converted maximum is never above its source, and a converted minimum is never below it. So
   nothing that meets the converted limits breaks the source's.
@@ -83,14 +85,49 @@ Proved, for the values of the figures:
   notation or precision leaves the source and any override as they were.
 - Switching a row's notation and straight back gives the same figures and flag.
 - A row is flagged as needing precision exactly when the ends of its partner range meet or cross.
+
+**Printing and typing**
+
+- Printed digits have exactly their figure's value, as a decimal or as a fraction. So the safe
+  direction holds for the limits as they're printed, and that text reads as those limits.
+- A typed size, minimum, maximum or tolerance, in each form under Values, is read as the figures and
+  limits that it states. It's accepted if it has a unit's symbol and, for a range, some width.
+
+**Overrides**
+
 - An override that allows more than its source's limits is always an error.
-- No export is written while any row has an error.
+- One that doesn't agree with its source, by the rules in NOTES.md, is flagged as stale unless it has
+  another error. Nothing else is flagged as stale. A revised row keeps its override, to be checked.
 
-Only tested:
+**Exporting**
 
-- The units' sizes, which the proofs take as given.
-- Reading and printing figures, and an export's layout and source marks.
-- Finding stale or rough overrides, and misleading precision.
-- That a row keeps both precisions through other keys, edits, undo and reopening.
+- An export's table has its headings, a rule, and then each row in order. Under each system's heading
+  is the row's source with the mark, or else its override or conversion with no mark.
+- No part that meets an exported partner's printed limits breaks its source's printed limits.
+- That text is what's written to the file, and none is written while any row has an error.
+
+**Saving**
+
+- A saved table is never refused, and reads back the same: its title, its order of columns, and each
+  row's name, source, unit, both precisions, override, figures and flag.
+- Each change to the table counts as unsaved until a write of the table has succeeded.
+
+### Where the proofs stop
+
+They cover calls that return, and say nothing of one that panics or runs out of memory. They rely on
+the claims of Stet's libraries, for big numbers, text and JSON. These are only tested:
+
+- The units' sizes, which the proofs take as given, and which way a tie is rounded.
+- Spellings of a unit other than its symbol, such as `C`, `Nm` or `"`.
+- Tidying typed text before it's read. That's only done if it has extra spaces, a `*`, or a character
+  that's neither ASCII nor printed by the table, such as `−`, `–` or `≤`.
+- That a comma or other text that could be misread is refused, and with which message.
+- How an export's columns line up, and how its title and names are escaped and kept to one line.
+- Finding rough overrides, warning of misleading precision, and choosing the best precision.
+- That a row keeps both precisions through other keys, edits and undo.
 - That the advice under a row clears its flag about precision.
-- The keys, undo, saving, and asking before a file is replaced.
+- The screen and its marks, the keys, undo, and asking before a file is replaced.
+- When a save is made, and what a crash, a failing disk or a second writer does to it.
+
+That a row's partner unit suits its source, and that its two precisions are in different notations,
+is checked at run time.
