@@ -36,13 +36,11 @@ pub proof fn agreeing_size_is_rightly_rounded(
     is_rounded(figure.value, source.unit.convert(size.value, typed.unit), precision, :nearest)
   }
 
-  unfold is_close(source, typed)
   unfold gaps(source, typed)
   unfold step_of(typed)
   if source.form is :nominal(size)
       and typed.form is :nominal(figure)
       and figure.is_read_from(figure.numeral()) {
-    prove step_of(typed) == Rational { top: 1, bottom: figure.value.exact().bottom }
     within_half_a_step(typed.unit.reading_of(source.unit.amount(size.value)), figure.value.exact())
   }
 }
@@ -54,8 +52,6 @@ proof fn within_half_a_step(exact: Rational, figure: Rational) {
 
   claim at_most(Rational { top: 2 * figure.top - 1, bottom: 2 * figure.bottom }, exact)
   claim at_most(exact, Rational { top: 2 * figure.top + 1, bottom: 2 * figure.bottom })
-
-  prove 2 * exact.plus(figure.negated()).abs().top <= exact.bottom
 }
 
 // One step of the finest digit or division that's printed.

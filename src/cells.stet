@@ -107,8 +107,5 @@ proof fn padding_on_both_sides(cell: [u8], indented: [u8], contents: [u8]) {
   about is_filled_out(cell, indented), is_indented(indented, contents)
   claim if is_filled_out(cell, indented) and is_indented(indented, contents) {
     is_padded(cell, contents)
-  } by {
-    indent = indented.size - contents.size
-    prove cell == spaces(indent) + contents + spaces(cell.size - indent - contents.size)
   }
 }

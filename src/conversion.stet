@@ -82,6 +82,8 @@ pub proof fn no_bad_part_passes_in_print(
 
   same_limits_pass_same_parts(actual, partner, partner.wording())
   no_bad_part_passes(actual, partner, source)
+
+  // Back from the source's values to its digits.
   same_limits_pass_same_parts(actual, source, source.wording())
 }
 
@@ -90,11 +92,14 @@ proof fn same_limits_pass_same_parts(actual: Fraction, limits: Measurement, word
   claim wording.allows(limits.unit, actual.exact()) == passes(actual.exact(), limits)
 
   unit = limits.unit
+
+  // The written minimum is the same amount, so a part compares alike with it.
   if limits.low is some(low) and wording.low() is some(written) {
     same_reading_is_same_amount(unit, written, low.exact())
     equals_compare_alike(unit.amount_of(written), unit.amount(low), actual.exact())
   }
 
+  // So is the written maximum.
   if limits.high is some(high) and wording.high() is some(written) {
     same_reading_is_same_amount(unit, written, high.exact())
     equals_compare_alike(unit.amount_of(written), unit.amount(high), actual.exact())

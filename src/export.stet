@@ -72,7 +72,7 @@ fn table_lines(sheet: Sheet, format: Format) -> List<Text> {
 }
 
 fn join_cells(cells: List<Text>, format: Format) -> Text {
-  claim result == joined(cells, format) by { unfold joined(cells, format) }
+  claim result == joined(cells, format)
 
   match format {
     :plain_text => cells.join("  ").trim_end()
@@ -91,7 +91,7 @@ fn value_column(sheet: Sheet, system: System, format: Format) -> List<Text> {
 
 // No figure or unit has a character that Markdown needs escaped.
 fn value_cell(row: Row, system: System, format: Format) -> Text {
-  claim result == cell_of(row, system, format) by { unfold cell_of(row, system, format) }
+  claim result == cell_of(row, system, format)
 
   value = row.measurement_in(system) else panic("a row with no error has both of its figures")
   if row.is_source_in(system) { "{value} {format.mark}" } else { "{value}" }

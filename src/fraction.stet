@@ -59,6 +59,7 @@ fn common_factor(take a: Nat, take b: Nat) -> Nat {
   claim result.value() == gcd(old a.value(), old b.value())
 
   while a.div_rem(b) is some(division) {
+    // Taking a remainder keeps the common factors.
     invariant gcd(a.value(), b.value()) == gcd(old a.value(), old b.value())
 
     a = replace(edit b, division.remainder)

@@ -208,14 +208,11 @@ pub spec fn Measurement.could_be_typed(self) -> Bool {
 proof fn what_is_read_could_be_typed(parsed: Measurement, wording: Wording) {
   about parsed.is_read_from(wording), parsed.could_be_typed()
   claim if parsed.is_read_from(wording) and not parsed.has_no_room() { parsed.could_be_typed() }
-
-  unfold parsed.could_be_typed()
 }
 
 proof fn one_reading(a: Measurement, b: Measurement, wording: Wording) {
   about a.is_read_from(wording), b.is_read_from(wording)
   claim if a.is_read_from(wording) and b.is_read_from(wording) and a.unit == b.unit { a == b } by {
-    prove a.form == b.form
     if a.low is some(low) and b.low is some(other) { fraction.same_terms_are_equal(low, other) }
     if a.high is some(high) and b.high is some(other) { fraction.same_terms_are_equal(high, other) }
   }
@@ -226,7 +223,6 @@ proof fn same_figures_give_same_limits(measurement: Measurement, wording: Wordin
   claim measurement.has_limits_of(wording)
 
   if measurement.form is :plus_minus(size, margin) and wording is :plus_minus(a, b) {
-    equal_sums(a.value(), b.value(), size.value.exact(), margin.value.exact())
     equal_sums(a.value(), b.value().negated(), size.value.exact(), margin.value.exact().negated())
   }
 
@@ -238,7 +234,7 @@ proof fn same_figures_give_same_limits(measurement: Measurement, wording: Wordin
 
 pub Measurement is Shown {
   fn text(self) -> Text {
-    claim result == @printed() by { unfold @printed() }
+    claim result == @printed()
 
     symbol = @unit.symbol
     match @form {

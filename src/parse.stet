@@ -83,7 +83,7 @@ fn tidy(typed: Str) -> Text {
 }
 
 fn is_tidy(text: Str) -> Bool {
-  claim result == reader.is_tidy(text) by { unfold reader.is_tidy(text) }
+  claim result == reader.is_tidy(text)
 
   text.size > 0 and every at in 0..text.size {
     reader.is_plain(text[at])
@@ -99,7 +99,6 @@ fn read_statement(plain: Str, implied_kind: Kind) -> (Form, Text) {
     result.0.is_read_from(wording) and result.1 == unit
   }
 
-  proof unfold reader.statement_in(plain, implied_kind)
   (stated_kind, text) = strip_limit_marker(plain)
   var scanner = scan.new(text)
   first = read_figure(edit scanner)
@@ -172,9 +171,7 @@ fn read_rest_of_range(edit scanner: Scanner, first: Figure) -> Form? {
     :plus_minus => :plus_minus(first, read_figure(edit scanner))
     :sign => {
       upper = read_figure(edit scanner)
-      spec after = scanner.rest
       scanner.skip_while(" ")
-      prove scanner.rest == reader.unspaced(after)
       if not scanner.eat("/") { fail Mistake.bad_range }
       :deviations(first, upper, read_figure(edit scanner))
     }
@@ -185,8 +182,6 @@ fn read_rest_of_range(edit scanner: Scanner, first: Figure) -> Form? {
 fn read_joint(edit scanner: Scanner) -> Joint {
   spec found = reader.leading_joint(old scanner.rest)
   claim result == found.0 and scanner.rest == found.1
-
-  proof unfold reader.leading_joint(scanner.rest)
 
   // The last point in "0...5" could be a decimal point.
   if scanner.rest.starts_with("...") { return :unclear }
@@ -204,7 +199,6 @@ fn read_figure(edit scanner: Scanner) -> Figure {
     result.is_read_from(numeral) and scanner.rest == rest
   }
 
-  proof unfold reader.leading_numeral(scanner.rest)
   scanner.skip_while(" ")
   spec signed = reader.leading_sign(scanner.rest)
   is_negative = not scanner.eat("+") and scanner.eat("-")
@@ -264,7 +258,6 @@ fn eat_digits_after(edit scanner: Scanner, separator: Str) -> Text? {
     result is none and scanner.rest == old scanner.rest
   }
 
-  proof unfold reader.digits_after(scanner.rest, separator)
   after = try scanner.rest.strip_prefix(separator)
   if not digit.has(try after.get(0)) { return none }
   _ = scanner.eat(separator)

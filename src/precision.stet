@@ -114,14 +114,9 @@ proof fn places_follow_the_point(precision: Precision) {
   about precision.written()
   spec decimals = precision.written().cut('.').1
   claim if precision is :decimals(places) { (decimals?.size else 0) == places }
-
-  unfold precision.written()
 }
 
 proof fn steps_are_written_differently(a: Precision, b: Precision) {
   about a.written(), b.written()
   claim if a.written() == b.written() { a == b }
-
-  unfold a.written()
-  unfold b.written()
 }

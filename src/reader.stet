@@ -152,7 +152,5 @@ pub proof fn numeral_is_read(gap: [u8], numeral: Numeral, rest: [u8]) {
   magnitude_is_read(numeral.magnitude, rest)
   ends_of_magnitude(numeral.magnitude)
   gap_is_skipped(gap, numeral.sign.text() + after)
-  prove gap + numeral.text() + rest == gap + (numeral.sign.text() + after)
   prove leading_sign(numeral.sign.text() + after) == (numeral.sign, after)
-  unfold leading_numeral(gap + numeral.text() + rest)
 }

@@ -81,14 +81,14 @@ pub fn Sheet.to_json(self) -> Text {
 }
 
 fn saved_sheet(sheet: Sheet) -> SavedSheet {
-  claim result.describes(sheet) by { unfold result.describes(sheet) }
+  claim result.describes(sheet)
 
   rows = sheet.rows.map(row => saved_row(row.entry))
   SavedSheet { title: sheet.title, leading: sheet.leading, rows }
 }
 
 fn saved_row(entry: Entry) -> SavedRow {
-  claim result.describes(entry) by { unfold result.describes(entry) }
+  claim result.describes(entry)
 
   SavedRow {
     name: entry.name,

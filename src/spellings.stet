@@ -24,7 +24,6 @@ pub proof fn bare_value_is_read(value: Numeral, gap: [u8], unit: [u8], implied: 
   unit_is_read(gap, unit, "")
   nothing_is_marked(value.text(), gap, unit)
   numeral_is_read("", value, gap + unit)
-  unfold statement_in(text, implied)
 }
 
 // **max 25 mm** and **≥ 25 mm** are limits, in capitals too.
@@ -45,11 +44,9 @@ pub proof fn limit_marked_before_is_read(
 
   claim statement_in(word + rest, implied) == (limit(marker, value), unit)
 
-  ends_of_numeral(value)
   marker_is_found_before(marker, word, rest)
   unit_is_read(gap, unit, "")
   numeral_is_read(word_gap, value, gap + unit)
-  unfold statement_in(word + rest, implied)
 }
 
 // **25 mm max** is a limit.
@@ -74,7 +71,6 @@ pub proof fn limit_marked_after_is_read(
   marker_is_found_after(rest, marker, word)
   unit_is_read(gap, unit, word_gap)
   numeral_is_read("", value, gap + unit + word_gap)
-  unfold statement_in(rest + word, implied)
 }
 
 // This doesn't use the marker's `kind`, so that a slip in that table is caught.
@@ -154,7 +150,6 @@ pub proof fn deviations_are_read(
   numeral_is_read("", upper, rest)
   unit_is_read(gap, unit, "")
   numeral_is_read("", lower, gap + unit)
-  unfold statement_in(text, implied)
 }
 
 // Printable ASCII but the comma and the source mark, and the bytes of °, ±, ², ³, µ and ·.

@@ -48,5 +48,4 @@ pub proof fn reducing_keeps_sign(value: Rational) {
   claim value.negated().reduced() == value.reduced().negated()
 
   unfold value.reduced()
-  unfold value.negated().reduced()
 }

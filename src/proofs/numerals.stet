@@ -16,7 +16,6 @@ proof fn ends_of_magnitude(magnitude: Magnitude) {
   claim text.size > 0 and (digit.has(text[0]) or text[0] == '.') and digit.has(text[text.size - 1])
 
   unfold magnitude.text()
-  unfold magnitude.is_valid()
 }
 
 proof fn digits_are_read(digits: [u8], rest: [u8]) {
@@ -32,7 +31,6 @@ proof fn digits_after_are_read(separator: [u8], digits: [u8], rest: [u8]) {
 
   digits_are_read(digits, rest)
   prove (separator + digits + rest).strip_prefix(separator) == digits + rest
-  unfold digits_after(separator + digits + rest, separator)
 }
 
 proof fn no_digits_after(text: [u8], separator: [u8]) {
@@ -49,8 +47,6 @@ proof fn magnitude_is_read(magnitude: Magnitude, rest: [u8]) {
   claim leading_magnitude(magnitude.text() + rest) == (magnitude, rest)
 
   text = magnitude.text() + rest
-  unfold magnitude.text()
-  unfold magnitude.is_valid()
   if magnitude is :whole(digits) { digits_are_read(digits, rest) }
   if magnitude is :decimal(whole, decimals) {
     prove text == whole + ("." + decimals + rest)
@@ -59,17 +55,13 @@ proof fn magnitude_is_read(magnitude: Magnitude, rest: [u8]) {
   }
 
   if magnitude is :fraction(above, below) {
-    prove text == above + ("/" + below + rest)
     digits_are_read(above, "/" + below + rest)
     digits_after_are_read("/", below, rest)
   }
 
   if magnitude is :mixed(whole, joint, above, below) {
-    prove text == whole + ([joint] + above + ("/" + below + rest))
     digits_are_read(whole, [joint] + above + ("/" + below + rest))
     digits_after_are_read([joint], above, "/" + below + rest)
     digits_after_are_read("/", below, rest)
   }
-
-  unfold leading_magnitude(text)
 }

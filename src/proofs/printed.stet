@@ -15,18 +15,13 @@ proof fn tidy_parts_join(first: [u8], joint: [u8], second: [u8]) {
   claim is_tidy(first + joint + second)
 
   unfold is_tidy(first)
-  unfold is_tidy(second)
-  unfold is_tidy(first + joint + second)
 }
 
 proof fn numeral_is_tidy(numeral: Numeral) {
   require numeral.is_valid()
   claim is_tidy(numeral.text())
 
-  unfold numeral.magnitude.text()
-  unfold numeral.magnitude.is_valid()
   prove is_tidy(numeral.magnitude.text()) by { unfold is_tidy(numeral.magnitude.text()) }
-  unfold is_tidy(numeral.text())
 }
 
 proof fn wording_is_tidy(wording: Wording, unit: Unit) {

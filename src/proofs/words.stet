@@ -22,7 +22,6 @@ proof fn unit_is_read(gap: [u8], unit: [u8], gap_after: [u8]) {
   claim (unit + gap_after).trim() == unit
 
   gap_is_skipped(gap, unit + gap_after)
-  unfold leading_joint(unit + gap_after)
 }
 
 proof fn joint_is_read(gap: [u8], joint: [u8], rest: [u8]) {
@@ -48,9 +47,7 @@ proof fn sign_is_read(deviation: Numeral, rest: [u8]) {
   claim ends_a_number(" " + text) and leading_joint(unspaced(" " + text)) == (Joint.sign, text)
 
   ends_of_magnitude(deviation.magnitude)
-  prove text.size > 1 and text[0] is '+' | '-' and text[1] is '0'..='9' | '.'
   gap_is_skipped(" ", text)
-  unfold leading_joint(text)
 }
 
 proof fn slash_is_read(deviation: Numeral, rest: [u8]) {
@@ -77,15 +74,8 @@ proof fn no_marker_is_after(before: [u8], unit: [u8], marker: Marker) {
   claim not ends_with_word(before + unit, marker)
 
   (text, size) = (before + unit, marker.spelling.size)
-  prove not marker.is_word or every byte in marker.spelling.bytes { byte is 'a'..='z' } by {
-    cases marker
-  }
 
-  if size <= unit.size {
-    prove text[text.size - size..] == unit[unit.size - size..]
-  } else if size <= text.size {
-    prove text[text.size - size..][size - unit.size - 1] == before[before.size - 1]
-  }
+  if size <= unit.size { prove text[text.size - size..] == unit[unit.size - size..] }
 }
 
 proof fn nothing_is_marked(figures: [u8], gap: [u8], unit: [u8]) {
@@ -97,12 +87,9 @@ proof fn nothing_is_marked(figures: [u8], gap: [u8], unit: [u8]) {
   claim without_marker(text) is some((kind, rest)) and kind is none and rest == text
 
   no_marker_is_before(text)
-  prove text == figures + gap + unit
   prove every marker: Marker { not ends_with_word(text, marker) } by {
     no_marker_is_after(figures + gap, unit, marker)
   }
-
-  unfold without_marker(text)
 }
 
 proof fn marker_is_found_before(marker: Marker, word: [u8], rest: [u8]) {
@@ -125,9 +112,7 @@ proof fn one_marker_is_before(marker: Marker, word: [u8], rest: [u8], other: Mar
   require word.equals_no_case_ascii(marker.spelling),
     begins_like_number(rest) or rest.starts_with(" ")
   claim Int(other) > Int(marker)
-      or (word + rest).starts_with_no_case_ascii(other.spelling) == (other == marker) by {
-    cases marker, other
-  }
+    or (word + rest).starts_with_no_case_ascii(other.spelling) == (other == marker)
 }
 
 proof fn marker_is_found_after(rest: [u8], marker: Marker, word: [u8]) {
@@ -138,8 +123,6 @@ proof fn marker_is_found_after(rest: [u8], marker: Marker, word: [u8]) {
   prove every other: Marker { ends_with_word(rest + word, other) == (other == marker) } by {
     one_marker_is_after(rest, marker, word, other)
   }
-
-  unfold without_marker(rest + word)
 }
 
 proof fn one_marker_is_after(rest: [u8], marker: Marker, word: [u8], other: Marker) {
