@@ -141,6 +141,23 @@ test "a save that fails is shown, and is tried again" {
   })
 }
 
+test "a save that fails after it has replaced the file is tried again" {
+  with_pump(() => {
+    writer = launch("pump.json")
+    set_disk_fault(:error_after(1))  // The new file is synced and renamed, but not its folder.
+    press(writer, "aMass\r2 kg\r", "Not saved")
+    expect saved_names("pump.json") == "Bore Mass"
+
+    // These tries fail sooner, so the file holds neither the last save nor the last try.
+    press(writer, "aLoad\r9 N\r", "lbf")
+    wait(1s)
+    set_disk_fault(:ok)
+    wait(1s)
+    expect saved_names("pump.json") == "Bore Mass Load"
+    expect not screen_of(writer).contains("Not saved") and quit(writer) == 0
+  })
+}
+
 test "of two writers with one file, the second doesn't overwrite the first, and gets a printout" {
   with_pump(() => {
     (first, second) = (launch("pump.json"), launch("pump.json"))
