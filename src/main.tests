@@ -158,6 +158,34 @@ test "a save that fails after it has replaced the file is tried again" {
   })
 }
 
+test "however a save fails, later work is saved once the disk works again" {
+  with_pump(() => {
+    (file, expected) = each(("pump.json", "Bore Mass Load"), ("new.json", "Mass Load"))
+    writer = launch(file)
+    simulate(except: [:crash, :power_loss], () => {  // These would end the session.
+      writer.type_text("aMass\r2 kg\r")
+      wait(1s)
+    })
+
+    press(writer, "aLoad\r9 N\r", "lbf")
+    expect quit(writer) == 0
+    power_loss()
+    expect saved_names(file) == expected
+  })
+}
+
+test "a save that's tried again doesn't overwrite someone else's change" {
+  with_pump(() => {
+    writer = launch("pump.json")
+    set_disk_fault(each(:full, :error_after(0), :error_after(1)))
+    press(writer, "aMass\r2 kg\r", "Not saved")
+    set_disk_fault(:ok)
+    write_file("pump.json", pump.replace("Bore", "Shaft"))
+    wait(1s)
+    expect quit(writer) == 1 and saved_names("pump.json") == "Shaft"
+  })
+}
+
 test "of two writers with one file, the second doesn't overwrite the first, and gets a printout" {
   with_pump(() => {
     (first, second) = (launch("pump.json"), launch("pump.json"))
