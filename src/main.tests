@@ -167,7 +167,8 @@ test "however a save fails, later work is saved once the disk works again" {
       wait(1s)
     })
 
-    press(writer, "aLoad\r9 N\r", "lbf")
+    // The simulator may still have the program paused in its save, so the keys are typed ahead.
+    writer.type_text("aLoad\r9 N\r")
     expect quit(writer) == 0
     power_loss()
     expect saved_names(file) == expected

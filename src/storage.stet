@@ -4,7 +4,12 @@ import ./app { App }
 import ./sheet { Sheet, is_file_of }
 
 // What the file held when it was last read or written, and which of the App's revisions that was.
-pub type SavedState { contents: Frozen<Snapshot>, revision: Int }
+pub type SavedState {
+  contents: Frozen<Snapshot>,
+  revision: Int,
+  // A write can fail after it has replaced the file, which then holds this instead.
+  failed_write: Frozen<Snapshot>? = none,
+}
 
 // A missing file is a new table, which isn't written until it's changed.
 pub fn open(path: Path) -> (App, SavedState) {
@@ -36,8 +41,16 @@ pub fn SavedState.catch_up(edit self, path: Path, app: App) {
   claim if succeeds { not @is_behind(app) }
 
   if not @is_behind(app) { return }
+  if @failed_write is some(tried) and file_changes.snapshot(path).bytes == tried.bytes {
+    @contents = tried
+  }
+
   bytes = app.sheet.to_json().into_bytes()
-  @contents.replace_if_unchanged(path, bytes)
-  @contents = Frozen.of(Snapshot { bytes })
-  @revision = app.revision
+  contents = Frozen.of(Snapshot { bytes })
+  @contents.replace_if_unchanged(path, bytes) catch e {
+    @failed_write = contents
+    fail e
+  }
+
+  self = SavedState { contents, revision: app.revision }
 }
