@@ -86,6 +86,11 @@ test "a vanished range shows no figures, and n finds it" {
   expect after("+{down}-", pump()).screen.contains("1 error  1 warning")
 }
 
+test "the advice about an override doesn't show a vanished range" {
+  screen = after("{down}-o1\r", pump()).screen
+  expect screen.contains("unlike source") and not screen.contains("0.99 to 0.98")
+}
+
 test "rows can be moved and deleted" {
   expect names_after("[]]]") == "Bore Outlet Height"
   expect names_after("{down}dd") == "Height"
