@@ -2,6 +2,7 @@
 import system { FakeDisk }
 import ./parse { parse_measurement }
 import ./row { Entry }
+import ./samples { Sample }
 
 with Fs, Disk, FileInfo, FileControl = FakeDisk.new()
 
@@ -89,6 +90,24 @@ test "a vanished range shows no figures, and n finds it" {
 test "the advice about an override doesn't show a vanished range" {
   screen = after("{down}-o1\r", pump()).screen
   expect screen.contains("unlike source") and not screen.contains("0.99 to 0.98")
+}
+
+test "a vanished range is nowhere on the screen, whatever its override" (
+  sample: Sample,
+  other: Sample,
+) {
+  source = Sample { ..sample, shape: :limits }.measurement()
+  for unit in source.unit.partners() {
+    entry = Entry { name: "Bore", source, unit, precision: :decimals(0) }
+    converted = Row(entry).converted
+    if not converted.is_empty_range() { continue }
+
+    fair = Row(entry.adjusted(:best_fit)).partner()
+    for override in [fair, none, other.measurement(), Sample { ..other, unit }.measurement()] {
+      screen = after("", Sheet { rows: [Frozen.of(Row(Entry { ..entry, override }))] }).screen
+      expect not screen.words().list().join(" ").contains(" {converted}")
+    }
+  }
 }
 
 test "rows can be moved and deleted" {
