@@ -37,6 +37,13 @@ table direction(kind: Kind) -> Str {
   :range   => "inward"
 }
 
+table kind_name(kind: Kind) -> Str {
+  :nominal => "a nominal size"
+  :minimum => "a minimum"
+  :maximum => "a maximum"
+  :range   => "a range"
+}
+
 pub fn advice(row: Row, flag: Flag) -> Text {
   retype = "Press o to retype or clear it."
   match flag {
@@ -44,7 +51,9 @@ pub fn advice(row: Row, flag: Flag) -> Text {
     :too_coarse => "Rounding has moved this too far from the source. {remedy(row)}"
     :too_fine => "This suggests more precision than the source has. "
       + if row.entry.override is none { remedy(row) } else { retype }
-    :mismatched => "The override isn't the same sort of value as {row.converted}. {retype}"
+    :mismatched => "The override has to be {kind_name(row.entry.source.kind())} in "
+      + "{row.entry.unit.system.title.lower_ascii()} units of {row.entry.unit.quantity.name}. "
+      + retype
     :unsafe_limit => "The override allows values that the source doesn't. {retype}"
     :disagrees => "The override doesn't agree with the source. {retype}"
     :approximate => "The override agrees only roughly, so it could be hiding a revision. {retype}"

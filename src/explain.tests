@@ -28,6 +28,12 @@ test "the advice adds b if the decimals that f goes back to are flagged too" {
   expect after_advice(row).flag is none
 }
 
+test "the advice for an override that's unlike its source says what it has to be" {
+  row = Row(Entry { ..entry("25 ±0.1 mm"), override: parse_measurement("1 in") })
+  expect advice(row, :mismatched)
+    == "The override has to be a range in inch-based units of length. Press o to retype or clear it."
+}
+
 // Presses each key that the row's advice names, in order.
 fn after_advice(row: Row) -> Row {
   flag = row.flag else return row
