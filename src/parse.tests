@@ -51,6 +51,10 @@ test "a point that may not be a decimal point is refused" {
   expect tidied(each("max .5 mm", "<=.5 mm")) == "0.5 mm max"
 }
 
+test "a product, a count or another prefix isn't read as a known unit" {
+  expect tidied(each("5 m·m", "25 mm*2", "5 mPa *", "5 Ml", "45 °N")) fails Mistake.unknown_unit
+}
+
 test "a unit and a kind are implied only where the text has none" {
   expect "{parse_measurement("3/8", :inch, :maximum)}" == "3/8 in max"
   expect "{parse_measurement("2 ft min", :inch, :maximum)}" == "2 ft min"
