@@ -85,3 +85,51 @@ test "a unit that isn't known isn't taken for another" {
   expect Unit.from_spelling(each("", "furlong", "Mm", "mPa", "nm")) is none
   expect Unit.from_spelling(each("mPa.", "nm.", "ft 2", "mm -.2", "in-3")) is none
 }
+
+// What may stand around a unit without changing it, as in "5. mm", "5 in." or an exported "5 mm *".
+fn decorated(spelling: Str) -> List<Text> {
+  [spelling, ". {spelling}", "{spelling}.", "{spelling}*", "{spelling} *"]
+}
+
+test "an SI symbol is read as itself, or is refused" {
+  for prefix in ["T", "G", "M", "k", "h", "da", "", "d", "c", "m", "µ", "n", "p"] {
+    for base in ["m", "m²", "m³", "L", "l", "g", "N", "N·m", "Pa", "bar"] {
+      if prefix + base == "ML" { continue }  // This is also mL in capitals. See NOTES.md.
+      symbol = prefix + base.replace("l", "L")
+      meant = Unit.all.first_where(unit => unit.symbol == symbol)
+      for typed in decorated(prefix + base) + decorated(prefix + base.replace("²", "2")) {
+        expect (typed, Unit.from_spelling(typed)) == (typed, meant)
+      }
+    }
+  }
+}
+
+test "a sign inside a word, or before its power, makes it another unit" {
+  symbols = Unit.all
+    .map(unit => "{unit.symbol}")
+    .filter(symbol => not symbol.chars.any(char => char is ' ' | '·' | '°'))
+  for symbol in symbols + ["mm2", "in3", "lbs", "inch", "gal"] {
+    var before = ""
+    for char in symbol.chars {
+      for sign in [" ", "·", "*", "-", ".", "°"] {
+        typed = before + sign + symbol[before.size..]
+        is_customary = sign == "." and (symbol == "psi" or char is '²' | '³')
+        if is_customary or (before.is_empty() and sign != "°") {
+          expect Unit.from_spelling(typed) == Unit.from_spelling(symbol)
+        } else {
+          expect (typed, Unit.from_spelling(typed)) == (typed, none)
+        }
+      }
+
+      before.push_char(char)
+    }
+  }
+}
+
+test "the words of a unit can be joined in any usual way" {
+  joint = each("", " ", "·", "*", "-", ".", ". ", ".-", " · ")
+  expect Unit.from_spelling(each("N{joint}m", "N{joint}M")) == :newton_meter
+  expect Unit.from_spelling("ft{joint}lb.") == :pound_foot
+  expect Unit.from_spelling("U.S. fl{joint}oz.") == :fluid_ounce
+  expect Unit.from_spelling("n·m") == :newton_meter and Unit.from_spelling("° F") == :fahrenheit
+}
