@@ -5,6 +5,9 @@
   tolerance of zero. It's flagged like one whose ends cross.
 - **May a table with a wrong figure be exported?** Taken as no. A vanished range or an override that
   disagrees stops the export. A warning about precision doesn't.
+- **Should a unit's case count?** Taken as no, since labels are often in capitals. So `ML`, `G`, `NM`
+  and `kn` are read as mL, g, N·m and kN, though they can mean megaliters, g-force, nautical miles and
+  knots. The alternative is to refuse those four.
 
 ## What must always hold
 1. A converted maximum is never above my maximum, and a converted minimum is never below my minimum.
@@ -44,7 +47,9 @@
 - Commas in numbers are refused, and so is a hyphen between a range's ends, since both can be misread.
   A typed range needs some width.
 - `0...10 bar` and `max.5 mm` are refused, since their last point may or may not be a decimal point.
-- A digit that stands apart from its unit, as in `5 ft 2`, is refused, and isn't taken as a power.
+- A unit's case and punctuation are ignored, unless they make another unit. So a digit that stands
+  apart (`5 ft 2`, `25 mm*2`), a one-word symbol that's split (`m·m`, but not `p.s.i.`), a stray
+  degree sign (`°N`) and another prefix (`nm`, `Mm`, `Ml`, `mPa`) are refused.
 - If a save fails, the screen says so and it's tried again. A file that someone else has changed isn't
   overwritten. A table that's still unsaved at the end is printed as JSON, and the exit code is 1.
 - Undo goes back to the start of the session.

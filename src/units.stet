@@ -159,15 +159,37 @@ pub fn Unit.from_spelling(typed: Str) -> Unit? {
 
   if Unit.all.first_where(unit => unit.symbol == typed) is some(exact) { return exact }
   key = spelling_key(typed)
-
-  // Case is ignored, but these are other units: nm is a length, and not a torque.
-  if typed.trim_chars(".") is "nm" | "Mm" | "mPa" or has_stray_digit(typed) { return none }
-  Unit.all.first_where(unit => spelling_key(unit.symbol) == key) else alias(key)
+  unit = try (Unit.all.first_where(each => spelling_key(each.symbol) == key) else alias(key))
+  if only_resembles(typed, unit) or has_stray_power(typed) { none } else { unit }
 }
 
-// The 2 in "5 ft 2" or "25 mm -.2" doesn't make an area.
-fn has_stray_digit(typed: Str) -> Bool {
-  any at in 1..typed.size { typed[at].is_digit() and typed[at - 1] is ' ' | '-' | '.' }
+// A key leaves out case and signs, but some of those make another unit.
+fn only_resembles(typed: Str, unit: Unit) -> Bool {
+  words = words_in(typed)
+
+  // m·m isn't mm, but p.s.i. is psi.
+  may_be_split = (unit is :psi and typed.contains(".")) or words_in(unit.symbol).size > 1
+  words.any(word => word is "nm" | "Mm" | "Ml" | "mPa")
+    or (words.size > 1 and not may_be_split)
+    or (typed.contains("°") and unit.quantity is not :temperature)
+}
+
+fn words_in(spelling: Str) -> List<Text> {
+  var letters = ""
+  for char in spelling.chars {
+    letters.push_char(if char is 'a'..='z' | 'A'..='Z' | '\u{b5}' | '\u{3bc}' { char } else { ' ' })
+  }
+
+  letters.words().map(word => "{word}")
+}
+
+// The 2 in "5 ft 2" or "25 mm*2" doesn't make an area, though the one in "5 in.²" does.
+fn has_stray_power(typed: Str) -> Bool {
+  chars = typed.char_list()
+  any at in 1..chars.size {
+    (chars[at] is '2' | '3' | '²' | '³' and chars[at - 1] is ' ' | '·' | '-' | '*')
+      or (chars[at] is '2' | '3' and chars[at - 1] is '.')
+  }
 }
 
 fn spelling_key(spelling: Str) -> Text {

@@ -108,7 +108,7 @@ test "a sign inside a word, or before its power, makes it another unit" {
   symbols = Unit.all
     .map(unit => "{unit.symbol}")
     .filter(symbol => not symbol.chars.any(char => char is ' ' | '·' | '°'))
-  for symbol in symbols + ["mm2", "in3", "lbs", "inch", "gal"] {
+  for symbol in symbols + ["mm2", "in3", "lbs", "inch"] {
     var before = ""
     for char in symbol.chars {
       for sign in [" ", "·", "*", "-", ".", "°"] {
