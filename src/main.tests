@@ -257,6 +257,14 @@ test "an export replaces a file only after y, and never the table's own" {
   })
 }
 
+test "an export can't take the name of a table that hasn't been saved yet" {
+  with_pump(() => {
+    writer = launch(each("specifications.txt", "./specifications.txt"))
+    press(writer, "x\r", "the table's own file")
+    expect read_file("specifications.txt") is none
+  })
+}
+
 test "an error stops the export, and its row is selected" {
   with_pump(() => {
     writer = launch("pump.json")
