@@ -78,7 +78,9 @@ pub fn write_export(sheet: Sheet, table_file: Path, name: Str, may_replace: Bool
   format = Format.for_file(name) else fail BadName.unknown_format
   if name.contains("/") { fail BadName.has_folder }
   path: Path = "./{name}"
-  if io.is_same_file(path, table_file) { fail BadName.own_file }
+
+  // A new table has no file yet, so its path is compared too.
+  if io.is_same_file(path, table_file) or io.is_within(path, table_file) { fail BadName.own_file }
 
   text = export.render(sheet, format)
   if may_replace { io.save(path, text) } else { io.save_new(path, text) }
