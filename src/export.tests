@@ -33,6 +33,11 @@ test "plain text lines up its columns and its numbers" {
     """
 }
 
+test "a negative fraction lines up with the others" {
+  expect align_numbers(["-1 3/8 in", "3/8 in", "-3/8 in"])
+    == ["-1 3/8 in", "   3/8 in", "  -3/8 in"]
+}
+
 test "Markdown escapes names, prints overrides and follows the order of the columns" {
   gap = Entry { ..entry("Gap\nA|B", "25 mm"), override: parse_measurement("1 in") }
   expect render(Sheet { ..sheet_of([gap]), leading: :inch_based }, :markdown) == """
