@@ -38,6 +38,21 @@ test "a negative fraction lines up with the others" {
     == ["-1 3/8 in", "   3/8 in", "  -3/8 in"]
 }
 
+test "any two numbers line up, in either format" (a: Sample, b: Sample, format: Format) {
+  // The sizes are kept small, so that many are bare fractions.
+  sources = [a, b].map(one => Sample { ..one, steps: one.steps % 200, unit: :meter }.measurement())
+  lines = render(sheet_of(sources.map(source => Entry("Part", source))), format).lines()
+  expect end_of_whole_part(lines[4]) == end_of_whole_part(lines[5])
+}
+
+// For a bare fraction, this is where a whole part and its space would go.
+fn end_of_whole_part(line: Str) -> Int {
+  digit = ascii_set("0123456789")
+  start = line.find_in(digit) else panic("a row has a number")
+  end = line.skip(start, digit)
+  if line[end] == '/' { start - 1 } else { end }
+}
+
 test "Markdown escapes names, prints overrides and follows the order of the columns" {
   gap = Entry { ..entry("Gap\nA|B", "25 mm"), override: parse_measurement("1 in") }
   expect render(Sheet { ..sheet_of([gap]), leading: :inch_based }, :markdown) == """
