@@ -120,10 +120,12 @@ fn blanks(count: Int) -> Text {
 
 const sign_or_digit = ascii_set("-0123456789")
 
-// A bare 3/8 lines up with the 3/8 of 1 3/8, which is one column past the whole part.
+// A bare 3/8 lines up with the 3/8 of 1 3/8, which is one column past the whole part. The sign of
+// -3/8 goes in that column.
 fn whole_part_width(cell: Str) -> Int {
   width = cell.skip(0, sign_or_digit)
-  if cell.get(width) == '/' { -1 } else { width }
+  if cell.get(width) != '/' { return width }
+  if cell.starts_with("-") { 0 } else { -1 }
 }
 
 // Returns a cell for each line, all of one width: the heading, a rule, and then the rows.
