@@ -190,3 +190,15 @@ test "no keys or clicks lose the selection, on a screen of any size" (
 test "a long name gets the room that the values don't need" {
   expect line_after("aOperating temperature\r40 C max\r").starts_with("Operating temperature *")
 }
+
+fn shows_save_failure(size: (Int, Int)) -> Bool {
+  var screen = Screen { app: App(pump()), save_failure: "the disk is full" }
+  var session = ui.Session.new(size)
+  frame = session.render((edit provider) => with ui.View = edit provider {
+    show(edit screen, "pump.json")
+  })
+
+  frame.text().contains("Not saved")
+}
+
+test "a failed save is shown in half of a terminal" { expect shows_save_failure((80, 12)) }
