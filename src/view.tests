@@ -201,4 +201,6 @@ fn shows_save_failure(size: (Int, Int)) -> Bool {
   frame.text().contains("Not saved")
 }
 
-test "a failed save is shown in half of a terminal" { expect shows_save_failure((80, 12)) }
+test "a failed save is shown on any screen that has room below its title" {
+  expect shows_save_failure((each(20, 80), each(3..=30)))
+}
