@@ -29,11 +29,11 @@ pub fn show(edit screen: Screen, table_file: Path) {
     title_bar(screen.app.sheet)
     ui.separator()
     ui.with_size((width, _) => row_list(edit screen.app, width))
+    status_lines(edit screen)  // Any lower, and a short screen would cut these off.
     ui.separator()
     ui.column(height: :fixed(5), () => details(screen.app))
     ui.separator()
     key_guide()
-    status_lines(edit screen)
   })
 
   handle_keys(edit screen.app)
