@@ -98,6 +98,7 @@ NOTES.md has the thresholds.
 - An override that allows more than its source's limits is always an error.
 - One that doesn't agree with its source, by the rules in NOTES.md, is flagged as stale unless it has
   another error. Nothing else is flagged as stale. A revised row keeps its override, to be checked.
+- One that's safe, agrees, and is of the source's kind in a partner unit is never an error.
 
 **Exporting**
 

@@ -36,6 +36,12 @@ pub fn check_override(source: Measurement, typed: Measurement, converted: Measur
   claim (result == :disagrees) == is_stale(source, typed)
   claim is_error(result) or (is_comparable(source, typed) and agrees(source, typed))
 
+  // **A good override is never an error,** so it can't stop an export.
+  claim (result == :mismatched) == (not typed.has_no_room() and not is_comparable(source, typed))
+  claim if is_comparable(source, typed) and typed.is_within(source) and agrees(source, typed) {
+    is_error(result) == typed.has_no_room()
+  }
+
   if typed.is_empty_range() { return :vanished }
   if typed.kind() != source.kind() or not typed.unit.is_partner_of(source.unit) {
     return :mismatched
