@@ -39,6 +39,40 @@ test "temperatures are offset as well as scaled" {
   expect is_exactly(-40, :celsius, -40, :fahrenheit)
 }
 
+test "each symbol names a unit of the right system and size" {
+  // One of the first is this many thousandths of the second, to the nearest.
+  factors: List<(Str, Int, Str)> = [
+    ("mil", 25_400, "µm"),
+    ("in", 25_400, "mm"),
+    ("ft", 30_480, "cm"),
+    ("yd", 914, "m"),
+    ("mi", 1609, "km"),
+    ("in²", 645_160, "mm²"),
+    ("in²", 6452, "cm²"),
+    ("ft²", 93, "m²"),
+    ("in³", 16_387, "mL"),
+    ("US fl oz", 29_574, "mL"),
+    ("US gal", 3785, "L"),
+    ("oz", 28_350, "g"),
+    ("lb", 454, "kg"),
+    ("lbf", 4448, "N"),
+    ("lbf", 4, "kN"),
+    ("lbf·in", 113, "N·m"),
+    ("lbf·ft", 1356, "N·m"),
+    ("psi", 6895, "kPa"),
+    ("psi", 69, "bar"),
+    ("psi", 7, "MPa"),
+    ("°F", -17_222, "°C"),
+  ]
+
+  for (inch_based, thousandths, metric) in factors {
+    from = Unit.from_spelling(inch_based) else panic("it's a symbol")
+    to = Unit.from_spelling(metric) else panic("it's a symbol")
+    expect from.system is :inch_based and to.is_partner_of(from)
+    expect from.convert(ratio(1), to).scaled(times: 1000).to_whole(:half_up).to_int() == thousandths
+  }
+}
+
 test "each unit's usual partner is one of its partners" {
   unit = each(Unit.all)
   expect unit.partners().has(usual_partner(unit))
