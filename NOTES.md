@@ -1,6 +1,14 @@
 # Notes
 
 ## Open questions
+- **Should the size in a tolerance's override be checked, as well as its limits?** Taken as no, since
+  the same parts pass. So `3.94 +0.39/-0 in` still agrees when `100 +10/-0 mm` is revised to
+  `110 +0/-10 mm`. The alternative is to call it stale.
+- **Where should work go if it can't be saved?** It's only printed at the end, so it's lost if the
+  terminal is closed first. Once someone else has changed or removed the file, no save succeeds. The
+  alternative is a recovery file.
+- **Is a source of one digit really that rough?** Taken as yes. So `1 mi max` starts as `1 km max`,
+  which is 38% short, with no flag. The alternative is to warn of any shift over some percentage.
 - **Has a range vanished when its rounded ends meet?** Taken as yes, since no part can be made to a
   tolerance of zero. It's flagged like one whose ends cross.
 - **May a table with a wrong figure be exported?** Taken as no. A vanished range or an override that
@@ -46,10 +54,13 @@
   digits when the column's change.
 - Commas in numbers are refused, and so is a hyphen between a range's ends, since both can be misread.
   A typed range needs some width.
+- The upper deviation comes first. A lower one with no sign is positive, so `25 +0.2/0.1 mm` is 25.1 to
+  25.2 mm.
 - `0...10 bar` and `max.5 mm` are refused, since their last point may or may not be a decimal point.
 - A unit's case and punctuation are ignored, unless they make another unit. So a digit that stands
   apart (`5 ft 2`, `25 mm*2`), a one-word symbol that's split (`m·m`, but not `p.s.i.`), a stray
   degree sign (`°N`) and another prefix (`nm`, `Mm`, `Ml`, `mPa`) are refused.
 - If a save fails, the screen says so and it's tried again. A file that someone else has changed isn't
   overwritten. A table that's still unsaved at the end is printed as JSON, and the exit code is 1.
+- A link in the working folder that leads out of it can't be opened. Give the table's real path.
 - Undo goes back to the start of the session.

@@ -102,7 +102,7 @@ NOTES.md has the thresholds.
 
 **Exporting**
 
-- An export's table has its headings, a rule, and then each row in order. Under each system's heading
+- An export's table has its headings, and a line for each row in order. Under each system's heading
   is the row's source with the mark, or else its override or conversion with no mark.
 - No part that meets an exported partner's printed limits breaks its source's printed limits.
 - That text is what's written to the file, and none is written while any row has an error.
@@ -118,17 +118,20 @@ NOTES.md has the thresholds.
 They cover calls that return, and say nothing of one that panics or runs out of memory. They rely on
 the claims of Stet's libraries, for big numbers, text and JSON. These are only tested:
 
-- The units' sizes, which the proofs take as given, and which way a tie is rounded.
+- The units' sizes, symbols and systems, the 32 in °F, and the words of the two headings, which the
+  proofs all take as given. Also which way a tie is rounded.
 - Spellings of a unit other than its symbol, such as `C`, `Nm` or `"`.
 - Tidying typed text before it's read. That's only done if it has extra spaces, a `*`, or a character
   that's neither ASCII nor printed by the table, such as `−`, `–` or `≤`.
 - That a comma or other text that could be misread is refused, and with which message.
-- How an export's columns line up, and how its title and names are escaped and kept to one line.
+- How an export's columns line up, the rule below its headings, and how its title and names are
+  escaped and kept to one line.
 - Finding rough overrides, warning of misleading precision, and choosing the best precision.
 - That a row keeps both precisions through other keys, edits and undo.
 - That the advice under a row clears its flag about precision.
-- The screen and its marks, the keys, undo, and asking before a file is replaced.
-- When a save is made, and what a crash, a failing disk or a second writer does to it.
+- The screen and its marks, that it shows no vanished range, the keys and undo.
+- Which file is written, asking before one is replaced, and that an export spares the table's own.
+- When a save is made, that it succeeds, and what a crash, a failing disk or a second writer does to it.
 
 That a row's partner unit suits its source, and that its two precisions are in different notations,
 is checked at run time.
