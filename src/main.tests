@@ -1,8 +1,8 @@
 // These tests run the real main on a simulated machine, and type into its terminal.
 import extra/tui
 import server/scenarios {
-  HostProcess, becomes_true, power_loss, read_file, run_command, set_disk_fault, start_command,
-  wait, write_file,
+  HostProcess, becomes_true, power_loss, read_file, remove_file, run_command, set_disk_fault,
+  start_command, wait, write_file,
 }
 import ./sheet { Sheet }
 
@@ -195,6 +195,54 @@ test "of two writers with one file, the second doesn't overwrite the first, and 
     expect quit(first) == 0 and quit(second) == 1
     expect saved_names("pump.json") == "Bore Mass"
     expect second.terminal_output().contains(`"source": "9 N"`)
+  })
+}
+
+// Saves row X in a new pump.json, and then changes that file from outside.
+fn launch_and_interfere() -> HostProcess {
+  remove_file("pump.json")
+  writer = launch("pump.json")
+  press(writer, "aX\r5 mm\r", "0.20 in")
+  wait(1s)
+  write_file("pump.json", ((read_file("pump.json") else panic("it was saved")).bytes) + "\n")
+  writer
+}
+
+test "work that can't be saved is in a recovery copy after the terminal has closed" {
+  with_pump(() => {
+    writer = launch_and_interfere()
+    theirs = read_file("pump.json")
+    press(writer, "aY\r6 mm\r", "pump.recovered-1.json")
+    press(writer, "aZ\r7 mm\r", "0.28 in")
+    writer.signal(:hup)
+    _ = writer.wait_for_exit(1m)
+    expect read_file("pump.json") == theirs and read_file("pump.recovered-2.json") is none
+    expect saved_names("pump.recovered-1.json") == "X Y Z"
+    press(launch("pump.recovered-1.json"), "", "0.28 in")
+  })
+}
+
+test "a recovery copy takes the lowest free number, and is named on quitting" {
+  with_pump(() => {
+    write_file("pump.recovered-1.json", "mine")
+    writer = launch_and_interfere()
+    press(writer, "aY\r6 mm\r", "pump.recovered-2.json")
+    writer.type_text("aZ\r7 mm\r")
+    expect quit(writer) == 1
+    expect read_file("pump.recovered-1.json") == "mine"
+    expect saved_names("pump.recovered-2.json") == "X Y Z"
+    expect screen_of(writer).contains("pump.recovered-2.json")
+    expect not writer.terminal_output().contains(`"source"`)
+  })
+}
+
+test "a sitting in which no save fails makes no recovery copy" {
+  with_pump(() => {
+    writer = launch("pump.json")
+    press(writer, "aX\r5 mm\r", "0.20 in")
+    wait(1s)
+    writer.type_text("aY\r6 mm\r")
+    expect quit(writer) == 0 and read_file("pump.recovered-1.json") is none
   })
 }
 
