@@ -1,8 +1,8 @@
 // These tests run the real main on a simulated machine, and type into its terminal.
 import extra/tui
 import server/scenarios {
-  HostProcess, becomes_true, power_loss, read_file, remove_file, run_command, set_disk_fault,
-  start_command, wait, write_file,
+  HostProcess, becomes_true, main_host, power_loss, read_file, remove_file, run_command,
+  set_disk_fault, start_command, wait, write_file,
 }
 import ./sheet { Sheet }
 
@@ -243,6 +243,72 @@ test "a sitting in which no save fails makes no recovery copy" {
     wait(1s)
     writer.type_text("aY\r6 mm\r")
     expect quit(writer) == 0 and read_file("pump.recovered-1.json") is none
+  })
+}
+
+fn file_names() -> List<Text> {
+  main_host().edit_disk(disk => disk.files.keys()).filter(name => name.ends_with(".json"))
+}
+
+// Someone else may change or remove the table's file, or any of the first few recovery copies.
+type Mishap = add_row | overwrite(FileNumber) | remove(FileNumber) | fill_disk | fail_syncs
+type FileNumber = Int where 0 <= it <= 2
+type Exit = quit | ctrl_c | end_of_input | term | hup | kill
+
+fn numbered_file(number: FileNumber) -> Text {
+  if number == 0 { "pump.json" } else { "pump.recovered-{number}.json" }
+}
+
+fn leave(writer: HostProcess, exit: Exit) {
+  match exit {
+    :quit => writer.type_text("q")
+    :ctrl_c => writer.type_text("\x03")
+    :end_of_input => writer.close_input()
+    :term => writer.signal(:term)
+    :hup => writer.signal(:hup)
+    :kill => {
+      wait(300ms)  // This is just longer than a save is put off.
+      writer.signal(:kill)
+    }
+  }
+
+  _ = writer.wait_for_exit(1m)
+}
+
+test "whatever happens to its files, all the work is in one of them, and nobody else's is lost" (
+  mishaps: List<Mishap>,
+  exit: Exit,
+) {
+  with_pump(() => {
+    writer = launch("pump.json")
+    var rows = "Bore", theirs = Set<Text>()
+    for index, mishap in mishaps.first_items(12) {
+      match mishap {
+        :add_row => {
+          press(writer, "aR{index}\r5 mm\r", "R{index} ")
+          rows.add(" R{index}")
+        }
+        :overwrite(number) => {
+          write_file(numbered_file(number), "theirs")
+          theirs.add(numbered_file(number))
+        }
+        :remove(number) => {
+          remove_file(numbered_file(number))
+          _ = theirs.swap_remove(numbered_file(number))
+        }
+        :fill_disk => set_disk_fault(:full, optional: true)
+        :fail_syncs => set_disk_fault(:error_after(1), optional: true)
+      }
+
+      wait(200ms)
+    }
+
+    set_disk_fault(:ok)
+    press(writer, "aLast\r1 in\r", "Exact    25.4 mm")
+    leave(writer, exit)
+    power_loss()
+    expect file_names().any(name => not theirs.has(name) and saved_names(name) == "{rows} Last")
+    expect theirs.all(name => read_file(name) == "theirs")
   })
 }
 
