@@ -4,9 +4,6 @@
 - **Should the size in a tolerance's override be checked, as well as its limits?** Taken as no, since
   the same parts pass. So `3.94 +0.39/-0 in` still agrees when `100 +10/-0 mm` is revised to
   `110 +0/-10 mm`. The alternative is to call it stale.
-- **Where should work go if it can't be saved?** It's only printed at the end, so it's lost if the
-  terminal is closed first. Once someone else has changed or removed the file, no save succeeds. The
-  alternative is a recovery file.
 - **Is a source of one digit really that rough?** Taken as yes. So `1 mi max` starts as `1 km max`,
   which is 38% short, with no flag. The alternative is to warn of any shift over some percentage.
 - **Has a range vanished when its rounded ends meet?** Taken as yes, since no part can be made to a
@@ -28,6 +25,8 @@
    flagged, and is never exported.
 6. Every exported row shows which of its figures is the source.
 7. My work isn't lost, and no file is overwritten without my say.
+8. My work survives a failed save wherever the working folder can be written, and keeping it
+   overwrites nobody's file.
 
 ## Other rules
 - A source's *resolution* is the step of its most precise figure. That's at most 1/64 if it has a
@@ -61,6 +60,12 @@
   apart (`5 ft 2`, `25 mm*2`), a one-word symbol that's split (`m·m`, but not `p.s.i.`), a stray
   degree sign (`°N`) and another prefix (`nm`, `Mm`, `Ml`, `mPa`) are refused.
 - If a save fails, the screen says so and it's tried again. A file that someone else has changed isn't
-  overwritten. A table that's still unsaved at the end is printed as JSON, and the exit code is 1.
+  overwritten.
+- While saves fail, one recovery copy follows each change, and every way of ending. If someone else
+  changes or removes it, another is started. So is one when saves fail again after a success.
+- A copy's name is the table's without any `.json`, then `.recovered-`, the lowest free number and
+  `.json`. The table's part is cut short if the whole would be over 255 bytes. No copy is deleted.
+- A table that's still unsaved on quitting makes the exit code 1. The last message names its copy. If
+  that can't be written either, the table is printed as JSON, and no notice or message names a copy.
 - A link in the working folder that leads out of it can't be opened. Give the table's real path.
 - Undo goes back to the start of the session.

@@ -21,6 +21,10 @@ Enter, its source value and Enter. Add the four starred values below, and `x` ex
 
     * Source value. The other figure in its row is derived from it.
 
+If a save fails, as it does once something else has changed the file, your work is kept in a recovery
+copy in the working folder, such as `pump.recovered-1.json`. The screen names it, and it opens like
+any table.
+
 ## Values
 
 | Kind | Type it as | Its partner is rounded |

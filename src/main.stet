@@ -8,6 +8,7 @@ import system
 import terminal
 import extra/term_ui as ui
 import ./publish
+import ./recovery { RecoveryCopy, SaveFailure }
 import ./sheet { Unreadable }
 import ./storage { SavedState }
 import ./view { Screen }
@@ -24,14 +25,40 @@ Options is cli.Cli { file as "FILE" }
 const time_to_stop = 5s
 const save_delay = 250ms
 
-type State { screen: Screen, saved: SavedState }
+type State { screen: Screen, saved: SavedState, recovery: RecoveryCopy? = none }
+
+fn save(path: Path, edit state: State) -> SaveFailure? {
+  // **A table that isn't saved is offered to a recovery copy.**
+  claim (result is none) == not state.saved.is_behind(state.screen.app)
+  claim (result is none) == (recovery.keep never called)
+
+  state.saved.catch_up(path, state.screen.app) catch error {
+    copy_name: Text? = recovery.keep(edit state.recovery, path, state.screen.app) catch _ { none }
+    return SaveFailure { error, copy_name }
+  }
+
+  state.recovery = none
+  none
+}
 
 // Editing goes on after a save has failed, and the save is tried again.
 fn autosave(path: Path, edit state: State) {
   if state.saved.is_behind(state.screen.app) and ui.every("save", save_delay) {
-    state.screen.save_failure = none
-    state.saved.catch_up(path, state.screen.app) catch e { state.screen.save_failure = "{e}" }
+    state.screen.save_failure = save(path, edit state)
   }
+}
+
+// Returns false if the table couldn't be saved, once it has said where the work is.
+fn save_at_end(path: Path, edit state: State) -> Bool {
+  SaveFailure { error, copy_name } = save(path, edit state) else return true
+  if copy_name is some(name) {
+    Log.line("dualspec: the table couldn't be saved, so it's kept in {name}: {error}")
+  } else {
+    Console.print(state.screen.app.sheet.to_json())
+    Log.line("dualspec: the table couldn't be saved, so it's printed above: {error}")
+  }
+
+  false
 }
 
 fn run_on_screen(path: Path, edit state: State) -> ui.Ending {
@@ -50,6 +77,10 @@ fn run_on_screen(path: Path, edit state: State) -> ui.Ending {
 }
 
 fn main() -> u8 {
+  // **However the screen closes,** there's a last try to save.
+  claim after run_on_screen returned _ { save called }
+  claim after run_on_screen failed _ { save called }
+
   options = cli.read<Options>("dualspec") catch e { return cli.report(e) }
   path = options.file.path()
   (app, saved) = storage.open(path) catch e {
@@ -64,14 +95,11 @@ fn main() -> u8 {
 
   var state = State { screen: Screen { app }, saved }
   ending = run_on_screen(path, edit state) catch e {
+    _ = save_at_end(path, edit state)
     return io.report(1, "dualspec: can't use the terminal: {e}")
   }
 
-  state.saved.catch_up(path, state.screen.app) catch e {
-    Console.print(state.screen.app.sheet.to_json())
-    return io.report(1, "dualspec: the table couldn't be saved, so it's printed above: {e}")
-  }
-
+  if not save_at_end(path, edit state) { return 1 }
   match ending {
     :quit => 0
     :interrupted => 130  // as a shell reports Ctrl-C

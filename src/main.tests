@@ -1,4 +1,5 @@
 // These tests run the real main on a simulated machine, and type into its terminal.
+import sim
 import extra/tui
 import server/scenarios {
   HostProcess, becomes_true, main_host, power_loss, read_file, remove_file, run_command,
@@ -187,14 +188,14 @@ test "a save that's tried again doesn't overwrite someone else's change" {
   })
 }
 
-test "of two writers with one file, the second doesn't overwrite the first, and gets a printout" {
+test "of two writers with one file, the second doesn't overwrite the first, and gets a copy" {
   with_pump(() => {
     (first, second) = (launch("pump.json"), launch("pump.json"))
     press(first, "aMass\r2 kg\r", "4 lb")
     press(second, "aLoad\r9 N\r", "Not saved")
     expect quit(first) == 0 and quit(second) == 1
     expect saved_names("pump.json") == "Bore Mass"
-    expect second.terminal_output().contains(`"source": "9 N"`)
+    expect saved_names("pump.recovered-1.json") == "Bore Load"
   })
 }
 
@@ -243,6 +244,95 @@ test "a sitting in which no save fails makes no recovery copy" {
     wait(1s)
     writer.type_text("aY\r6 mm\r")
     expect quit(writer) == 0 and read_file("pump.recovered-1.json") is none
+  })
+}
+
+test "the table is printed, and no copy is named, only if the copy can't be written either" {
+  with_pump(() => {
+    writer = launch_and_interfere()
+    if each(true, false) { press(writer, "aY\r6 mm\r", "pump.recovered-1.json") }
+    set_disk_fault(:full)
+    press(writer, "aZ\r7 mm\r", "will be printed")
+    expect not screen_of(writer).contains("recovered")
+    expect quit(writer) == 1 and not screen_of(writer).contains("recovered")
+    expect writer.terminal_output().contains(`"source": "7 mm"`)
+  })
+}
+
+test "a copy that someone else changes is left to them, even after the last edit" {
+  with_pump(() => {
+    writer = launch_and_interfere()
+    press(writer, "aY\r6 mm\r", "pump.recovered-1.json")
+    write_file("pump.recovered-1.json", "mine")
+    if each(true, false) { press(writer, "", "pump.recovered-2.json") }
+    expect quit(writer) == 1 and screen_of(writer).contains("pump.recovered-2.json")
+    expect read_file("pump.recovered-1.json") == "mine"
+    expect saved_names("pump.recovered-2.json") == "X Y"
+  })
+}
+
+// The first two would end the session. A panic undoes its event, so a copy that was just written is
+// forgotten, and can't be told from someone else's.
+const session_faults: List<sim.FaultKind> = [:crash, :power_loss, :task_panic]
+
+test "however a copy's write fails, that one copy is tried again" {
+  with_pump(() => {
+    writer = launch_and_interfere()
+    simulate(except: session_faults, () => {
+      writer.type_text("aY\r6 mm\r")
+      wait(1s)
+      writer.type_text("aZ\r7 mm\r")
+      wait(1s)
+    })
+
+    expect quit(writer) == 1
+    power_loss()
+    expect file_names().sorted() == ["pump.json", "pump.recovered-1.json"]
+    expect saved_names("pump.recovered-1.json") == "X Y Z"
+  })
+}
+
+test "a signal at any moment of a copy's first write leaves one copy" {
+  with_pump(() => {
+    writer = launch_and_interfere()
+    set_disk_fault(:slow(100ms))
+    press(writer, "aY\r6 mm\r", "0.24 in")
+    wait(50ms * each(0..12))
+    writer.signal(:hup)
+    _ = writer.wait_for_exit(1m)
+    expect file_names().sorted() == ["pump.json", "pump.recovered-1.json"]
+    expect saved_names("pump.recovered-1.json") == "X Y"
+  })
+}
+
+test "a copy is left as it is once a save succeeds, and a later failure starts another" {
+  with_pump(() => {
+    writer = launch("pump.json")
+    write_file("pump.json", "theirs")
+    press(writer, "aY\r6 mm\r", "pump.recovered-1.json")
+    write_file("pump.json", pump)
+    wait(1s)
+    expect saved_names("pump.json") == "Bore Y" and not screen_of(writer).contains("Not saved")
+
+    write_file("pump.json", "theirs")
+    press(writer, "aZ\r7 mm\r", "pump.recovered-2.json")
+    expect saved_names("pump.recovered-1.json") == "Bore Y"
+  })
+}
+
+test "writers whose saves fail at the same time get a copy each" {
+  with_pump(() => {
+    (first, second) = (launch("pump.json"), launch("pump.json"))
+    write_file("pump.json", "theirs")
+    simulate(except: session_faults, () => {
+      first.type_text("aY\r6 mm\r")
+      second.type_text("aZ\r7 mm\r")
+      wait(1s)
+    })
+
+    expect quit(first) == 1 and quit(second) == 1
+    copies = file_names().filter(name => name != "pump.json").map(name => saved_names(name))
+    expect copies.sorted() == ["Bore Y", "Bore Z"]
   })
 }
 

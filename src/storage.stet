@@ -6,7 +6,7 @@ import ./sheet { Sheet, is_file_of }
 // What the file held when it was last read or written, and which of the App's revisions that was.
 pub type SavedState {
   contents: Frozen<Snapshot>,
-  revision: Int,
+  revision: Int?,
   // A write can fail after it has replaced the file, which then holds this instead.
   failed_write: Frozen<Snapshot>? = none,
 }
@@ -28,7 +28,16 @@ pub fn open(path: Path) -> (App, SavedState) {
   (app, saved)
 }
 
+// For a file that's yet to be made.
+pub fn SavedState.missing() -> SavedState {
+  SavedState { contents: Frozen.of(Snapshot { bytes: none }), revision: none }
+}
+
 pub fn SavedState.is_behind(self, app: App) -> Bool { @revision != app.revision }
+
+pub fn SavedState.is_intact(self, path: Path) -> Bool {
+  file_changes.snapshot(path).bytes == @contents.bytes
+}
 
 // This fails if someone else has changed the file meanwhile.
 pub fn SavedState.catch_up(edit self, path: Path, app: App) {

@@ -7,6 +7,7 @@ import ./export { source_mark }
 import ./flags { Flag }
 import ./forms { Draft, RowDraft }
 import ./publish { ExportDraft }
+import ./recovery { SaveFailure }
 import ./row { Row }
 import ./sheet { Sheet }
 import ./units { System }
@@ -18,7 +19,7 @@ pub data Screen {
   dialog: Dialog? = none,
   export_name: Text = "specifications.txt",
   notice: Text? = none,
-  save_failure: Text? = none,
+  save_failure: SaveFailure? = none,
 }
 
 const notice_time = 5s
@@ -43,13 +44,19 @@ pub fn show(edit screen: Screen, table_file: Path) {
 }
 
 fn status_lines(edit screen: Screen) {
-  if screen.save_failure is some(reason) {
-    ui.text("Not saved: {reason}. If you quit, the table will be printed.", style: error_style)
-  }
+  if screen.save_failure is some(failure) { ui.text(unsaved_notice(failure), style: error_style) }
 
   if screen.notice is some(notice) {
     ui.label(notice, style: Style { bold: true })
     if ui.after(notice, notice_time) { screen.notice = none }
+  }
+}
+
+fn unsaved_notice(failure: SaveFailure) -> Text {
+  if failure.copy_name is some(name) {
+    "Not saved, but kept in {name}. {failure.error}."
+  } else {
+    "Not saved: {failure.error}. If you quit, the table will be printed."
   }
 }
 

@@ -1,4 +1,5 @@
 // A Session runs the view with no terminal.
+import io
 import system { FakeDisk }
 import ./parse { parse_measurement }
 import ./row { Entry }
@@ -191,8 +192,9 @@ test "a long name gets the room that the values don't need" {
   expect line_after("aOperating temperature\r40 C max\r").starts_with("Operating temperature *")
 }
 
-fn shows_save_failure(size: (Int, Int)) -> Bool {
-  var screen = Screen { app: App(pump()), save_failure: "the disk is full" }
+fn shows_save_failure(size: (Int, Int), copy_name: Text?) -> Bool {
+  save_failure = SaveFailure { error: io.error("pump.json", :full), copy_name }
+  var screen = Screen { app: App(pump()), save_failure }
   var session = ui.Session.new(size)
   frame = session.render((edit provider) => with ui.View = edit provider {
     show(edit screen, "pump.json")
@@ -202,5 +204,5 @@ fn shows_save_failure(size: (Int, Int)) -> Bool {
 }
 
 test "a failed save is shown on any screen that has room below its title" {
-  expect shows_save_failure((each(20, 80), each(3..=30)))
+  expect shows_save_failure((each(20, 80), each(3..=30)), each(none, "pump.recovered-1.json"))
 }
