@@ -75,6 +75,19 @@ test "a margin that could be a whole step wider disagrees" {
   expect verdict("20 ±5 C", each("68 ±8 F", "69 ±8 F")) == :disagrees
 }
 
+test "a tolerance's size has to agree, as well as its limits" {
+  expect verdict("100 +10/-0 mm", "3.94 +0.39/-0 in") is none
+  expect verdict("110 +0/-10 mm", "3.94 +0.39/-0 in") == :disagrees
+  expect verdict("110 +0/-10 mm", "4.33 +0/-0.39 in") is none
+  expect verdict("25 ±0.1 mm", "0.985 +0.003/-0.004 in") is none
+  expect verdict("25 ±0.1 mm", "0.983 +0.005/-0.002 in") == :disagrees
+}
+
+test "only the limits count if either is written as two limits" {
+  expect verdict("110 +0/-10 mm", "3.94 to 4.33 in") is none
+  expect verdict("100 to 110 mm", "3.94 +0.39/-0 in") is none
+}
+
 type Slip = Int where -2 <= it <= 2
 
 test "any slip in a maximum's last digit is caught" (millimeters: u16, slip: Slip) {

@@ -478,6 +478,15 @@ test "an error stops the export, and its row is selected" {
   })
 }
 
+test "a revised size makes its override stale, and stops the export" {
+  with_pump(() => {
+    writer = launch("new.json")
+    press(writer, "aStroke\r100 +10/-0 mm\ro3.94 +0.39/-0 in\r", "override agrees")
+    press(writer, "e{clear_field}110 +0/-10 mm\r", "stale override")
+    press(writer, "x", "Nothing can be exported")
+  })
+}
+
 test "an export that can't be written says so" {
   with_pump(() => {
     writer = launch("pump.json")
