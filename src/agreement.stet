@@ -13,7 +13,7 @@ pub spec fn is_comparable(source: Measurement, typed: Measurement) -> Bool {
 }
 
 pub spec fn agrees(source: Measurement, typed: Measurement) -> Bool {
-  is_close(source, typed) and not is_coarse(source, typed)
+  is_close(source, typed) and has_same_size(source, typed) and not is_coarse(source, typed)
 }
 
 pub spec fn is_stale(source: Measurement, typed: Measurement) -> Bool {
@@ -110,6 +110,21 @@ pub spec fn is_close(source: Measurement, typed: Measurement) -> Bool {
   }
 
   found.all(each => below(each.distance, step))
+}
+
+// If both are a size with a tolerance, the sizes are less than one step apart.
+pub spec fn has_same_size(source: Measurement, typed: Measurement) -> Bool {
+  opaque
+
+  gap(toleranced_size(source), source.unit, toleranced_size(typed), typed.unit)
+    .all(each => below(each.distance, step_of(typed)))
+}
+
+spec fn toleranced_size(value: Measurement) -> Fraction? {
+  match value.form {
+    :plus_minus(size, _) | :deviations(size, _, _) => size.value
+    :nominal(_) | :minimum(_) | :maximum(_) | :limits(_, _) => none
+  }
 }
 
 // It has moved by at least the resolution and by over 2%, or its range has lost over half of its

@@ -1,3 +1,4 @@
+import arrays
 import ./conversion { convert }
 import ./fidelity { best_precision }
 import ./parse { parse_measurement }
@@ -94,4 +95,17 @@ test "any slip in a maximum's last digit is caught" (millimeters: u16, slip: Sli
   hundredths = Int(millimeters) * 1000 / 254 + slip
   expected: Flag? = if slip > 0 { :unsafe_limit } else if slip < 0 { :disagrees } else { none }
   expect verdict("{millimeters} mm max", "{Digits.hundredths.write(hundredths)} in max") == expected
+}
+
+test "with the right limits, only a size within one step agrees" (millimeters: u16, slip: Slip) {
+  exact = Int(millimeters) * 1000  // in 254ths of a hundredth of an inch
+  (low, high) = ((exact - 5000).ceil_div(254), (exact + 5000) / 254)
+  size = exact / 254 + slip
+  [nominal, upper, lower] =
+    arrays.map([size, high - size, low - size], n => Digits.hundredths.write(n))
+  typed = "{nominal} +{upper}/{lower} in"
+  expected: Flag? = if (size * 254 - exact).abs() < 254 { none } else { :disagrees }
+  for tolerance in ["±5", "+5/-5"] {
+    expect verdict("{millimeters} {tolerance} mm", typed) == expected
+  }
 }
