@@ -1,9 +1,6 @@
 # Notes
 
 ## Open questions
-- **Should the size in a tolerance's override be checked, as well as its limits?** Taken as no, since
-  the same parts pass. So `3.94 +0.39/-0 in` still agrees when `100 +10/-0 mm` is revised to
-  `110 +0/-10 mm`. The alternative is to call it stale.
 - **Is a source of one digit really that rough?** Taken as yes. So `1 mi max` starts as `1 km max`,
   which is 38% short, with no flag. The alternative is to warn of any shift over some percentage.
 - **Has a range vanished when its rounded ends meet?** Taken as yes, since no part can be made to a
@@ -22,7 +19,7 @@
    back gives the figures and the flag that I had before, even if I quit and reopen in between.
 4. A range that vanishes under rounding is flagged as needing more precision, and is never printed.
 5. A hand-typed figure that allows more than the source does, or no longer agrees with it, is
-   flagged, and is never exported.
+   flagged, and is never exported. That goes for a tolerance's size, as well as its limits.
 6. Every exported row shows which of its figures is the source.
 7. My work isn't lost, and no file is overwritten without my say.
 8. My work survives a failed save wherever the working folder can be written, and keeping it
@@ -47,6 +44,8 @@
   has lost over half of its width.
 - An override is judged at the digits that were typed: a size within half a step, and a limit within
   one step on the safe side. One limit of a ± may be within two. One that's too coarse is stale.
+- If a source and its override both have a size with ± or deviations, the override's has to be less
+  than that one step from the source's exact size. If either is two limits, only the limits count.
 - A typed fraction is put in lowest terms, so an override of 8/16 in is printed and judged as 1/2 in.
 - An override is rough if it's off by at least the resolution, and isn't what the column would show.
 - An override takes its row's unit, and its min or max, if it gives none. It keeps its own unit and

@@ -1,5 +1,5 @@
 // What can be wrong with the figures in a partner column, and the checks that find it.
-import ./agreement { agrees, is_close, is_comparable, is_stale }
+import ./agreement { agrees, has_same_size, is_close, is_comparable, is_stale }
 import ./fidelity { is_approximate, is_too_coarse, is_too_fine, shifts }
 import ./measurement { Measurement }
 
@@ -49,7 +49,12 @@ pub fn check_override(source: Measurement, typed: Measurement, converted: Measur
 
   if oversteps(source, typed) { return :unsafe_limit }
 
-  if not is_a_rounding(source, typed) or is_too_coarse(source, typed) { return :disagrees }
+  if not is_a_rounding(source, typed)
+      or has_other_size(source, typed)
+      or is_too_coarse(source, typed) {
+    return :disagrees
+  }
+
   if is_approximate(source, typed) and "{typed}" != "{converted}" { return :approximate }
   if is_too_fine(source, typed) { return :too_fine }
   none
@@ -81,4 +86,12 @@ fn is_a_rounding(source: Measurement, typed: Measurement) -> Bool {
     :plus_minus(_, _) => distances.any(distance => distance.is_below(step))
       and distances.all(distance => distance.is_below(step.scaled(times: 2)))
   }
+}
+
+// 100 +10/-0 mm and 110 +0/-10 mm have the same limits, but not the same size.
+fn has_other_size(source: Measurement, typed: Measurement) -> Bool {
+  claim result == not has_same_size(source, typed) by { unfold has_same_size(source, typed) }
+
+  (some(original), some(size)) = (source.basic_size(), typed.basic_size()) else return false
+  typed.step().is_at_most(source.unit.convert(original, typed.unit).distance_to(size))
 }

@@ -86,6 +86,11 @@ pub fn Measurement.points(self) -> List<Fraction> {
   if @form is :nominal(size) { [size.value] } else { [@low, @high].filter_map(limit => limit) }
 }
 
+// The size that a ± or two deviations are measured from.
+pub fn Measurement.basic_size(self) -> Fraction? {
+  if @form is :plus_minus(size, _) | :deviations(size, _, _) { size.value } else { none }
+}
+
 // Only a range has a width.
 pub fn Measurement.width(self) -> Fraction? {
   claim result?.exact() == width_of(self)
