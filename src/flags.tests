@@ -34,6 +34,8 @@ test "a typo or a figure from an earlier revision disagrees" {
 test "a round figure can't hide a revision" {
   expect verdict("30 mm", "1 in") == :disagrees
   expect verdict("14 mm", "1/2 in") == :disagrees
+  expect verdict("1 mi max", "1 km max") == :disagrees
+  expect verdict("3 m", "10 ft") is none
   expect verdict("266.7 mm", "10 1/2 in") is none
   expect verdict("270.0 mm", "10 1/2 in") == :approximate
   expect verdict("100 mm", "4 in") == :approximate

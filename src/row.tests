@@ -25,6 +25,34 @@ test "misleading precision is flagged, and the best fit clears it" {
   expect shown(entry_after("30 mm", [:finer, :best_fit])) == ("1.18 in", none)
 }
 
+test "a source with few digits starts close to its value" {
+  for (source, partner) in [
+    ("1 mi max", "1.6 km max"),
+    ("1 m min", "3.3 ft min"),
+    ("2 kg max", "4.4 lb max"),
+    ("3 m", "9.8 ft"),
+    ("-3 m", "-9.8 ft"),
+    ("0.1 to 10 bar", "1.5 to 145.0 psi"),
+    ("-10 to -0.1 bar", "-145.0 to -1.5 psi"),
+    ("5.1 ±5.0 bar", "1.5 to 146.4 psi"),
+    ("412 mm max", "16.22 in max"),
+  ] {
+    expect shown(entry_after(source, [])) == ("{partner}", none)
+  }
+}
+
+test "a zero or a temperature asks for no more digits" {
+  expect shown(entry_after("0 to 10 bar", [])) == ("0 to 145 psi", none)
+  expect shown(entry_after("0 m", [])) == ("0 ft", none)
+  expect shown(entry_after("1 C min", [])) == ("34 °F min", none)
+}
+
+test "a figure that's far off is flagged, however few digits its source has" {
+  expect shown(entry_after("1 mi max", [:coarser])) == ("1 km max", :too_coarse)
+  expect shown(entry_after("1 mi max", [:coarser, :best_fit])) == ("1.6 km max", none)
+  expect shown(entry_after("1 mi max", [:coarser, :best_fit, :finer])) == ("1.60 km max", :too_fine)
+}
+
 test "a revised source keeps its partner's settings, unless it needs another unit" {
   entry = entry_after("100 mm", [:other_notation])
   expect shown(entry.revised("Width", parse_measurement("50 mm"))) == ("1 31/32 in", none)

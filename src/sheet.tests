@@ -27,6 +27,14 @@ test "a source that was revised in the file is checked against its override" {
   expect Sheet.from_json(saved_pump.replace("25 mm", "32 mm")).rows[0].flag == :disagrees
 }
 
+test "a saved row keeps its precision, and is judged anew" {
+  row = Sheet.from_json(
+    `{"title": "Radio", "leading": "metric", "rows": [`
+      + `{"name": "Reach", "source": "1 mi max", "unit": "km", "step": "1"}]}`
+  ).rows[0]
+  expect "{row.converted}" == "1 km max" and row.flag == :too_coarse
+}
+
 fn complaint(original: Str, damaged: Str) -> Text {
   _ = Sheet.from_json(saved_pump.replace(original, damaged)) catch e { return e.reason }
   "none"
