@@ -139,6 +139,15 @@ pub spec fn is_coarse(source: Measurement, typed: Measurement) -> Bool {
     )
 }
 
+// Temperatures and zeros aside, a figure is off by a tenth of its exact value or more.
+pub spec fn is_far_off(source: Measurement, partner: Measurement) -> Bool {
+  opaque
+
+  source.unit.quantity is not :temperature
+    and gaps(source, partner)
+      .any(each => each.exact.top != 0 and at_most(each.exact.abs().scaled(1, 10), each.distance))
+}
+
 pub spec fn has_lost_half(source: Measurement, typed: Measurement) -> Bool {
   width_of(source) is some(whole)
     and width_of(typed) is some(kept)

@@ -1,5 +1,5 @@
 // What can be wrong with the figures in a partner column, and the checks that find it.
-import ./agreement { agrees, has_same_size, is_close, is_comparable, is_stale }
+import ./agreement { agrees, has_same_size, is_close, is_comparable, is_far_off, is_stale }
 import ./fidelity { is_approximate, is_too_coarse, is_too_fine, shifts }
 import ./measurement { Measurement }
 
@@ -19,6 +19,9 @@ pub fn is_error(flag: Flag?) -> Bool { flag is some(raised) and raised.is_error 
 pub fn check_conversion(source: Measurement, converted: Measurement) -> Flag? {
   claim (result == :vanished) == converted.has_no_room()
   claim is_error(result) == converted.has_no_room()
+  claim if converted.unit.is_partner_of(source.unit) and is_far_off(source, converted) {
+    result is not none
+  }
 
   if converted.is_empty_range() { return :vanished }
   if is_too_coarse(source, converted) { return :too_coarse }

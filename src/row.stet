@@ -1,5 +1,5 @@
 // One row of the table: what the writer entered, and what follows from it.
-import ./agreement { agrees, is_comparable, is_stale }
+import ./agreement { agrees, is_comparable, is_far_off, is_stale }
 import ./conversion { convert }
 import ./fidelity { best_precision }
 import ./flags { Flag, check_conversion, check_override, is_error }
@@ -85,6 +85,9 @@ pub type Row {
 
   // **Unsafe limits are errors,** whether they were converted or typed.
   claim is_error(@flag) or (@entry.override else @converted).is_within(@entry.source)
+
+  // **No converted figure is far off without a flag.**
+  claim if @entry.override is none and is_far_off(@entry.source, @converted) { @flag is not none }
 
   // **A stale override is flagged,** however its source came to change.
   claim (@flag == :disagrees) == (@entry.override is some(typed) and is_stale(@entry.source, typed))
