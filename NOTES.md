@@ -1,8 +1,6 @@
 # Notes
 
 ## Open questions
-- **Is a source of one digit really that rough?** Taken as yes. So `1 mi max` starts as `1 km max`,
-  which is 38% short, with no flag. The alternative is to warn of any shift over some percentage.
 - **Has a range vanished when its rounded ends meet?** Taken as yes, since no part can be made to a
   tolerance of zero. It's flagged like one whose ends cross.
 - **May a table with a wrong figure be exported?** Taken as no. A vanished range or an override that
@@ -24,10 +22,15 @@
 7. My work isn't lost, and no file is overwritten without my say.
 8. My work survives a failed save wherever the working folder can be written, and keeping it
    overwrites nobody's file.
+9. Temperatures and zeros aside, no converted figure is off by a tenth of its exact value or more
+   without a flag.
 
 ## Other rules
 - A source's *resolution* is the step of its most precise figure. That's at most 1/64 if it has a
   fraction, and at most a quarter of a range's width. Every digit counts, so 1200 mm is good to 1 mm.
+- Except for a temperature, the resolution is also at most a tenth of a nominal size or of each limit,
+  ignoring signs and leaving out a zero. For a range that's its two ends, however it's written.
+- A saved row keeps its precisions and its override, and its flag is worked out when it's opened.
 - The *best* precision is the coarsest that's as fine as the resolution. A new row and `b` choose it,
   and so does `f` for a notation that the row hasn't had yet.
 - A row remembers its last precision in each notation, whoever chose it. `+`, `-` and `b` change only

@@ -6,6 +6,8 @@ import ./measurement { Measurement }
 import ./precision { Precision }
 import ./units { Unit }
 
+part proofs/far_off
+
 pub spec fn is_comparable(source: Measurement, typed: Measurement) -> Bool {
   typed.kind() == source.kind()
     and typed.unit.quantity == source.unit.quantity
@@ -154,14 +156,38 @@ pub spec fn has_lost_half(source: Measurement, typed: Measurement) -> Bool {
     and below(kept.scaled(2, 1), difference_in(typed.unit, whole, source.unit))
 }
 
-// The source's step, but at most 1/64 if it has a fraction, and a quarter of a range's width.
+// The written resolution, but at most a tenth of the source's size or of each limit.
 pub spec fn resolution_of(source: Measurement, unit: Unit) -> Rational {
   opaque
+
+  var least = written_resolution(source)
+  if magnitude_of(source) is some(size) { least = lesser(least, size.scaled(1, 10)) }
+  difference_in(unit, least, source.unit)
+}
+
+// The source's step, but at most 1/64 if it has a fraction, and a quarter of a range's width.
+spec fn written_resolution(source: Measurement) -> Rational {
+  claim result.bottom > 0 by { unfold step_of(source) }
 
   var least = step_of(source)
   if has_fraction(source) { least = lesser(least, Rational { top: 1, bottom: 64 }) }
   if width_of(source) is some(width) { least = lesser(least, width.scaled(1, 4)) }
-  difference_in(unit, least, source.unit)
+  least
+}
+
+// The nominal size or the smaller limit, without its sign. Zeros and temperatures are left out.
+pub spec fn magnitude_of(value: Measurement) -> Rational? {
+  opaque
+
+  if value.unit.quantity is :temperature { return none }
+  if value.form is :nominal(size) { return unless_zero(size.value) }
+  (low, high) = (unless_zero(value.low), unless_zero(value.high))
+  if low is some(first) and high is some(second) { lesser(first, second) } else { low else high }
+}
+
+spec fn unless_zero(reading: Fraction?) -> Rational? {
+  exact = (try reading).exact()
+  if exact.top == 0 { none } else { exact.abs() }
 }
 
 pub spec fn has_fraction(value: Measurement) -> Bool {

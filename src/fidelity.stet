@@ -1,6 +1,6 @@
 // Judges whether a partner figure suggests the same precision as its source. In each function, the
 // partner is the same kind of measurement as the source.
-import ./agreement { Gap, gaps, has_lost_half, is_coarse, resolution_of }
+import ./agreement { Gap, gaps, has_lost_half, is_coarse, magnitude_of, resolution_of }
 import ./fraction { Fraction, ratio, smallest }
 import ./measurement { Measurement }
 import ./precision { Notation, Precision }
@@ -24,8 +24,22 @@ fn resolution(source: Measurement, unit: Unit) -> Fraction {
 
   // Rounding both ends by less than this keeps more than half of a range.
   if source.width() is some(width) { steps.push(width.scaled(over: 4)) }
-  proof unfold fraction.least_of(steps) 3
+
+  // 1 mi has only one digit, but it doesn't mean "give or take a mile".
+  if magnitude(source) is some(size) { steps.push(size.scaled(over: 10)) }
+  proof unfold fraction.least_of(steps) 4
   source.unit.convert_difference(smallest(steps), unit)
+}
+
+// How near the size or the limits come to zero, leaving out any that is zero. A temperature's zero
+// is arbitrary, so it has none.
+fn magnitude(source: Measurement) -> Fraction? {
+  claim result?.exact() == magnitude_of(source) by { unfold magnitude_of(source) }
+
+  if source.unit.quantity is :temperature { return none }
+  sizes = source.points().filter(point => not point.numerator.is_zero()).map(point => point.abs())
+  proof unfold fraction.least_of(sizes) 2
+  if sizes.is_empty() { none } else { smallest(sizes) }
 }
 
 fn has_fraction(source: Measurement) -> Bool {

@@ -29,7 +29,7 @@ test "whole numbers and exact conversions aren't too fine, unless they're padded
 }
 
 test "a step is too fine only if it's over ten times finer than the resolution" {
-  expect too_fine("2 m", "2.2 yd")
+  expect too_fine("20 m", "21.9 yd") and not too_fine("2 m", "2.2 yd")
   expect not too_fine("100 mm", "3 237/254 in") and too_fine("100 mm", "3 239/255 in")
 }
 

@@ -23,6 +23,10 @@ pub fn check_conversion(source: Measurement, converted: Measurement) -> Flag? {
     result is not none
   }
 
+  proof if converted.unit.is_partner_of(source.unit) {
+    agreement.far_off_is_coarse(source, converted)
+  }
+
   if converted.is_empty_range() { return :vanished }
   if is_too_coarse(source, converted) { return :too_coarse }
   if is_too_fine(source, converted) { return :too_fine }

@@ -93,9 +93,31 @@ test "only the limits count if either is written as two limits" {
 
 type Slip = Int where -2 <= it <= 2
 
+// Each limit is in whole millimeters, and then in hundredths of an inch. Near zero, even the right
+// hundredth can be too coarse.
+fn is_too_rough(limits: [(Int, Int)]) -> Bool {
+  var resolution = 1000  // in µm
+  for (millimeters, _) in limits {
+    if millimeters != 0 { resolution = min(resolution, millimeters.abs() * 100) }
+  }
+
+  limits.any(((millimeters, hundredths)) => {
+    moved = (millimeters * 1000 - hundredths * 254).abs()
+    moved >= resolution and moved > millimeters.abs() * 20
+  })
+}
+
 test "any slip in a maximum's last digit is caught" (millimeters: u16, slip: Slip) {
   hundredths = Int(millimeters) * 1000 / 254 + slip
-  expected: Flag? = if slip > 0 { :unsafe_limit } else if slip < 0 { :disagrees } else { none }
+  is_stale_figure = slip < 0 or is_too_rough([(Int(millimeters), hundredths)])
+  expected: Flag? = if slip > 0 {
+    :unsafe_limit
+  } else if is_stale_figure {
+    :disagrees
+  } else {
+    none
+  }
+
   expect verdict("{millimeters} mm max", "{Digits.hundredths.write(hundredths)} in max") == expected
 }
 
@@ -106,7 +128,9 @@ test "with the right limits, only a size within one step agrees" (millimeters: u
   [nominal, upper, lower] =
     arrays.map([size, high - size, low - size], n => Digits.hundredths.write(n))
   typed = "{nominal} +{upper}/{lower} in"
-  expected: Flag? = if (size * 254 - exact).abs() < 254 { none } else { :disagrees }
+  is_fair = (size * 254 - exact).abs() < 254
+    and not is_too_rough([(Int(millimeters) - 5, low), (Int(millimeters) + 5, high)])
+  expected: Flag? = if is_fair { none } else { :disagrees }
   for tolerance in ["±5", "+5/-5"] {
     expect verdict("{millimeters} {tolerance} mm", typed) == expected
   }
