@@ -55,6 +55,23 @@ test "a product, a count or another prefix isn't read as a known unit" {
   expect tidied(each("5 m·m", "25 mm*2", "5 mPa *", "5 Ml", "45 °N")) fails Mistake.unknown_unit
 }
 
+fn complaint(typed: Str, implied_unit: Unit? = none) -> Text {
+  _ = parse_measurement(typed, implied_unit) catch mistake { return mistake.message }
+  "none"
+}
+
+test "a unit that may be meant as another is refused, with the spelling to use" {
+  expect complaint("50 G max").ends_with("write g.")
+  expect complaint("5 ML").ends_with("write mL.")
+  expect complaint("20 NM").ends_with("write Nm.")
+  expect complaint("5 kn.").ends_with("write kN.")
+}
+
+test "other capitals are still read" {
+  expect ["50 g max", "5 ml", "20 Nm", "20 N-M", "5 KN", "5 KG", "5 MM"].map(typed => tidied(typed))
+    == ["50 g max", "5 mL", "20 N·m", "20 N·m", "5 kN", "5 kg", "5 mm"]
+}
+
 test "a unit and a kind are implied only where the text has none" {
   expect "{parse_measurement("3/8", :inch, :maximum)}" == "3/8 in max"
   expect "{parse_measurement("2 ft min", :inch, :maximum)}" == "2 ft min"
