@@ -1,5 +1,6 @@
 import ./fraction { ratio }
 import ./samples { Sample }
+import ./units { usual_partner }
 
 fn tidied(typed: Str) -> Text { "{parse_measurement(typed)}" }
 
@@ -70,6 +71,33 @@ test "a unit that may be meant as another is refused, with the spelling to use" 
 test "other capitals are still read" {
   expect ["50 g max", "5 ml", "20 Nm", "20 N-M", "5 KN", "5 KG", "5 MM"].map(typed => tidied(typed))
     == ["50 g max", "5 mL", "20 N·m", "20 N·m", "5 kN", "5 kg", "5 mm"]
+}
+
+// Every way to write the text in small letters and capitals.
+fn casings(text: Str) -> List<Text> {
+  var found: List<Text> = [""]
+  for char in text.chars {
+    letter = "{char}"
+    found = found.flat_map(start => [start + letter.lower_ascii(), start + letter.upper_ascii()])
+  }
+
+  Set.of(found).keys()
+}
+
+test "in any case and any place, a unit is read as itself unless that spelling has another meaning" {
+  // Gravities, megaliters, nautical miles, knots, nanometers, megameters and millipascals.
+  others = ["G", "ML", "Ml", "NM", "kn", "nm", "Mm", "Mm²", "mPa"]
+  for unit in Unit.all {
+    for spelling in casings(unit.symbol) + casings(unit.symbol.replace("·", "")) {
+      for typed in ["5 U", "5U.", "5 U max", "min 5 U.", "5. U", "1 to 2 U *"] {
+        for implied_unit in [none, usual_partner(unit)] {
+          text = typed.replace("U", spelling)
+          found: Unit? = parse_measurement(text, implied_unit).unit catch Mistake(_) { none }
+          expect (text, found) == (text, if others.has(spelling) { none } else { unit })
+        }
+      }
+    }
+  }
 }
 
 test "a unit and a kind are implied only where the text has none" {
