@@ -5,9 +5,6 @@
   tolerance of zero. It's flagged like one whose ends cross.
 - **May a table with a wrong figure be exported?** Taken as no. A vanished range or an override that
   disagrees stops the export. A warning about precision doesn't.
-- **Should a unit's case count?** Taken as no, since labels are often in capitals. So `ML`, `G`, `NM`
-  and `kn` are read as mL, g, N·m and kN, though they can mean megaliters, g-force, nautical miles and
-  knots. The alternative is to refuse those four.
 
 ## What must always hold
 1. A converted maximum is never above my maximum, and a converted minimum is never below my minimum.
@@ -61,6 +58,8 @@
 - A unit's case and punctuation are ignored, unless they make another unit. So a digit that stands
   apart (`5 ft 2`, `25 mm*2`), a one-word symbol that's split (`m·m`, but not `p.s.i.`), a stray
   degree sign (`°N`) and another prefix (`nm`, `Mm`, `Ml`, `mPa`) are refused.
+- `G`, `ML`, `NM` and `kn` are refused in a source or an override, even with a point or a `*` beside
+  them, and in a file that was edited by hand. The message gives the spelling to use.
 - If a save fails, the screen says so and it's tried again. A file that someone else has changed isn't
   overwritten.
 - While saves fail, one recovery copy follows each change, and every way of ending. If someone else

@@ -45,7 +45,9 @@ any table.
 | kPa, bar, MPa | psi |
 | °C | °F |
 
-Plain spellings such as `um`, `mm2`, `ft-lb` and `F` work too.
+Plain spellings such as `um`, `mm2`, `ft-lb` and `F` work too, and so do most capitals, such as `KG`,
+`KN` and `N-M`. But `G`, `ML`, `NM` and `kn` are refused, since they can mean g-force, megaliters,
+nautical miles and knots. Write `g`, `mL`, `Nm` or `kN`. `g` always means grams, and never g-force.
 
 ## Keys
 

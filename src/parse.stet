@@ -18,6 +18,10 @@ pub table Mistake | message: Str {
   bad_range       | "Write a range as 10 to 20 mm, or as 25 +0.2/-0.1 mm."
   no_unit         | "Add a unit after the value, such as mm or in."
   unknown_unit    | "Expected one known unit after the value, such as mm or in."
+  unclear_g       | "G can mean g-force. For grams, write g."
+  unclear_ml      | "ML can mean megaliters. For milliliters, write mL."
+  unclear_nm      | "NM can mean nautical miles. For newton meters, write Nm."
+  unclear_kn      | "kn can mean knots. For kilonewtons, write kN."
   range_as_limit  | "A range can't also be a minimum or a maximum."
   empty_range     | "A range's lower limit has to be below its upper limit."
 }
@@ -146,7 +150,19 @@ fn read_unit(text: Str, implied: Unit?) -> Unit {
   }
 
   if text.is_empty() { return implied else fail Mistake.no_unit }
+  if ambiguity(text.trim_chars(around_a_unit)) is some(mistake) { fail mistake }
   Unit.from_spelling(text) else fail Mistake.unknown_unit
+}
+
+// As in "5. kN", "5 in." or an exported "5 mm *".
+const around_a_unit = ascii_set(" .*")
+
+table ambiguity(spelling: Str) -> Mistake? {
+  "G"  => :unclear_g
+  "ML" => :unclear_ml
+  "NM" => :unclear_nm
+  "kn" => :unclear_kn
+  else => none
 }
 
 fn read_rest_of_range(edit scanner: Scanner, first: Figure) -> Form? {

@@ -128,7 +128,7 @@ fn decorated(spelling: Str) -> List<Text> {
 test "an SI symbol is read as itself, or is refused" {
   for prefix in ["T", "G", "M", "k", "h", "da", "", "d", "c", "m", "µ", "n", "p"] {
     for base in ["m", "m²", "m³", "L", "l", "g", "N", "N·m", "Pa", "bar"] {
-      if prefix + base == "ML" { continue }  // This is also mL in capitals. See NOTES.md.
+      if prefix + base == "ML" { continue }  // The parser refuses this, with its own message.
       symbol = prefix + base.replace("l", "L")
       meant = Unit.all.first_where(unit => unit.symbol == symbol)
       for typed in decorated(prefix + base) + decorated(prefix + base.replace("²", "2")) {

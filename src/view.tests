@@ -141,6 +141,11 @@ test "a source that can't be read stays in the form, to be corrected" {
   expect line_after("aMass\r2.0\r kg\r") == "Mass * 2.0 kg 4.4 lb"
 }
 
+test "a unit that may be meant as another is refused in a source and in an override" {
+  expect after("aShock\r50 G max\r", pump()).screen.contains("For grams, write g.")
+  expect after("aMass\r2 oz\ro57 G\r", pump()).screen.contains("For grams, write g.")
+}
+
 test "a row and the title can be edited" {
   expect line_after("e\t{clear_field}Depth\r{clear_field}50 mm min\r")
     == "Depth * 50 mm min 1.97 in min"
