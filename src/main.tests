@@ -1,4 +1,5 @@
 // These tests run the real main on a simulated machine, and type into its terminal.
+import file_details
 import sim
 import extra/tui
 import server/scenarios {
@@ -466,6 +467,22 @@ test "an export can't take the name of a table that hasn't been saved yet" {
     writer = launch(each("specifications.txt", "./specifications.txt"))
     press(writer, "x\r", "the table's own file")
     expect read_file("specifications.txt") is none
+  })
+}
+
+fn link(at: Str, target: Str) {
+  main_host()
+    .run_function(() => file_details.make_symlink(system.any_path(target), system.any_path(at)))
+}
+
+test "an export can't take the name that a new table's link leads to" {
+  with_pump(() => {
+    link("t.json", "specifications.txt")
+    writer = launch("t.json")
+    press(writer, "x\r", "the table's own file")
+    press(writer, "\x1baMass\r2 kg\r", "4.4 lb")
+    expect quit(writer) == 0
+    press(launch("t.json"), "", "4.4 lb")
   })
 }
 
