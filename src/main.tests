@@ -486,6 +486,56 @@ test "an export can't take the name that a new table's link leads to" {
   })
 }
 
+// How a table's path can lead to specifications.txt.
+table Route   | path: Str {
+  plain       | "specifications.txt"
+  other_case  | "Specifications.TXT"
+  one_link    | "t.json"
+  two_links   | "u.json"
+  from_folder | "parts/t.json"
+  absolute    | "v.json"
+}
+
+fn launch_by(route: Route) -> HostProcess {
+  main_host().edit_disk(disk => { disk.ignores_case = route is :other_case })
+  write_file("parts/list", "")
+  link("t.json", "specifications.txt")
+  link("u.json", "t.json")
+  link("parts/t.json", "../specifications.txt")
+  link("v.json", "/here/specifications.txt")
+  launch(route.path)
+}
+
+test "however a new table's path leads to a name, that export alone is refused" {
+  with_pump(() => {
+    route = each(Route.all)
+    writer = launch_by(route)
+    press(writer, "x\r", "the table's own file")
+    press(writer, "{clear_field}other.txt\r", "Exported")
+    press(writer, "aMass\r2 kg\r", "4.4 lb")
+    expect quit(writer) == 0 and saved_names("specifications.txt") == "Mass"
+  })
+}
+
+test "an export can't take the place of a table whose file has been removed" {
+  with_pump(() => {
+    write_file("specifications.txt", pump)
+    writer = launch_by(each(:plain, :one_link, :from_folder, :absolute))
+    remove_file("specifications.txt")
+    press(writer, "x\r", "the table's own file")
+    expect read_file("specifications.txt") is none
+  })
+}
+
+test "a new table that can't have a file can still be exported" {
+  with_pump(() => {
+    link("t.json", "gone/t.json")
+    writer = launch(each("t.json", "gone/t.json"))
+    press(writer, "x\r", "Exported")
+    expect quit(writer) == 0 and file_names() == ["pump.json"]
+  })
+}
+
 test "an error stops the export, and its row is selected" {
   with_pump(() => {
     writer = launch("pump.json")
