@@ -68,5 +68,8 @@
   `.json`. The table's part is cut short if the whole would be over 255 bytes. No copy is deleted.
 - A table that's still unsaved on quitting makes the exit code 1. The last message names its copy. If
   that can't be written either, the table is printed as JSON, and no notice or message names a copy.
+- A new table gets its file at its first change, or when an export is tried. An export can't take the
+  table's place, even through a link. If the table's path is a link to nothing and no file can be made,
+  the name that the link ends in is refused.
 - A link in the working folder that leads out of it can't be opened. Give the table's real path.
 - Undo goes back to the start of the session.

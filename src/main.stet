@@ -14,7 +14,7 @@ import ./storage { SavedState }
 import ./view { Screen }
 
 // Only a save and an export write files.
-claim never uses files except [files.read, SavedState.catch_up, publish.write_export]
+claim never uses files except [files.read, SavedState.write, publish.write_export]
 
 // Edits a table of measurements in metric and inch-based units. FILE is created if it's missing.
 data Options { file: cli.File }
@@ -66,7 +66,7 @@ fn run_on_screen(path: Path, edit state: State) -> ui.Ending {
   options = ui.Options { uses_alt: false, uses_mouse: false }
   (ending, received) = terminal.full_screen(time_to_stop, screen => with ScreenIo = screen.io() {
     ui.run(edit state, options, (edit draft, edit provider) => with ui.View = edit provider {
-      view.show(edit draft.screen, path)
+      view.show(edit draft.screen, path, edit draft.saved)
       autosave(path, edit draft)
     })
   })

@@ -466,7 +466,7 @@ test "an export can't take the name of a table that hasn't been saved yet" {
   with_pump(() => {
     writer = launch(each("specifications.txt", "./specifications.txt"))
     press(writer, "x\r", "the table's own file")
-    expect read_file("specifications.txt") is none
+    expect saved_names("specifications.txt") == ""
   })
 }
 
@@ -513,7 +513,8 @@ test "however a new table's path leads to a name, that export alone is refused" 
     press(writer, "x\r", "the table's own file")
     press(writer, "{clear_field}other.txt\r", "Exported")
     press(writer, "aMass\r2 kg\r", "4.4 lb")
-    expect quit(writer) == 0 and saved_names("specifications.txt") == "Mass"
+    expect quit(writer) == 0
+    press(launch(route.path), "", "4.4 lb")
   })
 }
 

@@ -1,16 +1,26 @@
 // Exports the table to a file in the working folder, and asks which.
+import file_details
 import io
 import extra/term_ui as ui
+import ./app { App }
 import ./export { Format, RowHasError }
 import ./forms { Draft }
 import ./sheet { Sheet }
+import ./storage { SavedState }
 
 pub data ExportDraft { file_name: Draft, is_confirming: Bool = false }
 
 pub type Progress = open | canceled | exported
 
-pub fn export_form(sheet: Sheet, table_file: Path, edit draft: ExportDraft) -> Progress {
-  if draft.is_confirming { return confirm_replacing(sheet, table_file, edit draft) }
+pub fn export_form(
+  app: App,
+  table_file: Path,
+  edit saved: SavedState,
+  edit draft: ExportDraft,
+) -> Progress {
+  if draft.is_confirming {
+    return confirm_replacing(app, table_file, edit saved, edit draft)
+  }
 
   var is_exported = false
   is_closed = forms.form(
@@ -18,19 +28,24 @@ pub fn export_form(sheet: Sheet, table_file: Path, edit draft: ExportDraft) -> P
     "Use .txt for plain text, or .md for Markdown.",
     () => {
       is_exported = forms.checked_field("File", edit draft.file_name)
-        and submit(sheet, table_file, edit draft, may_replace: false)
+        and submit(app, table_file, edit saved, edit draft, may_replace: false)
       is_exported
     },
   )
   if is_exported { :exported } else if is_closed { :canceled } else { :open }
 }
 
-fn confirm_replacing(sheet: Sheet, table_file: Path, edit draft: ExportDraft) -> Progress {
+fn confirm_replacing(
+  app: App,
+  table_file: Path,
+  edit saved: SavedState,
+  edit draft: ExportDraft,
+) -> Progress {
   var is_exported = false
   ui.dialog("confirm", "Replace {draft.file_name.text.trim()}?", () => {
     if ui.is_pressed(:char('y'), help: "replace it") {
       draft.is_confirming = false
-      is_exported = submit(sheet, table_file, edit draft, may_replace: true)
+      is_exported = submit(app, table_file, edit saved, edit draft, may_replace: true)
     }
 
     if ui.is_pressed(:char('n'), help: "choose another name") or ui.is_pressed(:escape) {
@@ -43,8 +58,16 @@ fn confirm_replacing(sheet: Sheet, table_file: Path, edit draft: ExportDraft) ->
   if is_exported { :exported } else { :open }
 }
 
-fn submit(sheet: Sheet, table_file: Path, edit draft: ExportDraft, may_replace: Bool) -> Bool {
-  write_export(sheet, table_file, draft.file_name.text.trim(), may_replace) catch e {
+fn submit(
+  app: App,
+  table_file: Path,
+  edit saved: SavedState,
+  edit draft: ExportDraft,
+  may_replace: Bool,
+) -> Bool {
+  // Only the disk knows which names are one file. A table that can't have a file is still exported.
+  saved.make_file(table_file, app) catch _ {}
+  write_export(app.sheet, table_file, draft.file_name.text.trim(), may_replace) catch e {
     match e {
       io.Error(error) if error.reason is :exists => draft.is_confirming = true
       io.Error(error) => draft.file_name.complaint = "{error}"
@@ -78,12 +101,19 @@ pub fn write_export(sheet: Sheet, table_file: Path, name: Str, may_replace: Bool
   format = Format.for_file(name) else fail BadName.unknown_format
   if name.contains("/") { fail BadName.has_folder }
   path: Path = "./{name}"
-
-  // A new table has no file yet, so its path is compared too.
-  if io.is_same_file(path, table_file) or io.is_within(path, table_file) { fail BadName.own_file }
+  if is_own_file(path, table_file) { fail BadName.own_file }
 
   text = export.render(sheet, format)
   if may_replace { io.save(path, text) } else { io.save_new(path, text) }
+}
+
+fn is_own_file(path: Path, table_file: Path) -> Bool {
+  if io.stat(table_file) is not none { return io.is_same_file(path, table_file) }
+
+  // The table's file was removed or couldn't be made, so there are only names to go by.
+  if not io.exists(table_file) { return io.is_within(path, table_file) }
+  target = file_details.link_target(table_file)
+  path.name()?.bytes == (target.cut_last('/').1 else target)
 }
 
 spec fn is_rendering(written: [u8], sheet: Sheet, name: Str) -> Bool {

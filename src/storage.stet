@@ -11,7 +11,7 @@ pub type SavedState {
   failed_write: Frozen<Snapshot>? = none,
 }
 
-// A missing file is a new table, which isn't written until it's changed.
+// A missing file is a new table, which isn't written until it's changed or exported.
 pub fn open(path: Path) -> (App, SavedState) {
   // **Opening gives the table that was saved.**
   claim every file_changes.snapshot returned found {
@@ -50,6 +50,18 @@ pub fn SavedState.catch_up(edit self, path: Path, app: App) {
   claim if succeeds { not @is_behind(app) }
 
   if not @is_behind(app) { return }
+  @write(path, app)
+  @revision = app.revision
+}
+
+// Gives a new table its file. That doesn't count as a save, so one that's due is still made.
+pub fn SavedState.make_file(edit self, path: Path, app: App) {
+  claim before Snapshot.replace_if_unchanged(_, _, written) { is_file_of(written, app.sheet) }
+
+  if @contents.bytes is none { @write(path, app) }
+}
+
+fn SavedState.write(edit self, path: Path, app: App) {
   if @failed_write is some(tried) and file_changes.snapshot(path).bytes == tried.bytes {
     @contents = tried
   }
@@ -61,5 +73,5 @@ pub fn SavedState.catch_up(edit self, path: Path, app: App) {
     fail e
   }
 
-  self = SavedState { contents, revision: app.revision }
+  (@contents, @failed_write) = (contents, none)
 }

@@ -10,6 +10,7 @@ import ./publish { ExportDraft }
 import ./recovery { SaveFailure }
 import ./row { Row }
 import ./sheet { Sheet }
+import ./storage { SavedState }
 import ./units { System }
 
 pub type Dialog = row(RowDraft) | override(Draft) | title(Text) | export(ExportDraft)
@@ -25,7 +26,7 @@ pub data Screen {
 const notice_time = 5s
 
 // `table_file` is where the table is saved, which an export mustn't replace.
-pub fn show(edit screen: Screen, table_file: Path) {
+pub fn show(edit screen: Screen, table_file: Path, edit saved: SavedState) {
   ui.column(padding: (1, 0), () => {
     title_bar(screen.app.sheet)
     ui.separator()
@@ -40,7 +41,7 @@ pub fn show(edit screen: Screen, table_file: Path) {
   handle_keys(edit screen.app)
   if requested_dialog(screen.app) is some(dialog) { screen.dialog = dialog }
   if pressed('x') { begin_export(edit screen) }
-  show_dialog(edit screen, table_file)
+  show_dialog(edit screen, table_file, edit saved)
 }
 
 fn status_lines(edit screen: Screen) {
@@ -86,14 +87,14 @@ fn requested_dialog(app: App) -> Dialog? {
   none
 }
 
-fn show_dialog(edit screen: Screen, table_file: Path) {
+fn show_dialog(edit screen: Screen, table_file: Path, edit saved: SavedState) {
   edit dialog = screen.dialog else return
   is_done = match edit dialog {
     :row(draft) => forms.row_form(edit screen.app, edit draft)
     :override(draft) => forms.override_form(edit screen.app, edit draft)
     :title(title) => forms.title_form(edit screen.app, edit title)
     :export(draft) => {
-      progress = publish.export_form(screen.app.sheet, table_file, edit draft)
+      progress = publish.export_form(screen.app, table_file, edit saved, edit draft)
       if progress is :exported {
         screen.export_name = draft.file_name.text.trim()
         screen.notice = "Exported to {screen.export_name}."

@@ -17,14 +17,18 @@ fn pump() -> Sheet {
   Sheet { title: "Pump", rows }
 }
 
+fn show_unsaved(edit screen: Screen) {
+  var saved = SavedState.missing()
+  show(edit screen, "pump.json", edit saved)
+}
+
 type Outcome { app: App, screen: Text, selected_line: Text }
 
 fn after(keys: Str, sheet: Sheet) -> Outcome {
   var screen = Screen { app: App(sheet) }, session = ui.Session.new((80, 24))
   session.send_keys(keys, uses_alt: false)
-  frame = session.render((edit provider) => with ui.View = edit provider {
-    show(edit screen, "pump.json")
-  })
+  frame =
+    session.render((edit provider) => with ui.View = edit provider { show_unsaved(edit screen) })
 
   Outcome {
     app: screen.app,
@@ -184,7 +188,7 @@ test "no keys or clicks lose the selection, on a screen of any size" (
   var screen = Screen { app: App(pump()) }, session = ui.Session.new((Int(columns), Int(rows)))
   for choice in choices {
     _ = session.render((edit provider) => with ui.View = edit provider {
-      show(edit screen, "pump.json")
+      show_unsaved(edit screen)
     })
 
     expect (screen.app.selected_row() is none) == screen.app.sheet.rows.is_empty()
@@ -201,9 +205,8 @@ fn shows_save_failure(size: (Int, Int), copy_name: Text?) -> Bool {
   save_failure = SaveFailure { error: io.error("pump.json", :full), copy_name }
   var screen = Screen { app: App(pump()), save_failure }
   var session = ui.Session.new(size)
-  frame = session.render((edit provider) => with ui.View = edit provider {
-    show(edit screen, "pump.json")
-  })
+  frame =
+    session.render((edit provider) => with ui.View = edit provider { show_unsaved(edit screen) })
 
   frame.text().contains("Not saved")
 }
