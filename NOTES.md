@@ -1,10 +1,7 @@
 # Notes
 
 ## Open questions
-- **Has a range vanished when its rounded ends meet?** Taken as yes, since no part can be made to a
-  tolerance of zero. It's flagged like one whose ends cross.
-- **May a table with a wrong figure be exported?** Taken as no. A vanished range or an override that
-  disagrees stops the export. A warning about precision doesn't.
+None.
 
 ## What must always hold
 1. A converted maximum is never above my maximum, and a converted minimum is never below my minimum.
@@ -13,6 +10,7 @@
 3. Switching units, notation or precision never changes my source value or my override. Switching
    back gives the figures and the flag that I had before, even if I quit and reopen in between.
 4. A range that vanishes under rounding is flagged as needing more precision, and is never printed.
+   It has vanished if its rounded ends meet or cross.
 5. A hand-typed figure that allows more than the source does, or no longer agrees with it, is
    flagged, and is never exported. That goes for a tolerance's size, as well as its limits.
 6. Every exported row shows which of its figures is the source.
@@ -21,6 +19,7 @@
    overwrites nobody's file.
 9. Temperatures and zeros aside, no converted figure is off by a tenth of its exact value or more
    without a flag.
+10. A table with an error isn't exported. A warning doesn't stop an export.
 
 ## Other rules
 - A source's *resolution* is the step of its most precise figure. That's at most 1/64 if it has a

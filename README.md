@@ -91,6 +91,8 @@ NOTES.md has the thresholds.
   notation or precision leaves the source and any override as they were.
 - Switching a row's notation and straight back gives the same figures and flag.
 - A row is flagged as needing precision exactly when the ends of its partner range meet or cross.
+- A row with no override is flagged if a converted figure is off by a tenth of its exact value or
+  more. That leaves out temperatures, and a size or limit of zero.
 
 **Printing and typing**
 
@@ -103,7 +105,8 @@ NOTES.md has the thresholds.
 
 - An override that allows more than its source's limits is always an error.
 - One that doesn't agree with its source, by the rules in NOTES.md, is flagged as stale unless it has
-  another error. Nothing else is flagged as stale. A revised row keeps its override, to be checked.
+  another error. That goes for a tolerance's size too. Nothing else is flagged as stale. A revised row
+  keeps its override, to be checked.
 - One that's safe, agrees, and is of the source's kind in a partner unit is never an error.
 
 **Exporting**
@@ -118,6 +121,8 @@ NOTES.md has the thresholds.
 - A saved table is never refused, and reads back the same: its title, its order of columns, and each
   row's name, source, unit, both precisions, override, figures and flag.
 - Each change to the table counts as unsaved until a write of the table has succeeded.
+- However the screen closes, there's a last try to save. A save that fails is followed by a try to
+  keep a recovery copy. Whether that succeeds is only tested.
 
 ### Where the proofs stop
 
@@ -126,18 +131,20 @@ the claims of Stet's libraries, for big numbers, text and JSON. These are only t
 
 - The units' sizes, symbols and systems, the 32 in °F, and the words of the two headings, which the
   proofs all take as given. Also which way a tie is rounded.
-- Spellings of a unit other than its symbol, such as `C`, `Nm` or `"`.
+- Spellings of a unit other than its symbol, such as `C`, `Nm` or `"`, and refusing `G`, `ML`, `NM`
+  and `kn`.
 - Tidying typed text before it's read. That's only done if it has extra spaces, a `*`, or a character
   that's neither ASCII nor printed by the table, such as `−`, `–` or `≤`.
 - That a comma or other text that could be misread is refused, and with which message.
 - How an export's columns line up, the rule below its headings, and how its title and names are
   escaped and kept to one line.
-- Finding rough overrides, warning of misleading precision, and choosing the best precision.
+- Finding rough overrides, the other warnings about precision, and choosing the best precision.
 - That a row keeps both precisions through other keys, edits and undo.
 - That the advice under a row clears its flag about precision.
 - The screen and its marks, that it shows no vanished range, the keys and undo.
 - Which file is written, asking before one is replaced, and that an export spares the table's own.
 - When a save is made, that it succeeds, and what a crash, a failing disk or a second writer does to it.
+- A recovery copy's name, that it has the latest work, and that it overwrites nobody's file.
 
 That a row's partner unit suits its source, and that its two precisions are in different notations,
 is checked at run time.
