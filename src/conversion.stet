@@ -80,6 +80,7 @@ pub proof fn no_bad_part_passes_in_print(
   require partner.is_within(source), partner.wording().allows(partner.unit, actual.exact())
   claim source.wording().allows(source.unit, actual.exact())
 
+  // From the partner's digits to its values, and from those to the source's.
   same_limits_pass_same_parts(actual, partner, partner.wording())
   no_bad_part_passes(actual, partner, source)
 

@@ -127,7 +127,6 @@ pub Figure is Shown {
     size = @as_printed().abs()
     sign = if @value.numerator.sign() < 0 { "-" } else { "" }
     digits = if @notation is :decimals { decimal_text(size) } else { mixed_number_text(size) }
-    prove digits == @numeral().magnitude.text() by { unfold @numeral() }
     prove sign == @numeral().sign.text()
     sign + digits
   }
@@ -140,9 +139,6 @@ fn decimal_text(size: Fraction) -> Text {
   places = size.denominator.decimal().size - 1
   digits = size.numerator.decimal().pad_start(places + 1, '0')
   proof ascii_char_count(decimal(size.exact().top))
-  prove places == places_of(size.exact().bottom)
-  prove digits == zero_padded(size.exact().top, places + 1)
-  proof unfold decimal_magnitude(size.exact().top, places)
   point = digits.size - places
   if places == 0 { digits } else { "{digits[..point]}.{digits[point..]}" }
 }

@@ -227,6 +227,7 @@ proof fn same_figures_give_same_limits(measurement: Measurement, wording: Wordin
   require measurement.form.matches(wording, (figure, numeral) => figure.has_value_of(numeral))
   claim measurement.has_limits_of(wording)
 
+  // A tolerance's limits are sums, and equal figures have equal sums.
   if measurement.form is :plus_minus(size, margin) and wording is :plus_minus(a, b) {
     equal_sums(a.value(), b.value().negated(), size.value.exact(), margin.value.exact().negated())
   }

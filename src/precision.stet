@@ -90,7 +90,7 @@ pub spec fn Precision.written(self) -> [u8] {
 }
 
 pub fn Precision.text(self) -> Text {
-  claim result == @written() by { unfold @written() }
+  claim result == @written()
 
   match self {
     :decimals(0) => "1"

@@ -20,7 +20,6 @@ pub proof fn bare_value_is_read(value: Numeral, gap: [u8], unit: [u8], implied: 
 
   claim statement_in(text, implied) == (single(value, implied), unit)
 
-  ends_of_numeral(value)
   unit_is_read(gap, unit, "")
   nothing_is_marked(value.text(), gap, unit)
   numeral_is_read("", value, gap + unit)
@@ -67,7 +66,6 @@ pub proof fn limit_marked_after_is_read(
 
   claim statement_in(rest + word, implied) == (limit(marker, value), unit)
 
-  ends_of_numeral(value)
   marker_is_found_after(rest, marker, word)
   unit_is_read(gap, unit, word_gap)
   numeral_is_read("", value, gap + unit + word_gap)
@@ -107,8 +105,6 @@ pub proof fn range_is_read(
   }
 
   figures = first.text() + gap_before + joint + gap_after + second.text()
-  ends_of_numeral(first)
-  ends_of_numeral(second)
   prove text == figures + (gap + unit)
   nothing_is_marked(figures, gap, unit)
   joint_is_read(gap_before, joint, rest)
@@ -140,7 +136,6 @@ pub proof fn deviations_are_read(
   claim statement_in(text, implied) == (Wording.deviations(size, upper, lower), unit)
 
   figures = size.text() + " " + upper.text() + "/" + lower.text()
-  ends_of_numeral(size)
   ends_of_numeral(lower)
   prove text == figures + (gap + unit)
   nothing_is_marked(figures, gap, unit)

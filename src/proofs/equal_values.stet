@@ -4,9 +4,6 @@ part of fraction
 pub proof fn equal_sums(a: Rational, b: Rational, like_a: Rational, like_b: Rational) {
   require same_value(a, like_a), same_value(b, like_b)
   claim same_value(a.plus(b), like_a.plus(like_b))
-
-  big.multiply_both_sides(b.bottom * like_b.bottom, a.top * like_a.bottom, like_a.top * a.bottom)
-  big.multiply_both_sides(a.bottom * like_a.bottom, b.top * like_b.bottom, like_b.top * b.bottom)
 }
 
 pub proof fn equals_compare_alike(a: Rational, like_a: Rational, other: Rational) {

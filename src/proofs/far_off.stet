@@ -6,8 +6,6 @@ pub proof fn far_off_is_coarse(source: Measurement, partner: Measurement) {
   claim if is_far_off(source, partner) { is_coarse(source, partner) }
 
   unfold is_far_off(source, partner)
-  unfold is_coarse(source, partner)
-  unfold gaps(source, partner)
   if source.form is :nominal(size) and partner.form is :nominal(figure) {
     far_gap_is_coarse(source, size.value, figure.value, partner.unit)
   }
@@ -41,6 +39,8 @@ proof fn far_gap_is_coarse(source: Measurement, reading: Fraction, figure: Fract
   if to.quantity is not :temperature and exact.top != 0 and at_most(tenth, distance) {
     conversion_is_a_scaling(reading.exact(), source.unit, to)
     resolution_is_within_a_tenth(source, reading, to)
+
+    // The resolution is at most a tenth, which is at most the distance.
     at_most_carries_over(resolution_of(source, to), tenth, distance)
     a_tenth_is_over_two_percent(exact.abs(), distance)
   }
@@ -62,23 +62,11 @@ proof fn resolution_is_within_a_tenth(source: Measurement, reading: Fraction, to
   claim resolution_of(source, to).bottom > 0
   claim at_most(resolution_of(source, to), difference_in(to, tenth, source.unit))
 
-  magnitude_is_least(source, reading)
   if magnitude_of(source) is some(size) {
     least = lesser(written_resolution(source), size.scaled(1, 10))
-    unfold resolution_of(source, to)
     at_most_carries_over(least, size.scaled(1, 10), tenth)
     scaling_keeps_order(least, tenth, source.unit, to)
   }
-}
-
-proof fn magnitude_is_least(source: Measurement, reading: Fraction) {
-  require source.unit.quantity is not :temperature
-  require is_size_or_limit(reading, source), reading.exact().top != 0
-  claim magnitude_of(source) is some(size)
-    and size.bottom > 0
-    and at_most(size, reading.exact().abs())
-
-  unfold magnitude_of(source)
 }
 
 proof fn scaling_keeps_order(a: Rational, b: Rational, from: Unit, to: Unit) {

@@ -21,7 +21,6 @@ proof fn gcd_divides(a: Int, b: Int) {
   common = gcd(a, b)
   if b > 0 {
     gcd_divides(b, a % b)
-    big.multiply_both_sides(a / b, b / common * common, b)
     big.division_is_unique(a, common, a / b * (b / common) + a % b / common, 0)
   }
 }
@@ -31,11 +30,7 @@ proof fn gcd_scales(a: Int, b: Int, factor: Int) {
   decreases b
   claim gcd(a * factor, b * factor) == gcd(a, b) * factor
 
-  if b > 0 {
-    big.multiply_both_sides(factor, a, a / b * b + a % b)
-    big.division_is_unique(a * factor, b * factor, a / b, a % b * factor)
-    gcd_scales(b, a % b, factor)
-  }
+  if b > 0 { gcd_scales(b, a % b, factor) }
 }
 
 proof fn exact_quotient(quotient: Int, exact: Int, divisor: Int) {
@@ -46,6 +41,4 @@ proof fn exact_quotient(quotient: Int, exact: Int, divisor: Int) {
 
 pub proof fn reducing_keeps_sign(value: Rational) {
   claim value.negated().reduced() == value.reduced().negated()
-
-  unfold value.reduced()
 }

@@ -4,8 +4,6 @@ part of reader
 proof fn gap_is_skipped(gap: [u8], text: [u8]) {
   require is_gap(gap), text.size == 0 or text[0] != ' '
   claim unspaced(gap + text) == text
-
-  skip_is(gap + text, 0, " ", gap.size)
 }
 
 proof fn ends_of_magnitude(magnitude: Magnitude) {
@@ -14,23 +12,16 @@ proof fn ends_of_magnitude(magnitude: Magnitude) {
   require magnitude.is_valid()
 
   claim text.size > 0 and (digit.has(text[0]) or text[0] == '.') and digit.has(text[text.size - 1])
-
-  unfold magnitude.text()
 }
 
 proof fn digits_are_read(digits: [u8], rest: [u8]) {
   require digits.size == 0 or is_number(digits), rest.size == 0 or not digit.has(rest[0])
   claim leading_digits(digits + rest) == digits and (digits + rest)[digits.size..] == rest
-
-  skip_is(digits + rest, 0, digit, digits.size)
 }
 
 proof fn digits_after_are_read(separator: [u8], digits: [u8], rest: [u8]) {
   require is_number(digits), rest.size == 0 or not digit.has(rest[0])
   claim digits_after(separator + digits + rest, separator) == (digits, rest)
-
-  digits_are_read(digits, rest)
-  prove (separator + digits + rest).strip_prefix(separator) == digits + rest
 }
 
 proof fn no_digits_after(text: [u8], separator: [u8]) {
@@ -38,18 +29,14 @@ proof fn no_digits_after(text: [u8], separator: [u8]) {
   claim if separator.size == 1 and digits_after(text, separator) is not none {
     text.size > 1 and text[0] == separator[0] and digit.has(text[1])
   }
-
-  unfold digits_after(text, separator)
 }
 
 proof fn magnitude_is_read(magnitude: Magnitude, rest: [u8]) {
   require magnitude.is_valid(), ends_a_number(rest)
   claim leading_magnitude(magnitude.text() + rest) == (magnitude, rest)
 
-  text = magnitude.text() + rest
   if magnitude is :whole(digits) { digits_are_read(digits, rest) }
   if magnitude is :decimal(whole, decimals) {
-    prove text == whole + ("." + decimals + rest)
     digits_are_read(whole, "." + decimals + rest)
     digits_after_are_read(".", decimals, rest)
   }

@@ -28,6 +28,7 @@ proof fn wording_is_tidy(wording: Wording, unit: Unit) {
   require wording.is_valid()
   claim is_tidy(wording.text(unit))
 
+  // Each numeral and the symbol is tidy, and so is each join of them.
   symbol_is_tidy(unit)
   if wording is :nominal(only) | :minimum(only) | :maximum(only) {
     numeral_is_tidy(only)

@@ -11,8 +11,6 @@ proof fn ends_of_numeral(numeral: Numeral) {
   require numeral.is_valid()
 
   claim begins_like_number(text) and digit.has(text[text.size - 1])
-
-  ends_of_magnitude(numeral.magnitude)
 }
 
 proof fn unit_is_read(gap: [u8], unit: [u8], gap_after: [u8]) {
@@ -60,24 +58,6 @@ proof fn slash_is_read(deviation: Numeral, rest: [u8]) {
   gap_is_skipped("", "/" + text)
 }
 
-proof fn no_marker_is_before(text: [u8]) {
-  require begins_like_number(text)
-  claim every marker: Marker { not text.starts_with_no_case_ascii(marker.spelling) } by {
-    cases marker
-  }
-}
-
-proof fn no_marker_is_after(before: [u8], unit: [u8], marker: Marker) {
-  require before.size > 0,
-    before[before.size - 1] is '0'..='9' | ' ',
-    not ends_with_word(unit, marker)
-  claim not ends_with_word(before + unit, marker)
-
-  (text, size) = (before + unit, marker.spelling.size)
-
-  if size <= unit.size { prove text[text.size - size..] == unit[unit.size - size..] }
-}
-
 proof fn nothing_is_marked(figures: [u8], gap: [u8], unit: [u8]) {
   spec text = figures + (gap + unit)
 
@@ -86,10 +66,7 @@ proof fn nothing_is_marked(figures: [u8], gap: [u8], unit: [u8]) {
 
   claim without_marker(text) is some((kind, rest)) and kind is none and rest == text
 
-  no_marker_is_before(text)
-  prove every marker: Marker { not ends_with_word(text, marker) } by {
-    no_marker_is_after(figures + gap, unit, marker)
-  }
+  prove every marker: Marker { not ends_with_word(text, marker) }
 }
 
 proof fn marker_is_found_before(marker: Marker, word: [u8], rest: [u8]) {
@@ -119,13 +96,5 @@ proof fn marker_is_found_after(rest: [u8], marker: Marker, word: [u8]) {
   require begins_like_number(rest), marker.is_word, word.equals_no_case_ascii(marker.spelling)
   claim without_marker(rest + word) is some((kind, left)) and kind == marker.kind and left == rest
 
-  no_marker_is_before(rest + word)
-  prove every other: Marker { ends_with_word(rest + word, other) == (other == marker) } by {
-    one_marker_is_after(rest, marker, word, other)
-  }
-}
-
-proof fn one_marker_is_after(rest: [u8], marker: Marker, word: [u8], other: Marker) {
-  require marker.is_word, word.equals_no_case_ascii(marker.spelling)
-  claim ends_with_word(rest + word, other) == (other == marker) by { cases marker, other }
+  prove every other: Marker { ends_with_word(rest + word, other) == (other == marker) }
 }
