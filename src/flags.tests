@@ -1,4 +1,3 @@
-import arrays
 import ./conversion { convert }
 import ./fidelity { best_precision }
 import ./parse { parse_measurement }
@@ -125,9 +124,8 @@ test "with the right limits, only a size within one step agrees" (millimeters: u
   exact = Int(millimeters) * 1000  // in 254ths of a hundredth of an inch
   (low, high) = ((exact - 5000).ceil_div(254), (exact + 5000) / 254)
   size = exact / 254 + slip
-  [nominal, upper, lower] =
-    arrays.map([size, high - size, low - size], n => Digits.hundredths.write(n))
-  typed = "{nominal} +{upper}/{lower} in"
+  (upper, lower) = (Digits.hundredths.write(high - size), Digits.hundredths.write(low - size))
+  typed = "{Digits.hundredths.write(size)} +{upper}/{lower} in"
   is_fair = (size * 254 - exact).abs() < 254
     and not is_too_rough([(Int(millimeters) - 5, low), (Int(millimeters) + 5, high)])
   expected: Flag? = if is_fair { none } else { :disagrees }
