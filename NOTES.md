@@ -13,13 +13,17 @@ None.
    It has vanished if its rounded ends meet or cross.
 5. A hand-typed figure that allows more than the source does, or no longer agrees with it, is
    flagged, and is never exported. That goes for a tolerance's size, as well as its limits.
-6. Every exported row shows which of its figures is the source.
+6. Every exported measurement shows which of its figures is the source. A text has no such mark.
 7. My work isn't lost, and no file is overwritten without my say.
 8. My work survives a failed save wherever the working folder can be written, and keeping it
    overwrites nobody's file.
 9. Temperatures and zeros aside, no converted figure is off by a tenth of its exact value or more
    without a flag.
 10. A table with an error isn't exported. A warning doesn't stop an export.
+11. Every figure of a set of dimensions is as safe, as close and as strictly checked for errors as it
+    would be alone.
+12. A heading or a text row never changes another row's figures, flag or source mark.
+13. Every table reopens as I left it.
 
 ## Other rules
 - A source's *resolution* is the step of its most precise figure. That's at most 1/64 if it has a
@@ -45,6 +49,14 @@ None.
   one step on the safe side. One limit of a ± may be within two. One that's too coarse is stale.
 - If a source and its override both have a size with ± or deviations, the override's has to be less
   than that one step from the source's exact size. If either is two limits, only the limits count.
+- Dimensions are two or three lengths above zero, with one unit and at most one min or max. The unit
+  comes last, or follows every figure. An override that's written as dimensions has the same rules, so
+  one with four figures or a zero is refused as it's typed, and so is `2 x 5` in a row of masses.
+- The best precision for dimensions is the finest of the figures' own.
+- An override is unlike its source unless it has as many figures. Each is judged at its own digits,
+  against the source's figure in the same place.
+- Dimensions get the worst of their figures' flags: unlike source, then unsafe, stale, rough and too
+  coarse. They have false precision only if every figure does.
 - A typed fraction is put in lowest terms, so an override of 8/16 in is printed and judged as 1/2 in.
 - An override is rough if it's off by at least the resolution, and isn't what the column would show.
 - An override takes its row's unit, and its min or max, if it gives none. It keeps its own unit and
@@ -57,8 +69,17 @@ None.
 - A unit's case and punctuation are ignored, unless they make another unit. So a digit that stands
   apart (`5 ft 2`, `25 mm*2`), a one-word symbol that's split (`m·m`, but not `p.s.i.`), a stray
   degree sign (`°N`) and another prefix (`nm`, `Mm`, `Ml`, `mPa`) are refused.
+- A `min` after a slash is minutes, even with a space between them, so `40 L / min` is a nominal flow.
 - `G`, `ML`, `NM` and `kn` are refused in a source or an override, even with a point or a `*` beside
   them, and in a file that was edited by hand. The message gives the spelling to use.
+- A heading or a text is blank if it has only spaces and characters that are printed as spaces. A blank
+  one is refused, and so is a text with a `*`, both as it's typed and in a file that was edited by hand.
+  A text row's item may be blank, like any other.
+- On a heading or a text row, `o`, `u`, `f`, `+`, `-` and `b` do nothing, and leave nothing to undo.
+  Deleting a heading leaves the rows under it.
+- In an export a heading fills the Item cell alone. It's bold in Markdown, and in plain text it follows
+  an empty line unless it's the first row. A text starts at its column's left edge, and plays no part
+  in lining up digits.
 - If a save fails, the screen says so and it's tried again. A file that someone else has changed isn't
   overwritten.
 - While saves fail, one recovery copy follows each change, and every way of ending. If someone else
