@@ -140,8 +140,11 @@ fn strip_limit_marker(text: Str) -> (Kind?, Str) {
 fn ends_with_word(text: Str, marker: Marker) -> Bool {
   claim result == reader.ends_with_word(text, marker)
 
-  marker.is_word
-    and text.bytes.last_items(marker.spelling.size).equals_no_case_ascii(marker.spelling)
+  if not marker.is_word or not text.bytes.ends_with_no_case_ascii(marker.spelling) { return false }
+
+  // The min of L/min is minutes.
+  before = text.bytes[..text.size - marker.spelling.size]
+  not before.ends_with("/") and not before.ends_with("/ ")
 }
 
 fn read_unit(text: Str, implied: Unit?) -> Unit {

@@ -19,6 +19,15 @@ test "a limit is marked before or after its value" {
   expect tidied(each("min 5 in", "5 in min", ">=5in", "≥ 5 in", "5 in minimum")) == "5 in min"
 }
 
+test "the /min of a unit never makes a minimum" {
+  expect tidied(each("40 L/min", "40l/MIN", "40 L / min", "40 L/min.")) == "40 L/min"
+  expect tidied(each("min 40 L/min", "40 L/min min", ">= 40 L/min")) == "40 L/min min"
+  expect tidied(each("max 40 L/min", "40 L/min max")) == "40 L/min max"
+  expect tidied("30 to 40 ft3/min") == "30 to 40 ft³/min"
+  expect tidied(each("40 mm/min", "40/min", "40 L/minimum", "40 L/-min")) fails Mistake.unknown_unit
+  expect "{parse_measurement("10.5 gal/min", :gal_per_min, :maximum)}" == "10.5 US gal/min max"
+}
+
 test "a range has three forms" {
   expect tidied(each("-10 to 40 C", "-10..40C", "-10–40 °C")) == "-10 to 40 °C"
   expect tidied(each("25±0.1mm", "25 +- 0.1 mm", "25 +/-0.1 mm")) == "25 ±0.1 mm"

@@ -96,6 +96,12 @@ pub spec fn ends_with_word(text: [u8], marker: Marker) -> Bool {
   marker.is_word
     and size <= text.size
     and text[text.size - size..].equals_no_case_ascii(marker.spelling)
+    and not follows_slash(text, text.size - size)
+}
+
+// A word there belongs to a rate's unit, as in L/min or L / min.
+spec fn follows_slash(text: [u8], at: Int) -> Bool {
+  text.get(at - 1) == '/' or (text.get(at - 1) == ' ' and text.get(at - 2) == '/')
 }
 
 pub spec fn without_marker(text: [u8]) -> (Kind?, [u8])? {

@@ -9,6 +9,7 @@ pub spec fn could_be_unit(text: [u8]) -> Bool {
     and not text.starts_with("to")
     and not text.starts_with("±")
     and text[text.size - 1] > ' '
+    and text[text.size - 1] != '/'
     and every marker: Marker { not ends_with_word(text, marker) }
 }
 

@@ -10,50 +10,75 @@ pub fn System.other(self) -> System {
   if self is :metric { :inch_based } else { :metric }
 }
 
-pub type Quantity = length | area | volume | mass | force | torque | pressure | temperature
+pub type Quantity =
+  | length
+  | area
+  | volume
+  | mass
+  | force
+  | torque
+  | pressure
+  | temperature
+  | flow
+  | speed
+  | power
 
 // A pound-force is 0.45359237 kg × 9.80665 m/s², which is lbf / e13 newtons.
 const lbf = 45_359_237 * 980_665
 const e13 = 10_000_000_000_000
+const e9 = 1_000_000_000
+
+// A horsepower is 550 × 0.3048 m/s × 1 lbf, which is 4191/25,000 of lbf / e13 in kilowatts.
+const hp = lbf * 4191
 
 // One unit is exactly `size` / `per` of its quantity's base unit, whose row has 1 for both.
-pub table Unit | symbol: Str | quantity: Quantity | system: System | size: Int     | per: Int {
-  micrometer   | "µm"        | :length            | :metric        | 1             | 1000
-  millimeter   | "mm"        | :length            | :metric        | 1             | 1
-  centimeter   | "cm"        | :length            | :metric        | 10            | 1
-  meter        | "m"         | :length            | :metric        | 1000          | 1
-  kilometer    | "km"        | :length            | :metric        | 1_000_000     | 1
-  thou         | "mil"       | :length            | :inch_based    | 254           | 10_000
-  inch         | "in"        | :length            | :inch_based    | 254           | 10
-  foot         | "ft"        | :length            | :inch_based    | 3048          | 10
-  yard         | "yd"        | :length            | :inch_based    | 9144          | 10
-  mile         | "mi"        | :length            | :inch_based    | 1_609_344     | 1
-  square_mm    | "mm²"       | :area              | :metric        | 1             | 1
-  square_cm    | "cm²"       | :area              | :metric        | 100           | 1
-  square_meter | "m²"        | :area              | :metric        | 1_000_000     | 1
-  square_inch  | "in²"       | :area              | :inch_based    | 64_516        | 100
-  square_foot  | "ft²"       | :area              | :inch_based    | 9_290_304     | 100
-  milliliter   | "mL"        | :volume            | :metric        | 1             | 1
-  liter        | "L"         | :volume            | :metric        | 1000          | 1
-  cubic_inch   | "in³"       | :volume            | :inch_based    | 16_387_064    | 1_000_000
-  fluid_ounce  | "US fl oz"  | :volume            | :inch_based    | 3_785_411_784 | 128_000_000
-  gallon       | "US gal"    | :volume            | :inch_based    | 3_785_411_784 | 1_000_000
-  gram         | "g"         | :mass              | :metric        | 1             | 1
-  kilogram     | "kg"        | :mass              | :metric        | 1000          | 1
-  ounce        | "oz"        | :mass              | :inch_based    | 45_359_237    | 1_600_000
-  pound        | "lb"        | :mass              | :inch_based    | 45_359_237    | 100_000
-  newton       | "N"         | :force             | :metric        | 1             | 1
-  kilonewton   | "kN"        | :force             | :metric        | 1000          | 1
-  pound_force  | "lbf"       | :force             | :inch_based    | lbf           | e13
-  newton_meter | "N·m"       | :torque            | :metric        | 1             | 1
-  pound_inch   | "lbf·in"    | :torque            | :inch_based    | lbf * 254     | e13 * 10_000
-  pound_foot   | "lbf·ft"    | :torque            | :inch_based    | lbf * 3048    | e13 * 10_000
-  kilopascal   | "kPa"       | :pressure          | :metric        | 1             | 1000
-  bar          | "bar"       | :pressure          | :metric        | 1             | 10
-  megapascal   | "MPa"       | :pressure          | :metric        | 1             | 1
-  psi          | "psi"       | :pressure          | :inch_based    | lbf * 100     | e13 * 64_516
-  celsius      | "°C"        | :temperature       | :metric        | 1             | 1
-  fahrenheit   | "°F"        | :temperature       | :inch_based    | 5             | 9
+pub table Unit | symbol: Str  | quantity: Quantity | system: System | size: Int      | per: Int {
+  micrometer   | "µm"         | :length            | :metric        | 1              | 1000
+  millimeter   | "mm"         | :length            | :metric        | 1              | 1
+  centimeter   | "cm"         | :length            | :metric        | 10             | 1
+  meter        | "m"          | :length            | :metric        | 1000           | 1
+  kilometer    | "km"         | :length            | :metric        | 1_000_000      | 1
+  thou         | "mil"        | :length            | :inch_based    | 254            | 10_000
+  inch         | "in"         | :length            | :inch_based    | 254            | 10
+  foot         | "ft"         | :length            | :inch_based    | 3048           | 10
+  yard         | "yd"         | :length            | :inch_based    | 9144           | 10
+  mile         | "mi"         | :length            | :inch_based    | 1_609_344      | 1
+  square_mm    | "mm²"        | :area              | :metric        | 1              | 1
+  square_cm    | "cm²"        | :area              | :metric        | 100            | 1
+  square_meter | "m²"         | :area              | :metric        | 1_000_000      | 1
+  square_inch  | "in²"        | :area              | :inch_based    | 64_516         | 100
+  square_foot  | "ft²"        | :area              | :inch_based    | 9_290_304      | 100
+  milliliter   | "mL"         | :volume            | :metric        | 1              | 1
+  liter        | "L"          | :volume            | :metric        | 1000           | 1
+  cubic_inch   | "in³"        | :volume            | :inch_based    | 16_387_064     | 1_000_000
+  fluid_ounce  | "US fl oz"   | :volume            | :inch_based    | 3_785_411_784  | 128_000_000
+  gallon       | "US gal"     | :volume            | :inch_based    | 3_785_411_784  | 1_000_000
+  gram         | "g"          | :mass              | :metric        | 1              | 1
+  kilogram     | "kg"         | :mass              | :metric        | 1000           | 1
+  ounce        | "oz"         | :mass              | :inch_based    | 45_359_237     | 1_600_000
+  pound        | "lb"         | :mass              | :inch_based    | 45_359_237     | 100_000
+  newton       | "N"          | :force             | :metric        | 1              | 1
+  kilonewton   | "kN"         | :force             | :metric        | 1000           | 1
+  pound_force  | "lbf"        | :force             | :inch_based    | lbf            | e13
+  newton_meter | "N·m"        | :torque            | :metric        | 1              | 1
+  pound_inch   | "lbf·in"     | :torque            | :inch_based    | lbf * 254      | e13 * 10_000
+  pound_foot   | "lbf·ft"     | :torque            | :inch_based    | lbf * 3048     | e13 * 10_000
+  kilopascal   | "kPa"        | :pressure          | :metric        | 1              | 1000
+  bar          | "bar"        | :pressure          | :metric        | 1              | 10
+  megapascal   | "MPa"        | :pressure          | :metric        | 1              | 1
+  psi          | "psi"        | :pressure          | :inch_based    | lbf * 100      | e13 * 64_516
+  celsius      | "°C"         | :temperature       | :metric        | 1              | 1
+  fahrenheit   | "°F"         | :temperature       | :inch_based    | 5              | 9
+  l_per_min    | "L/min"      | :flow              | :metric        | 1              | 1
+  m3_per_hour  | "m³/h"       | :flow              | :metric        | 1000           | 60
+  gal_per_min  | "US gal/min" | :flow              | :inch_based    | 3_785_411_784  | e9
+  ft3_per_min  | "ft³/min"    | :flow              | :inch_based    | 28_316_846_592 | e9
+  m_per_sec    | "m/s"        | :speed             | :metric        | 1              | 1
+  km_per_hour  | "km/h"       | :speed             | :metric        | 1000           | 3600
+  ft_per_sec   | "ft/s"       | :speed             | :inch_based    | 3048           | 10_000
+  mi_per_hour  | "mph"        | :speed             | :inch_based    | 1_609_344      | 3_600_000
+  kilowatt     | "kW"         | :power             | :metric        | 1              | 1
+  horsepower   | "hp"         | :power             | :inch_based    | hp             | e13 * 25_000
 }
 
 // What this unit reads where the base unit reads zero.
@@ -149,6 +174,16 @@ pub table usual_partner(unit: Unit) -> Unit {
   :psi                               => :kilopascal
   :celsius                           => :fahrenheit
   :fahrenheit                        => :celsius
+  :l_per_min                         => :gal_per_min
+  :gal_per_min                       => :l_per_min
+  :m3_per_hour                       => :ft3_per_min
+  :ft3_per_min                       => :m3_per_hour
+  :m_per_sec                         => :ft_per_sec
+  :ft_per_sec                        => :m_per_sec
+  :km_per_hour                       => :mi_per_hour
+  :mi_per_hour                       => :km_per_hour
+  :kilowatt                          => :horsepower
+  :horsepower                        => :kilowatt
 }
 
 // Finds a unit by its symbol, or by a spelling that any keyboard has, such as um, mm2, Nm or C.
@@ -165,13 +200,16 @@ pub fn Unit.from_spelling(typed: Str) -> Unit? {
 
 // A key leaves out case and signs, but some of those make another unit.
 fn only_resembles(typed: Str, unit: Unit) -> Bool {
-  words = words_in(typed)
-
-  // m·m isn't mm, but p.s.i. is psi.
-  may_be_split = (unit is :psi and typed.contains(".")) or words_in(unit.symbol).size > 1
-  words.any(word => word is "nm" | "Mm" | "Ml" | "mPa")
-    or (words.size > 1 and not may_be_split)
+  words_in(typed).any(word => word is "nm" | "Mm" | "Ml" | "mPa")
+    or splits_a_word(typed, unit)
     or (typed.contains("°") and unit.quantity is not :temperature)
+}
+
+// m·m isn't mm, and k·m/h isn't km/h, but p.s.i. is psi.
+fn splits_a_word(typed: Str, unit: Unit) -> Bool {
+  (amount, time) = typed.cut('/')
+  may_be_split = (unit is :psi and typed.contains(".")) or words_in(unit.symbol.cut('/').0).size > 1
+  (words_in(amount).size > 1 and not may_be_split) or words_in(time else "").size > 1
 }
 
 fn words_in(spelling: Str) -> List<Text> {
@@ -216,5 +254,7 @@ table alias(key: Str) -> Unit? {
   "lbs"                       => :pound
   "inlbf" or "inlb" or "lbin" => :pound_inch
   "ftlbf" or "ftlb" or "lbft" => :pound_foot
+  "gpm" or "gal/min"          => :gal_per_min
+  "cfm"                       => :ft3_per_min
   else                        => none
 }

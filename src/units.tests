@@ -33,6 +33,18 @@ test "masses, forces, torques and pressures follow from the pound of 0.45359237 
   expect is_exactly(1, :megapascal, 10, :bar)
 }
 
+test "rates follow from their volumes and lengths, and a horsepower is 550 lbf·ft a second" {
+  expect is_exactly(3, :m3_per_hour, 50, :l_per_min)
+  expect is_exactly(1, :gal_per_min, 231 * 254 * 254 * 254, :l_per_min, per: 1_000_000_000)
+  expect is_exactly(231, :ft3_per_min, 12 * 12 * 12, :gal_per_min)
+  expect is_exactly(10, :m_per_sec, 36, :km_per_hour)
+  expect is_exactly(10_000, :ft_per_sec, 3048, :m_per_sec)
+  expect is_exactly(3600, :mi_per_hour, 5280, :ft_per_sec)
+
+  watts = Unit.pound_foot.convert(ratio(550), :newton_meter)
+  expect Unit.horsepower.convert(ratio(1000), :kilowatt).equals(watts)
+}
+
 test "temperatures are offset as well as scaled" {
   expect is_exactly(0, :celsius, 32, :fahrenheit)
   expect is_exactly(212, :fahrenheit, 100, :celsius)
@@ -63,6 +75,11 @@ test "each symbol names a unit of the right system and size" {
     ("psi", 69, "bar"),
     ("psi", 7, "MPa"),
     ("°F", -17_222, "°C"),
+    ("US gal/min", 3785, "L/min"),
+    ("ft³/min", 1699, "m³/h"),
+    ("ft/s", 305, "m/s"),
+    ("mph", 1609, "km/h"),
+    ("hp", 746, "kW"),
   ]
 
   for (inch_based, thousandths, metric) in factors {
@@ -76,6 +93,21 @@ test "each symbol names a unit of the right system and size" {
 test "each unit's usual partner is one of its partners" {
   unit = each(Unit.all)
   expect unit.partners().has(usual_partner(unit))
+}
+
+test "a rate or a power starts with the other of its pair, and can reach the rest of its quantity" {
+  for (metric, partners) in [
+    (Unit.l_per_min, "US gal/min, ft³/min"),
+    (:m3_per_hour, "ft³/min, US gal/min"),
+    (:m_per_sec, "ft/s, mph"),
+    (:km_per_hour, "mph, ft/s"),
+    (:kilowatt, "hp"),
+  ] {
+    usual = usual_partner(metric)
+    expect usual_partner(usual) == metric
+    expect metric.partners().sorted_by(unit => unit != usual).map(unit => unit.symbol).join(", ")
+      == partners
+  }
 }
 
 test "converting there and back changes nothing" (unit: Unit, thousandths: Int) {
@@ -141,7 +173,7 @@ test "an SI symbol is read as itself, or is refused" {
 test "a sign inside a word, or before its power, makes it another unit" {
   symbols = Unit.all
     .map(unit => "{unit.symbol}")
-    .filter(symbol => not symbol.chars.any(char => char is ' ' | '·' | '°'))
+    .filter(symbol => not symbol.chars.any(char => char is ' ' | '·' | '°' | '/'))
   for symbol in symbols + ["mm2", "in3", "lbs", "inch"] {
     var before = ""
     for char in symbol.chars {
@@ -166,4 +198,17 @@ test "the words of a unit can be joined in any usual way" {
   expect Unit.from_spelling("ft{joint}lb.") == :pound_foot
   expect Unit.from_spelling("U.S. fl{joint}oz.") == :fluid_ounce
   expect Unit.from_spelling("n·m") == :newton_meter and Unit.from_spelling("° F") == :fahrenheit
+}
+
+test "a flow has other names, in capitals too" {
+  expect Unit.from_spelling(each("gpm", "GPM", "gal/min", "Gal./Min.")) == :gal_per_min
+  expect Unit.from_spelling(each("cfm", "CFM", "ft3/min", "ft^3/min")) == :ft3_per_min
+  expect Unit.from_spelling(each("m3/h", "M3/H", "m³ / h")) == :m3_per_hour
+}
+
+test "a sign inside a rate's word, or before its power, makes it another unit" {
+  sign = each(" ", "·", "*", "-", ".", "°")
+  for spelling in ["k_m/h", "f_t/s", "L/m_in", "gal/mi_n", "m_3/h", "ft_3/min", "c_fm"] {
+    expect Unit.from_spelling(spelling.replace("_", sign)) is none
+  }
 }

@@ -167,6 +167,32 @@ test "an override takes its row's unit and kind, and can be cleared" {
   expect line_after("o4\ro{clear_field}\r") == line_after("")
 }
 
+test "rates and power are converted with no flag, and reopen the same" {
+  for (typed, source, partner) in [
+    ("40 L/min", "40 L/min", "10.6 US gal/min"),
+    ("40 l/min max", "40 L/min max", "10.5 US gal/min max"),
+    ("min 40 L/min", "40 L/min min", "10.6 US gal/min min"),
+    ("40 +-2 L/min", "40 ±2 L/min", "10.1 to 11.0 US gal/min"),
+    ("85 m3/h min", "85 m³/h min", "50.1 ft³/min min"),
+    ("10 GPM", "10 US gal/min", "38 L/min"),
+    ("100 cfm", "100 ft³/min", "170 m³/h"),
+    ("2.5 m/s max", "2.5 m/s max", "8.2 ft/s max"),
+    ("55 mph max", "55 mph max", "88 km/h max"),
+    ("2.2 kW", "2.2 kW", "3.0 hp"),
+  ] {
+    Outcome { app, selected_line, .. } = after("aRate\r{typed}\r", Sheet {})
+    expect selected_line == "Rate * {source} {partner}"
+      or selected_line == "Rate {partner} * {source}"
+    expect Sheet.from_json(app.sheet.to_json()) == app.sheet
+  }
+}
+
+test "a flow's override takes its row's max, and reopens the same" {
+  Outcome { app, selected_line, .. } = after("aFlow\r40 L/min max\ro10.5 gal/min\r", Sheet {})
+  expect selected_line == "Flow * 40 L/min max 10.5 US gal/min max override agrees"
+  expect Sheet.from_json(app.sheet.to_json()) == app.sheet
+}
+
 test "revising a source exposes its stale override" {
   expect line_after("o3.9\re{clear_field}110 mm max\r")
     == "Height * 110 mm max 3.9 in max stale override"

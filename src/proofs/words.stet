@@ -94,6 +94,7 @@ proof fn one_marker_is_before(marker: Marker, word: [u8], rest: [u8], other: Mar
 
 proof fn marker_is_found_after(rest: [u8], marker: Marker, word: [u8]) {
   require begins_like_number(rest), marker.is_word, word.equals_no_case_ascii(marker.spelling)
+  require not follows_slash(rest, rest.size)
   claim without_marker(rest + word) is some((kind, left)) and kind == marker.kind and left == rest
 
   prove every other: Marker { ends_with_word(rest + word, other) == (other == marker) }
