@@ -81,6 +81,14 @@ pub fn Measurement.figures(self) -> List<Figure> {
   }
 }
 
+// This is the only figure, unless it's a range.
+pub fn Measurement.first_figure(self) -> Figure {
+  match @form {
+    :nominal(first) | :minimum(first) | :maximum(first) => first
+    :limits(first, _) | :plus_minus(first, _) | :deviations(first, _, _) => first
+  }
+}
+
 // The nominal size, or else the limits from low to high.
 pub fn Measurement.points(self) -> List<Fraction> {
   if @form is :nominal(size) { [size.value] } else { [@low, @high].filter_map(limit => limit) }

@@ -10,6 +10,7 @@ import ./measurement { Form, Kind, Measurement }
 import ./numeral { Numeral, is_number, number }
 import ./reader
 import ./units { Unit }
+import ./value { Value }
 
 pub table Mistake | message: Str {
   no_number       | "Expected a number, such as 12.5 or 1 3/8."
@@ -24,6 +25,11 @@ pub table Mistake | message: Str {
   unclear_kn      | "kn can mean knots. For kilonewtons, write kN."
   range_as_limit  | "A range can't also be a minimum or a maximum."
   empty_range     | "A range's lower limit has to be below its upper limit."
+  four_figures    | "Give two or three dimensions, such as 120 x 80 x 40 mm."
+  mixed_units     | "Give one unit at the end, or the same one after each figure."
+  not_lengths     | "Dimensions have to be lengths."
+  ranged_figure   | "Dimensions can't have a range or a tolerance."
+  not_above_zero  | "Each dimension has to be above zero."
 }
 
 const digit = ascii_set("0123456789")
@@ -79,6 +85,68 @@ pub fn parse_measurement(
   parsed
 }
 
+pub fn parse_value(typed: Str, implied_unit: Unit? = none, implied_kind: Kind = :nominal) -> Value {
+  if typed.contains(",") { fail Mistake.comma }
+
+  (form, rest) = read_statement(tidy(typed), implied_kind)
+  if read_factor(rest) is some(second) { return read_dimensions(form, second, implied_unit) }
+  Value([parse_measurement(typed, implied_unit, implied_kind)])
+}
+
+// A dimension after the first, with any unit that came before its times sign, and the text after
+// it.
+type Factor { unit_before: Unit?, figure: Figure, rest: Text }
+
+// Returns none if the text has no times sign.
+fn read_factor(text: Str) -> Factor? {
+  (before, after) = try cut_at_times(text)
+  unit_before: Unit? = if before.is_empty() { none } else { read_unit(before.trim(), none) }
+
+  var scanner = scan.new(after)
+  figure = read_figure(edit scanner)
+  if read_rest_of_range(edit scanner, figure) is not none { fail Mistake.ranged_figure }
+  Factor { unit_before, figure, rest: scanner.rest }
+}
+
+const letter_x = ascii_set("xX")
+
+// No unit has an x, and any max has been taken off by now.
+fn cut_at_times(text: Str) -> (Str, Str)? {
+  letter = text.find_in_or_end(letter_x)
+  if text.find_bytes("×") is some(sign) and sign < letter {
+    return (text[..sign], text[sign + "×".size..])
+  }
+
+  if letter == text.size { none } else { (text[..letter], text[letter + 1..]) }
+}
+
+fn read_dimensions(first_form: Form, second: Factor, implied_unit: Unit?) -> Value {
+  third = read_factor(second.rest)
+  last = third else second
+  if read_factor(last.rest) is not none { fail Mistake.four_figures }
+
+  unit = read_unit(last.rest, implied_unit)
+  comes_last = second.unit_before is none and last.unit_before is none
+  follows_each = second.unit_before == unit and last.unit_before == unit and last.rest != ""
+  if not comes_last and not follows_each { fail Mistake.mixed_units }
+  if unit.quantity is not :length { fail Mistake.not_lengths }
+
+  first = Measurement(first_form, unit)
+  kind = first.kind()
+  if kind is :range { fail Mistake.ranged_figure }
+
+  var parts: List<Measurement> = [first, Measurement(single_form(second.figure, kind), unit)]
+  if third is not none {
+    parts.push(Measurement(single_form(last.figure, kind), unit))
+  }
+
+  if parts.any(part => part.first_figure().value.numerator.sign() <= 0) {
+    fail Mistake.not_above_zero
+  }
+
+  Value(parts)
+}
+
 // Leaves one plain space between words, and a hyphen for each minus sign.
 fn tidy(typed: Str) -> Text {
   claim if reader.is_tidy(typed) { result == typed }
@@ -109,13 +177,15 @@ fn read_statement(plain: Str, implied_kind: Kind) -> (Form, Text) {
   range = read_rest_of_range(edit scanner, first)
   if range is not none and stated_kind is not none { fail Mistake.range_as_limit }
 
-  form: Form = range else match stated_kind else implied_kind {
-    :minimum => :minimum(first)
-    :maximum => :maximum(first)
-    :nominal | :range => :nominal(first)
-  }
+  (range else single_form(first, stated_kind else implied_kind), scanner.rest.trim())
+}
 
-  (form, scanner.rest.trim())
+fn single_form(figure: Figure, kind: Kind) -> Form {
+  match kind {
+    :minimum => :minimum(figure)
+    :maximum => :maximum(figure)
+    :nominal | :range => :nominal(figure)
+  }
 }
 
 fn strip_limit_marker(text: Str) -> (Kind?, Str) {

@@ -1,8 +1,8 @@
 import ./fraction { ratio }
-import ./samples { Sample }
+import ./samples { Dimensions, Sample }
 import ./units { usual_partner }
 
-fn tidied(typed: Str) -> Text { "{parse_measurement(typed)}" }
+fn tidied(typed: Str) -> Text { "{parse_value(typed)}" }
 
 test "nominal sizes keep the digits that were typed" {
   expect tidied(" 12.50mm ") == "12.50 mm"
@@ -132,5 +132,51 @@ test "odd spaces and a true minus sign don't change what's read" (sample: Sample
   for space in [" ", "  ", "\t", "\u{a0}", "\u{2009}", " \u{202f}"] {
     expect tidied(printed.replace(" ", space)) == printed
     expect tidied("{space}{printed.replace("-", "−")}{space}") == printed
+  }
+}
+
+test "dimensions are printed in the order typed, with one unit and one min or max" {
+  expect tidied("120 x 80 x 40 mm") == "120 × 80 × 40 mm"
+  expect tidied(each("120x80x40mm max", "MAX 120X80×40 MM", "≤120mmx80mmx40mm"))
+    == "120 × 80 × 40 mm max"
+  expect tidied("min 120 mm X 80 mm X 40 mm") == "120 × 80 × 40 mm min"
+  expect tidied(each(`8 1/2" × 11"`, `8-1/2 in. x 11"`)) == "8 1/2 × 11 in"
+  expect tidied(".5x2.50 m") == "0.5 × 2.50 m"
+}
+
+test "dimensions are two or three lengths above zero, in one unit" {
+  expect tidied("1 x 2 x 3 x 4 mm") fails Mistake.four_figures
+  expect tidied(
+    each("2 m x 80 mm", "1 mm x 2 x 3 mm", "1 x 2 mm x 3 mm", "1 m x 2 mm x 3 m")
+  ) fails Mistake.mixed_units
+  expect tidied(each("2 x 5 kg", "2 x 5 mm2", "2 m/s x 5 m/s")) fails Mistake.not_lengths
+  expect tidied(
+    each("120 x 80 +-1 mm", "120 ±1 x 80 mm", "1 x 2 to 3 x 4 mm", "1 x 2 x 3 +1/-0 mm")
+  ) fails Mistake.ranged_figure
+  expect tidied(each("120 x 0 mm", "-1 x 2 mm", "1 x 2 x 0.0 mm")) fails Mistake.not_above_zero
+  expect tidied(each("120 x mm", "x 80 mm", "1 xx 2 mm", "1 x max 2 mm")) fails Mistake.no_number
+  expect tidied(each("120 x 80", "120 mm x 80")) fails Mistake.no_unit
+  expect tidied(
+    each("1 mm max x 2 mm max", "min 1 x 2 mm max", "1 Mm x 2 mm", "5 lux")
+  ) fails Mistake.unknown_unit
+}
+
+test "dimensions take a unit and a kind only where they have none" {
+  expect "{parse_value("4.7 x 3 1/8", :inch, :maximum)}" == "4.7 × 3 1/8 in max"
+  expect "{parse_value("2 x 3 ft min", :inch, :maximum)}" == "2 × 3 ft min"
+  expect "{parse_value("2 x 3", :inch, :range)}" == "2 × 3 in"
+  expect parse_value("2 in x 3", :inch) fails Mistake.mixed_units
+  expect parse_value("2 x 5", :pound) fails Mistake.not_lengths
+}
+
+test "each dimension is read as it would be alone, however they're joined" (sample: Dimensions) {
+  alone = sample.each_alone().map(typed => parse_measurement(typed))
+  for sign in ["x", "X", "×"] {
+    for joint in [sign, " {sign} ", "{sign}\u{a0}", "  {sign}"] {
+      for repeated in ["", sample.unit().symbol, " {sample.unit().symbol}"] {
+        value = parse_value(sample.joined_by(repeated + joint))
+        expect value.parts == alone and parse_value("{value}") == value
+      }
+    }
   }
 }

@@ -30,3 +30,26 @@ pub fn Sample.measurement(self) -> Measurement {
 
   parse_measurement(typed, @unit)
 }
+
+pub type Limit = nominal | minimum | maximum
+pub type Steps = Int where 1 <= it <= 20_000
+pub data Length { digits: Digits, steps: Steps }
+pub data Dimensions { limit: Limit, first: Length, second: Length, third: Length?, unit_choice: u8 }
+
+pub fn Dimensions.unit(self) -> Unit {
+  lengths = Unit.all.filter(unit => unit.quantity is :length)
+  lengths[@unit_choice % lengths.size]
+}
+
+fn Dimensions.figures(self) -> List<Text> {
+  [@first, @second, @third].filter_map(length => length.map(one => one.digits.write(one.steps)))
+}
+
+fn Dimensions.ending(self) -> Text {
+  " {@unit().symbol}" + if @limit is :nominal { "" } else { " {@limit.name}" }
+}
+
+pub fn Dimensions.joined_by(self, joint: Str) -> Text { @figures().join(joint) + @ending() }
+
+// Each figure, as it would be typed in a row of its own.
+pub fn Dimensions.each_alone(self) -> List<Text> { @figures().map(figure => figure + @ending()) }

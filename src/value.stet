@@ -1,0 +1,66 @@
+// What stands in a column: one measurement, or a set of dimensions such as 120 × 80 × 40 mm max.
+import ./measurement { Kind, Measurement }
+import ./units { Unit }
+
+// Each dimension is a whole measurement, so it's converted and checked as it would be alone.
+pub type Value { pub readonly parts: List<Measurement> }
+  claim go_together(@parts)
+
+// Dimensions share one unit and one min or max, which are printed once.
+pub spec fn go_together(parts: [Measurement]) -> Bool {
+  1 <= parts.size <= 3
+    and (parts.size == 1 or parts[0].kind() is not :range)
+    and every part in parts {
+      part.unit == parts[0].unit and part.kind() == parts[0].kind()
+    }
+}
+
+pub fn Value.new(take parts: List<Measurement>) -> Value {
+  proved require go_together(parts)
+  claim result.parts == parts
+
+  Value { parts }
+}
+
+pub fn Value.unit(self) -> Unit { @parts[0].unit }
+
+pub fn Value.kind(self) -> Kind { @parts[0].kind() }
+
+pub fn Value.is_dimensions(self) -> Bool { @parts.size > 1 }
+
+// A conversion may not be, since a dimension can round to zero.
+pub spec fn Value.could_be_typed(self) -> Bool {
+  opaque
+
+  every part in @parts {
+    part.could_be_typed() and (@parts.size == 1 or could_be_dimension(part))
+  }
+}
+
+pub spec fn could_be_dimension(part: Measurement) -> Bool {
+  part.unit.quantity is :length and part.first_figure().value.exact().top > 0
+}
+
+// What's printed for this value.
+pub spec fn Value.printed(self) -> [u8] {
+  opaque
+
+  match @parts.size {
+    1 => @parts[0].printed()
+    2 => factor(@parts[0]) + @parts[1].printed()
+    else => factor(@parts[0]) + (factor(@parts[1]) + @parts[2].printed())
+  }
+}
+
+pub spec fn factor(part: Measurement) -> [u8] { part.first_figure().numeral().text() + " × " }
+
+pub Value is Shown {
+  fn text(self) -> Text {
+    claim result == @printed()
+
+    last = @parts.size - 1
+    var printed = "{@parts[last]}"
+    for part in reverse @parts[..last] { printed = "{part.first_figure()} × {printed}" }
+    printed
+  }
+}
