@@ -5,6 +5,7 @@ import ./fraction { Fraction, Rational, at_most, below, lesser }
 import ./measurement { Measurement }
 import ./precision { Precision }
 import ./units { Unit }
+import ./value { Value }
 
 part proofs/far_off
 
@@ -23,6 +24,27 @@ pub spec fn is_stale(source: Measurement, typed: Measurement) -> Bool {
     and typed.is_within(source)
     and not typed.has_no_room()
     and not agrees(source, typed)
+}
+
+// It has a figure for each of the source's, of the same kind and within that one's limits.
+spec fn is_safe_override(source: Value, typed: Value) -> Bool {
+  typed.is_within(source)
+    and every index, part in typed.parts { is_comparable(source.parts[index], part) }
+}
+
+pub spec fn is_sound_override(source: Value, typed: Value) -> Bool {
+  is_safe_override(source, typed)
+    and every index, part in typed.parts { agrees(source.parts[index], part) }
+}
+
+pub spec fn is_stale_value(source: Value, typed: Value) -> Bool {
+  is_safe_override(source, typed)
+    and any index, part in typed.parts { is_stale(source.parts[index], part) }
+}
+
+pub spec fn has_far_off_figure(source: Value, partner: Value) -> Bool {
+  partner.parts.size == source.parts.size
+    and any index, part in partner.parts { is_far_off(source.parts[index], part) }
 }
 
 // **No wrong digit passes.** A size that agrees is one that the table could have printed itself.

@@ -1,9 +1,9 @@
 // Compares the table with a plain model of what each row should remember.
 import ./fidelity { best_precision }
-import ./measurement { Measurement }
-import ./parse { parse_measurement }
+import ./parse { parse_value }
 import ./precision { Notation, Precision }
 import ./units { Unit, usual_partner }
+import ./value { Value }
 
 // There are few, so that an edit often keeps the partner's unit.
 table Source | typed: Str {
@@ -12,31 +12,32 @@ table Source | typed: Str {
   reach      | "2 m"
   outlet     | "3/8 in"
   mass       | "18.50 kg"
+  case       | "120 x 80 x 1.5 mm"
 }
 
 type Step = adjust(Adjustment) | revise(Source) | select_other | undo | reopen
 
 data ModelRow {
-  source: Measurement,
+  source: Value,
   unit: Unit,
   notation: Notation = :decimals,
   last_had: Map<Notation, Precision> = Map(),
 }
 
-fn ModelRow.new(source: Measurement) -> ModelRow {
-  var row = ModelRow { source, unit: usual_partner(source.unit) }
+fn ModelRow.new(source: Value) -> ModelRow {
+  var row = ModelRow { source, unit: usual_partner(source.unit()) }
   row.adjust(:best_fit)
   row
 }
 
 fn ModelRow.precision_in(self, notation: Notation) -> Precision {
-  @last_had.get(notation) else best_precision(@source, @unit, notation)
+  @last_had.get(notation) else best_precision(@source.parts, @unit, notation)
 }
 
 fn ModelRow.adjust(edit self, adjustment: Adjustment) {
   if adjustment is :other_notation { @notation = @notation.other() }
   if adjustment is :next_unit {
-    units = @source.unit.partners()
+    units = @source.unit().partners()
     @unit = units.first_where(unit => Int(unit) > Int(@unit)) else units[0]
   }
 
@@ -44,19 +45,19 @@ fn ModelRow.adjust(edit self, adjustment: Adjustment) {
   @last_had[@notation] = match adjustment {
     :finer => current.finer() else current
     :coarser => current.coarser() else current
-    :best_fit => best_precision(@source, @unit, @notation)
+    :best_fit => best_precision(@source.parts, @unit, @notation)
     :next_unit | :other_notation => current
   }
 }
 
-fn ModelRow.revise(edit self, source: Measurement) {
-  if source.unit.partners().has(@unit) { @source = source } else { self = ModelRow(source) }
+fn ModelRow.revise(edit self, source: Value) {
+  if source.unit().partners().has(@unit) { @source = source } else { self = ModelRow(source) }
 }
 
 test "after any steps, each row has the precision that it last had in each notation" (
   steps: List<Step>,
 ) {
-  height = parse_measurement(Source.height.typed)
+  height = parse_value(Source.height.typed)
   var app = App(Sheet { rows: List.filled(2, Frozen.of(Row(Entry("Part", height)))) })
   var model = List.filled(2, ModelRow(height)), history = List<List<ModelRow>>()
   for step in steps {
@@ -67,7 +68,7 @@ test "after any steps, each row has the precision that it last had in each notat
         model[app.selected].adjust(adjustment)
       }
       :revise(source) => {
-        revised = parse_measurement(source.typed)
+        revised = parse_value(source.typed)
         app.replace_selected(app.sheet.rows[app.selected].entry.revised("Part", revised))
         model[app.selected].revise(revised)
       }

@@ -2,41 +2,46 @@
 import ./conversion { no_bad_part_passes_in_print }
 import ./export { Format, label }
 import ./fraction { Fraction }
-import ./measurement { Measurement }
 import ./reader
 import ./row { Row }
 import ./sheet { Sheet }
 import ./units { System }
+import ./value { Value }
 
 // The source has the mark, and its partner has none.
 pub spec fn cell_of(row: Row, system: System, format: Format) -> [u8] {
   opaque
 
   source = row.entry.source
-  if source.unit.system != system { return partner_of(row).printed() }
+  if source.unit().system != system { return partner_of(row).printed() }
   match format {
     :plain_text => source.printed() + " *"
     :markdown => source.printed() + ` \*`
   }
 }
 
-spec fn partner_of(row: Row) -> Measurement { row.entry.override else row.converted }
+spec fn partner_of(row: Row) -> Value { row.entry.override else row.converted }
 
-// **An exported partner is safe as it's printed,** is in its own system's column, and has no mark.
-pub proof fn exported_partner_is_safe(row: Row, actual: Fraction) {
-  spec source = row.entry.source
-  spec partner = partner_of(row)
+// **An exported partner is safe as it's printed,** figure by figure.
+pub proof fn exported_partner_is_safe(row: Row, index: Size, actual: Fraction) {
+  require not row.has_error(), index < row.entry.source.parts.size
 
-  require not row.has_error()
+  spec source = row.entry.source.parts[index]
+  spec partner = partner_of(row).parts[index]
 
   claim if partner.wording().allows(partner.unit, actual.exact()) {
     source.wording().allows(source.unit, actual.exact())
   } by {
     no_bad_part_passes_in_print(actual, partner, source)
   }
+}
 
-  claim partner.unit.system == source.unit.system.other()
-  claim not partner.printed().contains("*") by { reader.printed_text_is_read(partner) }
+// **It's in its own system's column, and has no mark.**
+pub proof fn exported_partner_is_unmarked(row: Row) {
+  require not row.has_error()
+
+  claim partner_of(row).unit().system == row.entry.source.unit().system.other()
+  claim not partner_of(row).printed().contains("*")
 }
 
 // After the headings and a rule, there's one line for each row, in order.

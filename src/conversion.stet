@@ -4,7 +4,16 @@ import ./fraction { Fraction, Rational, at_most, equals_compare_alike }
 import ./measurement { Form, Measurement }
 import ./precision { Precision }
 import ./units { Unit, larger_reading_is_larger_amount, same_reading_is_same_amount }
+import ./value { Value }
 import ./wording { Wording }
+
+pub fn convert_each(source: Value, unit: Unit, precision: Precision) -> Value {
+  // **Each dimension is converted as it would be alone.**
+  claim result.parts.size == source.parts.size
+  claim every index, part in source.parts { result.parts[index] == convert(part, unit, precision) }
+
+  Value(source.parts.map(part => convert(part, unit, precision)))
+}
 
 // A tolerance is converted by its two limits, since rounding its size and its margin separately
 // could widen it. The result may be an empty range.

@@ -1,5 +1,5 @@
-import ./parse { parse_measurement }
 import ./precision { Division }
+import ./samples { parse_measurement }
 
 fn converted(source: Str, unit: Unit, precision: Precision) -> Text {
   "{convert(parse_measurement(source), unit, precision)}"

@@ -1,5 +1,5 @@
 // Tells the writer how a row was converted, and what to do about its flag.
-import ./conversion { convert }
+import ./conversion { convert_each }
 import ./fidelity { best_precision }
 import ./figure { Figure }
 import ./flags { Flag }
@@ -11,11 +11,13 @@ import ./row { Entry, Row }
 // The unrounded conversion, to three more places than the source or the column needs.
 pub fn exact_value(row: Row) -> Text {
   Entry { source, unit, .. } = row.entry
-  best_fit = convert(source, unit, best_precision(source, unit, :decimals))
+  best_fit = convert_each(source, unit, best_precision(source.parts, unit, :decimals))
   step = smallest([best_fit.step(), row.converted.step()]).scaled(over: 1000)
   precision = Notation.decimals.resolving(step)
-  points = source.points().map(point => leading_digits(source.unit.convert(point, unit), precision))
-  "{points.join(" to ")} {unit.symbol}"
+  points = source.parts
+    .flat_map(part => part.points())
+    .map(point => leading_digits(source.unit().convert(point, unit), precision))
+  "{points.join(if source.is_dimensions() { " × " } else { " to " })} {unit.symbol}"
 }
 
 fn leading_digits(value: Fraction, precision: Precision) -> Text {
@@ -51,13 +53,19 @@ pub fn advice(row: Row, flag: Flag) -> Text {
     :too_coarse => "Rounding has moved this too far from the source. {remedy(row)}"
     :too_fine => "This suggests more precision than the source has. "
       + if row.entry.override is none { remedy(row) } else { retype }
-    :mismatched => "The override has to be {kind_name(row.entry.source.kind())} in "
+    :mismatched => "The override has to be {shape_needed(row.entry)} in "
       + "{row.entry.unit.system.title.lower_ascii()} units of {row.entry.unit.quantity.name}. "
       + retype
     :unsafe_limit => "The override allows values that the source doesn't. {retype}"
     :disagrees => "The override doesn't agree with the source. {retype}"
     :approximate => "The override agrees only roughly, so it could be hiding a revision. {retype}"
   }
+}
+
+fn shape_needed(entry: Entry) -> Text {
+  kind = kind_name(entry.source.kind())
+  if entry.source.is_dimensions() { return "{entry.source.parts.size} dimensions, each {kind}" }
+  if entry.override is some(typed) and typed.is_dimensions() { "just {kind}" } else { kind }
 }
 
 fn remedy(row: Row) -> Text {

@@ -1,14 +1,15 @@
-import ./parse { parse_measurement }
+import ./parse { parse_value }
 import ./row { Adjustment }
-import ./samples { Sample }
+import ./samples { Dimensions, Sample }
 
-fn entry(source: Str) -> Entry { Entry("Width", parse_measurement(source)) }
+fn entry(source: Str) -> Entry { Entry("Width", parse_value(source)) }
 
 test "the exact value ends in an ellipsis only if digits are left out" {
   expect exact_value(Row(entry("25 ±0.1 mm"))) == "0.980314… to 0.988188… in"
   expect exact_value(Row(entry("3/8 in"))) == "9.525 mm"
   expect exact_value(Row(entry("100 in"))) == "2540 mm"
   expect exact_value(Row(entry("0 F"))) == "-17.7777… °C"
+  expect exact_value(Row(entry("120 x 127 x 40 mm max"))) == "4.72440… × 5 × 1.57480… in"
 }
 
 test "the rounded value says which way it went" {
@@ -29,9 +30,16 @@ test "the advice adds b if the decimals that f goes back to are flagged too" {
 }
 
 test "the advice for an override that's unlike its source says what it has to be" {
-  row = Row(Entry { ..entry("25 ±0.1 mm"), override: parse_measurement("1 in") })
+  row = Row(Entry { ..entry("25 ±0.1 mm"), override: parse_value("1 in") })
   expect advice(row, :mismatched)
     == "The override has to be a range in inch-based units of length. Press o to retype or clear it."
+}
+
+test "the advice for an override with another count of figures says how many it needs" {
+  box = Row(Entry { ..entry("120 x 80 x 40 mm max"), override: parse_value("4.72 in max") })
+  expect advice(box, :mismatched).contains("has to be 3 dimensions, each a maximum in inch-based")
+  width = Row(Entry { ..entry("120 mm"), override: parse_value("4.72 x 3.15 in") })
+  expect advice(width, :mismatched).contains("has to be just a nominal size in inch-based")
 }
 
 // Presses each key that the row's advice names, in order.
@@ -48,11 +56,14 @@ fn after_advice(row: Row) -> Row {
 
 test "after any adjustments, following the advice clears the flag" (
   sample: Sample,
+  dimensions: Dimensions,
   adjustments: List<Adjustment>,
 ) {
-  var adjusted = Entry("Width", sample.measurement())
-  for adjustment in adjustments {
-    adjusted = adjusted.adjusted(adjustment)
-    expect after_advice(Row(adjusted)).flag is none
+  for source in [sample.value(), dimensions.value()] {
+    var adjusted = Entry("Width", source)
+    for adjustment in adjustments {
+      adjusted = adjusted.adjusted(adjustment)
+      expect after_advice(Row(adjusted)).flag is none
+    }
   }
 }

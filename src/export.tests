@@ -1,9 +1,9 @@
-import ./parse { parse_measurement }
+import ./parse { parse_value }
 import ./row { Entry }
 import ./samples { Sample }
 import ./units { Unit }
 
-fn entry(name: Str, source: Str) -> Entry { Entry(name, parse_measurement(source)) }
+fn entry(name: Str, source: Str) -> Entry { Entry(name, parse_value(source)) }
 
 fn sheet_of(entries: [Entry]) -> Sheet {
   Sheet { title: "Pump", rows: entries.map(one => Frozen.of(Row(one))) }
@@ -40,7 +40,7 @@ test "a negative fraction lines up with the others" {
 
 test "any two numbers line up, in either format" (a: Sample, b: Sample, format: Format) {
   // The sizes are kept small, so that many are bare fractions.
-  sources = [a, b].map(one => Sample { ..one, steps: one.steps % 200, unit: :meter }.measurement())
+  sources = [a, b].map(one => Sample { ..one, steps: one.steps % 200, unit: :meter }.value())
   lines = render(sheet_of(sources.map(source => Entry("Part", source))), format).lines()
   expect end_of_whole_part(lines[4]) == end_of_whole_part(lines[5])
 }
@@ -54,7 +54,7 @@ fn end_of_whole_part(line: Str) -> Int {
 }
 
 test "Markdown escapes names, prints overrides and follows the order of the columns" {
-  gap = Entry { ..entry("Gap\nA|B", "25 mm"), override: parse_measurement("1 in") }
+  gap = Entry { ..entry("Gap\nA|B", "25 mm"), override: parse_value("1 in") }
   expect render(Sheet { ..sheet_of([gap]), leading: :inch_based }, :markdown) == """
     # Pump
 
@@ -70,14 +70,14 @@ test "Markdown escapes names, prints overrides and follows the order of the colu
 test "an error stops the export, but a warning doesn't" {
   too_fine = entry("Width", "100 mm").adjusted(:finer)
   vanished = entry("Bore", "25 ±0.1 mm").adjusted(:coarser)
-  stale = Entry { ..entry("Gap", "30 mm"), override: parse_measurement("1 in") }
+  stale = Entry { ..entry("Gap", "30 mm"), override: parse_value("1 in") }
   expect render(sheet_of([too_fine]), :plain_text).contains("3.937 in")
   expect render(sheet_of([too_fine, vanished]), :markdown) fails RowHasError { index: 1 }
   expect render(sheet_of([stale, vanished]), :plain_text) fails RowHasError { index: 0 }
 }
 
 test "each row has one mark, which is on its source" (samples: List<Sample>, leading: System) {
-  entries = samples.map(sample => Entry("Part", sample.measurement()))
+  entries = samples.map(sample => Entry("Part", sample.value()))
   text = render(Sheet { ..sheet_of(entries), leading }, :plain_text)
   lines = text.lines().filter(line => line.starts_with("Part"))
   expect lines.size == entries.size
@@ -88,7 +88,7 @@ test "each row has one mark, which is on its source" (samples: List<Sample>, lea
 
 test "no value needs escaping in Markdown" (sample: Sample) {
   for unit in Unit.all {
-    printed = "{Sample { ..sample, unit }.measurement()}"
+    printed = "{Sample { ..sample, unit }.value()}"
     expect escape_markdown(printed) == printed
   }
 }

@@ -48,10 +48,11 @@ fn has_fraction(source: Measurement) -> Bool {
   source.figures().any(figure => figure.notation is :fractions)
 }
 
-pub fn best_precision(source: Measurement, unit: Unit, notation: Notation) -> Precision {
-  require not source.is_empty_range()
+// The finest of the precisions that each part would get alone.
+pub fn best_precision(parts: [Measurement], unit: Unit, notation: Notation) -> Precision {
+  require not parts.is_empty(), not parts.any(part => part.is_empty_range())
 
-  notation.resolving(resolution(source, unit))
+  notation.resolving(smallest(parts.map(part => resolution(part, unit))))
 }
 
 // How far a size or a limit of the partner is from the exact conversion, in the partner's unit.

@@ -1,6 +1,5 @@
 import ./conversion { convert }
-import ./parse { parse_measurement }
-import ./samples { Sample }
+import ./samples { Sample, parse_measurement }
 
 fn too_fine(source: Str, partner: Str) -> Bool {
   is_too_fine(parse_measurement(source), parse_measurement(partner))
@@ -12,7 +11,7 @@ fn too_coarse(source: Str, partner: Str) -> Bool {
 
 fn best_fit(typed: Str, unit: Unit, notation: Notation) -> Text {
   source = parse_measurement(typed)
-  "{convert(source, unit, best_precision(source, unit, notation))}"
+  "{convert(source, unit, best_precision([source], unit, notation))}"
 }
 
 test "digits that the source can't support are too fine" {
@@ -63,7 +62,7 @@ test "the best precision follows the source's digits" {
 test "the best decimals never mislead or lose a range" (sample: Sample) {
   source = sample.measurement()
   for unit in source.unit.partners() {
-    partner = convert(source, unit, best_precision(source, unit, :decimals))
+    partner = convert(source, unit, best_precision([source], unit, :decimals))
     expect not partner.is_empty_range()
     expect not is_too_fine(source, partner) and not is_too_coarse(source, partner)
   }

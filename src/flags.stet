@@ -3,7 +3,7 @@ import ./agreement { agrees, has_same_size, is_close, is_comparable, is_far_off,
 import ./fidelity { is_approximate, is_too_coarse, is_too_fine, shifts }
 import ./measurement { Measurement }
 
-// An error makes a row unfit to publish. The other flags are warnings.
+// An error makes a row unfit to publish. The other flags are warnings. The worst comes first.
 pub table Flag | label: Str        | is_error: Bool {
   vanished     | "needs precision" | true
   mismatched   | "unlike source"   | true
@@ -15,6 +15,16 @@ pub table Flag | label: Str        | is_error: Bool {
 }
 
 pub fn is_error(flag: Flag?) -> Bool { flag is some(raised) and raised.is_error }
+
+// The flag for a row, from those of its figures. They share one precision, so it's false only if
+// none of them needs it.
+pub fn worst(flags: [Flag?]) -> Flag? {
+  require not flags.is_empty()
+
+  Flag.all.first_where(flag => {
+    if flag is :too_fine { flags.all(each => each == flag) } else { flags.has(flag) }
+  })
+}
 
 pub fn check_conversion(source: Measurement, converted: Measurement) -> Flag? {
   claim (result == :vanished) == converted.has_no_room()

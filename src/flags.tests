@@ -1,12 +1,11 @@
 import ./conversion { convert }
 import ./fidelity { best_precision }
-import ./parse { parse_measurement }
-import ./samples { Digits, Sample }
+import ./samples { Digits, Sample, parse_measurement }
 import ./units { usual_partner }
 
 fn best_conversion(source: Measurement) -> Measurement {
   unit = usual_partner(source.unit)
-  convert(source, unit, best_precision(source, unit, :decimals))
+  convert(source, unit, best_precision([source], unit, :decimals))
 }
 
 fn verdict(source_text: Str, typed: Str) -> Flag? {

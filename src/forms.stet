@@ -3,9 +3,9 @@ import unicode
 import extra/term_ui as ui
 import extra/tui { Style }
 import ./app { App }
-import ./measurement { Measurement }
-import ./parse { parse_measurement }
+import ./parse { parse_value }
 import ./row { Entry }
+import ./value { Value }
 
 // What has been typed in a field, and why it was last refused.
 pub data Draft { text: Text = "", complaint: Text = "" }
@@ -47,6 +47,7 @@ const source_hint = """
   Size    25 mm         1 3/8 in
   Limit   40 C max      2.5 bar min
   Range   25 +-0.1 mm   25 +0.2/-0 mm   18 to 22 Nm
+  Box     120 x 80 x 40 mm max
   """
 
 pub fn row_form(edit app: App, edit draft: RowDraft) -> Bool {
@@ -58,7 +59,7 @@ pub fn row_form(edit app: App, edit draft: RowDraft) -> Bool {
 }
 
 fn submit_row(edit app: App, edit draft: RowDraft) -> Bool {
-  source = parse_measurement(draft.source.text) catch mistake {
+  source = parse_value(draft.source.text) catch mistake {
     draft.source.complaint = mistake.message
     return false
   }
@@ -98,8 +99,8 @@ fn submit_override(edit app: App, edit draft: Draft) -> Bool {
   true
 }
 
-fn parse_override(typed: Str, entry: Entry) -> Measurement? {
-  if typed.is_blank() { none } else { parse_measurement(typed, entry.unit, entry.source.kind()) }
+fn parse_override(typed: Str, entry: Entry) -> Value? {
+  if typed.is_blank() { none } else { parse_value(typed, entry.unit, entry.source.kind()) }
 }
 
 fn selected_entry(app: App) -> Entry { app.sheet.rows[app.selected].entry }

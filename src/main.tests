@@ -555,6 +555,21 @@ test "a revised size makes its override stale, and stops the export" {
   })
 }
 
+test "a revised dimension makes its override stale, and stops the export until it's undone" {
+  with_pump(() => {
+    writer = launch("new.json")
+    press(writer, "aCase\r120 x 80 x 40 mm max\ro4.7 x 3.14 x 1.57\r", "override agrees")
+    expect screen_of(writer).contains("4.7 × 3.14 × 1.57 in max")
+    press(writer, "e{clear_field}120 × 80 × 45 mm max\r", "stale override")
+    press(writer, "x", "Nothing can be exported")
+    press(writer, "zx\r", "Exported")
+    expect file_has(
+      "specifications.txt",
+      "Case  120 × 80 × 40 mm max *  4.7 × 3.14 × 1.57 in max\n",
+    )
+  })
+}
+
 test "an export that can't be written says so" {
   with_pump(() => {
     writer = launch("pump.json")

@@ -35,62 +35,49 @@ pub table Mistake | message: Str {
 const digit = ascii_set("0123456789")
 
 // `implied_unit` and `implied_kind` stand in for what the text leaves out.
-pub fn parse_measurement(
-  typed: Str,
-  implied_unit: Unit? = none,
-  implied_kind: Kind = :nominal,
-) -> Measurement {
+pub fn parse_value(typed: Str, implied_unit: Unit? = none, implied_kind: Kind = :nominal) -> Value {
   spec stated = reader.statement_in(tidy(typed), implied_kind)
 
   // **What's typed is read as the limits that it states,** with the digits that were typed.
   claim if succeeds {
     stated is some((wording, unit))
-      and result.is_read_from(wording)
-      and result.has_limits_of(wording)
+      and result.parts[0].is_read_from(wording)
+      and result.parts[0].has_limits_of(wording)
+      and result.is_dimensions() == (reader.cut_at_times(unit) is not none)
       and every named: Unit {
-        if reader.names(unit, named, implied_unit) { result.unit == named }
+        if reader.names(unit, named, implied_unit) { result.unit() == named }
       }
   }
 
-  // Nothing that's well formed is refused.
+  // No measurement that's well formed is refused.
   claim every expected: Measurement {
     if stated is some((wording, unit))
         and expected.is_read_from(wording)
         and not expected.has_no_room()
         and reader.names(unit, expected.unit, implied_unit)
         and not typed.contains(",") {
-      succeeds and result == expected
+      succeeds and result.parts == [expected]
     }
   }
 
-  // **A measurement reads back from its printed text,** with the same digits and unit.
+  // **A value reads back from its printed text,** with the same digits and unit.
   claim if succeeds { result.could_be_typed() }
-  claim every original: Measurement {
+  claim every original: Value {
     if original.could_be_typed() and typed == original.printed() and implied_kind is :nominal {
       succeeds and result == original
     }
-  } by {
-    reader.printed_text_is_read(original)
-    unfold original.could_be_typed()
-    prove reader.names(original.unit.symbol, original.unit, implied_unit)
   }
 
   // "1,250" is a thousand times larger in some countries than in others.
   if typed.contains(",") { fail Mistake.comma }
 
   plain = tidy(typed)
-  (form, unit) = read_statement(plain, implied_kind)
-  parsed = Measurement(form, read_unit(unit, implied_unit))
-  if parsed.is_empty_range() { fail Mistake.empty_range }
-  parsed
-}
-
-pub fn parse_value(typed: Str, implied_unit: Unit? = none, implied_kind: Kind = :nominal) -> Value {
-  if typed.contains(",") { fail Mistake.comma }
-
-  (form, rest) = read_statement(tidy(typed), implied_kind)
+  (form, rest) = read_statement(plain, implied_kind)
   if read_factor(rest) is some(second) { return read_dimensions(form, second, implied_unit) }
-  Value([parse_measurement(typed, implied_unit, implied_kind)])
+
+  parsed = Measurement(form, read_unit(rest, implied_unit))
+  if parsed.is_empty_range() { fail Mistake.empty_range }
+  Value([parsed])
 }
 
 // A dimension after the first, with any unit that came before its times sign, and the text after

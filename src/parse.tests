@@ -1,5 +1,5 @@
 import ./fraction { ratio }
-import ./samples { Dimensions, Sample }
+import ./samples { Dimensions, Sample, parse_measurement }
 import ./units { usual_partner }
 
 fn tidied(typed: Str) -> Text { "{parse_value(typed)}" }
@@ -66,7 +66,7 @@ test "a product, a count or another prefix isn't read as a known unit" {
 }
 
 fn complaint(typed: Str, implied_unit: Unit? = none) -> Text {
-  _ = parse_measurement(typed, implied_unit) catch mistake { return mistake.message }
+  _ = parse_value(typed, implied_unit) catch mistake { return mistake.message }
   "none"
 }
 
@@ -116,6 +116,7 @@ test "a unit and a kind are implied only where the text has none" {
 
 const pieces = [
   "0", "1", "3", "16", "2.50", "3/8", " ", " ", "/", ".", "-", "+", "/-", "±", " to ", "max", "é",
+  "x",
 ]
 
 test "whatever is accepted reads back the same from its printed text" (
@@ -123,8 +124,8 @@ test "whatever is accepted reads back the same from its printed text" (
   unit: Unit,
 ) {
   typed = choices.first_items(8).map(choice => pieces[choice % pieces.size]).join("")
-  parsed = parse_measurement(typed, unit) catch Mistake(_) { return }
-  expect parse_measurement("{parsed}") == parsed
+  parsed = parse_value(typed, unit) catch Mistake(_) { return }
+  expect parse_value("{parsed}") == parsed
 }
 
 test "odd spaces and a true minus sign don't change what's read" (sample: Sample) {

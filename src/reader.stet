@@ -135,6 +135,20 @@ pub spec fn statement_in(text: [u8], implied_kind: Kind) -> (Wording, [u8])? {
   if kind is none { (wording, unit.trim()) } else { none }
 }
 
+const letter_x = ascii_set("xX")
+
+// What comes before the first times sign, and after it.
+pub spec fn cut_at_times(text: [u8]) -> ([u8], [u8])? {
+  opaque
+
+  letter = text.find_in_or_end(letter_x)
+  if text.find_bytes("×") is some(sign) and sign < letter {
+    return (text[..sign], text[sign + 2..])
+  }
+
+  if letter == text.size { none } else { (text[..letter], text[letter + 1..]) }
+}
+
 // Other spellings of a unit are only tested.
 pub spec fn names(text: [u8], unit: Unit, implied: Unit?) -> Bool {
   if text.size == 0 { implied == unit } else { text == unit.symbol }

@@ -1,39 +1,39 @@
 // One row of the table: what the writer entered, and what follows from it.
-import ./agreement { agrees, is_comparable, is_far_off, is_stale }
-import ./conversion { convert }
+import ./agreement { has_far_off_figure, is_sound_override, is_stale_value }
+import ./conversion { convert_each }
 import ./fidelity { best_precision }
-import ./flags { Flag, check_conversion, check_override, is_error }
-import ./measurement { Measurement }
+import ./flags { Flag, check_conversion, check_override, is_error, worst }
 import ./precision { Precision }
 import ./units { System, Unit, usual_partner }
+import ./value { Value }
 
 // What the writer chose. `unit` and `precision` are the partner column's, and an override is
 // printed there in place of the conversion. `other_precision` is the one that the row last had in
 // the notation that isn't in use, or none if it hasn't been in that notation yet.
 pub data Entry {
   name: Text,
-  source: Measurement,
+  source: Value,
   unit: Unit,
   precision: Precision,
   other_precision: Precision? = none,
-  override: Measurement? = none,
-} where unit.is_partner_of(source.unit) and other_precision?.notation() != precision.notation()
+  override: Value? = none,
+} where unit.is_partner_of(source.unit()) and other_precision?.notation() != precision.notation()
 
 pub spec fn Entry.could_be_typed(self) -> Bool {
   @source.could_be_typed() and (@override else @source).could_be_typed()
 }
 
-pub fn Entry.new(name: Str, source: Measurement) -> Entry {
-  unit = usual_partner(source.unit)
-  Entry { name, source, unit, precision: best_precision(source, unit, :decimals) }
+pub fn Entry.new(name: Str, source: Value) -> Entry {
+  unit = usual_partner(source.unit())
+  Entry { name, source, unit, precision: best_precision(source.parts, unit, :decimals) }
 }
 
 // The writer's choices are kept for as long as they suit the source. An override is always kept,
 // so that it's flagged if it no longer agrees.
-pub fn Entry.revised(self, name: Str, source: Measurement) -> Entry {
+pub fn Entry.revised(self, name: Str, source: Value) -> Entry {
   claim result.name == name and result.source == source and result.override == @override
 
-  if @unit.is_partner_of(source.unit) {
+  if @unit.is_partner_of(source.unit()) {
     Entry { ..self, name, source }
   } else {
     Entry { ..Entry(name, source), override: @override }
@@ -49,14 +49,15 @@ pub fn Entry.adjusted(self, adjustment: Adjustment) -> Entry {
 
   var unit = @unit, precision = @precision, other_precision = @other_precision
   match adjustment {
-    :next_unit => unit = next_partner(@source.unit, unit)
+    :next_unit => unit = next_partner(@source.unit(), unit)
     :other_notation => {
-      precision = @other_precision else best_precision(@source, unit, precision.notation().other())
+      precision =
+        @other_precision else best_precision(@source.parts, unit, precision.notation().other())
       other_precision = @precision
     }
     :finer => precision = precision.finer() else precision
     :coarser => precision = precision.coarser() else precision
-    :best_fit => precision = best_precision(@source, unit, precision.notation())
+    :best_fit => precision = best_precision(@source.parts, unit, precision.notation())
   }
 
   Entry { ..self, unit, precision, other_precision }
@@ -68,14 +69,10 @@ fn next_partner(source: Unit, current: Unit) -> Unit {
   partners[(position + 1) % partners.size]
 }
 
-pub type Row {
-  pub readonly entry: Entry,
-  pub readonly converted: Measurement,
-  pub readonly flag: Flag?,
-}
+pub type Row { pub readonly entry: Entry, pub readonly converted: Value, pub readonly flag: Flag? }
   // **No drift.** The converted figures always come straight from the source.
-  claim @converted == convert(@entry.source, @entry.unit, @entry.precision)
-  claim @converted.unit == @entry.unit
+  claim @converted == convert_each(@entry.source, @entry.unit, @entry.precision)
+  claim @converted.unit() == @entry.unit
 
   // The flag depends on nothing but the row's figures.
   claim @flag == flag_for(@entry.source, @entry.override, @converted)
@@ -87,12 +84,15 @@ pub type Row {
   claim is_error(@flag) or (@entry.override else @converted).is_within(@entry.source)
 
   // **No converted figure is far off without a flag.**
-  claim if @entry.override is none and is_far_off(@entry.source, @converted) { @flag is not none }
+  claim if @entry.override is none and has_far_off_figure(@entry.source, @converted) {
+    @flag is not none
+  }
 
   // **A stale override is flagged,** however its source came to change.
-  claim (@flag == :disagrees) == (@entry.override is some(typed) and is_stale(@entry.source, typed))
-  claim if @entry.override is some(typed) and not is_error(@flag) {
-    is_comparable(@entry.source, typed) and agrees(@entry.source, typed)
+  claim (@flag == :disagrees)
+    == (@entry.override is some(typed) and is_stale_value(@entry.source, typed))
+  claim if @entry.override is some(typed) {
+    is_error(@flag) == not is_sound_override(@entry.source, typed)
   }
 
   // So every row can be saved as text, and read back.
@@ -102,17 +102,20 @@ pub fn Row.new(take entry: Entry) -> Row {
   proved require entry.could_be_typed()
   claim result.entry == entry
 
-  converted = convert(entry.source, entry.unit, entry.precision)
+  converted = convert_each(entry.source, entry.unit, entry.precision)
   flag = flag_for(entry.source, entry.override, converted)
   Row { entry, converted, flag }
 }
 
-fn flag_for(source: Measurement, override: Measurement?, converted: Measurement) -> Flag? {
-  if override is some(typed) {
-    check_override(source, typed, converted)
-  } else {
-    check_conversion(source, converted)
-  }
+fn flag_for(source: Value, override: Value?, converted: Value) -> Flag? {
+  if override is some(typed) and typed.parts.size != source.parts.size { return :mismatched }
+  worst(List.filled_by(source.parts.size, index => {
+    if override is some(typed) {
+      check_override(source.parts[index], typed.parts[index], converted.parts[index])
+    } else {
+      check_conversion(source.parts[index], converted.parts[index])
+    }
+  }))
 }
 
 // **A look changes nothing.** Switching notation and back gives the same figures and flag.
@@ -123,7 +126,7 @@ pub proof fn switching_back_restores_the_row(before: Row, back: Row) {
 }
 
 // The figures for the partner column, or none if its range has vanished.
-pub fn Row.partner(self) -> Measurement? {
+pub fn Row.partner(self) -> Value? {
   claim if result is some(shown) { not shown.has_no_room() }
   claim @has_error() or (result is some(shown) and shown.is_within(@entry.source))
 
@@ -132,9 +135,9 @@ pub fn Row.partner(self) -> Measurement? {
 
 pub fn Row.has_error(self) -> Bool { is_error(@flag) }
 
-pub fn Row.is_source_in(self, system: System) -> Bool { @entry.source.unit.system == system }
+pub fn Row.is_source_in(self, system: System) -> Bool { @entry.source.unit().system == system }
 
 // What stands in that system's column.
-pub fn Row.measurement_in(self, system: System) -> Measurement? {
+pub fn Row.measurement_in(self, system: System) -> Value? {
   if @is_source_in(system) { @entry.source } else { @partner() }
 }

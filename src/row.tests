@@ -1,8 +1,9 @@
-import ./parse { parse_measurement }
-import ./samples { Sample }
+import ./figure { Figure }
+import ./parse { Mistake, parse_value }
+import ./samples { Dimensions, Sample }
 
 fn entry_after(source: Str, adjustments: [Adjustment]) -> Entry {
-  var entry = Entry("Width", parse_measurement(source))
+  var entry = Entry("Width", parse_value(source))
   for adjustment in adjustments { entry = entry.adjusted(adjustment) }
   entry
 }
@@ -55,33 +56,130 @@ test "a figure that's far off is flagged, however few digits its source has" {
 
 test "a revised source keeps its partner's settings, unless it needs another unit" {
   entry = entry_after("100 mm", [:other_notation])
-  expect shown(entry.revised("Width", parse_measurement("50 mm"))) == ("1 31/32 in", none)
-  expect shown(entry.revised("Width", parse_measurement("2.00 in"))) == ("50.8 mm", none)
+  expect shown(entry.revised("Width", parse_value("50 mm"))) == ("1 31/32 in", none)
+  expect shown(entry.revised("Width", parse_value("2.00 in"))) == ("50.8 mm", none)
 }
 
 test "after any adjustments, a tour of the units ends where it began" (
   sample: Sample,
   adjustments: List<Adjustment>,
 ) {
-  var entry = Entry("Width", sample.measurement())
+  var entry = Entry("Width", sample.value())
   for adjustment in adjustments { entry = entry.adjusted(adjustment) }
   before = Row(entry)
-  for _ in entry.source.unit.partners() { entry = entry.adjusted(:next_unit) }
-  expect Row(entry) == before and entry.source == sample.measurement()
+  for _ in entry.source.unit().partners() { entry = entry.adjusted(:next_unit) }
+  expect Row(entry) == before and entry.source == sample.value()
 }
 
 test "an override is checked again whenever its source is revised" {
-  entry = Entry { ..entry_after("25 mm", []), override: parse_measurement("1 in") }
+  entry = Entry { ..entry_after("25 mm", []), override: parse_value("1 in") }
   expect shown(entry) == ("1 in", none)
-  expect shown(entry.revised("Width", parse_measurement("28 mm"))) == ("1 in", :disagrees)
-  expect shown(entry.revised("Width", parse_measurement("25 kg"))) == ("1 in", :mismatched)
+  expect shown(entry.revised("Width", parse_value("28 mm"))) == ("1 in", :disagrees)
+  expect shown(entry.revised("Width", parse_value("25 kg"))) == ("1 in", :mismatched)
 }
 
 test "an override can stand in for a range that has vanished" {
   entry = Entry {
     ..entry_after("25 ±0.1 mm", [:coarser]),
-    override: parse_measurement("0.984 ±0.003 in"),
+    override: parse_value("0.984 ±0.003 in"),
   }
 
   expect shown(entry) == ("0.984 ±0.003 in", none)
+}
+
+test "dimensions start with no flag, and each is rounded in its limit's direction" {
+  expect shown(entry_after("120 x 80 x 40 mm", [])) == ("4.72 × 3.15 × 1.57 in", none)
+  expect shown(entry_after("120x80x40mm max", [])) == ("4.72 × 3.14 × 1.57 in max", none)
+  expect shown(entry_after("120x80x40mm max", [:other_notation]))
+    == ("4 23/32 × 3 1/8 × 1 9/16 in max", none)
+  expect shown(entry_after("min 120 mm X 80 mm X 40 mm", [])) == ("4.73 × 3.15 × 1.58 in min", none)
+  expect shown(entry_after(`8 1/2" × 11"`, [])) == ("215.9 × 279.4 mm", none)
+}
+
+test "dimensions are too coarse if any figure is, and too fine only if all are" {
+  plate = "1200 x 800 x 1.5 mm"
+  expect shown(entry_after(plate, [])) == ("47.244 × 31.496 × 0.059 in", none)
+  expect shown(entry_after(plate, [:finer])).1 == :too_fine
+  expect shown(entry_after(plate, [:finer, :best_fit, :coarser]))
+    == ("47.24 × 31.50 × 0.06 in", none)
+  expect shown(entry_after(plate, [:finer, :best_fit, :coarser, :coarser]))
+    == ("47.2 × 31.5 × 0.1 in", :too_coarse)
+}
+
+fn with_override(entry: Entry, typed: Str) -> Entry {
+  Entry { ..entry, override: parse_value(typed, entry.unit, entry.source.kind()) }
+}
+
+fn verdict(source: Str, typed: Str) -> Flag? {
+  Row(with_override(entry_after(source, []), typed)).flag
+}
+
+test "each figure of an override is judged at its own digits, against the one in its place" {
+  expect verdict("1200 x 800 x 1.5 mm", "47.24 x 31.5 x 0.06") is none
+  expect verdict("1200 x 800 x 1.5 mm", "47.2 x 31.5 x 0.06") == :approximate
+  expect verdict("120 x 80 x 40 mm max", "4.7 x 3.14 x 1.57") is none
+  expect verdict("120 x 80 x 40 mm max", "4.72 x 3.10 x 1.57") == :disagrees
+  expect verdict("120 x 80 x 40 mm max", "4.72 x 3.10 x 1.58") == :unsafe_limit
+  expect verdict("120 x 80 x 40 mm", "3.15 x 4.72 x 1.57") == :disagrees
+}
+
+test "an override needs as many figures as its source" {
+  expect verdict("120 x 80 x 40 mm max", each("4.72 x 3.14", "4.72")) == :mismatched
+  expect verdict(each("120 x 80 mm", "120 mm", "120 ±1 mm"), "4.72 x 3.15 x 1.57") == :mismatched
+}
+
+// The flag for a set of dimensions, in the ticket's words.
+fn worst_of(alone: [Row]) -> Flag? {
+  for flag in [Flag.mismatched, :unsafe_limit, :disagrees, :approximate, :too_coarse] {
+    if alone.any(row => row.flag == flag) { return flag }
+  }
+
+  if alone.all(row => row.flag == :too_fine) { :too_fine } else { none }
+}
+
+// A row for each figure, with the unit and the precision of the whole.
+fn split_up(entry: Entry, sample: Dimensions) -> List<Entry> {
+  sample.each_alone().map(typed => Entry { ..entry, source: parse_value(typed) })
+}
+
+test "after any keys, each dimension has the figure and the checks that it would have alone" (
+  sample: Dimensions,
+  adjustments: List<Adjustment>,
+) {
+  var entry = Entry("Case", sample.value())
+  for adjustment in adjustments {
+    entry = entry.adjusted(adjustment)
+    alone = split_up(entry, sample).map(one => Row(one))
+    expect Row(entry).converted.parts == alone.flat_map(row => row.converted.parts)
+    expect Row(entry).flag == worst_of(alone)
+
+    own_best = alone.map(row => row.entry.adjusted(:best_fit).precision)
+    expect entry.adjusted(:best_fit).precision
+      == own_best.max_by(precision => precision.denominator().to_int() else panic("it's small"))
+  }
+}
+
+type Slip = Int where -1 <= it <= 1
+type Places = Int where 0 <= it <= 5
+
+test "an override that's near its source gets the worst flag that its figures would get alone" (
+  sample: Dimensions,
+  typing: [(Places, Slip); 3],
+) {
+  entry = Entry("Case", sample.value())
+  singles = split_up(entry, sample)
+  figures = List.filled_by(singles.size, index => {
+    (places, slip) = typing[index]
+    fair = Row(Entry { ..singles[index], precision: :decimals(places) }).converted.parts[0]
+    Figure.decimal(fair.first_figure().value.numerator.add_int(slip), places)
+  })
+
+  typed = figures.map(figure => "{figure}").join(" x ")
+  if figures.any(figure => figure.value.numerator.sign() <= 0) {
+    expect with_override(entry, typed) fails Mistake.not_above_zero
+    return
+  }
+
+  alone = List.filled_by(singles.size, at => Row(with_override(singles[at], "{figures[at]}")))
+  expect Row(with_override(entry, typed)).flag == worst_of(alone)
 }

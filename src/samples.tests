@@ -1,7 +1,13 @@
 // Source values of every form, for tests with generated inputs.
-import ./measurement { Measurement }
-import ./parse { parse_measurement }
+import ./measurement { Kind, Measurement }
+import ./parse { parse_value }
 import ./units { Unit }
+import ./value { Value }
+
+pub fn parse_measurement(typed: Str, unit: Unit? = none, kind: Kind = :nominal) -> Measurement {
+  [only] = parse_value(typed, unit, kind).parts else panic("it's a set of dimensions")
+  only
+}
 
 pub type Shape = nominal | minimum | maximum | limits | plus_minus | deviations
 pub type Digits = whole | hundredths | sixteenths
@@ -17,7 +23,9 @@ pub fn Digits.write(self, steps: Int) -> Text {
   }
 }
 
-pub fn Sample.measurement(self) -> Measurement {
+pub fn Sample.measurement(self) -> Measurement { @value().parts[0] }
+
+pub fn Sample.value(self) -> Value {
   size = @digits.write(@steps)
   typed = match @shape {
     :nominal => size
@@ -28,7 +36,7 @@ pub fn Sample.measurement(self) -> Measurement {
     :deviations => "{size} +{@digits.write(@spread)}/-0"
   }
 
-  parse_measurement(typed, @unit)
+  parse_value(typed, @unit)
 }
 
 pub type Limit = nominal | minimum | maximum
@@ -53,3 +61,5 @@ pub fn Dimensions.joined_by(self, joint: Str) -> Text { @figures().join(joint) +
 
 // Each figure, as it would be typed in a row of its own.
 pub fn Dimensions.each_alone(self) -> List<Text> { @figures().map(figure => figure + @ending()) }
+
+pub fn Dimensions.value(self) -> Value { parse_value(@joined_by(" x ")) }

@@ -1,10 +1,10 @@
 // The whole table, and the JSON that it's saved as.
 import json { Json }
-import ./measurement { Measurement }
-import ./parse { parse_measurement }
+import ./parse { parse_value }
 import ./precision { Precision }
 import ./row { Entry, Row }
 import ./units { System, Unit }
+import ./value { Value }
 
 // `leading` is the system whose column comes first. Rows are frozen so that undo can share them.
 pub data Sheet {
@@ -136,10 +136,10 @@ fn SavedRow.to_entry(self) -> Entry {
 
   claim if succeeds { result.could_be_typed() }
 
-  source = read_measurement("source", @source)
+  source = read_value("source", @source)
   unit = Unit.from_spelling(@unit) else fail Unreadable { reason: "its unit isn't known" }
-  if not unit.is_partner_of(source.unit) {
-    fail Unreadable { reason: "{unit.symbol} can't be the partner of {source.unit.symbol}" }
+  if not unit.is_partner_of(source.unit()) {
+    fail Unreadable { reason: "{unit.symbol} can't be the partner of {source.unit().symbol}" }
   }
 
   precision = Precision.from_text(@step)
@@ -149,7 +149,7 @@ fn SavedRow.to_entry(self) -> Entry {
     entry.other_precision = read_other_precision(step, precision)
   }
 
-  if @override is some(typed) { entry.override = read_measurement("override", typed) }
+  if @override is some(typed) { entry.override = read_value("override", typed) }
   entry
 }
 
@@ -163,12 +163,12 @@ fn read_other_precision(step: Str, in_use: Precision) -> Precision {
   other
 }
 
-fn read_measurement(field: Str, text: Str) -> Measurement {
-  claim every saved: Measurement {
+fn read_value(field: Str, text: Str) -> Value {
+  claim every saved: Value {
     if text == saved.printed() and saved.could_be_typed() { succeeds and result == saved }
   }
 
   claim if succeeds { result.could_be_typed() }
 
-  parse_measurement(text) catch mistake { fail Unreadable { reason: "{field}: {mistake.message}" } }
+  parse_value(text) catch mistake { fail Unreadable { reason: "{field}: {mistake.message}" } }
 }

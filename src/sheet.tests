@@ -1,10 +1,19 @@
 import ./row { Adjustment }
-import ./samples { Sample }
+import ./samples { Dimensions, Sample }
 
 const saved_pump = `{"title": "Pump", "leading": "inch_based", "rows": [`
   + `{"name": "Bore", "source": "25 mm", "unit": "in", "step": "1/16", "override": "1 in"}]}`
 
-data Recipe { name: Text, source: Sample, adjustments: List<Adjustment>, override: Sample? }
+type Typed = single(Sample) | dimensions(Dimensions)
+
+fn Typed.value(self) -> Value {
+  match self {
+    :single(sample) => sample.value()
+    :dimensions(sample) => sample.value()
+  }
+}
+
+data Recipe { name: Text, source: Typed, adjustments: List<Adjustment>, override: Typed? }
 
 test "a table is the same after it's saved and opened" (
   title: Text,
@@ -13,9 +22,9 @@ test "a table is the same after it's saved and opened" (
 ) {
   var sheet = Sheet { title, leading }
   for recipe in recipes {
-    var entry = Entry(recipe.name, recipe.source.measurement())
+    var entry = Entry(recipe.name, recipe.source.value())
     for adjustment in recipe.adjustments { entry = entry.adjusted(adjustment) }
-    entry.override = recipe.override.map(sample => sample.measurement())
+    entry.override = recipe.override.map(sample => sample.value())
     sheet.rows.push(Frozen.of(Row(entry)))
   }
 

@@ -1,4 +1,5 @@
 // What stands in a column: one measurement, or a set of dimensions such as 120 × 80 × 40 mm max.
+import ./fraction { Fraction, smallest }
 import ./measurement { Kind, Measurement }
 import ./units { Unit }
 
@@ -27,6 +28,24 @@ pub fn Value.unit(self) -> Unit { @parts[0].unit }
 pub fn Value.kind(self) -> Kind { @parts[0].kind() }
 
 pub fn Value.is_dimensions(self) -> Bool { @parts.size > 1 }
+
+// The step of the most precise figure.
+pub fn Value.step(self) -> Fraction { smallest(@parts.map(part => part.step())) }
+
+pub spec fn Value.has_no_room(self) -> Bool { @parts.any(part => part.has_no_room()) }
+
+// Only a single measurement can be a range.
+pub fn Value.is_empty_range(self) -> Bool {
+  claim result == @has_no_room()
+
+  @parts[0].is_empty_range()
+}
+
+// Whether there's a figure for each of the source's, and it's within that one's limits.
+pub spec fn Value.is_within(self, source: Value) -> Bool {
+  @parts.size == source.parts.size
+    and every index, part in @parts { part.is_within(source.parts[index]) }
+}
 
 // A conversion may not be, since a dimension can round to zero.
 pub spec fn Value.could_be_typed(self) -> Bool {
