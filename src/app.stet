@@ -1,5 +1,5 @@
 // The table while it's being edited, with its selection and its undo history.
-import ./row { Adjustment, Entry, Row }
+import ./measured_row { Adjustment, Entry, MeasuredRow }
 import ./sheet { Sheet }
 
 type Checkpoint { sheet: Sheet, selected: Size }
@@ -19,7 +19,7 @@ pub type App {
 pub fn App.new(take sheet: Sheet) -> App { App { sheet } }
 
 // This is none only if the table is empty.
-pub fn App.selected_row(self) -> Frozen<Row>? { @sheet.rows.get(@selected) }
+pub fn App.selected_row(self) -> Frozen<MeasuredRow>? { @sheet.rows.get(@selected) }
 
 pub fn App.select(edit self, index: Size) {
   require index < @sheet.rows.size or index == 0
@@ -52,7 +52,7 @@ pub fn App.add_below(edit self, take entry: Entry) {
 
   @begin_change()
   if not @sheet.rows.is_empty() { @selected += 1 }
-  @sheet.rows.insert(@selected, Frozen.of(Row(entry)))
+  @sheet.rows.insert(@selected, Frozen.of(MeasuredRow(entry)))
 }
 
 pub fn App.replace_selected(edit self, take entry: Entry) {
@@ -61,7 +61,7 @@ pub fn App.replace_selected(edit self, take entry: Entry) {
 
   if entry == @sheet.rows[@selected].entry { return }
   @begin_change()
-  @sheet.rows[@selected] = Frozen.of(Row(entry))
+  @sheet.rows[@selected] = Frozen.of(MeasuredRow(entry))
 }
 
 pub fn App.adjust_selected(edit self, adjustment: Adjustment) {

@@ -58,7 +58,7 @@ test "after any steps, each row has the precision that it last had in each notat
   steps: List<Step>,
 ) {
   height = parse_value(Source.height.typed)
-  var app = App(Sheet { rows: List.filled(2, Frozen.of(Row(Entry("Part", height)))) })
+  var app = App(Sheet { rows: List.filled(2, Frozen.of(MeasuredRow(Entry("Part", height)))) })
   var model = List.filled(2, ModelRow(height)), history = List<List<ModelRow>>()
   for step in steps {
     before = model

@@ -3,13 +3,13 @@ import ./conversion { no_bad_part_passes_in_print }
 import ./export { Format, label }
 import ./fraction { Fraction }
 import ./reader
-import ./row { Row }
+import ./measured_row { MeasuredRow }
 import ./sheet { Sheet }
 import ./units { System }
 import ./value { Value }
 
 // The source has the mark, and its partner has none.
-pub spec fn cell_of(row: Row, system: System, format: Format) -> [u8] {
+pub spec fn cell_of(row: MeasuredRow, system: System, format: Format) -> [u8] {
   opaque
 
   source = row.entry.source
@@ -20,10 +20,10 @@ pub spec fn cell_of(row: Row, system: System, format: Format) -> [u8] {
   }
 }
 
-spec fn partner_of(row: Row) -> Value { row.entry.override else row.converted }
+spec fn partner_of(row: MeasuredRow) -> Value { row.entry.override else row.converted }
 
 // **An exported partner is safe as it's printed,** figure by figure.
-pub proof fn exported_partner_is_safe(row: Row, index: Size, actual: Fraction) {
+pub proof fn exported_partner_is_safe(row: MeasuredRow, index: Size, actual: Fraction) {
   require not row.has_error(), index < row.entry.source.parts.size
 
   spec source = row.entry.source.parts[index]
@@ -37,7 +37,7 @@ pub proof fn exported_partner_is_safe(row: Row, index: Size, actual: Fraction) {
 }
 
 // **It's in its own system's column, and has no mark.**
-pub proof fn exported_partner_is_unmarked(row: Row) {
+pub proof fn exported_partner_is_unmarked(row: MeasuredRow) {
   require not row.has_error()
 
   claim partner_of(row).unit().system == row.entry.source.unit().system.other()

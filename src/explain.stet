@@ -6,10 +6,10 @@ import ./flags { Flag }
 import ./fraction { Fraction, ratio, smallest }
 import ./measurement { Kind }
 import ./precision { Notation, Precision }
-import ./row { Entry, Row }
+import ./measured_row { Entry, MeasuredRow }
 
 // The unrounded conversion, to three more places than the source or the column needs.
-pub fn exact_value(row: Row) -> Text {
+pub fn exact_value(row: MeasuredRow) -> Text {
   Entry { source, unit, .. } = row.entry
   best_fit = convert_each(source, unit, best_precision(source.parts, unit, :decimals))
   step = smallest([best_fit.step(), row.converted.step()]).scaled(over: 1000)
@@ -27,7 +27,7 @@ fn leading_digits(value: Fraction, precision: Precision) -> Text {
   if cut_off.value.equals(value.abs()) { digits.without_trailing_zeros() } else { "{digits}…" }
 }
 
-pub fn rounded_value(row: Row) -> Text {
+pub fn rounded_value(row: MeasuredRow) -> Text {
   value = if row.converted.is_empty_range() { "nothing is left" } else { "{row.converted}" }
   "{value} ({direction(row.converted.kind())}, in steps of {row.entry.precision.text()})"
 }
@@ -46,7 +46,7 @@ table kind_name(kind: Kind) -> Str {
   :range   => "a range"
 }
 
-pub fn advice(row: Row, flag: Flag) -> Text {
+pub fn advice(row: MeasuredRow, flag: Flag) -> Text {
   retype = "Press o to retype or clear it."
   match flag {
     :vanished => "This range vanishes under rounding, and needs more precision. {remedy(row)}"
@@ -68,10 +68,10 @@ fn shape_needed(entry: Entry) -> Text {
   if entry.override is some(typed) and typed.is_dimensions() { "just {kind}" } else { kind }
 }
 
-fn remedy(row: Row) -> Text {
-  if Row(row.entry.adjusted(:best_fit)).flag is none {
+fn remedy(row: MeasuredRow) -> Text {
+  if MeasuredRow(row.entry.adjusted(:best_fit)).flag is none {
     "Press b for the best precision."
-  } else if Row(row.entry.adjusted(:other_notation)).flag is none {
+  } else if MeasuredRow(row.entry.adjusted(:other_notation)).flag is none {
     "Press f to use decimals."
   } else {
     "Press f to use decimals, and then b for the best precision."

@@ -1,49 +1,51 @@
 import ./parse { parse_value }
-import ./row { Adjustment }
+import ./measured_row { Adjustment }
 import ./samples { Dimensions, Sample }
 
 fn entry(source: Str) -> Entry { Entry("Width", parse_value(source)) }
 
 test "the exact value ends in an ellipsis only if digits are left out" {
-  expect exact_value(Row(entry("25 ±0.1 mm"))) == "0.980314… to 0.988188… in"
-  expect exact_value(Row(entry("3/8 in"))) == "9.525 mm"
-  expect exact_value(Row(entry("100 in"))) == "2540 mm"
-  expect exact_value(Row(entry("0 F"))) == "-17.7777… °C"
-  expect exact_value(Row(entry("120 x 127 x 40 mm max"))) == "4.72440… × 5 × 1.57480… in"
+  expect exact_value(MeasuredRow(entry("25 ±0.1 mm"))) == "0.980314… to 0.988188… in"
+  expect exact_value(MeasuredRow(entry("3/8 in"))) == "9.525 mm"
+  expect exact_value(MeasuredRow(entry("100 in"))) == "2540 mm"
+  expect exact_value(MeasuredRow(entry("0 F"))) == "-17.7777… °C"
+  expect exact_value(MeasuredRow(entry("120 x 127 x 40 mm max"))) == "4.72440… × 5 × 1.57480… in"
 }
 
 test "the rounded value says which way it went" {
-  expect rounded_value(Row(entry("100 mm max"))) == "3.93 in max (downward, in steps of 0.01)"
-  expect rounded_value(Row(entry("25 ±0.1 mm").adjusted(:coarser)))
+  expect rounded_value(MeasuredRow(entry("100 mm max")))
+    == "3.93 in max (downward, in steps of 0.01)"
+  expect rounded_value(MeasuredRow(entry("25 ±0.1 mm").adjusted(:coarser)))
     == "nothing is left (inward, in steps of 0.01)"
 }
 
 test "the advice for a vanished range names a key that brings it back" {
-  expect advice(Row(entry("25 ±0.1 mm").adjusted(:coarser)), :vanished).contains("Press b")
-  expect advice(Row(entry("25 ±0.01 mm").adjusted(:other_notation)), :vanished).contains("Press f")
+  expect advice(MeasuredRow(entry("25 ±0.1 mm").adjusted(:coarser)), :vanished).contains("Press b")
+  expect advice(MeasuredRow(entry("25 ±0.01 mm").adjusted(:other_notation)), :vanished)
+    .contains("Press f")
 }
 
 test "the advice adds b if the decimals that f goes back to are flagged too" {
-  row = Row(entry("25 ±0.01 mm").adjusted(each(:coarser, :finer)).adjusted(:other_notation))
+  row = MeasuredRow(entry("25 ±0.01 mm").adjusted(each(:coarser, :finer)).adjusted(:other_notation))
   expect advice(row, :vanished).contains("Press f to use decimals, and then b")
   expect after_advice(row).flag is none
 }
 
 test "the advice for an override that's unlike its source says what it has to be" {
-  row = Row(Entry { ..entry("25 ±0.1 mm"), override: parse_value("1 in") })
+  row = MeasuredRow(Entry { ..entry("25 ±0.1 mm"), override: parse_value("1 in") })
   expect advice(row, :mismatched)
     == "The override has to be a range in inch-based units of length. Press o to retype or clear it."
 }
 
 test "the advice for an override with another count of figures says how many it needs" {
-  box = Row(Entry { ..entry("120 x 80 x 40 mm max"), override: parse_value("4.72 in max") })
+  box = MeasuredRow(Entry { ..entry("120 x 80 x 40 mm max"), override: parse_value("4.72 in max") })
   expect advice(box, :mismatched).contains("has to be 3 dimensions, each a maximum in inch-based")
-  width = Row(Entry { ..entry("120 mm"), override: parse_value("4.72 x 3.15 in") })
+  width = MeasuredRow(Entry { ..entry("120 mm"), override: parse_value("4.72 x 3.15 in") })
   expect advice(width, :mismatched).contains("has to be just a nominal size in inch-based")
 }
 
 // Presses each key that the row's advice names, in order.
-fn after_advice(row: Row) -> Row {
+fn after_advice(row: MeasuredRow) -> MeasuredRow {
   flag = row.flag else return row
   var followed = row.entry
   for word in advice(row, flag).words() {
@@ -51,7 +53,7 @@ fn after_advice(row: Row) -> Row {
     if word == "b" { followed = followed.adjusted(:best_fit) }
   }
 
-  Row(followed)
+  MeasuredRow(followed)
 }
 
 test "after any adjustments, following the advice clears the flag" (
@@ -63,7 +65,7 @@ test "after any adjustments, following the advice clears the flag" (
     var adjusted = Entry("Width", source)
     for adjustment in adjustments {
       adjusted = adjusted.adjusted(adjustment)
-      expect after_advice(Row(adjusted)).flag is none
+      expect after_advice(MeasuredRow(adjusted)).flag is none
     }
   }
 }

@@ -1,7 +1,7 @@
 // Writes the table for a manual, with its columns aligned and its source values marked.
 import unicode
 import ./cells { cell_of, is_filled_out, is_indented, is_padded, is_table_of, joined, spaces }
-import ./row { Row }
+import ./measured_row { MeasuredRow }
 import ./sheet { Sheet }
 import ./units { System }
 
@@ -90,7 +90,7 @@ fn value_column(sheet: Sheet, system: System, format: Format) -> List<Text> {
 }
 
 // No figure or unit has a character that Markdown needs escaped.
-fn value_cell(row: Row, system: System, format: Format) -> Text {
+fn value_cell(row: MeasuredRow, system: System, format: Format) -> Text {
   claim result == cell_of(row, system, format)
 
   value = row.measurement_in(system) else panic("a row with no error has both of its figures")

@@ -1,12 +1,12 @@
 import ./parse { parse_value }
-import ./row { Entry }
+import ./measured_row { Entry }
 import ./samples { Sample }
 import ./units { Unit }
 
 fn entry(name: Str, source: Str) -> Entry { Entry(name, parse_value(source)) }
 
 fn sheet_of(entries: [Entry]) -> Sheet {
-  Sheet { title: "Pump", rows: entries.map(one => Frozen.of(Row(one))) }
+  Sheet { title: "Pump", rows: entries.map(one => Frozen.of(MeasuredRow(one))) }
 }
 
 test "plain text lines up its columns and its numbers" {

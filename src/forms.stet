@@ -4,7 +4,7 @@ import extra/term_ui as ui
 import extra/tui { Style }
 import ./app { App }
 import ./parse { parse_value }
-import ./row { Entry }
+import ./measured_row { Entry }
 import ./value { Value }
 
 // What has been typed in a field, and why it was last refused.

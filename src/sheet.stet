@@ -2,7 +2,7 @@
 import json { Json }
 import ./parse { parse_value }
 import ./precision { Precision }
-import ./row { Entry, Row }
+import ./measured_row { Entry, MeasuredRow }
 import ./units { System, Unit }
 import ./value { Value }
 
@@ -10,7 +10,7 @@ import ./value { Value }
 pub data Sheet {
   title: Text = "Specifications",
   leading: System = :metric,
-  rows: List<Frozen<Row>> = [],
+  rows: List<Frozen<MeasuredRow>> = [],
 }
 
 pub fn Sheet.systems(self) -> [System; 2] { [@leading, @leading.other()] }
@@ -116,14 +116,14 @@ fn SavedSheet.to_sheet(self) -> Sheet {
     if @describes(sheet) { succeeds and result == sheet }
   }
 
-  var rows = List<Frozen<Row>>()
+  var rows = List<Frozen<MeasuredRow>>()
   for index, row in @rows {
     invariant every sheet: Sheet {
       if @describes(sheet) { rows == sheet.rows[..index] }
     }
 
     entry = row.to_entry() catch e { fail Unreadable { reason: "row {index + 1}: {e.reason}" } }
-    rows.push(Frozen.of(Row(entry)))
+    rows.push(Frozen.of(MeasuredRow(entry)))
   }
 
   Sheet { title: @title, leading: @leading, rows }

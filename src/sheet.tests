@@ -1,4 +1,4 @@
-import ./row { Adjustment }
+import ./measured_row { Adjustment }
 import ./samples { Dimensions, Sample }
 
 const saved_pump = `{"title": "Pump", "leading": "inch_based", "rows": [`
@@ -25,7 +25,7 @@ test "a table is the same after it's saved and opened" (
     var entry = Entry(recipe.name, recipe.source.value())
     for adjustment in recipe.adjustments { entry = entry.adjusted(adjustment) }
     entry.override = recipe.override.map(sample => sample.value())
-    sheet.rows.push(Frozen.of(Row(entry)))
+    sheet.rows.push(Frozen.of(MeasuredRow(entry)))
   }
 
   expect Sheet.from_json(sheet.to_json()) == sheet

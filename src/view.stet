@@ -8,7 +8,7 @@ import ./flags { Flag }
 import ./forms { Draft, RowDraft }
 import ./publish { ExportDraft }
 import ./recovery { SaveFailure }
-import ./row { Row }
+import ./measured_row { MeasuredRow }
 import ./sheet { Sheet }
 import ./storage { SavedState }
 import ./units { System }
@@ -154,14 +154,14 @@ fn row_list(edit app: App, width: Size) {
   app.select(selected)
 }
 
-fn value_cell(row: Row, system: System) {
+fn value_cell(row: MeasuredRow, system: System) {
   value = row.measurement_in(system) else return ui.label("  —")
 
   // The mark comes first, so that it's still seen if the cell is cut short.
   ui.label("{if row.is_source_in(system) { source_mark } else { " " }} {value}")
 }
 
-fn check_cell(row: Row) {
+fn check_cell(row: MeasuredRow) {
   if row.flag is some(flag) { return ui.label(flag.label, style: flag_style(flag)) }
   ui.label(if row.entry.override is none { "" } else { "override agrees" }, style: Style {
     color: :green,

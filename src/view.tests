@@ -2,7 +2,7 @@
 import io
 import system { FakeDisk }
 import ./parse { parse_value }
-import ./row { Entry }
+import ./measured_row { Entry }
 import ./samples { Sample }
 
 with Fs, Disk, FileInfo, FileControl = FakeDisk.new()
@@ -13,7 +13,7 @@ const clear_field = "\x15"
 
 fn pump() -> Sheet {
   sources = [("Height", "100 mm max"), ("Bore", "25 ±0.1 mm"), ("Outlet", "3/8 in")]
-  rows = sources.map(((name, source)) => Frozen.of(Row(Entry(name, parse_value(source)))))
+  rows = sources.map(((name, source)) => Frozen.of(MeasuredRow(Entry(name, parse_value(source)))))
   Sheet { title: "Pump", rows }
 }
 
@@ -104,12 +104,13 @@ test "a vanished range is nowhere on the screen, whatever its override" (
   source = Sample { ..sample, shape: :limits }.value()
   for unit in source.unit().partners() {
     entry = Entry { name: "Bore", source, unit, precision: :decimals(0) }
-    converted = Row(entry).converted
+    converted = MeasuredRow(entry).converted
     if not converted.is_empty_range() { continue }
 
-    fair = Row(entry.adjusted(:best_fit)).partner()
+    fair = MeasuredRow(entry.adjusted(:best_fit)).partner()
     for override in [fair, none, other.value(), Sample { ..other, unit }.value()] {
-      screen = after("", Sheet { rows: [Frozen.of(Row(Entry { ..entry, override }))] }).screen
+      screen =
+        after("", Sheet { rows: [Frozen.of(MeasuredRow(Entry { ..entry, override }))] }).screen
       expect not screen.words().list().join(" ").contains(" {converted}")
     }
   }

@@ -1,4 +1,4 @@
-// One row of the table: what the writer entered, and what follows from it.
+// A row with a measurement: what the writer entered, and what follows from it.
 import ./agreement { has_far_off_figure, is_sound_override, is_stale_value }
 import ./conversion { convert_each }
 import ./fidelity { best_precision }
@@ -69,7 +69,11 @@ fn next_partner(source: Unit, current: Unit) -> Unit {
   partners[(position + 1) % partners.size]
 }
 
-pub type Row { pub readonly entry: Entry, pub readonly converted: Value, pub readonly flag: Flag? }
+pub type MeasuredRow {
+  pub readonly entry: Entry,
+  pub readonly converted: Value,
+  pub readonly flag: Flag?,
+}
   // **No drift.** The converted figures always come straight from the source.
   claim @converted == convert_each(@entry.source, @entry.unit, @entry.precision)
   claim @converted.unit() == @entry.unit
@@ -98,13 +102,13 @@ pub type Row { pub readonly entry: Entry, pub readonly converted: Value, pub rea
   // So every row can be saved as text, and read back.
   claim @entry.could_be_typed()
 
-pub fn Row.new(take entry: Entry) -> Row {
+pub fn MeasuredRow.new(take entry: Entry) -> MeasuredRow {
   proved require entry.could_be_typed()
   claim result.entry == entry
 
   converted = convert_each(entry.source, entry.unit, entry.precision)
   flag = flag_for(entry.source, entry.override, converted)
-  Row { entry, converted, flag }
+  MeasuredRow { entry, converted, flag }
 }
 
 fn flag_for(source: Value, override: Value?, converted: Value) -> Flag? {
@@ -119,25 +123,27 @@ fn flag_for(source: Value, override: Value?, converted: Value) -> Flag? {
 }
 
 // **A look changes nothing.** Switching notation and back gives the same figures and flag.
-pub proof fn switching_back_restores_the_row(before: Row, back: Row) {
+pub proof fn switching_back_restores_the_row(before: MeasuredRow, back: MeasuredRow) {
   require back.entry == before.entry.adjusted(:other_notation).adjusted(:other_notation)
 
   claim back.partner() == before.partner() and back.flag == before.flag
 }
 
 // The figures for the partner column, or none if its range has vanished.
-pub fn Row.partner(self) -> Value? {
+pub fn MeasuredRow.partner(self) -> Value? {
   claim if result is some(shown) { not shown.has_no_room() }
   claim @has_error() or (result is some(shown) and shown.is_within(@entry.source))
 
   if @flag == :vanished { none } else { @entry.override else @converted }
 }
 
-pub fn Row.has_error(self) -> Bool { is_error(@flag) }
+pub fn MeasuredRow.has_error(self) -> Bool { is_error(@flag) }
 
-pub fn Row.is_source_in(self, system: System) -> Bool { @entry.source.unit().system == system }
+pub fn MeasuredRow.is_source_in(self, system: System) -> Bool {
+  @entry.source.unit().system == system
+}
 
 // What stands in that system's column.
-pub fn Row.measurement_in(self, system: System) -> Value? {
+pub fn MeasuredRow.measurement_in(self, system: System) -> Value? {
   if @is_source_in(system) { @entry.source } else { @partner() }
 }

@@ -9,7 +9,7 @@ fn entry_after(source: Str, adjustments: [Adjustment]) -> Entry {
 }
 
 fn shown(entry: Entry) -> (Text, Flag?) {
-  row = Row(entry)
+  row = MeasuredRow(entry)
   (if row.partner() is some(partner) { "{partner}" } else { "" }, row.flag)
 }
 
@@ -66,9 +66,9 @@ test "after any adjustments, a tour of the units ends where it began" (
 ) {
   var entry = Entry("Width", sample.value())
   for adjustment in adjustments { entry = entry.adjusted(adjustment) }
-  before = Row(entry)
+  before = MeasuredRow(entry)
   for _ in entry.source.unit().partners() { entry = entry.adjusted(:next_unit) }
-  expect Row(entry) == before and entry.source == sample.value()
+  expect MeasuredRow(entry) == before and entry.source == sample.value()
 }
 
 test "an override is checked again whenever its source is revised" {
@@ -111,7 +111,7 @@ fn with_override(entry: Entry, typed: Str) -> Entry {
 }
 
 fn verdict(source: Str, typed: Str) -> Flag? {
-  Row(with_override(entry_after(source, []), typed)).flag
+  MeasuredRow(with_override(entry_after(source, []), typed)).flag
 }
 
 test "each figure of an override is judged at its own digits, against the one in its place" {
@@ -129,7 +129,7 @@ test "an override needs as many figures as its source" {
 }
 
 // The flag for a set of dimensions, in the ticket's words.
-fn worst_of(alone: [Row]) -> Flag? {
+fn worst_of(alone: [MeasuredRow]) -> Flag? {
   for flag in [Flag.mismatched, :unsafe_limit, :disagrees, :approximate, :too_coarse] {
     if alone.any(row => row.flag == flag) { return flag }
   }
@@ -149,9 +149,9 @@ test "after any keys, each dimension has the figure and the checks that it would
   var entry = Entry("Case", sample.value())
   for adjustment in adjustments {
     entry = entry.adjusted(adjustment)
-    alone = split_up(entry, sample).map(one => Row(one))
-    expect Row(entry).converted.parts == alone.flat_map(row => row.converted.parts)
-    expect Row(entry).flag == worst_of(alone)
+    alone = split_up(entry, sample).map(one => MeasuredRow(one))
+    expect MeasuredRow(entry).converted.parts == alone.flat_map(row => row.converted.parts)
+    expect MeasuredRow(entry).flag == worst_of(alone)
 
     own_best = alone.map(row => row.entry.adjusted(:best_fit).precision)
     expect entry.adjusted(:best_fit).precision
@@ -170,7 +170,7 @@ test "an override that's near its source gets the worst flag that its figures wo
   singles = split_up(entry, sample)
   figures = List.filled_by(singles.size, index => {
     (places, slip) = typing[index]
-    fair = Row(Entry { ..singles[index], precision: :decimals(places) }).converted.parts[0]
+    fair = MeasuredRow(Entry { ..singles[index], precision: :decimals(places) }).converted.parts[0]
     Figure.decimal(fair.first_figure().value.numerator.add_int(slip), places)
   })
 
@@ -180,6 +180,7 @@ test "an override that's near its source gets the worst flag that its figures wo
     return
   }
 
-  alone = List.filled_by(singles.size, at => Row(with_override(singles[at], "{figures[at]}")))
-  expect Row(with_override(entry, typed)).flag == worst_of(alone)
+  alone =
+    List.filled_by(singles.size, at => MeasuredRow(with_override(singles[at], "{figures[at]}")))
+  expect MeasuredRow(with_override(entry, typed)).flag == worst_of(alone)
 }
