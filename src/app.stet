@@ -1,5 +1,6 @@
 // The table while it's being edited, with its selection and its undo history.
-import ./measured_row { Adjustment, Entry, MeasuredRow }
+import ./measured_row { Adjustment, MeasuredRow }
+import ./row { Row }
 import ./sheet { Sheet }
 
 type Checkpoint { sheet: Sheet, selected: Size }
@@ -19,7 +20,7 @@ pub type App {
 pub fn App.new(take sheet: Sheet) -> App { App { sheet } }
 
 // This is none only if the table is empty.
-pub fn App.selected_row(self) -> Frozen<MeasuredRow>? { @sheet.rows.get(@selected) }
+pub fn App.selected_row(self) -> Frozen<Row>? { @sheet.rows.get(@selected) }
 
 pub fn App.select(edit self, index: Size) {
   require index < @sheet.rows.size or index == 0
@@ -32,7 +33,7 @@ pub fn App.select_next_flagged(edit self) {
   count = @sheet.rows.size
   for distance in 1..=count {
     index = (@selected + distance) % count
-    if @sheet.rows[index].flag is not none { return @select(index) }
+    if @sheet.rows[index].flag() is not none { return @select(index) }
   }
 }
 
@@ -47,25 +48,25 @@ pub fn App.undo(edit self) {
   @revision += 1
 }
 
-pub fn App.add_below(edit self, take entry: Entry) {
-  proved require entry.could_be_typed()
-
+pub fn App.add_below(edit self, take row: Row) {
   @begin_change()
   if not @sheet.rows.is_empty() { @selected += 1 }
-  @sheet.rows.insert(@selected, Frozen.of(MeasuredRow(entry)))
+  @sheet.rows.insert(@selected, Frozen.of(row))
 }
 
-pub fn App.replace_selected(edit self, take entry: Entry) {
+pub fn App.replace_selected(edit self, take row: Row) {
   require @selected < @sheet.rows.size
-  proved require entry.could_be_typed()
 
-  if entry == @sheet.rows[@selected].entry { return }
+  changed = Frozen.of(row)
+  if changed == @sheet.rows[@selected] { return }
   @begin_change()
-  @sheet.rows[@selected] = Frozen.of(MeasuredRow(entry))
+  @sheet.rows[@selected] = changed
 }
 
 pub fn App.adjust_selected(edit self, adjustment: Adjustment) {
-  if @selected_row() is some(row) { @replace_selected(row.entry.adjusted(adjustment)) }
+  if @selected_row() is some(:measured(row)) {
+    @replace_selected(:measured(MeasuredRow(row.entry.adjusted(adjustment))))
+  }
 }
 
 pub fn App.delete_selected(edit self) {

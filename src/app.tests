@@ -1,7 +1,9 @@
 // Compares the table with a plain model of what each row should remember.
 import ./fidelity { best_precision }
+import ./measured_row { Entry }
 import ./parse { parse_value }
 import ./precision { Notation, Precision }
+import ./samples { measured, row_of }
 import ./units { Unit, usual_partner }
 import ./value { Value }
 
@@ -58,7 +60,7 @@ test "after any steps, each row has the precision that it last had in each notat
   steps: List<Step>,
 ) {
   height = parse_value(Source.height.typed)
-  var app = App(Sheet { rows: List.filled(2, Frozen.of(MeasuredRow(Entry("Part", height)))) })
+  var app = App(Sheet { rows: List.filled(2, row_of(Entry("Part", height))) })
   var model = List.filled(2, ModelRow(height)), history = List<List<ModelRow>>()
   for step in steps {
     before = model
@@ -69,7 +71,8 @@ test "after any steps, each row has the precision that it last had in each notat
       }
       :revise(source) => {
         revised = parse_value(source.typed)
-        app.replace_selected(app.sheet.rows[app.selected].entry.revised("Part", revised))
+        entry = measured(app.sheet.rows[app.selected]).entry
+        app.replace_selected(row_of(entry.revised("Part", revised)))
         model[app.selected].revise(revised)
       }
       :select_other => app.select(1 - app.selected)
@@ -85,7 +88,7 @@ test "after any steps, each row has the precision that it last had in each notat
 
     if step is not :undo and model != before { history.push(before) }
     for index, expected in model {
-      entry = app.sheet.rows[index].entry
+      entry = measured(app.sheet.rows[index]).entry
       expect entry.source == expected.source and entry.unit == expected.unit
       expect entry.precision == expected.precision_in(expected.notation)
       expect entry.adjusted(:other_notation).precision

@@ -1,17 +1,38 @@
 // What an export has to show for each row. Only claims use this.
 import ./conversion { no_bad_part_passes_in_print }
-import ./export { Format, label }
+import ./export { Format, label, trimmed_label }
 import ./fraction { Fraction }
 import ./reader
 import ./measured_row { MeasuredRow }
+import ./row { Row }
 import ./sheet { Sheet }
 import ./units { System }
 import ./value { Value }
 
-// The source has the mark, and its partner has none.
-pub spec fn cell_of(row: MeasuredRow, system: System, format: Format) -> [u8] {
+pub spec fn item_of(row: Row, format: Format) -> [u8] {
   opaque
 
+  match row {
+    :measured(measured) => label(measured.entry.name, format)
+    :heading(title) => {
+      stars = if format is :markdown { "**".bytes } else { "".bytes }
+      stars + trimmed_label(title, format).bytes + stars
+    }
+  }
+}
+
+// **A row's cells depend on that row alone,** so no other row can change its figures or its mark.
+pub spec fn cell_of(row: Row, system: System, format: Format) -> [u8] {
+  opaque
+
+  match row {
+    :measured(measured) => figures_of(measured, system, format)
+    :heading(_) => ""
+  }
+}
+
+// The source has the mark, and its partner has none.
+spec fn figures_of(row: MeasuredRow, system: System, format: Format) -> [u8] {
   source = row.entry.source
   if source.unit().system != system { return partner_of(row).printed() }
   match format {
@@ -44,15 +65,17 @@ pub proof fn exported_partner_is_unmarked(row: MeasuredRow) {
   claim not partner_of(row).printed().contains("*")
 }
 
-// After the headings and a rule, there's one line for each row, in order.
+// After the columns' titles and a rule, there's one line for each row, in order. In plain text, a
+// heading's begins with an empty one, unless it's the first row.
 pub spec fn is_table_of(lines: [Text], sheet: Sheet, format: Format) -> Bool {
   (first, second) = (sheet.leading, sheet.leading.other())
   lines.size == sheet.rows.size + 2
-    and is_line_of(lines[0], "Item", first.title, second.title, format)
+    and is_line_of(lines[0], false, "Item", first.title, second.title, format)
     and every index, row in sheet.rows {
       is_line_of(
         lines[index + 2],
-        label(row.entry.name, format),
+        format is :plain_text and index > 0 and row is :heading(_),
+        item_of(row, format),
         cell_of(row, first, format),
         cell_of(row, second, format),
         format,
@@ -60,10 +83,17 @@ pub spec fn is_table_of(lines: [Text], sheet: Sheet, format: Format) -> Bool {
     }
 }
 
-spec fn is_line_of(line: [u8], name: [u8], first: [u8], second: [u8], format: Format) -> Bool {
+spec fn is_line_of(
+  line: [u8],
+  has_gap: Bool,
+  name: [u8],
+  first: [u8],
+  second: [u8],
+  format: Format,
+) -> Bool {
   any cells: List<Text> {
     cells.size == 3
-      and line == joined(cells, format)
+      and line == (if has_gap { "\n" + joined(cells, format) } else { joined(cells, format) })
       and is_padded(cells[0], name)
       and is_padded(cells[1], first)
       and is_padded(cells[2], second)

@@ -1,9 +1,13 @@
 // Writes the table for a manual, with its columns aligned and its source values marked.
 import unicode
-import ./cells { cell_of, is_filled_out, is_indented, is_padded, is_table_of, joined, spaces }
+import ./cells {
+  cell_of, is_filled_out, is_indented, is_padded, is_table_of, item_of, joined, spaces,
+}
 import ./measured_row { MeasuredRow }
+import ./row { Row }
 import ./sheet { Sheet }
 import ./units { System }
+import ./words { one_line }
 
 // `mark` is the source mark as the format spells it.
 pub table Format | mark: Str {
@@ -65,10 +69,28 @@ fn table_lines(sheet: Sheet, format: Format) -> List<Text> {
   claim is_table_of(result, sheet, format)
 
   [leading, trailing] = sheet.systems()
-  names = column("Item", sheet.rows.map(row => label(row.entry.name, format)))
+  names = column("Item", sheet.rows.map(row => item_cell(row, format)))
   first = value_column(sheet, leading, format)
   second = value_column(sheet, trailing, format)
-  List.filled_by(names.size, line => join_cells([names[line], first[line], second[line]], format))
+  List.filled_by(names.size, line => {
+    cells = join_cells([names[line], first[line], second[line]], format)
+    if line >= 2 and is_set_apart(sheet, line - 2, format) { "\n" + cells } else { cells }
+  })
+}
+
+// Plain text has no bold, so an empty line comes before a heading.
+fn is_set_apart(sheet: Sheet, index: Size, format: Format) -> Bool {
+  format is :plain_text and index > 0 and sheet.rows[index] is :heading(_)
+}
+
+fn item_cell(row: Row, format: Format) -> Text {
+  claim result == item_of(row, format)
+
+  match row {
+    :measured(measured) => label(measured.entry.name, format)
+    :heading(title) if format is :markdown => "**{trimmed_label(title, format)}**"
+    :heading(title) => trimmed_label(title, format)
+  }
 }
 
 fn join_cells(cells: List<Text>, format: Format) -> Text {
@@ -89,21 +111,39 @@ fn value_column(sheet: Sheet, system: System, format: Format) -> List<Text> {
   column(system.title, align_numbers(sheet.rows.map(row => value_cell(row, system, format))))
 }
 
-// No figure or unit has a character that Markdown needs escaped.
-fn value_cell(row: MeasuredRow, system: System, format: Format) -> Text {
-  claim result == cell_of(row, system, format)
+type Cell { text: Text, has_figures: Bool }
 
+fn value_cell(row: Row, system: System, format: Format) -> Cell {
+  claim result.text == cell_of(row, system, format)
+
+  match row {
+    :measured(measured) => Cell { text: figures_cell(measured, system, format), has_figures: true }
+    :heading(_) => Cell { text: "", has_figures: false }
+  }
+}
+
+// No figure or unit has a character that Markdown needs escaped.
+fn figures_cell(row: MeasuredRow, system: System, format: Format) -> Text {
   value = row.measurement_in(system) else panic("a row with no error has both of its figures")
   if row.is_source_in(system) { "{value} {format.mark}" } else { "{value}" }
 }
 
-// Indents each cell so that the ones digits of their first numbers line up.
-fn align_numbers(cells: [Text]) -> List<Text> {
+// Indents each cell that has figures, so that the ones digits of their first numbers line up.
+fn align_numbers(cells: [Cell]) -> List<Text> {
   claim result.size == cells.size
-    and every index, cell in cells { is_indented(result[index], cell) }
+    and every index, cell in cells { is_indented(result[index], cell.text) }
 
-  widest = cells.map(cell => whole_part_width(cell)).max() else return []
-  cells.map(cell => indent(cell, widest - whole_part_width(cell)))
+  var widest = -1  // A bare fraction's, which is the least.
+  for cell in cells {
+    if cell.has_figures { widest = max(widest, whole_part_width(cell.text)) }
+  }
+
+  cells.map(
+    cell => indent(
+      cell.text,
+      if cell.has_figures { widest - whole_part_width(cell.text) } else { 0 },
+    )
+  )
 }
 
 fn indent(cell: Str, count: Int) -> Text {
@@ -152,15 +192,8 @@ pub fn label(text: Str, format: Format) -> Text {
   }
 }
 
-// A name in a file that was edited by hand may hold line breaks or terminal codes.
-fn one_line(text: Str) -> Text {
-  var line = ""
-  for char in text.chars {
-    line.push_char(if char.is_space() or char.is_unsafe_to_print() { ' ' } else { char })
-  }
-
-  line
-}
+// Markdown isn't bold if a space comes just inside its stars, as one could in a hand-edited file.
+pub fn trimmed_label(text: Str, format: Format) -> Text { label(text, format).trim() }
 
 fn escape_markdown(text: Str) -> Text {
   var escaped = ""

@@ -1,12 +1,12 @@
 import ./parse { parse_value }
 import ./measured_row { Entry }
-import ./samples { Sample }
+import ./samples { Sample, row_of }
 import ./units { Unit }
 
 fn entry(name: Str, source: Str) -> Entry { Entry(name, parse_value(source)) }
 
 fn sheet_of(entries: [Entry]) -> Sheet {
-  Sheet { title: "Pump", rows: entries.map(one => Frozen.of(MeasuredRow(one))) }
+  Sheet { title: "Pump", rows: entries.map(one => row_of(one)) }
 }
 
 test "plain text lines up its columns and its numbers" {
@@ -34,8 +34,10 @@ test "plain text lines up its columns and its numbers" {
 }
 
 test "a negative fraction lines up with the others" {
-  expect align_numbers(["-1 3/8 in", "3/8 in", "-3/8 in"])
-    == ["-1 3/8 in", "   3/8 in", "  -3/8 in"]
+  expect align_numbers(["-1 3/8 in", "3/8 in", "-3/8 in"].map(text => Cell {
+    text,
+    has_figures: true,
+  })) == ["-1 3/8 in", "   3/8 in", "  -3/8 in"]
 }
 
 test "any two numbers line up, in either format" (a: Sample, b: Sample, format: Format) {
@@ -100,4 +102,17 @@ test "no name or title can add a line or a cell" (title: Text, names: List<Text>
   for line in render(sheet, :markdown).lines()[2..awkward.size + 4] {
     expect line.replace(`\\`, "").replace(`\|`, "").count("|") == 4
   }
+}
+
+fn heading_row(title: Str) -> Frozen<Row> { Frozen.of(Row.heading(title)) }
+
+test "a heading follows an empty line in plain text unless it's first, and is bold in Markdown" {
+  rows = [heading_row("A"), heading_row(" B*\n"), row_of(entry("Bore", "3/8 in"))]
+  expect render(Sheet { rows }, :plain_text).lines()[4..8]
+    == ["A", "", "B*", "Bore  9.5 mm  3/8 in *"]
+  expect render(Sheet { rows }, :markdown).lines()[4..7] == [
+    `| **A**   |        |            |`,
+    `| **B\*** |        |            |`,
+    `| Bore    | 9.5 mm | 3/8 in \*  |`,
+  ]
 }

@@ -4,13 +4,17 @@ import extra/term_ui as ui
 import extra/tui { Style }
 import ./app { App }
 import ./parse { parse_value }
-import ./measured_row { Entry }
+import ./measured_row { Entry, MeasuredRow }
+import ./row { Row }
 import ./value { Value }
+import ./words
 
 // What has been typed in a field, and why it was last refused.
 pub data Draft { text: Text = "", complaint: Text = "" }
 
 pub data RowDraft { is_new: Bool, name: Text = "", source: Draft = Draft {} }
+
+pub data HeadingDraft { is_new: Bool, title: Draft = Draft {} }
 
 // `fields` returns true once what was typed has been accepted.
 pub fn form(title: Str, hint: Str, fields: fn() -> Bool) -> Bool {
@@ -65,12 +69,30 @@ fn submit_row(edit app: App, edit draft: RowDraft) -> Bool {
   }
 
   name = unicode.trim(draft.name)
-  if draft.is_new {
-    app.add_below(Entry(name, source))
-  } else {
-    app.replace_selected(selected_entry(app).revised(name, source))
+  entry = if draft.is_new { Entry(name, source) } else { selected_entry(app).revised(name, source) }
+  put_row(edit app, :measured(MeasuredRow(entry)), draft.is_new)
+  true
+}
+
+fn put_row(edit app: App, take row: Row, is_new: Bool) {
+  if is_new { app.add_below(row) } else { app.replace_selected(row) }
+}
+
+pub fn heading_form(edit app: App, edit draft: HeadingDraft) -> Bool {
+  form(
+    if draft.is_new { "Add a heading" } else { "Edit the heading" },
+    "A heading names the rows below it.",
+    () => checked_field("Heading", edit draft.title) and submit_heading(edit app, edit draft),
+  )
+}
+
+fn submit_heading(edit app: App, edit draft: HeadingDraft) -> Bool {
+  heading = words.heading_of(unicode.trim(draft.title.text)) catch refusal {
+    draft.title.complaint = refusal.message
+    return false
   }
 
+  put_row(edit app, :heading(heading), draft.is_new)
   true
 }
 
@@ -95,7 +117,7 @@ fn submit_override(edit app: App, edit draft: Draft) -> Bool {
     return false
   }
 
-  app.replace_selected(Entry { ..entry, override })
+  app.replace_selected(:measured(MeasuredRow(Entry { ..entry, override })))
   true
 }
 
@@ -103,7 +125,10 @@ fn parse_override(typed: Str, entry: Entry) -> Value? {
   if typed.is_blank() { none } else { parse_value(typed, entry.unit, entry.source.kind()) }
 }
 
-fn selected_entry(app: App) -> Entry { app.sheet.rows[app.selected].entry }
+fn selected_entry(app: App) -> Entry {
+  :measured(row) = app.sheet.rows[app.selected] else panic("the form was opened on a measurement")
+  row.entry
+}
 
 pub fn title_form(edit app: App, edit title: Text) -> Bool {
   form("Name the table", "The title heads each export.", () => {

@@ -1,12 +1,29 @@
 // Source values of every form, for tests with generated inputs.
+import ./measured_row { Entry, MeasuredRow }
 import ./measurement { Kind, Measurement }
 import ./parse { parse_value }
+import ./row { Row }
 import ./units { Unit }
 import ./value { Value }
 
 pub fn parse_measurement(typed: Str, unit: Unit? = none, kind: Kind = :nominal) -> Measurement {
   [only] = parse_value(typed, unit, kind).parts else panic("it's a set of dimensions")
   only
+}
+
+pub fn row_of(entry: Entry) -> Frozen<Row> { Frozen.of(Row.measured(MeasuredRow(entry))) }
+
+pub fn measured(row: Row) -> MeasuredRow {
+  :measured(found) = row else panic("it has no measurement")
+  found
+}
+
+// What's in a row's Item cell.
+pub fn item(row: Row) -> Text {
+  match row {
+    :measured(found) => found.entry.name
+    :heading(title) => title
+  }
 }
 
 pub type Shape = nominal | minimum | maximum | limits | plus_minus | deviations

@@ -3,14 +3,16 @@ import json { Json }
 import ./parse { parse_value }
 import ./precision { Precision }
 import ./measured_row { Entry, MeasuredRow }
+import ./row { Row }
 import ./units { System, Unit }
 import ./value { Value }
+import ./words
 
 // `leading` is the system whose column comes first. Rows are frozen so that undo can share them.
 pub data Sheet {
   title: Text = "Specifications",
   leading: System = :metric,
-  rows: List<Frozen<MeasuredRow>> = [],
+  rows: List<Frozen<Row>> = [],
 }
 
 pub fn Sheet.systems(self) -> [System; 2] { [@leading, @leading.other()] }
@@ -20,11 +22,13 @@ pub fn Sheet.first_error(self) -> Size? { @rows.find_where(row => row.has_error(
 // Converted figures and flags aren't saved, so they can't be out of date when a file is opened.
 data SavedSheet { title: Text, leading: System, rows: List<SavedRow> }
 
+// A heading has that field alone.
 data SavedRow {
-  name: Text,
-  source: Text,
-  unit: Text,
-  step: Text,
+  heading: Text? = none,
+  name: Text? = none,
+  source: Text? = none,
+  unit: Text? = none,
+  step: Text? = none,
   other_step: Text? = none,
   override: Text? = none,
 }
@@ -48,10 +52,19 @@ spec fn SavedSheet.describes(self, sheet: Sheet) -> Bool {
   @title == sheet.title
     and @leading == sheet.leading
     and @rows.size == sheet.rows.size
-    and every index, row in @rows { row.describes(sheet.rows[index].entry) }
+    and every index, row in @rows { row.describes(sheet.rows[index]) }
 }
 
-spec fn SavedRow.describes(self, entry: Entry) -> Bool {
+spec fn SavedRow.describes(self, row: Row) -> Bool {
+  opaque
+
+  match row {
+    :measured(measured) => @heading is none and @describes_entry(measured.entry)
+    :heading(heading) => self == SavedRow { heading }
+  }
+}
+
+spec fn SavedRow.describes_entry(self, entry: Entry) -> Bool {
   opaque
 
   has_other_step = if entry.other_precision is some(other) {
@@ -67,9 +80,9 @@ spec fn SavedRow.describes(self, entry: Entry) -> Bool {
   }
 
   @name == entry.name
-    and @source == entry.source.printed()
-    and @unit == entry.unit.symbol
-    and @step == entry.precision.written()
+    and (@source is some(source) and source == entry.source.printed())
+    and (@unit is some(unit) and unit == entry.unit.symbol)
+    and (@step is some(step) and step == entry.precision.written())
     and has_other_step
     and has_override
 }
@@ -83,12 +96,21 @@ pub fn Sheet.to_json(self) -> Text {
 fn saved_sheet(sheet: Sheet) -> SavedSheet {
   claim result.describes(sheet)
 
-  rows = sheet.rows.map(row => saved_row(row.entry))
+  rows = sheet.rows.map(row => saved_row(row))
   SavedSheet { title: sheet.title, leading: sheet.leading, rows }
 }
 
-fn saved_row(entry: Entry) -> SavedRow {
-  claim result.describes(entry)
+fn saved_row(row: Row) -> SavedRow {
+  claim result.describes(row)
+
+  match row {
+    :measured(measured) => saved_entry(measured.entry)
+    :heading(heading) => SavedRow { heading }
+  }
+}
+
+fn saved_entry(entry: Entry) -> SavedRow {
+  claim result.describes_entry(entry)
 
   SavedRow {
     name: entry.name,
@@ -116,41 +138,59 @@ fn SavedSheet.to_sheet(self) -> Sheet {
     if @describes(sheet) { succeeds and result == sheet }
   }
 
-  var rows = List<Frozen<MeasuredRow>>()
+  var rows = List<Frozen<Row>>()
   for index, row in @rows {
     invariant every sheet: Sheet {
       if @describes(sheet) { rows == sheet.rows[..index] }
     }
 
-    entry = row.to_entry() catch e { fail Unreadable { reason: "row {index + 1}: {e.reason}" } }
-    rows.push(Frozen.of(MeasuredRow(entry)))
+    opened = row.to_row() catch e { fail Unreadable { reason: "row {index + 1}: {e.reason}" } }
+    rows.push(Frozen.of(opened))
   }
 
   Sheet { title: @title, leading: @leading, rows }
 }
 
+fn SavedRow.to_row(self) -> Row {
+  claim every row: Row {
+    if @describes(row) { succeeds and result == row }
+  }
+
+  if @heading is some(heading) {
+    if self != SavedRow { heading } { fail Unreadable { reason: "a heading has no other fields" } }
+    return :heading(words.heading_of(heading) catch e { fail Unreadable { reason: e.message } })
+  }
+
+  :measured(MeasuredRow(@to_entry()))
+}
+
 fn SavedRow.to_entry(self) -> Entry {
   claim every entry: Entry {
-    if @describes(entry) and entry.could_be_typed() { succeeds and result == entry }
+    if @describes_entry(entry) and entry.could_be_typed() { succeeds and result == entry }
   }
 
   claim if succeeds { result.could_be_typed() }
 
-  source = read_value("source", @source)
-  unit = Unit.from_spelling(@unit) else fail Unreadable { reason: "its unit isn't known" }
+  source = read_value("source", required("source", @source))
+  unit = Unit.from_spelling(required("unit", @unit))
+    else fail Unreadable { reason: "its unit isn't known" }
   if not unit.is_partner_of(source.unit()) {
     fail Unreadable { reason: "{unit.symbol} can't be the partner of {source.unit().symbol}" }
   }
 
-  precision = Precision.from_text(@step)
+  precision = Precision.from_text(required("step", @step))
     else fail Unreadable { reason: "its step should be like 1, 0.01 or 1/16" }
-  var entry = Entry { name: @name, source, unit, precision }
+  var entry = Entry { name: required("name", @name), source, unit, precision }
   if @other_step is some(step) {
     entry.other_precision = read_other_precision(step, precision)
   }
 
   if @override is some(typed) { entry.override = read_value("override", typed) }
   entry
+}
+
+fn required(field: Str, text: Str?) -> Str {
+  text else fail Unreadable { reason: "it has no {field}" }
 }
 
 fn read_other_precision(step: Str, in_use: Precision) -> Precision {

@@ -1,5 +1,6 @@
 import ./measured_row { Adjustment }
-import ./samples { Dimensions, Sample }
+import ./samples { Dimensions, Sample, measured, row_of }
+import ./words { Heading }
 
 const saved_pump = `{"title": "Pump", "leading": "inch_based", "rows": [`
   + `{"name": "Bore", "source": "25 mm", "unit": "in", "step": "1/16", "override": "1 in"}]}`
@@ -22,25 +23,27 @@ test "a table is the same after it's saved and opened" (
 ) {
   var sheet = Sheet { title, leading }
   for recipe in recipes {
+    if Heading.of(recipe.name) is some(heading) { sheet.rows.push(Frozen.of(Row.heading(heading))) }
     var entry = Entry(recipe.name, recipe.source.value())
     for adjustment in recipe.adjustments { entry = entry.adjusted(adjustment) }
     entry.override = recipe.override.map(sample => sample.value())
-    sheet.rows.push(Frozen.of(MeasuredRow(entry)))
+    sheet.rows.push(row_of(entry))
   }
 
   expect Sheet.from_json(sheet.to_json()) == sheet
 }
 
 test "a source that was revised in the file is checked against its override" {
-  expect Sheet.from_json(saved_pump).rows[0].flag is none
-  expect Sheet.from_json(saved_pump.replace("25 mm", "32 mm")).rows[0].flag == :disagrees
+  expect Sheet.from_json(saved_pump).rows[0].flag() is none
+  expect Sheet.from_json(saved_pump.replace("25 mm", "32 mm")).rows[0].flag() == :disagrees
 }
 
 test "a saved row keeps its precision, and is judged anew" {
-  row = Sheet.from_json(
+  sheet = Sheet.from_json(
     `{"title": "Radio", "leading": "metric", "rows": [`
       + `{"name": "Reach", "source": "1 mi max", "unit": "km", "step": "1"}]}`
-  ).rows[0]
+  )
+  row = measured(sheet.rows[0])
   expect "{row.converted}" == "1 km max" and row.flag == :too_coarse
 }
 
@@ -59,5 +62,8 @@ test "a damaged file is refused, with the reason" {
     == "row 1: its other_step should be like 1, 0.01 or 1/16"
   expect complaint(`"step"`, `"other_step": "1/8", "step"`)
     == "row 1: its step and other_step can't both be fractions"
+  expect complaint(`"unit": "in", `, "") == "row 1: it has no unit"
+  expect complaint(`"name"`, `"heading"`) == "row 1: a heading has no other fields"
+  expect complaint("[", `[{"heading": " \n"}, `) == "row 1: A heading can't be blank."
   expect complaint("override", "overide").contains(`"rows[0].*": isn't known`)
 }

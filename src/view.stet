@@ -5,15 +5,21 @@ import ./app { App }
 import ./explain
 import ./export { source_mark }
 import ./flags { Flag }
-import ./forms { Draft, RowDraft }
+import ./forms { Draft, HeadingDraft, RowDraft }
 import ./publish { ExportDraft }
 import ./recovery { SaveFailure }
 import ./measured_row { MeasuredRow }
+import ./row { Row }
 import ./sheet { Sheet }
 import ./storage { SavedState }
 import ./units { System }
 
-pub type Dialog = row(RowDraft) | override(Draft) | title(Text) | export(ExportDraft)
+pub type Dialog =
+  | row(RowDraft)
+  | heading(HeadingDraft)
+  | override(Draft)
+  | title(Text)
+  | export(ExportDraft)
 
 pub data Screen {
   app: App,
@@ -72,25 +78,33 @@ fn begin_export(edit screen: Screen) {
 
 fn requested_dialog(app: App) -> Dialog? {
   if pressed('a') { return :row(RowDraft { is_new: true }) }
+  if pressed('h') { return :heading(HeadingDraft { is_new: true }) }
   if pressed('t') { return :title(app.sheet.title) }
 
   row = try app.selected_row()
-  if pressed('e') or ui.is_pressed(:enter) {
-    source = Draft { text: "{row.entry.source}" }
-    return :row(RowDraft { is_new: false, name: row.entry.name, source })
-  }
-
-  if pressed('o') {
-    return :override(Draft { text: row.entry.override.map(typed => "{typed}") else "" })
+  if pressed('e') or ui.is_pressed(:enter) { return edit_dialog(row) }
+  if row is :measured(measured) and pressed('o') {
+    return :override(Draft { text: measured.entry.override.map(typed => "{typed}") else "" })
   }
 
   none
+}
+
+fn edit_dialog(row: Row) -> Dialog {
+  match row {
+    :measured(measured) => {
+      source = Draft { text: "{measured.entry.source}" }
+      :row(RowDraft { is_new: false, name: measured.entry.name, source })
+    }
+    :heading(title) => :heading(HeadingDraft { is_new: false, title: Draft { text: title } })
+  }
 }
 
 fn show_dialog(edit screen: Screen, table_file: Path, edit saved: SavedState) {
   edit dialog = screen.dialog else return
   is_done = match edit dialog {
     :row(draft) => forms.row_form(edit screen.app, edit draft)
+    :heading(draft) => forms.heading_form(edit screen.app, edit draft)
     :override(draft) => forms.override_form(edit screen.app, edit draft)
     :title(title) => forms.title_form(edit screen.app, edit title)
     :export(draft) => {
@@ -109,7 +123,7 @@ fn show_dialog(edit screen: Screen, table_file: Path, edit saved: SavedState) {
 
 fn title_bar(sheet: Sheet) {
   errors = sheet.rows.count(row => row.has_error())
-  warnings = sheet.rows.count(row => row.flag is not none) - errors
+  warnings = sheet.rows.count(row => row.flag() is not none) - errors
   ui.row(gap: 2, () => {
     ui.label(sheet.title, style: Style { bold: true }, width: :fill)
     if errors > 0 {
@@ -124,6 +138,7 @@ fn title_bar(sheet: Sheet) {
   })
 }
 
+const heading_style = Style { bold: true, underline: true }
 const error_style = Style { color: :red, bold: true }
 const warning_style = Style { color: :yellow }
 
@@ -142,12 +157,13 @@ fn row_list(edit app: App, width: Size) {
   ]
 
   selected = ui.table_list("rows", columns, app.sheet.rows.size, app.selected, (index, column) => {
-    row = app.sheet.rows[index]
-    match column {
-      0 => ui.label(row.entry.name)
-      1 => value_cell(row, first)
-      2 => value_cell(row, second)
-      else => check_cell(row)
+    match (app.sheet.rows[index], column) {
+      (:measured(row), 0) => ui.label(row.entry.name)
+      (:measured(row), 1) => value_cell(row, first)
+      (:measured(row), 2) => value_cell(row, second)
+      (:measured(row), _) => check_cell(row)
+      (:heading(title), 0) => ui.label(title, style: heading_style)
+      (:heading(_), _) => ui.label("")
     }
   })
 
@@ -170,6 +186,13 @@ fn check_cell(row: MeasuredRow) {
 
 fn details(app: App) {
   row = app.selected_row() else return ui.text("The table is empty. Press a to add a measurement.")
+  match row {
+    :measured(measured) => measurement_details(measured)
+    :heading(title) => detail("Heading", title)
+  }
+}
+
+fn measurement_details(row: MeasuredRow) {
   detail("Source", "{row.entry.source}")
   detail("Exact", explain.exact_value(row))
   detail("Rounded", explain.rounded_value(row))
@@ -194,6 +217,7 @@ fn key_guide() {
     ("[ ]", "move"),
     ("↑ ↓", "select"),
   ])
+  key_line("Words", [("h", "add a heading")])
   key_line("Partner", [
     ("u", "unit"),
     ("f", "fractions/decimals"),

@@ -3,7 +3,7 @@ import io
 import system { FakeDisk }
 import ./parse { parse_value }
 import ./measured_row { Entry }
-import ./samples { Sample }
+import ./samples { Sample, item, measured, row_of }
 
 with Fs, Disk, FileInfo, FileControl = FakeDisk.new()
 
@@ -13,7 +13,7 @@ const clear_field = "\x15"
 
 fn pump() -> Sheet {
   sources = [("Height", "100 mm max"), ("Bore", "25 ±0.1 mm"), ("Outlet", "3/8 in")]
-  rows = sources.map(((name, source)) => Frozen.of(MeasuredRow(Entry(name, parse_value(source)))))
+  rows = sources.map(((name, source)) => row_of(Entry(name, parse_value(source))))
   Sheet { title: "Pump", rows }
 }
 
@@ -40,7 +40,7 @@ fn after(keys: Str, sheet: Sheet) -> Outcome {
 fn line_after(keys: Str) -> Text { after(keys, pump()).selected_line }
 
 fn names_after(keys: Str) -> Text {
-  after(keys, pump()).app.sheet.rows.map(row => row.entry.name).join(" ")
+  after(keys, pump()).app.sheet.rows.map(row => item(row)).join(" ")
 }
 
 test "single keys change the partner's precision, notation and unit" {
@@ -56,7 +56,7 @@ test "single keys change the partner's precision, notation and unit" {
 fn partners_after(source: Str, key_groups: [Str]) -> List<Text> {
   List.filled_by(key_groups.size, index => {
     keys = "aHeight\r{source}\r" + key_groups[..index + 1].join("")
-    after(keys, Sheet {}).app.sheet.rows[0].partner().map(partner => "{partner}") else "—"
+    measured(after(keys, Sheet {}).app.sheet.rows[0]).partner().map(partner => "{partner}") else "—"
   })
 }
 
@@ -109,8 +109,7 @@ test "a vanished range is nowhere on the screen, whatever its override" (
 
     fair = MeasuredRow(entry.adjusted(:best_fit)).partner()
     for override in [fair, none, other.value(), Sample { ..other, unit }.value()] {
-      screen =
-        after("", Sheet { rows: [Frozen.of(MeasuredRow(Entry { ..entry, override }))] }).screen
+      screen = after("", Sheet { rows: [row_of(Entry { ..entry, override })] }).screen
       expect not screen.words().list().join(" ").contains(" {converted}")
     }
   }
@@ -140,6 +139,29 @@ test "a row is added below the selected one" {
   expect names_after("dddeoaMass\r2 kg\r") == "Mass"
 }
 
+test "a heading is added below the selected row, trimmed, and can be edited" {
+  expect names_after("h  Size \r") == "Height Size Bore Outlet"
+  expect names_after("dddhSize\r") == "Size"
+  expect names_after("hSize\res\r") == "Height Sizes Bore Outlet"
+  expect names_after("hSize\res\re\rz") == "Height Size Bore Outlet"
+}
+
+test "a blank heading is refused" {
+  outcome = after("h{each("", "  ", "\u{a0}")}\r", pump())
+  expect outcome.screen.contains("can't be blank") and outcome.app.sheet == pump()
+}
+
+test "a heading stands out" {
+  var screen = Screen { app: after("hSize\r{down}", pump()).app }
+  var session = ui.Session.new((80, 24))
+  frame =
+    session.render((edit provider) => with ui.View = edit provider { show_unsaved(edit screen) })
+
+  runs = frame.runs().flat_map(line => line)
+  expect runs.any(run => run.text.contains("Size") and run.style.bold and run.style.underline)
+  expect runs.any(run => run.text.contains("Height") and not run.style.bold)
+}
+
 test "a source that can't be read stays in the form, to be corrected" {
   expect after("aMass\r2\r", pump()).screen.contains("Add a unit")
   expect not after("aMass\r2\r k", pump()).screen.contains("Add a unit")
@@ -158,7 +180,7 @@ test "a row and the title can be edited" {
 }
 
 test "Esc discards what was typed" {
-  outcome = after("{each("a", "e", "o", "t")}5{escape}", pump())
+  outcome = after("{each("a", "e", "o", "t", "h")}5{escape}", pump())
   expect outcome.app.sheet == pump() and not outcome.screen.contains("Esc cancels")
 }
 
