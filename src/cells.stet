@@ -14,6 +14,7 @@ pub spec fn item_of(row: Row, format: Format) -> [u8] {
 
   match row {
     :measured(measured) => label(measured.entry.name, format)
+    :text(note) => label(note.name, format)
     :heading(title) => {
       stars = if format is :markdown { "**".bytes } else { "".bytes }
       stars + trimmed_label(title, format).bytes + stars
@@ -28,6 +29,7 @@ pub spec fn cell_of(row: Row, system: System, format: Format) -> [u8] {
   match row {
     :measured(measured) => figures_of(measured, system, format)
     :heading(_) => ""
+    :text(note) => trimmed_label(note.text, format)
   }
 }
 

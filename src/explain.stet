@@ -46,6 +46,9 @@ table kind_name(kind: Kind) -> Str {
   :range   => "a range"
 }
 
+pub const unconverted_advice =
+  "This text is a measurement, and isn't converted. Press a to add it as one."
+
 pub fn advice(row: MeasuredRow, flag: Flag) -> Text {
   retype = "Press o to retype or clear it."
   match flag {
@@ -59,6 +62,7 @@ pub fn advice(row: MeasuredRow, flag: Flag) -> Text {
     :unsafe_limit => "The override allows values that the source doesn't. {retype}"
     :disagrees => "The override doesn't agree with the source. {retype}"
     :approximate => "The override agrees only roughly, so it could be hiding a revision. {retype}"
+    :unconverted => unconverted_advice
   }
 }
 

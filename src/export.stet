@@ -90,6 +90,7 @@ fn item_cell(row: Row, format: Format) -> Text {
     :measured(measured) => label(measured.entry.name, format)
     :heading(title) if format is :markdown => "**{trimmed_label(title, format)}**"
     :heading(title) => trimmed_label(title, format)
+    :text(note) => label(note.name, format)
   }
 }
 
@@ -119,6 +120,7 @@ fn value_cell(row: Row, system: System, format: Format) -> Cell {
   match row {
     :measured(measured) => Cell { text: figures_cell(measured, system, format), has_figures: true }
     :heading(_) => Cell { text: "", has_figures: false }
+    :text(note) => Cell { text: trimmed_label(note.text, format), has_figures: false }
   }
 }
 
@@ -192,7 +194,7 @@ pub fn label(text: Str, format: Format) -> Text {
   }
 }
 
-// Markdown isn't bold if a space comes just inside its stars, as one could in a hand-edited file.
+// A heading or a text. A hand-edited one may have spaces at its ends, and those would undo bold.
 pub fn trimmed_label(text: Str, format: Format) -> Text { label(text, format).trim() }
 
 fn escape_markdown(text: Str) -> Text {

@@ -12,6 +12,7 @@ pub table Flag | label: Str        | is_error: Bool {
   approximate  | "rough override"  | false
   too_coarse   | "too coarse"      | false
   too_fine     | "false precision" | false
+  unconverted  | "unconverted"     | false
 }
 
 pub fn is_error(flag: Flag?) -> Bool { flag is some(raised) and raised.is_error }

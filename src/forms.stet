@@ -7,7 +7,7 @@ import ./parse { parse_value }
 import ./measured_row { Entry, MeasuredRow }
 import ./row { Row }
 import ./value { Value }
-import ./words
+import ./words { TextRow }
 
 // What has been typed in a field, and why it was last refused.
 pub data Draft { text: Text = "", complaint: Text = "" }
@@ -15,6 +15,8 @@ pub data Draft { text: Text = "", complaint: Text = "" }
 pub data RowDraft { is_new: Bool, name: Text = "", source: Draft = Draft {} }
 
 pub data HeadingDraft { is_new: Bool, title: Draft = Draft {} }
+
+pub data TextDraft { is_new: Bool, name: Text = "", content: Draft = Draft {} }
 
 // `fields` returns true once what was typed has been accepted.
 pub fn form(title: Str, hint: Str, fields: fn() -> Bool) -> Bool {
@@ -93,6 +95,29 @@ fn submit_heading(edit app: App, edit draft: HeadingDraft) -> Bool {
   }
 
   put_row(edit app, :heading(heading), draft.is_new)
+  true
+}
+
+const text_hint = """
+  This is for what's the same in both systems, such as 230 V, 50 Hz
+  or IP54. It's printed in both columns, and isn't converted.
+  """
+
+pub fn text_form(edit app: App, edit draft: TextDraft) -> Bool {
+  form(if draft.is_new { "Add a text row" } else { "Edit the text row" }, text_hint, () => {
+    ui.autofocus(if draft.is_new { "Item" } else { "Text" })
+    if field("Item", edit draft.name) { ui.focus("Text") }
+    checked_field("Text", edit draft.content) and submit_text(edit app, edit draft)
+  })
+}
+
+fn submit_text(edit app: App, edit draft: TextDraft) -> Bool {
+  row = TextRow(unicode.trim(draft.name), unicode.trim(draft.content.text)) catch refusal {
+    draft.content.complaint = refusal.message
+    return false
+  }
+
+  put_row(edit app, :text(row), draft.is_new)
   true
 }
 

@@ -571,6 +571,17 @@ test "a revised dimension makes its override stale, and stops the export until i
   })
 }
 
+test "an unconverted text is a warning that n finds, and is exported with no mark" {
+  with_pump(() => {
+    writer = launch("pump.json")
+    press(writer, "wMotor\r1.5 kW\raMass\r2 kg\r", "Source   2 kg")
+    expect screen_of(writer).contains("1 warning") and screen_of(writer).contains("unconverted")
+    press(writer, "n", "Text     1.5 kW")
+    press(writer, "x\r", "Exported")
+    expect file_has("specifications.txt", "Motor  1.5 kW        1.5 kW\n")
+  })
+}
+
 test "an export that can't be written says so" {
   with_pump(() => {
     writer = launch("pump.json")

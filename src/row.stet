@@ -1,14 +1,15 @@
 // One row of the table, of any kind.
 import ./flags { Flag, is_error }
 import ./measured_row { MeasuredRow }
-import ./words { Heading }
+import ./words { Heading, TextRow }
 
-pub type Row = measured(MeasuredRow) | heading(Heading)
+pub type Row = measured(MeasuredRow) | heading(Heading) | text(TextRow)
 
 pub fn Row.flag(self) -> Flag? {
   match self {
     :measured(row) => row.flag
     :heading(_) => none
+    :text(row) => row.flag
   }
 }
 

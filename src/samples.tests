@@ -23,6 +23,7 @@ pub fn item(row: Row) -> Text {
   match row {
     :measured(found) => found.entry.name
     :heading(title) => title
+    :text(note) => note.name
   }
 }
 

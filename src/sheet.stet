@@ -6,7 +6,7 @@ import ./measured_row { Entry, MeasuredRow }
 import ./row { Row }
 import ./units { System, Unit }
 import ./value { Value }
-import ./words
+import ./words { TextRow }
 
 // `leading` is the system whose column comes first. Rows are frozen so that undo can share them.
 pub data Sheet {
@@ -22,10 +22,11 @@ pub fn Sheet.first_error(self) -> Size? { @rows.find_where(row => row.has_error(
 // Converted figures and flags aren't saved, so they can't be out of date when a file is opened.
 data SavedSheet { title: Text, leading: System, rows: List<SavedRow> }
 
-// A heading has that field alone.
+// A heading has that field alone, and a text row has just its name and its text.
 data SavedRow {
   heading: Text? = none,
   name: Text? = none,
+  text: Text? = none,
   source: Text? = none,
   unit: Text? = none,
   step: Text? = none,
@@ -59,8 +60,9 @@ spec fn SavedRow.describes(self, row: Row) -> Bool {
   opaque
 
   match row {
-    :measured(measured) => @heading is none and @describes_entry(measured.entry)
+    :measured(measured) => @heading is none and @text is none and @describes_entry(measured.entry)
     :heading(heading) => self == SavedRow { heading }
+    :text(note) => self == SavedRow { name: note.name, text: note.text }
   }
 }
 
@@ -106,6 +108,7 @@ fn saved_row(row: Row) -> SavedRow {
   match row {
     :measured(measured) => saved_entry(measured.entry)
     :heading(heading) => SavedRow { heading }
+    :text(note) => SavedRow { name: note.name, text: note.text }
   }
 }
 
@@ -159,6 +162,15 @@ fn SavedRow.to_row(self) -> Row {
   if @heading is some(heading) {
     if self != SavedRow { heading } { fail Unreadable { reason: "a heading has no other fields" } }
     return :heading(words.heading_of(heading) catch e { fail Unreadable { reason: e.message } })
+  }
+
+  if @text is some(text) {
+    name = required("name", @name)
+    if self != SavedRow { name, text } {
+      fail Unreadable { reason: "a text has no other fields but its name" }
+    }
+
+    return :text(TextRow(name, text) catch e { fail Unreadable { reason: e.message } })
   }
 
   :measured(MeasuredRow(@to_entry()))

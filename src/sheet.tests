@@ -24,6 +24,10 @@ test "a table is the same after it's saved and opened" (
   var sheet = Sheet { title, leading }
   for recipe in recipes {
     if Heading.of(recipe.name) is some(heading) { sheet.rows.push(Frozen.of(Row.heading(heading))) }
+    for text in [recipe.name, "{recipe.source.value()}"] {
+      sheet.rows.push(Frozen.of(Row.text(TextRow(title, text) catch _ { continue })))
+    }
+
     var entry = Entry(recipe.name, recipe.source.value())
     for adjustment in recipe.adjustments { entry = entry.adjusted(adjustment) }
     entry.override = recipe.override.map(sample => sample.value())
@@ -65,5 +69,9 @@ test "a damaged file is refused, with the reason" {
   expect complaint(`"unit": "in", `, "") == "row 1: it has no unit"
   expect complaint(`"name"`, `"heading"`) == "row 1: a heading has no other fields"
   expect complaint("[", `[{"heading": " \n"}, `) == "row 1: A heading can't be blank."
+  expect complaint(`"source"`, `"text"`) == "row 1: a text has no other fields but its name"
+  expect complaint("[", `[{"text": "IP54"}, `) == "row 1: it has no name"
+  expect complaint("[", `[{"name": "Class", "text": ""}, `) == "row 1: A text can't be blank."
+  expect complaint("[", `[{"name": "Class", "text": "IP54 *"}, `).contains("can't have a *")
   expect complaint("override", "overide").contains(`"rows[0].*": isn't known`)
 }

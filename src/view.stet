@@ -5,7 +5,7 @@ import ./app { App }
 import ./explain
 import ./export { source_mark }
 import ./flags { Flag }
-import ./forms { Draft, HeadingDraft, RowDraft }
+import ./forms { Draft, HeadingDraft, RowDraft, TextDraft }
 import ./publish { ExportDraft }
 import ./recovery { SaveFailure }
 import ./measured_row { MeasuredRow }
@@ -13,10 +13,12 @@ import ./row { Row }
 import ./sheet { Sheet }
 import ./storage { SavedState }
 import ./units { System }
+import ./words { TextRow }
 
 pub type Dialog =
   | row(RowDraft)
   | heading(HeadingDraft)
+  | text(TextDraft)
   | override(Draft)
   | title(Text)
   | export(ExportDraft)
@@ -79,6 +81,7 @@ fn begin_export(edit screen: Screen) {
 fn requested_dialog(app: App) -> Dialog? {
   if pressed('a') { return :row(RowDraft { is_new: true }) }
   if pressed('h') { return :heading(HeadingDraft { is_new: true }) }
+  if pressed('w') { return :text(TextDraft { is_new: true }) }
   if pressed('t') { return :title(app.sheet.title) }
 
   row = try app.selected_row()
@@ -97,6 +100,8 @@ fn edit_dialog(row: Row) -> Dialog {
       :row(RowDraft { is_new: false, name: measured.entry.name, source })
     }
     :heading(title) => :heading(HeadingDraft { is_new: false, title: Draft { text: title } })
+    :text(note) =>
+      :text(TextDraft { is_new: false, name: note.name, content: Draft { text: note.text } })
   }
 }
 
@@ -105,6 +110,7 @@ fn show_dialog(edit screen: Screen, table_file: Path, edit saved: SavedState) {
   is_done = match edit dialog {
     :row(draft) => forms.row_form(edit screen.app, edit draft)
     :heading(draft) => forms.heading_form(edit screen.app, edit draft)
+    :text(draft) => forms.text_form(edit screen.app, edit draft)
     :override(draft) => forms.override_form(edit screen.app, edit draft)
     :title(title) => forms.title_form(edit screen.app, edit title)
     :export(draft) => {
@@ -164,6 +170,9 @@ fn row_list(edit app: App, width: Size) {
       (:measured(row), _) => check_cell(row)
       (:heading(title), 0) => ui.label(title, style: heading_style)
       (:heading(_), _) => ui.label("")
+      (:text(row), 0) => ui.label(row.name)
+      (:text(row), 1 | 2) => ui.label("  {row.text}")
+      (:text(row), _) => if row.flag is some(flag) { flag_cell(flag) } else { ui.label("") }
     }
   })
 
@@ -177,8 +186,10 @@ fn value_cell(row: MeasuredRow, system: System) {
   ui.label("{if row.is_source_in(system) { source_mark } else { " " }} {value}")
 }
 
+fn flag_cell(flag: Flag) { ui.label(flag.label, style: flag_style(flag)) }
+
 fn check_cell(row: MeasuredRow) {
-  if row.flag is some(flag) { return ui.label(flag.label, style: flag_style(flag)) }
+  if row.flag is some(flag) { return flag_cell(flag) }
   ui.label(if row.entry.override is none { "" } else { "override agrees" }, style: Style {
     color: :green,
   })
@@ -189,7 +200,13 @@ fn details(app: App) {
   match row {
     :measured(measured) => measurement_details(measured)
     :heading(title) => detail("Heading", title)
+    :text(note) => text_details(note)
   }
+}
+
+fn text_details(row: TextRow) {
+  detail("Text", row.text)
+  if row.flag is some(flag) { ui.text(explain.unconverted_advice, style: flag_style(flag)) }
 }
 
 fn measurement_details(row: MeasuredRow) {
@@ -217,7 +234,7 @@ fn key_guide() {
     ("[ ]", "move"),
     ("↑ ↓", "select"),
   ])
-  key_line("Words", [("h", "add a heading")])
+  key_line("Words", [("h", "add a heading"), ("w", "add a text row")])
   key_line("Partner", [
     ("u", "unit"),
     ("f", "fractions/decimals"),

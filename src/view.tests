@@ -162,6 +162,29 @@ test "a heading stands out" {
   expect runs.any(run => run.text.contains("Height") and not run.style.bold)
 }
 
+test "a text is added below the selected row, trimmed, and shown in both columns with no mark" {
+  keys = "w Supply \r 230 V, 50 Hz \r"
+  expect names_after(keys) == "Height Supply Bore Outlet"
+  expect line_after(keys) == "Supply 230 V, 50 Hz 230 V, 50 Hz"
+  expect after(keys, pump()).app.sheet.rows[1] is :text(row) and row.text == "230 V, 50 Hz"
+}
+
+test "a text is flagged only if it would be accepted as a source" {
+  for text in ["1.5 kW", "2x3 m max", "40 L/min"] {
+    expect line_after("wMotor\r{text}\r") == "Motor {text} {text} unconverted"
+  }
+
+  for text in ["IP54", "2900 rpm", "3 m, PVC", "25", "2 x 5 kg"] {
+    expect line_after("wMotor\r{text}\r") == "Motor {text} {text}"
+  }
+}
+
+test "a text that's blank or has a star is refused" {
+  (text, complaint) = each(("", "be blank"), (" \u{a0}", "be blank"), ("IP54 *", "have a *"))
+  outcome = after("wClass\r{text}\r", pump())
+  expect outcome.screen.contains(complaint) and outcome.app.sheet == pump()
+}
+
 test "a source that can't be read stays in the form, to be corrected" {
   expect after("aMass\r2\r", pump()).screen.contains("Add a unit")
   expect not after("aMass\r2\r k", pump()).screen.contains("Add a unit")
@@ -180,7 +203,7 @@ test "a row and the title can be edited" {
 }
 
 test "Esc discards what was typed" {
-  outcome = after("{each("a", "e", "o", "t", "h")}5{escape}", pump())
+  outcome = after("{each("a", "e", "o", "t", "h", "w")}5{escape}", pump())
   expect outcome.app.sheet == pump() and not outcome.screen.contains("Esc cancels")
 }
 
