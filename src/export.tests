@@ -1,7 +1,8 @@
 import ./parse { parse_value }
 import ./measured_row { Entry }
-import ./samples { Sample, row_of }
+import ./samples { Dimensions, Sample, row_of }
 import ./units { Unit }
+import ./words { Heading, TextRow }
 
 fn entry(name: Str, source: Str) -> Entry { Entry(name, parse_value(source)) }
 
@@ -88,7 +89,8 @@ test "each row has one mark, which is on its source" (samples: List<Sample>, lea
   }
 }
 
-test "no value needs escaping in Markdown" (sample: Sample) {
+test "no value needs escaping in Markdown" (sample: Sample, dimensions: Dimensions) {
+  expect escape_markdown("{dimensions.value()}") == "{dimensions.value()}"
   for unit in Unit.all {
     printed = "{Sample { ..sample, unit }.value()}"
     expect escape_markdown(printed) == printed
@@ -115,4 +117,45 @@ test "a heading follows an empty line in plain text unless it's first, and is bo
     `| **B\*** |        |            |`,
     `| Bore    | 9.5 mm | 3/8 in \*  |`,
   ]
+}
+
+fn text_row(name: Str, text: Str) -> Frozen<Row> { Frozen.of(Row.text(TextRow(name, text))) }
+
+test "a text is escaped and kept to one line, and starts at its column's left edge" {
+  rows = [text_row("Pins", "A|B"), text_row("Wire", "\t3\nm"), row_of(entry("Run", "120 mm"))]
+  expect render(Sheet { rows }, :markdown).lines()[4..7] == [
+    `| Pins | A\|B      | A\|B       |`,
+    `| Wire | 3 m       | 3 m        |`,
+    `| Run  | 120 mm \* | 4.72 in    |`,
+  ]
+}
+
+// The two value cells of each row named Part, with any indent.
+fn part_cells(rows: List<Frozen<Row>>) -> List<List<Text>> {
+  render(Sheet { rows }, :markdown)
+    .lines()
+    .filter(line => line.starts_with("| Part "))
+    .map(line => line.split('|').list()[2..4].map(cell => "{cell.trim_end()}"))
+}
+
+test "no heading or text changes another row's cells, or adds a line or a cell" (
+  samples: List<Sample>,
+  texts: List<Text>,
+) {
+  // The sizes are kept small, so that many are bare fractions.
+  parts = samples.map(one => row_of(Entry("Part", Sample { ..one, steps: one.steps % 20 }.value())))
+  var rows = parts
+  for index, text in texts + ["123456789012 V", "1/2", "a\r\nb", "a|b", `a\`] {
+    at = index % (rows.size + 1)
+    if Heading.of(text) is some(title) { rows.insert(at, heading_row(title)) }
+    rows.insert(at, text_row("Note", text) catch _ { continue })
+  }
+
+  expect part_cells(rows) == part_cells(parts)
+
+  lines = render(Sheet { rows }, :markdown).lines()
+  expect lines.size == rows.size + 6
+  for line in lines[2..rows.size + 4] {
+    expect line.replace(`\\`, "").replace(`\|`, "").count("|") == 4
+  }
 }

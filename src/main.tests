@@ -582,6 +582,65 @@ test "an unconverted text is a warning that n finds, and is exported with no mar
   })
 }
 
+const data_sheet_keys =
+  "hSize\raCase\r120 x 80 x 40 mm max\raMass\r2 kg\r" + "hElectrical\rwSupply\r230 V, 50 Hz\r"
+
+const plain_data_sheet = """
+  Specifications
+
+  Item        Metric                  Inch-based
+  ----------  ----------------------  -------------------------
+  Size
+  Case        120 × 80 × 40 mm max *  4.72 × 3.14 × 1.57 in max
+  Mass          2 kg *                4.4 lb
+
+  Electrical
+  Supply      230 V, 50 Hz            230 V, 50 Hz
+
+  * Source value. The other figure in its row is derived from it.
+
+  """
+
+const markdown_data_sheet = """
+  # Specifications
+
+  | Item           | Metric                  | Inch-based                |
+  | -------------- | ----------------------- | ------------------------- |
+  | **Size**       |                         |                           |
+  | Case           | 120 × 80 × 40 mm max \\* | 4.72 × 3.14 × 1.57 in max |
+  | Mass           |   2 kg \\*               | 4.4 lb                    |
+  | **Electrical** |                         |                           |
+  | Supply         | 230 V, 50 Hz            | 230 V, 50 Hz              |
+
+  \\* Source value. The other figure in its row is derived from it.
+
+  """
+
+test "a whole data sheet is exported in both formats, and the same after it's reopened" {
+  with_pump(() => {
+    first = launch("new.json")
+    press(first, data_sheet_keys + "x\r", "Exported")
+    expect quit(first) == 0 and read_file("specifications.txt") == plain_data_sheet
+
+    second = launch("new.json")
+    press(second, "x{clear_field}again.txt\r", "Exported to again.txt")
+    press(second, "x{clear_field}again.md\r", "Exported to again.md")
+    expect read_file("again.txt") == plain_data_sheet
+    expect read_file("again.md") == markdown_data_sheet
+  })
+}
+
+test "a whole data sheet that can't be saved is exported the same from its recovery copy" {
+  with_pump(() => {
+    writer = launch("new.json")
+    write_file("new.json", "theirs")
+    press(writer, data_sheet_keys, "new.recovered-1.json")
+    expect quit(writer) == 1
+    press(launch("new.recovered-1.json"), "x\r", "Exported")
+    expect read_file("specifications.txt") == plain_data_sheet
+  })
+}
+
 test "an export that can't be written says so" {
   with_pump(() => {
     writer = launch("pump.json")

@@ -8,6 +8,7 @@ import ./samples { Sample, item, measured, row_of }
 with Fs, Disk, FileInfo, FileControl = FakeDisk.new()
 
 const down = "\x1b[B"
+const up = "\x1b[A"
 const escape = "\x1b"
 const clear_field = "\x15"
 
@@ -183,6 +184,35 @@ test "a text that's blank or has a star is refused" {
   (text, complaint) = each(("", "be blank"), (" \u{a0}", "be blank"), ("IP54 *", "have a *"))
   outcome = after("wClass\r{text}\r", pump())
   expect outcome.screen.contains(complaint) and outcome.app.sheet == pump()
+}
+
+const data_sheet_keys =
+  "hSize\raCase\r120 x 80 x 40 mm max\raMass\r2 kg\r" + "hElectrical\rwSupply\r230 V, 50 Hz\r"
+
+// The keys are pressed with Supply selected.
+fn items_after(keys: Str) -> Text {
+  after(data_sheet_keys + keys, Sheet {}).app.sheet.rows.map(row => item(row)).join(" ")
+}
+
+test "a heading or a text row is moved, deleted and brought back like any row" {
+  expect items_after("{up}[") == "Size Case Electrical Mass Supply"
+  expect items_after("{up}d") == "Size Case Mass Supply"
+  expect items_after("[") == "Size Case Mass Supply Electrical"
+  expect items_after("d") == "Size Case Mass Electrical"
+  expect items_after("{each("", up)}{each("[", "d")}z") == "Size Case Mass Electrical Supply"
+}
+
+test "the keys for figures do nothing to a heading or a text row, and leave nothing to undo" {
+  moved = data_sheet_keys + each("", up) + "["
+  expect after(moved + "uf+=-bo", Sheet {}) == after(moved, Sheet {})
+  expect after(moved + "uf+=-boz", Sheet {}).app.sheet == after(data_sheet_keys, Sheet {}).app.sheet
+}
+
+test "e offers a text row's item and its text to be changed" {
+  form = after(data_sheet_keys + "e", Sheet {}).screen
+  expect form.contains("Item      Supply") and form.contains("Text      230 V, 50 Hz")
+  expect after(data_sheet_keys + "e, AC\t in\r\r", Sheet {}).selected_line
+    == "Supply in 230 V, 50 Hz, AC 230 V, 50 Hz, AC"
 }
 
 test "a source that can't be read stays in the form, to be corrected" {
