@@ -1,4 +1,5 @@
 // The table on the screen, and the keys that act on it.
+import unicode
 import extra/term_ui as ui
 import extra/tui { Run, Style }
 import ./app { App }
@@ -13,6 +14,7 @@ import ./row { Row }
 import ./sheet { Sheet }
 import ./storage { SavedState }
 import ./units { System }
+import ./value { Value }
 import ./words { TextRow }
 
 pub type Dialog =
@@ -41,7 +43,7 @@ pub fn show(edit screen: Screen, table_file: Path, edit saved: SavedState) {
     ui.with_size((width, _) => row_list(edit screen.app, width))
     status_lines(edit screen)  // Any lower, and a short screen would cut these off.
     ui.separator()
-    ui.column(height: :fixed(5), () => details(screen.app))
+    details(screen.app)
     ui.separator()
     key_guide()
   })
@@ -153,20 +155,20 @@ fn flag_style(flag: Flag) -> Style {
 }
 
 fn row_list(edit app: App, width: Size) {
-  value_width = width / 3
   [first, second] = app.sheet.systems()
+  (first_width, second_width) = value_widths(app.sheet, width)
   columns = [
     ui.TableColumn { title: "Item", width: :fill },
-    ui.TableColumn { title: "  {first.title}", width: :at_most(value_width) },
-    ui.TableColumn { title: "  {second.title}", width: :at_most(value_width) },
+    ui.TableColumn { title: "  {first.title}", width: :at_most(first_width) },
+    ui.TableColumn { title: "  {second.title}", width: :at_most(second_width) },
     ui.TableColumn { title: "Check", width: :fixed(15) },
   ]
 
   selected = ui.table_list("rows", columns, app.sheet.rows.size, app.selected, (index, column) => {
     match (app.sheet.rows[index], column) {
       (:measured(row), 0) => ui.label(row.entry.name)
-      (:measured(row), 1) => value_cell(row, first)
-      (:measured(row), 2) => value_cell(row, second)
+      (:measured(row), 1) => ui.label(value_text(row, first))
+      (:measured(row), 2) => ui.label(value_text(row, second))
       (:measured(row), _) => check_cell(row)
       (:heading(title), 0) => ui.label(title, style: heading_style)
       (:heading(_), _) => ui.label("")
@@ -179,11 +181,39 @@ fn row_list(edit app: App, width: Size) {
   app.select(selected)
 }
 
-fn value_cell(row: MeasuredRow, system: System) {
-  value = row.measurement_in(system) else return ui.label("  —")
+// Each value column may have a third of the width. Dimensions that need more may also have what the
+// other column's figures leave of theirs.
+fn value_widths(sheet: Sheet, width: Size) -> (Size, Size) {
+  third = width / 3
+  (top, end) = ui.visible_items("rows")
+  in_view = sheet.rows.first_items(end).last_items(end - top)
+  if not in_view.any(row => row is :measured(shown) and shown.entry.source.is_dimensions()) {
+    return (third, third)
+  }
+
+  [first, second] = sheet.systems()
+  (first_need, second_need) = (figures_width(in_view, first), figures_width(in_view, second))
+  to_first = max(0, min(first_need - third, third - second_need))
+  to_second = max(0, min(second_need - third, third - first_need))
+  (third + to_first - to_second, third + to_second - to_first)
+}
+
+fn figures_width(rows: [Frozen<Row>], system: System) -> Int {
+  var width = 0
+  for row in rows {
+    if row is :measured(shown) {
+      width = max(width, unicode.display_width(value_text(shown, system)))
+    }
+  }
+
+  width
+}
+
+fn value_text(row: MeasuredRow, system: System) -> Text {
+  value = row.measurement_in(system) else return "  —"
 
   // The mark comes first, so that it's still seen if the cell is cut short.
-  ui.label("{if row.is_source_in(system) { source_mark } else { " " }} {value}")
+  "{if row.is_source_in(system) { source_mark } else { " " }} {value}"
 }
 
 fn flag_cell(flag: Flag) { ui.label(flag.label, style: flag_style(flag)) }
@@ -195,17 +225,27 @@ fn check_cell(row: MeasuredRow) {
   })
 }
 
+const details_height = 5
+
 fn details(app: App) {
-  row = app.selected_row() else return ui.text("The table is empty. Press a to add a measurement.")
-  match row {
-    :measured(measured) => measurement_details(measured)
-    :heading(title) => detail("Heading", title)
-    :text(note) => text_details(note)
-  }
+  row = app.selected_row()
+  has_extra_line = row is some(:measured(measured)) and typed_dimensions(measured) is not none
+  ui.column(height: :fixed(details_height + if has_extra_line { 1 } else { 0 }), () => match row {
+    some(:measured(measured)) => measurement_details(measured)
+    some(:heading(title)) => wrapped_detail("Heading", title)
+    some(:text(note)) => text_details(note)
+    none => ui.text("The table is empty. Press a to add a measurement.")
+  })
+}
+
+// An override's last figures may be cut short in the table.
+fn typed_dimensions(row: MeasuredRow) -> Value? {
+  typed = try row.entry.override
+  if typed.is_dimensions() { typed } else { none }
 }
 
 fn text_details(row: TextRow) {
-  detail("Text", row.text)
+  wrapped_detail("Text", row.text)
   if row.flag is some(flag) { ui.text(explain.unconverted_advice, style: flag_style(flag)) }
 }
 
@@ -213,6 +253,7 @@ fn measurement_details(row: MeasuredRow) {
   detail("Source", "{row.entry.source}")
   detail("Exact", explain.exact_value(row))
   detail("Rounded", explain.rounded_value(row))
+  if typed_dimensions(row) is some(typed) { detail("Override", "{typed}") }
   if row.flag is some(flag) { ui.text(explain.advice(row, flag), style: flag_style(flag)) }
 }
 
@@ -222,6 +263,14 @@ fn detail(label: Str, value: Str) {
   ui.row(() => {
     ui.label(label, style: Style { dim: true }, width: :fixed(label_width))
     ui.label(value, width: :fill)
+  })
+}
+
+// This leaves two of the details' lines for advice.
+fn wrapped_detail(label: Str, value: Str) {
+  ui.row(height: :at_most(details_height - 2), () => {
+    ui.label(label, style: Style { dim: true }, width: :fixed(label_width))
+    ui.text(value, width: :fill)
   })
 }
 

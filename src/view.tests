@@ -287,7 +287,8 @@ test "no keys or clicks lose the selection, on a screen of any size" (
   choices: List<u8>,
 ) {
   set_time_limit(180s)  // A thorough run draws thousands of frames for one input.
-  var screen = Screen { app: App(pump()) }, session = ui.Session.new((Int(columns), Int(rows)))
+  start = after("aCase\r1 x 2 x 3 in max\rhSize\rwClass\rIP54\r", pump()).app.sheet
+  var screen = Screen { app: App(start) }, session = ui.Session.new((Int(columns), Int(rows)))
   for choice in choices {
     _ = session.render((edit provider) => with ui.View = edit provider {
       show_unsaved(edit screen)
@@ -315,4 +316,46 @@ fn shows_save_failure(size: (Int, Int), copy_name: Text?) -> Bool {
 
 test "a failed save is shown on any screen that has room below its title" {
   expect shows_save_failure((each(20, 80), each(3..=30)), each(none, "pump.recovered-1.json"))
+}
+
+const long_text = "230 V, 50 Hz single phase or 400 V, 50 Hz three phase, with an earth and a fuse"
+
+test "at 80 columns, dimensions get the room that the other column's figures don't need" {
+  keys = "wSupply\r{each("IP54", long_text)}\raCase\r120 x 80 x 40 mm max\r"
+  expect line_after(keys) == "Case * 120 × 80 × 40 mm max 4.72 × 3.14 × 1.57 in max"
+  expect line_after(keys + "s") == "Case 4.72 × 3.14 × 1.57 in max * 120 × 80 × 40 mm max"
+}
+
+test "dimensions have their room as soon as they come into view" {
+  case = row_of(Entry("Case", parse_value("120 x 80 x 40 mm max")))
+  rows = List.filled(each(0, 30), pump().rows[0]) + [case]
+  expect after(down.repeat(rows.size - 1), Sheet { rows }).selected_line.ends_with("1.57 in max")
+  expect after("\x1b[F", Sheet { rows }).selected_line.ends_with("1.57 in max")
+}
+
+test "the details show every figure, even if the table cuts one short" {
+  screen = after("aCase\r120 x 80 x 40 mm\rfo4 23/32 x 3 1/4 x 1 37/64\r", pump()).screen
+  expect screen.contains("Source   120 × 80 × 40 mm\n")
+  expect screen.contains("Exact    4.72440… × 3.14960… × 1.57480… in\n")
+  expect screen.contains("Rounded  4 23/32 × 3 5/32 × 1 9/16 in (to the nearest")
+  expect screen.contains("Override 4 23/32 × 3 1/4 × 1 37/64 in\n")
+  expect screen.contains("to retype or clear it.")
+}
+
+test "at 80 columns, the flags are seen beside a long text, and the details have all of it" {
+  long_source = "1.{"0".repeat(300)} kW"
+  screen = after("+wMotor\r{long_source}\rwSupply\r{long_text}\r", pump()).screen
+  expect screen.contains("* 100 mm max") and screen.contains("3.937 in max")
+  expect screen.contains("false precision") and screen.contains("unconverted")
+  expect screen.words().list().join(" ").contains(long_text)
+  expect after("wMotor\r{long_source}\r", pump()).screen.contains("Press a to add it as one.")
+}
+
+test "at 80 columns the key guide shows every key" {
+  guide = after("", pump()).screen.lines().last_items(4).join("\n")
+  for key in "a e o d [ ] ↑ ↓ h w u f + - b n s t x z q".words() {
+    expect guide.contains(" {key} ")
+  }
+
+  expect not guide.contains("…")
 }
