@@ -64,7 +64,7 @@ pub proof fn exported_partner_is_unmarked(row: MeasuredRow) {
   require not row.has_error()
 
   claim partner_of(row).unit().system == row.entry.source.unit().system.other()
-  claim not partner_of(row).printed().contains("*")
+  claim not partner_of(row).printed().contains("*") by { reader.value_is_tidy(partner_of(row)) }
 }
 
 // After the columns' titles and a rule, there's one line for each row, in order. In plain text, a

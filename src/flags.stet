@@ -1,7 +1,11 @@
 // What can be wrong with the figures in a partner column, and the checks that find it.
-import ./agreement { agrees, has_same_size, is_close, is_comparable, is_far_off, is_stale }
+import ./agreement {
+  agrees, has_far_off_figure, has_same_size, is_close, is_comparable, is_far_off, is_sound_override,
+  is_stale, is_stale_value,
+}
 import ./fidelity { is_approximate, is_too_coarse, is_too_fine, shifts }
 import ./measurement { Measurement }
+import ./value { Value }
 
 // An error makes a row unfit to publish. The other flags are warnings. The worst comes first.
 pub table Flag | label: Str        | is_error: Bool {
@@ -17,21 +21,79 @@ pub table Flag | label: Str        | is_error: Bool {
 
 pub fn is_error(flag: Flag?) -> Bool { flag is some(raised) and raised.is_error }
 
+pub fn check_each_conversion(source: Value, converted: Value) -> Flag? {
+  require converted.parts.size == source.parts.size
+  claim (result == :vanished) == converted.has_no_room()
+  claim is_error(result) == converted.has_no_room()
+  claim if converted.unit().is_partner_of(source.unit()) and has_far_off_figure(source, converted) {
+    result is not none
+  }
+
+  flags =
+    List.filled_by(source.parts.size, at => check_conversion(source.parts[at], converted.parts[at]))
+  prove every at, flag in flags { (flag == :vanished) == converted.parts[at].has_no_room() }
+  prove every at, flag in flags { is_error(flag) == converted.parts[at].has_no_room() }
+  prove every at, flag in flags {
+    if converted.unit().is_partner_of(source.unit())
+        and is_far_off(source.parts[at], converted.parts[at]) {
+      flag is not none and flag != :too_fine
+    }
+  }
+
+  worst(flags)
+}
+
+pub fn check_each_override(source: Value, typed: Value, converted: Value) -> Flag? {
+  require converted.parts.size == source.parts.size
+  claim if result == :vanished { typed.has_no_room() }
+
+  // **It's an error exactly if it has too many or too few figures, or one of them is wrong.**
+  claim if not typed.has_no_room() { is_error(result) == not is_sound_override(source, typed) }
+  claim if not typed.has_no_room() { (result == :disagrees) == is_stale_value(source, typed) }
+
+  if typed.parts.size != source.parts.size { return :mismatched }
+  flags = List.filled_by(
+    source.parts.size,
+    at => check_override(source.parts[at], typed.parts[at], converted.parts[at]),
+  )
+  prove every at, flag in flags { (flag == :vanished) == typed.parts[at].has_no_room() }
+  prove every at, flag in flags {
+    (original, figure) = (source.parts[at], typed.parts[at])
+    is_safe = is_comparable(original, figure) and figure.is_within(original)
+    if not figure.has_no_room() {
+      (flag == :mismatched or flag == :unsafe_limit) == not is_safe
+        and (flag == :disagrees) == is_stale(original, figure)
+        and is_error(flag) == not (is_safe and agrees(original, figure))
+    }
+  }
+
+  worst(flags)
+}
+
 // The flag for a row, from those of its figures. They share one precision, so it's false only if
 // none of them needs it.
-pub fn worst(flags: [Flag?]) -> Flag? {
+fn worst(flags: [Flag?]) -> Flag? {
   require not flags.is_empty()
+  claim result is none or flags.has(result)
+  claim (result == :too_fine) == flags.all(flag => flag == :too_fine)
+
+  // **No figure's flag is hidden,** except by a worse one.
+  claim every flag in flags {
+    if flag is some(raised) and raised is not :too_fine {
+      result is some(shown) and Int(shown) <= Int(raised)
+    }
+  }
 
   Flag.all.first_where(flag => {
     if flag is :too_fine { flags.all(each => each == flag) } else { flags.has(flag) }
   })
 }
 
-pub fn check_conversion(source: Measurement, converted: Measurement) -> Flag? {
+fn check_conversion(source: Measurement, converted: Measurement) -> Flag? {
   claim (result == :vanished) == converted.has_no_room()
   claim is_error(result) == converted.has_no_room()
   claim if converted.unit.is_partner_of(source.unit) and is_far_off(source, converted) {
-    result is not none
+    result is not none and result != :too_fine
   }
 
   proof if converted.unit.is_partner_of(source.unit) {
@@ -45,7 +107,7 @@ pub fn check_conversion(source: Measurement, converted: Measurement) -> Flag? {
 }
 
 // `converted` is what the column would show without the override.
-pub fn check_override(source: Measurement, typed: Measurement, converted: Measurement) -> Flag? {
+fn check_override(source: Measurement, typed: Measurement, converted: Measurement) -> Flag? {
   claim (result == :vanished) == typed.has_no_room()
   claim is_error(result) or typed.is_within(source)
   claim if result == :unsafe_limit { not typed.is_within(source) }

@@ -2,10 +2,10 @@
 import ./agreement { has_far_off_figure, is_sound_override, is_stale_value }
 import ./conversion { convert_each }
 import ./fidelity { best_precision }
-import ./flags { Flag, check_conversion, check_override, is_error, worst }
+import ./flags { Flag, check_each_conversion, check_each_override, is_error }
 import ./precision { Precision }
 import ./units { System, Unit, usual_partner }
-import ./value { Value }
+import ./value { Value, typed_value_has_room }
 
 // What the writer chose. `unit` and `precision` are the partner column's, and an override is
 // printed there in place of the conversion. `other_precision` is the one that the row last had in
@@ -107,19 +107,17 @@ pub fn MeasuredRow.new(take entry: Entry) -> MeasuredRow {
   claim result.entry == entry
 
   converted = convert_each(entry.source, entry.unit, entry.precision)
+  proof if entry.override is some(typed) { typed_value_has_room(typed) }
   flag = flag_for(entry.source, entry.override, converted)
   MeasuredRow { entry, converted, flag }
 }
 
 fn flag_for(source: Value, override: Value?, converted: Value) -> Flag? {
-  if override is some(typed) and typed.parts.size != source.parts.size { return :mismatched }
-  worst(List.filled_by(source.parts.size, index => {
-    if override is some(typed) {
-      check_override(source.parts[index], typed.parts[index], converted.parts[index])
-    } else {
-      check_conversion(source.parts[index], converted.parts[index])
-    }
-  }))
+  if override is some(typed) {
+    check_each_override(source, typed, converted)
+  } else {
+    check_each_conversion(source, converted)
+  }
 }
 
 // **A look changes nothing.** Switching notation and back gives the same figures and flag.

@@ -10,7 +10,8 @@ import ./measurement { Form, Kind, Measurement }
 import ./numeral { Numeral, is_number, number }
 import ./reader
 import ./units { Unit }
-import ./value { Value }
+import ./value { Value, typed_parts_are_read }
+import ./wording { Wording }
 
 pub table Mistake | message: Str {
   no_number       | "Expected a number, such as 12.5 or 1 3/8."
@@ -44,6 +45,7 @@ pub fn parse_value(typed: Str, implied_unit: Unit? = none, implied_kind: Kind = 
       and result.parts[0].is_read_from(wording)
       and result.parts[0].has_limits_of(wording)
       and result.is_dimensions() == (reader.cut_at_times(unit) is not none)
+      and (not result.is_dimensions() or reader.has_later_factors(result, unit, implied_unit))
       and every named: Unit {
         if reader.names(unit, named, implied_unit) { result.unit() == named }
       }
@@ -66,6 +68,17 @@ pub fn parse_value(typed: Str, implied_unit: Unit? = none, implied_kind: Kind = 
     if original.could_be_typed() and typed == original.printed() and implied_kind is :nominal {
       succeeds and result == original
     }
+  } by {
+    reader.value_is_tidy(original)
+    unfold original.could_be_typed()
+    unfold original.printed()
+    unfold original.parts[0].could_be_typed()
+    if original.is_dimensions() {
+      reader.printed_dimensions_are_read(original)
+    } else {
+      reader.printed_text_is_read(original.parts[0])
+      prove reader.names(original.unit().symbol, original.unit(), implied_unit)
+    }
   }
 
   // "1,250" is a thousand times larger in some countries than in others.
@@ -73,7 +86,7 @@ pub fn parse_value(typed: Str, implied_unit: Unit? = none, implied_kind: Kind = 
 
   plain = tidy(typed)
   (form, rest) = read_statement(plain, implied_kind)
-  if read_factor(rest) is some(second) { return read_dimensions(form, second, implied_unit) }
+  if read_dimensions(form, rest, implied_unit) is some(dimensions) { return dimensions }
 
   parsed = Measurement(form, read_unit(rest, implied_unit))
   if parsed.is_empty_range() { fail Mistake.empty_range }
@@ -86,6 +99,18 @@ type Factor { unit_before: Unit?, figure: Figure, rest: Text }
 
 // Returns none if the text has no times sign.
 fn read_factor(text: Str) -> Factor? {
+  spec found = reader.next_factor(text)
+  claim if reader.cut_at_times(text) is none { succeeds and result is none }
+  claim if succeeds and result is none { reader.cut_at_times(text) is none and found is none }
+  claim if found is some((before, _, _)) and before.size == 0 { succeeds }
+  claim if succeeds and result is some(factor) {
+    found is some((before, numeral, rest))
+      and factor.figure.is_read_from(numeral)
+      and factor.rest == rest
+      and (factor.unit_before is none) == (before.size == 0)
+  }
+
+  proof unfold reader.next_factor(text)
   (before, after) = try cut_at_times(text)
   unit_before: Unit? = if before.is_empty() { none } else { read_unit(before.trim(), none) }
 
@@ -99,6 +124,13 @@ const letter_x = ascii_set("xX")
 
 // No unit has an x, and any max has been taken off by now.
 fn cut_at_times(text: Str) -> (Str, Str)? {
+  spec found = reader.cut_at_times(text)
+  claim (result is none) == (found is none)
+  claim if result is some((before, after)) and found is some(parts) {
+    before == parts.0 and after == parts.1
+  }
+
+  proof unfold reader.cut_at_times(text)
   letter = text.find_in_or_end(letter_x)
   if text.find_bytes("×") is some(sign) and sign < letter {
     return (text[..sign], text[sign + "×".size..])
@@ -107,31 +139,122 @@ fn cut_at_times(text: Str) -> (Str, Str)? {
   if letter == text.size { none } else { (text[..letter], text[letter + 1..]) }
 }
 
-fn read_dimensions(first_form: Form, second: Factor, implied_unit: Unit?) -> Value {
+// `text` is what follows the first figure. Returns none if it has no times sign.
+fn read_dimensions(first_form: Form, text: Str, implied_unit: Unit?) -> Value? {
+  claim if reader.cut_at_times(text) is none { succeeds and result is none }
+  claim if succeeds and result is none { reader.cut_at_times(text) is none }
+  claim if succeeds and result is some(value) {
+    value.is_dimensions()
+      and value.parts[0].form == first_form
+      and reader.has_later_factors(value, text, implied_unit)
+  }
+
+  claim every wording: Wording {
+    if first_form.is_read_from(wording) and succeeds and result is some(value) {
+      value.could_be_typed()
+    }
+  }
+
+  claim every original: Value {
+    if original.could_be_typed()
+        and first_form.is_read_from(original.parts[0].wording())
+        and reader.lists_later_parts(text, original) {
+      succeeds and result == original
+    }
+  } by {
+    typed_parts_are_read(original)
+    prove original.parts[0].is_read_from(original.parts[0].wording())
+  }
+
+  (later, unit) = try read_later_figures(text, implied_unit)
+  first = Measurement(first_form, unit)
+  dimensions_of(first, later)
+}
+
+// Returns the figures after the first, and the unit of them all.
+fn read_later_figures(text: Str, implied_unit: Unit?) -> (List<Figure>, Unit)? {
+  claim if reader.cut_at_times(text) is none { succeeds and result is none }
+  claim if succeeds and result is none { reader.cut_at_times(text) is none }
+  claim if succeeds and result is some((figures, unit)) {
+    1 <= figures.size <= 2
+      and reader.later_factors(text) is some((numerals, unit_text))
+      and figures.size == numerals.size
+      and (every index, figure in figures { figure.is_read_from(numerals[index]) })
+      and every named: Unit {
+        if reader.names(unit_text, named, implied_unit) { unit == named }
+      }
+  }
+
+  claim every original: Value {
+    if original.could_be_typed() and reader.lists_later_parts(text, original) {
+      succeeds
+        and result is some((figures, unit))
+        and unit == original.unit()
+        and are_later_figures(figures, original)
+    }
+  } by {
+    reader.symbol_has_no_times_sign(original.unit())
+    prove reader.names(original.unit().symbol, original.unit(), implied_unit)
+    typed_parts_are_read(original)
+    prove original.parts[1].first_figure().is_read_from(original.numeral(1))
+    prove if original.parts.size == 3 {
+      original.parts[2].first_figure().is_read_from(original.numeral(2))
+    }
+  }
+
+  second = try read_factor(text)
   third = read_factor(second.rest)
   last = third else second
-  if read_factor(last.rest) is not none { fail Mistake.four_figures }
+  if third is not none and read_factor(last.rest) is not none { fail Mistake.four_figures }
 
   unit = read_unit(last.rest, implied_unit)
   comes_last = second.unit_before is none and last.unit_before is none
   follows_each = second.unit_before == unit and last.unit_before == unit and last.rest != ""
   if not comes_last and not follows_each { fail Mistake.mixed_units }
-  if unit.quantity is not :length { fail Mistake.not_lengths }
+  if third is none { ([second.figure], unit) } else { ([second.figure, last.figure], unit) }
+}
 
-  first = Measurement(first_form, unit)
-  kind = first.kind()
-  if kind is :range { fail Mistake.ranged_figure }
+spec fn are_later_figures(figures: [Figure], value: Value) -> Bool {
+  value.parts.size == figures.size + 1
+    and every index, figure in figures { value.parts[index + 1].first_figure() == figure }
+}
 
-  var parts: List<Measurement> = [first, Measurement(single_form(second.figure, kind), unit)]
-  if third is not none {
-    parts.push(Measurement(single_form(last.figure, kind), unit))
+// The later figures take the first one's unit, and its min or max.
+fn dimensions_of(first: Measurement, later: [Figure]) -> Value {
+  require 1 <= later.size <= 2
+  claim if succeeds {
+    result.parts[0] == first and are_later_figures(later, result)
   }
 
-  if parts.any(part => part.first_figure().value.numerator.sign() <= 0) {
+  claim if succeeds
+      and first.could_be_typed()
+      and later.all(figure => figure.is_read_from(figure.numeral())) {
+    result.could_be_typed()
+  }
+
+  claim every original: Value {
+    if original.could_be_typed()
+        and original.parts[0] == first
+        and are_later_figures(later, original) {
+      succeeds and result == original
+    }
+  } by {
+    unfold original.could_be_typed()
+  }
+
+  if first.unit.quantity is not :length { fail Mistake.not_lengths }
+  if first.kind() is :range { fail Mistake.ranged_figure }
+  if not is_above_zero(first.first_figure()) or not later.all(figure => is_above_zero(figure)) {
     fail Mistake.not_above_zero
   }
 
-  Value(parts)
+  Value([first] + later.map(figure => Measurement(single_form(figure, first.kind()), first.unit)))
+}
+
+fn is_above_zero(figure: Figure) -> Bool {
+  claim result == (figure.value.exact().top > 0)
+
+  figure.value.numerator.sign() > 0
 }
 
 // Leaves one plain space between words, and a hyphen for each minus sign.

@@ -3,9 +3,10 @@ import ./numeral { Magnitude, Numeral, Sign, is_number }
 import ./marker { Joint, Marker }
 import ./measurement { Kind, Measurement }
 import ./units { Unit }
+import ./value { Value }
 import ./wording { Wording }
 
-part spellings, proofs/numerals, proofs/printed, proofs/words
+part spellings, proofs/dimensions, proofs/numerals, proofs/printed, proofs/words
 
 const digit = ascii_set("0123456789")
 
@@ -147,6 +148,60 @@ pub spec fn cut_at_times(text: [u8]) -> ([u8], [u8])? {
   }
 
   if letter == text.size { none } else { (text[..letter], text[letter + 1..]) }
+}
+
+// The number after the first times sign, with the text before the sign and after the number.
+pub spec fn next_factor(text: [u8]) -> ([u8], Numeral, [u8])? {
+  opaque
+
+  (before, after) = try cut_at_times(text)
+  (numeral, next) = try leading_numeral(after)
+  (joint, rest) = leading_joint(unspaced(next))
+  if joint is :absent { (before, numeral, rest) } else { none }
+}
+
+// The dimensions that follow the first, and the text of the unit at their end.
+pub spec fn later_factors(text: [u8]) -> ([Numeral], [u8])? {
+  (_, second, rest) = try next_factor(text)
+  if cut_at_times(rest) is none { return ([second], rest) }
+  (_, third, unit) = try next_factor(rest)
+  if cut_at_times(unit) is none { ([second, third], unit) } else { none }
+}
+
+// Whether the value's other figures, and its unit, are those that follow the first in the text.
+pub spec fn has_later_factors(value: Value, text: [u8], implied: Unit?) -> Bool {
+  later_factors(text) is some((numerals, unit))
+    and value.parts.size == numerals.size + 1
+    and numerals_are_read(value, numerals)
+    and every named: Unit {
+      if names(unit, named, implied) { value.unit() == named }
+    }
+}
+
+spec fn numerals_are_read(value: Value, numerals: [Numeral]) -> Bool {
+  require value.parts.size == numerals.size + 1
+
+  every index, numeral in numerals { value.parts[index + 1].first_figure().is_read_from(numeral) }
+}
+
+pub spec fn is_bare_factor(text: [u8], numeral: Numeral, rest: [u8]) -> Bool {
+  next_factor(text) is some((before, found, after))
+    and before.size == 0
+    and found == numeral
+    and after == rest
+}
+
+// Whether the text has the figures after the first as they're printed, and then their unit.
+pub spec fn lists_later_parts(text: [u8], value: Value) -> Bool {
+  symbol = value.unit().symbol.bytes
+  value.is_dimensions()
+    and next_factor(text) is some((_, _, rest))
+    and is_bare_factor(text, value.numeral(1), rest)
+    and if value.parts.size == 2 {
+      rest == symbol
+    } else {
+      is_bare_factor(rest, value.numeral(2), symbol)
+    }
 }
 
 // Other spellings of a unit are only tested.

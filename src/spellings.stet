@@ -5,7 +5,7 @@ part of reader
 // Whether the text can't be taken for more of the value.
 pub spec fn could_be_unit(text: [u8]) -> Bool {
   first = text.first() else return true
-  first is 'a'..='z' | 'A'..='Z' | '"' | '\'' | 0xc2 | 0xce  // The last two begin °, µ and μ.
+  first is 'a'..='z' | 'A'..='Z' | '"' | '\'' | 0xc2 | 0xc3 | 0xce  // These begin °, µ, × and μ.
     and not text.starts_with("to")
     and not text.starts_with("±")
     and text[text.size - 1] > ' '
@@ -148,9 +148,9 @@ pub proof fn deviations_are_read(
   numeral_is_read("", lower, gap + unit)
 }
 
-// Printable ASCII but the comma and the source mark, and the bytes of °, ±, ², ³, µ and ·.
+// Printable ASCII but the comma and the source mark, and the bytes of °, ±, ², ³, µ, · and ×.
 pub fn is_plain(byte: u8) -> Bool {
-  byte is ' '..='~' | 0xc2 | 0xb0..=0xb7 and byte is not ',' | '*'
+  byte is ' '..='~' | 0xc2 | 0xb0..=0xb7 | 0xc3 | 0x97 and byte is not ',' | '*'
 }
 
 // Plain words, with one space between each two.
@@ -194,4 +194,17 @@ pub proof fn printed_text_is_read(value: Measurement) {
   if wording is :deviations(size, upper, lower) {
     deviations_are_read(size, upper, lower, " ", symbol, :nominal)
   }
+}
+
+// **So can a printed set of dimensions.**
+pub proof fn printed_dimensions_are_read(value: Value) {
+  require value.is_dimensions()
+  claim statement_in(value.printed(), :nominal) is some((wording, rest))
+    and wording == value.parts[0].wording()
+    and lists_later_parts(rest, value)
+
+  dimensions_are_printed(value)
+  later_text_is_read(value)
+  single_is_printed(value.parts[0])
+  figure_before_is_read(value.numeral(0), later_text(value), value.kind())
 }

@@ -1,6 +1,7 @@
 // What stands in a column: one measurement, or a set of dimensions such as 120 × 80 × 40 mm max.
 import ./fraction { Fraction, smallest }
 import ./measurement { Kind, Measurement }
+import ./numeral { Numeral }
 import ./units { Unit }
 
 // Each dimension is a whole measurement, so it's converted and checked as it would be alone.
@@ -60,26 +61,45 @@ pub spec fn could_be_dimension(part: Measurement) -> Bool {
   part.unit.quantity is :length and part.first_figure().value.exact().top > 0
 }
 
+pub proof fn typed_parts_are_read(value: Value) {
+  require value.could_be_typed()
+  claim every part in value.parts { part.is_read_from(part.wording()) } by {
+    unfold part.could_be_typed()
+  }
+}
+
+pub proof fn typed_value_has_room(value: Value) {
+  require value.could_be_typed()
+  claim not value.has_no_room()
+
+  prove every part in value.parts { not part.has_no_room() } by { unfold part.could_be_typed() }
+}
+
 // What's printed for this value.
 pub spec fn Value.printed(self) -> [u8] {
   opaque
 
   match @parts.size {
     1 => @parts[0].printed()
-    2 => factor(@parts[0]) + @parts[1].printed()
-    else => factor(@parts[0]) + (factor(@parts[1]) + @parts[2].printed())
+    2 => @numeral(0).text() + " × " + @parts[1].printed()
+    else => @numeral(0).text() + " × " + (@numeral(1).text() + " × " + @parts[2].printed())
   }
 }
 
-pub spec fn factor(part: Measurement) -> [u8] { part.first_figure().numeral().text() + " × " }
+pub spec fn Value.numeral(self, index: Int) -> Numeral {
+  require 0 <= index < @parts.size
+
+  @parts[index].first_figure().numeral()
+}
 
 pub Value is Shown {
   fn text(self) -> Text {
     claim result == @printed()
 
-    last = @parts.size - 1
-    var printed = "{@parts[last]}"
-    for part in reverse @parts[..last] { printed = "{part.first_figure()} × {printed}" }
-    printed
+    match @parts.size {
+      1 => "{@parts[0]}"
+      2 => "{@parts[0].first_figure()} × {@parts[1]}"
+      else => "{@parts[0].first_figure()} × {@parts[1].first_figure()} × {@parts[2]}"
+    }
   }
 }

@@ -11,7 +11,7 @@ proof fn symbol_could_be_unit(unit: Unit) {
 
 proof fn tidy_parts_join(first: [u8], joint: [u8], second: [u8]) {
   require is_tidy(first), is_tidy(second)
-  require joint == " " or joint == " to " or joint == " ±" or joint == "/"
+  require joint == " " or joint == " to " or joint == " ±" or joint == "/" or joint == " × "
   claim is_tidy(first + joint + second)
 
   unfold is_tidy(first)
@@ -52,5 +52,22 @@ proof fn wording_is_tidy(wording: Wording, unit: Unit) {
     tidy_parts_join(size.text(), " ", upper.text())
     tidy_parts_join(size.text() + " " + upper.text(), "/", lower.text())
     tidy_parts_join(size.text() + " " + upper.text() + "/" + lower.text(), " ", unit.symbol)
+  }
+}
+
+pub proof fn value_is_tidy(value: Value) {
+  claim is_tidy(value.printed())
+
+  // The last part is tidy, and so is each figure that's joined on before it.
+  last = value.parts[value.parts.size - 1]
+  printed_text_is_read(last)
+  unfold value.printed()
+  if value.is_dimensions() {
+    (first, second) = (value.numeral(0), value.numeral(1))
+    numeral_is_tidy(first)
+    numeral_is_tidy(second)
+    tidy_parts_join(first.text(), " × ", last.printed())
+    tidy_parts_join(second.text(), " × ", last.printed())
+    tidy_parts_join(first.text(), " × ", second.text() + " × " + last.printed())
   }
 }
