@@ -70,8 +70,6 @@ pub fn parse_value(typed: Str, implied_unit: Unit? = none, implied_kind: Kind = 
     }
   } by {
     reader.value_is_tidy(original)
-    unfold original.could_be_typed()
-    unfold original.printed()
     unfold original.parts[0].could_be_typed()
     if original.is_dimensions() {
       reader.printed_dimensions_are_read(original)
@@ -110,7 +108,6 @@ fn read_factor(text: Str) -> Factor? {
       and (factor.unit_before is none) == (before.size == 0)
   }
 
-  proof unfold reader.next_factor(text)
   (before, after) = try cut_at_times(text)
   unit_before: Unit? = if before.is_empty() { none } else { read_unit(before.trim(), none) }
 
@@ -130,7 +127,6 @@ fn cut_at_times(text: Str) -> (Str, Str)? {
     before == parts.0 and after == parts.1
   }
 
-  proof unfold reader.cut_at_times(text)
   letter = text.find_in_or_end(letter_x)
   if text.find_bytes("×") is some(sign) and sign < letter {
     return (text[..sign], text[sign + "×".size..])
@@ -163,7 +159,6 @@ fn read_dimensions(first_form: Form, text: Str, implied_unit: Unit?) -> Value? {
     }
   } by {
     typed_parts_are_read(original)
-    prove original.parts[0].is_read_from(original.parts[0].wording())
   }
 
   (later, unit) = try read_later_figures(text, implied_unit)
@@ -195,7 +190,6 @@ fn read_later_figures(text: Str, implied_unit: Unit?) -> (List<Figure>, Unit)? {
   } by {
     reader.symbol_has_no_times_sign(original.unit())
     prove reader.names(original.unit().symbol, original.unit(), implied_unit)
-    typed_parts_are_read(original)
     prove original.parts[1].first_figure().is_read_from(original.numeral(1))
     prove if original.parts.size == 3 {
       original.parts[2].first_figure().is_read_from(original.numeral(2))

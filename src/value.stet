@@ -63,16 +63,12 @@ pub spec fn could_be_dimension(part: Measurement) -> Bool {
 
 pub proof fn typed_parts_are_read(value: Value) {
   require value.could_be_typed()
-  claim every part in value.parts { part.is_read_from(part.wording()) } by {
-    unfold part.could_be_typed()
-  }
+  claim every part in value.parts { part.is_read_from(part.wording()) }
 }
 
 pub proof fn typed_value_has_room(value: Value) {
   require value.could_be_typed()
   claim not value.has_no_room()
-
-  prove every part in value.parts { not part.has_no_room() } by { unfold part.could_be_typed() }
 }
 
 // What's printed for this value.

@@ -5,13 +5,10 @@ proof fn unit_has_no_times_sign(text: [u8], unit: Unit, implied: Unit?) {
   about names(text, unit, implied)
   claim if names(text, unit, implied) { cut_at_times(text) is none } by {
     symbol_has_no_times_sign(unit)
-    unfold cut_at_times(text)
   }
 }
 
-pub proof fn symbol_has_no_times_sign(unit: Unit) {
-  claim cut_at_times(unit.symbol) is none by { cases unit }
-}
+pub proof fn symbol_has_no_times_sign(unit: Unit) { claim cut_at_times(unit.symbol) is none }
 
 // The first figure's reader takes all that follows it for a unit.
 spec fn times(numeral: Numeral, rest: [u8]) -> [u8] { "× " + numeral.text() + (" " + rest) }
@@ -22,35 +19,19 @@ proof fn times_could_be_unit(numeral: Numeral, rest: [u8]) {
   require could_be_unit(rest), rest.size > 0
 
   claim could_be_unit(text)
-
-  prove every marker: Marker { not ends_with_word(text, marker) } by {
-    word_is_in_last_part("× " + numeral.text(), rest, marker)
-  }
-}
-
-proof fn word_is_in_last_part(start: [u8], rest: [u8], marker: Marker) {
-  require not ends_with_word(rest, marker)
-  claim not ends_with_word(start + (" " + rest), marker)
 }
 
 proof fn times_sign_is_found(rest: [u8]) {
   claim cut_at_times("×" + rest) is some((before, after)) and before.size == 0 and after == rest
-
-  prove appears_at("×" + rest, "×", 0)
-
-  unfold cut_at_times("×" + rest)
 }
 
 proof fn factor_is_read(numeral: Numeral, rest: [u8]) {
   require numeral.is_valid(), could_be_unit(rest)
   claim is_bare_factor(times(numeral, rest), numeral, rest)
 
-  prove times(numeral, rest) == "×" + (" " + numeral.text() + (" " + rest))
-
   times_sign_is_found(" " + numeral.text() + (" " + rest))
   unit_is_read(" ", rest, "")
   numeral_is_read(" ", numeral, " " + rest)
-  unfold next_factor(times(numeral, rest))
 }
 
 // What's printed between the first figure's space and any min or max.
@@ -67,11 +48,11 @@ proof fn later_text_is_read(value: Value) {
   claim could_be_unit(later_text(value)) and lists_later_parts(later_text(value), value)
 
   symbol = value.unit().symbol.bytes
-  symbol_could_be_unit(value.unit())
   if value.parts.size == 2 {
     times_could_be_unit(value.numeral(1), symbol)
     factor_is_read(value.numeral(1), symbol)
   } else {
+    // The third figure and the symbol stand where the symbol did.
     times_could_be_unit(value.numeral(2), symbol)
     factor_is_read(value.numeral(2), symbol)
     times_could_be_unit(value.numeral(1), times(value.numeral(2), symbol))
@@ -94,8 +75,6 @@ proof fn single_is_printed(part: Measurement) {
 
   claim part.wording() == single(numeral, part.kind())
   claim part.printed() == numeral.text() + (" " + part.unit.symbol.bytes) + ending(part.kind())
-
-  unfold part.printed()
 }
 
 proof fn dimensions_are_printed(value: Value) {
@@ -104,7 +83,6 @@ proof fn dimensions_are_printed(value: Value) {
     == value.numeral(0).text() + (" " + later_text(value)) + ending(value.kind())
 
   single_is_printed(value.parts[value.parts.size - 1])
-  unfold value.printed()
 }
 
 proof fn figure_before_is_read(first: Numeral, rest: [u8], kind: Kind) {
@@ -114,10 +92,8 @@ proof fn figure_before_is_read(first: Numeral, rest: [u8], kind: Kind) {
 
   if kind is :minimum {
     limit_marked_after_is_read(first, " ", rest, " ", :min, "min", :nominal)
-    prove first.text() + (" " + rest) + ending(kind) == first.text() + (" " + rest + " ") + "min"
   } else if kind is :maximum {
     limit_marked_after_is_read(first, " ", rest, " ", :max, "max", :nominal)
-    prove first.text() + (" " + rest) + ending(kind) == first.text() + (" " + rest + " ") + "max"
   } else {
     bare_value_is_read(first, " ", rest, :nominal)
   }

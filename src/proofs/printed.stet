@@ -61,7 +61,6 @@ pub proof fn value_is_tidy(value: Value) {
   // The last part is tidy, and so is each figure that's joined on before it.
   last = value.parts[value.parts.size - 1]
   printed_text_is_read(last)
-  unfold value.printed()
   if value.is_dimensions() {
     (first, second) = (value.numeral(0), value.numeral(1))
     numeral_is_tidy(first)
