@@ -202,6 +202,19 @@ test "a heading or a text row is moved, deleted and brought back like any row" {
   expect items_after("{each("", up)}{each("[", "d")}z") == "Size Case Mass Electrical Supply"
 }
 
+test "whatever is done to a heading or a text row, the measurements stay as they were" (
+  choices: List<u8>,
+) {
+  // Each leaves a heading or a text row selected.
+  commands = [
+    "hSize\r", "wPower\r2 kW\r", "e2\r", "[", "]", "hSize\rhGone\r[d", "u", "f", "+", "b", "o",
+  ]
+  start = after("+{down}o1\r", pump()).app.sheet
+  keys = choices.first_items(20).map(choice => commands[choice % commands.size]).join("")
+  rows = after("hTop\r" + keys, start).app.sheet.rows
+  expect rows.filter(row => row is :measured(_)) == start.rows
+}
+
 test "the keys for figures do nothing to a heading or a text row, and leave nothing to undo" {
   moved = data_sheet_keys + each("", up) + "["
   expect after(moved + "uf+=-bo", Sheet {}) == after(moved, Sheet {})

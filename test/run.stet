@@ -71,7 +71,29 @@ fn export_a_large_table() {
   }
 }
 
+fn export_a_large_data_sheet() {
+  rows = List.filled_by(
+    3000,
+    index => `{"heading": "Size"}, {"name": "Supply", "text": "230 V, 50 Hz"}, `
+      + `{"name": "Case", "unit": "in", "step": "0.01", "source": "`
+      + "{index + 1}"
+      + ` × 80 × 40 mm max"}`,
+  )
+  io.save("pump.json", `{"title": "Parts", "leading": "metric", "rows": [` + rows.join(",") + "]}")
+  io.remove("specifications.txt")
+
+  var session = Session()
+  session.press("x\r", "Exported")
+  session.quit()
+  last_rows = "\n\nSize\nSupply  230 V, 50 Hz             230 V, 50 Hz\n"
+    + "Case    3000 × 80 × 40 mm max *  118.11 × 3.14 × 1.57 in max\n"
+  if not io.read_text("specifications.txt").contains(last_rows) {
+    panic("the last rows weren't exported")
+  }
+}
+
 fn main() {
   write_and_reopen_a_table()
   export_a_large_table()
+  export_a_large_data_sheet()
 }
