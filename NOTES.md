@@ -52,7 +52,8 @@ None.
 - Dimensions are two or three lengths above zero, with one unit and at most one min or max. The unit
   comes last, or follows every figure. An override that's written as dimensions has the same rules, so
   one with four figures or a zero is refused as it's typed, and so is `2 x 5` in a row of masses.
-- The best precision for dimensions is the finest of the figures' own.
+- Each dimension has its own resolution, and the row's best precision is the finest of the figures' own.
+- The screen's columns may cut dimensions short. The details show every figure, an override's too.
 - An override is unlike its source unless it has as many figures. Each is judged at its own digits,
   against the source's figure in the same place.
 - Dimensions get the worst of their figures' flags: unlike source, then unsafe, stale, rough and too

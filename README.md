@@ -33,6 +33,10 @@ any table.
 | Maximum | `40 C max`, `<= 5 kg` | downward |
 | Minimum | `2.5 bar min`, `>= 3 ft` | upward |
 | Range | `18 to 22 Nm`, `25 +-0.1 mm`, `25 +0.2/-0 mm` | inward, as two limits |
+| Dimensions | `120 x 80 x 40 mm max`, `8 1/2" × 11"` | figure by figure, as each would be alone |
+
+Dimensions are two or three lengths above zero. They share one unit, one precision and any min or max.
+Their row gets the worst of their flags, but has false precision only if every figure does.
 
 | Metric | Inch-based |
 |-|-|
@@ -44,10 +48,30 @@ any table.
 | N·m | lbf·in, lbf·ft |
 | kPa, bar, MPa | psi |
 | °C | °F |
+| L/min, m³/h | US gal/min, ft³/min |
+| m/s, km/h | ft/s, mph |
+| kW | hp, of 550 lbf·ft a second |
 
-Plain spellings such as `um`, `mm2`, `ft-lb` and `F` work too, and so do most capitals, such as `KG`,
-`KN` and `N-M`. But `G`, `ML`, `NM` and `kn` are refused, since they can mean g-force, megaliters,
-nautical miles and knots. Write `g`, `mL`, `Nm` or `kN`. `g` always means grams, and never g-force.
+Plain spellings such as `um`, `mm2`, `ft-lb`, `F`, `m3/h`, `gpm` and `cfm` work too, and so do most
+capitals, such as `KG`, `KN` and `N-M`. But `G`, `ML`, `NM` and `kn` are refused, since they can mean
+g-force, megaliters, nautical miles and knots. Write `g`, `mL`, `Nm` or `kN`. `g` always means grams,
+and never g-force. `40 L/min` is a nominal flow, and `40 L/min min` is a minimum.
+
+## Headings and text rows
+
+`h` adds a heading. `w` adds an item and its text, for what's the same in both systems:
+
+    Item        Metric                  Inch-based
+    ----------  ----------------------  -------------------------
+    Size
+    Case        120 × 80 × 40 mm max *  4.72 × 3.14 × 1.57 in max
+    Mass          2 kg *                4.4 lb
+
+    Electrical
+    Supply      230 V, 50 Hz            230 V, 50 Hz
+
+A text is never converted, and can't have a `*`. One that would be accepted as a source, such as
+`1.5 kW`, gets a warning. A measurement inside a longer text, such as `3 m, PVC`, isn't noticed.
 
 ## Keys
 
@@ -55,6 +79,7 @@ nautical miles and knots. Write `g`, `mL`, `Nm` or `kN`. `g` always means grams,
 |-|-|
 | ↑ ↓, `n` | Select a row, or the next one that's flagged |
 | `a`, `e` or Enter, `d` | Add, edit or delete a row |
+| `h`, `w` | Add a heading, or a text row |
 | `[` `]` | Move the row up or down |
 | `o` | Override the partner figure by hand, or clear the override |
 | `u` | Switch to the next partner unit |
@@ -71,10 +96,11 @@ nautical miles and knots. Write `g`, `mL`, `Nm` or `kN`. `g` always means grams,
 | needs precision | The range vanishes under rounding | yes |
 | unsafe override | The override allows values that the source doesn't | yes |
 | stale override | The override isn't a fair rounding of the source | yes |
-| unlike source | The override is another kind of value, or its unit doesn't suit | yes |
+| unlike source | The override is another kind of value, has too many or too few dimensions, or its unit doesn't suit | yes |
 | rough override | It's a fair rounding, but could hide a revision, as 4 in for 100 mm | no |
 | too coarse | Rounding has moved the value far, as 1 in for 30 mm | no |
 | false precision | The source can't support these digits, as 3.937 in for 100 mm | no |
+| unconverted | A text row's whole text is a measurement | no |
 
 NOTES.md has the thresholds.
 
@@ -93,6 +119,7 @@ NOTES.md has the thresholds.
 - A row is flagged as needing precision exactly when the ends of its partner range meet or cross.
 - A row with no override is flagged if a converted figure is off by a tenth of its exact value or
   more. That leaves out temperatures, and a size or limit of zero.
+- All of that holds for each figure of a set of dimensions, which is converted as it would be alone.
 
 **Printing and typing**
 
@@ -100,6 +127,9 @@ NOTES.md has the thresholds.
   direction holds for the limits as they're printed, and that text reads as those limits.
 - A typed size, minimum, maximum or tolerance, in each form under Values, is read as the figures and
   limits that it states. It's accepted if it has a unit's symbol and, for a range, some width.
+- Dimensions that are accepted have the figures that were typed, in order, and the min or max that was
+  typed. Their unit is the last one, if that's a symbol. They're two or three lengths above zero.
+  They're accepted if they're typed as the table prints them.
 
 **Overrides**
 
@@ -108,18 +138,26 @@ NOTES.md has the thresholds.
   another error. That goes for a tolerance's size too. Nothing else is flagged as stale. A revised row
   keeps its override, to be checked.
 - One that's safe, agrees, and is of the source's kind in a partner unit is never an error.
+- An override of dimensions is an error exactly if it has another number of figures than its source,
+  or one of them would be an error against the source's figure in its place.
 
 **Exporting**
 
-- An export's table has its headings, and a line for each row in order. Under each system's heading
-  is the row's source with the mark, or else its override or conversion with no mark.
-- No part that meets an exported partner's printed limits breaks its source's printed limits.
-- That text is what's written to the file, and none is written while any row has an error.
+- An export's table has its columns' titles, and a line for each row in order. Under each system's
+  title is a measurement's source with the mark, or else its override or conversion with no mark.
+- A heading leaves both of those cells empty. It's bold in Markdown, and follows an empty line in
+  plain text unless it's first. A text is in both cells, with no mark added, and no text has a `*`.
+- Apart from the spaces around them, a row's cells depend on no other row.
+- No part that meets an exported partner's printed limits breaks its source's printed limits. For
+  dimensions, that's figure by figure.
+- That table is what's written to the file, and none is written while any row has an error. A heading
+  or a text is never an error.
 
 **Saving**
 
-- A saved table is never refused, and reads back the same: its title, its order of columns, and each
-  row's name, source, unit, both precisions, override, figures and flag.
+- A saved table is never refused, and reads back the same: its title, its order of columns, its
+  headings and text rows, and each measurement's name, source, unit, both precisions, override, figures
+  and flag.
 - Each change to the table counts as unsaved until a write of the table has succeeded.
 - However the screen closes, there's a last try to save. A save that fails is followed by a try to
   keep a recovery copy. Whether that succeeds is only tested.
@@ -129,16 +167,19 @@ NOTES.md has the thresholds.
 They cover calls that return, and say nothing of one that panics or runs out of memory. They rely on
 the claims of Stet's libraries, for big numbers, text and JSON. These are only tested:
 
-- The units' sizes, symbols and systems, the 32 in °F, and the words of the two headings, which the
+- The units' sizes, symbols and systems, the 32 in °F, and the titles of the two systems, which the
   proofs all take as given. Also which way a tie is rounded.
 - Spellings of a unit other than its symbol, such as `C`, `Nm` or `"`, and refusing `G`, `ML`, `NM`
   and `kn`.
 - Tidying typed text before it's read. That's only done if it has extra spaces, a `*`, or a character
   that's neither ASCII nor printed by the table, such as `−`, `–` or `≤`.
 - That a comma or other text that could be misread is refused, and with which message.
-- How an export's columns line up, the rule below its headings, and how its title and names are
-  escaped and kept to one line.
-- Finding rough overrides, the other warnings about precision, and choosing the best precision.
+- That dimensions are accepted in other spellings, and that mixed units are refused.
+- How an export's columns line up, the rule below their titles, and how its title, names, headings and
+  texts are trimmed, escaped and kept to one line.
+- Finding rough overrides, the other warnings about precision and unconverted texts, and choosing the
+  best precision. Also which warning a set of dimensions gets.
+- That adding, editing, moving or deleting a heading or a text row leaves the other rows as they were.
 - That a row keeps both precisions through other keys, edits and undo.
 - That the advice under a row clears its flag about precision.
 - The screen and its marks, that it shows no vanished range, the keys and undo.
