@@ -1,11 +1,14 @@
 # Notes
 
 ## Open questions
-None.
+- Does rule 9 cover a converted ± tolerance? It's taken to, since that's a converted figure that a
+  reader sees. So `25 ±0.1 mm` as `0.984 ±0.003 in` is too coarse, as its exact tolerance is 0.0039 in.
+  One more digit is false precision, so such a row has a warning in this form, and none as two limits.
+  If that's too strict, either rule 9 could leave out tolerances, or the extra digit could be let off.
 
 ## What must always hold
 1. A converted maximum is never above my maximum, and a converted minimum is never below my minimum.
-   So a part that meets the converted limits meets mine.
+   So a part that meets the converted limits meets mine. That goes for the limits of a ± too.
 2. A converted figure is as close to my value as its precision and rule 1 allow.
 3. Switching units, notation or precision never changes my source value or my override. Switching
    back gives the figures and the flag that I had before, even if I quit and reopen in between.
@@ -24,6 +27,9 @@ None.
     would be alone.
 12. A heading or a text row never changes another row's figures, flag or source mark.
 13. Every table reopens as I left it.
+14. Pressing `p` twice gives back the figures and the flag that I had, even if I quit and reopen in
+    between.
+15. A table in which I've never pressed `p` opens and exports exactly as it did before there was a `p`.
 
 ## Other rules
 - A source's *resolution* is the step of its most precise figure. That's at most 1/64 if it has a
@@ -40,7 +46,14 @@ None.
 - A saved row with no `other_step` hasn't had the other notation yet. A file is refused if a row's
   `step` and `other_step` are in the same notation.
 - The keys that a row's advice names, pressed in order, clear a flag about the column's precision.
-- A nominal size that's halfway between two figures rounds away from zero.
+  If the best precision wouldn't clear a ± partner's flag, the advice names `p`.
+- A nominal size, or the size of a ±, that's halfway between two figures rounds away from zero.
+- A ± partner's tolerance is the widest, at the row's precision, that keeps both of its limits within
+  the source's. So it also gives up what the size has moved. It has vanished if that leaves nothing.
+- A ± partner is too coarse if the limits that it states are, or if its size or its tolerance breaks
+  rule 9. The best precision is the same for both forms.
+- The choice of ± is kept by an edit whose source is still written with ±, even if it needs another
+  partner unit. Any other source forgets it, even one that's edited by hand in the file.
 - False precision is a step over ten times finer than the resolution. Whole numbers are let off, and
   so are exact conversions that aren't padded with zeros.
 - A figure is too coarse if it has moved by at least the resolution and by over 2%, or if its range
@@ -60,6 +73,7 @@ None.
   coarse. They have false precision only if every figure does.
 - A typed fraction is put in lowest terms, so an override of 8/16 in is printed and judged as 1/2 in.
 - An override is rough if it's off by at least the resolution, and isn't what the column would show.
+  For a range that means the two limits, so `p` never changes an override's flag.
 - An override takes its row's unit, and its min or max, if it gives none. It keeps its own unit and
   digits when the column's change.
 - Commas in numbers are refused, and so is a hyphen between a range's ends, since both can be misread.
@@ -77,7 +91,10 @@ None.
   one is refused, and so is a text with a `*`, both as it's typed and in a file that was edited by hand.
   A text row's item may be blank, like any other.
 - On a heading or a text row, `o`, `u`, `f`, `+`, `-` and `b` do nothing, and leave nothing to undo.
-  Deleting a heading leaves the rows under it.
+  Nor does `p`, on any row whose source isn't written with ±.
+- Deleting a heading leaves the rows under it.
+- On the screen a heading has its whole line. The details begin with the selected row's item, on up to
+  two lines.
 - In an export a heading fills the Item cell alone. It's bold in Markdown, and in plain text it follows
   an empty line unless it's the first row. A text starts at its column's left edge, and plays no part
   in lining up digits.
