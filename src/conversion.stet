@@ -1,6 +1,6 @@
 // Converts a source value for its partner column.
 import ./figure { Direction, Figure, is_rounded }
-import ./fraction { Fraction, Rational, at_most, equals_compare_alike }
+import ./fraction { Fraction, Rational, at_most, below, equals_compare_alike, smallest }
 import ./measurement { Form, Measurement }
 import ./precision { Precision }
 import ./units { Unit, larger_reading_is_larger_amount, same_reading_is_same_amount }
@@ -50,6 +50,42 @@ pub fn convert(source: Measurement, unit: Unit, precision: Precision) -> Measure
   }
 
   Measurement(form, unit)
+}
+
+// The margin is measured from the size as it's rounded, so that neither limit moves outward. It may
+// come to zero or less, which is an empty range.
+pub fn convert_plus_minus(source: Measurement, unit: Unit, precision: Precision) -> Measurement {
+  require source.form is :plus_minus(_, _)
+  claim result.unit == unit
+
+  // **Safe direction.** The limits that the size and its margin state are within the source's.
+  claim result.is_within(source)
+
+  // **Closest figures.** The size is the nearest one, and the margin couldn't be a step wider.
+  claim source.form is :plus_minus(original, _)
+    and result.form is :plus_minus(size, margin)
+    and is_rounded(size.value, source.unit.convert(original.value, unit), precision, :nearest)
+    and margin.value.exact().bottom == precision.steps_per_unit()
+    and one_step_wider_oversteps(size.value.exact(), margin.value.exact(), source, unit)
+
+  (some(original), some(low), some(high)) =
+    (source.basic_size(), source.low, source.high) else panic("a ± has a size and two limits")
+  size = Conversion { from: source.unit, to: unit, precision }.round(original, :nearest)
+  (exact_low, exact_high) = (source.unit.convert(low, unit), source.unit.convert(high, unit))
+  room = smallest([size.value.minus(exact_low), exact_high.minus(size.value)])
+  Measurement(:plus_minus(size, Figure.rounded(room, precision, :down)), unit)
+}
+
+spec fn one_step_wider_oversteps(
+  size: Rational,
+  margin: Rational,
+  source: Measurement,
+  unit: Unit,
+) -> Bool {
+  (some(low), some(high)) = (source.low, source.high) else return false
+  wider = Rational { top: margin.top + 1, bottom: margin.bottom }
+  below(size.plus(wider.negated()), unit.reading_of(source.unit.amount(low)))
+    or below(unit.reading_of(source.unit.amount(high)), size.plus(wider))
 }
 
 type Conversion { from: Unit, to: Unit, precision: Precision }

@@ -52,3 +52,39 @@ test "limits match a walk along the marks of a rule" (tenths_of_mm: Tenths, divi
   expect converted("{size} min", :inch, :fractions(division))
     == "{mark_name(first_above, division.parts)} in min"
 }
+
+fn as_plus_minus(source: Str, unit: Unit, precision: Precision) -> Text {
+  "{convert_plus_minus(parse_measurement(source), unit, precision)}"
+}
+
+test "a ± keeps its form, and a temperature's margin is converted as a difference" {
+  expect as_plus_minus("20 ±0.25 mm", :inch, :decimals(4)) == "0.7874 ±0.0098 in"
+  expect as_plus_minus("20 ±5 C", :fahrenheit, :decimals(0)) == "68 ±9 °F"
+  expect as_plus_minus("-40 ±9 F", :celsius, :decimals(1)) == "-40.0 ±5.0 °C"
+}
+
+test "a margin is never rounded up, and gives up what its size has moved" {
+  expect as_plus_minus("25 ±0.1 mm", :inch, :decimals(3)) == "0.984 ±0.003 in"
+  expect as_plus_minus("25.4 ±0.254 mm", :inch, :decimals(3)) == "1.000 ±0.010 in"
+  expect as_plus_minus(each("25.39 ±0.254 mm", "25.41 ±0.254 mm"), :inch, :decimals(3))
+    == "1.000 ±0.009 in"
+}
+
+test "a ± matches a walk outward from the nearest mark of a rule" (
+  tenths_of_mm: Tenths,
+  margin: Tenths,
+  division: Division,
+) {
+  (parts, tolerance) = (division.parts, margin + 1)
+  nearest = (tenths_of_mm * parts + 127) / 254
+  var marks = 0
+  while (nearest - marks - 1) * 254 >= (tenths_of_mm - tolerance) * parts
+      and (nearest + marks + 1) * 254 <= (tenths_of_mm + tolerance) * parts {
+    marks += 1
+  }
+
+  source = "{tenths_of_mm / 10}.{tenths_of_mm % 10} ±{tolerance / 10}.{tolerance % 10} mm"
+  partner = convert_plus_minus(parse_measurement(source), :inch, :fractions(division))
+  expect partner.is_empty_range() == (marks == 0)
+  expect marks == 0 or "{partner}" == "{mark_name(nearest, parts)} ±{mark_name(marks, parts)} in"
+}
