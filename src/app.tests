@@ -11,6 +11,8 @@ import ./value { Value }
 table Source | typed: Str {
   height     | "412 mm max"
   bore       | "25 ±0.01 mm"
+  torque     | "40 ±3 Nm"
+  fit        | "25 +0.1/-0.1 mm"
   reach      | "2 m"
   outlet     | "3/8 in"
   mass       | "18.50 kg"
@@ -24,6 +26,7 @@ data ModelRow {
   unit: Unit,
   notation: Notation = :decimals,
   last_had: Map<Notation, Precision> = Map(),
+  has_chosen_plus_minus: Bool = false,
 }
 
 fn ModelRow.new(source: Value) -> ModelRow {
@@ -38,6 +41,10 @@ fn ModelRow.precision_in(self, notation: Notation) -> Precision {
 
 fn ModelRow.adjust(edit self, adjustment: Adjustment) {
   if adjustment is :other_notation { @notation = @notation.other() }
+  if adjustment is :other_form and "{@source}".contains("±") {
+    @has_chosen_plus_minus = not @has_chosen_plus_minus
+  }
+
   if adjustment is :next_unit {
     units = @source.unit().partners()
     @unit = units.first_where(unit => Int(unit) > Int(@unit)) else units[0]
@@ -48,15 +55,17 @@ fn ModelRow.adjust(edit self, adjustment: Adjustment) {
     :finer => current.finer() else current
     :coarser => current.coarser() else current
     :best_fit => best_precision(@source.parts, @unit, @notation)
-    :next_unit | :other_notation => current
+    :next_unit | :other_notation | :other_form => current
   }
 }
 
 fn ModelRow.revise(edit self, source: Value) {
+  keeps_choice = @has_chosen_plus_minus and "{source}".contains("±")
   if source.unit().partners().has(@unit) { @source = source } else { self = ModelRow(source) }
+  @has_chosen_plus_minus = keeps_choice
 }
 
-test "after any steps, each row has the precision that it last had in each notation" (
+test "after any steps, each row has its form, and the precision that it last had in each notation" (
   steps: List<Step>,
 ) {
   height = parse_value(Source.height.typed)
@@ -88,7 +97,9 @@ test "after any steps, each row has the precision that it last had in each notat
 
     if step is not :undo and model != before { history.push(before) }
     for index, expected in model {
-      entry = measured(app.sheet.rows[index]).entry
+      row = measured(app.sheet.rows[index])
+      entry = row.entry
+      expect "{row.converted}".contains("±") == expected.has_chosen_plus_minus
       expect entry.source == expected.source and entry.unit == expected.unit
       expect entry.precision == expected.precision_in(expected.notation)
       expect entry.adjusted(:other_notation).precision

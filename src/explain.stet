@@ -73,11 +73,31 @@ fn shape_needed(entry: Entry) -> Text {
 }
 
 fn remedy(row: MeasuredRow) -> Text {
-  if MeasuredRow(row.entry.adjusted(:best_fit)).flag is none {
-    "Press b for the best precision."
-  } else if MeasuredRow(row.entry.adjusted(:other_notation)).flag is none {
-    "Press f to use decimals."
+  if not needs_two_limits(row.entry) { return "Press {precision_keys(row.entry)}." }
+  limits = row.entry.adjusted(:other_form)
+  if is_clear(limits) { return "Press p for two limits." }
+  "Press p for two limits, then {precision_keys(limits)}."
+}
+
+// A ± gives up more of a range than two limits do, so even the best decimals may be flagged.
+fn needs_two_limits(entry: Entry) -> Bool {
+  in_decimals = if entry.precision is :decimals(_) {
+    entry
   } else {
-    "Press f to use decimals, and then b for the best precision."
+    entry.adjusted(:other_notation)
+  }
+
+  entry.is_plus_minus and not [entry, in_decimals].any(each => is_clear(each.adjusted(:best_fit)))
+}
+
+fn precision_keys(entry: Entry) -> Text {
+  if is_clear(entry.adjusted(:best_fit)) {
+    "b for the best precision"
+  } else if is_clear(entry.adjusted(:other_notation)) {
+    "f to use decimals"
+  } else {
+    "f to use decimals, and then b for the best precision"
   }
 }
+
+fn is_clear(entry: Entry) -> Bool { MeasuredRow(entry).flag is none }

@@ -31,6 +31,17 @@ test "the advice adds b if the decimals that f goes back to are flagged too" {
   expect after_advice(row).flag is none
 }
 
+test "the advice for a ± names p only if the best precision won't do" {
+  shaft = MeasuredRow(entry("20 ±0.25 mm").adjusted(:other_form).adjusted(:finer))
+  expect advice(shaft, :too_fine).ends_with(" Press b for the best precision.")
+
+  // At its best this is 40 ±1 lb, which is under half of the source's ±2.2 lb.
+  mass = entry("18 ±1 kg").adjusted(:other_form)
+  expect advice(MeasuredRow(mass), :too_coarse).ends_with(" Press p for two limits.")
+  expect advice(MeasuredRow(mass.adjusted(:finer)), :too_fine)
+    .ends_with(" Press p for two limits, then b for the best precision.")
+}
+
 test "the advice for an override that's unlike its source says what it has to be" {
   row = MeasuredRow(Entry { ..entry("25 ±0.1 mm"), override: parse_value("1 in") })
   expect advice(row, :mismatched)
@@ -49,6 +60,7 @@ fn after_advice(row: MeasuredRow) -> MeasuredRow {
   flag = row.flag else return row
   var followed = row.entry
   for word in advice(row, flag).words() {
+    if word == "p" { followed = followed.adjusted(:other_form) }
     if word == "f" { followed = followed.adjusted(:other_notation) }
     if word == "b" { followed = followed.adjusted(:best_fit) }
   }
@@ -61,7 +73,11 @@ test "after any adjustments, following the advice clears the flag" (
   dimensions: Dimensions,
   adjustments: List<Adjustment>,
 ) {
-  for source in [sample.value(), dimensions.value()] {
+  for source in [
+    sample.value(),
+    Sample { ..sample, shape: :plus_minus }.value(),
+    dimensions.value(),
+  ] {
     var adjusted = Entry("Width", source)
     for adjustment in adjustments {
       adjusted = adjusted.adjusted(adjustment)

@@ -1,6 +1,6 @@
 // A row with a measurement: what the writer entered, and what follows from it.
 import ./agreement { has_far_off_figure, is_sound_override, is_stale_value }
-import ./conversion { convert_each }
+import ./conversion { convert_each, convert_plus_minus }
 import ./fidelity { best_precision }
 import ./flags { Flag, check_each_conversion, check_each_override, is_error }
 import ./precision { Precision }
@@ -10,14 +10,19 @@ import ./value { Value, typed_value_has_room }
 // What the writer chose. `unit` and `precision` are the partner column's, and an override is
 // printed there in place of the conversion. `other_precision` is the one that the row last had in
 // the notation that isn't in use, or none if it hasn't been in that notation yet.
+// `is_plus_minus` asks for a size and a tolerance in place of two limits.
 pub data Entry {
   name: Text,
   source: Value,
   unit: Unit,
   precision: Precision,
   other_precision: Precision? = none,
+  is_plus_minus: Bool = false,
   override: Value? = none,
-} where unit.is_partner_of(source.unit()) and other_precision?.notation() != precision.notation()
+}
+  where unit.is_partner_of(source.unit())
+    and other_precision?.notation() != precision.notation()
+    and (source.is_plus_minus() or not is_plus_minus)
 
 pub spec fn Entry.could_be_typed(self) -> Bool {
   @source.could_be_typed() and (@override else @source).could_be_typed()
@@ -32,22 +37,32 @@ pub fn Entry.new(name: Str, source: Value) -> Entry {
 // so that it's flagged if it no longer agrees.
 pub fn Entry.revised(self, name: Str, source: Value) -> Entry {
   claim result.name == name and result.source == source and result.override == @override
+  claim result.is_plus_minus == (@is_plus_minus and source.is_plus_minus())
 
+  is_plus_minus = @is_plus_minus and source.is_plus_minus()
   if @unit.is_partner_of(source.unit()) {
-    Entry { ..self, name, source }
+    Entry { ..self, name, source, is_plus_minus }
   } else {
-    Entry { ..Entry(name, source), override: @override }
+    Entry { ..Entry(name, source), is_plus_minus, override: @override }
   }
 }
 
-pub type Adjustment = next_unit | other_notation | finer | coarser | best_fit
+pub type Adjustment = next_unit | other_notation | other_form | finer | coarser | best_fit
 
 pub fn Entry.adjusted(self, adjustment: Adjustment) -> Entry {
   // **No drift.** Nothing that's done to the partner column reaches the source or the override.
   claim result.source == @source and result.override == @override
   claim (result.precision.notation() != @precision.notation()) == (adjustment == :other_notation)
 
+  // **Only one key switches the form,** on a source with ±, and it changes nothing else.
+  claim (result.is_plus_minus != @is_plus_minus)
+    == (adjustment == :other_form and @source.is_plus_minus())
+  claim if adjustment == :other_form {
+    result == Entry { ..self, is_plus_minus: result.is_plus_minus }
+  }
+
   var unit = @unit, precision = @precision, other_precision = @other_precision
+  var is_plus_minus = @is_plus_minus
   match adjustment {
     :next_unit => unit = next_partner(@source.unit(), unit)
     :other_notation => {
@@ -55,12 +70,18 @@ pub fn Entry.adjusted(self, adjustment: Adjustment) -> Entry {
         @other_precision else best_precision(@source.parts, unit, precision.notation().other())
       other_precision = @precision
     }
+    :other_form => is_plus_minus = @source.is_plus_minus() and not is_plus_minus
     :finer => precision = precision.finer() else precision
     :coarser => precision = precision.coarser() else precision
     :best_fit => precision = best_precision(@source.parts, unit, precision.notation())
   }
 
-  Entry { ..self, unit, precision, other_precision }
+  Entry { ..self, unit, precision, other_precision, is_plus_minus }
+}
+
+fn Entry.conversion(self) -> Value {
+  if not @is_plus_minus { return convert_each(@source, @unit, @precision) }
+  Value([convert_plus_minus(@source.parts[0], @unit, @precision)])
 }
 
 fn next_partner(source: Unit, current: Unit) -> Unit {
@@ -75,11 +96,16 @@ pub type MeasuredRow {
   pub readonly flag: Flag?,
 }
   // **No drift.** The converted figures always come straight from the source.
-  claim @converted == convert_each(@entry.source, @entry.unit, @entry.precision)
+  claim if @entry.is_plus_minus {
+    @converted.parts == [convert_plus_minus(@entry.source.parts[0], @entry.unit, @entry.precision)]
+  } else {
+    @converted == convert_each(@entry.source, @entry.unit, @entry.precision)
+  }
+
   claim @converted.unit() == @entry.unit
 
   // The flag depends on nothing but the row's figures.
-  claim @flag == flag_for(@entry.source, @entry.override, @converted)
+  claim @flag == flag_for(@entry, @converted)
 
   // **Vanished ranges are flagged,** and nothing else is flagged as one.
   claim (@flag == :vanished) == (@entry.override else @converted).has_no_room()
@@ -106,18 +132,18 @@ pub fn MeasuredRow.new(take entry: Entry) -> MeasuredRow {
   proved require entry.could_be_typed()
   claim result.entry == entry
 
-  converted = convert_each(entry.source, entry.unit, entry.precision)
+  converted = entry.conversion()
   proof if entry.override is some(typed) { typed_value_has_room(typed) }
-  flag = flag_for(entry.source, entry.override, converted)
+  flag = flag_for(entry, converted)
   MeasuredRow { entry, converted, flag }
 }
 
-fn flag_for(source: Value, override: Value?, converted: Value) -> Flag? {
-  if override is some(typed) {
-    check_each_override(source, typed, converted)
-  } else {
-    check_each_conversion(source, converted)
-  }
+fn flag_for(entry: Entry, converted: Value) -> Flag? {
+  typed = entry.override else return check_each_conversion(entry.source, converted)
+  if not entry.is_plus_minus { return check_each_override(entry.source, typed, converted) }
+
+  // An override hides the choice of form, so that mustn't show in its flag.
+  check_each_override(entry.source, typed, convert_each(entry.source, entry.unit, entry.precision))
 }
 
 // **A look changes nothing.** Switching notation and back gives the same figures and flag.
@@ -125,6 +151,21 @@ pub proof fn switching_back_restores_the_row(before: MeasuredRow, back: Measured
   require back.entry == before.entry.adjusted(:other_notation).adjusted(:other_notation)
 
   claim back.partner() == before.partner() and back.flag == before.flag
+}
+
+// **Nor does a look at the other form.**
+pub proof fn switching_form_twice_restores_the_row(before: MeasuredRow, back: MeasuredRow) {
+  require back.entry == before.entry.adjusted(:other_form).adjusted(:other_form)
+
+  claim back.entry == before.entry and back.partner() == before.partner()
+  claim back.flag == before.flag
+}
+
+// **An override is shown and flagged alike under either form.**
+pub proof fn override_hides_the_form(before: MeasuredRow, after: MeasuredRow) {
+  require before.entry.override is not none, after.entry == before.entry.adjusted(:other_form)
+
+  claim after.partner() == before.partner() and after.flag == before.flag
 }
 
 // The figures for the partner column, or none if its range has vanished.

@@ -184,3 +184,16 @@ test "an override that's near its source gets the worst flag that its figures wo
     List.filled_by(singles.size, at => MeasuredRow(with_override(singles[at], "{figures[at]}")))
   expect MeasuredRow(with_override(entry, typed)).flag == worst_of(alone)
 }
+
+test "a ± has vanished if no tolerance is left, even where two limits haven't" {
+  expect shown(entry_after("25.5 ±0.2 mm", [:coarser])) == ("1.00 to 1.01 in", none)
+  expect shown(entry_after("25.5 ±0.2 mm", [:coarser, :other_form])) == ("", :vanished)
+  expect shown(entry_after("25 ±0.01 mm", [:other_form, :other_notation])) == ("", :vanished)
+}
+
+test "an override's flag is the same under either form, even if it's what a form would show" {
+  limits = entry_after("20.00 ±0.25 mm", [:coarser])
+  entry = each(limits, limits.adjusted(:other_form))
+  expect shown(with_override(entry, "0.778 to 0.797")) == ("0.778 to 0.797 in", none)
+  expect shown(with_override(entry, "0.787 ±0.009")) == ("0.787 ±0.009 in", :approximate)
+}

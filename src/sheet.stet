@@ -23,6 +23,7 @@ pub fn Sheet.first_error(self) -> Size? { @rows.find_where(row => row.has_error(
 data SavedSheet { title: Text, leading: System, rows: List<SavedRow> }
 
 // A heading has that field alone, and a text row has just its name and its text.
+// `plus_minus` is left out unless it's true, so other rows are saved as they always were.
 data SavedRow {
   heading: Text? = none,
   name: Text? = none,
@@ -31,6 +32,7 @@ data SavedRow {
   unit: Text? = none,
   step: Text? = none,
   other_step: Text? = none,
+  plus_minus: Bool? = none,
   override: Text? = none,
 }
 
@@ -86,6 +88,7 @@ spec fn SavedRow.describes_entry(self, entry: Entry) -> Bool {
     and (@unit is some(unit) and unit == entry.unit.symbol)
     and (@step is some(step) and step == entry.precision.written())
     and has_other_step
+    and (if entry.is_plus_minus { @plus_minus == true } else { @plus_minus is none })
     and has_override
 }
 
@@ -121,6 +124,7 @@ fn saved_entry(entry: Entry) -> SavedRow {
     unit: entry.unit.symbol,
     step: entry.precision.text(),
     other_step: entry.other_precision?.text(),
+    plus_minus: if entry.is_plus_minus { true } else { none },
     override: entry.override.map(typed => "{typed}"),
   }
 }
@@ -192,7 +196,10 @@ fn SavedRow.to_entry(self) -> Entry {
 
   precision = Precision.from_text(required("step", @step))
     else fail Unreadable { reason: "its step should be like 1, 0.01 or 1/16" }
-  var entry = Entry { name: required("name", @name), source, unit, precision }
+
+  // A source that was edited in the file forgets the choice, as it would on the screen.
+  is_plus_minus = @plus_minus == true and source.is_plus_minus()
+  var entry = Entry { name: required("name", @name), source, unit, precision, is_plus_minus }
   if @other_step is some(step) {
     entry.other_precision = read_other_precision(step, precision)
   }

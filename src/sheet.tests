@@ -75,3 +75,19 @@ test "a damaged file is refused, with the reason" {
   expect complaint("[", `[{"name": "Class", "text": "IP54 *"}, `).contains("can't have a *")
   expect complaint("override", "overide").contains(`"rows[0].*": isn't known`)
 }
+
+const saved_shaft = `{"title": "Pump", "leading": "metric", "rows": [`
+  + `{"name": "Shaft", "source": "20 ±0.25 mm", "unit": "in", "step": "0.0001"}]}`
+
+test "a row with two limits is read and saved with no word of its form" {
+  sheet = Sheet.from_json(saved_shaft)
+  expect "{measured(sheet.rows[0]).converted}" == "0.7776 to 0.7972 in"
+  expect sheet.to_json() == json.pretty(saved_shaft) + "\n"
+}
+
+test "a source that loses its ± in the file forgets the choice" {
+  chosen = saved_shaft.replace(`"step"`, `"plus_minus": true, "step"`)
+  expect "{measured(Sheet.from_json(chosen).rows[0]).converted}" == "0.7874 ±0.0098 in"
+  expect Sheet.from_json(chosen.replace("±0.25 mm", "mm max"))
+    == Sheet.from_json(saved_shaft.replace("±0.25 mm", "mm max"))
+}

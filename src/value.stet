@@ -30,6 +30,8 @@ pub fn Value.kind(self) -> Kind { @parts[0].kind() }
 
 pub fn Value.is_dimensions(self) -> Bool { @parts.size > 1 }
 
+pub fn Value.is_plus_minus(self) -> Bool { @parts[0].form is :plus_minus(_, _) }
+
 // The step of the most precise figure.
 pub fn Value.step(self) -> Fraction { smallest(@parts.map(part => part.step())) }
 
