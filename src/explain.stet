@@ -14,6 +14,12 @@ pub fn exact_value(row: MeasuredRow) -> Text {
   best_fit = convert_each(source, unit, best_precision(source.parts, unit, :decimals))
   step = smallest([best_fit.step(), row.converted.step()]).scaled(over: 1000)
   precision = Notation.decimals.resolving(step)
+  if row.entry.is_plus_minus and source.parts[0].form is :plus_minus(size, margin) {
+    exact_size = leading_digits(source.unit().convert(size.value, unit), precision)
+    exact_margin = leading_digits(source.unit().convert_difference(margin.value, unit), precision)
+    return "{exact_size} ±{exact_margin} {unit.symbol}"
+  }
+
   points = source.parts
     .flat_map(part => part.points())
     .map(point => leading_digits(source.unit().convert(point, unit), precision))

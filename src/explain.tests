@@ -19,6 +19,15 @@ test "the rounded value says which way it went" {
     == "nothing is left (inward, in steps of 0.01)"
 }
 
+test "a ± is explained as a size and a tolerance, unless it has vanished" {
+  shaft = entry("20 ±0.25 mm").adjusted(:other_form)
+  expect exact_value(MeasuredRow(shaft)) == "0.7874015… ±0.0098425… in"
+  expect rounded_value(MeasuredRow(shaft)) == "0.7874 ±0.0098 in (inward, in steps of 0.0001)"
+  expect rounded_value(MeasuredRow(shaft.adjusted(:coarser).adjusted(:coarser)))
+    == "nothing is left (inward, in steps of 0.01)"
+  expect exact_value(MeasuredRow(entry("20 ±5 C").adjusted(:other_form))) == "68 ±9 °F"
+}
+
 test "the advice for a vanished range names a key that brings it back" {
   expect advice(MeasuredRow(entry("25 ±0.1 mm").adjusted(:coarser)), :vanished).contains("Press b")
   expect advice(MeasuredRow(entry("25 ±0.01 mm").adjusted(:other_notation)), :vanished)

@@ -448,6 +448,42 @@ test "a look at fractions doesn't change the next export" {
   })
 }
 
+const shaft_and_bore = """
+  Item   Metric         Inch-based
+  -----  -------------  -------------------
+  Shaft  20 ±0.25 mm *  0.7874 ±0.0098 in
+  Bore   20 ±0.25 mm *  0.7776 to 0.7972 in
+
+  """
+
+test "a row's choice of ± is its own, is in both exports, and outlasts quitting" {
+  with_pump(() => {
+    first = launch("new.json")
+    press(first, "aShaft\r20 ±0.25 mm\raBore\r20 ±0.25 mm\r\x1b[Apx\r", "Exported")
+    expect quit(first) == 0 and file_has("specifications.txt", shaft_and_bore)
+
+    second = launch("new.json")
+    press(second, "x{clear_field}again.txt\r", "Exported to again.txt")
+    press(second, "x{clear_field}again.md\r", "Exported to again.md")
+    expect read_file("again.txt") == read_file("specifications.txt")
+    expect file_has("again.md", `| Shaft | 20 ±0.25 mm \* | 0.7874 ±0.0098 in   |`)
+  })
+}
+
+test "a ± that has vanished isn't exported, and p gives the limits back after quitting" {
+  with_pump(() => {
+    first = launch("new.json")
+    press(first, "aPin\r25.5 ±0.2 mm\r-", "1.00 to 1.01 in")
+    press(first, "px", "Nothing can be exported")
+    expect not screen_of(first).contains("1.00 ±") and quit(first) == 0
+
+    second = launch("new.json")
+    press(second, "", "needs precision")
+    press(second, "px\r", "Exported")
+    expect file_has("specifications.txt", "Pin   25.5 ±0.2 mm *  1.00 to 1.01 in\n")
+  })
+}
+
 test "an export replaces a file only after y, and never the table's own" {
   with_pump(() => {
     write_file("specifications.txt", "old")

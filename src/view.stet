@@ -287,8 +287,9 @@ fn key_guide() {
   key_line("Partner", [
     ("u", "unit"),
     ("f", "fractions/decimals"),
+    ("p", "±/limits"),
     ("+ -", "precision"),
-    ("b", "best precision"),
+    ("b", "best"),
   ])
   key_line("Table", [
     ("n", "next flag"),
@@ -315,6 +316,7 @@ fn pressed(key: Char) -> Bool { ui.is_pressed(:char(key)) }
 fn handle_keys(edit app: App) {
   if pressed('u') { app.adjust_selected(:next_unit) }
   if pressed('f') { app.adjust_selected(:other_notation) }
+  if pressed('p') { app.adjust_selected(:other_form) }
   if pressed('+') or pressed('=') { app.adjust_selected(:finer) }
   if pressed('-') { app.adjust_selected(:coarser) }
   if pressed('b') { app.adjust_selected(:best_fit) }

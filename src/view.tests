@@ -88,6 +88,55 @@ test "a source that needs another unit forgets both precisions, and undo puts th
     == ["40.79 lb", "40 25/32 lb", "16.22 in max", "16 1/8 in max"]
 }
 
+const shaft_keys = "aShaft\r20 ±0.25 mm\r"
+
+// The partner and the Check cell of a new row of 20 ±0.25 mm.
+fn shaft_after(keys: Str) -> Text {
+  after(shaft_keys + keys, Sheet {}).selected_line.trim_prefix("Shaft * 20 ±0.25 mm ")
+}
+
+test "p switches between two limits and a size with a tolerance" {
+  expect shaft_after("") == "0.7776 to 0.7972 in"
+  expect shaft_after("p") == "0.7874 ±0.0098 in"
+  expect shaft_after("p+") == "0.78740 ±0.00984 in false precision"
+  expect shaft_after("p+bp") == "0.7776 to 0.7972 in"
+  expect shaft_after("p+bpz") == "0.7874 ±0.0098 in"
+  expect after(shaft_keys + "p", Sheet {}).screen.contains("Rounded  0.7874 ±0.0098 in (")
+}
+
+test "p works in any unit and notation, and these rows have no flag" {
+  for (typed, keys, line) in [
+    ("40 +-3 Nm", "p", "* 40 ±3 N·m 29.5 ±2.2 lbf·ft"),
+    ("20 ±5 C", "p", "* 20 ±5 °C 68 ±9 °F"),
+    ("68 ±9 F", "p", "20.0 ±5.0 °C * 68 ±9 °F"),
+    ("50 ±5 L/min", "p", "* 50 ±5 L/min 13.2 ±1.3 US gal/min"),
+    ("50 ±5 L/min", "pf", "* 50 ±5 L/min 13 1/4 ±1 1/4 US gal/min"),
+  ] {
+    expect after("aPart\r{typed}\r{keys}", Sheet {}).selected_line == "Part {line}"
+  }
+}
+
+test "an edit keeps the choice of ± while the source has one, and undo brings it back" {
+  (wider, limit) = ("e{clear_field}30 ±0.25 mm\r", "e{clear_field}30 mm max\r")
+  expect partners_after("20 ±0.25 mm", ["p" + wider, limit + wider, "zz"])
+    == ["1.1811 ±0.0098 in", "1.1713 to 1.1909 in", "1.1811 ±0.0098 in"]
+  expect partners_after("20 ±0.25 mm", ["pe{clear_field}40 ±3 Nm\r"]) == ["29.5 ±2.2 lbf·ft"]
+}
+
+test "p works under an override, and shows once that's cleared" {
+  typed = "o0.7776 to 0.7972\r"
+  expect shaft_after(typed + each("", "p")) == "0.7776 to 0.7972 in override agrees"
+  expect shaft_after(typed + "po{clear_field}\r") == "0.7874 ±0.0098 in"
+}
+
+test "p does nothing to a row with no ±, and leaves nothing to undo" {
+  sources = ["25 mm", "25 mm max", "18 to 22 Nm", "25 +0.1/-0.1 mm", "120 x 80 mm"]
+  for keys in sources.map(source => "aPart\r{source}\r") + ["hSize\r", "wFit\r20 ±0.25 mm\r"] {
+    expect after(keys + "p", Sheet {}) == after(keys, Sheet {})
+    expect after(keys + "pz", Sheet {}).app.sheet.rows.is_empty()
+  }
+}
+
 test "a vanished range shows no figures, and n finds it" {
   expect line_after("{down}-{down}n") == "Bore * 25 ±0.1 mm — needs precision"
   expect after("+{down}-", pump()).screen.contains("1 error  1 warning")
@@ -128,7 +177,7 @@ test "undo takes back one change, and skips keys that changed nothing" {
 }
 
 test "any keys can all be undone" (choices: List<u8>) {
-  commands = ["u", "f", "+", "-", "b", "n", "[", "]", "s", "d", "z", down]
+  commands = ["u", "f", "p", "+", "-", "b", "n", "[", "]", "s", "d", "z", down]
   keys = choices.map(choice => commands[choice % commands.size]).join("")
   expect after(keys + "z".repeat(choices.size), pump()).app.sheet == pump()
 }
@@ -207,7 +256,7 @@ test "whatever is done to a heading or a text row, the measurements stay as they
 ) {
   // Each leaves a heading or a text row selected.
   commands = [
-    "hSize\r", "wPower\r2 kW\r", "e2\r", "[", "]", "hSize\rhGone\r[d", "u", "f", "+", "b", "o",
+    "hSize\r", "wPower\r2 kW\r", "e2\r", "[", "]", "hSize\rhGone\r[d", "u", "f", "p", "+", "b", "o",
   ]
   start = after("+{down}o1\r", pump()).app.sheet
   keys = choices.first_items(20).map(choice => commands[choice % commands.size]).join("")
@@ -217,8 +266,9 @@ test "whatever is done to a heading or a text row, the measurements stay as they
 
 test "the keys for figures do nothing to a heading or a text row, and leave nothing to undo" {
   moved = data_sheet_keys + each("", up) + "["
-  expect after(moved + "uf+=-bo", Sheet {}) == after(moved, Sheet {})
-  expect after(moved + "uf+=-boz", Sheet {}).app.sheet == after(data_sheet_keys, Sheet {}).app.sheet
+  expect after(moved + "ufp+=-bo", Sheet {}) == after(moved, Sheet {})
+  expect after(moved + "ufp+=-boz", Sheet {}).app.sheet
+    == after(data_sheet_keys, Sheet {}).app.sheet
 }
 
 test "e offers a text row's item and its text to be changed" {
@@ -366,7 +416,7 @@ test "at 80 columns, the flags are seen beside a long text, and the details have
 
 test "at 80 columns the key guide shows every key" {
   guide = after("", pump()).screen.lines().last_items(4).join("\n")
-  for key in "a e o d [ ] ↑ ↓ h w u f + - b n s t x z q".words() {
+  for key in "a e o d [ ] ↑ ↓ h w u f p + - b n s t x z q".words() {
     expect guide.contains(" {key} ")
   }
 
