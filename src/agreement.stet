@@ -43,8 +43,9 @@ pub spec fn is_stale_value(source: Value, typed: Value) -> Bool {
 }
 
 pub spec fn has_far_off_figure(source: Value, partner: Value) -> Bool {
-  partner.parts.size == source.parts.size
-    and any index, part in partner.parts { is_far_off(source.parts[index], part) }
+  partner.parts.size == source.parts.size and any index, part in partner.parts {
+    is_far_off(source.parts[index], part) or is_far_off_plus_minus(source.parts[index], part)
+  }
 }
 
 // **No wrong digit passes.** A size that agrees is one that the table could have printed itself.
@@ -170,6 +171,26 @@ pub spec fn is_far_off(source: Measurement, partner: Measurement) -> Bool {
   source.unit.quantity is not :temperature
     and gaps(source, partner)
       .any(each => each.exact.top != 0 and at_most(each.exact.abs().scaled(1, 10), each.distance))
+}
+
+// The same of a ±'s own two figures, its size and its margin, and not of the limits that they
+// state.
+pub spec fn is_far_off_plus_minus(source: Measurement, partner: Measurement) -> Bool {
+  opaque
+
+  source.unit.quantity is not :temperature
+    and source.form is :plus_minus(size, margin)
+    and partner.form is :plus_minus(shown_size, shown_margin)
+    and (misses_by_a_tenth(partner.unit.reading_of(source.unit.amount(size.value)), shown_size)
+      or misses_by_a_tenth(
+        difference_in(partner.unit, margin.value.exact(), source.unit),
+        shown_margin,
+      ))
+}
+
+spec fn misses_by_a_tenth(exact: Rational, figure: Figure) -> Bool {
+  exact.top != 0
+    and at_most(exact.abs().scaled(1, 10), exact.plus(figure.value.exact().negated()).abs())
 }
 
 pub spec fn has_lost_half(source: Measurement, typed: Measurement) -> Bool {

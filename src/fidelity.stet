@@ -1,6 +1,8 @@
 // Judges whether a partner figure suggests the same precision as its source. In each function, the
 // partner is the same kind of measurement as the source.
-import ./agreement { Gap, gaps, has_lost_half, is_coarse, magnitude_of, resolution_of }
+import ./agreement {
+  Gap, gaps, has_lost_half, is_coarse, is_far_off_plus_minus, magnitude_of, resolution_of,
+}
 import ./fraction { Fraction, ratio, smallest }
 import ./measurement { Measurement }
 import ./precision { Notation, Precision }
@@ -100,6 +102,25 @@ pub fn is_too_coarse(source: Measurement, partner: Measurement) -> Bool {
     tolerable = shift.exact.abs().scaled(times: tolerable_percent, over: 100)
     noticeable.is_at_most(shift.distance) and tolerable.is_below(shift.distance)
   })
+}
+
+// Whether a ±'s size or its margin is off by a tenth, as either can be while its limits are close.
+pub fn distorts_plus_minus(source: Measurement, partner: Measurement) -> Bool {
+  claim result == is_far_off_plus_minus(source, partner)
+
+  :plus_minus(shown_size, shown_margin) = partner.form else return false
+  :plus_minus(size, margin) = source.form else return false
+  if source.unit.quantity is :temperature { return false }
+  is_off_by_a_tenth(source.unit.convert(size.value, partner.unit), shown_size.value)
+    or is_off_by_a_tenth(
+      source.unit.convert_difference(margin.value, partner.unit),
+      shown_margin.value,
+    )
+}
+
+fn is_off_by_a_tenth(exact: Fraction, shown: Fraction) -> Bool {
+  not exact.numerator.is_zero()
+    and exact.abs().scaled(over: 10).is_at_most(exact.distance_to(shown))
 }
 
 fn loses_most_of_range(source: Measurement, partner: Measurement) -> Bool {

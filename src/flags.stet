@@ -1,9 +1,9 @@
 // What can be wrong with the figures in a partner column, and the checks that find it.
 import ./agreement {
-  agrees, has_far_off_figure, has_same_size, is_close, is_comparable, is_far_off, is_sound_override,
-  is_stale, is_stale_value,
+  agrees, has_far_off_figure, has_same_size, is_close, is_comparable, is_far_off,
+  is_far_off_plus_minus, is_sound_override, is_stale, is_stale_value,
 }
-import ./fidelity { is_approximate, is_too_coarse, is_too_fine, shifts }
+import ./fidelity { distorts_plus_minus, is_approximate, is_too_coarse, is_too_fine, shifts }
 import ./measurement { Measurement }
 import ./value { Value }
 
@@ -35,7 +35,8 @@ pub fn check_each_conversion(source: Value, converted: Value) -> Flag? {
   prove every at, flag in flags { is_error(flag) == converted.parts[at].has_no_room() }
   prove every at, flag in flags {
     if converted.unit().is_partner_of(source.unit())
-        and is_far_off(source.parts[at], converted.parts[at]) {
+        and (is_far_off(source.parts[at], converted.parts[at])
+          or is_far_off_plus_minus(source.parts[at], converted.parts[at])) {
       flag is not none and flag != :too_fine
     }
   }
@@ -92,7 +93,8 @@ fn worst(flags: [Flag?]) -> Flag? {
 fn check_conversion(source: Measurement, converted: Measurement) -> Flag? {
   claim (result == :vanished) == converted.has_no_room()
   claim is_error(result) == converted.has_no_room()
-  claim if converted.unit.is_partner_of(source.unit) and is_far_off(source, converted) {
+  claim if converted.unit.is_partner_of(source.unit)
+      and (is_far_off(source, converted) or is_far_off_plus_minus(source, converted)) {
     result is not none and result != :too_fine
   }
 
@@ -101,7 +103,10 @@ fn check_conversion(source: Measurement, converted: Measurement) -> Flag? {
   }
 
   if converted.is_empty_range() { return :vanished }
-  if is_too_coarse(source, converted) { return :too_coarse }
+  if is_too_coarse(source, converted) or distorts_plus_minus(source, converted) {
+    return :too_coarse
+  }
+
   if is_too_fine(source, converted) { return :too_fine }
   none
 }

@@ -197,3 +197,35 @@ test "an override's flag is the same under either form, even if it's what a form
   expect shown(with_override(entry, "0.778 to 0.797")) == ("0.778 to 0.797 in", none)
   expect shown(with_override(entry, "0.787 ±0.009")) == ("0.787 ±0.009 in", :approximate)
 }
+
+fn as_plus_minus(source: Str) -> (Text, Flag?) { shown(entry_after(source, [:other_form])) }
+
+test "a ± is too coarse if its tolerance or its size is off by a tenth, though its limits aren't" {
+  expect as_plus_minus("25 ±0.1 mm") == ("0.984 ±0.003 in", :too_coarse)
+  expect as_plus_minus("1 ±50 mi") == ("2 ±80 km", :too_coarse)
+  expect shown(entry_after(each("25 ±0.1 mm", "1 ±50 mi"), [])).1 is none
+
+  // The tolerance is exactly 0.010 in, and the size's rounding costs exactly a tenth of it.
+  expect shown(entry_after("25.39 ±0.254 mm", [:other_form, :coarser, :coarser]))
+    == ("1.000 ±0.009 in", :too_coarse)
+}
+
+test "a temperature's ± and a size of zero are let off that rule" {
+  expect as_plus_minus("70 ±5 F") == ("21.1 ±2.7 °C", none)
+  expect as_plus_minus("21 ±2 C") == ("70 ±3 °F", none)
+  expect as_plus_minus("0 ±0.25 mm") == ("0.0000 ±0.0098 in", none)
+}
+
+test "after any keys, a ± is within the two limits, and touches one of them" (
+  sample: Sample,
+  adjustments: List<Adjustment>,
+) {
+  var entry = Entry("Shaft", Sample { ..sample, shape: :plus_minus }.value())
+  for adjustment in adjustments {
+    entry = entry.adjusted(adjustment)
+    limits = MeasuredRow(Entry { ..entry, is_plus_minus: false }).converted.parts[0].points()
+    stated = MeasuredRow(Entry { ..entry, is_plus_minus: true }).converted.parts[0].points()
+    expect limits[0].is_at_most(stated[0]) and stated[1].is_at_most(limits[1])
+    expect limits[0].equals(stated[0]) or stated[1].equals(limits[1])
+  }
+}
