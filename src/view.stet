@@ -25,12 +25,17 @@ pub type Dialog =
   | title(Text)
   | export(ExportDraft)
 
+// The widest cell that has been in view in each value column. The columns go by these, so that
+// scrolling doesn't shake them.
+pub data WidestCells { first: Int = 0, second: Int = 0 }
+
 pub data Screen {
   app: App,
   dialog: Dialog? = none,
   export_name: Text = "specifications.txt",
   notice: Text? = none,
   save_failure: SaveFailure? = none,
+  widest: WidestCells = WidestCells {},
 }
 
 const notice_time = 5s
@@ -40,7 +45,7 @@ pub fn show(edit screen: Screen, table_file: Path, edit saved: SavedState) {
   ui.column(padding: (1, 0), () => {
     title_bar(screen.app.sheet)
     ui.separator()
-    ui.with_size((width, _) => row_list(edit screen.app, width))
+    ui.with_size((width, _) => row_list(edit screen.app, edit screen.widest, width))
     status_lines(edit screen)  // Any lower, and a short screen would cut these off.
     ui.separator()
     details(screen.app)
@@ -154,44 +159,72 @@ fn flag_style(flag: Flag) -> Style {
   if flag.is_error { error_style } else { warning_style }
 }
 
-fn row_list(edit app: App, width: Size) {
+// This lays out its own columns, since a `ui.table_list` can't let a heading span them.
+fn row_list(edit app: App, edit widest: WidestCells, width: Size) {
   [first, second] = app.sheet.systems()
-  (first_width, second_width) = value_widths(app.sheet, width)
-  columns = [
-    ui.TableColumn { title: "Item", width: :fill },
-    ui.TableColumn { title: "  {first.title}", width: :at_most(first_width) },
-    ui.TableColumn { title: "  {second.title}", width: :at_most(second_width) },
-    ui.TableColumn { title: "Check", width: :fixed(15) },
-  ]
+  widths = column_widths(app.sheet, edit widest, width)
+  titles = ["Item", unmarked(first.title), unmarked(second.title), "Check"]
+  cells(widths, column => ui.label(titles[column], style: Style { bold: true }))
 
-  selected = ui.table_list("rows", columns, app.sheet.rows.size, app.selected, (index, column) => {
-    match (app.sheet.rows[index], column) {
-      (:measured(row), 0) => ui.label(row.entry.name)
-      (:measured(row), 1) => ui.label(value_text(row, first))
-      (:measured(row), 2) => ui.label(value_text(row, second))
-      (:measured(row), _) => check_cell(row)
-      (:heading(title), 0) => ui.label(title, style: heading_style)
-      (:heading(_), _) => ui.label("")
-      (:text(row), 0) => ui.label(row.name)
-      (:text(row), 1 | 2) => ui.label("  {row.text}")
-      (:text(row), _) => if row.flag is some(flag) { flag_cell(flag) } else { ui.label("") }
-    }
+  selected = ui.list("rows", app.sheet.rows.size, app.selected, index => {
+    row_line(app.sheet.rows[index], app.sheet.systems(), widths)
   })
 
   app.select(selected)
 }
 
-// Each value column may have a third of the width. Dimensions that need more may also have what the
-// other column's figures leave of theirs.
-fn value_widths(sheet: Sheet, width: Size) -> (Size, Size) {
-  third = width / 3
+fn row_line(line: Row, systems: [System; 2], widths: [Int]) {
+  match line {
+    :heading(title) => ui.label(title, style: heading_style)
+    :measured(row) => cells(widths, column => match column {
+      0 => ui.label(row.entry.name)
+      1 | 2 => ui.label(value_text(row, systems[column - 1]))
+      else => check_cell(row)
+    })
+    :text(row) => cells(widths, column => match column {
+      0 => ui.label(row.name)
+      1 | 2 => ui.label(unmarked(row.text))
+      else => if row.flag is some(flag) { flag_cell(flag) }
+    })
+  }
+}
+
+fn cells(widths: [Int], cell: fn(Int)) {
+  ui.row(
+    gap: 1,
+    () => for column, width in widths { ui.column(width: :fixed(width), () => cell(column)) },
+  )
+}
+
+const check_width = 15
+const gaps_and_scrollbar = 4
+
+fn column_widths(sheet: Sheet, edit widest: WidestCells, width: Size) -> List<Int> {
+  [first, second] = sheet.systems()
   (top, end) = ui.visible_items("rows")
   in_view = sheet.rows.first_items(end).last_items(end - top)
+  widest.first = max(widest.first, cells_width(in_view, first))
+  widest.second = max(widest.second, cells_width(in_view, second))
+
+  (first_limit, second_limit) = value_limits(in_view, sheet.systems(), width)
+  (first_want, second_want) = (min(widest.first, first_limit), min(widest.second, second_limit))
+
+  // The items get what's left, which is at least one character. The wider values give way first.
+  room = max(0, width - check_width - gaps_and_scrollbar - 1)
+  first_width = min(first_want, max(room / 2, room - second_want))
+  second_width = min(second_want, room - first_width)
+  [1 + room - first_width - second_width, first_width, second_width, check_width]
+}
+
+// Each value column may have a third of the width. Dimensions that need more may also have what the
+// other column's figures leave of theirs.
+fn value_limits(in_view: [Frozen<Row>], systems: [System; 2], width: Size) -> (Size, Size) {
+  third = width / 3
   if not in_view.any(row => row is :measured(shown) and shown.entry.source.is_dimensions()) {
     return (third, third)
   }
 
-  [first, second] = sheet.systems()
+  [first, second] = systems
   (first_need, second_need) = (figures_width(in_view, first), figures_width(in_view, second))
   to_first = max(0, min(first_need - third, third - second_need))
   to_second = max(0, min(second_need - third, third - first_need))
@@ -208,6 +241,20 @@ fn figures_width(rows: [Frozen<Row>], system: System) -> Int {
 
   width
 }
+
+fn cells_width(rows: [Frozen<Row>], system: System) -> Int {
+  var width = max(unicode.display_width(unmarked(system.title)), figures_width(rows, system))
+  for row in rows {
+    if row is :text(note) {
+      width = max(width, unicode.display_width(unmarked(note.text)))
+    }
+  }
+
+  width
+}
+
+// This leaves the source mark's place blank.
+fn unmarked(text: Str) -> Text { "  {text}" }
 
 fn value_text(row: MeasuredRow, system: System) -> Text {
   value = row.measurement_in(system) else return "  —"

@@ -396,6 +396,23 @@ test "dimensions have their room as soon as they come into view" {
   expect after("\x1b[F", Sheet { rows }).selected_line.ends_with("1.57 in max")
 }
 
+const pump_keys = "hSize and mass of the pump\r"
+  + "aCarton (L x W x H)\r480 x 240 x 320 mm max\r"
+  + "aShaft diameter at the seal\r20 ±0.25 mm\r"
+
+test "at 80 columns a heading has its whole line, whichever row is selected" {
+  lines = after(pump_keys + up.repeat(each(0..3)), Sheet {}).screen.lines()
+  expect lines[3] == " Size and mass of the pump"
+
+  wide = "W".repeat(77)
+  expect after("h{wide}\r{down}", pump()).screen.lines()[4] == " {wide}"
+}
+
+test "the columns stay put when their widest cells scroll out of view" {
+  sheet = Sheet { rows: pump().rows + List.filled(30, pump().rows[0]) }
+  expect after(down.repeat(32), sheet).screen.lines()[2] == after("", sheet).screen.lines()[2]
+}
+
 test "the details show every figure, even if the table cuts one short" {
   screen = after("aCase\r120 x 80 x 40 mm\rfo4 23/32 x 3 1/4 x 1 37/64\r", pump()).screen
   expect screen.contains("Source   120 × 80 × 40 mm\n")
