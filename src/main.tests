@@ -6,7 +6,6 @@ import server/scenarios {
   HostProcess, becomes_true, main_host, power_loss, read_file, remove_file, run_command,
   set_disk_fault, start_command, wait, write_file,
 }
-import ./samples { item }
 import ./sheet { Sheet }
 
 with scenarios
@@ -43,7 +42,7 @@ fn quit(process: HostProcess) -> Int? {
 
 fn saved_names(file: Str) -> Text {
   saved = read_file(file) else return "(no file)"
-  Sheet.from_json(saved).rows.map(row => item(row)).join(" ")
+  Sheet.from_json(saved).rows.map(row => row.item()).join(" ")
 }
 
 test "a new table is saved once it has changed, and opens again" {

@@ -5,6 +5,15 @@ import ./words { Heading, TextRow }
 
 pub type Row = measured(MeasuredRow) | heading(Heading) | text(TextRow)
 
+// What's in its Item cell.
+pub fn Row.item(self) -> Text {
+  match self {
+    :measured(row) => row.entry.name
+    :heading(title) => title
+    :text(row) => row.name
+  }
+}
+
 pub fn Row.flag(self) -> Flag? {
   match self {
     :measured(row) => row.flag

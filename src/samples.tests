@@ -18,15 +18,6 @@ pub fn measured(row: Row) -> MeasuredRow {
   found
 }
 
-// What's in a row's Item cell.
-pub fn item(row: Row) -> Text {
-  match row {
-    :measured(found) => found.entry.name
-    :heading(title) => title
-    :text(note) => note.name
-  }
-}
-
 pub type Shape = nominal | minimum | maximum | limits | plus_minus | deviations
 pub type Digits = whole | hundredths | sixteenths
 pub type Spread = Int where 1 <= it <= 500

@@ -276,6 +276,7 @@ const details_height = 5
 
 fn details(app: App) {
   row = app.selected_row()
+  if row is some(selected) { item_in_full(selected) }
   has_extra_line = row is some(:measured(measured)) and typed_dimensions(measured) is not none
   ui.column(height: :fixed(details_height + if has_extra_line { 1 } else { 0 }), () => match row {
     some(:measured(measured)) => measurement_details(measured)
@@ -283,6 +284,11 @@ fn details(app: App) {
     some(:text(note)) => text_details(note)
     none => ui.text("The table is empty. Press a to add a measurement.")
   })
+}
+
+// The table may cut an item short. This has no label, so that it has the whole line.
+fn item_in_full(row: Row) {
+  ui.column(height: :at_most(2), () => ui.text(row.item(), style: Style { bold: true }))
 }
 
 // An override's last figures may be cut short in the table.

@@ -3,7 +3,7 @@ import io
 import system { FakeDisk }
 import ./parse { parse_value }
 import ./measured_row { Entry }
-import ./samples { Sample, item, measured, row_of }
+import ./samples { Sample, measured, row_of }
 
 with Fs, Disk, FileInfo, FileControl = FakeDisk.new()
 
@@ -41,7 +41,7 @@ fn after(keys: Str, sheet: Sheet) -> Outcome {
 fn line_after(keys: Str) -> Text { after(keys, pump()).selected_line }
 
 fn names_after(keys: Str) -> Text {
-  after(keys, pump()).app.sheet.rows.map(row => item(row)).join(" ")
+  after(keys, pump()).app.sheet.rows.map(row => row.item()).join(" ")
 }
 
 test "single keys change the partner's precision, notation and unit" {
@@ -240,7 +240,7 @@ const data_sheet_keys =
 
 // The keys are pressed with Supply selected.
 fn items_after(keys: Str) -> Text {
-  after(data_sheet_keys + keys, Sheet {}).app.sheet.rows.map(row => item(row)).join(" ")
+  after(data_sheet_keys + keys, Sheet {}).app.sheet.rows.map(row => row.item()).join(" ")
 }
 
 test "a heading or a text row is moved, deleted and brought back like any row" {
@@ -406,6 +406,22 @@ test "at 80 columns a heading has its whole line, whichever row is selected" {
 
   wide = "W".repeat(77)
   expect after("h{wide}\r{down}", pump()).screen.lines()[4] == " {wide}"
+}
+
+test "at 80 columns the selected row's item is shown in full" {
+  expect after(pump_keys, Sheet {}).screen.contains(" Shaft diameter at the seal\n")
+  expect after(pump_keys + up, Sheet {}).screen.contains(" Carton (L x W x H)\n")
+
+  wide = "Supply ".repeat(11) + "A"
+  keys = each("w{wide}\rIP54\r", "a{wide}\r2 kg\r", "h{wide}\r")
+  expect after(pump_keys + keys, Sheet {}).screen.contains("\n {wide}\n")
+}
+
+test "an item of any length leaves room for the advice and the key guide" {
+  name = "Pin ".repeat(each(0, 1, 20, 200))
+  screen = after("a{name}\r25 ±0.1 mm\rp-f", pump()).screen
+  expect screen.contains("best precision.") and screen.contains("q quit")
+  expect screen.words().list().join(" ").contains(name.first_bytes(80))
 }
 
 test "the columns stay put when their widest cells scroll out of view" {
