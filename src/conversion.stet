@@ -1,6 +1,6 @@
 // Converts a source value for its partner column.
 import ./figure { Direction, Figure, is_rounded }
-import ./fraction { Fraction, Rational, at_most, below, equals_compare_alike, smallest }
+import ./fraction { Fraction, Rational, at_most, equals_compare_alike, lesser }
 import ./measurement { Form, Measurement }
 import ./precision { Precision }
 import ./units { Unit, larger_reading_is_larger_amount, same_reading_is_same_amount }
@@ -66,26 +66,81 @@ pub fn convert_plus_minus(source: Measurement, unit: Unit, precision: Precision)
     and result.form is :plus_minus(size, margin)
     and is_rounded(size.value, source.unit.convert(original.value, unit), precision, :nearest)
     and margin.value.exact().bottom == precision.steps_per_unit()
-    and one_step_wider_oversteps(size.value.exact(), margin.value.exact(), source, unit)
+    and source.low is some(low)
+    and source.high is some(high)
+    and not fits(
+      size.value.exact(),
+      one_step_wider(margin.value.exact()),
+      source.unit.convert(low, unit).exact(),
+      source.unit.convert(high, unit).exact(),
+    )
 
   (some(original), some(low), some(high)) =
     (source.basic_size(), source.low, source.high) else panic("a ± has a size and two limits")
   size = Conversion { from: source.unit, to: unit, precision }.round(original, :nearest)
   (exact_low, exact_high) = (source.unit.convert(low, unit), source.unit.convert(high, unit))
-  room = smallest([size.value.minus(exact_low), exact_high.minus(size.value)])
-  Measurement(:plus_minus(size, Figure.rounded(room, precision, :down)), unit)
+  margin = widest_margin(size.value, exact_low, exact_high, precision)
+  partner = Measurement(:plus_minus(size, margin), unit)
+  proof if partner.low is some(stated) { keeps_order(source.unit, low, unit, stated) }
+  proof if partner.high is some(stated) { keeps_order(source.unit, high, unit, stated) }
+  partner
 }
 
-spec fn one_step_wider_oversteps(
-  size: Rational,
-  margin: Rational,
-  source: Measurement,
-  unit: Unit,
-) -> Bool {
-  (some(low), some(high)) = (source.low, source.high) else return false
-  wider = Rational { top: margin.top + 1, bottom: margin.bottom }
-  below(size.plus(wider.negated()), unit.reading_of(source.unit.amount(low)))
-    or below(unit.reading_of(source.unit.amount(high)), size.plus(wider))
+fn widest_margin(size: Fraction, low: Fraction, high: Fraction, precision: Precision) -> Figure {
+  claim result.value.exact().bottom == precision.steps_per_unit()
+  claim fits(size.exact(), result.value.exact(), low.exact(), high.exact())
+  claim not fits(size.exact(), one_step_wider(result.value.exact()), low.exact(), high.exact())
+
+  (under, over) = (size.minus(low), high.minus(size))
+  room = if over.is_below(under) { over } else { under }
+  margin = Figure.rounded(room, precision, :down)
+  proof fits_in_the_lesser_room(size.exact(), margin.value.exact(), low.exact(), high.exact())
+  proof fits_in_the_lesser_room(
+    size.exact(),
+    one_step_wider(margin.value.exact()),
+    low.exact(),
+    high.exact(),
+  )
+  margin
+}
+
+// Whether size ± margin is within these limits.
+spec fn fits(size: Rational, margin: Rational, low: Rational, high: Rational) -> Bool {
+  at_most(low, size.plus(margin.negated())) and at_most(size.plus(margin), high)
+}
+
+spec fn one_step_wider(margin: Rational) -> Rational {
+  Rational { top: margin.top + 1, bottom: margin.bottom }
+}
+
+proof fn fits_in_the_lesser_room(size: Rational, margin: Rational, low: Rational, high: Rational) {
+  spec under = size.plus(low.negated())
+  spec over = high.plus(size.negated())
+
+  require size.bottom > 0, margin.bottom > 0, low.bottom > 0, high.bottom > 0
+
+  claim fits(size, margin, low, high) == at_most(margin, lesser(under, over))
+
+  prove at_most(low, size.plus(margin.negated())) == at_most(margin, under)
+  prove at_most(size.plus(margin), high) == at_most(margin, over)
+  within_the_lesser(margin, under, over)
+}
+
+proof fn within_the_lesser(margin: Rational, a: Rational, b: Rational) {
+  require margin.bottom > 0, a.bottom > 0, b.bottom > 0
+  claim at_most(margin, lesser(a, b)) == (at_most(margin, a) and at_most(margin, b))
+}
+
+// A figure compares with a limit as it does with that limit's exact conversion.
+proof fn keeps_order(from: Unit, limit: Fraction, to: Unit, figure: Fraction) {
+  spec exact = from.convert(limit, to)
+
+  claim at_most(from.amount(limit), to.amount(figure)) == at_most(exact.exact(), figure.exact())
+  claim at_most(to.amount(figure), from.amount(limit)) == at_most(figure.exact(), exact.exact())
+
+  larger_reading_is_larger_amount(to, exact, figure)
+  larger_reading_is_larger_amount(to, figure, exact)
+  equals_compare_alike(to.amount(exact), from.amount(limit), to.amount(figure))
 }
 
 type Conversion { from: Unit, to: Unit, precision: Precision }

@@ -87,6 +87,8 @@ fn remedy(row: MeasuredRow) -> Text {
 
 // A ± gives up more of a range than two limits do, so even the best decimals may be flagged.
 fn needs_two_limits(entry: Entry) -> Bool {
+  proved require entry.could_be_typed()
+
   in_decimals = if entry.precision is :decimals(_) {
     entry
   } else {
@@ -97,6 +99,8 @@ fn needs_two_limits(entry: Entry) -> Bool {
 }
 
 fn precision_keys(entry: Entry) -> Text {
+  proved require entry.could_be_typed()
+
   if is_clear(entry.adjusted(:best_fit)) {
     "b for the best precision"
   } else if is_clear(entry.adjusted(:other_notation)) {
@@ -106,4 +110,8 @@ fn precision_keys(entry: Entry) -> Text {
   }
 }
 
-fn is_clear(entry: Entry) -> Bool { MeasuredRow(entry).flag is none }
+fn is_clear(entry: Entry) -> Bool {
+  proved require entry.could_be_typed()
+
+  MeasuredRow(entry).flag is none
+}

@@ -106,7 +106,9 @@ pub fn is_too_coarse(source: Measurement, partner: Measurement) -> Bool {
 
 // Whether a ±'s size or its margin is off by a tenth, as either can be while its limits are close.
 pub fn distorts_plus_minus(source: Measurement, partner: Measurement) -> Bool {
-  claim result == is_far_off_plus_minus(source, partner)
+  claim result == is_far_off_plus_minus(source, partner) by {
+    unfold is_far_off_plus_minus(source, partner)
+  }
 
   :plus_minus(shown_size, shown_margin) = partner.form else return false
   :plus_minus(size, margin) = source.form else return false

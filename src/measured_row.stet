@@ -106,6 +106,13 @@ pub type MeasuredRow {
 
   // The flag depends on nothing but the row's figures.
   claim @flag == flag_for(@entry, @converted)
+  claim if @entry.override is some(typed) {
+    @flag == check_each_override(
+      @entry.source,
+      typed,
+      convert_each(@entry.source, @entry.unit, @entry.precision),
+    )
+  }
 
   // **Vanished ranges are flagged,** and nothing else is flagged as one.
   claim (@flag == :vanished) == (@entry.override else @converted).has_no_room()
