@@ -53,20 +53,23 @@ fn write_and_reopen_a_table() {
   second.quit()
 }
 
-fn export_a_large_table() {
+// `fields` are more of each row's, and `last_partner` is what the last row should be exported with.
+fn export_a_large_table(fields: Str, last_partner: Str) {
   rows = List.filled_by(
     10_000,
-    index => `{"name": "Part", "unit": "in", "step": "0.001", "source": "`
+    index => `{"name": "Part", "unit": "in", "step": "0.001", `
+      + fields
+      + `"source": "`
       + "{index + 1}"
       + ` ±0.1 mm"}`,
   )
   io.save("pump.json", `{"title": "Parts", "leading": "metric", "rows": [` + rows.join(",") + "]}")
+  io.remove("specifications.txt")
 
   var session = Session()
   session.press("x\r", "Exported")
   session.quit()
-  if not io.read_text("specifications.txt")
-      .contains("Part  10000 ±0.1 mm *  393.697 to 393.704 in\n") {
+  if not io.read_text("specifications.txt").contains("Part  10000 ±0.1 mm *  {last_partner}\n") {
     panic("the last row wasn't exported")
   }
 }
@@ -94,6 +97,7 @@ fn export_a_large_data_sheet() {
 
 fn main() {
   write_and_reopen_a_table()
-  export_a_large_table()
+  export_a_large_table("", "393.697 to 393.704 in")
+  export_a_large_table(`"plus_minus": true, `, "393.701 ±0.003 in")
   export_a_large_data_sheet()
 }
