@@ -33,7 +33,14 @@ any table.
 | Maximum | `40 C max`, `<= 5 kg` | downward |
 | Minimum | `2.5 bar min`, `>= 3 ft` | upward |
 | Range | `18 to 22 Nm`, `25 +-0.1 mm`, `25 +0.2/-0 mm` | inward, as two limits |
+| Range with ±, after `p` | `20 +-0.25 mm` | its size to the nearest, and its tolerance inward |
 | Dimensions | `120 x 80 x 40 mm max`, `8 1/2" × 11"` | figure by figure, as each would be alone |
+
+On a row whose source is written with ±, `p` switches the partner between `0.7776 to 0.7972 in` and
+`0.7874 ±0.0098 in`. The tolerance is the widest that stays within the source's limits, so it can be
+smaller than the nearest figure. `25 ±0.1 mm` gives `0.984 ±0.003 in`, since ±0.004 would allow too
+much. That tolerance is off by over a tenth, so it's flagged as too coarse. The row keeps its choice
+for as long as its source has a ±. An override is printed in place of either form.
 
 Dimensions are two or three lengths above zero. They share one unit, one precision and any min or max.
 Their row gets the worst of their flags, but has false precision only if every figure does.
@@ -84,6 +91,7 @@ A text is never converted, and can't have a `*`. One that would be accepted as a
 | `o` | Override the partner figure by hand, or clear the override |
 | `u` | Switch to the next partner unit |
 | `f` | Switch between decimals and workshop fractions, from 1/2 to 1/128. Each keeps its own precision |
+| `p` | Switch between two limits and size ± tolerance, if the source is written with ± |
 | `+` `-`, `b` | More or less precision, or the best for the source's digits |
 | `s`, `t` | Swap the two columns, or change the title |
 | `x` | Export to the working folder, as plain text (.txt) or Markdown (.md) |
@@ -113,12 +121,18 @@ NOTES.md has the thresholds.
 - A converted maximum is never above its source, and a converted minimum is never below it. So
   nothing that meets the converted limits breaks the source's.
 - Each converted figure is the closest one at its precision, in its direction.
+- That goes for a ± partner too. The limits that it states are within the source's, its size is the
+  nearest figure, and its tolerance couldn't be one step wider.
 - A row's converted figures always come straight from its source. Switching the partner's unit,
   notation or precision leaves the source and any override as they were.
-- Switching a row's notation and straight back gives the same figures and flag.
+- Switching a row's notation and straight back gives the same figures and flag. So does switching its
+  form twice. That changes nothing else about the row, and nothing at all unless its source has a ±.
+- A row's form is kept when its unit, notation or precision changes. A revised row keeps it exactly
+  if its source still has a ±.
 - A row is flagged as needing precision exactly when the ends of its partner range meet or cross.
 - A row with no override is flagged if a converted figure is off by a tenth of its exact value or
-  more. That leaves out temperatures, and a size or limit of zero.
+  more. For a ± that's its size, its tolerance and both of its limits. That leaves out temperatures,
+  and a size or limit of zero.
 - All of that holds for each figure of a set of dimensions, which is converted as it would be alone.
 
 **Printing and typing**
@@ -138,6 +152,7 @@ NOTES.md has the thresholds.
   another error. That goes for a tolerance's size too. Nothing else is flagged as stale. A revised row
   keeps its override, to be checked.
 - One that's safe, agrees, and is of the source's kind in a partner unit is never an error.
+- Switching the form under an override changes neither the figures that are shown nor the flag.
 - An override of dimensions is an error exactly if it has another number of figures than its source,
   or one of them would be an error against the source's figure in its place.
 
@@ -156,8 +171,8 @@ NOTES.md has the thresholds.
 **Saving**
 
 - A saved table is never refused, and reads back the same: its title, its order of columns, its
-  headings and text rows, and each measurement's name, source, unit, both precisions, override, figures
-  and flag.
+  headings and text rows, and each measurement's name, source, unit, both precisions, form, override,
+  figures and flag.
 - Each change to the table counts as unsaved until a write of the table has succeeded.
 - However the screen closes, there's a last try to save. A save that fails is followed by a try to
   keep a recovery copy. Whether that succeeds is only tested.
@@ -181,11 +196,13 @@ the claims of Stet's libraries, for big numbers, text and JSON. These are only t
   best precision. Also which warning a set of dimensions gets.
 - That adding, editing, moving or deleting a heading or a text row leaves the other rows as they were.
 - That a row keeps both precisions through other keys, edits and undo.
+- That undo brings back a row's form, and that a table with no ± partner is saved and exported as it
+  was before there was a `p`.
 - That the advice under a row clears its flag about precision.
 - The screen and its marks, that it shows no vanished range, the keys and undo.
 - Which file is written, asking before one is replaced, and that an export spares the table's own.
 - When a save is made, that it succeeds, and what a crash, a failing disk or a second writer does to it.
 - A recovery copy's name, that it has the latest work, and that it overwrites nobody's file.
 
-That a row's partner unit suits its source, and that its two precisions are in different notations,
-is checked at run time.
+That a row's partner unit suits its source, that its two precisions are in different notations, and
+that only a source with ± has a ± partner, is checked at run time.
