@@ -121,14 +121,9 @@ proof fn fits_in_the_lesser_room(size: Rational, margin: Rational, low: Rational
 
   claim fits(size, margin, low, high) == at_most(margin, lesser(under, over))
 
+  // Each limit is kept exactly if the margin is within the room on its side.
   prove at_most(low, size.plus(margin.negated())) == at_most(margin, under)
   prove at_most(size.plus(margin), high) == at_most(margin, over)
-  within_the_lesser(margin, under, over)
-}
-
-proof fn within_the_lesser(margin: Rational, a: Rational, b: Rational) {
-  require margin.bottom > 0, a.bottom > 0, b.bottom > 0
-  claim at_most(margin, lesser(a, b)) == (at_most(margin, a) and at_most(margin, b))
 }
 
 // A figure compares with a limit as it does with that limit's exact conversion.
@@ -140,7 +135,6 @@ proof fn keeps_order(from: Unit, limit: Fraction, to: Unit, figure: Fraction) {
 
   larger_reading_is_larger_amount(to, exact, figure)
   larger_reading_is_larger_amount(to, figure, exact)
-  equals_compare_alike(to.amount(exact), from.amount(limit), to.amount(figure))
 }
 
 type Conversion { from: Unit, to: Unit, precision: Precision }
