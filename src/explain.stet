@@ -89,13 +89,9 @@ fn remedy(row: MeasuredRow) -> Text {
 fn needs_two_limits(entry: Entry) -> Bool {
   proved require entry.could_be_typed()
 
-  in_decimals = if entry.precision is :decimals(_) {
-    entry
-  } else {
-    entry.adjusted(:other_notation)
-  }
-
-  entry.is_plus_minus and not [entry, in_decimals].any(each => is_clear(each.adjusted(:best_fit)))
+  if not entry.is_plus_minus or is_clear(entry.adjusted(:best_fit)) { return false }
+  entry.precision is :decimals(_)
+    or not is_clear(entry.adjusted(:other_notation).adjusted(:best_fit))
 }
 
 fn precision_keys(entry: Entry) -> Text {
