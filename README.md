@@ -125,22 +125,24 @@ NOTES.md has the thresholds.
   nearest figure, and its tolerance couldn't be one step wider.
 - A row's converted figures always come straight from its source. Switching the partner's unit,
   notation or precision leaves the source and any override as they were.
-- Switching a row's notation and straight back gives the same figures and flag. So does switching its
-  form twice. That changes nothing else about the row, and nothing at all unless its source has a ±.
-- A row's form is kept when its unit, notation or precision changes. A revised row keeps it exactly
-  if its source still has a ±.
+- Switching between decimals and fractions, and straight back, gives the same figures and flag.
+- So does switching between two limits and ±, and back. That switch leaves the row's other settings
+  alone, and does nothing unless its source has a ±.
+- A row keeps its choice of ± when its unit, notation or precision changes. An edit keeps the choice
+  if the source still has a ±, and otherwise forgets it.
 - A row is flagged as needing precision exactly when the ends of its partner range meet or cross.
 - A row with no override is flagged if a converted figure is off by a tenth of its exact value or
   more. For a ± that's its size, its tolerance and both of its limits. That leaves out temperatures,
   and a size or limit of zero.
-- All of that holds for each figure of a set of dimensions, which is converted as it would be alone.
+- Each figure of a set of dimensions is converted as it would be alone, so the same rules hold for it.
 
 **Printing and typing**
 
 - Printed digits have exactly their figure's value, as a decimal or as a fraction. So the safe
   direction holds for the limits as they're printed, and that text reads as those limits.
 - A typed size, minimum, maximum or tolerance, in each form under Values, is read as the figures and
-  limits that it states. It's accepted if it has a unit's symbol and, for a range, some width.
+  limits that it states. It's accepted if it has a unit's symbol and, for a range, some width. That
+  covers deviations only if both have a sign, as in `25 +2/-0 mm`.
 - Dimensions that are accepted have the figures that were typed, in order, and the min or max that was
   typed. Their unit is the last one, if that's a symbol. They're two or three lengths above zero.
   They're accepted if they're typed as the table prints them.
@@ -149,10 +151,11 @@ NOTES.md has the thresholds.
 
 - An override that allows more than its source's limits is always an error.
 - One that doesn't agree with its source, by the rules in NOTES.md, is flagged as stale unless it has
-  another error. That goes for a tolerance's size too. Nothing else is flagged as stale. A revised row
-  keeps its override, to be checked.
+  another error. That checks the 25 of `25 ±0.1 mm` as well as its limits. Nothing else is flagged as
+  stale. An edited row keeps its override, to be checked.
 - One that's safe, agrees, and is of the source's kind in a partner unit is never an error.
-- Switching the form under an override changes neither the figures that are shown nor the flag.
+- On a row with an override, switching between two limits and ± changes neither the figures that are
+  shown nor the flag.
 - An override of dimensions is an error exactly if it has another number of figures than its source,
   or one of them would be an error against the source's figure in its place.
 
@@ -163,24 +166,31 @@ NOTES.md has the thresholds.
 - A heading leaves both of those cells empty. It's bold in Markdown, and follows an empty line in
   plain text unless it's first. A text is in both cells, with no mark added, and no text has a `*`.
 - Apart from the spaces around them, a row's cells depend on no other row.
-- No part that meets an exported partner's printed limits breaks its source's printed limits. For
-  dimensions, that's figure by figure.
-- That table is what's written to the file, and none is written while any row has an error. A heading
-  or a text is never an error.
+- In a row with no error, no part that meets the partner's printed limits breaks the source's printed
+  limits. For dimensions, that's figure by figure.
+- That table is what's written to the file, and none is written if the export finds a row with an
+  error. That it finds the right rows isn't proved (see below).
 
 **Saving**
 
 - A saved table is never refused, and reads back the same: its title, its order of columns, its
-  headings and text rows, and each measurement's name, source, unit, both precisions, form, override,
-  figures and flag.
-- Each change to the table counts as unsaved until a write of the table has succeeded.
-- However the screen closes, there's a last try to save. A save that fails is followed by a try to
-  keep a recovery copy. Whether that succeeds is only tested.
+  headings and text rows, and each measurement's name, source, unit, both precisions, choice of ±,
+  override, figures and flag.
+- A save writes the table as it is now, and counts as done only once the write has succeeded. Noticing
+  that a save is due is only tested.
+- When the screen closes, there's a last try to save, unless the program crashes or is killed outright.
+  A save that fails is followed by a try to keep a recovery copy. Whether that succeeds is only tested.
 
 ### Where the proofs stop
 
 They cover calls that return, and say nothing of one that panics or runs out of memory. They rely on
-the claims of Stet's libraries, for big numbers, text and JSON. These are only tested:
+the claims of Stet's libraries, for big numbers, text and JSON.
+
+Any error should stop an export, and nothing else should. That's only tested: a vanished range and a
+stale override stop one, and a heading or a text doesn't. An unsafe override stops one too, but that
+has only been tried by hand.
+
+These are only tested as well:
 
 - The units' sizes, symbols and systems, the 32 in °F, and the titles of the two systems, which the
   proofs all take as given. Also which way a tie is rounded.
@@ -188,7 +198,8 @@ the claims of Stet's libraries, for big numbers, text and JSON. These are only t
   and `kn`.
 - Tidying typed text before it's read. That's only done if it has extra spaces, a `*`, or a character
   that's neither ASCII nor printed by the table, such as `−`, `–` or `≤`.
-- That a comma or other text that could be misread is refused, and with which message.
+- That a comma, a hyphen between a range's ends and other unclear text are refused, and with which
+  message. A pair such as `30/50 psi` isn't refused. It's read as a fraction.
 - That dimensions are accepted in other spellings, and that mixed units are refused.
 - How an export's columns line up, the rule below their titles, and how its title, names, headings and
   texts are trimmed, escaped and kept to one line.
@@ -196,10 +207,11 @@ the claims of Stet's libraries, for big numbers, text and JSON. These are only t
   best precision. Also which warning a set of dimensions gets.
 - That adding, editing, moving or deleting a heading or a text row leaves the other rows as they were.
 - That a row keeps both precisions through other keys, edits and undo.
-- That undo brings back a row's form, and that a table with no ± partner is saved and exported as it
-  was before there was a `p`.
+- That undo brings back a row's choice of ±, and that a table with no ± partner is saved and exported
+  as it was before there was a `p`.
 - That the advice under a row clears its flag about precision.
-- The screen and its marks, that it shows no vanished range, the keys and undo.
+- The screen and its marks, and that it shows no vanished range. Also undo, and that each key and
+  dialog makes the right change to the right row.
 - Which file is written, asking before one is replaced, and that an export spares the table's own.
 - When a save is made, that it succeeds, and what a crash, a failing disk or a second writer does to it.
 - A recovery copy's name, that it has the latest work, and that it overwrites nobody's file.
