@@ -1,5 +1,49 @@
 # Reviews
 
+## 2027-01-08, at ce05bbd
+
+A second look, where the review at 2aeee93 didn't go. No new bug, and five more points for the owner.
+No code has changed since that review, so all that it found is still open.
+
+I drove the built program in a terminal, and tried:
+- 300 sessions of 500 random keys, against a separate exact model of the rules. They mixed all the
+  units, dimensions, overrides, headings, texts, edits, moves, `n` and undo. Each of about 16,000
+  measurements had the model's figures and flag, warnings included, and the same after reopening.
+- A limit on file size, standing in for a full disk, during a save and an export. The old files stayed
+  whole, the screen said so, and the unsaved table was printed on quitting.
+- Signals, Ctrl-C in a dialog, and Ctrl-Z followed by `fg`, `kill` or closing the terminal, each just
+  after an edit. The edit was saved every time.
+- A working folder that's renamed or removed, a table outside it, file names of 255 bytes or not in
+  UTF-8, links and a folder in the recovery copy's place, and pipes in place of the terminal.
+- Hand-edited files with unknown or repeated fields or control codes, invisible characters in names and
+  sources, and function and Alt keys.
+- Large tables. Moving a row takes 2 ms with 10,000 rows. With 100,000 it takes 77 ms, and 1,000 moves
+  hold 950 MB for undo.
+
+I didn't try a disk that's really full, or a user who lacks permission to write.
+
+### For the owner to decide
+
+1. **An Alt key in a dialog throws away what was typed, and acts on the selected row.** Alt with a
+   letter is taken as Esc and then that letter, so that a quick Esc works. Press `a`, type
+   `Shaft diameter`, and press Alt-D, which deletes a word in a shell. The dialog closes, and the row
+   that was selected is deleted. Alt-B resets that row's precision, and Alt-F switches it to fractions.
+   Some terminals send those two for Option-← and Option-→. Nothing is said, and the change is saved,
+   though `z` undoes it. Should Alt keys be ignored in a dialog?
+2. **A fair override of a range is called stale if its ends have different decimals,** and it stops the
+   export. For `0.5 to 25 bar`, `7.3 to 362 psi` is stale. Yet `7.3` agrees with `0.5 bar min`, and
+   `362` with `25 bar max`. Both ends are held to the finer one's step, which NOTES.md and the advice
+   don't say. Should each be judged at its own digits, as dimensions are?
+3. **A revision that adds digits can leave the partner as it was, with no flag.** Edit `10 m` to
+   `10.15 m`, and it still gives `33 ft`, which is 9 cm short. A new row gives `33.30 ft`. An override of
+   `33 ft` reads "override agrees" there, and turns rough only after `+`. This follows NOTES.md: an edit
+   keeps the precision, and 2% is let off. Should a precision that's coarser than the source's be flagged
+   after an edit?
+4. **A private table's recovery copy isn't private.** A table with mode 600 keeps it when it's saved,
+   but its copy is made with the usual 644.
+5. **Molar concentrations are read as other units.** `5 mM` gives `0.20 in`, `5 µM` gives `0.20 mil`,
+   and `5 nM` gives `3.7 lbf·ft`. Should they be refused, as `Mm`, `nm` and `NM` are?
+
 ## 2027-01-08, at 2aeee93
 
 Two small bugs, no wrong conversion, and one hole in the checks.
