@@ -42,6 +42,13 @@ test "a source with few digits starts close to its value" {
   }
 }
 
+test "any fraction in lowest terms is converted, even one that could be a pair" {
+  expect shown(entry_after("3/4 in", [])) == ("19.1 mm", none)
+  expect shown(entry_after(`1-3/8"`, [])) == ("34.9 mm", none)
+  expect shown(entry_after("1/3 hp", [])) == ("0.25 kW", none)
+  expect shown(entry_after("16/25 bar", [])) == ("9.3 psi", none)
+}
+
 test "a zero or a temperature asks for no more digits" {
   expect shown(entry_after("0 to 10 bar", [])) == ("0 to 145 psi", none)
   expect shown(entry_after("0 m", [])) == ("0 ft", none)

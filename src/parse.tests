@@ -77,6 +77,23 @@ test "a unit that may be meant as another is refused, with the spelling to use" 
   expect complaint("5 kn.").ends_with("write kN.")
 }
 
+test "a fraction is refused unless it's in lowest terms, above 0 and below 1" {
+  typed = each(
+    "30/50 psi",
+    "18/22 Nm",
+    "10/16 bar",
+    "50/30 psi",
+    "0/1 bar",
+    "8/16 in",
+    "5/4 in",
+    "1 2/8 in",
+    "1 ±2/64 in",
+    "1/2 x 6/8 in",
+  )
+  expect complaint(typed).contains("lowest terms")
+  expect complaint(typed).contains("two rows or a range")
+}
+
 test "other capitals are still read" {
   expect ["50 g max", "5 ml", "20 Nm", "20 N-M", "5 KN", "5 KG", "5 MM"].map(typed => tidied(typed))
     == ["50 g max", "5 mL", "20 N·m", "20 N·m", "5 kN", "5 kg", "5 mm"]

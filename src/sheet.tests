@@ -51,6 +51,15 @@ test "a saved row keeps its precision, and is judged anew" {
   expect "{row.converted}" == "1 km max" and row.flag == :too_coarse
 }
 
+test "a row that was saved with a fraction opens with it" {
+  sheet = Sheet.from_json(
+    `{"title": "Pump", "leading": "metric", "rows": [`
+      + `{"name": "Switch", "source": "3/5 psi", "unit": "kPa", "step": "0.1"}]}`
+  )
+  row = measured(sheet.rows[0])
+  expect "{row.entry.source}" == "3/5 psi" and "{row.converted}" == "4.1 kPa"
+}
+
 fn complaint(original: Str, damaged: Str) -> Text {
   _ = Sheet.from_json(saved_pump.replace(original, damaged)) catch e { return e.reason }
   "none"
@@ -59,6 +68,7 @@ fn complaint(original: Str, damaged: Str) -> Text {
 test "a damaged file is refused, with the reason" {
   expect complaint("25 mm", "25") == "row 1: source: Add a unit after the value, such as mm or in."
   expect complaint("1 in", "1,0 in") == "row 1: override: Use a point for decimals, and no commas."
+  expect complaint("25 mm", "30/50 mm").contains("lowest terms")
   expect complaint(`"in"`, `"ell"`) == "row 1: its unit isn't known"
   expect complaint(`"in"`, `"lb"`) == "row 1: lb can't be the partner of mm"
   expect complaint("1/16", "1/3") == "row 1: its step should be like 1, 0.01 or 1/16"

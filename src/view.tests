@@ -289,6 +289,16 @@ test "a unit that may be meant as another is refused in a source and in an overr
   expect after("aMass\r2 oz\ro57 G\r", pump()).screen.contains("For grams, write g.")
 }
 
+test "a pair of values is refused as a source or an override, and isn't flagged as a text" {
+  source = after("aSwitch\r30/50 psi\r", pump())
+  expect source.screen.contains("lowest terms") and source.screen.contains("two rows or a range")
+  expect source.app.sheet == pump()
+
+  expect after("aGap\r12.7 mm\ro8/16 in\r", pump()).screen.contains("lowest terms")
+  expect line_after("aGap\r12.7 mm\ro1/2 in\r") == "Gap * 12.7 mm 1/2 in override agrees"
+  expect line_after("wSwitch\r30/50 psi\r") == "Switch 30/50 psi 30/50 psi"
+}
+
 test "a row and the title can be edited" {
   expect line_after("e\t{clear_field}Depth\r{clear_field}50 mm min\r")
     == "Depth * 50 mm min 1.97 in min"
