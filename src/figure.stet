@@ -79,6 +79,12 @@ pub spec fn Figure.is_read_from(self, numeral: Numeral) -> Bool {
     and (@notation is :fractions) == (numeral.is_fraction() and @value.exact().bottom != 1)
 }
 
+// **No fraction that's typed is printed with other numbers.**
+pub proof fn typed_fraction_keeps_its_numbers(figure: Figure, typed: Numeral) {
+  require typed.is_valid(), figure.is_read_from(typed)
+  claim figure.numeral().magnitude.terms() == typed.magnitude.terms()
+}
+
 // What's printed for this figure.
 pub spec fn Figure.numeral(self) -> Numeral {
   opaque

@@ -79,3 +79,12 @@ pub spec fn Numeral.value(self) -> Rational {
 pub spec fn Numeral.is_valid(self) -> Bool { @magnitude.is_valid() }
 
 pub spec fn Numeral.is_fraction(self) -> Bool { @magnitude is :fraction(_, _) | :mixed(_, _, _, _) }
+
+// A fraction's whole part, and the numbers above and below its slash.
+pub spec fn Magnitude.terms(self) -> (Int, Int, Int)? {
+  match self {
+    :whole(_) | :decimal(_, _) => none
+    :fraction(above, below) => (0, number(above), number(below))
+    :mixed(whole, _, above, below) => (number(whole), number(above), number(below))
+  }
+}

@@ -94,6 +94,29 @@ test "a fraction is refused unless it's in lowest terms, above 0 and below 1" {
   expect complaint(typed).contains("two rows or a range")
 }
 
+type Term = Int where 0 <= it <= 40
+
+test "wherever a fraction is typed, it's either printed as it was typed or refused" (
+  whole: Term,
+  above: Term,
+  below: Term,
+) {
+  is_sound = 0 < above < below and above.gcd(below) == 1
+  for figure in ["{above}/{below}", "{whole + 1} {above}/{below}"] {
+    for place in [
+      "F in", "-F in", "F in max", "F to 99 in", "-1 to F in", "F ±1 in", "1 ±F in", "F +1/-0 in",
+      "1 +F/-0 in", "1 +0/-F in", "F × 1 in", "1 × F in", "1 × 1 × F in min",
+    ] {
+      typed = place.replace("F", figure)
+      if is_sound {
+        expect tidied(typed) == typed
+      } else {
+        expect tidied(typed) fails Mistake.bad_fraction
+      }
+    }
+  }
+}
+
 test "other capitals are still read" {
   expect ["50 g max", "5 ml", "20 Nm", "20 N-M", "5 KN", "5 KG", "5 MM"].map(typed => tidied(typed))
     == ["50 g max", "5 mL", "20 N·m", "20 N·m", "5 kN", "5 kg", "5 mm"]
