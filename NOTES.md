@@ -30,6 +30,8 @@
 14. Pressing `p` twice gives back the figures and the flag that I had, even if I quit and reopen in
     between.
 15. A table in which I've never pressed `p` opens and exports exactly as it did before there was a `p`.
+16. No fraction that I type is printed with other numbers.
+17. Every table that the program has saved still opens.
 
 ## Other rules
 - A source's *resolution* is the step of its most precise figure. That's at most 1/64 if it has a
@@ -71,7 +73,7 @@
   against the source's figure in the same place.
 - Dimensions get the worst of their figures' flags: unlike source, then unsafe, stale, rough and too
   coarse. They have false precision only if every figure does.
-- A typed fraction is put in lowest terms, so an override of 8/16 in is printed and judged as 1/2 in.
+- The rule for fractions holds in a file that was edited by hand too, so one with `8/16 in` is refused.
 - An override is rough if it's off by at least the resolution, and isn't what the column would show.
   For a range that means the two limits, so `p` never changes an override's flag.
 - An override takes its row's unit, and its min or max, if it gives none. It keeps its own unit and

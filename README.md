@@ -36,6 +36,11 @@ any table.
 | Range with ±, after `p` | `20 +-0.25 mm` | its size to the nearest, and its tolerance inward |
 | Dimensions | `120 x 80 x 40 mm max`, `8 1/2" × 11"` | figure by figure, as each would be alone |
 
+A fraction has to be in lowest terms, and above 0 and below 1 apart from its sign and any whole part.
+So `8/16 in`, `5/4 in` and the pair `30/50 psi` are refused, in a source or an override. Two values
+need two rows or a range. **A pair such as `16/25 bar` can't be told from a fraction,** and is read as
+one, with no flag.
+
 On a row whose source is written with ±, `p` switches the partner between `0.7776 to 0.7972 in` and
 `0.7874 ±0.0098 in`. The tolerance is the widest that stays within the source's limits, so it can be
 smaller than the nearest figure. `25 ±0.1 mm` gives `0.984 ±0.003 in`, since ±0.004 would allow too
@@ -141,8 +146,10 @@ NOTES.md has the thresholds.
 - Printed digits have exactly their figure's value, as a decimal or as a fraction. So the safe
   direction holds for the limits as they're printed, and that text reads as those limits.
 - A typed size, minimum, maximum or tolerance, in each form under Values, is read as the figures and
-  limits that it states. It's accepted if it has a unit's symbol and, for a range, some width. That
-  covers deviations only if both have a sign, as in `25 +2/-0 mm`.
+  limits that it states. It's accepted if it has a unit's symbol, its fractions follow the rule there
+  and, for a range, it has some width. That covers deviations only if both have a sign, as in
+  `25 +2/-0 mm`.
+- A fraction that's accepted is printed with the whole part, numerator and denominator that were typed.
 - Dimensions that are accepted have the figures that were typed, in order, and the min or max that was
   typed. Their unit is the last one, if that's a symbol. They're two or three lengths above zero.
   They're accepted if they're typed as the table prints them.
@@ -199,7 +206,7 @@ These are only tested as well:
 - Tidying typed text before it's read. That's only done if it has extra spaces, a `*`, or a character
   that's neither ASCII nor printed by the table, such as `−`, `–` or `≤`.
 - That a comma, a hyphen between a range's ends and other unclear text are refused, and with which
-  message. A pair such as `30/50 psi` isn't refused. It's read as a fraction.
+  message.
 - That dimensions are accepted in other spellings, and that mixed units are refused.
 - How an export's columns line up, the rule below their titles, and how its title, names, headings and
   texts are trimmed, escaped and kept to one line.

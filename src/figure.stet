@@ -22,11 +22,7 @@ pub fn Figure.decimal(take digits: Integer, places: Size) -> Figure {
   Figure { value: Fraction(digits, Precision.decimals(places).denominator()), notation: :decimals }
 }
 
-pub fn Figure.fractional(value: Fraction) -> Figure {
-  lowest = value.in_lowest_terms()
-  is_whole = lowest.denominator.to_int() == 1
-  Figure { value: lowest, notation: if is_whole { :decimals } else { :fractions } }
-}
+pub fn Figure.fractional(take value: Fraction) -> Figure { Figure { value, notation: :fractions } }
 
 pub fn Figure.negated(self) -> Figure { Figure { ..self, value: @value.negated() } }
 
@@ -69,19 +65,18 @@ pub spec fn Figure.has_value_of(self, numeral: Numeral) -> Bool {
   numeral.value().bottom > 0 and same_value(numeral.value(), @value.exact())
 }
 
-// A typed decimal keeps its trailing zeros, and a typed fraction is put in lowest terms.
+// A typed decimal keeps its trailing zeros, and a typed fraction keeps its denominator.
 pub spec fn Figure.is_read_from(self, numeral: Numeral) -> Bool {
   claim if result { @has_value_of(numeral) }
 
-  value = numeral.value()
-  value.bottom > 0
-    and @value.exact() == (if numeral.is_fraction() { value.reduced() } else { value })
-    and (@notation is :fractions) == (numeral.is_fraction() and @value.exact().bottom != 1)
+  numeral.is_valid()
+    and @value.exact() == numeral.value()
+    and (@notation is :fractions) == numeral.is_fraction()
 }
 
 // **No fraction that's typed is printed with other numbers.**
 pub proof fn typed_fraction_keeps_its_numbers(figure: Figure, typed: Numeral) {
-  require typed.is_valid(), figure.is_read_from(typed)
+  require figure.is_read_from(typed)
   claim figure.numeral().magnitude.terms() == typed.magnitude.terms()
 }
 

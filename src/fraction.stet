@@ -54,6 +54,12 @@ pub fn Fraction.in_lowest_terms(self) -> Fraction {
   Fraction(top, bottom)
 }
 
+pub fn Fraction.is_in_lowest_terms(self) -> Bool {
+  claim result == @exact().is_reduced()
+
+  common_factor(@numerator.magnitude, @denominator.magnitude).to_integer().to_int() == 1
+}
+
 // `Nat.gcd` has no claim, and every printed fraction rests on this.
 fn common_factor(take a: Nat, take b: Nat) -> Nat {
   claim result.value() == gcd(old a.value(), old b.value())

@@ -46,14 +46,17 @@ pub spec fn Magnitude.is_valid(self) -> Bool {
   match self {
     :whole(digits) => is_number(digits)
     :decimal(whole, decimals) => (whole.size == 0 or is_number(whole)) and is_number(decimals)
-    :fraction(above, below) => is_number(above) and is_number(below) and number(below) > 0
+    :fraction(above, below) => is_proper(above, below) and @value().is_reduced()
     :mixed(whole, joint, above, below) => is_number(whole)
-      and is_number(above)
-      and is_number(below)
       and joint is ' ' | '-'
       and number(whole) > 0
-      and number(above) < number(below)
+      and is_proper(above, below)
+      and @value().is_reduced()
   }
+}
+
+spec fn is_proper(above: [u8], below: [u8]) -> Bool {
+  is_number(above) and is_number(below) and 0 < number(above) < number(below)
 }
 
 pub spec fn number(digits: [u8]) -> Int { value_of_digits(digits, 10) }

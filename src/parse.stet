@@ -16,7 +16,7 @@ import ./wording { Wording }
 pub table Mistake | message: Str {
   no_number       | "Expected a number, such as 12.5 or 1 3/8."
   comma           | "Use a point for decimals, and no commas."
-  bad_fraction    | "Write a fraction as 3/8 or 1 3/8."
+  bad_fraction    | fraction_advice
   bad_range       | "Write a range as 10 to 20 mm, or as 25 +0.2/-0.1 mm."
   no_unit         | "Add a unit after the value, such as mm or in."
   unknown_unit    | "Expected one known unit after the value, such as mm or in."
@@ -32,6 +32,9 @@ pub table Mistake | message: Str {
   ranged_figure   | "Dimensions can't have a range or a tolerance."
   not_above_zero  | "Each dimension has to be above zero."
 }
+
+const fraction_advice = "A fraction must be in lowest terms and below 1, as in 3/8 or 1 3/8. "
+  + "Two values need two rows or a range."
 
 const digit = ascii_set("0123456789")
 
@@ -397,7 +400,6 @@ fn read_figure(edit scanner: Scanner) -> Figure {
   is_negative = not scanner.eat("+") and scanner.eat("-")
   prove scanner.rest == signed.1 and is_negative == (signed.0 is :minus)
   size = read_unsigned(edit scanner)
-  proof fraction.reducing_keeps_sign(reader.leading_magnitude(signed.1).0.value())
   if is_negative { size.negated() } else { size }
 }
 
@@ -420,7 +422,7 @@ fn read_unsigned(edit scanner: Scanner) -> Figure {
 
   if whole.is_empty() { fail Mistake.no_number }
   if eat_digits_after(edit scanner, "/") is some(denominator) {
-    return fraction_figure(integer(whole), integer(denominator))
+    return fraction_figure(Integer.from_int(0), integer(whole), integer(denominator))
   }
 
   read_mixed_number(edit scanner, integer(whole)) else Figure.decimal(integer(whole), 0)
@@ -433,14 +435,16 @@ fn read_mixed_number(edit scanner: Scanner, whole: Integer) -> Figure? {
   below = try eat_digits_after(edit ahead, "/")
   scanner = ahead
 
-  (numerator, denominator) = (integer(above), integer(below))
-  if whole.is_zero() or numerator.compare(denominator) >= 0 { fail Mistake.bad_fraction }
-  fraction_figure(whole.mul(denominator).add(numerator), denominator)
+  if whole.is_zero() { fail Mistake.bad_fraction }
+  fraction_figure(whole, integer(above), integer(below))
 }
 
-fn fraction_figure(numerator: Integer, denominator: Integer) -> Figure {
-  if denominator.is_zero() { fail Mistake.bad_fraction }
-  Figure.fractional(Fraction(numerator, denominator))
+// Any other fraction would be printed with other numbers, and may be a pair such as 30/50 psi.
+fn fraction_figure(whole: Integer, above: Integer, below: Integer) -> Figure {
+  if above.sign() <= 0 or above.compare(below) >= 0 { fail Mistake.bad_fraction }
+  value = Fraction(whole.mul(below).add(above), below)
+  if not value.is_in_lowest_terms() { fail Mistake.bad_fraction }
+  Figure.fractional(value)
 }
 
 // Consumes nothing unless `separator` and a digit come next.

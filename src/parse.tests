@@ -8,8 +8,8 @@ test "nominal sizes keep the digits that were typed" {
   expect tidied(" 12.50mm ") == "12.50 mm"
   expect tidied(".5\"") == "0.5 in"
   expect tidied("−40\u{a0}C") == "-40 °C"
-  expect tidied("6/16 in") == "3/8 in"
-  expect tidied(each("1 3/8 in", "1-3/8in", "11/8 in")) == "1 3/8 in"
+  expect tidied("3/8 in") == "3/8 in"
+  expect tidied(each("1 3/8 in", "1-3/8in")) == "1 3/8 in"
   expect tidied("-1 1/2 in") == "-1 1/2 in"
   expect tidied("123456789012345678901234567890.5 m") == "123456789012345678901234567890.5 m"
 }
@@ -44,7 +44,9 @@ test "both deviations may be on one side of the size" {
 test "text that could be misread is refused" {
   expect tidied(each("", "mm", "max", "- 5 mm", "5 to mm")) fails Mistake.no_number
   expect tidied("1,250 mm") fails Mistake.comma
-  expect tidied(each("1/0 in", "1 9/8 in", "0-1/2 in")) fails Mistake.bad_fraction
+  expect tidied(
+    each("1/0 in", "1 9/8 in", "0-1/2 in", "6/16 in", "11/8 in")
+  ) fails Mistake.bad_fraction
   expect tidied(each("10-20 mm", "25 +0.2 mm")) fails Mistake.bad_range
   expect tidied(each("25", "25 min")) fails Mistake.no_unit
   expect tidied(

@@ -28,8 +28,15 @@ pub fn Digits.write(self, steps: Int) -> Text {
   match self {
     :whole => "{steps}"
     :hundredths => "{sign}{steps.abs() / 100}.{(steps.abs() % 100).zero_pad(2)}"
-    :sixteenths => "{steps}/16"
+    :sixteenths => sign + mixed_number(steps.abs() / 16, steps.abs() % 16, 16)
   }
+}
+
+fn mixed_number(whole: Int, above: Int, below: Int) -> Text {
+  if above == 0 { return "{whole}" }
+  common = above.gcd(below)
+  part = "{above / common}/{below / common}"
+  if whole == 0 { part } else { "{whole} {part}" }
 }
 
 pub fn Sample.measurement(self) -> Measurement { @value().parts[0] }

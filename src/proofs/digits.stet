@@ -20,7 +20,8 @@ spec fn mixed_magnitude(top: Int, bottom: Int) -> Magnitude {
   opaque
 
   require top >= 0, bottom > 0
-  claim result.is_valid() and result.value() == Rational { top, bottom }
+  claim result.value() == Rational { top, bottom }
+  claim if result.value().is_reduced() { result.is_valid() }
   claim (result is :fraction(_, _) | :mixed(_, _, _, _)) == (bottom != 1)
 
   (whole, above) = (top / bottom, top % bottom)

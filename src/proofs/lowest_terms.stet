@@ -38,7 +38,3 @@ proof fn exact_quotient(quotient: Int, exact: Int, divisor: Int) {
 
   claim quotient == exact
 }
-
-pub proof fn reducing_keeps_sign(value: Rational) {
-  claim value.negated().reduced() == value.reduced().negated()
-}
