@@ -49,6 +49,12 @@ test "any fraction in lowest terms is converted, even one that could be a pair" 
   expect shown(entry_after("16/25 bar", [])) == ("9.3 psi", none)
 }
 
+test "deviations are converted though the lower one has no sign" {
+  expect shown(entry_after("25 +2/0 mm", [])) == ("0.99 to 1.06 in", none)
+  expect shown(entry_after("25 +2/1 mm", [])) == ("1.024 to 1.062 in", none)
+  expect shown(entry_after("1 +1/8/0 in", [])) == ("25.4 to 28.5 mm", none)
+}
+
 test "a zero or a temperature asks for no more digits" {
   expect shown(entry_after("0 to 10 bar", [])) == ("0 to 145 psi", none)
   expect shown(entry_after("0 m", [])) == ("0 ft", none)

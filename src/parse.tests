@@ -41,6 +41,13 @@ test "both deviations may be on one side of the size" {
   expect shaft.high is some(high) and high.equals(ratio(2498, 100))
 }
 
+test "whole-number deviations aren't taken for a fraction" {
+  expect tidied("25 +2/0 mm") == "25 +2/-0 mm"
+  expect tidied("25 +2/1 mm") == "25 +2/+1 mm"
+  expect tidied("1 +1/8/0 in") == "1 +1/8/-0 in"
+  expect tidied("1 +1/2 in") fails Mistake.bad_range
+}
+
 test "text that could be misread is refused" {
   expect tidied(each("", "mm", "max", "- 5 mm", "5 to mm")) fails Mistake.no_number
   expect tidied("1,250 mm") fails Mistake.comma
