@@ -1,6 +1,8 @@
 import ./fraction { ratio }
-import ./samples { Dimensions, Sample, parse_measurement }
+import ./samples { Digits, Dimensions, Sample, parse_measurement }
 import ./units { usual_partner }
+
+type Term = Int where 0 <= it <= 40
 
 fn tidied(typed: Str) -> Text { "{parse_value(typed)}" }
 
@@ -46,6 +48,29 @@ test "whole-number deviations aren't taken for a fraction" {
   expect tidied("25 +2/1 mm") == "25 +2/+1 mm"
   expect tidied("1 +1/8/0 in") == "1 +1/8/-0 in"
   expect tidied("1 +1/2 in") fails Mistake.bad_range
+}
+
+fn accepted(typed: Str) -> Value? {
+  parse_value(typed) catch Mistake(_) { none }
+}
+
+test "a lower deviation with no sign is read as it is with a plus, whatever their digits" (
+  upper_steps: Term,
+  lower_steps: Term,
+) {
+  for upper in Digits.all.map(digits => digits.write(upper_steps)) {
+    for lower in Digits.all.map(digits => digits.write(lower_steps)) {
+      // In +2/1/2, either slash could be the fraction's.
+      is_unclear = upper.to_int() is not none and lower.contains("/") and not lower.contains(" ")
+      for start in ["25 +", "25+", "2 1/2 +", "25 -"] {
+        for unit in [" mm", `"`, " L/min"] {
+          typed = "{start}{upper}/{lower}{unit}"
+          expected = if is_unclear { none } else { accepted("{start}{upper}/+{lower}{unit}") }
+          expect (typed, accepted(typed)) == (typed, expected)
+        }
+      }
+    }
+  }
 }
 
 test "text that could be misread is refused" {
@@ -102,8 +127,6 @@ test "a fraction is refused unless it's in lowest terms, above 0 and below 1" {
   expect complaint(typed).contains("lowest terms")
   expect complaint(typed).contains("two rows or a range")
 }
-
-type Term = Int where 0 <= it <= 40
 
 test "wherever a fraction is typed, it's either printed as it was typed or refused" (
   whole: Term,
