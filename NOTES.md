@@ -81,7 +81,8 @@
 - Commas in numbers are refused, and so is a hyphen between a range's ends, since both can be misread.
   A typed range needs some width.
 - The upper deviation comes first. A lower one with no sign is positive, so `25 +0.2/0.1 mm` is 25.1 to
-  25.2 mm.
+  25.2 mm, and `25 +2/1 mm` is 26 to 27 mm. If there are two slashes the first is a fraction's, so
+  `1 +2/1/2 in` is refused. Write `1 +2/+1/2 in`.
 - `0...10 bar` and `max.5 mm` are refused, since their last point may or may not be a decimal point.
 - A unit's case and punctuation are ignored, unless they make another unit. So a digit that stands
   apart (`5 ft 2`, `25 mm*2`), a one-word symbol that's split (`m·m`, but not `p.s.i.`), a stray

@@ -148,7 +148,7 @@ NOTES.md has the thresholds.
 - A typed size, minimum, maximum or tolerance, in each form under Values, is read as the figures and
   limits that it states. It's accepted if it has a unit's symbol, its fractions follow the rule there
   and, for a range, it has some width. That covers deviations only if both have a sign, as in
-  `25 +2/-0 mm`.
+  `25 +2/-0 mm`, or both are whole numbers, as in `25 +2/0 mm`.
 - A fraction that's accepted is printed with the whole part, numerator and denominator that were typed.
 - Dimensions that are accepted have the figures that were typed, in order, and the min or max that was
   typed. Their unit is the last one, if that's a symbol. They're two or three lengths above zero.

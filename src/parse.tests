@@ -48,6 +48,10 @@ test "whole-number deviations aren't taken for a fraction" {
   expect tidied("25 +2/1 mm") == "25 +2/+1 mm"
   expect tidied("1 +1/8/0 in") == "1 +1/8/-0 in"
   expect tidied("1 +1/2 in") fails Mistake.bad_range
+  expect tidied(each("25 +2/2 mm", "25 +2/4 mm", "25 -2/1 mm")) fails Mistake.empty_range
+  expect tidied(
+    each("1 +5/4/0 in", "1 +2/16/0 in", "1 +3/1/2 in", "1 +5/4 / -0 in")
+  ) fails Mistake.bad_fraction
 }
 
 fn accepted(typed: Str) -> Value? {

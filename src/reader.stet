@@ -1,5 +1,5 @@
 // A plain reader of text, which the parser is proved to agree with. Only claims use this.
-import ./numeral { Magnitude, Numeral, Sign, is_number }
+import ./numeral { Magnitude, Numeral, Sign, is_number, number }
 import ./marker { Joint, Marker }
 import ./measurement { Kind, Measurement }
 import ./units { Unit }
@@ -79,13 +79,28 @@ pub spec fn leading_joint(text: [u8]) -> (Joint, [u8]) {
   if text.starts_with("+") or text.starts_with("-") { (:sign, text) } else { (:absent, text) }
 }
 
+pub spec fn upper_deviation(text: [u8]) -> (Numeral, [u8])? {
+  leading_numeral(text) else whole_deviation(text)
+}
+
+// The +2 of +2/1, where no second slash follows.
+pub spec fn whole_deviation(text: [u8]) -> (Numeral, [u8])? {
+  opaque
+
+  sign: Sign = if text.starts_with("-") { :minus } else { :plus }
+  (whole, rest) = try digits_after(text, sign.text())
+  (_, beyond) = try digits_after(rest, "/")
+  if unspaced(beyond).starts_with("/") { return none }
+  (Numeral { sign, magnitude: :whole(whole) }, rest)
+}
+
 // Reads the range that `first` begins. If there's none, it's a nominal size.
 pub spec fn rest_of_value(first: Numeral, text: [u8]) -> (Wording, [u8])? {
   (joint, next) = leading_joint(unspaced(text))
   if joint is :absent { return (:nominal(first), next) }
   if joint is :unclear { return none }
 
-  (second, after) = try leading_numeral(next)
+  (second, after) = try (if joint is :sign { upper_deviation(next) } else { leading_numeral(next) })
   if joint is :to { return (:limits(first, second), after) }
   if joint is :plus_minus { return (:plus_minus(first, second), after) }
   (lower, rest) = try leading_numeral(try unspaced(after).strip_prefix("/"))

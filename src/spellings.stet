@@ -148,6 +148,43 @@ pub proof fn deviations_are_read(
   numeral_is_read("", lower, gap + unit)
 }
 
+// **25 +2/1 mm** is too, though its lower deviation has no sign.
+pub proof fn whole_deviations_are_read(
+  size: Numeral,
+  upper: Numeral,
+  lower: Numeral,
+  gap: [u8],
+  unit: [u8],
+  implied: Kind,
+) {
+  spec rest = "/" + (lower.text() + (gap + unit))
+  spec text = size.text() + (" " + (upper.text() + rest))
+
+  require size.is_valid(), upper.is_valid(), lower.is_valid(), is_gap(gap), could_be_unit(unit)
+  require upper.sign is :plus, lower.sign is :unsigned
+  require upper.magnitude is :whole(high)
+    and lower.magnitude is :whole(low)
+    and number(high) > number(low)
+
+  claim statement_in(text, implied) == (Wording.deviations(size, upper, lower), unit)
+
+  figures = size.text() + " " + upper.text() + "/" + lower.text()
+  ends_of_numeral(lower)
+  prove text == figures + (gap + unit)
+  nothing_is_marked(figures, gap, unit)
+  sign_is_read(upper, rest)
+  numeral_is_read("", size, " " + (upper.text() + rest))
+  unit_is_read(gap, unit, "")
+  gap_is_skipped(gap, unit)
+  if upper.magnitude is :whole(high) and lower.magnitude is :whole(low) {
+    prove upper.text() == "+" + high and lower.text() == low
+    whole_deviation_is_read(high, low, gap + unit)
+  }
+
+  gap_is_skipped("", rest)
+  numeral_is_read("", lower, gap + unit)
+}
+
 // Printable ASCII but the comma and the source mark, and the bytes of °, ±, ², ³, µ, · and ×.
 pub fn is_plain(byte: u8) -> Bool {
   byte is ' '..='~' | 0xc2 | 0xb0..=0xb7 | 0xc3 | 0x97 and byte is not ',' | '*'

@@ -52,3 +52,23 @@ proof fn magnitude_is_read(magnitude: Magnitude, rest: [u8]) {
     digits_after_are_read("/", below, rest)
   }
 }
+
+proof fn whole_deviation_is_read(high: [u8], low: [u8], after: [u8]) {
+  spec rest = "/" + (low + after)
+  spec text = "+" + high + rest
+
+  require is_number(high), is_number(low), number(high) > number(low)
+  require ends_a_number(after), not unspaced(after).starts_with("/")
+
+  claim upper_deviation(text) == (Numeral { sign: :plus, magnitude: :whole(high) }, rest)
+
+  // As a fraction it would be above 1.
+  gap_is_skipped("", text)
+  digits_are_read(high, rest)
+  digits_after_are_read("/", low, after)
+  prove leading_sign(text) == (Sign.plus, high + rest)
+  prove leading_magnitude(high + rest).0 == :fraction(high, low)
+  prove leading_numeral(text) is none
+
+  digits_after_are_read("+", high, rest)
+}
