@@ -684,3 +684,30 @@ test "an export that can't be written says so" {
     expect not screen_of(writer).contains("Exported")
   })
 }
+
+test "Esc and a key together are an Alt key, and half a second apart they're two keys" {
+  with_pump(() => {
+    writer = launch("new.json")
+    press(writer, "aX\r25 mm\r+", "0.984 in")
+    press(writer, "aShaft", "Shaft")
+    writer.type_text("\x1bd")
+    wait(1s)
+    expect screen_of(writer).contains("Item      Shaft")
+
+    for key in ["b", "f", "z", "q", "\x7f"] {
+      writer.type_text("\x1b{key}")
+      wait(1s)
+      expect screen_of(writer).contains("Add a row")
+    }
+
+    for keys in ["\x1b", "\x1bd"] {
+      writer.type_text(keys)
+      wait(1s)
+      expect screen_of(writer).contains("0.984 in") and not screen_of(writer).contains("Add a row")
+    }
+
+    writer.type_text("a\x1b")
+    wait(each(100ms, 500ms))
+    press(writer, "d", "The table is empty")
+  })
+}
