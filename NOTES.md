@@ -32,6 +32,8 @@
 15. A table in which I've never pressed `p` opens and exports exactly as it did before there was a `p`.
 16. No fraction that I type is printed with other numbers.
 17. Every table that the program has saved still opens.
+18. Nothing that I press while typing in a dialog changes a row until I confirm it.
+19. An Alt key never closes a dialog, changes the table or quits.
 
 ## Other rules
 - A source's *resolution* is the step of its most precise figure. That's at most 1/64 if it has a
@@ -101,6 +103,8 @@
 - In an export a heading fills the Item cell alone. It's bold in Markdown, and in plain text it follows
   an empty line unless it's the first row. A text starts at its column's left edge, and plays no part
   in lining up digits.
+- Esc and another key that are read within 50 ms are that key with Alt. So are two that were both typed
+  while a slow save held up the screen. Esc twice is always two keys, so Alt-Esc counts as Esc.
 - If a save fails, the screen says so and it's tried again. A file that someone else has changed isn't
   overwritten.
 - While saves fail, one recovery copy follows each change, and every way of ending. If someone else

@@ -102,6 +102,9 @@ A text is never converted, and can't have a `*`. One that would be accepted as a
 | `x` | Export to the working folder, as plain text (.txt) or Markdown (.md) |
 | `z`, `q` | Undo, or quit |
 
+In a dialog, Enter accepts and Esc cancels. Alt-B and Alt-F move by a word, and Alt-D deletes one. No
+Alt key closes a dialog, changes the table or quits.
+
 ## Flags
 
 | Flag | Meaning | Stops an export |
@@ -219,6 +222,8 @@ These are only tested as well:
 - That the advice under a row clears its flag about precision.
 - The screen and its marks, and that it shows no vanished range. Also undo, and that each key and
   dialog makes the right change to the right row.
+- That no Alt key closes a dialog, changes the table or quits, and that typing in a dialog changes no
+  row until it's accepted.
 - Which file is written, asking before one is replaced, and that an export spares the table's own.
 - When a save is made, that it succeeds, and what a crash, a failing disk or a second writer does to it.
 - A recovery copy's name, that it has the latest work, and that it overwrites nobody's file.

@@ -62,8 +62,8 @@ fn save_at_end(path: Path, edit state: State) -> Bool {
 }
 
 fn run_on_screen(path: Path, edit state: State) -> ui.Ending {
-  // Esc and then a quick letter are two keys, and the mouse is left free for copying figures.
-  options = ui.Options { uses_alt: false, uses_mouse: false }
+  // The mouse is left free for copying figures.
+  options = ui.Options { uses_mouse: false }
   (ending, received) = terminal.full_screen(time_to_stop, screen => with ScreenIo = screen.io() {
     ui.run(edit state, options, (edit draft, edit provider) => with ui.View = edit provider {
       view.show(edit draft.screen, path, edit draft.saved)

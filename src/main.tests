@@ -516,7 +516,9 @@ test "an export can't take the name that a new table's link leads to" {
     link("t.json", "specifications.txt")
     writer = launch("t.json")
     press(writer, "x\r", "the table's own file")
-    press(writer, "\x1baMass\r2 kg\r", "4.4 lb")
+    writer.type_text("\x1b")
+    wait(100ms)
+    press(writer, "aMass\r2 kg\r", "4.4 lb")
     expect quit(writer) == 0
     press(launch("t.json"), "", "4.4 lb")
   })

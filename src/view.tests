@@ -27,7 +27,7 @@ type Outcome { app: App, screen: Text, selected_line: Text }
 
 fn after(keys: Str, sheet: Sheet) -> Outcome {
   var screen = Screen { app: App(sheet) }, session = ui.Session.new((80, 24))
-  session.send_keys(keys, uses_alt: false)
+  session.send_keys(keys)
   frame =
     session.render((edit provider) => with ui.View = edit provider { show_unsaved(edit screen) })
 
