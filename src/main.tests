@@ -412,6 +412,23 @@ test "a file that isn't a table is left alone" {
   })
 }
 
+test "a path that ends in . or .. is refused before the screen opens" {
+  with_pump(() => {
+    writer = start_command(each("sheets/.", "no/.."), has_terminal: true)
+    expect writer.wait_for_exit(1m) == 1
+    expect screen_of(writer).contains("dualspec: ") and screen_of(writer).contains("a folder")
+    expect not writer.terminal_output().contains("source value") and file_names() == ["pump.json"]
+  })
+}
+
+test "a table in a missing folder gets a recovery copy" {
+  with_pump(() => {
+    writer = launch("sheets/t.json")
+    press(writer, "aX\r5 mm\r", "0.20 in")
+    expect quit(writer) == 1 and saved_names("t.recovered-1.json") == "X"
+  })
+}
+
 test "it says so if there's no terminal" {
   with_pump(() => {
     refused = run_command("pump.json")
