@@ -429,6 +429,24 @@ test "a table in a missing folder gets a recovery copy" {
   })
 }
 
+test "any path is either refused at the start, or the work that's done under it ends up in a file" {
+  with_pump(() => {
+    write_file("parts/list", "")
+    folder = each("", "./", "no/", "no/more/", "no/../", "parts/", "parts/no/", "pump.json/")
+    path = folder + each("t.json", ".", "..", "...", ".json") + each("", "/", "//")
+    writer = start_command(path, has_terminal: true)
+    wait(1s)
+    if not writer.terminal_output().contains("source value") {
+      expect writer.exit_code() == 1 and screen_of(writer).contains("dualspec: ")
+      return
+    }
+
+    press(writer, "aX\r5 mm\r", "0.20 in")
+    expect quit(writer) is some(0 | 1)
+    expect main_host().edit_disk(disk => disk.files.any((_, bytes) => bytes.contains(`"5 mm"`)))
+  })
+}
+
 test "it says so if there's no terminal" {
   with_pump(() => {
     refused = run_command("pump.json")
