@@ -116,5 +116,7 @@
 - A new table gets its file at its first change, or when an export is tried. An export can't take the
   table's place, even through a link. If the table's path is a link to nothing and no file can be made,
   the name that the link ends in is refused.
+- A path whose last part is `.` or `..`, even with slashes after it, is refused as a folder before the
+  screen opens. The exit code is 1.
 - A link in the working folder that leads out of it can't be opened. Give the table's real path.
 - Undo goes back to the start of the session.

@@ -227,6 +227,7 @@ These are only tested as well:
 - Which file is written, asking before one is replaced, and that an export spares the table's own.
 - When a save is made, that it succeeds, and what a crash, a failing disk or a second writer does to it.
 - A recovery copy's name, that it has the latest work, and that it overwrites nobody's file.
+- That a path is either refused at the start, as `sheets/.` is, or keeps the work that's done under it.
 
 That a row's partner unit suits its source, that its two precisions are in different notations, and
 that only a source with ± has a ± partner, is checked at run time.
