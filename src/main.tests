@@ -619,6 +619,34 @@ test "an error stops the export, and its row is selected" {
   })
 }
 
+// The keys that add a row with each flag.
+table Flawed   | keys: Str                          | label: Str        | is_exported: Bool {
+  unsafe_limit | "aLast\r25 mm max\ro1 in max\r"    | "unsafe override" | false
+  stale        | "aLast\r25 mm max\ro0.90 in max\r" | "stale override"  | false
+  unlike       | "aLast\r25 mm max\ro0.98 in min\r" | "unlike source"   | false
+  vanished     | "aLast\r25 ±0.1 mm\r--"            | "needs precision" | false
+  too_fine     | "aLast\r25 mm max\r+"              | "false precision" | true
+  too_coarse   | "aLast\r30 mm\r--"                 | "too coarse"      | true
+  rough        | "aLast\r100 mm\ro4 in\r"           | "rough override"  | true
+  unconverted  | "wLast\r1.5 kW\r"                  | "unconverted"     | true
+}
+
+test "each error stops an export, and no warning does, in the first row, the last or between" {
+  with_pump(() => {
+    (writer, row) = (launch("new.json"), each(Flawed.all))
+    press(writer, "hSize\raFirst\r5 mm\r" + row.keys + "[".repeat(each(0..3)), row.label)
+    press(
+      writer,
+      each("", "\x1b[H") + "x",
+      if row.is_exported { "Export to" } else { "Nothing can be exported" },
+    )
+    writer.type_text("\r")
+    wait(1s)
+    expect file_has("specifications.txt", "Last") == row.is_exported
+    expect (read_file("specifications.txt") is not none) == row.is_exported
+  })
+}
+
 test "a revised size makes its override stale, and stops the export" {
   with_pump(() => {
     writer = launch("new.json")
