@@ -22,7 +22,8 @@
    overwrites nobody's file.
 9. Temperatures and zeros aside, no converted figure is off by a tenth of its exact value or more
    without a flag.
-10. A table with an error isn't exported. A warning doesn't stop an export.
+10. A table is refused an export for its flags exactly when some row has an error. A warning doesn't
+    stop an export.
 11. Every figure of a set of dimensions is as safe, as close and as strictly checked for errors as it
     would be alone.
 12. A heading or a text row never changes another row's figures, flag or source mark.

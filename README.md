@@ -178,8 +178,10 @@ NOTES.md has the thresholds.
 - Apart from the spaces around them, a row's cells depend on no other row.
 - In a row with no error, no part that meets the partner's printed limits breaks the source's printed
   limits. For dimensions, that's figure by figure.
-- That table is what's written to the file, and none is written if the export finds a row with an
-  error. That it finds the right rows isn't proved (see below).
+- That table is what's written to the file.
+- A table is refused an export for its flags exactly when some row has one of the four errors under
+  Flags. So no vanished range is exported, nor an override that's unsafe, stale or unlike its source,
+  and no warning stops an export. That `x` exports the table on the screen is only tested.
 
 **Saving**
 
@@ -196,11 +198,7 @@ NOTES.md has the thresholds.
 They cover calls that return, and say nothing of one that panics or runs out of memory. They rely on
 the claims of Stet's libraries, for big numbers, text and JSON.
 
-Any error should stop an export, and nothing else should. That's only tested: a vanished range and a
-stale override stop one, and a heading or a text doesn't. An unsafe override stops one too, but that
-has only been tried by hand.
-
-These are only tested as well:
+These are only tested:
 
 - The units' sizes, symbols and systems, the 32 in °F, and the titles of the two systems, which the
   proofs all take as given. Also which way a tie is rounded.

@@ -1,4 +1,5 @@
-// What an export has to show for each row. Only claims use this.
+// Which rows stop an export, and what it has to show for each. Only claims use this.
+import ./agreement { is_sound_override }
 import ./conversion { no_bad_part_passes_in_print }
 import ./export { Format, label, trimmed_label }
 import ./fraction { Fraction }
@@ -8,6 +9,21 @@ import ./row { Row }
 import ./sheet { Sheet }
 import ./units { System }
 import ./value { Value }
+
+// The four errors are written out, so that a slip in how the code finds a row's is caught.
+pub spec fn stops_an_export(row: Row) -> Bool {
+  row is :measured(measured)
+    and measured.flag is some(:vanished | :mismatched | :unsafe_limit | :disagrees)
+}
+
+// This goes by the figures, and not by any flag.
+pub spec fn is_fit_to_publish(row: Row) -> Bool {
+  :measured(measured) = row else return true
+  (source, partner) = (measured.entry.source, partner_of(measured))
+  not partner.has_no_room()
+    and partner.is_within(source)
+    and (measured.entry.override is none or is_sound_override(source, partner))
+}
 
 pub spec fn item_of(row: Row, format: Format) -> [u8] {
   opaque
@@ -47,7 +63,7 @@ spec fn partner_of(row: MeasuredRow) -> Value { row.entry.override else row.conv
 
 // **An exported partner is safe as it's printed,** figure by figure.
 pub proof fn exported_partner_is_safe(row: MeasuredRow, index: Size, actual: Fraction) {
-  require not row.has_error(), index < row.entry.source.parts.size
+  require not stops_an_export(:measured(row)), index < row.entry.source.parts.size
 
   spec source = row.entry.source.parts[index]
   spec partner = partner_of(row).parts[index]
@@ -61,7 +77,7 @@ pub proof fn exported_partner_is_safe(row: MeasuredRow, index: Size, actual: Fra
 
 // **It's in its own system's column, and has no mark.**
 pub proof fn exported_partner_is_unmarked(row: MeasuredRow) {
-  require not row.has_error()
+  require not stops_an_export(:measured(row))
 
   claim partner_of(row).unit().system == row.entry.source.unit().system.other()
   claim not partner_of(row).printed().contains("*") by { reader.value_is_tidy(partner_of(row)) }

@@ -1,7 +1,8 @@
 // Writes the table for a manual, with its columns aligned and its source values marked.
 import unicode
 import ./cells {
-  cell_of, is_filled_out, is_indented, is_padded, is_table_of, item_of, joined, spaces,
+  cell_of, is_filled_out, is_fit_to_publish, is_indented, is_padded, is_table_of, item_of, joined,
+  spaces, stops_an_export,
 }
 import ./measured_row { MeasuredRow }
 import ./row { Row }
@@ -31,7 +32,11 @@ pub data RowHasError { index: Size }
 
 pub fn render(sheet: Sheet, format: Format) -> Text {
   // **No error is exported,** and nothing else stops an export.
-  claim succeeds == sheet.rows.all(row => not row.has_error())
+  claim succeeds == sheet.rows.all(row => not stops_an_export(row))
+
+  // **No vanished range is published,** nor a figure that's unsafe or doesn't agree with its
+  // source.
+  claim if succeeds { sheet.rows.all(row => is_fit_to_publish(row)) }
 
   // **Each row's cells are its source, marked, and its partner,** under their systems' headings.
   claim if succeeds {

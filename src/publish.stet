@@ -3,6 +3,7 @@ import file_details
 import io
 import extra/term_ui as ui
 import ./app { App }
+import ./cells { stops_an_export }
 import ./export { Format, RowHasError }
 import ./forms { Draft }
 import ./sheet { Sheet }
@@ -89,8 +90,12 @@ table BadName    | message: Str {
 
 pub fn write_export(sheet: Sheet, table_file: Path, name: Str, may_replace: Bool) {
   claim if not may_replace { io.save never called }
-  claim if sheet.rows.any(row => row.has_error()) {
+
+  // **A table is refused for its flags exactly if a row has an error.**
+  claim if sheet.rows.any(row => stops_an_export(row)) {
     io.save never called and io.save_new never called
+  } else {
+    never fails RowHasError
   }
 
   // **What's written is this table,** in the format that the name asks for.

@@ -3,6 +3,7 @@ import unicode
 import extra/term_ui as ui
 import extra/tui { Run, Style }
 import ./app { App }
+import ./cells { stops_an_export }
 import ./explain
 import ./export { source_mark }
 import ./flags { Flag }
@@ -77,6 +78,13 @@ fn unsaved_notice(failure: SaveFailure) -> Text {
 }
 
 fn begin_export(edit screen: Screen) {
+  // **The dialog opens exactly if no row has an error.**
+  claim if (old screen).app.sheet.rows.any(row => stops_an_export(row)) {
+    screen.dialog == (old screen).dialog
+  } else {
+    screen.dialog is some(:export(_))
+  }
+
   if screen.app.sheet.first_error() is some(index) {
     screen.app.select(index)
     screen.notice = "Nothing can be exported until the errors are fixed."
