@@ -1,10 +1,7 @@
 # Notes
 
 ## Open questions
-- Does rule 9 cover a converted ± tolerance? It's taken to, since that's a converted figure that a
-  reader sees. So `25 ±0.1 mm` as `0.984 ±0.003 in` is too coarse, as its exact tolerance is 0.0039 in.
-  One more digit is false precision, so such a row has a warning in this form, and none as two limits.
-  If that's too strict, either rule 9 could leave out tolerances, or the extra digit could be let off.
+None.
 
 ## What must always hold
 1. A converted maximum is never above my maximum, and a converted minimum is never below my minimum.
@@ -21,7 +18,7 @@
 8. My work survives a failed save wherever the working folder can be written, and keeping it
    overwrites nobody's file.
 9. Temperatures and zeros aside, no converted figure is off by a tenth of its exact value or more
-   without a flag.
+   without a flag. That goes for the tolerance of a ± too.
 10. A table is refused an export for its flags exactly when some row has an error. A warning doesn't
     stop an export.
 11. Every figure of a set of dimensions is as safe, as close and as strictly checked for errors as it
@@ -44,23 +41,26 @@
 - A saved row keeps its precisions and its override, and its flag is worked out when it's opened.
 - The *best* precision is the coarsest that's as fine as the resolution. A new row and `b` choose it,
   and so does `f` for a notation that the row hasn't had yet.
+- While a row has the choice of ±, even under an override, its best precision is the first, from that
+  one to finer ones, at which the ± is neither vanished nor too coarse. If no workshop fraction will do,
+  the best fraction is the same as for two limits. `p` itself changes no precision.
 - A row remembers its last precision in each notation, whoever chose it. `+`, `-` and `b` change only
   the one in use. `u` keeps both, and undo puts both back.
 - An edit of the source keeps both precisions, unless it needs another partner unit. Then both are
-  forgotten, and the row starts again at the best decimals.
+  forgotten, and the row starts again at the best decimals, which are a ±'s if it keeps that choice.
 - A saved row with no `other_step` hasn't had the other notation yet. A file is refused if a row's
   `step` and `other_step` are in the same notation.
 - The keys that a row's advice names, pressed in order, clear a flag about the column's precision.
-  If the best precision wouldn't clear a ± partner's flag, the advice names `p`.
+  The advice never names `p`.
 - A nominal size, or the size of a ±, that's halfway between two figures rounds away from zero.
 - A ± partner's tolerance is the widest, at the row's precision, that keeps both of its limits within
   the source's. So it also gives up what the size has moved. It has vanished if that leaves nothing.
 - A ± partner is too coarse if the limits that it states are, or if its size or its tolerance breaks
-  rule 9. The best precision is the same for both forms.
+  rule 9.
 - The choice of ± is kept by an edit whose source is still written with ±, even if it needs another
   partner unit. Any other source forgets it, even one that's edited by hand in the file.
 - False precision is a step over ten times finer than the resolution. Whole numbers are let off, and
-  so are exact conversions that aren't padded with zeros.
+  so are exact conversions that aren't padded with zeros, and a converted ± at its best precision.
 - A figure is too coarse if it has moved by at least the resolution and by over 2%, or if its range
   has lost over half of its width.
 - An override is judged at the digits that were typed: a size within half a step, and a limit within
