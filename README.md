@@ -44,8 +44,10 @@ one, with no flag.
 On a row whose source is written with ±, `p` switches the partner between `0.7776 to 0.7972 in` and
 `0.7874 ±0.0098 in`. The tolerance is the widest that stays within the source's limits, so it can be
 smaller than the nearest figure. `25 ±0.1 mm` gives `0.984 ±0.003 in`, since ±0.004 would allow too
-much. That tolerance is off by over a tenth, so it's flagged as too coarse. The row keeps its choice
-for as long as its source has a ±. An override is printed in place of either form.
+much. That tolerance is off by over a tenth, so it's flagged as too coarse. `p` changes no precision,
+but `b` then gives `0.9843 ±0.0038 in`, with no flag: a ± gets the extra digits that it needs, and they
+aren't false precision. The row keeps its choice for as long as its source has a ±. An override is
+printed in place of either form.
 
 Dimensions are two or three lengths above zero. They share one unit, one precision and any min or max.
 Their row gets the worst of their flags, but has false precision only if every figure does.
@@ -97,7 +99,7 @@ A text is never converted, and can't have a `*`. One that would be accepted as a
 | `u` | Switch to the next partner unit |
 | `f` | Switch between decimals and workshop fractions, from 1/2 to 1/128. Each keeps its own precision |
 | `p` | Switch between two limits and size ± tolerance, if the source is written with ± |
-| `+` `-`, `b` | More or less precision, or the best for the source's digits |
+| `+` `-`, `b` | More or less precision, or the best for the source's digits and the partner's form |
 | `s`, `t` | Swap the two columns, or change the title |
 | `x` | Export to the working folder, as plain text (.txt) or Markdown (.md) |
 | `z`, `q` | Undo, or quit |
@@ -142,6 +144,8 @@ NOTES.md has the thresholds.
 - A row with no override is flagged if a converted figure is off by a tenth of its exact value or
   more. For a ± that's its size, its tolerance and both of its limits. That leaves out temperatures,
   and a size or limit of zero.
+- After `b`, a ± partner with no override isn't flagged as false precision. That `b` finds the right
+  precision, and that no other is let off, is only tested.
 - Each figure of a set of dimensions is converted as it would be alone, so the same rules hold for it.
 
 **Printing and typing**
@@ -217,7 +221,7 @@ These are only tested:
 - That a row keeps both precisions through other keys, edits and undo.
 - That undo brings back a row's choice of ±, and that a table with no ± partner is saved and exported
   as it was before there was a `p`.
-- That the advice under a row clears its flag about precision.
+- That the advice under a row clears its flag about precision, and never gives up a ±.
 - The screen and its marks, and that it shows no vanished range. Also undo, and that each key and
   dialog makes the right change to the right row.
 - That no Alt key closes a dialog, changes the table or quits, and that typing in a dialog changes no

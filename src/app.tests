@@ -3,7 +3,7 @@ import ./fidelity { best_precision }
 import ./measured_row { Entry }
 import ./parse { parse_value }
 import ./precision { Notation, Precision }
-import ./samples { measured, row_of }
+import ./samples { first_that_will_do, measured, row_of }
 import ./units { Unit, usual_partner }
 import ./value { Value }
 
@@ -29,14 +29,19 @@ data ModelRow {
   has_chosen_plus_minus: Bool = false,
 }
 
-fn ModelRow.new(source: Value) -> ModelRow {
-  var row = ModelRow { source, unit: usual_partner(source.unit()) }
+fn ModelRow.new(source: Value, has_chosen_plus_minus: Bool = false) -> ModelRow {
+  var row = ModelRow { source, unit: usual_partner(source.unit()), has_chosen_plus_minus }
   row.adjust(:best_fit)
   row
 }
 
 fn ModelRow.precision_in(self, notation: Notation) -> Precision {
-  @last_had.get(notation) else best_precision(@source.parts, @unit, notation)
+  @last_had.get(notation) else @best_in(notation)
+}
+
+fn ModelRow.best_in(self, notation: Notation) -> Precision {
+  usual = best_precision(@source.parts, @unit, notation)
+  if @has_chosen_plus_minus { first_that_will_do(@source, @unit, usual) else usual } else { usual }
 }
 
 fn ModelRow.adjust(edit self, adjustment: Adjustment) {
@@ -54,14 +59,19 @@ fn ModelRow.adjust(edit self, adjustment: Adjustment) {
   @last_had[@notation] = match adjustment {
     :finer => current.finer() else current
     :coarser => current.coarser() else current
-    :best_fit => best_precision(@source.parts, @unit, @notation)
+    :best_fit => @best_in(@notation)
     :next_unit | :other_notation | :other_form => current
   }
 }
 
 fn ModelRow.revise(edit self, source: Value) {
   keeps_choice = @has_chosen_plus_minus and "{source}".contains("±")
-  if source.unit().partners().has(@unit) { @source = source } else { self = ModelRow(source) }
+  if source.unit().partners().has(@unit) {
+    @source = source
+  } else {
+    self = ModelRow(source, keeps_choice)
+  }
+
   @has_chosen_plus_minus = keeps_choice
 }
 

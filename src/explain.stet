@@ -78,21 +78,7 @@ fn shape_needed(entry: Entry) -> Text {
   if entry.override is some(typed) and typed.is_dimensions() { "just {kind}" } else { kind }
 }
 
-fn remedy(row: MeasuredRow) -> Text {
-  if not needs_two_limits(row.entry) { return "Press {precision_keys(row.entry)}." }
-  limits = row.entry.adjusted(:other_form)
-  if is_clear(limits) { return "Press p for two limits." }
-  "Press p for two limits, then {precision_keys(limits)}."
-}
-
-// A ± gives up more of a range than two limits do, so even the best decimals may be flagged.
-fn needs_two_limits(entry: Entry) -> Bool {
-  proved require entry.could_be_typed()
-
-  if not entry.is_plus_minus or is_clear(entry.adjusted(:best_fit)) { return false }
-  entry.precision is :decimals(_)
-    or not is_clear(entry.adjusted(:other_notation).adjusted(:best_fit))
-}
+fn remedy(row: MeasuredRow) -> Text { "Press {precision_keys(row.entry)}." }
 
 fn precision_keys(entry: Entry) -> Text {
   proved require entry.could_be_typed()

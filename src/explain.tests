@@ -40,15 +40,18 @@ test "the advice adds b if the decimals that f goes back to are flagged too" {
   expect after_advice(row).flag is none
 }
 
-test "the advice for a ± names p only if the best precision won't do" {
+test "the advice for a ± leads to its best precision, and keeps the ±" {
   shaft = MeasuredRow(entry("20 ±0.25 mm").adjusted(:other_form).adjusted(:finer))
   expect advice(shaft, :too_fine).ends_with(" Press b for the best precision.")
 
-  // At its best this is 40 ±1 lb, which is under half of the source's ±2.2 lb.
-  mass = entry("18 ±1 kg").adjusted(:other_form)
-  expect advice(MeasuredRow(mass), :too_coarse).ends_with(" Press p for two limits.")
-  expect advice(MeasuredRow(mass.adjusted(:finer)), :too_fine)
-    .ends_with(" Press p for two limits, then b for the best precision.")
+  // After p the mass is 40 ±1 lb, which is under half of the source's ±2.2 lb.
+  coarse = MeasuredRow(entry(each("18 ±1 kg", "25 ±0.1 mm")).adjusted(:other_form))
+  expect advice(coarse, :too_coarse).ends_with(" Press b for the best precision.")
+
+  pin = MeasuredRow(entry("6 ±1 mm").adjusted(:other_form).adjusted(:other_notation))
+  expect advice(pin, :too_coarse)
+    .ends_with(" Press f to use decimals, and then b for the best precision.")
+  expect "{after_advice(pin).converted}" == "0.236 ±0.039 in" and after_advice(pin).flag is none
 }
 
 test "the advice for an override that's unlike its source says what it has to be" {
@@ -69,7 +72,7 @@ fn after_advice(row: MeasuredRow) -> MeasuredRow {
   flag = row.flag else return row
   var followed = row.entry
   for word in advice(row, flag).words() {
-    if word == "p" { followed = followed.adjusted(:other_form) }
+    expect word != "p"
     if word == "f" { followed = followed.adjusted(:other_notation) }
     if word == "b" { followed = followed.adjusted(:best_fit) }
   }

@@ -3,6 +3,7 @@
 import ./agreement {
   Gap, gaps, has_lost_half, is_coarse, is_far_off_plus_minus, magnitude_of, resolution_of,
 }
+import ./conversion { convert_plus_minus }
 import ./fraction { Fraction, ratio, smallest }
 import ./measurement { Measurement }
 import ./precision { Notation, Precision }
@@ -20,6 +21,7 @@ const tolerable_percent = 2
 // The smallest difference that matters to the source, in `unit`.
 fn resolution(source: Measurement, unit: Unit) -> Fraction {
   claim result.exact() == resolution_of(source, unit) by { unfold resolution_of(source, unit) }
+  claim if not source.has_no_room() { result.exact().top > 0 }
 
   var steps: List<Fraction> = [source.step()]
   if has_fraction(source) { steps.push(ratio(1, marks_on_a_fine_rule)) }
@@ -30,6 +32,7 @@ fn resolution(source: Measurement, unit: Unit) -> Fraction {
   // 1 mi has only one digit, but it doesn't mean "give or take a mile".
   if magnitude(source) is some(size) { steps.push(size.scaled(over: 10)) }
   proof unfold fraction.least_of(steps) 4
+  prove source.has_no_room() or steps.all(step => step.exact().top > 0)
   source.unit.convert_difference(smallest(steps), unit)
 }
 
@@ -37,6 +40,7 @@ fn resolution(source: Measurement, unit: Unit) -> Fraction {
 // is arbitrary, so it has none.
 fn magnitude(source: Measurement) -> Fraction? {
   claim result?.exact() == magnitude_of(source) by { unfold magnitude_of(source) }
+  claim if result is some(size) { size.exact().top > 0 }
 
   if source.unit.quantity is :temperature { return none }
   sizes = source.points().filter(point => not point.numerator.is_zero()).map(point => point.abs())
@@ -55,6 +59,25 @@ pub fn best_precision(parts: [Measurement], unit: Unit, notation: Notation) -> P
   require not parts.is_empty(), not parts.any(part => part.is_empty_range())
 
   notation.resolving(smallest(parts.map(part => resolution(part, unit))))
+}
+
+// A ± gives up more of a range than two limits do, so it may need a finer precision.
+pub fn best_plus_minus_precision(source: Measurement, unit: Unit, notation: Notation) -> Precision {
+  require source.form is :plus_minus(_, _), not source.is_empty_range()
+  claim result.notation() == notation
+
+  for_limits = best_precision([source], unit, notation)
+  var precision = for_limits
+  while needs_more_digits(source, convert_plus_minus(source, unit, precision)) {
+    precision = precision.finer() else return for_limits
+  }
+
+  precision
+}
+
+// Whether a converted partner has vanished, or is too coarse.
+fn needs_more_digits(source: Measurement, partner: Measurement) -> Bool {
+  partner.is_empty_range() or is_too_coarse(source, partner) or distorts_plus_minus(source, partner)
 }
 
 // How far a size or a limit of the partner is from the exact conversion, in the partner's unit.

@@ -26,7 +26,7 @@ pub fn check_each_conversion(source: Value, converted: Value) -> Flag? {
   claim (result == :vanished) == converted.has_no_room()
   claim is_error(result) == converted.has_no_room()
   claim if converted.unit().is_partner_of(source.unit()) and has_far_off_figure(source, converted) {
-    result is not none
+    result is not none and result != :too_fine
   }
 
   flags =

@@ -97,10 +97,12 @@ pub fn Fraction.equals(self, other: Fraction) -> Bool {
 pub fn smallest(values: [Fraction]) -> Fraction {
   require not values.is_empty()
   claim result.exact() == least_of(values)
+  claim values.has(result)
 
   var least = values[0]
   for done, value in values[1..] {
     invariant least.exact() == least_of(values[..done + 1])
+    invariant values.has(least)
 
     if value.is_below(least) { least = value }
   }

@@ -1,9 +1,9 @@
 // A row with a measurement: what the writer entered, and what follows from it.
 import ./agreement { has_far_off_figure, is_sound_override, is_stale_value }
 import ./conversion { convert_each, convert_plus_minus }
-import ./fidelity { best_precision }
+import ./fidelity { best_plus_minus_precision, best_precision }
 import ./flags { Flag, check_each_conversion, check_each_override, is_error }
-import ./precision { Precision }
+import ./precision { Notation, Precision }
 import ./units { System, Unit, usual_partner }
 import ./value { Value, typed_value_has_room }
 
@@ -43,7 +43,7 @@ pub fn Entry.revised(self, name: Str, source: Value) -> Entry {
   if @unit.is_partner_of(source.unit()) {
     Entry { ..self, name, source, is_plus_minus }
   } else {
-    Entry { ..Entry(name, source), is_plus_minus, override: @override }
+    Entry { ..Entry(name, source), is_plus_minus, override: @override }.adjusted(:best_fit)
   }
 }
 
@@ -66,17 +66,26 @@ pub fn Entry.adjusted(self, adjustment: Adjustment) -> Entry {
   match adjustment {
     :next_unit => unit = next_partner(@source.unit(), unit)
     :other_notation => {
-      precision =
-        @other_precision else best_precision(@source.parts, unit, precision.notation().other())
+      precision = @other_precision else @best_precision_in(precision.notation().other())
       other_precision = @precision
     }
     :other_form => is_plus_minus = @source.is_plus_minus() and not is_plus_minus
     :finer => precision = precision.finer() else precision
     :coarser => precision = precision.coarser() else precision
-    :best_fit => precision = best_precision(@source.parts, unit, precision.notation())
+    :best_fit => precision = @best_precision_in(precision.notation())
   }
 
   Entry { ..self, unit, precision, other_precision, is_plus_minus }
+}
+
+fn Entry.best_precision_in(self, notation: Notation) -> Precision {
+  require not @source.is_empty_range()
+
+  if @is_plus_minus {
+    return best_plus_minus_precision(@source.parts[0], @unit, notation)
+  }
+
+  best_precision(@source.parts, @unit, notation)
 }
 
 fn Entry.conversion(self) -> Value {
@@ -95,6 +104,9 @@ pub type MeasuredRow {
   pub readonly converted: Value,
   pub readonly flag: Flag?,
 }
+  // So every row can be saved as text, and read back.
+  claim @entry.could_be_typed()
+
   // **No drift.** The converted figures always come straight from the source.
   claim if @entry.is_plus_minus {
     @converted.parts == [convert_plus_minus(@entry.source.parts[0], @entry.unit, @entry.precision)]
@@ -132,9 +144,6 @@ pub type MeasuredRow {
     is_error(@flag) == not is_sound_override(@entry.source, typed)
   }
 
-  // So every row can be saved as text, and read back.
-  claim @entry.could_be_typed()
-
 pub fn MeasuredRow.new(take entry: Entry) -> MeasuredRow {
   proved require entry.could_be_typed()
   claim result.entry == entry
@@ -146,11 +155,32 @@ pub fn MeasuredRow.new(take entry: Entry) -> MeasuredRow {
 }
 
 fn flag_for(entry: Entry, converted: Value) -> Flag? {
-  typed = entry.override else return check_each_conversion(entry.source, converted)
+  proved require entry.could_be_typed()
+
+  typed = entry.override else return conversion_flag(entry, converted)
   if not entry.is_plus_minus { return check_each_override(entry.source, typed, converted) }
 
   // An override hides the choice of form, so that mustn't show in its flag.
   check_each_override(entry.source, typed, convert_each(entry.source, entry.unit, entry.precision))
+}
+
+fn conversion_flag(entry: Entry, converted: Value) -> Flag? {
+  proved require entry.could_be_typed()
+
+  flag = check_each_conversion(entry.source, converted)
+
+  // A ± is let off the digits that it can't do without.
+  is_let_off = flag == :too_fine
+    and entry.is_plus_minus
+    and entry.precision == entry.best_precision_in(entry.precision.notation())
+  if is_let_off { none } else { flag }
+}
+
+// **At its best precision, a converted ± is never false precision.**
+pub proof fn best_plus_minus_is_not_too_fine(before: Entry, best: MeasuredRow) {
+  require before.is_plus_minus, before.override is none, best.entry == before.adjusted(:best_fit)
+
+  claim best.flag != :too_fine
 }
 
 // **A look changes nothing.** Switching notation and back gives the same figures and flag.

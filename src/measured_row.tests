@@ -1,6 +1,6 @@
 import ./figure { Figure }
 import ./parse { Mistake, parse_value }
-import ./samples { Dimensions, Sample }
+import ./samples { Dimensions, Sample, first_that_will_do }
 
 fn entry_after(source: Str, adjustments: [Adjustment]) -> Entry {
   var entry = Entry("Width", parse_value(source))
@@ -240,5 +240,36 @@ test "after any keys, a ± is within the two limits, and touches one of them" (
     stated = MeasuredRow(Entry { ..entry, is_plus_minus: true }).converted.parts[0].points()
     expect limits[0].is_at_most(stated[0]) and stated[1].is_at_most(limits[1])
     expect limits[0].equals(stated[0]) or stated[1].equals(limits[1])
+  }
+}
+
+test "a ±'s best precision is the first that will do, and has no flag" (sample: Sample) {
+  // The sizes are kept small, so that their tolerances matter.
+  source = Sample { ..sample, shape: :plus_minus, steps: sample.steps % 3000 }.value()
+  for unit in source.unit().partners() {
+    decimals = Entry { ..Entry("Shaft", source), unit }
+    for start in [decimals, decimals.adjusted(:other_notation)] {
+      limits = start.adjusted(:best_fit)
+      best = MeasuredRow(start.adjusted(:other_form).adjusted(:best_fit))
+      if first_that_will_do(source, unit, limits.precision) is some(precision) {
+        expect best.entry.precision == precision and best.flag is none
+      } else {
+        expect best.entry.precision == limits.precision and limits.precision is :fractions(_)
+      }
+    }
+  }
+}
+
+test "a ± is let off false precision only at its best precision" (
+  sample: Sample,
+  adjustments: List<Adjustment>,
+) {
+  var entry = Entry("Shaft", Sample { ..sample, shape: :plus_minus }.value())
+  for adjustment in adjustments {
+    entry = entry.adjusted(adjustment)
+    row = MeasuredRow(entry)
+    usual = check_each_conversion(entry.source, row.converted)
+    is_best = entry.is_plus_minus and entry == entry.adjusted(:best_fit)
+    expect row.flag == if is_best and usual == :too_fine { none } else { usual }
   }
 }

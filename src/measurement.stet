@@ -109,6 +109,7 @@ pub fn Measurement.width(self) -> Fraction? {
 // The step of the most precise figure.
 pub fn Measurement.step(self) -> Fraction {
   claim result.exact() == step_of(self) by { unfold step_of(self) }
+  claim result.exact().top == 1
 
   smallest(@figures().map(each => each.step()))
 }

@@ -2,6 +2,7 @@
 import ./measured_row { Entry, MeasuredRow }
 import ./measurement { Kind, Measurement }
 import ./parse { parse_value }
+import ./precision { Precision }
 import ./row { Row }
 import ./units { Unit }
 import ./value { Value }
@@ -16,6 +17,13 @@ pub fn row_of(entry: Entry) -> Frozen<Row> { Frozen.of(Row.measured(MeasuredRow(
 pub fn measured(row: Row) -> MeasuredRow {
   :measured(found) = row else panic("it has no measurement")
   found
+}
+
+// The first precision, from `start` to finer ones, at which a ± is neither vanished nor too coarse.
+pub fn first_that_will_do(source: Value, unit: Unit, start: Precision) -> Precision? {
+  row = MeasuredRow(Entry { name: "Part", source, unit, precision: start, is_plus_minus: true })
+  if row.flag is not some(:vanished | :too_coarse) { return start }
+  first_that_will_do(source, unit, try start.finer())
 }
 
 pub type Shape = nominal | minimum | maximum | limits | plus_minus | deviations

@@ -69,8 +69,8 @@ pub proof fn typed_parts_are_read(value: Value) {
 }
 
 pub proof fn typed_value_has_room(value: Value) {
-  require value.could_be_typed()
-  claim not value.has_no_room()
+  about value.could_be_typed()
+  claim if value.could_be_typed() { not value.has_no_room() }
 }
 
 // What's printed for this value.

@@ -116,6 +116,31 @@ test "p works in any unit and notation, and these rows have no flag" {
   }
 }
 
+test "b gives a ± the digit that its tolerance needs, and only that one is let off" {
+  for (typed, keys, line) in [
+    ("25 ±0.1 mm", "p", "* 25 ±0.1 mm 0.984 ±0.003 in too coarse"),
+    ("25 ±0.1 mm", "pb", "* 25 ±0.1 mm 0.9843 ±0.0038 in"),
+    ("25 ±0.1 mm", "pb+", "* 25 ±0.1 mm 0.98425 ±0.00393 in false precision"),
+    ("25 ±0.1 mm", "pb+bp", "* 25 ±0.1 mm 0.9804 to 0.9881 in false precision"),
+    ("25 ±0.1 mm", "pb+bpb", "* 25 ±0.1 mm 0.981 to 0.988 in"),
+    ("25 ±0.1 mm", "pbo0.9843 ±0.0038\r", "* 25 ±0.1 mm 0.9843 ±0.0038 in false precision"),
+    ("0.250 ±0.001 in", "pb", "6.350 ±0.025 mm * 0.250 ±0.001 in"),
+    ("40 ±2 L/min", "pb", "* 40 ±2 L/min 10.57 ±0.52 US gal/min"),
+    ("40 ±2 L/min", "pbf", "* 40 ±2 L/min 10 9/16 ±1/2 US gal/min"),
+    ("20 ±0.25 mm", "pb", "* 20 ±0.25 mm 0.7874 ±0.0098 in"),
+    ("6 ±1 mm", "pf", "* 6 ±1 mm 15/64 ±1/32 in too coarse"),
+    ("6 ±1 mm", "pffb", "* 6 ±1 mm 0.236 ±0.039 in"),
+  ] {
+    Outcome { app, selected_line, .. } = after("aPart\r{typed}\r{keys}", Sheet {})
+    expect selected_line == "Part {line}"
+    expect Sheet.from_json(app.sheet.to_json()) == app.sheet
+  }
+}
+
+test "a ± whose source needs another unit starts again at its own best decimals" {
+  expect partners_after("40 ±3 Nm", ["pe{clear_field}25 ±0.1 mm\r"]) == ["0.9843 ±0.0038 in"]
+}
+
 test "an edit keeps the choice of ± while the source has one, and undo brings it back" {
   (wider, limit) = ("e{clear_field}30 ±0.25 mm\r", "e{clear_field}30 mm max\r")
   expect partners_after("20 ±0.25 mm", ["p" + wider, limit + wider, "zz"])
