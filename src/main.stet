@@ -76,12 +76,22 @@ fn run_on_screen(path: Path, edit state: State) -> ui.Ending {
   ending
 }
 
+// Under a missing folder, such a path would open as a new table, with no name for a recovery copy.
+fn ends_in_dots(path: Str) -> Bool {
+  trimmed = path.trim_end_chars("/")
+  (trimmed.cut_last('/').1 else trimmed) is "." | ".."
+}
+
 fn main() -> u8 {
   // **However the screen closes,** there's a last try to save.
   claim after run_on_screen returned _ { save called }
   claim after run_on_screen failed _ { save called }
 
   options = cli.read<Options>("dualspec") catch e { return cli.report(e) }
+  if ends_in_dots(options.file.text()) {
+    return io.report(1, "dualspec: {options.file} names a folder. Give the name of a file.")
+  }
+
   path = options.file.path()
   (app, saved) = storage.open(path) catch e {
     return match e {

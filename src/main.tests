@@ -414,7 +414,10 @@ test "a file that isn't a table is left alone" {
 
 test "a path that ends in . or .. is refused before the screen opens" {
   with_pump(() => {
-    writer = start_command(each("sheets/.", "no/.."), has_terminal: true)
+    writer = start_command(
+      each("sheets/.", "no/..", "no/./", "no/..//", ".", "pump.json/."),
+      has_terminal: true,
+    )
     expect writer.wait_for_exit(1m) == 1
     expect screen_of(writer).contains("dualspec: ") and screen_of(writer).contains("a folder")
     expect not writer.terminal_output().contains("source value") and file_names() == ["pump.json"]

@@ -1,6 +1,5 @@
 // Opens the table's file, and keeps it up to date.
 import file_changes { Snapshot }
-import io
 import ./app { App }
 import ./sheet { Sheet, is_file_of }
 
@@ -24,9 +23,6 @@ pub fn open(path: Path) -> (App, SavedState) {
   }
 
   contents = file_changes.snapshot(path)
-
-  // A path that ends in . or .. is a folder, even where the disk only says that it's missing.
-  if contents.bytes is none and path.name() is none { fail io.error(path, :is_folder) }
   app = App(if contents.bytes is some(bytes) { Sheet.from_json(bytes) } else { Sheet {} })
   saved = SavedState { contents: Frozen.of(contents), revision: app.revision }
   (app, saved)
