@@ -57,7 +57,7 @@ fn write_and_reopen_a_table() {
 fn export_a_large_table(fields: Str, last_partner: Str) {
   rows = List.filled_by(
     10_000,
-    index => `{"name": "Part", "unit": "in", "step": "0.001", `
+    index => `{"name": "Part", "unit": "in", `
       + fields
       + `"source": "`
       + "{index + 1}"
@@ -97,7 +97,8 @@ fn export_a_large_data_sheet() {
 
 fn main() {
   write_and_reopen_a_table()
-  export_a_large_table("", "393.697 to 393.704 in")
-  export_a_large_table(`"plus_minus": true, `, "393.701 ±0.003 in")
+  export_a_large_table(`"step": "0.001", `, "393.697 to 393.704 in")
+  export_a_large_table(`"step": "0.001", "plus_minus": true, `, "393.701 ±0.003 in")
+  export_a_large_table(`"step": "0.0001", "plus_minus": true, `, "393.7008 ±0.0039 in")
   export_a_large_data_sheet()
 }
