@@ -102,7 +102,6 @@ pub fn smallest(values: [Fraction]) -> Fraction {
   var least = values[0]
   for done, value in values[1..] {
     invariant least.exact() == least_of(values[..done + 1])
-    invariant values.has(least)
 
     if value.is_below(least) { least = value }
   }

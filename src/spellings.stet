@@ -169,7 +169,6 @@ pub proof fn whole_deviations_are_read(
   claim statement_in(text, implied) == (Wording.deviations(size, upper, lower), unit)
 
   figures = size.text() + " " + upper.text() + "/" + lower.text()
-  ends_of_numeral(lower)
   prove text == figures + (gap + unit)
   nothing_is_marked(figures, gap, unit)
   sign_is_read(upper, rest)

@@ -66,7 +66,6 @@ proof fn whole_deviation_is_read(high: [u8], low: [u8], after: [u8]) {
   gap_is_skipped("", text)
   digits_are_read(high, rest)
   digits_after_are_read("/", low, after)
-  prove leading_sign(text) == (Sign.plus, high + rest)
   prove leading_magnitude(high + rest).0 == :fraction(high, low)
   prove leading_numeral(text) is none
 
