@@ -1,7 +1,9 @@
 # Notes
 
 ## Open questions
-None.
+- Should a file that was edited by hand to have `8/16 in` or `30/50 psi` still open? It's refused, with
+  the row and the reason, since opening it would print other numbers. So rule 15 is taken to be about
+  tables that the program saved, which never have such a fraction.
 
 ## What must always hold
 1. A converted maximum is never above my maximum, and a converted minimum is never below my minimum.
@@ -76,7 +78,6 @@ None.
   against the source's figure in the same place.
 - Dimensions get the worst of their figures' flags: unlike source, then unsafe, stale, rough and too
   coarse. They have false precision only if every figure does.
-- The rule for fractions holds in a file that was edited by hand too, so one with `8/16 in` is refused.
 - An override is rough if it's off by at least the resolution, and isn't what the column would show.
   For a range that means the two limits, so `p` never changes an override's flag.
 - An override takes its row's unit, and its min or max, if it gives none. It keeps its own unit and
