@@ -1,39 +1,30 @@
 # Notes
 
-## Open questions
-- Should a file that was edited by hand to have `8/16 in` or `30/50 psi` still open? It's refused, with
-  the row and the reason, since opening it would print other numbers. So rule 15 is taken to be about
-  tables that the program saved, which never have such a fraction.
-
 ## What must always hold
 1. A converted maximum is never above my maximum, and a converted minimum is never below my minimum.
    So a part that meets the converted limits meets mine. That goes for the limits of a ± too.
 2. A converted figure is as close to my value as its precision and rule 1 allow.
-3. Switching units, notation or precision never changes my source value or my override. Switching
-   back gives the figures and the flag that I had before, even if I quit and reopen in between.
+3. Switching units, notation, precision or the choice of ± never changes my source value or my
+   override. Switching back gives the figures and the flag that I had before, even if I quit and reopen
+   in between.
 4. A range that vanishes under rounding is flagged as needing more precision, and is never printed.
    It has vanished if its rounded ends meet or cross.
 5. A hand-typed figure that allows more than the source does, or no longer agrees with it, is
    flagged, and is never exported. That goes for a tolerance's size, as well as its limits.
 6. Every exported measurement shows which of its figures is the source. A text has no such mark.
-7. My work isn't lost, and no file is overwritten without my say.
-8. My work survives a failed save wherever the working folder can be written, and keeping it
-   overwrites nobody's file.
-9. Temperatures and zeros aside, no converted figure is off by a tenth of its exact value or more
+7. My work isn't lost, and survives a failed save wherever the working folder can be written. No file
+   is overwritten without my say, even to keep my work.
+8. Temperatures and zeros aside, no converted figure is off by a tenth of its exact value or more
    without a flag. That goes for the tolerance of a ± too.
-10. A table is refused an export for its flags exactly when some row has an error. A warning doesn't
-    stop an export.
-11. Every figure of a set of dimensions is as safe, as close and as strictly checked for errors as it
+9. A table is refused an export for its flags exactly when some row has an error. A warning doesn't
+   stop an export.
+10. Every figure of a set of dimensions is as safe, as close and as strictly checked for errors as it
     would be alone.
-12. A heading or a text row never changes another row's figures, flag or source mark.
-13. Every table reopens as I left it.
-14. Pressing `p` twice gives back the figures and the flag that I had, even if I quit and reopen in
-    between.
-15. A table in which I've never pressed `p` opens and exports exactly as it did before there was a `p`.
-16. No fraction that I type is printed with other numbers.
-17. Every table that the program has saved still opens.
-18. Nothing that I press while typing in a dialog changes a row until I confirm it.
-19. An Alt key never closes a dialog, changes the table or quits.
+11. A heading or a text row never changes another row's figures, flag or source mark.
+12. Every table that the program has ever saved reopens as I left it.
+13. No fraction that I type is printed with other numbers.
+14. Nothing that I press while typing in a dialog changes a row until I confirm it. An Alt key never
+    closes a dialog, changes the table or quits.
 
 ## Other rules
 - A source's *resolution* is the step of its most precise figure. That's at most 1/64 if it has a
@@ -55,10 +46,12 @@
 - The keys that a row's advice names, pressed in order, clear a flag about the column's precision.
   The advice never names `p`.
 - A nominal size, or the size of a ±, that's halfway between two figures rounds away from zero.
+- A file that was edited by hand to have a refused fraction, such as `8/16 in`, is refused, with the row
+  and the reason.
 - A ± partner's tolerance is the widest, at the row's precision, that keeps both of its limits within
   the source's. So it also gives up what the size has moved. It has vanished if that leaves nothing.
 - A ± partner is too coarse if the limits that it states are, or if its size or its tolerance breaks
-  rule 9.
+  rule 8.
 - The choice of ± is kept by an edit whose source is still written with ±, even if it needs another
   partner unit. Any other source forgets it, even one that's edited by hand in the file.
 - False precision is a step over ten times finer than the resolution. Whole numbers are let off, and
