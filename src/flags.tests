@@ -45,6 +45,11 @@ test "an override is rough once either end is off by a whole step of the source"
   expect verdict("127 to 254 mm", "5 to 10 in") is none
 }
 
+test "both ends of an override's range are judged at the finer one's digits" {
+  expect verdict("0.5 to 25 bar", "7.3 to 362 psi") == :disagrees
+  expect verdict("0.5 to 25 bar", "7.3 to 362.5 psi") is none
+}
+
 test "an override isn't rough if the column would show the same" {
   source = parse_measurement("270.0 mm")
   converted = convert(source, :inch, :fractions(:halves))

@@ -536,6 +536,18 @@ test "an export replaces a file only after y, and never the table's own" {
   })
 }
 
+test "an export's name may be in capitals, and is offered again after Esc declines to replace it" {
+  with_pump(() => {
+    writer = launch("new.json")
+    press(writer, "aPin\r5 mm\rx{clear_field}PUMP.MD\r", "Exported to PUMP.MD.")
+    expect read_file("PUMP.MD") is some(page) and page.starts_with("# Specifications\n")
+
+    press(writer, "x\r", "Replace PUMP.MD?")
+    press(writer, "\x1b", "File      PUMP.MD")
+    expect screen_of(writer).contains("Export to the working folder")
+  })
+}
+
 test "an export can't take the name of a table that hasn't been saved yet" {
   with_pump(() => {
     writer = launch(each("specifications.txt", "./specifications.txt"))

@@ -60,6 +60,15 @@ test "a row that was saved with a fraction opens with it" {
   expect "{row.entry.source}" == "3/5 psi" and "{row.converted}" == "4.1 kPa"
 }
 
+test "a partner's unit may be spelled loosely in a file, even as one that's refused when typed" {
+  (source, unit, partner) = each(("100 mm", "inches", "4 in"), ("12 US fl oz", "ML", "355 mL"))
+  file = saved_pump
+    .replace("25 mm", source)
+    .replace(`"in", "step": "1/16", "override": "1 in"`, `"` + unit + `", "step": "1"`)
+  row = measured(Sheet.from_json(file).rows[0])
+  expect "{row.converted}" == partner and row.flag is none
+}
+
 fn complaint(original: Str, damaged: Str) -> Text {
   _ = Sheet.from_json(saved_pump.replace(original, damaged)) catch e { return e.reason }
   "none"

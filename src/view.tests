@@ -83,6 +83,14 @@ test "an edit of the source keeps both precisions" {
     == ["19 21/32 in max", "19.6 in max"]
 }
 
+test "a revision that adds digits keeps the precision, until = or b changes it" {
+  (added, revised) = ("aHose\r10 m\r", "\r{clear_field}10.15 m\r")
+  expect after(added, Sheet {}).selected_line == "Hose * 10 m 33 ft"
+  for (key, partner) in [("", "33 ft"), ("=", "33.3 ft"), ("=b", "33.30 ft")] {
+    expect after(added + revised + key, Sheet {}).selected_line == "Hose * 10.15 m {partner}"
+  }
+}
+
 test "a source that needs another unit forgets both precisions, and undo puts them back" {
   expect partners_after("412 mm max", ["f--fe{clear_field}18.50 kg\r", "f", "zz", "f"])
     == ["40.79 lb", "40 25/32 lb", "16.22 in max", "16 1/8 in max"]
@@ -154,6 +162,17 @@ test "p works under an override, and shows once that's cleared" {
   expect shaft_after(typed + "po{clear_field}\r") == "0.7874 ±0.0098 in"
 }
 
+test "b finds a ±'s best precision under an override, and that shows once it's cleared" {
+  keys = "aBore\r25 ±0.1 mm\rpo0.981 to 0.988\rb"
+  expect after(keys, Sheet {}).selected_line
+    == "Bore * 25 ±0.1 mm 0.981 to 0.988 in override agrees"
+
+  cleared = after(keys + "o{clear_field}\r", Sheet {})
+  expect cleared.selected_line == "Bore * 25 ±0.1 mm 0.9843 ±0.0038 in"
+  expect after("", Sheet.from_json(cleared.app.sheet.to_json())).selected_line
+    == cleared.selected_line
+}
+
 test "p does nothing to a row with no ±, and leaves nothing to undo" {
   sources = ["25 mm", "25 mm max", "18 to 22 Nm", "25 +0.1/-0.1 mm", "120 x 80 mm"]
   for keys in sources.map(source => "aPart\r{source}\r") + ["hSize\r", "wFit\r20 ±0.25 mm\r"] {
@@ -165,6 +184,20 @@ test "p does nothing to a row with no ±, and leaves nothing to undo" {
 test "a vanished range shows no figures, and n finds it" {
   expect line_after("{down}-{down}n") == "Bore * 25 ±0.1 mm — needs precision"
   expect after("+{down}-", pump()).screen.contains("1 error  1 warning")
+}
+
+test "n goes round the flagged rows, and stays put once there are none" {
+  rows = "aA\r100 mm\r+aB\r2 kg\raC\r30 mm\r--aD\r9 N\r"
+  for (keys, source) in [
+    ("n", "100 mm"),
+    ("nn", "30 mm"),
+    ("nnn", "100 mm"),
+    ("nnnbnbn", "30 mm"),
+  ] {
+    expect after(rows + keys, Sheet {}).selected_line.contains(" * {source} ")
+  }
+
+  expect after(rows + "nnnbnb", Sheet {}).app.sheet.rows.all(row => row.flag() is none)
 }
 
 test "the advice about an override doesn't show a vanished range" {
@@ -335,6 +368,12 @@ test "Esc discards what was typed" {
   expect outcome.app.sheet == pump() and not outcome.screen.contains("Esc cancels")
 }
 
+test "Alt-B and Alt-F move by a word in a field, and Alt-D deletes one" {
+  edits = "{escape}b{escape}b{escape}f{escape}d"
+  outcome = after("aShaft seal diameter{edits}\r20 mm\r", Sheet {})
+  expect outcome.app.sheet.rows.map(row => row.item()) == ["Shaft seal"]
+}
+
 test "an override takes its row's unit and kind, and can be cleared" {
   expect line_after("o3.9\r") == "Height * 100 mm max 3.9 in max override agrees"
   expect line_after("o4\r") == "Height * 100 mm max 4 in max unsafe override"
@@ -422,6 +461,31 @@ test "at 80 columns, dimensions get the room that the other column's figures don
   keys = "wSupply\r{each("IP54", long_text)}\raCase\r120 x 80 x 40 mm max\r"
   expect line_after(keys) == "Case * 120 × 80 × 40 mm max 4.72 × 3.14 × 1.57 in max"
   expect line_after(keys + "s") == "Case 4.72 × 3.14 × 1.57 in max * 120 × 80 × 40 mm max"
+}
+
+// The lines of a window of that size, once a saved table with dimensions and a text is opened in
+// it.
+fn case_and_supply_in(size: (Int, Int)) -> List<Text> {
+  saved =
+    after("aCase\r120 x 80 x 40 mm max\rwSupply\r230 V, 50 Hz\r", Sheet {}).app.sheet.to_json()
+  var screen = Screen { app: App(Sheet.from_json(saved)) }, session = ui.Session.new(size)
+  frame =
+    session.render((edit provider) => with ui.View = edit provider { show_unsaved(edit screen) })
+
+  frame.text().lines().map(line => line.words().list().join(" "))
+}
+
+test "a window needs 16 lines to show a row" {
+  expect case_and_supply_in((80, 16)).any(line => line.contains("* 120 × 80 × 40 mm max"))
+  expect not case_and_supply_in((80, 15)).any(line => line.contains("* 120"))
+}
+
+test "at 60 columns dimensions are cut short, and a text and the title Check are whole" {
+  expect case_and_supply_in((60, 24))[2..5] == [
+    "… Metric Inch-based Check",
+    "… * 120 × 80 × 40 mm… 4.72 × 3.14 × 1.…",
+    "… 230 V, 50 Hz 230 V, 50 Hz",
+  ]
 }
 
 test "dimensions have their room as soon as they come into view" {
