@@ -3,7 +3,6 @@
 import ./agreement {
   Gap, gaps, has_lost_half, is_coarse, is_far_off_plus_minus, magnitude_of, resolution_of,
 }
-import ./conversion { convert_plus_minus }
 import ./fraction { Fraction, ratio, smallest }
 import ./measurement { Measurement }
 import ./precision { Notation, Precision }
@@ -59,25 +58,6 @@ pub fn best_precision(parts: [Measurement], unit: Unit, notation: Notation) -> P
   require not parts.is_empty(), not parts.any(part => part.is_empty_range())
 
   notation.resolving(smallest(parts.map(part => resolution(part, unit))))
-}
-
-// A ± gives up more of a range than two limits do, so it may need a finer precision.
-pub fn best_plus_minus_precision(source: Measurement, unit: Unit, notation: Notation) -> Precision {
-  require source.form is :plus_minus(_, _), not source.is_empty_range()
-  claim result.notation() == notation
-
-  for_limits = best_precision([source], unit, notation)
-  var precision = for_limits
-  while needs_more_digits(source, convert_plus_minus(source, unit, precision)) {
-    precision = precision.finer() else return for_limits
-  }
-
-  precision
-}
-
-// Whether a converted partner has vanished, or is too coarse.
-fn needs_more_digits(source: Measurement, partner: Measurement) -> Bool {
-  partner.is_empty_range() or is_too_coarse(source, partner) or distorts_plus_minus(source, partner)
 }
 
 // How far a size or a limit of the partner is from the exact conversion, in the partner's unit.

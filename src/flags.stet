@@ -3,8 +3,13 @@ import ./agreement {
   agrees, has_far_off_figure, has_same_size, is_close, is_comparable, is_far_off,
   is_far_off_plus_minus, is_sound_override, is_stale, is_stale_value,
 }
-import ./fidelity { distorts_plus_minus, is_approximate, is_too_coarse, is_too_fine, shifts }
+import ./conversion { convert, convert_plus_minus }
+import ./fidelity {
+  best_precision, distorts_plus_minus, is_approximate, is_too_coarse, is_too_fine, shifts,
+}
 import ./measurement { Measurement }
+import ./precision { Notation, Precision }
+import ./units { Unit }
 import ./value { Value }
 
 // An error makes a row unfit to publish. The other flags are warnings. The worst comes first.
@@ -21,7 +26,7 @@ pub table Flag | label: Str        | is_error: Bool {
 
 pub fn is_error(flag: Flag?) -> Bool { flag is some(raised) and raised.is_error }
 
-pub fn check_each_conversion(source: Value, converted: Value) -> Flag? {
+pub fn check_each_conversion(source: Value, converted: Value, precision: Precision) -> Flag? {
   require converted.parts.size == source.parts.size
   claim (result == :vanished) == converted.has_no_room()
   claim is_error(result) == converted.has_no_room()
@@ -29,8 +34,10 @@ pub fn check_each_conversion(source: Value, converted: Value) -> Flag? {
     result is not none and result != :too_fine
   }
 
-  flags =
-    List.filled_by(source.parts.size, at => check_conversion(source.parts[at], converted.parts[at]))
+  flags = List.filled_by(
+    source.parts.size,
+    at => check_conversion(source.parts[at], converted.parts[at], precision),
+  )
   prove every at, flag in flags { (flag == :vanished) == converted.parts[at].has_no_room() }
   prove every at, flag in flags { is_error(flag) == converted.parts[at].has_no_room() }
   prove every at, flag in flags {
@@ -44,7 +51,12 @@ pub fn check_each_conversion(source: Value, converted: Value) -> Flag? {
   worst(flags)
 }
 
-pub fn check_each_override(source: Value, typed: Value, converted: Value) -> Flag? {
+pub fn check_each_override(
+  source: Value,
+  typed: Value,
+  converted: Value,
+  precision: Precision,
+) -> Flag? {
   require converted.parts.size == source.parts.size
   claim if result == :vanished { typed.has_no_room() }
 
@@ -55,7 +67,7 @@ pub fn check_each_override(source: Value, typed: Value, converted: Value) -> Fla
   if typed.parts.size != source.parts.size { return :mismatched }
   flags = List.filled_by(
     source.parts.size,
-    at => check_override(source.parts[at], typed.parts[at], converted.parts[at]),
+    at => check_override(source.parts[at], typed.parts[at], converted.parts[at], precision),
   )
   prove every at, flag in flags { (flag == :vanished) == typed.parts[at].has_no_room() }
   prove every at, flag in flags {
@@ -90,7 +102,7 @@ fn worst(flags: [Flag?]) -> Flag? {
   })
 }
 
-fn check_conversion(source: Measurement, converted: Measurement) -> Flag? {
+fn check_conversion(source: Measurement, converted: Measurement, precision: Precision) -> Flag? {
   claim (result == :vanished) == converted.has_no_room()
   claim is_error(result) == converted.has_no_room()
   claim if converted.unit.is_partner_of(source.unit)
@@ -102,17 +114,50 @@ fn check_conversion(source: Measurement, converted: Measurement) -> Flag? {
     agreement.far_off_is_coarse(source, converted)
   }
 
+  if check_for_too_few_digits(source, converted) is some(flag) { return flag }
+  if is_too_fine(source, converted) and not is_best_plus_minus(source, converted, precision) {
+    return :too_fine
+  }
+
+  none
+}
+
+fn check_for_too_few_digits(source: Measurement, converted: Measurement) -> Flag? {
   if converted.is_empty_range() { return :vanished }
   if is_too_coarse(source, converted) or distorts_plus_minus(source, converted) {
     return :too_coarse
   }
 
-  if is_too_fine(source, converted) { return :too_fine }
   none
 }
 
+// A ± can't do without the digits of its best precision, so they aren't false precision.
+fn is_best_plus_minus(source: Measurement, converted: Measurement, precision: Precision) -> Bool {
+  converted.form is :plus_minus(_, _)
+    and precision == best_plus_minus_precision(source, converted.unit, precision.notation())
+}
+
+// A ± gives up more of a range than two limits do, so it may need a finer precision.
+pub fn best_plus_minus_precision(source: Measurement, unit: Unit, notation: Notation) -> Precision {
+  require source.form is :plus_minus(_, _), not source.is_empty_range()
+  claim result.notation() == notation
+
+  for_limits = best_precision([source], unit, notation)
+  var precision = for_limits
+  while check_for_too_few_digits(source, convert_plus_minus(source, unit, precision)) is not none {
+    precision = precision.finer() else return for_limits
+  }
+
+  precision
+}
+
 // `converted` is what the column would show without the override.
-fn check_override(source: Measurement, typed: Measurement, converted: Measurement) -> Flag? {
+fn check_override(
+  source: Measurement,
+  typed: Measurement,
+  converted: Measurement,
+  precision: Precision,
+) -> Flag? {
   claim (result == :vanished) == typed.has_no_room()
   claim is_error(result) or typed.is_within(source)
   claim if result == :unsafe_limit { not typed.is_within(source) }
@@ -140,9 +185,19 @@ fn check_override(source: Measurement, typed: Measurement, converted: Measuremen
     return :disagrees
   }
 
-  if is_approximate(source, typed) and "{typed}" != "{converted}" { return :approximate }
+  if is_approximate(source, typed) and "{typed}" != usual_text(source, converted, precision) {
+    return :approximate
+  }
+
   if is_too_fine(source, typed) { return :too_fine }
   none
+}
+
+// A range is given as two limits, even if the row has a ±, so that `p` never changes an override's
+// flag.
+fn usual_text(source: Measurement, converted: Measurement, precision: Precision) -> Text {
+  if converted.form is not :plus_minus(_, _) { return "{converted}" }
+  "{convert(source, converted.unit, precision)}"
 }
 
 fn oversteps(source: Measurement, typed: Measurement) -> Bool {

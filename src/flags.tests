@@ -1,5 +1,3 @@
-import ./conversion { convert }
-import ./fidelity { best_precision }
 import ./samples { Digits, Sample, parse_measurement }
 import ./units { usual_partner }
 
@@ -10,7 +8,9 @@ fn best_conversion(source: Measurement) -> Measurement {
 
 fn verdict(source_text: Str, typed: Str) -> Flag? {
   source = parse_measurement(source_text)
-  check_override(source, parse_measurement(typed), best_conversion(source))
+  unit = usual_partner(source.unit)
+  precision = best_precision([source], unit, :decimals)
+  check_override(source, parse_measurement(typed), convert(source, unit, precision), precision)
 }
 
 test "an override agrees if it's the source, rightly rounded to the digits that were typed" {
@@ -51,9 +51,9 @@ test "both ends of an override's range are judged at the finer one's digits" {
 }
 
 test "an override isn't rough if the column would show the same" {
-  source = parse_measurement("270.0 mm")
-  converted = convert(source, :inch, :fractions(:halves))
-  expect check_override(source, parse_measurement("10 1/2 in"), converted) is none
+  (source, typed) = (parse_measurement("270.0 mm"), parse_measurement("10 1/2 in"))
+  halves = Precision.fractions(:halves)
+  expect check_override(source, typed, convert(source, :inch, halves), halves) is none
 }
 
 test "an override that allows more than the source is unsafe, however slightly" {

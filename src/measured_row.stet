@@ -1,8 +1,10 @@
 // A row with a measurement: what the writer entered, and what follows from it.
 import ./agreement { has_far_off_figure, is_sound_override, is_stale_value }
 import ./conversion { convert_each, convert_plus_minus }
-import ./fidelity { best_plus_minus_precision, best_precision }
-import ./flags { Flag, check_each_conversion, check_each_override, is_error }
+import ./fidelity { best_precision }
+import ./flags {
+  Flag, best_plus_minus_precision, check_each_conversion, check_each_override, is_error,
+}
 import ./precision { Notation, Precision }
 import ./units { System, Unit, usual_partner }
 import ./value { Value, typed_value_has_room }
@@ -123,6 +125,7 @@ pub type MeasuredRow {
       @entry.source,
       typed,
       convert_each(@entry.source, @entry.unit, @entry.precision),
+      @entry.precision,
     )
   }
 
@@ -155,25 +158,11 @@ pub fn MeasuredRow.new(take entry: Entry) -> MeasuredRow {
 }
 
 fn flag_for(entry: Entry, converted: Value) -> Flag? {
-  proved require entry.could_be_typed()
-
-  typed = entry.override else return conversion_flag(entry, converted)
-  if not entry.is_plus_minus { return check_each_override(entry.source, typed, converted) }
-
-  // An override hides the choice of form, so that mustn't show in its flag.
-  check_each_override(entry.source, typed, convert_each(entry.source, entry.unit, entry.precision))
-}
-
-fn conversion_flag(entry: Entry, converted: Value) -> Flag? {
-  proved require entry.could_be_typed()
-
-  flag = check_each_conversion(entry.source, converted)
-
-  // A ± is let off the digits that it can't do without.
-  is_let_off = flag == :too_fine
-    and entry.is_plus_minus
-    and entry.precision == entry.best_precision_in(entry.precision.notation())
-  if is_let_off { none } else { flag }
+  if entry.override is some(typed) {
+    check_each_override(entry.source, typed, converted, entry.precision)
+  } else {
+    check_each_conversion(entry.source, converted, entry.precision)
+  }
 }
 
 // **At its best precision, a converted ± is never false precision.**

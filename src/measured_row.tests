@@ -1,3 +1,4 @@
+import ./fidelity { distorts_plus_minus, is_too_coarse, is_too_fine }
 import ./figure { Figure }
 import ./parse { Mistake, parse_value }
 import ./samples { Dimensions, Sample, first_that_will_do }
@@ -260,6 +261,14 @@ test "a ±'s best precision is the first that will do, and has no flag" (sample:
   }
 }
 
+// The flag that a row's one converted figure would have if nothing were let off.
+fn strict_flag(row: MeasuredRow) -> Flag? {
+  (source, partner) = (row.entry.source.parts[0], row.converted.parts[0])
+  if partner.is_empty_range() { return :vanished }
+  if is_too_coarse(source, partner) or distorts_plus_minus(source, partner) { return :too_coarse }
+  if is_too_fine(source, partner) { :too_fine } else { none }
+}
+
 test "a ± is let off false precision only at its best precision" (
   sample: Sample,
   adjustments: List<Adjustment>,
@@ -268,8 +277,8 @@ test "a ± is let off false precision only at its best precision" (
   for adjustment in adjustments {
     entry = entry.adjusted(adjustment)
     row = MeasuredRow(entry)
-    usual = check_each_conversion(entry.source, row.converted)
+    strict = strict_flag(row)
     is_best = entry.is_plus_minus and entry == entry.adjusted(:best_fit)
-    expect row.flag == if is_best and usual == :too_fine { none } else { usual }
+    expect row.flag == if is_best and strict == :too_fine { none } else { strict }
   }
 }
