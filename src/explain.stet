@@ -10,20 +10,13 @@ import ./measured_row { Entry, MeasuredRow }
 
 // The unrounded conversion, to three more places than the source or the column needs.
 pub fn exact_value(row: MeasuredRow) -> Text {
-  Entry { source, unit, .. } = row.entry
+  Entry { source, unit, partner_form, .. } = row.entry
   best_fit = convert_each(source, unit, best_precision(source.parts, unit, :decimals))
   step = smallest([best_fit.step(), row.converted.step()]).scaled(over: 1000)
   precision = Notation.decimals.resolving(step)
-  if row.entry.is_plus_minus and source.parts[0].form is :plus_minus(size, margin) {
-    exact_size = leading_digits(source.unit().convert(size.value, unit), precision)
-    exact_margin = leading_digits(source.unit().convert_difference(margin.value, unit), precision)
-    return "{exact_size} ±{exact_margin} {unit.symbol}"
-  }
-
-  points = source.parts
-    .flat_map(part => part.points())
-    .map(point => leading_digits(source.unit().convert(point, unit), precision))
-  "{points.join(if source.is_dimensions() { " × " } else { " to " })} {unit.symbol}"
+  figures = partner_form.exact_figures(source, unit).map(exact => leading_digits(exact, precision))
+  joint = if source.is_dimensions() { " × " } else { partner_form.range_joint }
+  "{figures.join(joint)} {unit.symbol}"
 }
 
 fn leading_digits(value: Fraction, precision: Precision) -> Text {

@@ -2,9 +2,8 @@
 import ./agreement { has_far_off_figure, is_sound_override, is_stale_value }
 import ./conversion { convert_each, convert_plus_minus }
 import ./fidelity { best_precision }
-import ./flags {
-  Flag, best_plus_minus_precision, check_each_conversion, check_each_override, is_error,
-}
+import ./flags { Flag, check_each_conversion, check_each_override, is_error }
+import ./partner_form { PartnerForm }
 import ./precision { Notation, Precision }
 import ./units { System, Unit, usual_partner }
 import ./value { Value, typed_value_has_room }
@@ -12,19 +11,18 @@ import ./value { Value, typed_value_has_room }
 // What the writer chose. `unit` and `precision` are the partner column's, and an override is
 // printed there in place of the conversion. `other_precision` is the one that the row last had in
 // the notation that isn't in use, or none if it hasn't been in that notation yet.
-// `is_plus_minus` asks for a size and a tolerance in place of two limits.
 pub data Entry {
   name: Text,
   source: Value,
   unit: Unit,
   precision: Precision,
   other_precision: Precision? = none,
-  is_plus_minus: Bool = false,
+  partner_form: PartnerForm = :usual,
   override: Value? = none,
 }
   where unit.is_partner_of(source.unit())
     and other_precision?.notation() != precision.notation()
-    and (source.is_plus_minus() or not is_plus_minus)
+    and partner_form.suits(source)
 
 pub spec fn Entry.could_be_typed(self) -> Bool {
   @source.could_be_typed() and (@override else @source).could_be_typed()
@@ -39,13 +37,13 @@ pub fn Entry.new(name: Str, source: Value) -> Entry {
 // so that it's flagged if it no longer agrees.
 pub fn Entry.revised(self, name: Str, source: Value) -> Entry {
   claim result.name == name and result.source == source and result.override == @override
-  claim result.is_plus_minus == (@is_plus_minus and source.is_plus_minus())
+  claim result.partner_form == if source.is_plus_minus() { @partner_form } else { :usual }
 
-  is_plus_minus = @is_plus_minus and source.is_plus_minus()
+  partner_form = @partner_form.kept_for(source)
   if @unit.is_partner_of(source.unit()) {
-    Entry { ..self, name, source, is_plus_minus }
+    Entry { ..self, name, source, partner_form }
   } else {
-    Entry { ..Entry(name, source), is_plus_minus, override: @override }.adjusted(:best_fit)
+    Entry { ..Entry(name, source), partner_form, override: @override }.adjusted(:best_fit)
   }
 }
 
@@ -57,42 +55,31 @@ pub fn Entry.adjusted(self, adjustment: Adjustment) -> Entry {
   claim (result.precision.notation() != @precision.notation()) == (adjustment == :other_notation)
 
   // **Only one key switches the form,** on a source with ±, and it changes nothing else.
-  claim (result.is_plus_minus != @is_plus_minus)
+  claim (result.partner_form != @partner_form)
     == (adjustment == :other_form and @source.is_plus_minus())
   claim if adjustment == :other_form {
-    result == Entry { ..self, is_plus_minus: result.is_plus_minus }
+    result == Entry { ..self, partner_form: result.partner_form }
   }
 
   var unit = @unit, precision = @precision, other_precision = @other_precision
-  var is_plus_minus = @is_plus_minus
+  var partner_form = @partner_form
   match adjustment {
     :next_unit => unit = next_partner(@source.unit(), unit)
     :other_notation => {
       precision = @other_precision else @best_precision_in(precision.notation().other())
       other_precision = @precision
     }
-    :other_form => is_plus_minus = @source.is_plus_minus() and not is_plus_minus
+    :other_form => partner_form = partner_form.other().kept_for(@source)
     :finer => precision = precision.finer() else precision
     :coarser => precision = precision.coarser() else precision
     :best_fit => precision = @best_precision_in(precision.notation())
   }
 
-  Entry { ..self, unit, precision, other_precision, is_plus_minus }
+  Entry { ..self, unit, precision, other_precision, partner_form }
 }
 
 fn Entry.best_precision_in(self, notation: Notation) -> Precision {
-  require not @source.is_empty_range()
-
-  if @is_plus_minus {
-    return best_plus_minus_precision(@source.parts[0], @unit, notation)
-  }
-
-  best_precision(@source.parts, @unit, notation)
-}
-
-fn Entry.conversion(self) -> Value {
-  if not @is_plus_minus { return convert_each(@source, @unit, @precision) }
-  Value([convert_plus_minus(@source.parts[0], @unit, @precision)])
+  @partner_form.best_precision(@source, @unit, notation)
 }
 
 fn next_partner(source: Unit, current: Unit) -> Unit {
@@ -110,7 +97,7 @@ pub type MeasuredRow {
   claim @entry.could_be_typed()
 
   // **No drift.** The converted figures always come straight from the source.
-  claim if @entry.is_plus_minus {
+  claim if @entry.partner_form is :plus_minus {
     @converted.parts == [convert_plus_minus(@entry.source.parts[0], @entry.unit, @entry.precision)]
   } else {
     @converted == convert_each(@entry.source, @entry.unit, @entry.precision)
@@ -151,7 +138,7 @@ pub fn MeasuredRow.new(take entry: Entry) -> MeasuredRow {
   proved require entry.could_be_typed()
   claim result.entry == entry
 
-  converted = entry.conversion()
+  converted = entry.partner_form.convert(entry.source, entry.unit, entry.precision)
   proof if entry.override is some(typed) { typed_value_has_room(typed) }
   flag = flag_for(entry, converted)
   MeasuredRow { entry, converted, flag }
@@ -167,7 +154,9 @@ fn flag_for(entry: Entry, converted: Value) -> Flag? {
 
 // **At its best precision, a converted ± is never false precision.**
 pub proof fn best_plus_minus_is_not_too_fine(before: Entry, best: MeasuredRow) {
-  require before.is_plus_minus, before.override is none, best.entry == before.adjusted(:best_fit)
+  require before.partner_form is :plus_minus,
+    before.override is none,
+    best.entry == before.adjusted(:best_fit)
 
   claim best.flag != :too_fine
 }

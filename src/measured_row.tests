@@ -237,8 +237,8 @@ test "after any keys, a ± is within the two limits, and touches one of them" (
   var entry = Entry("Shaft", Sample { ..sample, shape: :plus_minus }.value())
   for adjustment in adjustments {
     entry = entry.adjusted(adjustment)
-    limits = MeasuredRow(Entry { ..entry, is_plus_minus: false }).converted.parts[0].points()
-    stated = MeasuredRow(Entry { ..entry, is_plus_minus: true }).converted.parts[0].points()
+    limits = MeasuredRow(Entry { ..entry, partner_form: :usual }).converted.parts[0].points()
+    stated = MeasuredRow(Entry { ..entry, partner_form: :plus_minus }).converted.parts[0].points()
     expect limits[0].is_at_most(stated[0]) and stated[1].is_at_most(limits[1])
     expect limits[0].equals(stated[0]) or stated[1].equals(limits[1])
   }
@@ -278,7 +278,7 @@ test "a ± is let off false precision only at its best precision" (
     entry = entry.adjusted(adjustment)
     row = MeasuredRow(entry)
     strict = strict_flag(row)
-    is_best = entry.is_plus_minus and entry == entry.adjusted(:best_fit)
+    is_best = entry.partner_form is :plus_minus and entry == entry.adjusted(:best_fit)
     expect row.flag == if is_best and strict == :too_fine { none } else { strict }
   }
 }

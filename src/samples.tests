@@ -21,7 +21,14 @@ pub fn measured(row: Row) -> MeasuredRow {
 
 // The first precision, from `start` to finer ones, at which a ± is neither vanished nor too coarse.
 pub fn first_that_will_do(source: Value, unit: Unit, start: Precision) -> Precision? {
-  row = MeasuredRow(Entry { name: "Part", source, unit, precision: start, is_plus_minus: true })
+  row = MeasuredRow(Entry {
+    name: "Part",
+    source,
+    unit,
+    precision: start,
+    partner_form: :plus_minus,
+  })
+
   if row.flag is not some(:vanished | :too_coarse) { return start }
   first_that_will_do(source, unit, try start.finer())
 }

@@ -1,6 +1,7 @@
 // The whole table, and the JSON that it's saved as.
 import json { Json }
 import ./parse { parse_value }
+import ./partner_form { PartnerForm }
 import ./precision { Precision }
 import ./measured_row { Entry, MeasuredRow }
 import ./row { Row }
@@ -88,7 +89,7 @@ spec fn SavedRow.describes_entry(self, entry: Entry) -> Bool {
     and (@unit is some(unit) and unit == entry.unit.symbol)
     and (@step is some(step) and step == entry.precision.written())
     and has_other_step
-    and (if entry.is_plus_minus { @plus_minus == true } else { @plus_minus is none })
+    and (if entry.partner_form is :plus_minus { @plus_minus == true } else { @plus_minus is none })
     and has_override
 }
 
@@ -124,7 +125,7 @@ fn saved_entry(entry: Entry) -> SavedRow {
     unit: entry.unit.symbol,
     step: entry.precision.text(),
     other_step: entry.other_precision?.text(),
-    plus_minus: if entry.is_plus_minus { true } else { none },
+    plus_minus: if entry.partner_form is :plus_minus { true } else { none },
     override: entry.override.map(typed => "{typed}"),
   }
 }
@@ -198,8 +199,9 @@ fn SavedRow.to_entry(self) -> Entry {
     else fail Unreadable { reason: "its step should be like 1, 0.01 or 1/16" }
 
   // A source that was edited in the file forgets the choice, as it would on the screen.
-  is_plus_minus = @plus_minus == true and source.is_plus_minus()
-  var entry = Entry { name: required("name", @name), source, unit, precision, is_plus_minus }
+  chosen: PartnerForm = if @plus_minus == true { :plus_minus } else { :usual }
+  partner_form = chosen.kept_for(source)
+  var entry = Entry { name: required("name", @name), source, unit, precision, partner_form }
   if @other_step is some(step) {
     entry.other_precision = read_other_precision(step, precision)
   }
