@@ -3,7 +3,7 @@ import ./agreement {
   agrees, has_far_off_figure, has_same_size, is_close, is_comparable, is_far_off,
   is_far_off_plus_minus, is_sound_override, is_stale, is_stale_value,
 }
-import ./conversion { convert, convert_plus_minus }
+import ./conversion { convert_plus_minus }
 import ./fidelity {
   best_precision, distorts_plus_minus, is_approximate, is_too_coarse, is_too_fine, shifts,
 }
@@ -34,6 +34,10 @@ pub fn check_each_conversion(source: Value, converted: Value, precision: Precisi
     result is not none and result != :too_fine
   }
 
+  claim if result == :too_fine {
+    not is_best_plus_minus(source.parts[0], converted.parts[0], precision)
+  }
+
   flags = List.filled_by(
     source.parts.size,
     at => check_conversion(source.parts[at], converted.parts[at], precision),
@@ -48,15 +52,14 @@ pub fn check_each_conversion(source: Value, converted: Value, precision: Precisi
     }
   }
 
+  prove if flags[0] == :too_fine {
+    not is_best_plus_minus(source.parts[0], converted.parts[0], precision)
+  }
+
   worst(flags)
 }
 
-pub fn check_each_override(
-  source: Value,
-  typed: Value,
-  converted: Value,
-  precision: Precision,
-) -> Flag? {
+pub fn check_each_override(source: Value, typed: Value, converted: Value) -> Flag? {
   require converted.parts.size == source.parts.size
   claim if result == :vanished { typed.has_no_room() }
 
@@ -67,7 +70,7 @@ pub fn check_each_override(
   if typed.parts.size != source.parts.size { return :mismatched }
   flags = List.filled_by(
     source.parts.size,
-    at => check_override(source.parts[at], typed.parts[at], converted.parts[at], precision),
+    at => check_override(source.parts[at], typed.parts[at], converted.parts[at]),
   )
   prove every at, flag in flags { (flag == :vanished) == typed.parts[at].has_no_room() }
   prove every at, flag in flags {
@@ -110,6 +113,8 @@ fn check_conversion(source: Measurement, converted: Measurement, precision: Prec
     result is not none and result != :too_fine
   }
 
+  claim if result == :too_fine { not is_best_plus_minus(source, converted, precision) }
+
   proof if converted.unit.is_partner_of(source.unit) {
     agreement.far_off_is_coarse(source, converted)
   }
@@ -134,6 +139,8 @@ fn check_for_too_few_digits(source: Measurement, converted: Measurement) -> Flag
 // A ± can't do without the digits of its best precision, so they aren't false precision.
 fn is_best_plus_minus(source: Measurement, converted: Measurement, precision: Precision) -> Bool {
   converted.form is :plus_minus(_, _)
+    and source.form is :plus_minus(_, _)
+    and not source.is_empty_range()
     and precision == best_plus_minus_precision(source, converted.unit, precision.notation())
 }
 
@@ -152,12 +159,7 @@ pub fn best_plus_minus_precision(source: Measurement, unit: Unit, notation: Nota
 }
 
 // `converted` is what the column would show without the override.
-fn check_override(
-  source: Measurement,
-  typed: Measurement,
-  converted: Measurement,
-  precision: Precision,
-) -> Flag? {
+fn check_override(source: Measurement, typed: Measurement, converted: Measurement) -> Flag? {
   claim (result == :vanished) == typed.has_no_room()
   claim is_error(result) or typed.is_within(source)
   claim if result == :unsafe_limit { not typed.is_within(source) }
@@ -185,19 +187,9 @@ fn check_override(
     return :disagrees
   }
 
-  if is_approximate(source, typed) and "{typed}" != usual_text(source, converted, precision) {
-    return :approximate
-  }
-
+  if is_approximate(source, typed) and "{typed}" != "{converted}" { return :approximate }
   if is_too_fine(source, typed) { return :too_fine }
   none
-}
-
-// A range is given as two limits, even if the row has a ±, so that `p` never changes an override's
-// flag.
-fn usual_text(source: Measurement, converted: Measurement, precision: Precision) -> Text {
-  if converted.form is not :plus_minus(_, _) { return "{converted}" }
-  "{convert(source, converted.unit, precision)}"
 }
 
 fn oversteps(source: Measurement, typed: Measurement) -> Bool {

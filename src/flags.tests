@@ -1,3 +1,4 @@
+import ./conversion { convert }
 import ./samples { Digits, Sample, parse_measurement }
 import ./units { usual_partner }
 
@@ -8,9 +9,7 @@ fn best_conversion(source: Measurement) -> Measurement {
 
 fn verdict(source_text: Str, typed: Str) -> Flag? {
   source = parse_measurement(source_text)
-  unit = usual_partner(source.unit)
-  precision = best_precision([source], unit, :decimals)
-  check_override(source, parse_measurement(typed), convert(source, unit, precision), precision)
+  check_override(source, parse_measurement(typed), best_conversion(source))
 }
 
 test "an override agrees if it's the source, rightly rounded to the digits that were typed" {
@@ -51,9 +50,9 @@ test "both ends of an override's range are judged at the finer one's digits" {
 }
 
 test "an override isn't rough if the column would show the same" {
-  (source, typed) = (parse_measurement("270.0 mm"), parse_measurement("10 1/2 in"))
-  halves = Precision.fractions(:halves)
-  expect check_override(source, typed, convert(source, :inch, halves), halves) is none
+  source = parse_measurement("270.0 mm")
+  converted = convert(source, :inch, :fractions(:halves))
+  expect check_override(source, parse_measurement("10 1/2 in"), converted) is none
 }
 
 test "an override that allows more than the source is unsafe, however slightly" {

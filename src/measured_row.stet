@@ -104,6 +104,7 @@ pub type MeasuredRow {
   }
 
   claim @converted.unit() == @entry.unit
+  claim if @entry.partner_form is :plus_minus { @converted.is_plus_minus() }
 
   // The flag depends on nothing but the row's figures.
   claim @flag == flag_for(@entry, @converted)
@@ -112,7 +113,6 @@ pub type MeasuredRow {
       @entry.source,
       typed,
       convert_each(@entry.source, @entry.unit, @entry.precision),
-      @entry.precision,
     )
   }
 
@@ -146,7 +146,7 @@ pub fn MeasuredRow.new(take entry: Entry) -> MeasuredRow {
 
 fn flag_for(entry: Entry, converted: Value) -> Flag? {
   if entry.override is some(typed) {
-    check_each_override(entry.source, typed, converted, entry.precision)
+    entry.partner_form.check_override(entry.source, typed, converted, entry.precision)
   } else {
     check_each_conversion(entry.source, converted, entry.precision)
   }
@@ -159,6 +159,16 @@ pub proof fn best_plus_minus_is_not_too_fine(before: Entry, best: MeasuredRow) {
     best.entry == before.adjusted(:best_fit)
 
   claim best.flag != :too_fine
+
+  typed_value_has_room(best.entry.source)
+  (source, precision) = (best.entry.source.parts[0], best.entry.precision)
+  prove precision
+    == flags.best_plus_minus_precision(source, before.unit, before.precision.notation())
+  prove precision.notation() == before.precision.notation()
+  prove best.converted.parts[0] == convert_plus_minus(source, before.unit, precision)
+  prove best.converted.parts[0].form is :plus_minus(_, _)
+    and best.converted.parts[0].unit == before.unit
+  prove best.flag == check_each_conversion(best.entry.source, best.converted, precision)
 }
 
 // **A look changes nothing.** Switching notation and back gives the same figures and flag.

@@ -1,8 +1,8 @@
-// The forms that a row's partner can be written in, and the figures that each one has. flags.stet
-// says when those are flagged.
+// The forms that a row's partner can be written in, and how they differ. flags.stet says when a
+// converted figure is flagged, in either form.
 import ./conversion { convert_each, convert_plus_minus }
 import ./fidelity { best_precision }
-import ./flags { best_plus_minus_precision }
+import ./flags { Flag, best_plus_minus_precision, check_each_override }
 import ./fraction { Fraction }
 import ./precision { Notation, Precision }
 import ./units { Unit }
@@ -45,6 +45,22 @@ pub fn PartnerForm.best_precision(
   match self {
     :usual => best_precision(source.parts, unit, notation)
     :plus_minus => best_plus_minus_precision(source.parts[0], unit, notation)
+  }
+}
+
+// An override hides the choice of form, so it's always checked against the usual one. `converted`
+// is in this form.
+pub fn PartnerForm.check_override(
+  self,
+  source: Value,
+  typed: Value,
+  converted: Value,
+  precision: Precision,
+) -> Flag? {
+  match self {
+    :usual => check_each_override(source, typed, converted)
+    :plus_minus =>
+      check_each_override(source, typed, convert_each(source, converted.unit(), precision))
   }
 }
 
