@@ -1,22 +1,19 @@
 // The table on the screen, and the keys that act on it.
-import unicode
 import extra/term_ui as ui
 import extra/tui { Run, Style }
 import ./app { App }
 import ./cells { stops_an_export }
-import ./explain
+import ./columns { ValueWidths }
+import ./details
 import ./export { source_mark }
-import ./flags { Flag }
 import ./forms { Draft, HeadingDraft, RowDraft, TextDraft }
 import ./publish { ExportDraft }
 import ./recovery { SaveFailure }
-import ./measured_row { MeasuredRow }
 import ./row { Row }
+import ./row_list
 import ./sheet { Sheet }
 import ./storage { SavedState }
-import ./units { System }
-import ./value { Value }
-import ./words { TextRow }
+import ./styles { error_style, label_width, warning_style }
 
 pub type Dialog =
   | row(RowDraft)
@@ -26,17 +23,13 @@ pub type Dialog =
   | title(Text)
   | export(ExportDraft)
 
-// The widest cell that has been in view in each value column. The columns go by these, so that
-// scrolling doesn't shake them.
-pub data WidestCells { first: Int = 0, second: Int = 0 }
-
 pub data Screen {
   app: App,
   dialog: Dialog? = none,
   export_name: Text = "specifications.txt",
   notice: Text? = none,
   save_failure: SaveFailure? = none,
-  widest: WidestCells = WidestCells {},
+  widest: ValueWidths = ValueWidths {},
 }
 
 const notice_time = 5s
@@ -46,10 +39,10 @@ pub fn show(edit screen: Screen, table_file: Path, edit saved: SavedState) {
   ui.column(padding: (1, 0), () => {
     title_bar(screen.app.sheet)
     ui.separator()
-    ui.with_size((width, _) => row_list(edit screen.app, edit screen.widest, width))
+    ui.with_size((width, _) => row_list.show(edit screen.app, edit screen.widest, width))
     status_lines(edit screen)  // Any lower, and a short screen would cut these off.
     ui.separator()
-    details(screen.app)
+    details.show(screen.app)
     ui.separator()
     key_guide()
   })
@@ -156,182 +149,6 @@ fn title_bar(sheet: Sheet) {
     }
 
     ui.label("{source_mark} source value", style: Style { dim: true })
-  })
-}
-
-const heading_style = Style { bold: true, underline: true }
-const error_style = Style { color: :red, bold: true }
-const warning_style = Style { color: :yellow }
-
-fn flag_style(flag: Flag) -> Style {
-  if flag.is_error { error_style } else { warning_style }
-}
-
-// This lays out its own columns, since a `ui.table_list` can't let a heading span them.
-fn row_list(edit app: App, edit widest: WidestCells, width: Size) {
-  [first, second] = app.sheet.systems()
-  widths = column_widths(app.sheet, edit widest, width)
-  titles = ["Item", unmarked(first.title), unmarked(second.title), "Check"]
-  cells(widths, column => ui.label(titles[column], style: Style { bold: true }))
-
-  selected = ui.list("rows", app.sheet.rows.size, app.selected, index => {
-    row_line(app.sheet.rows[index], app.sheet.systems(), widths)
-  })
-
-  app.select(selected)
-}
-
-fn row_line(line: Row, systems: [System; 2], widths: [Int]) {
-  match line {
-    :heading(title) => ui.label(title, style: heading_style)
-    :measured(row) => cells(widths, column => match column {
-      0 => ui.label(row.entry.name)
-      1 | 2 => ui.label(value_text(row, systems[column - 1]))
-      else => check_cell(row)
-    })
-    :text(row) => cells(widths, column => match column {
-      0 => ui.label(row.name)
-      1 | 2 => ui.label(unmarked(row.text))
-      else => if row.flag is some(flag) { flag_cell(flag) }
-    })
-  }
-}
-
-fn cells(widths: [Int], cell: fn(Int)) {
-  ui.row(
-    gap: 1,
-    () => for column, width in widths { ui.column(width: :fixed(width), () => cell(column)) },
-  )
-}
-
-const check_width = 15
-const gaps_and_scrollbar = 4
-
-fn column_widths(sheet: Sheet, edit widest: WidestCells, width: Size) -> List<Int> {
-  [first, second] = sheet.systems()
-  (top, end) = ui.visible_items("rows")
-  in_view = sheet.rows.first_items(end).last_items(end - top)
-  widest.first = max(widest.first, cells_width(in_view, first))
-  widest.second = max(widest.second, cells_width(in_view, second))
-
-  (first_limit, second_limit) = value_limits(in_view, sheet.systems(), width)
-  (first_want, second_want) = (min(widest.first, first_limit), min(widest.second, second_limit))
-
-  // The items get what's left, which is at least one character. The wider values give way first.
-  room = max(0, width - check_width - gaps_and_scrollbar - 1)
-  first_width = min(first_want, max(room / 2, room - second_want))
-  second_width = min(second_want, room - first_width)
-  [1 + room - first_width - second_width, first_width, second_width, check_width]
-}
-
-// Each value column may have a third of the width. Dimensions that need more may also have what the
-// other column's figures leave of theirs.
-fn value_limits(in_view: [Frozen<Row>], systems: [System; 2], width: Size) -> (Size, Size) {
-  third = width / 3
-  if not in_view.any(row => row is :measured(shown) and shown.entry.source.is_dimensions()) {
-    return (third, third)
-  }
-
-  [first, second] = systems
-  (first_need, second_need) = (figures_width(in_view, first), figures_width(in_view, second))
-  to_first = max(0, min(first_need - third, third - second_need))
-  to_second = max(0, min(second_need - third, third - first_need))
-  (third + to_first - to_second, third + to_second - to_first)
-}
-
-fn figures_width(rows: [Frozen<Row>], system: System) -> Int {
-  var width = 0
-  for row in rows {
-    if row is :measured(shown) {
-      width = max(width, unicode.display_width(value_text(shown, system)))
-    }
-  }
-
-  width
-}
-
-fn cells_width(rows: [Frozen<Row>], system: System) -> Int {
-  var width = max(unicode.display_width(unmarked(system.title)), figures_width(rows, system))
-  for row in rows {
-    if row is :text(note) {
-      width = max(width, unicode.display_width(unmarked(note.text)))
-    }
-  }
-
-  width
-}
-
-// This leaves the source mark's place blank.
-fn unmarked(text: Str) -> Text { "  {text}" }
-
-fn value_text(row: MeasuredRow, system: System) -> Text {
-  value = row.measurement_in(system) else return "  —"
-
-  // The mark comes first, so that it's still seen if the cell is cut short.
-  "{if row.is_source_in(system) { source_mark } else { " " }} {value}"
-}
-
-fn flag_cell(flag: Flag) { ui.label(flag.label, style: flag_style(flag)) }
-
-fn check_cell(row: MeasuredRow) {
-  if row.flag is some(flag) { return flag_cell(flag) }
-  ui.label(if row.entry.override is none { "" } else { "override agrees" }, style: Style {
-    color: :green,
-  })
-}
-
-const details_height = 5
-
-fn details(app: App) {
-  row = app.selected_row()
-  if row is some(selected) { item_in_full(selected) }
-  has_extra_line = row is some(:measured(measured)) and typed_dimensions(measured) is not none
-  ui.column(height: :fixed(details_height + if has_extra_line { 1 } else { 0 }), () => match row {
-    some(:measured(measured)) => measurement_details(measured)
-    some(:heading(title)) => wrapped_detail("Heading", title)
-    some(:text(note)) => text_details(note)
-    none => ui.text("The table is empty. Press a to add a measurement.")
-  })
-}
-
-// The table may cut an item short. This has no label, so that it has the whole line.
-fn item_in_full(row: Row) {
-  ui.column(height: :at_most(2), () => ui.text(row.item(), style: Style { bold: true }))
-}
-
-// An override's last figures may be cut short in the table.
-fn typed_dimensions(row: MeasuredRow) -> Value? {
-  typed = try row.entry.override
-  if typed.is_dimensions() { typed } else { none }
-}
-
-fn text_details(row: TextRow) {
-  wrapped_detail("Text", row.text)
-  if row.flag is some(flag) { ui.text(explain.unconverted_advice, style: flag_style(flag)) }
-}
-
-fn measurement_details(row: MeasuredRow) {
-  detail("Source", "{row.entry.source}")
-  detail("Exact", explain.exact_value(row))
-  detail("Rounded", explain.rounded_value(row))
-  if typed_dimensions(row) is some(typed) { detail("Override", "{typed}") }
-  if row.flag is some(flag) { ui.text(explain.advice(row, flag), style: flag_style(flag)) }
-}
-
-const label_width = 9
-
-fn detail(label: Str, value: Str) {
-  ui.row(() => {
-    ui.label(label, style: Style { dim: true }, width: :fixed(label_width))
-    ui.label(value, width: :fill)
-  })
-}
-
-// This leaves two of the details' lines for advice.
-fn wrapped_detail(label: Str, value: Str) {
-  ui.row(height: :at_most(details_height - 2), () => {
-    ui.label(label, style: Style { dim: true }, width: :fixed(label_width))
-    ui.text(value, width: :fill)
   })
 }
 

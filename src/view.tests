@@ -2,7 +2,7 @@
 import io
 import system { FakeDisk }
 import ./parse { parse_value }
-import ./measured_row { Entry }
+import ./measured_row { Entry, MeasuredRow }
 import ./samples { Sample, measured, row_of }
 
 with Fs, Disk, FileInfo, FileControl = FakeDisk.new()
