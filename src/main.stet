@@ -9,9 +9,10 @@ import terminal
 import extra/term_ui as ui
 import ./publish
 import ./recovery { RecoveryCopy, SaveFailure }
+import ./screen { Screen }
 import ./sheet { Unreadable }
 import ./storage { SavedState }
-import ./view { Screen }
+import ./view
 
 // Only a save and an export write files.
 claim never uses files except [files.read, SavedState.write, publish.write_export]

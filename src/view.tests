@@ -1,6 +1,7 @@
 // A Session runs the view with no terminal.
 import io
 import system { FakeDisk }
+import ./app { App }
 import ./parse { parse_value }
 import ./measured_row { Entry, MeasuredRow }
 import ./samples { Sample, measured, row_of }
