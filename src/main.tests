@@ -7,11 +7,14 @@ import server/scenarios {
   set_disk_fault, start_command, wait, write_file,
 }
 import ./sheet { Sheet }
+import ./typing { clear_field, data_sheet_keys }
 
 with scenarios
 
 const pump = `{"title": "Pump", "leading": "metric", "rows": [`
   + `{"name": "Bore", "source": "25 ±0.1 mm", "unit": "in", "step": "0.001"}]}`
+
+fn with_empty_folder(scene: fn()) { scenarios.run(main, autostart: false, scene) }
 
 fn with_pump(scene: fn()) {
   scenarios.run(main, autostart: false, files: [("pump.json", pump)], scene)
@@ -46,7 +49,7 @@ fn saved_names(file: Str) -> Text {
 }
 
 test "a new table is saved once it has changed, and opens again" {
-  with_pump(() => {
+  with_empty_folder(() => {
     expect quit(launch("new.json")) == 0 and read_file("new.json") is none
 
     writer = launch("new.json")
@@ -57,7 +60,7 @@ test "a new table is saved once it has changed, and opens again" {
 }
 
 test "both of a row's precisions outlast quitting" {
-  with_pump(() => {
+  with_empty_folder(() => {
     first = launch("new.json")
     press(first, "aWidth\r100 mm\r-", "3.9 in")
     press(first, "f", "3 15/16 in")
@@ -70,7 +73,7 @@ test "both of a row's precisions outlast quitting" {
 }
 
 test "a row that was saved with one precision opens with it, and comes back to it" {
-  with_pump(() => {
+  with_empty_folder(() => {
     write_file(
       "pump.json",
       `{"title": "Pump", "leading": "metric", "rows": [`
@@ -202,7 +205,6 @@ test "of two writers with one file, the second doesn't overwrite the first, and 
 
 // Saves row X in a new pump.json, and then changes that file from outside.
 fn launch_and_interfere() -> HostProcess {
-  remove_file("pump.json")
   writer = launch("pump.json")
   press(writer, "aX\r5 mm\r", "0.20 in")
   wait(1s)
@@ -211,7 +213,7 @@ fn launch_and_interfere() -> HostProcess {
 }
 
 test "work that can't be saved is in a recovery copy after the terminal has closed" {
-  with_pump(() => {
+  with_empty_folder(() => {
     writer = launch_and_interfere()
     theirs = read_file("pump.json")
     press(writer, "aY\r6 mm\r", "pump.recovered-1.json")
@@ -225,7 +227,7 @@ test "work that can't be saved is in a recovery copy after the terminal has clos
 }
 
 test "a recovery copy takes the lowest free number, and is named on quitting" {
-  with_pump(() => {
+  with_empty_folder(() => {
     write_file("pump.recovered-1.json", "mine")
     writer = launch_and_interfere()
     press(writer, "aY\r6 mm\r", "pump.recovered-2.json")
@@ -249,7 +251,7 @@ test "a sitting in which no save fails makes no recovery copy" {
 }
 
 test "the table is printed, and no copy is named, only if the copy can't be written either" {
-  with_pump(() => {
+  with_empty_folder(() => {
     writer = launch_and_interfere()
     if each(true, false) { press(writer, "aY\r6 mm\r", "pump.recovered-1.json") }
     set_disk_fault(:full)
@@ -261,7 +263,7 @@ test "the table is printed, and no copy is named, only if the copy can't be writ
 }
 
 test "a copy that someone else changes is left to them, even after the last edit" {
-  with_pump(() => {
+  with_empty_folder(() => {
     writer = launch_and_interfere()
     press(writer, "aY\r6 mm\r", "pump.recovered-1.json")
     write_file("pump.recovered-1.json", "mine")
@@ -277,7 +279,7 @@ test "a copy that someone else changes is left to them, even after the last edit
 const session_faults: List<sim.FaultKind> = [:crash, :power_loss, :task_panic]
 
 test "however a copy's write fails, that one copy is tried again" {
-  with_pump(() => {
+  with_empty_folder(() => {
     writer = launch_and_interfere()
     simulate(except: session_faults, () => {
       writer.type_text("aY\r6 mm\r")
@@ -294,7 +296,7 @@ test "however a copy's write fails, that one copy is tried again" {
 }
 
 test "a signal at any moment of a copy's first write leaves one copy" {
-  with_pump(() => {
+  with_empty_folder(() => {
     writer = launch_and_interfere()
     set_disk_fault(:slow(100ms))
     press(writer, "aY\r6 mm\r", "0.24 in")
@@ -404,7 +406,7 @@ test "whatever happens to its files, all the work is in one of them, and nobody 
 }
 
 test "a file that isn't a table is left alone" {
-  with_pump(() => {
+  with_empty_folder(() => {
     write_file("list.txt", "milk")
     refused = run_command("list.txt")
     expect refused.exit_code == 1 and refused.stderr.contains("isn't a valid table")
@@ -425,7 +427,7 @@ test "a path that ends in . or .. is refused before the screen opens" {
 }
 
 test "a table in a missing folder gets a recovery copy" {
-  with_pump(() => {
+  with_empty_folder(() => {
     writer = launch("sheets/t.json")
     press(writer, "aX\r5 mm\r", "0.20 in")
     expect quit(writer) == 1 and saved_names("t.recovered-1.json") == "X"
@@ -457,8 +459,6 @@ test "it says so if there's no terminal" {
   })
 }
 
-const clear_field = "\x15"
-
 fn file_has(file: Str, text: Str) -> Bool {
   read_file(file) is some(contents) and contents.contains(text)
 }
@@ -476,7 +476,7 @@ test "an export's name chooses its format" {
 }
 
 test "a look at fractions doesn't change the next export" {
-  with_pump(() => {
+  with_empty_folder(() => {
     writer = launch("new.json")
     press(writer, "aHeight\r412 mm max\r-", "16.2 in max")
     press(writer, "f", "16 7/32 in max")
@@ -494,7 +494,7 @@ const shaft_and_bore = """
   """
 
 test "a row's choice of ± is its own, is in both exports, and outlasts quitting" {
-  with_pump(() => {
+  with_empty_folder(() => {
     first = launch("new.json")
     press(first, "aShaft\r20 ±0.25 mm\raBore\r20 ±0.25 mm\r\x1b[Apx\r", "Exported")
     expect quit(first) == 0 and file_has("specifications.txt", shaft_and_bore)
@@ -508,7 +508,7 @@ test "a row's choice of ± is its own, is in both exports, and outlasts quitting
 }
 
 test "a ± that has vanished isn't exported, and p gives the limits back after quitting" {
-  with_pump(() => {
+  with_empty_folder(() => {
     first = launch("new.json")
     press(first, "aPin\r25.5 ±0.2 mm\r-", "1.00 to 1.01 in")
     press(first, "px", "Nothing can be exported")
@@ -522,7 +522,7 @@ test "a ± that has vanished isn't exported, and p gives the limits back after q
 }
 
 test "an export replaces a file only after y, and never the table's own" {
-  with_pump(() => {
+  with_empty_folder(() => {
     write_file("specifications.txt", "old")
     write_file("table.txt", pump)
     writer = launch("table.txt")
@@ -537,7 +537,7 @@ test "an export replaces a file only after y, and never the table's own" {
 }
 
 test "an export's name may be in capitals, and is offered again after Esc declines to replace it" {
-  with_pump(() => {
+  with_empty_folder(() => {
     writer = launch("new.json")
     press(writer, "aPin\r5 mm\rx{clear_field}PUMP.MD\r", "Exported to PUMP.MD.")
     expect read_file("PUMP.MD") is some(page) and page.starts_with("# Specifications\n")
@@ -549,7 +549,7 @@ test "an export's name may be in capitals, and is offered again after Esc declin
 }
 
 test "an export can't take the name of a table that hasn't been saved yet" {
-  with_pump(() => {
+  with_empty_folder(() => {
     writer = launch(each("specifications.txt", "./specifications.txt"))
     press(writer, "x\r", "the table's own file")
     expect saved_names("specifications.txt") == ""
@@ -562,7 +562,7 @@ fn link(at: Str, target: Str) {
 }
 
 test "an export can't take the name that a new table's link leads to" {
-  with_pump(() => {
+  with_empty_folder(() => {
     link("t.json", "specifications.txt")
     writer = launch("t.json")
     press(writer, "x\r", "the table's own file")
@@ -595,7 +595,7 @@ fn launch_by(route: Route) -> HostProcess {
 }
 
 test "however a new table's path leads to a name, that export alone is refused" {
-  with_pump(() => {
+  with_empty_folder(() => {
     route = each(Route.all)
     writer = launch_by(route)
     press(writer, "x\r", "the table's own file")
@@ -607,7 +607,7 @@ test "however a new table's path leads to a name, that export alone is refused" 
 }
 
 test "an export can't take the place of a table whose file has been removed" {
-  with_pump(() => {
+  with_empty_folder(() => {
     write_file("specifications.txt", pump)
     writer = launch_by(each(:plain, :one_link, :from_folder, :absolute))
     remove_file("specifications.txt")
@@ -617,11 +617,11 @@ test "an export can't take the place of a table whose file has been removed" {
 }
 
 test "a new table that can't have a file can still be exported" {
-  with_pump(() => {
+  with_empty_folder(() => {
     link("t.json", "gone/t.json")
     writer = launch(each("t.json", "gone/t.json"))
     press(writer, "x\r", "Exported")
-    expect quit(writer) == 0 and file_names() == ["pump.json"]
+    expect quit(writer) == 0 and file_names().is_empty()
   })
 }
 
@@ -647,7 +647,7 @@ table Flawed   | keys: Str                          | label: Str        | is_exp
 }
 
 test "each error stops an export, and no warning does, in the first row, the last or between" {
-  with_pump(() => {
+  with_empty_folder(() => {
     (writer, row) = (launch("new.json"), each(Flawed.all))
     press(writer, "hSize\raFirst\r5 mm\r" + row.keys + "[".repeat(each(0..3)), row.label)
     press(
@@ -663,7 +663,7 @@ test "each error stops an export, and no warning does, in the first row, the las
 }
 
 test "a revised size makes its override stale, and stops the export" {
-  with_pump(() => {
+  with_empty_folder(() => {
     writer = launch("new.json")
     press(writer, "aStroke\r100 +10/-0 mm\ro3.94 +0.39/-0 in\r", "override agrees")
     press(writer, "e{clear_field}110 +0/-10 mm\r", "stale override")
@@ -672,7 +672,7 @@ test "a revised size makes its override stale, and stops the export" {
 }
 
 test "a revised dimension makes its override stale, and stops the export until it's undone" {
-  with_pump(() => {
+  with_empty_folder(() => {
     writer = launch("new.json")
     press(writer, "aCase\r120 x 80 x 40 mm max\ro4.7 x 3.14 x 1.57\r", "override agrees")
     expect screen_of(writer).contains("4.7 × 3.14 × 1.57 in max")
@@ -696,9 +696,6 @@ test "an unconverted text is a warning that n finds, and is exported with no mar
     expect file_has("specifications.txt", "Motor  1.5 kW        1.5 kW\n")
   })
 }
-
-const data_sheet_keys =
-  "hSize\raCase\r120 x 80 x 40 mm max\raMass\r2 kg\r" + "hElectrical\rwSupply\r230 V, 50 Hz\r"
 
 const plain_data_sheet = """
   Specifications
@@ -732,7 +729,7 @@ const markdown_data_sheet = """
   """
 
 test "a whole data sheet is exported in both formats, and the same after it's reopened" {
-  with_pump(() => {
+  with_empty_folder(() => {
     first = launch("new.json")
     press(first, data_sheet_keys + "x\r", "Exported")
     expect quit(first) == 0 and read_file("specifications.txt") == plain_data_sheet
@@ -746,7 +743,7 @@ test "a whole data sheet is exported in both formats, and the same after it's re
 }
 
 test "a whole data sheet that can't be saved is exported the same from its recovery copy" {
-  with_pump(() => {
+  with_empty_folder(() => {
     writer = launch("new.json")
     write_file("new.json", "theirs")
     press(writer, data_sheet_keys, "new.recovered-1.json")
@@ -766,7 +763,7 @@ test "an export that can't be written says so" {
 }
 
 test "Esc and a key together are an Alt key, and half a second apart they're two keys" {
-  with_pump(() => {
+  with_empty_folder(() => {
     writer = launch("new.json")
     press(writer, "aX\r25 mm\r+", "0.984 in")
     press(writer, "aShaft", "Shaft")

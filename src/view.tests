@@ -1,17 +1,14 @@
 // A Session runs the view with no terminal.
 import io
 import system { FakeDisk }
+import extra/tui
 import ./app { App }
 import ./parse { parse_value }
 import ./measured_row { Entry, MeasuredRow }
 import ./samples { Sample, measured, row_of }
+import ./typing { clear_field, data_sheet_keys, down, escape, up }
 
 with Fs, Disk, FileInfo, FileControl = FakeDisk.new()
-
-const down = "\x1b[B"
-const up = "\x1b[A"
-const escape = "\x1b"
-const clear_field = "\x15"
 
 fn pump() -> Sheet {
   sources = [("Height", "100 mm max"), ("Bore", "25 ±0.1 mm"), ("Outlet", "3/8 in")]
@@ -19,9 +16,17 @@ fn pump() -> Sheet {
   Sheet { title: "Pump", rows }
 }
 
-fn show_unsaved(edit screen: Screen) {
+fn render(edit session: ui.Session, edit screen: Screen) -> tui.Frame {
   var saved = SavedState.missing()
-  show(edit screen, "pump.json", edit saved)
+  session.render((edit provider) => with ui.View = edit provider {
+    show(edit screen, "pump.json", edit saved)
+  })
+}
+
+// What a window of that size shows, before any key is pressed.
+fn first_frame(take screen: Screen, size: (Int, Int) = (80, 24)) -> tui.Frame {
+  var session = ui.Session.new(size)
+  render(edit session, edit screen)
 }
 
 type Outcome { app: App, screen: Text, selected_line: Text }
@@ -29,9 +34,7 @@ type Outcome { app: App, screen: Text, selected_line: Text }
 fn after(keys: Str, sheet: Sheet) -> Outcome {
   var screen = Screen { app: App(sheet) }, session = ui.Session.new((80, 24))
   session.send_keys(keys)
-  frame =
-    session.render((edit provider) => with ui.View = edit provider { show_unsaved(edit screen) })
-
+  frame = render(edit session, edit screen)
   Outcome {
     app: screen.app,
     screen: frame.text(),
@@ -41,8 +44,8 @@ fn after(keys: Str, sheet: Sheet) -> Outcome {
 
 fn line_after(keys: Str) -> Text { after(keys, pump()).selected_line }
 
-fn names_after(keys: Str) -> Text {
-  after(keys, pump()).app.sheet.rows.map(row => row.item()).join(" ")
+fn names_after(keys: Str, sheet: Sheet = pump()) -> Text {
+  after(keys, sheet).app.sheet.rows.map(row => row.item()).join(" ")
 }
 
 test "single keys change the partner's precision, notation and unit" {
@@ -261,11 +264,7 @@ test "a blank heading is refused" {
 }
 
 test "a heading stands out" {
-  var screen = Screen { app: after("hSize\r{down}", pump()).app }
-  var session = ui.Session.new((80, 24))
-  frame =
-    session.render((edit provider) => with ui.View = edit provider { show_unsaved(edit screen) })
-
+  frame = first_frame(Screen { app: after("hSize\r{down}", pump()).app })
   runs = frame.runs().flat_map(line => line)
   expect runs.any(run => run.text.contains("Size") and run.style.bold and run.style.underline)
   expect runs.any(run => run.text.contains("Height") and not run.style.bold)
@@ -294,20 +293,13 @@ test "a text that's blank or has a star is refused" {
   expect outcome.screen.contains(complaint) and outcome.app.sheet == pump()
 }
 
-const data_sheet_keys =
-  "hSize\raCase\r120 x 80 x 40 mm max\raMass\r2 kg\r" + "hElectrical\rwSupply\r230 V, 50 Hz\r"
-
-// The keys are pressed with Supply selected.
-fn items_after(keys: Str) -> Text {
-  after(data_sheet_keys + keys, Sheet {}).app.sheet.rows.map(row => row.item()).join(" ")
-}
-
 test "a heading or a text row is moved, deleted and brought back like any row" {
-  expect items_after("{up}[") == "Size Case Electrical Mass Supply"
-  expect items_after("{up}d") == "Size Case Mass Supply"
-  expect items_after("[") == "Size Case Mass Supply Electrical"
-  expect items_after("d") == "Size Case Mass Electrical"
-  expect items_after("{each("", up)}{each("[", "d")}z") == "Size Case Mass Electrical Supply"
+  expect names_after(data_sheet_keys + "{up}[", Sheet {}) == "Size Case Electrical Mass Supply"
+  expect names_after(data_sheet_keys + "{up}d", Sheet {}) == "Size Case Mass Supply"
+  expect names_after(data_sheet_keys + "[", Sheet {}) == "Size Case Mass Supply Electrical"
+  expect names_after(data_sheet_keys + "d", Sheet {}) == "Size Case Mass Electrical"
+  expect names_after(data_sheet_keys + "{each("", up)}{each("[", "d")}z", Sheet {})
+    == "Size Case Mass Electrical Supply"
 }
 
 test "whatever is done to a heading or a text row, the measurements stay as they were" (
@@ -371,8 +363,7 @@ test "Esc discards what was typed" {
 
 test "Alt-B and Alt-F move by a word in a field, and Alt-D deletes one" {
   edits = "{escape}b{escape}b{escape}f{escape}d"
-  outcome = after("aShaft seal diameter{edits}\r20 mm\r", Sheet {})
-  expect outcome.app.sheet.rows.map(row => row.item()) == ["Shaft seal"]
+  expect names_after("aShaft seal diameter{edits}\r20 mm\r", Sheet {}) == "Shaft seal"
 }
 
 test "an override takes its row's unit and kind, and can be cleared" {
@@ -428,10 +419,7 @@ test "no keys or clicks lose the selection, on a screen of any size" (
   start = after("aCase\r1 x 2 x 3 in max\rhSize\rwClass\rIP54\r", pump()).app.sheet
   var screen = Screen { app: App(start) }, session = ui.Session.new((Int(columns), Int(rows)))
   for choice in choices {
-    _ = session.render((edit provider) => with ui.View = edit provider {
-      show_unsaved(edit screen)
-    })
-
+    _ = render(edit session, edit screen)
     expect (screen.app.selected_row() is none) == screen.app.sheet.rows.is_empty()
     events = session.active_events()
     session.send_event(events[choice % events.size])
@@ -444,12 +432,7 @@ test "a long name gets the room that the values don't need" {
 
 fn shows_save_failure(size: (Int, Int), copy_name: Text?) -> Bool {
   save_failure = SaveFailure { error: io.error("pump.json", :full), copy_name }
-  var screen = Screen { app: App(pump()), save_failure }
-  var session = ui.Session.new(size)
-  frame =
-    session.render((edit provider) => with ui.View = edit provider { show_unsaved(edit screen) })
-
-  frame.text().contains("Not saved")
+  first_frame(Screen { app: App(pump()), save_failure }, size).text().contains("Not saved")
 }
 
 test "a failed save is shown on any screen that has room below its title" {
@@ -469,10 +452,7 @@ test "at 80 columns, dimensions get the room that the other column's figures don
 fn case_and_supply_in(size: (Int, Int)) -> List<Text> {
   saved =
     after("aCase\r120 x 80 x 40 mm max\rwSupply\r230 V, 50 Hz\r", Sheet {}).app.sheet.to_json()
-  var screen = Screen { app: App(Sheet.from_json(saved)) }, session = ui.Session.new(size)
-  frame =
-    session.render((edit provider) => with ui.View = edit provider { show_unsaved(edit screen) })
-
+  frame = first_frame(Screen { app: App(Sheet.from_json(saved)) }, size)
   frame.text().lines().map(line => line.words().list().join(" "))
 }
 

@@ -53,6 +53,19 @@ fn write_and_reopen_a_table() {
   second.quit()
 }
 
+// Exports a table of these rows, which are JSON, and looks for the lines that it should end with.
+fn export_a_table(rows: [Text], last_lines: Str) {
+  io.save("pump.json", `{"title": "Parts", "leading": "metric", "rows": [` + rows.join(",") + "]}")
+  io.remove("specifications.txt")
+
+  var session = Session()
+  session.press("x\r", "Exported")
+  session.quit()
+  if not io.read_text("specifications.txt").contains(last_lines) {
+    panic("the export doesn't have {last_lines}")
+  }
+}
+
 // `fields` are more of each row's, and `last_partner` is what the last row should be exported with.
 fn export_a_large_table(fields: Str, last_partner: Str) {
   rows = List.filled_by(
@@ -63,15 +76,7 @@ fn export_a_large_table(fields: Str, last_partner: Str) {
       + "{index + 1}"
       + ` ±0.1 mm"}`,
   )
-  io.save("pump.json", `{"title": "Parts", "leading": "metric", "rows": [` + rows.join(",") + "]}")
-  io.remove("specifications.txt")
-
-  var session = Session()
-  session.press("x\r", "Exported")
-  session.quit()
-  if not io.read_text("specifications.txt").contains("Part  10000 ±0.1 mm *  {last_partner}\n") {
-    panic("the last row wasn't exported")
-  }
+  export_a_table(rows, "Part  10000 ±0.1 mm *  {last_partner}\n")
 }
 
 fn export_a_large_data_sheet() {
@@ -82,17 +87,9 @@ fn export_a_large_data_sheet() {
       + "{index + 1}"
       + ` × 80 × 40 mm max"}`,
   )
-  io.save("pump.json", `{"title": "Parts", "leading": "metric", "rows": [` + rows.join(",") + "]}")
-  io.remove("specifications.txt")
-
-  var session = Session()
-  session.press("x\r", "Exported")
-  session.quit()
-  last_rows = "\n\nSize\nSupply  230 V, 50 Hz             230 V, 50 Hz\n"
+  last_lines = "\n\nSize\nSupply  230 V, 50 Hz             230 V, 50 Hz\n"
     + "Case    3000 × 80 × 40 mm max *  118.11 × 3.14 × 1.57 in max\n"
-  if not io.read_text("specifications.txt").contains(last_rows) {
-    panic("the last rows weren't exported")
-  }
+  export_a_table(rows, last_lines)
 }
 
 fn main() {
