@@ -9,7 +9,7 @@ import ./value { Value }
 
 part proofs/far_off
 
-pub spec fn is_comparable(source: Measurement, typed: Measurement) -> Bool {
+pub spec fn is_like_source(source: Measurement, typed: Measurement) -> Bool {
   typed.kind() == source.kind()
     and typed.unit.quantity == source.unit.quantity
     and typed.unit.system != source.unit.system
@@ -20,7 +20,7 @@ pub spec fn agrees(source: Measurement, typed: Measurement) -> Bool {
 }
 
 pub spec fn is_stale(source: Measurement, typed: Measurement) -> Bool {
-  is_comparable(source, typed)
+  is_like_source(source, typed)
     and typed.is_within(source)
     and not typed.has_no_room()
     and not agrees(source, typed)
@@ -29,7 +29,7 @@ pub spec fn is_stale(source: Measurement, typed: Measurement) -> Bool {
 // It has a figure for each of the source's, of the same kind and within that one's limits.
 spec fn is_safe_override(source: Value, typed: Value) -> Bool {
   typed.is_within(source)
-    and every index, part in typed.parts { is_comparable(source.parts[index], part) }
+    and every index, part in typed.parts { is_like_source(source.parts[index], part) }
 }
 
 pub spec fn is_sound_override(source: Value, typed: Value) -> Bool {

@@ -13,7 +13,8 @@ import ./value { Value }
 // The four errors are written out, so that a slip in how the code finds a row's is caught.
 pub spec fn stops_an_export(row: Row) -> Bool {
   row is :measured(measured)
-    and measured.flag is some(:vanished | :mismatched | :unsafe_limit | :disagrees)
+    and measured.flag
+      is some(:needs_precision | :unlike_source | :unsafe_override | :stale_override)
 }
 
 // This goes by the figures, and not by any flag.

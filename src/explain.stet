@@ -51,16 +51,18 @@ pub const unconverted_advice =
 pub fn advice(row: MeasuredRow, flag: Flag) -> Text {
   retype = "Press o to retype or clear it."
   match flag {
-    :vanished => "This range vanishes under rounding, and needs more precision. {remedy(row)}"
+    :needs_precision =>
+      "This range vanishes under rounding, and needs more precision. {remedy(row)}"
     :too_coarse => "Rounding has moved this too far from the source. {remedy(row)}"
-    :too_fine => "This suggests more precision than the source has. "
+    :false_precision => "This suggests more precision than the source has. "
       + if row.entry.override is none { remedy(row) } else { retype }
-    :mismatched => "The override has to be {shape_needed(row.entry)} in "
+    :unlike_source => "The override has to be {shape_needed(row.entry)} in "
       + "{row.entry.unit.system.title.lower_ascii()} units of {row.entry.unit.quantity.name}. "
       + retype
-    :unsafe_limit => "The override allows values that the source doesn't. {retype}"
-    :disagrees => "The override doesn't agree with the source. {retype}"
-    :approximate => "The override agrees only roughly, so it could be hiding a revision. {retype}"
+    :unsafe_override => "The override allows values that the source doesn't. {retype}"
+    :stale_override => "The override doesn't agree with the source. {retype}"
+    :rough_override =>
+      "The override agrees only roughly, so it could be hiding a revision. {retype}"
     :unconverted => unconverted_advice
   }
 }

@@ -29,20 +29,21 @@ test "a ± is explained as a size and a tolerance, unless it has vanished" {
 }
 
 test "the advice for a vanished range names a key that brings it back" {
-  expect advice(MeasuredRow(entry("25 ±0.1 mm").adjusted(:coarser)), :vanished).contains("Press b")
-  expect advice(MeasuredRow(entry("25 ±0.01 mm").adjusted(:other_notation)), :vanished)
+  expect advice(MeasuredRow(entry("25 ±0.1 mm").adjusted(:coarser)), :needs_precision)
+    .contains("Press b")
+  expect advice(MeasuredRow(entry("25 ±0.01 mm").adjusted(:other_notation)), :needs_precision)
     .contains("Press f")
 }
 
 test "the advice adds b if the decimals that f goes back to are flagged too" {
   row = MeasuredRow(entry("25 ±0.01 mm").adjusted(each(:coarser, :finer)).adjusted(:other_notation))
-  expect advice(row, :vanished).contains("Press f to use decimals, and then b")
+  expect advice(row, :needs_precision).contains("Press f to use decimals, and then b")
   expect after_advice(row).flag is none
 }
 
 test "the advice for a ± leads to its best precision, and keeps the ±" {
   shaft = MeasuredRow(entry("20 ±0.25 mm").adjusted(:other_form).adjusted(:finer))
-  expect advice(shaft, :too_fine).ends_with(" Press b for the best precision.")
+  expect advice(shaft, :false_precision).ends_with(" Press b for the best precision.")
 
   // After p the mass is 40 ±1 lb, which is under half of the source's ±2.2 lb.
   coarse = MeasuredRow(entry(each("18 ±1 kg", "25 ±0.1 mm")).adjusted(:other_form))
@@ -56,15 +57,16 @@ test "the advice for a ± leads to its best precision, and keeps the ±" {
 
 test "the advice for an override that's unlike its source says what it has to be" {
   row = MeasuredRow(Entry { ..entry("25 ±0.1 mm"), override: parse_value("1 in") })
-  expect advice(row, :mismatched)
+  expect advice(row, :unlike_source)
     == "The override has to be a range in inch-based units of length. Press o to retype or clear it."
 }
 
 test "the advice for an override with another count of figures says how many it needs" {
   box = MeasuredRow(Entry { ..entry("120 x 80 x 40 mm max"), override: parse_value("4.72 in max") })
-  expect advice(box, :mismatched).contains("has to be 3 dimensions, each a maximum in inch-based")
+  expect advice(box, :unlike_source)
+    .contains("has to be 3 dimensions, each a maximum in inch-based")
   width = MeasuredRow(Entry { ..entry("120 mm"), override: parse_value("4.72 x 3.15 in") })
-  expect advice(width, :mismatched).contains("has to be just a nominal size in inch-based")
+  expect advice(width, :unlike_source).contains("has to be just a nominal size in inch-based")
 }
 
 // Presses each key that the row's advice names, in order.

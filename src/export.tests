@@ -71,11 +71,11 @@ test "Markdown escapes names, prints overrides and follows the order of the colu
 }
 
 test "an error stops the export, but a warning doesn't" {
-  too_fine = entry("Width", "100 mm").adjusted(:finer)
+  false_precision = entry("Width", "100 mm").adjusted(:finer)
   vanished = entry("Bore", "25 ±0.1 mm").adjusted(:coarser)
   stale = Entry { ..entry("Gap", "30 mm"), override: parse_value("1 in") }
-  expect render(sheet_of([too_fine]), :plain_text).contains("3.937 in")
-  expect render(sheet_of([too_fine, vanished]), :markdown) fails RowHasError { index: 1 }
+  expect render(sheet_of([false_precision]), :plain_text).contains("3.937 in")
+  expect render(sheet_of([false_precision, vanished]), :markdown) fails RowHasError { index: 1 }
   expect render(sheet_of([stale, vanished]), :plain_text) fails RowHasError { index: 0 }
 }
 

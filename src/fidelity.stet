@@ -81,7 +81,7 @@ pub fn shifts(source: Measurement, partner: Measurement) -> List<Shift> {
 
 // Whether the partner suggests much more precision than the source has. A whole number can't be
 // written more coarsely, and an exact conversion such as 2 in (50.8 mm) needs all of its digits.
-pub fn is_too_fine(source: Measurement, partner: Measurement) -> Bool {
+pub fn has_false_precision(source: Measurement, partner: Measurement) -> Bool {
   is_whole = partner.step().equals(ratio(1))
   is_exact = shifts(source, partner).all(shift => shift.distance.equals(ratio(0)))
   is_padded = partner.figures().all(figure => figure.has_trailing_zero())
@@ -91,7 +91,7 @@ pub fn is_too_fine(source: Measurement, partner: Measurement) -> Bool {
 }
 
 // Whether the partner is off by enough to show in the source's last digit.
-pub fn is_approximate(source: Measurement, partner: Measurement) -> Bool {
+pub fn is_rough(source: Measurement, partner: Measurement) -> Bool {
   noticeable = resolution(source, partner.unit)
   shifts(source, partner).any(shift => noticeable.is_at_most(shift.distance))
 }

@@ -1,8 +1,8 @@
 import ./conversion { convert }
 import ./samples { Sample, parse_measurement }
 
-fn too_fine(source: Str, partner: Str) -> Bool {
-  is_too_fine(parse_measurement(source), parse_measurement(partner))
+fn false_precision(source: Str, partner: Str) -> Bool {
+  has_false_precision(parse_measurement(source), parse_measurement(partner))
 }
 
 fn too_coarse(source: Str, partner: Str) -> Bool {
@@ -14,28 +14,28 @@ fn best_fit(typed: Str, unit: Unit, notation: Notation) -> Text {
   "{convert(source, unit, best_precision([source], unit, notation))}"
 }
 
-test "digits that the source can't support are too fine" {
-  expect too_fine("100 mm", "3.937 in") and not too_fine("100 mm", "3.94 in")
-  expect not too_fine("100.0 mm", "3.937 in")
-  expect too_fine("2 m", "78 47/64 in")
-  expect too_fine("20 C", "68.0 F")
+test "digits that the source can't support are false precision" {
+  expect false_precision("100 mm", "3.937 in") and not false_precision("100 mm", "3.94 in")
+  expect not false_precision("100.0 mm", "3.937 in")
+  expect false_precision("2 m", "78 47/64 in")
+  expect false_precision("20 C", "68.0 F")
 }
 
-test "whole numbers and exact conversions aren't too fine, unless they're padded" {
-  expect not too_fine("2 in", each("51 mm", "50.8 mm"))
-  expect too_fine("2 in", "50.80 mm")
-  expect not too_fine("3/8 in", each("9.5 mm", "9.525 mm"))
+test "whole numbers and exact conversions aren't false precision, unless they're padded" {
+  expect not false_precision("2 in", each("51 mm", "50.8 mm"))
+  expect false_precision("2 in", "50.80 mm")
+  expect not false_precision("3/8 in", each("9.5 mm", "9.525 mm"))
 }
 
-test "a step is too fine only if it's over ten times finer than the resolution" {
-  expect too_fine("20 m", "21.9 yd") and not too_fine("2 m", "2.2 yd")
-  expect not too_fine("100 mm", "3 237/254 in") and too_fine("100 mm", "3 239/255 in")
+test "a step is false precision only if it's over ten times finer than the resolution" {
+  expect false_precision("20 m", "21.9 yd") and not false_precision("2 m", "2.2 yd")
+  expect not false_precision("100 mm", "3 237/254 in") and false_precision("100 mm", "3 239/255 in")
 }
 
 test "a range is let off only if both ends are exact, and one of them needs its last digit" {
-  expect not too_fine("2 to 5 in", "50.8 to 127.0 mm")
-  expect too_fine("2 to 5 in", "50.80 to 127.00 mm")
-  expect too_fine("127 to 200 mm", "5.000 to 7.874 in")
+  expect not false_precision("2 to 5 in", "50.8 to 127.0 mm")
+  expect false_precision("2 to 5 in", "50.80 to 127.00 mm")
+  expect false_precision("127 to 200 mm", "5.000 to 7.874 in")
 }
 
 test "a figure that rounding has moved far is too coarse" {
@@ -64,6 +64,6 @@ test "the best decimals never mislead or lose a range" (sample: Sample) {
   for unit in source.unit.partners() {
     partner = convert(source, unit, best_precision([source], unit, :decimals))
     expect not partner.is_empty_range()
-    expect not is_too_fine(source, partner) and not is_too_coarse(source, partner)
+    expect not has_false_precision(source, partner) and not is_too_coarse(source, partner)
   }
 }

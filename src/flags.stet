@@ -1,40 +1,41 @@
 // What can be wrong with the figures in a partner column, and the checks that find it.
 import ./agreement {
-  agrees, has_far_off_figure, has_same_size, is_close, is_comparable, is_far_off,
+  agrees, has_far_off_figure, has_same_size, is_close, is_like_source, is_far_off,
   is_far_off_plus_minus, is_sound_override, is_stale, is_stale_value,
 }
 import ./conversion { convert_plus_minus }
 import ./fidelity {
-  best_precision, distorts_plus_minus, is_approximate, is_too_coarse, is_too_fine, shifts,
+  best_precision, distorts_plus_minus, has_false_precision, is_rough, is_too_coarse, shifts,
 }
 import ./measurement { Measurement }
 import ./precision { Notation, Precision }
 import ./units { Unit }
 import ./value { Value }
 
-// An error makes a row unfit to publish. The other flags are warnings. The worst comes first.
-pub table Flag | label: Str        | is_error: Bool {
-  vanished     | "needs precision" | true
-  mismatched   | "unlike source"   | true
-  unsafe_limit | "unsafe override" | true
-  disagrees    | "stale override"  | true
-  approximate  | "rough override"  | false
-  too_coarse   | "too coarse"      | false
-  too_fine     | "false precision" | false
-  unconverted  | "unconverted"     | false
+// An error makes a row unfit to publish. The other flags are warnings. The worst comes first, and
+// each is named as it is on the screen.
+pub table Flag    | label: Str        | is_error: Bool {
+  needs_precision | "needs precision" | true
+  unlike_source   | "unlike source"   | true
+  unsafe_override | "unsafe override" | true
+  stale_override  | "stale override"  | true
+  rough_override  | "rough override"  | false
+  too_coarse      | "too coarse"      | false
+  false_precision | "false precision" | false
+  unconverted     | "unconverted"     | false
 }
 
 pub fn is_error(flag: Flag?) -> Bool { flag is some(raised) and raised.is_error }
 
 pub fn check_each_conversion(source: Value, converted: Value, precision: Precision) -> Flag? {
   require converted.parts.size == source.parts.size
-  claim (result == :vanished) == converted.has_no_room()
+  claim (result == :needs_precision) == converted.has_no_room()
   claim is_error(result) == converted.has_no_room()
   claim if converted.unit().is_partner_of(source.unit()) and has_far_off_figure(source, converted) {
-    result is not none and result != :too_fine
+    result is not none and result != :false_precision
   }
 
-  claim if result == :too_fine {
+  claim if result == :false_precision {
     not is_best_plus_minus(source.parts[0], converted.parts[0], precision)
   }
 
@@ -42,17 +43,20 @@ pub fn check_each_conversion(source: Value, converted: Value, precision: Precisi
     source.parts.size,
     at => check_conversion(source.parts[at], converted.parts[at], precision),
   )
-  prove every at, flag in flags { (flag == :vanished) == converted.parts[at].has_no_room() }
+  prove every at, flag in flags {
+    (flag == :needs_precision) == converted.parts[at].has_no_room()
+  }
+
   prove every at, flag in flags { is_error(flag) == converted.parts[at].has_no_room() }
   prove every at, flag in flags {
     if converted.unit().is_partner_of(source.unit())
         and (is_far_off(source.parts[at], converted.parts[at])
           or is_far_off_plus_minus(source.parts[at], converted.parts[at])) {
-      flag is not none and flag != :too_fine
+      flag is not none and flag != :false_precision
     }
   }
 
-  prove if flags[0] == :too_fine {
+  prove if flags[0] == :false_precision {
     not is_best_plus_minus(source.parts[0], converted.parts[0], precision)
   }
 
@@ -61,24 +65,24 @@ pub fn check_each_conversion(source: Value, converted: Value, precision: Precisi
 
 pub fn check_each_override(source: Value, typed: Value, converted: Value) -> Flag? {
   require converted.parts.size == source.parts.size
-  claim if result == :vanished { typed.has_no_room() }
+  claim if result == :needs_precision { typed.has_no_room() }
 
   // **It's an error exactly if it has too many or too few figures, or one of them is wrong.**
   claim if not typed.has_no_room() { is_error(result) == not is_sound_override(source, typed) }
-  claim if not typed.has_no_room() { (result == :disagrees) == is_stale_value(source, typed) }
+  claim if not typed.has_no_room() { (result == :stale_override) == is_stale_value(source, typed) }
 
-  if typed.parts.size != source.parts.size { return :mismatched }
+  if typed.parts.size != source.parts.size { return :unlike_source }
   flags = List.filled_by(
     source.parts.size,
     at => check_override(source.parts[at], typed.parts[at], converted.parts[at]),
   )
-  prove every at, flag in flags { (flag == :vanished) == typed.parts[at].has_no_room() }
+  prove every at, flag in flags { (flag == :needs_precision) == typed.parts[at].has_no_room() }
   prove every at, flag in flags {
     (original, figure) = (source.parts[at], typed.parts[at])
-    is_safe = is_comparable(original, figure) and figure.is_within(original)
+    is_safe = is_like_source(original, figure) and figure.is_within(original)
     if not figure.has_no_room() {
-      (flag == :mismatched or flag == :unsafe_limit) == not is_safe
-        and (flag == :disagrees) == is_stale(original, figure)
+      (flag == :unlike_source or flag == :unsafe_override) == not is_safe
+        and (flag == :stale_override) == is_stale(original, figure)
         and is_error(flag) == not (is_safe and agrees(original, figure))
     }
   }
@@ -91,44 +95,45 @@ pub fn check_each_override(source: Value, typed: Value, converted: Value) -> Fla
 fn worst(flags: [Flag?]) -> Flag? {
   require not flags.is_empty()
   claim result is none or flags.has(result)
-  claim (result == :too_fine) == flags.all(flag => flag == :too_fine)
+  claim (result == :false_precision) == flags.all(flag => flag == :false_precision)
 
   // **No figure's flag is hidden,** except by a worse one.
   claim every flag in flags {
-    if flag is some(raised) and raised is not :too_fine {
+    if flag is some(raised) and raised is not :false_precision {
       result is some(shown) and Int(shown) <= Int(raised)
     }
   }
 
   Flag.all.first_where(flag => {
-    if flag is :too_fine { flags.all(each => each == flag) } else { flags.has(flag) }
+    if flag is :false_precision { flags.all(each => each == flag) } else { flags.has(flag) }
   })
 }
 
 fn check_conversion(source: Measurement, converted: Measurement, precision: Precision) -> Flag? {
-  claim (result == :vanished) == converted.has_no_room()
+  claim (result == :needs_precision) == converted.has_no_room()
   claim is_error(result) == converted.has_no_room()
   claim if converted.unit.is_partner_of(source.unit)
       and (is_far_off(source, converted) or is_far_off_plus_minus(source, converted)) {
-    result is not none and result != :too_fine
+    result is not none and result != :false_precision
   }
 
-  claim if result == :too_fine { not is_best_plus_minus(source, converted, precision) }
+  claim if result == :false_precision { not is_best_plus_minus(source, converted, precision) }
 
   proof if converted.unit.is_partner_of(source.unit) {
     agreement.far_off_is_coarse(source, converted)
   }
 
   if check_for_too_few_digits(source, converted) is some(flag) { return flag }
-  if is_too_fine(source, converted) and not is_best_plus_minus(source, converted, precision) {
-    return :too_fine
+  if has_false_precision(source, converted)
+      and not is_best_plus_minus(source, converted, precision) {
+    return :false_precision
   }
 
   none
 }
 
 fn check_for_too_few_digits(source: Measurement, converted: Measurement) -> Flag? {
-  if converted.is_empty_range() { return :vanished }
+  if converted.is_empty_range() { return :needs_precision }
   if is_too_coarse(source, converted) or distorts_plus_minus(source, converted) {
     return :too_coarse
   }
@@ -160,35 +165,36 @@ pub fn best_plus_minus_precision(source: Measurement, unit: Unit, notation: Nota
 
 // `converted` is what the column would show without the override.
 fn check_override(source: Measurement, typed: Measurement, converted: Measurement) -> Flag? {
-  claim (result == :vanished) == typed.has_no_room()
+  claim (result == :needs_precision) == typed.has_no_room()
   claim is_error(result) or typed.is_within(source)
-  claim if result == :unsafe_limit { not typed.is_within(source) }
+  claim if result == :unsafe_override { not typed.is_within(source) }
 
   // **Stale overrides are flagged,** unless they have a worse error, and nothing else is.
-  claim (result == :disagrees) == is_stale(source, typed)
-  claim is_error(result) or (is_comparable(source, typed) and agrees(source, typed))
+  claim (result == :stale_override) == is_stale(source, typed)
+  claim is_error(result) or (is_like_source(source, typed) and agrees(source, typed))
 
   // **A good override is never an error,** so it can't stop an export.
-  claim (result == :mismatched) == (not typed.has_no_room() and not is_comparable(source, typed))
-  claim if is_comparable(source, typed) and typed.is_within(source) and agrees(source, typed) {
+  claim (result == :unlike_source)
+    == (not typed.has_no_room() and not is_like_source(source, typed))
+  claim if is_like_source(source, typed) and typed.is_within(source) and agrees(source, typed) {
     is_error(result) == typed.has_no_room()
   }
 
-  if typed.is_empty_range() { return :vanished }
+  if typed.is_empty_range() { return :needs_precision }
   if typed.kind() != source.kind() or not typed.unit.is_partner_of(source.unit) {
-    return :mismatched
+    return :unlike_source
   }
 
-  if oversteps(source, typed) { return :unsafe_limit }
+  if oversteps(source, typed) { return :unsafe_override }
 
   if not is_a_rounding(source, typed)
       or has_other_size(source, typed)
       or is_too_coarse(source, typed) {
-    return :disagrees
+    return :stale_override
   }
 
-  if is_approximate(source, typed) and "{typed}" != "{converted}" { return :approximate }
-  if is_too_fine(source, typed) { return :too_fine }
+  if is_rough(source, typed) and "{typed}" != "{converted}" { return :rough_override }
+  if has_false_precision(source, typed) { return :false_precision }
   none
 }
 

@@ -117,7 +117,7 @@ pub type MeasuredRow {
   }
 
   // **Vanished ranges are flagged,** and nothing else is flagged as one.
-  claim (@flag == :vanished) == (@entry.override else @converted).has_no_room()
+  claim (@flag == :needs_precision) == (@entry.override else @converted).has_no_room()
 
   // **Unsafe limits are errors,** whether they were converted or typed.
   claim is_error(@flag) or (@entry.override else @converted).is_within(@entry.source)
@@ -128,7 +128,7 @@ pub type MeasuredRow {
   }
 
   // **A stale override is flagged,** however its source came to change.
-  claim (@flag == :disagrees)
+  claim (@flag == :stale_override)
     == (@entry.override is some(typed) and is_stale_value(@entry.source, typed))
   claim if @entry.override is some(typed) {
     is_error(@flag) == not is_sound_override(@entry.source, typed)
@@ -153,12 +153,12 @@ fn flag_for(entry: Entry, converted: Value) -> Flag? {
 }
 
 // **At its best precision, a converted ± is never false precision.**
-pub proof fn best_plus_minus_is_not_too_fine(before: Entry, best: MeasuredRow) {
+pub proof fn best_plus_minus_has_no_false_precision(before: Entry, best: MeasuredRow) {
   require before.partner_form is :plus_minus,
     before.override is none,
     best.entry == before.adjusted(:best_fit)
 
-  claim best.flag != :too_fine
+  claim best.flag != :false_precision
 
   typed_value_has_room(best.entry.source)
   (source, precision) = (best.entry.source.parts[0], best.entry.precision)
@@ -198,7 +198,7 @@ pub fn MeasuredRow.partner(self) -> Value? {
   claim if result is some(shown) { not shown.has_no_room() }
   claim @has_error() or (result is some(shown) and shown.is_within(@entry.source))
 
-  if @flag == :vanished { none } else { @entry.override else @converted }
+  if @flag == :needs_precision { none } else { @entry.override else @converted }
 }
 
 pub fn MeasuredRow.has_error(self) -> Bool { is_error(@flag) }

@@ -1,4 +1,4 @@
-import ./fidelity { distorts_plus_minus, is_too_coarse, is_too_fine }
+import ./fidelity { distorts_plus_minus, has_false_precision, is_too_coarse }
 import ./figure { Figure }
 import ./parse { Mistake, parse_value }
 import ./samples { Dimensions, Sample, first_that_will_do }
@@ -16,13 +16,13 @@ fn shown(entry: Entry) -> (Text, Flag?) {
 
 test "a range is flagged once its rounded ends meet or cross" {
   expect shown(entry_after("25 ±0.1 mm", [])) == ("0.981 to 0.988 in", none)
-  expect shown(entry_after("25 ±0.1 mm", [:coarser])) == ("", :vanished)
-  expect shown(entry_after("25.4 ±0.1 mm", [:coarser])) == ("", :vanished)
-  expect shown(entry_after("25 ±0.01 mm", [:other_notation])) == ("", :vanished)
+  expect shown(entry_after("25 ±0.1 mm", [:coarser])) == ("", :needs_precision)
+  expect shown(entry_after("25.4 ±0.1 mm", [:coarser])) == ("", :needs_precision)
+  expect shown(entry_after("25 ±0.01 mm", [:other_notation])) == ("", :needs_precision)
 }
 
 test "misleading precision is flagged, and the best fit clears it" {
-  expect shown(entry_after("30 mm", [:finer])) == ("1.181 in", :too_fine)
+  expect shown(entry_after("30 mm", [:finer])) == ("1.181 in", :false_precision)
   expect shown(entry_after("30 mm", [:coarser, :coarser, :coarser])) == ("1 in", :too_coarse)
   expect shown(entry_after("30 mm", [:finer, :best_fit])) == ("1.18 in", none)
 }
@@ -65,7 +65,8 @@ test "a zero or a temperature asks for no more digits" {
 test "a figure that's far off is flagged, however few digits its source has" {
   expect shown(entry_after("1 mi max", [:coarser])) == ("1 km max", :too_coarse)
   expect shown(entry_after("1 mi max", [:coarser, :best_fit])) == ("1.6 km max", none)
-  expect shown(entry_after("1 mi max", [:coarser, :best_fit, :finer])) == ("1.60 km max", :too_fine)
+  expect shown(entry_after("1 mi max", [:coarser, :best_fit, :finer]))
+    == ("1.60 km max", :false_precision)
 }
 
 test "a revised source keeps its partner's settings, unless it needs another unit" {
@@ -88,8 +89,8 @@ test "after any adjustments, a tour of the units ends where it began" (
 test "an override is checked again whenever its source is revised" {
   entry = Entry { ..entry_after("25 mm", []), override: parse_value("1 in") }
   expect shown(entry) == ("1 in", none)
-  expect shown(entry.revised("Width", parse_value("28 mm"))) == ("1 in", :disagrees)
-  expect shown(entry.revised("Width", parse_value("25 kg"))) == ("1 in", :mismatched)
+  expect shown(entry.revised("Width", parse_value("28 mm"))) == ("1 in", :stale_override)
+  expect shown(entry.revised("Width", parse_value("25 kg"))) == ("1 in", :unlike_source)
 }
 
 test "an override can stand in for a range that has vanished" {
@@ -110,10 +111,10 @@ test "dimensions start with no flag, and each is rounded in its limit's directio
   expect shown(entry_after(`8 1/2" × 11"`, [])) == ("215.9 × 279.4 mm", none)
 }
 
-test "dimensions are too coarse if any figure is, and too fine only if all are" {
+test "dimensions are too coarse if any figure is, and have false precision only if all do" {
   plate = "1200 x 800 x 1.5 mm"
   expect shown(entry_after(plate, [])) == ("47.244 × 31.496 × 0.059 in", none)
-  expect shown(entry_after(plate, [:finer])).1 == :too_fine
+  expect shown(entry_after(plate, [:finer])).1 == :false_precision
   expect shown(entry_after(plate, [:finer, :best_fit, :coarser]))
     == ("47.24 × 31.50 × 0.06 in", none)
   expect shown(entry_after(plate, [:finer, :best_fit, :coarser, :coarser]))
@@ -130,25 +131,31 @@ fn verdict(source: Str, typed: Str) -> Flag? {
 
 test "each figure of an override is judged at its own digits, against the one in its place" {
   expect verdict("1200 x 800 x 1.5 mm", "47.24 x 31.5 x 0.06") is none
-  expect verdict("1200 x 800 x 1.5 mm", "47.2 x 31.5 x 0.06") == :approximate
+  expect verdict("1200 x 800 x 1.5 mm", "47.2 x 31.5 x 0.06") == :rough_override
   expect verdict("120 x 80 x 40 mm max", "4.7 x 3.14 x 1.57") is none
-  expect verdict("120 x 80 x 40 mm max", "4.72 x 3.10 x 1.57") == :disagrees
-  expect verdict("120 x 80 x 40 mm max", "4.72 x 3.10 x 1.58") == :unsafe_limit
-  expect verdict("120 x 80 x 40 mm", "3.15 x 4.72 x 1.57") == :disagrees
+  expect verdict("120 x 80 x 40 mm max", "4.72 x 3.10 x 1.57") == :stale_override
+  expect verdict("120 x 80 x 40 mm max", "4.72 x 3.10 x 1.58") == :unsafe_override
+  expect verdict("120 x 80 x 40 mm", "3.15 x 4.72 x 1.57") == :stale_override
 }
 
 test "an override needs as many figures as its source" {
-  expect verdict("120 x 80 x 40 mm max", each("4.72 x 3.14", "4.72")) == :mismatched
-  expect verdict(each("120 x 80 mm", "120 mm", "120 ±1 mm"), "4.72 x 3.15 x 1.57") == :mismatched
+  expect verdict("120 x 80 x 40 mm max", each("4.72 x 3.14", "4.72")) == :unlike_source
+  expect verdict(each("120 x 80 mm", "120 mm", "120 ±1 mm"), "4.72 x 3.15 x 1.57") == :unlike_source
 }
 
-// The flag for a set of dimensions, in the ticket's words.
+// The flag for a set of dimensions, as NOTES.md words it.
 fn worst_of(alone: [MeasuredRow]) -> Flag? {
-  for flag in [Flag.mismatched, :unsafe_limit, :disagrees, :approximate, :too_coarse] {
+  for flag in [
+    Flag.unlike_source,
+    :unsafe_override,
+    :stale_override,
+    :rough_override,
+    :too_coarse,
+  ] {
     if alone.any(row => row.flag == flag) { return flag }
   }
 
-  if alone.all(row => row.flag == :too_fine) { :too_fine } else { none }
+  if alone.all(row => row.flag == :false_precision) { :false_precision } else { none }
 }
 
 // A row for each figure, with the unit and the precision of the whole.
@@ -201,15 +208,15 @@ test "an override that's near its source gets the worst flag that its figures wo
 
 test "a ± has vanished if no tolerance is left, even where two limits haven't" {
   expect shown(entry_after("25.5 ±0.2 mm", [:coarser])) == ("1.00 to 1.01 in", none)
-  expect shown(entry_after("25.5 ±0.2 mm", [:coarser, :other_form])) == ("", :vanished)
-  expect shown(entry_after("25 ±0.01 mm", [:other_form, :other_notation])) == ("", :vanished)
+  expect shown(entry_after("25.5 ±0.2 mm", [:coarser, :other_form])) == ("", :needs_precision)
+  expect shown(entry_after("25 ±0.01 mm", [:other_form, :other_notation])) == ("", :needs_precision)
 }
 
 test "an override's flag is the same under either form, even if it's what a form would show" {
   limits = entry_after("20.00 ±0.25 mm", [:coarser])
   entry = each(limits, limits.adjusted(:other_form))
   expect shown(with_override(entry, "0.778 to 0.797")) == ("0.778 to 0.797 in", none)
-  expect shown(with_override(entry, "0.787 ±0.009")) == ("0.787 ±0.009 in", :approximate)
+  expect shown(with_override(entry, "0.787 ±0.009")) == ("0.787 ±0.009 in", :rough_override)
 }
 
 fn as_plus_minus(source: Str) -> (Text, Flag?) { shown(entry_after(source, [:other_form])) }
@@ -264,9 +271,9 @@ test "a ±'s best precision is the first that will do, and has no flag" (sample:
 // The flag that a row's one converted figure would have if nothing were let off.
 fn strict_flag(row: MeasuredRow) -> Flag? {
   (source, partner) = (row.entry.source.parts[0], row.converted.parts[0])
-  if partner.is_empty_range() { return :vanished }
+  if partner.is_empty_range() { return :needs_precision }
   if is_too_coarse(source, partner) or distorts_plus_minus(source, partner) { return :too_coarse }
-  if is_too_fine(source, partner) { :too_fine } else { none }
+  if has_false_precision(source, partner) { :false_precision } else { none }
 }
 
 test "a ± is let off false precision only at its best precision" (
@@ -279,6 +286,6 @@ test "a ± is let off false precision only at its best precision" (
     row = MeasuredRow(entry)
     strict = strict_flag(row)
     is_best = entry.partner_form is :plus_minus and entry == entry.adjusted(:best_fit)
-    expect row.flag == if is_best and strict == :too_fine { none } else { strict }
+    expect row.flag == if is_best and strict == :false_precision { none } else { strict }
   }
 }

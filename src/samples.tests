@@ -29,7 +29,7 @@ pub fn first_that_will_do(source: Value, unit: Unit, start: Precision) -> Precis
     partner_form: :plus_minus,
   })
 
-  if row.flag is not some(:vanished | :too_coarse) { return start }
+  if row.flag is not some(:needs_precision | :too_coarse) { return start }
   first_that_will_do(source, unit, try start.finer())
 }
 

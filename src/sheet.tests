@@ -39,7 +39,7 @@ test "a table is the same after it's saved and opened" (
 
 test "a source that was revised in the file is checked against its override" {
   expect Sheet.from_json(saved_pump).rows[0].flag() is none
-  expect Sheet.from_json(saved_pump.replace("25 mm", "32 mm")).rows[0].flag() == :disagrees
+  expect Sheet.from_json(saved_pump.replace("25 mm", "32 mm")).rows[0].flag() == :stale_override
 }
 
 test "a saved row keeps its precision, and is judged anew" {

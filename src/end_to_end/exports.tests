@@ -14,15 +14,15 @@ const shaft_and_bore = """
   """
 
 // The keys that add a row with each flag.
-table Flawed   | keys: Str                          | label: Str        | is_exported: Bool {
-  unsafe_limit | "aLast\r25 mm max\ro1 in max\r"    | "unsafe override" | false
-  stale        | "aLast\r25 mm max\ro0.90 in max\r" | "stale override"  | false
-  unlike       | "aLast\r25 mm max\ro0.98 in min\r" | "unlike source"   | false
-  vanished     | "aLast\r25 ±0.1 mm\r--"            | "needs precision" | false
-  too_fine     | "aLast\r25 mm max\r+"              | "false precision" | true
-  too_coarse   | "aLast\r30 mm\r--"                 | "too coarse"      | true
-  rough        | "aLast\r100 mm\ro4 in\r"           | "rough override"  | true
-  unconverted  | "wLast\r1.5 kW\r"                  | "unconverted"     | true
+table Flawed      | keys: Str                          | label: Str        | is_exported: Bool {
+  unsafe_override | "aLast\r25 mm max\ro1 in max\r"    | "unsafe override" | false
+  stale_override  | "aLast\r25 mm max\ro0.90 in max\r" | "stale override"  | false
+  unlike_source   | "aLast\r25 mm max\ro0.98 in min\r" | "unlike source"   | false
+  needs_precision | "aLast\r25 ±0.1 mm\r--"            | "needs precision" | false
+  false_precision | "aLast\r25 mm max\r+"              | "false precision" | true
+  too_coarse      | "aLast\r30 mm\r--"                 | "too coarse"      | true
+  rough_override  | "aLast\r100 mm\ro4 in\r"           | "rough override"  | true
+  unconverted     | "wLast\r1.5 kW\r"                  | "unconverted"     | true
 }
 
 const plain_data_sheet = """
