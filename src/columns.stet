@@ -100,7 +100,7 @@ fn words_width(rows: [Frozen<Row>], system: System) -> Int {
 pub fn unmarked(text: Str) -> Text { "  {text}" }
 
 pub fn value_text(row: MeasuredRow, system: System) -> Text {
-  value = row.measurement_in(system) else return "  —"
+  value = row.value_in(system) else return "  —"
 
   // The mark comes first, so that it's still seen if the cell is cut short.
   "{if row.is_source_in(system) { source_mark } else { " " }} {value}"

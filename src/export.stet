@@ -1,9 +1,9 @@
 // Writes the table for a manual, with its columns aligned and its source values marked.
 import unicode
 import ./cells {
-  cell_of, is_filled_out, is_fit_to_publish, is_indented, is_padded, is_table_of, item_of, joined,
-  spaces, stops_an_export,
+  cell_of, is_filled_out, is_indented, is_padded, is_table_of, item_of, joined, spaces,
 }
+import ./fitness { is_fit_to_publish, stops_an_export }
 import ./measured_row { MeasuredRow }
 import ./row { Row }
 import ./sheet { Sheet }
@@ -38,7 +38,7 @@ pub fn render(sheet: Sheet, format: Format) -> Text {
   // source.
   claim if succeeds { sheet.rows.all(row => is_fit_to_publish(row)) }
 
-  // **Each row's cells are its source, marked, and its partner,** under their systems' headings.
+  // **Each row's cells are its source, marked, and its partner,** under their systems' titles.
   claim if succeeds {
     any lines: List<Text> {
       is_table_of(lines, sheet, format) and result == page(sheet.title, lines, format)
@@ -51,7 +51,7 @@ pub fn render(sheet: Sheet, format: Format) -> Text {
 
 fn page(title: Str, lines: [Text], format: Format) -> Text {
   claim result
-    == heading(title, format).bytes
+    == title_line(title, format).bytes
       + "\n\n"
       + lines.join("\n")
       + "\n\n"
@@ -60,10 +60,10 @@ fn page(title: Str, lines: [Text], format: Format) -> Text {
       + legend.bytes
       + "\n"
 
-  "{heading(title, format)}\n\n{lines.join("\n")}\n\n{format.mark} {legend}\n"
+  "{title_line(title, format)}\n\n{lines.join("\n")}\n\n{format.mark} {legend}\n"
 }
 
-fn heading(title: Str, format: Format) -> Text {
+fn title_line(title: Str, format: Format) -> Text {
   match format {
     :plain_text => label(title, format)
     :markdown => "# {label(title, format)}"
@@ -131,7 +131,7 @@ fn value_cell(row: Row, system: System, format: Format) -> Cell {
 
 // No figure or unit has a character that Markdown needs escaped.
 fn figures_cell(row: MeasuredRow, system: System, format: Format) -> Text {
-  value = row.measurement_in(system) else panic("a row with no error has both of its figures")
+  value = row.value_in(system) else panic("a row with no error has both of its figures")
   if row.is_source_in(system) { "{value} {format.mark}" } else { "{value}" }
 }
 
@@ -175,7 +175,7 @@ fn whole_part_width(cell: Str) -> Int {
   if cell.starts_with("-") { 0 } else { -1 }
 }
 
-// Returns a cell for each line, all of one width: the heading, a rule, and then the rows.
+// Returns a cell for each line, all of one width: the title, a rule, and then the rows.
 fn column(title: Str, cells: [Text]) -> List<Text> {
   claim result.size == cells.size + 2 and is_filled_out(result[0], title)
   claim every index, cell in cells { is_filled_out(result[index + 2], cell) }

@@ -208,6 +208,6 @@ pub fn MeasuredRow.is_source_in(self, system: System) -> Bool {
 }
 
 // What stands in that system's column.
-pub fn MeasuredRow.measurement_in(self, system: System) -> Value? {
+pub fn MeasuredRow.value_in(self, system: System) -> Value? {
   if @is_source_in(system) { @entry.source } else { @partner() }
 }

@@ -3,8 +3,8 @@ import file_details
 import io
 import extra/term_ui as ui
 import ./app { App }
-import ./cells { stops_an_export }
 import ./export { Format, RowHasError }
+import ./fitness { stops_an_export }
 import ./forms { Draft }
 import ./sheet { Sheet }
 import ./storage { SavedState }

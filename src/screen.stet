@@ -1,7 +1,7 @@
 // What the screen remembers between keys, and the dialog that may be open on it.
 import ./app { App }
-import ./cells { stops_an_export }
 import ./columns { ValueWidths }
+import ./fitness { stops_an_export }
 import ./forms { Draft, HeadingDraft, RowDraft, TextDraft }
 import ./publish { ExportDraft }
 import ./recovery { SaveFailure }
