@@ -1,6 +1,7 @@
 import ./fidelity { distorts_plus_minus, has_false_precision, is_too_coarse }
 import ./figure { Figure }
-import ./parse { Mistake, parse_value }
+import ./mistake { Mistake }
+import ./parse { parse_value }
 import ./samples { Dimensions, Sample, first_that_will_do }
 
 fn entry_after(source: Str, adjustments: [Adjustment]) -> Entry {

@@ -5,7 +5,8 @@ import ./partner_form { PartnerForm }
 import ./precision { Precision }
 import ./measured_row { Entry, MeasuredRow }
 import ./row { Row }
-import ./units { System, Unit }
+import ./unit_spelling { find_unit }
+import ./units { System }
 import ./value { Value }
 import ./words { TextRow }
 
@@ -189,8 +190,7 @@ fn SavedRow.to_entry(self) -> Entry {
   claim if succeeds { result.could_be_typed() }
 
   source = read_value("source", required("source", @source))
-  unit = Unit.from_spelling(required("unit", @unit))
-    else fail Unreadable { reason: "its unit isn't known" }
+  unit = find_unit(required("unit", @unit)) else fail Unreadable { reason: "its unit isn't known" }
   if not unit.is_partner_of(source.unit()) {
     fail Unreadable { reason: "{unit.symbol} can't be the partner of {source.unit().symbol}" }
   }

@@ -1,3 +1,5 @@
+import ./unit_spelling { find_unit }
+
 // Whether `reading` of one unit is exactly `digits` / `per` of another.
 fn is_exactly(reading: Int, from: Unit, digits: Int, to: Unit, per: Int = 1) -> Bool {
   from.convert(ratio(reading), to).equals(ratio(digits, per))
@@ -83,8 +85,8 @@ test "each symbol names a unit of the right system and size" {
   ]
 
   for (inch_based, thousandths, metric) in factors {
-    from = Unit.from_spelling(inch_based) else panic("it's a symbol")
-    to = Unit.from_spelling(metric) else panic("it's a symbol")
+    from = find_unit(inch_based) else panic("it's a symbol")
+    to = find_unit(metric) else panic("it's a symbol")
     expect from.system is :inch_based and to.is_partner_of(from)
     expect from.convert(ratio(1), to).scaled(times: 1000).to_whole(:half_up).to_int() == thousandths
   }
@@ -114,101 +116,5 @@ test "converting there and back changes nothing" (unit: Unit, thousandths: Int) 
   reading = ratio(thousandths, 1000)
   for partner in unit.partners() {
     expect partner.convert(unit.convert(reading, partner), unit).equals(reading)
-  }
-}
-
-test "each unit is found by its symbol" {
-  unit = each(Unit.all)
-  expect Unit.from_spelling(unit.symbol) == unit
-}
-
-test "units can be spelled on any keyboard" {
-  expect Unit.from_spelling("um") == :micrometer
-  expect Unit.from_spelling("in^2") == :square_inch
-  expect Unit.from_spelling("Nm") == :newton_meter
-  expect Unit.from_spelling("ft-lb") == :pound_foot
-  expect Unit.from_spelling("c") == :celsius
-  expect Unit.from_spelling("\"") == :inch
-}
-
-test "each unit is found by its symbol in capitals" {
-  unit = each(Unit.all)
-  expect Unit.from_spelling(unit.symbol.upper_ascii()) == unit
-}
-
-test "each other name is of the unit that it says" {
-  expect Unit.from_spelling(each("inch", "inches", "in.")) == :inch
-  expect Unit.from_spelling(each("'", "foot", "feet")) == :foot
-  expect ["in-lbf", "in-lb", "lb-in"].all(name => Unit.from_spelling(name) == :pound_inch)
-  expect ["ft-lbf", "ft lb", "lb·ft"].all(name => Unit.from_spelling(name) == :pound_foot)
-  expect Unit.from_spelling("thou") == :thou and Unit.from_spelling("\u{3bc}m") == :micrometer
-  expect Unit.from_spelling("fl oz") == :fluid_ounce and Unit.from_spelling("gal") == :gallon
-  expect Unit.from_spelling("lbs") == :pound and Unit.from_spelling("N*m") == :newton_meter
-  expect Unit.from_spelling("mm2") == :square_mm and Unit.from_spelling("in3") == :cubic_inch
-}
-
-test "a unit that isn't known isn't taken for another" {
-  expect Unit.from_spelling(each("", "furlong", "Mm", "mPa", "nm")) is none
-  expect Unit.from_spelling(each("mPa.", "nm.", "ft 2", "mm -.2", "in-3")) is none
-}
-
-// What may stand around a unit without changing it, as in "5. mm", "5 in." or an exported "5 mm *".
-fn decorated(spelling: Str) -> List<Text> {
-  [spelling, ". {spelling}", "{spelling}.", "{spelling}*", "{spelling} *"]
-}
-
-test "an SI symbol is read as itself, or is refused" {
-  for prefix in ["T", "G", "M", "k", "h", "da", "", "d", "c", "m", "µ", "n", "p"] {
-    for base in ["m", "m²", "m³", "L", "l", "g", "N", "N·m", "Pa", "bar"] {
-      if prefix + base == "ML" { continue }  // The parser refuses this, with its own message.
-      symbol = prefix + base.replace("l", "L")
-      meant = Unit.all.first_where(unit => unit.symbol == symbol)
-      for typed in decorated(prefix + base) + decorated(prefix + base.replace("²", "2")) {
-        expect (typed, Unit.from_spelling(typed)) == (typed, meant)
-      }
-    }
-  }
-}
-
-test "a sign inside a word, or before its power, makes it another unit" {
-  symbols = Unit.all
-    .map(unit => "{unit.symbol}")
-    .filter(symbol => not symbol.chars.any(char => char is ' ' | '·' | '°' | '/'))
-  for symbol in symbols + ["mm2", "in3", "lbs", "inch"] {
-    var before = ""
-    for char in symbol.chars {
-      for sign in [" ", "·", "*", "-", ".", "°"] {
-        typed = before + sign + symbol[before.size..]
-        is_customary = sign == "." and (symbol == "psi" or char is '²' | '³')
-        if is_customary or (before.is_empty() and sign != "°") {
-          expect Unit.from_spelling(typed) == Unit.from_spelling(symbol)
-        } else {
-          expect (typed, Unit.from_spelling(typed)) == (typed, none)
-        }
-      }
-
-      before.push_char(char)
-    }
-  }
-}
-
-test "the words of a unit can be joined in any usual way" {
-  joint = each("", " ", "·", "*", "-", ".", ". ", ".-", " · ")
-  expect Unit.from_spelling(each("N{joint}m", "N{joint}M")) == :newton_meter
-  expect Unit.from_spelling("ft{joint}lb.") == :pound_foot
-  expect Unit.from_spelling("U.S. fl{joint}oz.") == :fluid_ounce
-  expect Unit.from_spelling("n·m") == :newton_meter and Unit.from_spelling("° F") == :fahrenheit
-}
-
-test "a flow has other names, in capitals too" {
-  expect Unit.from_spelling(each("gpm", "GPM", "gal/min", "Gal./Min.")) == :gal_per_min
-  expect Unit.from_spelling(each("cfm", "CFM", "ft3/min", "ft^3/min")) == :ft3_per_min
-  expect Unit.from_spelling(each("m3/h", "M3/H", "m³ / h")) == :m3_per_hour
-}
-
-test "a sign inside a rate's word, or before its power, makes it another unit" {
-  sign = each(" ", "·", "*", "-", ".", "°")
-  for spelling in ["k_m/h", "f_t/s", "L/m_in", "gal/mi_n", "m_3/h", "ft_3/min", "c_fm"] {
-    expect Unit.from_spelling(spelling.replace("_", sign)) is none
   }
 }
