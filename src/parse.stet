@@ -84,9 +84,16 @@ fn is_tidy(text: Str) -> Bool {
   claim result == reader.is_tidy(text)
 
   text.size > 0 and every at in 0..text.size {
-    reader.is_plain(text[at])
-      and (text[at] != ' ' or (0 < at < text.size - 1 and text[at + 1] != ' '))
+    is_plain(text[at]) and (text[at] != ' ' or (0 < at < text.size - 1 and text[at + 1] != ' '))
   }
+}
+
+// Printable ASCII but the comma and the source mark, and the bytes of the signs that the table
+// prints.
+fn is_plain(byte: u8) -> Bool {
+  claim result == reader.is_plain(byte)
+
+  byte is ' '..='~' | 0xc2 | 0xb0..=0xb7 | 0xc3 | 0x97 and byte is not ',' | '*'
 }
 
 // Returns the figures, and the text of their unit.

@@ -185,7 +185,7 @@ pub proof fn whole_deviations_are_read(
 }
 
 // Printable ASCII but the comma and the source mark, and the bytes of °, ±, ², ³, µ, · and ×.
-pub fn is_plain(byte: u8) -> Bool {
+pub spec fn is_plain(byte: u8) -> Bool {
   byte is ' '..='~' | 0xc2 | 0xb0..=0xb7 | 0xc3 | 0x97 and byte is not ',' | '*'
 }
 
