@@ -3,20 +3,52 @@ import unicode
 import extra/term_ui as ui
 import extra/tui { Style }
 import ./app { App }
+import ./mistake { Mistake }
 import ./parse { parse_value }
 import ./measured_row { Entry, MeasuredRow }
 import ./row { Row }
 import ./value { Value }
-import ./words { TextRow }
+import ./words { Refusal, TextRow }
 
 // What has been typed in a field, and why it was last refused.
 pub data Draft { text: Text = "", complaint: Text = "" }
 
-pub data RowDraft { is_new: Bool, name: Text = "", source: Draft = Draft {} }
+// `field` is the label of what's typed for a row of that kind.
+pub table RowKind | noun: Str  | field: Str | has_item: Bool | hint: Str {
+  measured        | "row"      | "Source"   | true           | source_hint
+  heading         | "heading"  | "Heading"  | false          | "A heading names the rows below it."
+  text            | "text row" | "Text"     | true           | text_hint
+}
 
-pub data HeadingDraft { is_new: Bool, title: Draft = Draft {} }
+const source_hint = """
+  Size    25 mm         1 3/8 in
+  Limit   40 C max      2.5 bar min
+  Range   25 +-0.1 mm   25 +0.2/-0 mm   18 to 22 Nm
+  Box     120 x 80 x 40 mm max
+  """
 
-pub data TextDraft { is_new: Bool, name: Text = "", content: Draft = Draft {} }
+const text_hint = """
+  This is for what's the same in both systems, such as 230 V, 50 Hz
+  or IP54. It's printed in both columns, and isn't converted.
+  """
+
+// `content` is the row's source, heading or text.
+pub data RowDraft { kind: RowKind, is_new: Bool = true, name: Text = "", content: Draft = Draft {} }
+
+pub fn RowDraft.to_edit(row: Row) -> RowDraft {
+  (kind, text) = match row {
+    :measured(measured) => (RowKind.measured, "{measured.entry.source}")
+    :heading(title) => (RowKind.heading, "{title}")
+    :text(note) => (RowKind.text, note.text)
+  }
+
+  RowDraft {
+    kind,
+    is_new: false,
+    name: if kind.has_item { row.item() } else { "" },
+    content: Draft { text },
+  }
+}
 
 // `fields` returns true once what was typed has been accepted.
 pub fn form(title: Str, hint: Str, fields: fn() -> Bool) -> Bool {
@@ -49,76 +81,46 @@ pub fn checked_field(label: Str, edit draft: Draft) -> Bool {
   is_entered
 }
 
-const source_hint = """
-  Size    25 mm         1 3/8 in
-  Limit   40 C max      2.5 bar min
-  Range   25 +-0.1 mm   25 +0.2/-0 mm   18 to 22 Nm
-  Box     120 x 80 x 40 mm max
-  """
+// At Enter, this passes the field's text to `submit`, and returns true unless that refuses it.
+fn submitted_field(label: Str, edit draft: Draft, submit: fn(Str) fails Mistake | Refusal) -> Bool {
+  if not checked_field(label, edit draft) { return false }
+  submit(draft.text) catch e {
+    draft.complaint = match e {
+      Mistake(mistake) => mistake.message
+      Refusal(refusal) => refusal.message
+    }
+
+    return false
+  }
+
+  true
+}
 
 pub fn row_form(edit app: App, edit draft: RowDraft) -> Bool {
-  form(if draft.is_new { "Add a row" } else { "Edit the row" }, source_hint, () => {
-    ui.autofocus(if draft.is_new { "Item" } else { "Source" })
-    if field("Item", edit draft.name) { ui.focus("Source") }
-    checked_field("Source", edit draft.source) and submit_row(edit app, edit draft)
+  (kind, is_new) = (draft.kind, draft.is_new)
+  form(if is_new { "Add a {kind.noun}" } else { "Edit the {kind.noun}" }, kind.hint, () => {
+    if kind.has_item {
+      ui.autofocus(if is_new { "Item" } else { kind.field })
+      if field("Item", edit draft.name) { ui.focus(kind.field) }
+    }
+
+    submitted_field(kind.field, edit draft.content, typed => {
+      row = typed_row(app, kind, is_new, unicode.trim(draft.name), typed)
+      if is_new { app.add_below(row) } else { app.replace_selected(row) }
+    })
   })
 }
 
-fn submit_row(edit app: App, edit draft: RowDraft) -> Bool {
-  source = parse_value(draft.source.text) catch mistake {
-    draft.source.complaint = mistake.message
-    return false
+fn typed_row(app: App, kind: RowKind, is_new: Bool, name: Str, typed: Str) -> Row {
+  match kind {
+    :measured => {
+      source = parse_value(typed)
+      entry = if is_new { Entry(name, source) } else { selected_entry(app).revised(name, source) }
+      :measured(MeasuredRow(entry))
+    }
+    :heading => :heading(words.heading_of(unicode.trim(typed)))
+    :text => :text(TextRow(name, unicode.trim(typed)))
   }
-
-  name = unicode.trim(draft.name)
-  entry = if draft.is_new { Entry(name, source) } else { selected_entry(app).revised(name, source) }
-  put_row(edit app, :measured(MeasuredRow(entry)), draft.is_new)
-  true
-}
-
-fn put_row(edit app: App, take row: Row, is_new: Bool) {
-  if is_new { app.add_below(row) } else { app.replace_selected(row) }
-}
-
-pub fn heading_form(edit app: App, edit draft: HeadingDraft) -> Bool {
-  form(
-    if draft.is_new { "Add a heading" } else { "Edit the heading" },
-    "A heading names the rows below it.",
-    () => checked_field("Heading", edit draft.title) and submit_heading(edit app, edit draft),
-  )
-}
-
-fn submit_heading(edit app: App, edit draft: HeadingDraft) -> Bool {
-  heading = words.heading_of(unicode.trim(draft.title.text)) catch refusal {
-    draft.title.complaint = refusal.message
-    return false
-  }
-
-  put_row(edit app, :heading(heading), draft.is_new)
-  true
-}
-
-const text_hint = """
-  This is for what's the same in both systems, such as 230 V, 50 Hz
-  or IP54. It's printed in both columns, and isn't converted.
-  """
-
-pub fn text_form(edit app: App, edit draft: TextDraft) -> Bool {
-  form(if draft.is_new { "Add a text row" } else { "Edit the text row" }, text_hint, () => {
-    ui.autofocus(if draft.is_new { "Item" } else { "Text" })
-    if field("Item", edit draft.name) { ui.focus("Text") }
-    checked_field("Text", edit draft.content) and submit_text(edit app, edit draft)
-  })
-}
-
-fn submit_text(edit app: App, edit draft: TextDraft) -> Bool {
-  row = TextRow(unicode.trim(draft.name), unicode.trim(draft.content.text)) catch refusal {
-    draft.content.complaint = refusal.message
-    return false
-  }
-
-  put_row(edit app, :text(row), draft.is_new)
-  true
 }
 
 const override_hint = """
@@ -127,23 +129,13 @@ const override_hint = """
   """
 
 pub fn override_form(edit app: App, edit draft: Draft) -> Bool {
-  title = "Override the partner of {selected_entry(app).source}"
-  form(
-    title,
-    override_hint,
-    () => checked_field("Override", edit draft) and submit_override(edit app, edit draft),
-  )
-}
-
-fn submit_override(edit app: App, edit draft: Draft) -> Bool {
   entry = selected_entry(app)
-  override = parse_override(draft.text, entry) catch mistake {
-    draft.complaint = mistake.message
-    return false
-  }
-
-  app.replace_selected(:measured(MeasuredRow(Entry { ..entry, override })))
-  true
+  form("Override the partner of {entry.source}", override_hint, () => {
+    submitted_field("Override", edit draft, typed => {
+      override = parse_override(typed, entry)
+      app.replace_selected(:measured(MeasuredRow(Entry { ..entry, override })))
+    })
+  })
 }
 
 fn parse_override(typed: Str, entry: Entry) -> Value? {

@@ -3,7 +3,7 @@
 import extra/term_ui as ui
 import extra/tui { Run, Style }
 import ./app { App }
-import ./forms { HeadingDraft, RowDraft, TextDraft }
+import ./forms { RowDraft }
 import ./screen { Screen }
 import ./styles { label_width }
 
@@ -24,7 +24,7 @@ fn row_keys(edit screen: Screen) {
     ("[ ]", "move"),
     ("↑ ↓", "select"),
   ])
-  if pressed('a') { screen.dialog = :row(RowDraft { is_new: true }) }
+  if pressed('a') { screen.dialog = :row(RowDraft { kind: :measured }) }
   if pressed('e') or ui.is_pressed(:enter) { screen.begin_edit() }
   if pressed('o') { screen.begin_override() }
   if pressed('d') { screen.app.delete_selected() }
@@ -34,8 +34,8 @@ fn row_keys(edit screen: Screen) {
 
 fn words_keys(edit screen: Screen) {
   guide_line("Words", [("h", "add a heading"), ("w", "add a text row")])
-  if pressed('h') { screen.dialog = :heading(HeadingDraft { is_new: true }) }
-  if pressed('w') { screen.dialog = :text(TextDraft { is_new: true }) }
+  if pressed('h') { screen.dialog = :row(RowDraft { kind: :heading }) }
+  if pressed('w') { screen.dialog = :row(RowDraft { kind: :text }) }
 }
 
 fn partner_keys(edit app: App) {

@@ -2,19 +2,12 @@
 import ./app { App }
 import ./columns { ValueWidths }
 import ./fitness { stops_an_export }
-import ./forms { Draft, HeadingDraft, RowDraft, TextDraft }
+import ./forms { Draft, RowDraft }
 import ./publish { ExportDraft }
 import ./recovery { SaveFailure }
-import ./row { Row }
 import ./storage { SavedState }
 
-pub type Dialog =
-  | row(RowDraft)
-  | heading(HeadingDraft)
-  | text(TextDraft)
-  | override(Draft)
-  | title(Text)
-  | export(ExportDraft)
+pub type Dialog = row(RowDraft) | override(Draft) | title(Text) | export(ExportDraft)
 
 pub data Screen {
   app: App,
@@ -26,19 +19,7 @@ pub data Screen {
 }
 
 pub fn Screen.begin_edit(edit self) {
-  if @app.selected_row() is some(row) { @dialog = edit_dialog(row) }
-}
-
-fn edit_dialog(row: Row) -> Dialog {
-  match row {
-    :measured(measured) => {
-      source = Draft { text: "{measured.entry.source}" }
-      :row(RowDraft { is_new: false, name: measured.entry.name, source })
-    }
-    :heading(title) => :heading(HeadingDraft { is_new: false, title: Draft { text: title } })
-    :text(note) =>
-      :text(TextDraft { is_new: false, name: note.name, content: Draft { text: note.text } })
-  }
+  if @app.selected_row() is some(row) { @dialog = :row(RowDraft.to_edit(row)) }
 }
 
 pub fn Screen.begin_override(edit self) {
@@ -66,8 +47,6 @@ pub fn Screen.show_dialog(edit self, table_file: Path, edit saved: SavedState) {
   edit dialog = @dialog else return
   is_done = match edit dialog {
     :row(draft) => forms.row_form(edit @app, edit draft)
-    :heading(draft) => forms.heading_form(edit @app, edit draft)
-    :text(draft) => forms.text_form(edit @app, edit draft)
     :override(draft) => forms.override_form(edit @app, edit draft)
     :title(title) => forms.title_form(edit @app, edit title)
     :export(draft) => {
