@@ -13,59 +13,19 @@ pub data ExportDraft { file_name: Draft, is_confirming: Bool = false }
 
 pub type Progress = open | canceled | exported
 
+// What the writer has just asked for, if anything.
+type Request = nothing | cancel | write(may_replace: Bool)
+
 pub fn export_form(
   app: App,
   table_file: Path,
   edit saved: SavedState,
   edit draft: ExportDraft,
 ) -> Progress {
-  if draft.is_confirming {
-    return confirm_replacing(app, table_file, edit saved, edit draft)
-  }
+  request = if draft.is_confirming { ask_to_replace(edit draft) } else { ask_for_name(edit draft) }
+  if request is :cancel { return :canceled }
+  :write(may_replace) = request else return :open
 
-  var is_exported = false
-  is_closed = forms.form(
-    "Export to the working folder",
-    "Use .txt for plain text, or .md for Markdown.",
-    () => {
-      is_exported = forms.checked_field("File", edit draft.file_name)
-        and submit(app, table_file, edit saved, edit draft, may_replace: false)
-      is_exported
-    },
-  )
-  if is_exported { :exported } else if is_closed { :canceled } else { :open }
-}
-
-fn confirm_replacing(
-  app: App,
-  table_file: Path,
-  edit saved: SavedState,
-  edit draft: ExportDraft,
-) -> Progress {
-  var is_exported = false
-  ui.dialog("confirm", "Replace {draft.file_name.text.trim()}?", () => {
-    if ui.is_pressed(:char('y'), help: "replace it") {
-      draft.is_confirming = false
-      is_exported = submit(app, table_file, edit saved, edit draft, may_replace: true)
-    }
-
-    if ui.is_pressed(:char('n'), help: "choose another name") or ui.is_pressed(:escape) {
-      draft.is_confirming = false
-    }
-
-    ui.key_help()
-  })
-
-  if is_exported { :exported } else { :open }
-}
-
-fn submit(
-  app: App,
-  table_file: Path,
-  edit saved: SavedState,
-  edit draft: ExportDraft,
-  may_replace: Bool,
-) -> Bool {
   // Only the disk knows which names are one file. A table that can't have a file is still exported.
   saved.make_file(table_file, app) catch _ {}
   write_export(app.sheet, table_file, draft.file_name.text.trim(), may_replace) catch e {
@@ -76,10 +36,36 @@ fn submit(
       RowHasError(row) => draft.file_name.complaint = "Row {row.index + 1} has an error."
     }
 
-    return false
+    return :open
   }
 
-  true
+  :exported
+}
+
+fn ask_for_name(edit draft: ExportDraft) -> Request {
+  var is_entered = false
+  is_closed = forms.form(
+    "Export to the working folder",
+    "Use .txt for plain text, or .md for Markdown.",
+    () => {
+      is_entered = forms.checked_field("File", edit draft.file_name)
+      is_entered
+    },
+  )
+  if is_entered { :write(may_replace: false) } else if is_closed { :cancel } else { :nothing }
+}
+
+// Either answer goes back to the name, which stays open unless the file is written.
+fn ask_to_replace(edit draft: ExportDraft) -> Request {
+  var is_agreed = false
+  ui.dialog("confirm", "Replace {draft.file_name.text.trim()}?", () => {
+    is_agreed = ui.is_pressed(:char('y'), help: "replace it")
+    is_declined = ui.is_pressed(:char('n'), help: "choose another name") or ui.is_pressed(:escape)
+    if is_agreed or is_declined { draft.is_confirming = false }
+    ui.key_help()
+  })
+
+  if is_agreed { :write(may_replace: true) } else { :nothing }
 }
 
 table BadName    | message: Str {
