@@ -129,9 +129,9 @@ const override_hint = """
   """
 
 pub fn override_form(edit app: App, edit draft: Draft) -> Bool {
-  entry = selected_entry(app)
-  form("Override the partner of {entry.source}", override_hint, () => {
+  form("Override the partner of {selected_entry(app).source}", override_hint, () => {
     submitted_field("Override", edit draft, typed => {
+      entry = selected_entry(app)
       override = parse_override(typed, entry)
       app.replace_selected(:measured(MeasuredRow(Entry { ..entry, override })))
     })
