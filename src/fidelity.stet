@@ -19,7 +19,7 @@ const tolerable_percent = 2
 
 // The smallest difference that matters to the source, in `unit`.
 fn resolution(source: Measurement, unit: Unit) -> Fraction {
-  claim result.exact() == resolution_of(source, unit) by { unfold resolution_of(source, unit) }
+  claim result.exact() == resolution_of(source, unit)
   claim if not source.has_no_room() { result.exact().top > 0 }
 
   var steps: List<Fraction> = [source.step()]

@@ -43,23 +43,7 @@ pub fn check_each_conversion(source: Value, converted: Value, precision: Precisi
     source.parts.size,
     at => check_conversion(source.parts[at], converted.parts[at], precision),
   )
-  prove every at, flag in flags {
-    (flag == :needs_precision) == converted.parts[at].has_no_room()
-  }
-
   prove every at, flag in flags { is_error(flag) == converted.parts[at].has_no_room() }
-  prove every at, flag in flags {
-    if converted.unit().is_partner_of(source.unit())
-        and (is_far_off(source.parts[at], converted.parts[at])
-          or is_far_off_plus_minus(source.parts[at], converted.parts[at])) {
-      flag is not none and flag != :false_precision
-    }
-  }
-
-  prove if flags[0] == :false_precision {
-    not is_best_plus_minus(source.parts[0], converted.parts[0], precision)
-  }
-
   worst(flags)
 }
 

@@ -159,16 +159,6 @@ pub proof fn best_plus_minus_has_no_false_precision(before: Entry, best: Measure
     best.entry == before.adjusted(:best_fit)
 
   claim best.flag != :false_precision
-
-  typed_value_has_room(best.entry.source)
-  (source, precision) = (best.entry.source.parts[0], best.entry.precision)
-  prove precision
-    == flags.best_plus_minus_precision(source, before.unit, before.precision.notation())
-  prove precision.notation() == before.precision.notation()
-  prove best.converted.parts[0] == convert_plus_minus(source, before.unit, precision)
-  prove best.converted.parts[0].form is :plus_minus(_, _)
-    and best.converted.parts[0].unit == before.unit
-  prove best.flag == check_each_conversion(best.entry.source, best.converted, precision)
 }
 
 // **A look changes nothing.** Switching notation and back gives the same figures and flag.

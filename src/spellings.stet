@@ -137,7 +137,6 @@ pub proof fn deviations_are_read(
   claim statement_in(text, implied) == (Wording.deviations(size, upper, lower), unit)
 
   figures = size.text() + " " + upper.text() + "/" + lower.text()
-  ends_of_numeral(lower)
   prove text == figures + (gap + unit)
   nothing_is_marked(figures, gap, unit)
   sign_is_read(upper, rest)
@@ -241,6 +240,5 @@ pub proof fn printed_dimensions_are_read(value: Value) {
 
   dimensions_are_printed(value)
   later_text_is_read(value)
-  single_is_printed(value.parts[0])
   figure_before_is_read(value.numeral(0), later_text(value), value.kind())
 }

@@ -25,8 +25,6 @@ fn read_unsigned(edit scanner: Scanner) -> Figure {
     result.is_read_from(Numeral { sign: :unsigned, magnitude: found.0 }) and scanner.rest == found.1
   }
 
-  proof unfold reader.leading_magnitude(scanner.rest)
-  proof unfold found.0.is_valid()
   proof unfold found.0.value()
   whole = scanner.eat_while(digit)
   prove whole == reader.leading_digits(old scanner.rest)

@@ -35,6 +35,7 @@ proof fn magnitude_is_read(magnitude: Magnitude, rest: [u8]) {
   require magnitude.is_valid(), ends_a_number(rest)
   claim leading_magnitude(magnitude.text() + rest) == (magnitude, rest)
 
+  // In each form, every run of digits is read whole, and stops at the sign that follows it.
   if magnitude is :whole(digits) { digits_are_read(digits, rest) }
   if magnitude is :decimal(whole, decimals) {
     digits_are_read(whole, "." + decimals + rest)

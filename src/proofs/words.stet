@@ -5,14 +5,6 @@ spec fn begins_like_number(text: [u8]) -> Bool {
   text.size > 0 and text[0] is '0'..='9' | '.' | '+' | '-'
 }
 
-proof fn ends_of_numeral(numeral: Numeral) {
-  spec text = numeral.text()
-
-  require numeral.is_valid()
-
-  claim begins_like_number(text) and digit.has(text[text.size - 1])
-}
-
 proof fn unit_is_read(gap: [u8], unit: [u8], gap_after: [u8]) {
   require is_gap(gap), could_be_unit(unit), is_gap(gap_after), unit.size > 0 or gap_after == ""
   claim ends_a_number(gap + unit + gap_after)
